@@ -1,0 +1,15 @@
+# Notes
+
+## Open questions about the spec
+- **Do only full cells make a pool?** The spec's slow pass "finds connected full cells". With those alone, a shallow canal stops after a few cells, as a slope of 5, 4, 3, 2, 1. So here a pool also takes in the part-full cells that rest on a floor or on full cells. Pressure passes up and down only through full cells.
+- **May a pump push water through a closed gate?** "Without a pump" could be read that way. Here it may not: a pump moves water across one face, and no gate can share that face.
+- **What is a flow reading?** Here it's the water that has passed a device: a gate, a meter, a pump, a source or a drain. There's no velocity for each cell.
+- **Where does water go when a block is built in it?** Losing it would break rule 1, and lifting it would break rule 3. So building is refused until the caller has scooped the water out.
+
+## What must always hold
+1. No water appears or vanishes. The total changes only by what sources add and drains remove. Pouring counts as a source, and scooping as a drain.
+2. Water never crosses a closed gate, and never enters a block.
+3. Without a pump, water never rises above the highest surface of its pool.
+4. Water levels out. Once it has settled, none hangs in the air, and no surface is more than one unit above an opening of its pool.
+5. A settled pool does no work until something disturbs it, and then it always wakes.
+6. The reports are true. Every cell whose depth changed is listed, and the readings around a space add up to what it gained or lost.
