@@ -1,0 +1,104 @@
+// Positions in the world, and where each one is stored.
+import ./depths { Lane, all_lanes, lane_bit }
+
+// x runs east, y runs up and z runs south.
+pub data Cell { x: Int, y: Int, z: Int }
+
+pub fn Cell.new(x: Int, y: Int, z: Int) -> Cell { Cell { x, y, z } }
+
+// The area that has just this cell.
+pub fn Cell.area(self) -> Area { Area(self, self) }
+
+// A box of cells, which includes both corners.
+pub type Area { pub readonly low: Cell, pub readonly high: Cell }
+  where low.x <= high.x and low.y <= high.y and low.z <= high.z
+
+// The box between any two opposite corners.
+pub fn Area.new(a: Cell, b: Cell) -> Area {
+  Area {
+    low: Cell(min(a.x, b.x), min(a.y, b.y), min(a.z, b.z)),
+    high: Cell(max(a.x, b.x), max(a.y, b.y), max(a.z, b.z)),
+  }
+}
+
+// Some of the cells in one row.
+pub data Span { row: Int, lanes: u64 }
+
+// A row is 64 cells along x. Rows are numbered along z first, then x, then y, so each layer's rows
+// are together, and lower layers come first.
+//
+// Unused rows pad the world: a layer below it, a layer above it, and at least one row after each
+// run along z. So every row of the world has a neighbor on each side.
+pub type Layout {
+  pub readonly width: Size,
+  pub readonly height: Size,
+  pub readonly length: Size,
+  pub readonly x_stride: u32,
+  pub readonly y_stride: u32,
+  pub readonly row_count: u32,
+}
+
+// Returns none if a size isn't positive, or the rows can't be numbered in 32 bits.
+pub fn Layout.of(width: Int, height: Int, length: Int) -> Layout? {
+  if [width, height, length].any(size => size < 1 or u32.of(size) is none) { return none }
+
+  // This is even, so that a row's number is odd exactly when its z is.
+  x_stride = try u32.of((length + 1).round_up(2))
+  y_stride = try x_stride.checked_mul(u32(width.ceil_div(64)))
+  row_count = try y_stride.checked_mul(try u32.of(height + 2))
+  Layout { width, height, length, x_stride, y_stride, row_count }
+}
+
+pub fn Layout.whole(self) -> Area {
+  Area(Cell(0, 0, 0), Cell(@width - 1, @height - 1, @length - 1))
+}
+
+pub fn Layout.has(self, cell: Cell) -> Bool {
+  0 <= cell.x < @width and 0 <= cell.y < @height and 0 <= cell.z < @length
+}
+
+pub fn Layout.row_of(self, cell: Cell) -> Int {
+  (cell.y + 1) * @y_stride + (cell.x >> 6) * @x_stride + cell.z
+}
+
+pub fn lane_of(cell: Cell) -> Lane { cell.x & 63 }
+
+pub fn Layout.span_of(self, cell: Cell) -> Span {
+  Span { row: @row_of(cell), lanes: lane_bit(lane_of(cell)) }
+}
+
+pub fn Layout.y_of(self, row: Int) -> Int { Int(u32(row) / @y_stride) - 1 }
+
+// The cell in a row's first lane.
+pub fn Layout.first_cell(self, row: Int) -> Cell {
+  in_layer = u32(row) % @y_stride
+  Cell(Int(in_layer / @x_stride) * 64, @y_of(row), in_layer % @x_stride)
+}
+
+// An area's cells, a row at a time.
+pub fn Layout.spans(self, area: Area) -> Spans {
+  require @has(area.low), @has(area.high)
+
+  Spans { layout: self, area, at: area.low }
+}
+
+pub type Spans { layout: Layout, area: Area, at: Cell }
+
+pub Spans is Iterator {
+  fn next(edit self) -> Span? {
+    if @at.y > @area.high.y { return none }
+    last_x = min(@at.x | 63, @area.high.x)
+    lanes = (all_lanes <<% lane_of(@at)) & (all_lanes >> (63 - (last_x & 63)))
+    span = Span { row: @layout.row_of(@at), lanes }
+
+    @at = if @at.z < @area.high.z {
+      Cell(@at.x, @at.y, @at.z + 1)
+    } else if last_x < @area.high.x {
+      Cell(last_x + 1, @at.y, @area.low.z)
+    } else {
+      Cell(@area.low.x, @at.y + 1, @area.low.z)
+    }
+
+    span
+  }
+}
