@@ -7,6 +7,7 @@
 pub module
 
 import ./engine/depths { has_lane }
+import ./engine/flow
 import ./engine/grid { Grid }
 import ./engine/layout { Layout, lane_of }
 
@@ -36,6 +37,9 @@ pub type World {
   // All the water that has ever been put in, and all that has been taken out.
   pub readonly added: Int = 0,
   pub readonly removed: Int = 0,
+
+  // How many rows of 64 cells all the steps so far have visited, as a measure of their cost.
+  pub readonly work: Int = 0,
 }
 
 // A world of air, whose edges hold water in. Its sizes are along x, y and z, and y is up.
@@ -84,6 +88,15 @@ pub fn World.scoop(edit self, area: Area, units: Depth = full) -> Int fails Prob
   for span in @spans(area) { scooped += @grid.scoop(span, units) }
   @removed += scooped
   scooped
+}
+
+// Whether a step would have nothing to do.
+pub fn World.is_settled(self) -> Bool { @grid.is_settled() }
+
+// Moves the water on by one tick.
+pub fn World.step(edit self) {
+  if @is_settled() { return }
+  @work += flow.run(edit @grid)
 }
 
 // Lists each cell whose depth isn't what it was at the last call, once and in no special order.

@@ -1,9 +1,20 @@
-// The world's blocks and water. Every change goes through this module, which logs it for the
-// caller.
+// The world's blocks and water. Every change goes through this module, which logs it for the caller
+// and wakes the rows that it could set moving.
 import ./depths { Depth, Depths, has_lane }
 import ./layout { Cell, Layout, Span }
+import ./row_set { RowSet }
 
-pub data Row { water: Depths = Depths {}, is_logged: Bool = false }
+pub data Row {
+  water: Depths = Depths {},
+
+  // The lanes whose face on that side lets water through. The other three faces of a cell belong to
+  // its neighbors.
+  open_east: u64 = 0,
+  open_up: u64 = 0,
+  open_south: u64 = 0,
+
+  is_logged: Bool = false,
+}
 
 // A cell whose depth has changed.
 pub data Change { cell: Cell, before: Depth, after: Depth }
@@ -17,6 +28,10 @@ pub type Grid {
   // For each row, the lanes that aren't blocks. The padding around the world has none.
   pub readonly hollow: List<u64>,
 
+  // The rows that this step visits, and those that the next one will.
+  pub readonly awake: RowSet,
+  awake_next: RowSet,
+
   // What each changed row held when the caller last looked. A row is here at most once.
   log: List<LogEntry> = [],
 }
@@ -27,18 +42,78 @@ pub fn Grid.new(layout: Layout) -> Grid {
     layout,
     rows: List.filled(layout.row_count, Row {}),
     hollow: List.filled(layout.row_count, u64(0)),
+    awake: RowSet(layout.row_count),
+    awake_next: RowSet(layout.row_count),
   }
 
   for span in layout.spans(layout.whole()) { grid.dig(span) }
   grid
 }
 
-pub fn Grid.dig(edit self, span: Span) { @hollow[span.row] |= span.lanes }
+pub fn Grid.is_settled(self) -> Bool { @awake_next.size == 0 }
+
+pub fn Grid.start_step(edit self) {
+  swap(edit @awake, edit @awake_next)
+  @awake_next.clear()
+}
+
+// The lanes of a row that water can't fall from, since there's a floor or a full cell below.
+pub inline fn Grid.supported(self, index: Int) -> u64 {
+  below = @rows[index - @layout.y_stride]
+  ~below.open_up | below.water.full()
+}
+
+pub fn Grid.dig(edit self, span: Span) {
+  @hollow[span.row] |= span.lanes
+  @update_faces_around(span.row)
+}
 
 pub fn Grid.build(edit self, span: Span) {
   require not @has_water(span)
 
   @hollow[span.row] &= ~span.lanes
+  @update_faces_around(span.row)
+}
+
+fn Grid.update_faces_around(edit self, index: Int) {
+  for owner in [index, index - 1, index - @layout.x_stride, index - @layout.y_stride] {
+    @update_faces(owner)
+  }
+}
+
+// Works out which of a row's own faces are open, and disturbs the water beside any that changed.
+fn Grid.update_faces(edit self, index: Int) {
+  hollow = @hollow[index]
+  (east, above, south) = (index + @layout.x_stride, index + @layout.y_stride, index + 1)
+  beyond_seam = if @layout.is_at_east_edge(index) { u64(0) } else { @hollow[east] <<% 63 }
+  open_east = hollow & ((hollow >> 1) | beyond_seam)
+  open_up = hollow & @hollow[above]
+  open_south = hollow & @hollow[south]
+
+  edit row = @rows[index]
+  changed_east = open_east ^ replace(edit row.open_east, open_east)
+  changed_up = open_up ^ replace(edit row.open_up, open_up)
+  changed_south = open_south ^ replace(edit row.open_south, open_south)
+  @disturb_wet(index, changed_east | (changed_east <<% 1) | changed_up | changed_south)
+  @disturb_wet(east, changed_east >> 63)
+  @disturb_wet(above, changed_up)
+  @disturb_wet(south, changed_south)
+}
+
+fn Grid.disturb_wet(edit self, index: Int, lanes: u64) {
+  if (lanes & @rows[index].water.wet()) != 0 { @disturb(index, lanes) }
+}
+
+// Wakes a row in which these lanes have changed, and the water that was resting on them.
+inline fn Grid.disturb(edit self, index: Int, lanes: u64) {
+  @wake(index)
+  above = index + @layout.y_stride
+  if (lanes & @rows[index].open_up & @rows[above].water.wet()) != 0 { @wake(above) }
+}
+
+// The row is visited for the rest of this step, and all of the next.
+inline fn Grid.wake(edit self, index: Int) {
+  if @awake_next.add(index) { _ = @awake.add(index) }
 }
 
 pub fn Grid.has_water(self, span: Span) -> Bool { (@rows[span.row].water.wet() & span.lanes) != 0 }
@@ -69,6 +144,7 @@ pub inline fn Grid.set_water(edit self, index: Int, water: Depths) {
   }
 
   row.water = water
+  @disturb(index, changed)
 }
 
 // Returns the cells whose depth isn't what it was at the last call.

@@ -69,6 +69,10 @@ pub fn Layout.span_of(self, cell: Cell) -> Span {
 
 pub fn Layout.y_of(self, row: Int) -> Int { Int(u32(row) / @y_stride) - 1 }
 
+pub fn Layout.is_at_east_edge(self, row: Int) -> Bool {
+  u32(row) % @y_stride >= @y_stride - @x_stride
+}
+
 // The cell in a row's first lane.
 pub fn Layout.first_cell(self, row: Int) -> Cell {
   in_layer = u32(row) % @y_stride

@@ -1,0 +1,88 @@
+// A plain version of the water, which looks at every cell at every step and never sleeps. It shares
+// no code with the package, apart from the types of its positions.
+import blockwater { Area, Cell }
+
+pub fn cells_of(area: Area) -> List<Cell> {
+  var cells = List<Cell>()
+  for y in area.low.y..=area.high.y {
+    for z in area.low.z..=area.high.z {
+      for x in area.low.x..=area.high.x { cells.push(Cell(x, y, z)) }
+    }
+  }
+
+  cells
+}
+
+pub fn offset(cell: Cell, x: Int, y: Int, z: Int) -> Cell {
+  Cell(cell.x + x, cell.y + y, cell.z + z)
+}
+
+pub fn is_in(area: Area, cell: Cell) -> Bool {
+  area.low.x <= cell.x <= area.high.x
+    and area.low.y <= cell.y <= area.high.y
+    and area.low.z <= cell.z <= area.high.z
+}
+
+// Everything outside the area is solid.
+pub data Model { area: Area, depths: List<Int>, blocks: List<Bool> }
+
+pub fn Model.new(area: Area) -> Model {
+  count = cells_of(area).size
+  Model { area, depths: List.filled(count, 0), blocks: List.filled(count, false) }
+}
+
+pub fn Model.index(self, cell: Cell) -> Int {
+  (low, high) = (@area.low, @area.high)
+  line = (cell.y - low.y) * (high.z - low.z + 1) + cell.z - low.z
+  line * (high.x - low.x + 1) + cell.x - low.x
+}
+
+pub fn Model.depth(self, cell: Cell) -> Int {
+  if is_in(@area, cell) { @depths[@index(cell)] } else { 0 }
+}
+
+pub fn Model.is_solid(self, cell: Cell) -> Bool { not is_in(@area, cell) or @blocks[@index(cell)] }
+
+pub fn Model.add(edit self, cell: Cell, units: Int) { @depths[@index(cell)] += units }
+
+pub fn Model.is_open(self, a: Cell, b: Cell) -> Bool { not @is_solid(a) and not @is_solid(b) }
+
+pub fn Model.is_resting(self, cell: Cell) -> Bool {
+  below = offset(cell, 0, -1, 0)
+  @depth(cell) > 0 and (not @is_open(cell, below) or @depth(below) == 7)
+}
+
+// One step of falling and spreading.
+pub fn Model.flow(edit self) {
+  (low, high) = (@area.low, @area.high)
+  for y in low.y..=high.y {
+    layer = cells_of(Area(Cell(low.x, y, low.z), Cell(high.x, y, high.z)))
+    for cell in layer {
+      below = offset(cell, 0, -1, 0)
+      @move(cell, below, min(@depth(cell), 7 - @depth(below)))
+    }
+
+    for parity in 0..2 {
+      for cell in layer {
+        if cell.x % 2 == parity { @share(cell, offset(cell, 1, 0, 0)) }
+      }
+    }
+
+    for parity in 0..2 {
+      for cell in layer {
+        if cell.z % 2 == parity { @share(cell, offset(cell, 0, 0, 1)) }
+      }
+    }
+  }
+}
+
+fn Model.share(edit self, a: Cell, b: Cell) {
+  (deep, shallow) = if @depth(a) > @depth(b) { (a, b) } else { (b, a) }
+  if @is_resting(deep) { @move(deep, shallow, (@depth(deep) - @depth(shallow)) / 2) }
+}
+
+fn Model.move(edit self, from: Cell, to: Cell, units: Int) {
+  if units == 0 or not @is_open(from, to) { return }
+  @add(from, -units)
+  @add(to, units)
+}

@@ -1,0 +1,124 @@
+// Runs the package beside the plain version, in small worlds that are edited at random.
+import random { Rng }
+
+import blockwater { Area, Cell, World }
+import ./plain { Model, cells_of, offset }
+
+data Trial { rng: Rng, world: World, model: Model }
+
+// The world is solid but for a cave, which may lie across the seam between two rows, or fill a row
+// from end to end.
+fn Trial.new(seed: Int) -> Trial {
+  var rng = random.new(seed)
+  shapes = [(0, 6, 4), (60, 68, 3), (123, 128, 4), (59, 70, 1), (0, 64, 1), (0, 1, 7)]
+  (from_x, width, length) = shapes[rng.below(shapes.size)]
+  height = 1 + rng.below(7)
+  cave = Area(Cell(from_x, 0, 0), Cell(width - 1, height - 1, length - 1))
+  var world = World(width, height, length)
+  world.build(world.bounds())
+  world.dig(cave)
+  var trial = Trial { rng, world, model: Model(cave) }
+  for cell in cells_of(cave) {
+    if trial.rng.below(4) == 0 { trial.build(cell.area()) }
+  }
+
+  trial
+}
+
+fn Trial.any_cell(edit self) -> Cell {
+  cells = cells_of(@model.area)
+  cells[@rng.below(cells.size)]
+}
+
+fn Trial.small_area(edit self) -> Area {
+  from = @any_cell()
+  to = offset(from, @rng.below(4), @rng.below(3), @rng.below(3))
+  high = @model.area.high
+  Area(from, Cell(min(to.x, high.x), min(to.y, high.y), min(to.z, high.z)))
+}
+
+fn Trial.build(edit self, area: Area) {
+  @scoop(area, 7)
+  @world.build(area)
+  for cell in cells_of(area) { @model.blocks[@model.index(cell)] = true }
+}
+
+fn Trial.dig(edit self, area: Area) {
+  @world.dig(area)
+  for cell in cells_of(area) { @model.blocks[@model.index(cell)] = false }
+}
+
+fn Trial.pour(edit self, area: Area, units: Int) {
+  before = @model.depths.sum()
+  for cell in cells_of(area) {
+    if not @model.is_solid(cell) { @model.add(cell, min(units, 7 - @model.depth(cell))) }
+  }
+
+  expect @world.pour(area, units) == @model.depths.sum() - before
+}
+
+fn Trial.scoop(edit self, area: Area, units: Int) {
+  before = @model.depths.sum()
+  for cell in cells_of(area) { @model.add(cell, -min(units, @model.depth(cell))) }
+  expect @world.scoop(area, units) == before - @model.depths.sum()
+}
+
+fn Trial.edit_at_random(edit self) {
+  match @rng.below(8) {
+    0 => @build(@any_cell().area())
+    1 => @dig(@any_cell().area())
+    2 => @scoop(@small_area(), @rng.below(8))
+    3..=5 => @pour(@small_area(), 7)
+    else => @pour(@small_area(), @rng.below(8))
+  }
+}
+
+fn Trial.depths(self) -> List<Int> {
+  cells_of(@model.area).map(cell => @world.depth_at(cell) else panic("the cave is in the world"))
+}
+
+fn Trial.step(edit self) {
+  @world.step()
+  @model.flow()
+  expect @depths() == @model.depths
+  expect @world.total_water() == @model.depths.sum()
+}
+
+fn Trial.settle(edit self) {
+  for _ in 0..2000 {
+    if not @world.is_settled() { @step() }
+  }
+
+  expect @world.is_settled()
+
+  // The plain version agrees that there's nothing left to do.
+  work = @world.work
+  @step()
+  expect @world.work == work
+}
+
+// Edits come both while the water is moving and after it has gone to sleep.
+test "water moves as the plain version says" (seed: Int) {
+  var trial = Trial(seed)
+  for _ in 0..25 {
+    trial.edit_at_random()
+    if trial.rng.below(3) == 0 { trial.settle() } else { trial.step() }
+  }
+
+  trial.settle()
+}
+
+test "the listed changes keep a caller's copy of the world exact" (seed: Int) {
+  var trial = Trial(seed)
+  var mirror = Model(trial.model.area)
+  for _ in 0..15 {
+    trial.edit_at_random()
+    for _ in 0..trial.rng.below(4) { trial.step() }
+    for change in trial.world.take_changes() {
+      expect change.before == mirror.depth(change.cell) and change.after != change.before
+      mirror.add(change.cell, change.after - change.before)
+    }
+
+    expect mirror.depths == trial.depths()
+  }
+}
