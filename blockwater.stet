@@ -10,11 +10,15 @@ import ./engine/depths { has_lane }
 import ./engine/flow
 import ./engine/grid { Grid }
 import ./engine/layout { Layout, lane_of }
+import ./engine/pressure { Pressure }
 
 pub type Cell = layout.Cell
 pub type Area = layout.Area
 pub type Depth = depths.Depth
 pub type Change = grid.Change
+
+// A number of steps.
+pub type Period = Int where it >= 1
 
 // The depth of a full cell.
 pub const full = 7
@@ -33,6 +37,10 @@ Problem is Shown {
 
 pub type World {
   grid: Grid,
+  pressure: Pressure,
+  pressure_period: Period,
+
+  pub readonly steps: Int = 0,
 
   // All the water that has ever been put in, and all that has been taken out.
   pub readonly added: Int = 0,
@@ -43,8 +51,13 @@ pub type World {
 }
 
 // A world of air, whose edges hold water in. Its sizes are along x, y and z, and y is up.
-pub fn World.new(width: Int, height: Int, length: Int) -> World fails Problem {
-  World { grid: Grid(Layout.of(width, height, length) else fail :bad_size) }
+//
+// Pressure acts once in every `pressure_period` steps, and moves a level by up to one block. So a
+// longer period makes lakes level out more slowly, and costs less for each step.
+pub fn World.new(width: Int, height: Int, length: Int, pressure_period: Period = 4) -> World
+    fails Problem {
+  shape = Layout.of(width, height, length) else fail :bad_size
+  World { grid: Grid(shape), pressure: Pressure(shape), pressure_period }
 }
 
 // The area that has every cell.
@@ -95,8 +108,10 @@ pub fn World.is_settled(self) -> Bool { @grid.is_settled() }
 
 // Moves the water on by one tick.
 pub fn World.step(edit self) {
+  @steps += 1
   if @is_settled() { return }
   @work += flow.run(edit @grid)
+  if @steps % @pressure_period == 0 { @work += @pressure.run(edit @grid) }
 }
 
 // Lists each cell whose depth isn't what it was at the last call, once and in no special order.

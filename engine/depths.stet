@@ -72,6 +72,18 @@ pub inline fn Depths.at_most(self, limit: Depths) -> Depths {
   @only(is_less).merged(limit.only(~is_less))
 }
 
+pub inline fn Depths.deeper_than(self, depth: Depth) -> u64 {
+  claim every lane in 0..64 { has_lane(result, lane) == (@at(lane) > depth) }
+
+  Depths.filled(all_lanes, depth).less_than(self)
+}
+
+pub inline fn Depths.excess_over(self, limit: Depths) -> Depths {
+  claim every lane in 0..64 { result.at(lane) == max(@at(lane) - limit.at(lane), 0) }
+
+  @minus(limit).only(limit.less_than(self))
+}
+
 // Adds lane by lane, modulo 8.
 pub inline fn Depths.plus(self, other: Depths) -> Depths {
   carry = @ones & other.ones

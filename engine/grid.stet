@@ -1,7 +1,7 @@
 // The world's blocks and water. Every change goes through this module, which logs it for the caller
 // and wakes the rows that it could set moving.
 import ./depths { Depth, Depths, has_lane }
-import ./layout { Cell, Layout, Span }
+import ./layout { Cell, Faces, Layout, Span }
 import ./row_set { RowSet }
 
 pub data Row {
@@ -12,6 +12,9 @@ pub data Row {
   open_east: u64 = 0,
   open_up: u64 = 0,
   open_south: u64 = 0,
+
+  // The lanes that have been disturbed since the last pressure pass.
+  stirred: u64 = 0,
 
   is_logged: Bool = false,
 }
@@ -32,6 +35,9 @@ pub type Grid {
   pub readonly awake: RowSet,
   awake_next: RowSet,
 
+  // The rows that have a stirred lane.
+  stirred: List<u32> = [],
+
   // What each changed row held when the caller last looked. A row is here at most once.
   log: List<LogEntry> = [],
 }
@@ -50,7 +56,7 @@ pub fn Grid.new(layout: Layout) -> Grid {
   grid
 }
 
-pub fn Grid.is_settled(self) -> Bool { @awake_next.size == 0 }
+pub fn Grid.is_settled(self) -> Bool { @awake_next.size == 0 and @stirred.is_empty() }
 
 pub fn Grid.start_step(edit self) {
   swap(edit @awake, edit @awake_next)
@@ -61,6 +67,30 @@ pub fn Grid.start_step(edit self) {
 pub inline fn Grid.supported(self, index: Int) -> u64 {
   below = @rows[index - @layout.y_stride]
   ~below.open_up | below.water.full()
+}
+
+pub inline fn Grid.resting(self, index: Int) -> u64 { @rows[index].water.wet() & @supported(index) }
+
+pub inline fn Grid.open_faces(self, index: Int) -> Faces {
+  row = @rows[index]
+  Faces {
+    east: row.open_east,
+    west: (row.open_east <<% 1) | (@rows[index - @layout.x_stride].open_east >> 63),
+    up: row.open_up,
+    down: @rows[index - @layout.y_stride].open_up,
+    south: row.open_south,
+    north: @rows[index - 1].open_south,
+  }
+}
+
+// Replaces what's in `spans` with the cells that have been disturbed since the last call.
+pub fn Grid.take_stirred(edit self, edit spans: List<Span>) {
+  spans.clear()
+  for index in @stirred {
+    spans.push(Span { row: index, lanes: replace(edit @rows[index].stirred, 0) })
+  }
+
+  @stirred.clear()
 }
 
 pub fn Grid.dig(edit self, span: Span) {
@@ -101,11 +131,14 @@ fn Grid.update_faces(edit self, index: Int) {
 }
 
 fn Grid.disturb_wet(edit self, index: Int, lanes: u64) {
-  if (lanes & @rows[index].water.wet()) != 0 { @disturb(index, lanes) }
+  wet = lanes & @rows[index].water.wet()
+  if wet != 0 { @disturb(index, wet) }
 }
 
 // Wakes a row in which these lanes have changed, and the water that was resting on them.
 inline fn Grid.disturb(edit self, index: Int, lanes: u64) {
+  if @rows[index].stirred == 0 { @stirred.push(u32(index)) }
+  @rows[index].stirred |= lanes
   @wake(index)
   above = index + @layout.y_stride
   if (lanes & @rows[index].open_up & @rows[above].water.wet()) != 0 { @wake(above) }

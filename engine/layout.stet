@@ -24,6 +24,20 @@ pub fn Area.new(a: Cell, b: Cell) -> Area {
 // Some of the cells in one row.
 pub data Span { row: Int, lanes: u64 }
 
+// Some faces of the cells in one row, as a set of lanes for each side.
+pub data Faces { east: u64, west: u64, up: u64, down: u64, south: u64, north: u64 }
+
+pub inline fn Faces.only(self, lanes: u64) -> Faces {
+  Faces {
+    east: @east & lanes,
+    west: @west & lanes,
+    up: @up & lanes,
+    down: @down & lanes,
+    south: @south & lanes,
+    north: @north & lanes,
+  }
+}
+
 // A row is 64 cells along x. Rows are numbered along z first, then x, then y, so each layer's rows
 // are together, and lower layers come first.
 //
@@ -77,6 +91,16 @@ pub fn Layout.is_at_east_edge(self, row: Int) -> Bool {
 pub fn Layout.first_cell(self, row: Int) -> Cell {
   in_layer = u32(row) % @y_stride
   Cell(Int(in_layer / @x_stride) * 64, @y_of(row), in_layer % @x_stride)
+}
+
+// Calls `visit` with the cells of each other row that lie across these faces. A span may be empty.
+pub inline fn Layout.visit_other_rows(self, row: Int, faces: Faces, visit: fn(Span)) {
+  visit(Span { row: row + 1, lanes: faces.south })
+  visit(Span { row: row - 1, lanes: faces.north })
+  visit(Span { row: row + @x_stride, lanes: faces.east >> 63 })
+  visit(Span { row: row - @x_stride, lanes: faces.west <<% 63 })
+  visit(Span { row: row + @y_stride, lanes: faces.up })
+  visit(Span { row: row - @y_stride, lanes: faces.down })
 }
 
 // An area's cells, a row at a time.

@@ -86,3 +86,59 @@ fn Model.move(edit self, from: Cell, to: Cell, units: Int) {
   @add(from, -units)
   @add(to, units)
 }
+
+// The height of a cell's surface, in units from the bottom of the world.
+pub fn Model.level(self, cell: Cell) -> Int { cell.y * 7 + @depth(cell) }
+
+pub data PlainPool { members: List<Cell>, surfaces: List<Cell>, openings: List<Cell> }
+
+pub fn Model.pools(self) -> List<PlainPool> {
+  var pools = List<PlainPool>(), taken = Set<Cell>()
+  for cell in cells_of(@area) {
+    if not @is_resting(cell) or taken.has(cell) { continue }
+    pool = @pool_at(cell)
+    taken.extend(pool.members)
+    pools.push(pool)
+  }
+
+  pools
+}
+
+pub fn Model.pool_at(self, start: Cell) -> PlainPool {
+  var found: List<Cell> = [start], known = Set.of([start]), next = 0
+  while found.get(next) is some(cell) {
+    next += 1
+    if not @is_resting(cell) { continue }
+    for (x, y, z) in [(1, 0, 0), (-1, 0, 0), (0, 0, 1), (0, 0, -1), (0, -1, 0), (0, 1, 0)] {
+      other = offset(cell, x, y, z)
+      if @is_open(cell, other) and (y < 1 or @depth(cell) == 7) and not known.has(other) {
+        known.add(other)
+        found.push(other)
+      }
+    }
+  }
+
+  members = found.filter(cell => @is_resting(cell))
+  PlainPool {
+    members,
+    surfaces: members.filter(cell => not @is_under_water(cell)),
+    openings: found.filter(cell => @depth(cell) < 7),
+  }
+}
+
+fn Model.is_under_water(self, cell: Cell) -> Bool {
+  above = offset(cell, 0, 1, 0)
+  @depth(cell) == 7 and @is_open(cell, above) and @depth(above) > 0
+}
+
+// Moves one unit at a time from a pool's highest surface to its lowest opening. Of cells that are
+// equally high, it may choose others than the package does.
+pub fn Model.level_out(edit self, pool: PlainPool) {
+  loop {
+    from = pool.surfaces.filter(cell => @depth(cell) > 0).max_by(cell => @level(cell)) else return
+    to = pool.openings.filter(cell => @depth(cell) < 7).min_by(cell => @level(cell)) else return
+    if @level(from) - @level(to) < 2 { return }
+    @add(from, -1)
+    @add(to, 1)
+  }
+}

@@ -2,9 +2,9 @@
 import random { Rng }
 
 import blockwater { Area, Cell, World }
-import ./plain { Model, cells_of, offset }
+import ./plain { Model, PlainPool, cells_of, offset }
 
-data Trial { rng: Rng, world: World, model: Model }
+data Trial { rng: Rng, world: World, model: Model, period: Int }
 
 // The world is solid but for a cave, which may lie across the seam between two rows, or fill a row
 // from end to end.
@@ -14,10 +14,11 @@ fn Trial.new(seed: Int) -> Trial {
   (from_x, width, length) = shapes[rng.below(shapes.size)]
   height = 1 + rng.below(7)
   cave = Area(Cell(from_x, 0, 0), Cell(width - 1, height - 1, length - 1))
-  var world = World(width, height, length)
+  period = 1 + rng.below(5)
+  var world = World(width, height, length, period)
   world.build(world.bounds())
   world.dig(cave)
-  var trial = Trial { rng, world, model: Model(cave) }
+  var trial = Trial { rng, world, model: Model(cave), period }
   for cell in cells_of(cave) {
     if trial.rng.below(4) == 0 { trial.build(cell.area()) }
   }
@@ -80,8 +81,51 @@ fn Trial.depths(self) -> List<Int> {
 fn Trial.step(edit self) {
   @world.step()
   @model.flow()
+  if @world.steps % @period == 0 { @follow_pressure() }
   expect @depths() == @model.depths
   expect @world.total_water() == @model.depths.sum()
+}
+
+// Checks a pressure pass, which is free to choose among equally high cells, and then copies it.
+fn Trial.follow_pressure(edit self) {
+  after = Model { ..@model, depths: @depths() }
+  expect after.depths.sum() == @model.depths.sum()
+  var touched = Set<Cell>()
+  for group in neighboring_pools(@model.pools()) {
+    cells = Set.of(group.flat_map(pool => pool.surfaces + pool.openings)).keys()
+    touched.extend(cells)
+    expect cells.sum(cell => after.depth(cell)) == cells.sum(cell => @model.depth(cell))
+
+    top = group.flat_map(pool => pool.surfaces).map(cell => @model.level(cell)).max() else 0
+    expect cells.all(cell => after.depth(cell) <= @model.depth(cell) or after.level(cell) < top)
+
+    if group is [pool] {
+      var expected = copy @model
+      expected.level_out(pool)
+      levels = cells.map(cell => (cell.y, after.depth(cell))).sorted()
+      expect levels == cells.map(cell => (cell.y, expected.depth(cell))).sorted()
+    }
+  }
+
+  for cell in cells_of(@model.area) {
+    expect touched.has(cell) or after.depth(cell) == @model.depth(cell)
+  }
+
+  @model = after
+}
+
+// Groups the pools that share an opening, where the order of leveling them matters.
+fn neighboring_pools(pools: [PlainPool]) -> List<List<PlainPool>> {
+  var groups = List<List<PlainPool>>()
+  for pool in pools {
+    joined = groups.filter(
+      group => group.any(other => other.openings.any(cell => pool.openings.has(cell)))
+    )
+    groups.retain(group => not joined.has(group))
+    groups.push(joined.flat_map(group => group) + [pool])
+  }
+
+  groups
 }
 
 fn Trial.settle(edit self) {
@@ -90,6 +134,12 @@ fn Trial.settle(edit self) {
   }
 
   expect @world.is_settled()
+
+  for cell in cells_of(@model.area) { expect @model.depth(cell) == 0 or @model.is_resting(cell) }
+  for pool in @model.pools() {
+    top = pool.members.map(cell => @model.level(cell)).max() else panic("a pool has a cell")
+    expect pool.openings.all(cell => @model.level(cell) >= top - 1)
+  }
 
   // The plain version agrees that there's nothing left to do.
   work = @world.work

@@ -1,0 +1,129 @@
+// Finds pools, along with the cells that each can give from and the cells that it can fill.
+//
+// A pool is a connected set of resting cells: wet ones that have a floor or a full cell below. So
+// only full cells pass pressure up or down, and falling water passes none.
+import ./grid { Grid }
+import ./layout { Faces, Span }
+
+// Cells of one row that a search has reached. Those that aren't members lie beside the pool.
+data Piece { row: u32, reached: u64, members: u64 }
+
+// Cells of one row, at height y.
+pub data Patch { row: u32, y: u32, lanes: u64 }
+
+// A pool's parts of its Survey's lists.
+pub data Pool { first_surface: Int, surfaces_end: Int, first_opening: Int, openings_end: Int }
+
+// The pools that have been found since the last `clear`. Its lists are reused from pass to pass.
+pub type Survey {
+  pub readonly pools: List<Pool> = [],
+  surfaces: List<Patch> = [],
+  openings: List<Patch> = [],
+
+  // This is also the search's queue.
+  pieces: List<Piece> = [],
+
+  // For each row, the lanes that a search mustn't enter again.
+  seen: List<u64>,
+}
+
+pub fn Survey.new(row_count: Size) -> Survey { Survey { seen: List.filled(row_count, u64(0)) } }
+
+// The top cell of each of a pool's columns, whether or not it's under a roof.
+pub fn Survey.surfaces_of(self, pool: Pool) -> [Patch] {
+  @surfaces[pool.first_surface..pool.surfaces_end]
+}
+
+// The cells with room that are in a pool, beside it, or on top of its full cells.
+pub fn Survey.openings_of(self, pool: Pool) -> [Patch] {
+  @openings[pool.first_opening..pool.openings_end]
+}
+
+// Forgets every pool, and returns how many rows they took to search.
+pub fn Survey.clear(edit self) -> Int {
+  searched = @pieces.size
+  for piece in @pieces { @seen[piece.row] = 0 }
+  @pieces.clear()
+  @pools.clear()
+  @surfaces.clear()
+  @openings.clear()
+  searched
+}
+
+// Finds each pool that has a cell in this span, unless it has been found already.
+pub inline fn Survey.add_pools_in(edit self, grid: Grid, span: Span) {
+  loop {
+    unseen = span.lanes & ~@seen[span.row]
+    if unseen == 0 { return }
+    resting = unseen & grid.resting(span.row)
+    if resting == 0 { return }
+    @add_pool(grid, Span { row: span.row, lanes: resting & ~(resting - 1) })
+  }
+}
+
+fn Survey.add_pool(edit self, grid: Grid, start: Span) {
+  (first_piece, first_surface, first_opening) = (@pieces.size, @surfaces.size, @openings.size)
+  @reach(grid, start)
+  var next = first_piece
+  while next < @pieces.size {
+    @explore(grid, @pieces[next])
+    next += 1
+  }
+
+  // A cell that's beside this pool may be beside another too.
+  for piece in @pieces[first_piece..] { @seen[piece.row] &= ~piece.reached | piece.members }
+  @pools.push(Pool {
+    first_surface,
+    surfaces_end: @surfaces.size,
+    first_opening,
+    openings_end: @openings.size,
+  })
+}
+
+// Claims these cells, and as much of their row as the pool covers from there.
+inline fn Survey.reach(edit self, grid: Grid, span: Span) {
+  unseen = ~@seen[span.row]
+  entered = span.lanes & unseen
+  if entered == 0 { return }
+  resting = grid.resting(span.row) & unseen
+  open = grid.rows[span.row].open_east & ~(u64(1) << 63)
+  members = fill_runs(entered & resting, open & resting & (resting >> 1))
+  reached = (entered | ((members & open) << 1) | ((members >> 1) & open) | members) & unseen
+  @seen[span.row] |= reached
+  @pieces.push(Piece { row: u32(span.row), reached, members })
+}
+
+// Records a piece's surfaces and openings, and goes on to the rows around it.
+inline fn Survey.explore(edit self, grid: Grid, piece: Piece) {
+  index = Int(piece.row)
+  full = grid.rows[index].water.full()
+  open = grid.open_faces(index)
+  covered = full & open.up & grid.rows[index + grid.layout.y_stride].water.wet()
+  add_patch(edit @surfaces, grid, piece, piece.members & ~covered)
+  add_patch(edit @openings, grid, piece, piece.reached & ~full)
+  if piece.members == 0 { return }
+  exits = Faces { ..open, up: open.up & full }.only(piece.members)
+  grid.layout.visit_other_rows(index, exits, span => @reach(grid, span))
+}
+
+inline fn add_patch(edit patches: List<Patch>, grid: Grid, piece: Piece, lanes: u64) {
+  if lanes != 0 {
+    patches.push(Patch { row: piece.row, y: u32(grid.layout.y_of(piece.row)), lanes })
+  }
+}
+
+// Adds to `seeds` every lane that's joined to one of them. Bit i of `links` joins lanes i and
+// i + 1.
+inline fn fill_runs(seeds: u64, links: u64) -> u64 {
+  if ((seeds ^ (seeds >> 1)) & links) == 0 { return seeds }
+
+  // In each round, bit i of `joined` says that lane i is joined to lane i + distance.
+  var filled = seeds, joined = links
+  for round in 0..6 {
+    distance = 1 << round
+    filled |= ((filled & joined) <<% distance) | ((filled >> distance) & joined)
+    joined &= joined >> distance
+  }
+
+  filled
+}
