@@ -8,14 +8,17 @@ pub module
 
 import ./engine/depths { has_lane }
 import ./engine/flow
+import ./engine/gauges
 import ./engine/grid { Grid }
 import ./engine/layout { Layout, lane_of }
 import ./engine/pressure { Pressure }
 
 pub type Cell = layout.Cell
 pub type Area = layout.Area
+pub type Side = layout.Side
 pub type Depth = depths.Depth
 pub type Change = grid.Change
+pub type Flow = gauges.Flow
 
 // A number of steps.
 pub type Period = Int where it >= 1
@@ -23,7 +26,7 @@ pub type Period = Int where it >= 1
 // The depth of a full cell.
 pub const full = 7
 
-pub type Problem = bad_size | outside(Cell) | holds_water
+pub type Problem = bad_size | outside(Cell) | holds_water | face_taken | no_such_device | not_a_gate
 
 Problem is Shown {
   fn text(self) -> Text {
@@ -31,14 +34,26 @@ Problem is Shown {
       :bad_size => "a world needs at least one cell, and fewer than 2^32 rows of 64"
       :outside(cell) => "({cell.x}, {cell.y}, {cell.z}) is outside the world"
       :holds_water => "the water has to be scooped out before a block is built there"
+      :face_taken => "another device is already on one of those faces"
+      :no_such_device => "the device has been removed"
+      :not_a_gate => "the device isn't a gate"
     }
   }
 }
+
+// Refers to a device in the world that returned it. Once that's removed, it refers to nothing.
+pub type Device { id: Int }
+
+Device is Equal
+
+type Kind = gate(Area, Side) | meter(Area, Side)
 
 pub type World {
   grid: Grid,
   pressure: Pressure,
   pressure_period: Period,
+  devices: Map<Int, Kind> = Map(),
+  next_device: Int = 0,
 
   pub readonly steps: Int = 0,
 
@@ -103,6 +118,36 @@ pub fn World.scoop(edit self, area: Area, units: Depth = full) -> Int fails Prob
   scooped
 }
 
+// Adds a closed gate that covers one side of an area. It's a thin sheet between two cells, so it
+// takes up no room, and can close under water.
+pub fn World.add_gate(edit self, area: Area, side: Side) -> Device fails Problem {
+  @add_on_faces(:gate(area, side), area, side, is_shut: true)
+}
+
+pub fn World.open_gate(edit self, gate: Device) fails Problem { @move_gate(gate, is_shut: false) }
+
+pub fn World.close_gate(edit self, gate: Device) fails Problem { @move_gate(gate, is_shut: true) }
+
+// Adds a meter that covers one side of an area. It only counts the water that passes.
+pub fn World.add_meter(edit self, area: Area, side: Side) -> Device fails Problem {
+  @add_on_faces(:meter(area, side), area, side, is_shut: false)
+}
+
+pub fn World.remove(edit self, device: Device) fails Problem {
+  match @devices.swap_remove(device.id) else fail :no_such_device {
+    :gate(area, side) | :meter(area, side) => @grid.unfit(device.id, area, side)
+  }
+
+  @grid.gauges.remove(device.id)
+}
+
+// How much water has passed a device. For a gate or a meter, that's what left its area through its
+// side, less what came back.
+pub fn World.flow(self, device: Device) -> Flow fails Problem {
+  if not @devices.has(device.id) { fail :no_such_device }
+  @grid.gauges.read(device.id, @steps)
+}
+
 // Whether a step would have nothing to do.
 pub fn World.is_settled(self) -> Bool { @grid.is_settled() }
 
@@ -110,6 +155,7 @@ pub fn World.is_settled(self) -> Bool { @grid.is_settled() }
 pub fn World.step(edit self) {
   @steps += 1
   if @is_settled() { return }
+  @grid.gauges.start_step(@steps)
   @work += flow.run(edit @grid)
   if @steps % @pressure_period == 0 { @work += @pressure.run(edit @grid) }
 }
@@ -118,12 +164,38 @@ pub fn World.step(edit self) {
 // The first call compares with an empty world.
 pub fn World.take_changes(edit self) -> List<Change> { @grid.take_changes() }
 
+fn World.add_on_faces(edit self, kind: Kind, area: Area, side: Side, is_shut: Bool) -> Device
+    fails Problem {
+  @check_inside(area)
+  for span in @spans(area.beyond(side)) {
+    if (@grid.fittings.taken(span.row, side.opposite()) & span.lanes) != 0 { fail :face_taken }
+  }
+
+  device = @register(kind)
+  @grid.fit(device.id, area, side, is_shut)
+  device
+}
+
+fn World.register(edit self, kind: Kind) -> Device {
+  id = @next_device
+  @next_device += 1
+  @devices[id] = kind
+  Device { id }
+}
+
+fn World.move_gate(edit self, gate: Device, is_shut: Bool) fails Problem {
+  kind = @devices.get(gate.id) else fail :no_such_device
+  :gate(area, side) = kind else fail :not_a_gate
+  @grid.fit(gate.id, area, side, is_shut)
+}
+
 fn World.spans(self, area: Area) -> layout.Spans fails Problem {
-  @check_inside(area.low)
-  @check_inside(area.high)
+  @check_inside(area)
   @grid.layout.spans(area)
 }
 
-fn World.check_inside(self, cell: Cell) fails Problem {
-  if not @grid.layout.has(cell) { fail :outside(cell) }
+fn World.check_inside(self, area: Area) fails Problem {
+  for cell in [area.low, area.high] {
+    if not @grid.layout.has(cell) { fail :outside(cell) }
+  }
 }

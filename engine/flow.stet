@@ -47,6 +47,7 @@ inline fn drop_row(edit grid: Grid, index: Int) {
   if result.fallen.wet() == 0 { return }
   grid.set_water(index, result.upper)
   grid.set_water(below, result.lower)
+  grid.record(index, :down, result.fallen)
 }
 
 inline fn share_along_x(edit grid: Grid, index: Int) {
@@ -59,6 +60,10 @@ inline fn share_along_x(edit grid: Grid, index: Int) {
   even = ripple(water, open & even_lanes, gives)
   odd = ripple(even.row, open & odd_lanes, gives)
   grid.set_water(index, odd.row)
+  if grid.rows[index].has_fittings {
+    grid.record(index, :east, even.forward.plus(odd.forward))
+    grid.record(index, :west, even.backward.plus(odd.backward))
+  }
 }
 
 // Shares between the last cell of a row and the first of the next, which ends the odd round on x.
@@ -82,6 +87,8 @@ inline fn share_across_seam(edit grid: Grid, west: Int, east: Int) {
   others = grid.rows[west].water.minus(last.shifted_up(63))
   grid.set_water(west, others.plus(result.first.shifted_up(63)))
   grid.set_water(east, result.second)
+  grid.record(west, :east, result.forward.shifted_up(63))
+  grid.record(east, :west, result.backward)
 }
 
 // Shares between each row whose z has this parity and the row to its south.
@@ -98,5 +105,7 @@ fn share_along_z(edit grid: Grid, start: Int, end: Int, parity: Int) {
     result = share(first, second, open & grid.supported(north), open & grid.supported(south))
     grid.set_water(north, result.first)
     grid.set_water(south, result.second)
+    grid.record(north, :south, result.forward)
+    grid.record(south, :north, result.backward)
   }
 }

@@ -1,7 +1,10 @@
 // The world's blocks and water. Every change goes through this module, which logs it for the caller
 // and wakes the rows that it could set moving.
+import hint
 import ./depths { Depth, Depths, has_lane }
-import ./layout { Cell, Faces, Layout, Span }
+import ./fittings { Fitting, Fittings }
+import ./gauges { Gauges }
+import ./layout { Area, Cell, Faces, Layout, Side, Span }
 import ./row_set { RowSet }
 
 pub data Row {
@@ -16,6 +19,7 @@ pub data Row {
   // The lanes that have been disturbed since the last pressure pass.
   stirred: u64 = 0,
 
+  has_fittings: Bool = false,
   is_logged: Bool = false,
 }
 
@@ -30,6 +34,9 @@ pub type Grid {
 
   // For each row, the lanes that aren't blocks. The padding around the world has none.
   pub readonly hollow: List<u64>,
+
+  pub readonly fittings: Fittings = Fittings(),
+  pub gauges: Gauges = Gauges(),
 
   // The rows that this step visits, and those that the next one will.
   pub readonly awake: RowSet,
@@ -105,6 +112,44 @@ pub fn Grid.build(edit self, span: Span) {
   @update_faces_around(span.row)
 }
 
+// Puts a device on the faces of one side of an area, or changes whether it's shut.
+pub fn Grid.fit(edit self, device: Int, area: Area, side: Side, is_shut: Bool) {
+  for (cells, facing, sign) in [
+    (area.edge(side), side, 1),
+    (area.beyond(side), side.opposite(), -1),
+  ] {
+    for span in @layout.spans(cells) {
+      @fittings.put(span.row, Fitting { device, side: facing, lanes: span.lanes, sign, is_shut })
+      @rows[span.row].has_fittings = true
+      @update_faces(span.row)
+    }
+  }
+}
+
+pub fn Grid.unfit(edit self, device: Int, area: Area, side: Side) {
+  for cells in [area.edge(side), area.beyond(side)] {
+    for span in @layout.spans(cells) {
+      @fittings.remove(span.row, device)
+      @rows[span.row].has_fittings = not @fittings.in_row(span.row).is_empty()
+      @update_faces(span.row)
+    }
+  }
+}
+
+// Tells the gauges that this water has left a row's cells through one side.
+pub inline fn Grid.record(edit self, index: Int, side: Side, moved: Depths) {
+  if @rows[index].has_fittings and moved.wet() != 0 { @record_at_fittings(index, side, moved) }
+}
+
+fn Grid.record_at_fittings(edit self, index: Int, side: Side, moved: Depths) {
+  hint.no_inline()
+  for fitting in @fittings.in_row(index) {
+    if fitting.side == side {
+      @gauges.record(fitting.device, fitting.sign * moved.only(fitting.lanes).total())
+    }
+  }
+}
+
 fn Grid.update_faces_around(edit self, index: Int) {
   for owner in [index, index - 1, index - @layout.x_stride, index - @layout.y_stride] {
     @update_faces(owner)
@@ -116,9 +161,10 @@ fn Grid.update_faces(edit self, index: Int) {
   hollow = @hollow[index]
   (east, above, south) = (index + @layout.x_stride, index + @layout.y_stride, index + 1)
   beyond_seam = if @layout.is_at_east_edge(index) { u64(0) } else { @hollow[east] <<% 63 }
-  open_east = hollow & ((hollow >> 1) | beyond_seam)
-  open_up = hollow & @hollow[above]
-  open_south = hollow & @hollow[south]
+  unshut = if @rows[index].has_fittings { @fittings.unshut(index) } else { Faces.all() }
+  open_east = hollow & ((hollow >> 1) | beyond_seam) & unshut.east
+  open_up = hollow & @hollow[above] & unshut.up
+  open_south = hollow & @hollow[south] & unshut.south
 
   edit row = @rows[index]
   changed_east = open_east ^ replace(edit row.open_east, open_east)

@@ -1,10 +1,32 @@
 // Positions in the world, and where each one is stored.
 import ./depths { Lane, all_lanes, lane_bit }
 
+pub table Side | dx: Int | dy: Int | dz: Int {
+  east         | 1       | 0       | 0
+  west         | -1      | 0       | 0
+  up           | 0       | 1       | 0
+  down         | 0       | -1      | 0
+  south        | 0       | 0       | 1
+  north        | 0       | 0       | -1
+}
+
+pub fn Side.opposite(self) -> Side {
+  match self {
+    :east => :west
+    :west => :east
+    :up => :down
+    :down => :up
+    :south => :north
+    :north => :south
+  }
+}
+
 // x runs east, y runs up and z runs south.
 pub data Cell { x: Int, y: Int, z: Int }
 
 pub fn Cell.new(x: Int, y: Int, z: Int) -> Cell { Cell { x, y, z } }
+
+pub fn Cell.toward(self, side: Side) -> Cell { Cell(@x + side.dx, @y + side.dy, @z + side.dz) }
 
 // The area that has just this cell.
 pub fn Cell.area(self) -> Area { Area(self, self) }
@@ -21,11 +43,56 @@ pub fn Area.new(a: Cell, b: Cell) -> Area {
   }
 }
 
+// The area's outermost cells on one side.
+pub fn Area.edge(self, side: Side) -> Area {
+  match side {
+    :east => Area(Cell { ..@low, x: @high.x }, @high)
+    :west => Area(@low, Cell { ..@high, x: @low.x })
+    :up => Area(Cell { ..@low, y: @high.y }, @high)
+    :down => Area(@low, Cell { ..@high, y: @low.y })
+    :south => Area(Cell { ..@low, z: @high.z }, @high)
+    :north => Area(@low, Cell { ..@high, z: @low.z })
+  }
+}
+
+// The cells just outside the area on one side.
+pub fn Area.beyond(self, side: Side) -> Area {
+  edge = @edge(side)
+  Area(edge.low.toward(side), edge.high.toward(side))
+}
+
 // Some of the cells in one row.
 pub data Span { row: Int, lanes: u64 }
 
 // Some faces of the cells in one row, as a set of lanes for each side.
 pub data Faces { east: u64, west: u64, up: u64, down: u64, south: u64, north: u64 }
+
+pub fn Faces.all() -> Faces {
+  Faces {
+    east: all_lanes,
+    west: all_lanes,
+    up: all_lanes,
+    down: all_lanes,
+    south: all_lanes,
+    north: all_lanes,
+  }
+}
+
+pub fn Faces.on(self, side: Side) -> edit u64 {
+  match side {
+    :east => @east
+    :west => @west
+    :up => @up
+    :down => @down
+    :south => @south
+    :north => @north
+  }
+}
+
+pub fn Faces.remove(edit self, side: Side, lanes: u64) {
+  edit faces = @on(side)
+  faces &= ~lanes
+}
 
 pub inline fn Faces.only(self, lanes: u64) -> Faces {
   Faces {

@@ -1,6 +1,6 @@
 // A plain version of the water, which looks at every cell at every step and never sleeps. It shares
 // no code with the package, apart from the types of its positions.
-import blockwater { Area, Cell }
+import blockwater { Area, Cell, Side }
 
 pub fn cells_of(area: Area) -> List<Cell> {
   var cells = List<Cell>()
@@ -23,8 +23,25 @@ pub fn is_in(area: Area, cell: Cell) -> Bool {
     and area.low.z <= cell.z <= area.high.z
 }
 
+// The faces on one side of an area, each as the cell inside and the cell outside.
+pub fn faces_of(area: Area, side: Side) -> List<(Cell, Cell)> {
+  cells_of(area)
+    .map(cell => (cell, offset(cell, side.dx, side.dy, side.dz)))
+    .filter(((_, outer)) => not is_in(area, outer))
+}
+
 // Everything outside the area is solid.
-pub data Model { area: Area, depths: List<Int>, blocks: List<Bool> }
+pub data Model {
+  area: Area,
+  depths: List<Int>,
+  blocks: List<Bool>,
+
+  // The faces that devices have shut, from both of their cells.
+  shut: Set<(Cell, Cell)> = Set(),
+
+  // How much went from one cell to another in the last `flow`.
+  moved: Map<(Cell, Cell), Int> = Map(),
+}
 
 pub fn Model.new(area: Area) -> Model {
   count = cells_of(area).size
@@ -45,7 +62,9 @@ pub fn Model.is_solid(self, cell: Cell) -> Bool { not is_in(@area, cell) or @blo
 
 pub fn Model.add(edit self, cell: Cell, units: Int) { @depths[@index(cell)] += units }
 
-pub fn Model.is_open(self, a: Cell, b: Cell) -> Bool { not @is_solid(a) and not @is_solid(b) }
+pub fn Model.is_open(self, a: Cell, b: Cell) -> Bool {
+  not @is_solid(a) and not @is_solid(b) and not @shut.has((a, b))
+}
 
 pub fn Model.is_resting(self, cell: Cell) -> Bool {
   below = offset(cell, 0, -1, 0)
@@ -54,6 +73,7 @@ pub fn Model.is_resting(self, cell: Cell) -> Bool {
 
 // One step of falling and spreading.
 pub fn Model.flow(edit self) {
+  @moved = Map()
   (low, high) = (@area.low, @area.high)
   for y in low.y..=high.y {
     layer = cells_of(Area(Cell(low.x, y, low.z), Cell(high.x, y, high.z)))
@@ -85,6 +105,8 @@ fn Model.move(edit self, from: Cell, to: Cell, units: Int) {
   if units == 0 or not @is_open(from, to) { return }
   @add(from, -units)
   @add(to, units)
+  @moved.get_or_insert((from, to), 0) += units
+  @moved.get_or_insert((to, from), 0) -= units
 }
 
 // The height of a cell's surface, in units from the bottom of the world.

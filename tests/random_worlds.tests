@@ -1,10 +1,12 @@
 // Runs the package beside the plain version, in small worlds that are edited at random.
 import random { Rng }
 
-import blockwater { Area, Cell, World }
-import ./plain { Model, PlainPool, cells_of, offset }
+import blockwater { Area, Cell, Device, Side, World }
+import ./plain { Model, PlainPool, cells_of, faces_of, is_in, offset }
 
-data Trial { rng: Rng, world: World, model: Model, period: Int }
+data Sheet { device: Device, is_gate: Bool, faces: List<(Cell, Cell)> }
+
+data Trial { rng: Rng, world: World, model: Model, period: Int, sheets: List<Sheet> = [] }
 
 // The world is solid but for a cave, which may lie across the seam between two rows, or fill a row
 // from end to end.
@@ -64,13 +66,53 @@ fn Trial.scoop(edit self, area: Area, units: Int) {
   expect @world.scoop(area, units) == before - @model.depths.sum()
 }
 
+// Adds a gate or a meter, unless it would stick out of the cave.
+fn Trial.add_sheet(edit self, area: Area, side: Side, is_gate: Bool) {
+  faces = faces_of(area, side)
+  if not faces.all(((_, outer)) => is_in(@model.area, outer)) { return }
+  if faces.any(
+    ((a, b)) => @sheets.any(sheet => sheet.faces.has((a, b)) or sheet.faces.has((b, a)))
+  ) {
+    expect @world.add_gate(area, side) fails :face_taken
+    return
+  }
+
+  device = if is_gate { @world.add_gate(area, side) } else { @world.add_meter(area, side) }
+  @sheets.push(Sheet { device, is_gate, faces })
+  @shut_faces(faces, is_gate)
+}
+
+fn Trial.shut_faces(edit self, faces: [(Cell, Cell)], is_shut: Bool) {
+  for face in faces.flat_map(((a, b)) => [(a, b), (b, a)]) {
+    if is_shut { @model.shut.add(face) } else { _ = @model.shut.swap_remove(face) }
+  }
+}
+
+fn Trial.move_a_gate(edit self) {
+  gates = @sheets.filter(sheet => sheet.is_gate)
+  gate = @rng.choice(gates) else return
+  is_shut = @rng.below(3) == 0
+  if is_shut { @world.close_gate(gate.device) } else { @world.open_gate(gate.device) }
+  @shut_faces(gate.faces, is_shut)
+}
+
+fn Trial.remove_a_sheet(edit self) {
+  if @sheets.is_empty() { return }
+  sheet = @sheets.swap_remove(@rng.below(@sheets.size))
+  @world.remove(sheet.device)
+  @shut_faces(sheet.faces, false)
+}
+
 fn Trial.edit_at_random(edit self) {
-  match @rng.below(8) {
+  match @rng.below(13) {
     0 => @build(@any_cell().area())
     1 => @dig(@any_cell().area())
     2 => @scoop(@small_area(), @rng.below(8))
-    3..=5 => @pour(@small_area(), 7)
-    else => @pour(@small_area(), @rng.below(8))
+    3 | 4 => @add_sheet(@small_area(), Side.all[@rng.below(6)], @rng.below(3) > 0)
+    5 | 6 => @move_a_gate()
+    7 => @remove_a_sheet()
+    8 | 9 => @pour(@small_area(), @rng.below(8))
+    else => @pour(@small_area(), 7)
   }
 }
 
@@ -81,9 +123,16 @@ fn Trial.depths(self) -> List<Int> {
 fn Trial.step(edit self) {
   @world.step()
   @model.flow()
-  if @world.steps % @period == 0 { @follow_pressure() }
+  if @world.steps % @period == 0 { @follow_pressure() } else { @check_readings() }
   expect @depths() == @model.depths
   expect @world.total_water() == @model.depths.sum()
+}
+
+fn Trial.check_readings(self) {
+  for sheet in @sheets {
+    expect @world.flow(sheet.device).last_step
+      == sheet.faces.sum(face => @model.moved.get(face) else 0)
+  }
 }
 
 // Checks a pressure pass, which is free to choose among equally high cells, and then copies it.
@@ -150,7 +199,7 @@ fn Trial.settle(edit self) {
 // Edits come both while the water is moving and after it has gone to sleep.
 test "water moves as the plain version says" (seed: Int) {
   var trial = Trial(seed)
-  for _ in 0..25 {
+  for _ in 0..40 {
     trial.edit_at_random()
     if trial.rng.below(3) == 0 { trial.settle() } else { trial.step() }
   }

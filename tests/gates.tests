@@ -1,0 +1,49 @@
+import blockwater { Area, Cell, Side, World }
+import ./scenes { picture, settle, world_of }
+
+test "a gate holds a lake back until it's opened, and again once it's closed" {
+  var world = world_of(["7#.", "7#.", "7#.", "7#.", "7.."])
+  gate = world.add_gate(Cell(1, 0, 0).area(), :east)
+  settle(edit world)
+  expect picture(world) == [".#.", "7#.", "7#.", "7#.", "77."]
+
+  world.open_gate(gate)
+  settle(edit world)
+  expect picture(world) == [".#.", ".#.", ".#.", "7#7", "777"]
+
+  world.close_gate(gate)
+  _ = world.scoop(Area(Cell(0, 0, 0), Cell(1, 4, 0)))
+  settle(edit world)
+  expect picture(world) == [".#.", ".#.", ".#.", ".#7", "..7"]
+}
+
+test "a gate is watertight on every side, even across a seam between rows" {
+  side = each(Side.all)
+  x = each(1, 63, 64)
+  cell = Cell(x, 1, 1)
+  var world = World(66, 3, 3)
+  gates = Side.all.map(each_side => world.add_gate(cell.area(), each_side))
+  _ = world.pour(world.bounds())
+  _ = world.scoop(cell.area())
+  settle(edit world)
+  expect world.depth_at(cell) == 0
+
+  world.open_gate(gates[Int(side)])
+  settle(edit world)
+  expect world.depth_at(cell) == 7
+}
+
+test "a device is refused if it would be at the world's edge, or on a face that has one" {
+  var world = World(4, 4, 4)
+  expect world.add_gate(Cell(3, 0, 0).area(), :east) fails :outside(Cell { x: 4, y: 0, z: 0 })
+  expect world.add_meter(Cell(Int.max_value(), 0, 0).area(), :east) fails :outside(_)
+  meter = world.add_meter(Area(Cell(0, 0, 0), Cell(1, 3, 3)), :east)
+  expect world.add_gate(Cell(2, 2, 2).area(), :west) fails :face_taken
+  expect world.open_gate(meter) fails :not_a_gate
+
+  world.remove(meter)
+  _ = world.add_gate(Cell(2, 2, 2).area(), :west)
+  expect world.flow(meter) fails :no_such_device
+  expect world.remove(meter) fails :no_such_device
+  expect world.close_gate(meter) fails :no_such_device
+}
