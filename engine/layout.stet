@@ -160,6 +160,12 @@ pub fn Layout.first_cell(self, row: Int) -> Cell {
   Cell(Int(in_layer / @x_stride) * 64, @y_of(row), in_layer % @x_stride)
 }
 
+// The cell that's next to this one on a side.
+pub fn Layout.neighbor(self, row: Int, lane: Lane, side: Side) -> Span {
+  x = lane + side.dx
+  Span { row: row + (x >> 6) * @x_stride + side.dy * @y_stride + side.dz, lanes: lane_bit(x & 63) }
+}
+
 // Calls `visit` with the cells of each other row that lie across these faces. A span may be empty.
 pub inline fn Layout.visit_other_rows(self, row: Int, faces: Faces, visit: fn(Span)) {
   visit(Span { row: row + 1, lanes: faces.south })

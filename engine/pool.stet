@@ -4,12 +4,16 @@
 // only full cells pass pressure up or down, and falling water passes none.
 import ./grid { Grid }
 import ./layout { Faces, Span }
+import ./routes { Link, Routes }
 
 // Cells of one row that a search has reached. Those that aren't members lie beside the pool.
-data Piece { row: u32, reached: u64, members: u64 }
+data Piece { row: u32, zone: u32, reached: u64, members: u64 }
 
 // Cells of one row, at height y.
-pub data Patch { row: u32, y: u32, lanes: u64 }
+pub data Patch { row: u32, y: u32, zone: u32, lanes: u64 }
+
+// An open gate or a meter that a search has come to, and the cell on its far side.
+data Crossing { from: u32, to: Span, device: Int, sign: Int }
 
 // A pool's parts of its Survey's lists.
 pub data Pool { first_surface: Int, surfaces_end: Int, first_opening: Int, openings_end: Int }
@@ -17,8 +21,15 @@ pub data Pool { first_surface: Int, surfaces_end: Int, first_opening: Int, openi
 // The pools that have been found since the last `clear`. Its lists are reused from pass to pass.
 pub type Survey {
   pub readonly pools: List<Pool> = [],
-  surfaces: List<Patch> = [],
-  openings: List<Patch> = [],
+
+  // The top cell of each of a pool's columns, whether or not it's under a roof.
+  pub readonly surfaces: List<Patch> = [],
+
+  // The cells with room that are in a pool, beside it, or on top of its full cells.
+  pub readonly openings: List<Patch> = [],
+
+  pub routes: Routes = Routes(),
+  crossings: List<Crossing> = [],
 
   // This is also the search's queue.
   pieces: List<Piece> = [],
@@ -28,16 +39,6 @@ pub type Survey {
 }
 
 pub fn Survey.new(row_count: Size) -> Survey { Survey { seen: List.filled(row_count, u64(0)) } }
-
-// The top cell of each of a pool's columns, whether or not it's under a roof.
-pub fn Survey.surfaces_of(self, pool: Pool) -> [Patch] {
-  @surfaces[pool.first_surface..pool.surfaces_end]
-}
-
-// The cells with room that are in a pool, beside it, or on top of its full cells.
-pub fn Survey.openings_of(self, pool: Pool) -> [Patch] {
-  @openings[pool.first_opening..pool.openings_end]
-}
 
 // Forgets every pool, and returns how many rows they took to search.
 pub fn Survey.clear(edit self) -> Int {
@@ -63,12 +64,14 @@ pub inline fn Survey.add_pools_in(edit self, grid: Grid, span: Span) {
 
 fn Survey.add_pool(edit self, grid: Grid, start: Span) {
   (first_piece, first_surface, first_opening) = (@pieces.size, @surfaces.size, @openings.size)
-  @reach(grid, start)
-  var next = first_piece
-  while next < @pieces.size {
-    @explore(grid, @pieces[next])
+  @add_zone(grid, start)
+  var next = 0
+  while @crossings.get(next) is some(crossing) {
     next += 1
+    if (crossing.to.lanes & ~@seen[crossing.to.row]) != 0 { @add_zone(grid, crossing.to) }
   }
+
+  if not @crossings.is_empty() { @link_zones(grid, first_piece) }
 
   // A cell that's beside this pool may be beside another too.
   for piece in @pieces[first_piece..] { @seen[piece.row] &= ~piece.reached | piece.members }
@@ -80,17 +83,53 @@ fn Survey.add_pool(edit self, grid: Grid, start: Span) {
   })
 }
 
+// Finds as much of a pool as can be reached from `start` without passing a gate or a meter.
+fn Survey.add_zone(edit self, grid: Grid, start: Span) {
+  zone = @routes.add_zone()
+  var next = @pieces.size
+  @reach(grid, start, zone)
+  while next < @pieces.size {
+    @explore(grid, @pieces[next])
+    next += 1
+  }
+}
+
+// Turns a pool's crossings into links, now that the zone of each cell is known.
+fn Survey.link_zones(edit self, grid: Grid, first_piece: Int) {
+  var by_row = Map<Int, List<Piece>>()
+  for piece in @pieces[first_piece..] {
+    if grid.rows[piece.row].has_fittings { by_row.get_or_insert(piece.row, []).push(piece) }
+  }
+
+  for crossing in @crossings {
+    piece = by_row.get(crossing.to.row)
+        ?.first_where(piece => (piece.reached & crossing.to.lanes) != 0)
+      else panic("every crossing has been followed")
+    if crossing.from < piece.zone {
+      @routes.add_link(Link {
+        from: crossing.from,
+        to: piece.zone,
+        device: crossing.device,
+        sign: crossing.sign,
+      })
+    }
+  }
+
+  @crossings.clear()
+}
+
 // Claims these cells, and as much of their row as the pool covers from there.
-inline fn Survey.reach(edit self, grid: Grid, span: Span) {
+inline fn Survey.reach(edit self, grid: Grid, span: Span, zone: u32) {
   unseen = ~@seen[span.row]
   entered = span.lanes & unseen
   if entered == 0 { return }
   resting = grid.resting(span.row) & unseen
-  open = grid.rows[span.row].open_east & ~(u64(1) << 63)
+  var open = grid.rows[span.row].open_east & ~(u64(1) << 63)
+  if grid.rows[span.row].has_fittings { open &= ~grid.fittings.taken(span.row, :east) }
   members = fill_runs(entered & resting, open & resting & (resting >> 1))
   reached = (entered | ((members & open) << 1) | ((members >> 1) & open) | members) & unseen
   @seen[span.row] |= reached
-  @pieces.push(Piece { row: u32(span.row), reached, members })
+  @pieces.push(Piece { row: u32(span.row), zone, reached, members })
 }
 
 // Records a piece's surfaces and openings, and goes on to the rows around it.
@@ -102,13 +141,35 @@ inline fn Survey.explore(edit self, grid: Grid, piece: Piece) {
   add_patch(edit @surfaces, grid, piece, piece.members & ~covered)
   add_patch(edit @openings, grid, piece, piece.reached & ~full)
   if piece.members == 0 { return }
-  exits = Faces { ..open, up: open.up & full }.only(piece.members)
-  grid.layout.visit_other_rows(index, exits, span => @reach(grid, span))
+  var exits = Faces { ..open, up: open.up & full }.only(piece.members)
+  if grid.rows[index].has_fittings { exits = @stop_at_fittings(grid, piece, exits) }
+  grid.layout.visit_other_rows(index, exits, span => @reach(grid, span, piece.zone))
+}
+
+// Sets aside the exits that have a device on them as crossings, and returns the rest.
+fn Survey.stop_at_fittings(edit self, grid: Grid, piece: Piece, exits: Faces) -> Faces {
+  var rest = copy exits
+  for fitting in grid.fittings.in_row(piece.row) {
+    var lanes = exits.on(fitting.side) & fitting.lanes
+    rest.remove(fitting.side, lanes)
+    while lanes != 0 {
+      to = grid.layout.neighbor(piece.row, lanes.trailing_zeros(), fitting.side)
+      @crossings.push(Crossing { from: piece.zone, to, device: fitting.device, sign: fitting.sign })
+      lanes &= lanes - 1
+    }
+  }
+
+  rest
 }
 
 inline fn add_patch(edit patches: List<Patch>, grid: Grid, piece: Piece, lanes: u64) {
   if lanes != 0 {
-    patches.push(Patch { row: piece.row, y: u32(grid.layout.y_of(piece.row)), lanes })
+    patches.push(Patch {
+      row: piece.row,
+      y: u32(grid.layout.y_of(piece.row)),
+      zone: piece.zone,
+      lanes,
+    })
   }
 }
 

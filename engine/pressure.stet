@@ -7,6 +7,7 @@ import ./depths { Depth, Depths, full_depth }
 import ./grid { Grid }
 import ./layout { Layout, Span }
 import ./pool { Patch, Pool, Survey }
+import ./routes { Routes }
 
 pub type Pressure {
   survey: Survey,
@@ -33,19 +34,20 @@ pub fn Pressure.run(edit self, edit grid: Grid) -> Int {
   }
 
   for at in 0..@survey.pools.size { @level(edit grid, @survey.pools[at]) }
+  @survey.routes.report(edit grid.gauges)
   @survey.clear()
 }
 
 // No cell gives more than it holds or takes more than fits, so a level moves by one block at most.
 fn Pressure.level(edit self, edit grid: Grid, pool: Pool) {
-  surfaces = @survey.surfaces_of(pool)
-  openings = @survey.openings_of(pool)
+  surfaces = @survey.surfaces[pool.first_surface..pool.surfaces_end]
+  openings = @survey.openings[pool.first_opening..pool.openings_end]
   @filled.count(grid, surfaces, (water, slot) => water.deeper_than(slot))
   @vacant.count(grid, openings, (water, slot) => ~water.deeper_than(slot))
   units = units_that_can_drop(@filled, @vacant)
   if units == 0 { return }
-  lower_surfaces(edit grid, surfaces, @filled.highest(units))
-  raise_openings(edit grid, openings, @vacant.lowest(units))
+  lower_surfaces(edit grid, edit @survey.routes, surfaces, @filled.highest(units))
+  raise_openings(edit grid, edit @survey.routes, openings, @vacant.lowest(units))
 }
 
 // A count for each slot. All those outside `low..end` are 0.
@@ -106,7 +108,7 @@ fn units_that_can_drop(filled: Tally, vacant: Tally) -> Int {
   most
 }
 
-fn lower_surfaces(edit grid: Grid, surfaces: [Patch], limit: Limit) {
+fn lower_surfaces(edit grid: Grid, edit routes: Routes, surfaces: [Patch], limit: Limit) {
   var left = limit.count
   for patch in surfaces {
     slot = limit.slot - Int(patch.y) * full_depth
@@ -119,11 +121,13 @@ fn lower_surfaces(edit grid: Grid, surfaces: [Patch], limit: Limit) {
       kept = Depths.filled(~chosen, slot + 1).plus(Depths.filled(chosen, slot))
     }
 
-    grid.set_water(patch.row, before.minus(before.excess_over(kept).only(patch.lanes)))
+    given = before.excess_over(kept).only(patch.lanes)
+    grid.set_water(patch.row, before.minus(given))
+    routes.add_gain(patch.zone, -given.total())
   }
 }
 
-fn raise_openings(edit grid: Grid, openings: [Patch], limit: Limit) {
+fn raise_openings(edit grid: Grid, edit routes: Routes, openings: [Patch], limit: Limit) {
   var left = limit.count
   for patch in openings {
     slot = limit.slot - Int(patch.y) * full_depth
@@ -136,7 +140,9 @@ fn raise_openings(edit grid: Grid, openings: [Patch], limit: Limit) {
       wanted = Depths.filled(~chosen, slot).plus(Depths.filled(chosen, slot + 1))
     }
 
-    grid.set_water(patch.row, before.plus(wanted.excess_over(before).only(patch.lanes)))
+    taken = wanted.excess_over(before).only(patch.lanes)
+    grid.set_water(patch.row, before.plus(taken))
+    routes.add_gain(patch.zone, taken.total())
   }
 }
 

@@ -1,4 +1,4 @@
-import blockwater { Area, Cell, Side, World }
+import blockwater { Area, Cell, Flow, Side, World }
 import ./scenes { picture, settle, world_of }
 
 test "a gate holds a lake back until it's opened, and again once it's closed" {
@@ -46,4 +46,29 @@ test "a device is refused if it would be at the world's edge, or on a face that 
   expect world.flow(meter) fails :no_such_device
   expect world.remove(meter) fails :no_such_device
   expect world.close_gate(meter) fails :no_such_device
+}
+
+test "each meter along a tunnel counts all that pressure sends past it" {
+  var world = world_of(["7###.", "7###.", "7###.", "7###.", "77777"])
+  down = world.add_meter(Cell(0, 1, 0).area(), :down)
+  along = world.add_meter(Cell(2, 0, 0).area(), :east)
+  against = world.add_meter(Cell(4, 1, 0).area(), :down)
+  for _ in 0..4 { world.step() }
+  expect world.flow(along) == Flow { last_step: 7, total: 7 }
+
+  settle(edit world)
+  world.step()
+  expect [down, along, against].map(meter => world.flow(meter).total) == [14, 14, -14]
+  expect world.flow(along).last_step == 0
+}
+
+test "two gates side by side share the flow" {
+  var world = World(3, 5, 2)
+  world.build(Area(Cell(1, 1, 0), Cell(1, 4, 1)))
+  _ = world.pour(Area(Cell(0, 0, 0), Cell(2, 0, 1)))
+  _ = world.pour(Area(Cell(0, 0, 0), Cell(0, 4, 1)))
+  gates = [0, 1].map(z => world.add_gate(Cell(1, 0, z).area(), :east))
+  for gate in gates { world.open_gate(gate) }
+  settle(edit world)
+  expect gates.map(gate => world.flow(gate).total) == [14, 14]
 }

@@ -221,3 +221,22 @@ test "the listed changes keep a caller's copy of the world exact" (seed: Int) {
     expect mirror.depths == trial.depths()
   }
 }
+
+test "the readings around a box add up to what it gained or lost" (seed: Int) {
+  var trial = Trial(seed)
+  box = trial.small_area()
+  for side in Side.all { trial.add_sheet(box, side, is_gate: trial.rng.below(3) == 0) }
+  around = trial.sheets.map(sheet => sheet.device)
+  for _ in 0..20 {
+    trial.pour(trial.small_area(), 7)
+    trial.scoop(trial.small_area(), trial.rng.below(8))
+    trial.add_sheet(trial.small_area(), Side.all[trial.rng.below(6)], is_gate: false)
+    trial.move_a_gate()
+    for _ in 0..3 {
+      before = cells_of(box).sum(cell => trial.model.depth(cell))
+      trial.step()
+      after = cells_of(box).sum(cell => trial.model.depth(cell))
+      expect around.sum(device => trial.world.flow(device).last_step) == before - after
+    }
+  }
+}
