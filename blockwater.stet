@@ -11,6 +11,7 @@ import ./engine/flow
 import ./engine/gauges
 import ./engine/grid { Grid }
 import ./engine/layout { Layout, lane_of }
+import ./engine/machines { Machine, Machines }
 import ./engine/pressure { Pressure }
 
 pub type Cell = layout.Cell
@@ -20,13 +21,23 @@ pub type Depth = depths.Depth
 pub type Change = grid.Change
 pub type Flow = gauges.Flow
 
+// The most units that a device moves in a step. At 0 it's switched off.
+pub type Rate = Depth
+
 // A number of steps.
 pub type Period = Int where it >= 1
 
 // The depth of a full cell.
 pub const full = 7
 
-pub type Problem = bad_size | outside(Cell) | holds_water | face_taken | no_such_device | not_a_gate
+pub type Problem =
+  | bad_size
+  | outside(Cell)
+  | holds_water
+  | face_taken
+  | no_such_device
+  | not_a_gate
+  | has_no_rate
 
 Problem is Shown {
   fn text(self) -> Text {
@@ -37,6 +48,7 @@ Problem is Shown {
       :face_taken => "another device is already on one of those faces"
       :no_such_device => "the device has been removed"
       :not_a_gate => "the device isn't a gate"
+      :has_no_rate => "a gate or a meter has no rate"
     }
   }
 }
@@ -46,13 +58,14 @@ pub type Device { id: Int }
 
 Device is Equal
 
-type Kind = gate(Area, Side) | meter(Area, Side)
+type Kind = gate(Area, Side) | meter(Area, Side) | machine
 
 pub type World {
   grid: Grid,
   pressure: Pressure,
   pressure_period: Period,
   devices: Map<Int, Kind> = Map(),
+  machines: Machines = Machines(),
   next_device: Int = 0,
 
   pub readonly steps: Int = 0,
@@ -133,9 +146,25 @@ pub fn World.add_meter(edit self, area: Area, side: Side) -> Device fails Proble
   @add_on_faces(:meter(area, side), area, side, is_shut: false)
 }
 
+// Adds a source, which puts water in a cell at each step, as long as the cell has room.
+pub fn World.add_source(edit self, cell: Cell, rate: Rate) -> Device fails Problem {
+  @add_in_cell(Machine { job: :source, cell, rate })
+}
+
+// Adds a drain, which takes water from a cell at each step.
+pub fn World.add_drain(edit self, cell: Cell, rate: Rate) -> Device fails Problem {
+  @add_in_cell(Machine { job: :drain, cell, rate })
+}
+
+pub fn World.set_rate(edit self, device: Device, rate: Rate) fails Problem {
+  if @kind_of(device) is :gate(_, _) | :meter(_, _) { fail :has_no_rate }
+  @machines.set_rate(edit @grid, device.id, rate)
+}
+
 pub fn World.remove(edit self, device: Device) fails Problem {
   match @devices.swap_remove(device.id) else fail :no_such_device {
     :gate(area, side) | :meter(area, side) => @grid.unfit(device.id, area, side)
+    :machine => @machines.remove(edit @grid, device.id)
   }
 
   @grid.gauges.remove(device.id)
@@ -156,7 +185,10 @@ pub fn World.step(edit self) {
   @steps += 1
   if @is_settled() { return }
   @grid.gauges.start_step(@steps)
-  @work += flow.run(edit @grid)
+  outcome = @machines.run(edit @grid)
+  @added += outcome.added
+  @removed += outcome.removed
+  @work += outcome.work + flow.run(edit @grid)
   if @steps % @pressure_period == 0 { @work += @pressure.run(edit @grid) }
 }
 
@@ -176,6 +208,17 @@ fn World.add_on_faces(edit self, kind: Kind, area: Area, side: Side, is_shut: Bo
   device
 }
 
+fn World.add_in_cell(edit self, machine: Machine) -> Device fails Problem {
+  @check_inside(machine.cell.area())
+  device = @register(:machine)
+  @machines.add(edit @grid, device.id, machine)
+  device
+}
+
+fn World.kind_of(self, device: Device) -> Kind fails Problem {
+  @devices.get(device.id) else fail :no_such_device
+}
+
 fn World.register(edit self, kind: Kind) -> Device {
   id = @next_device
   @next_device += 1
@@ -184,8 +227,7 @@ fn World.register(edit self, kind: Kind) -> Device {
 }
 
 fn World.move_gate(edit self, gate: Device, is_shut: Bool) fails Problem {
-  kind = @devices.get(gate.id) else fail :no_such_device
-  :gate(area, side) = kind else fail :not_a_gate
+  :gate(area, side) = @kind_of(gate) else fail :not_a_gate
   @grid.fit(gate.id, area, side, is_shut)
 }
 

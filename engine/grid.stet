@@ -6,6 +6,7 @@ import ./fittings { Fitting, Fittings }
 import ./gauges { Gauges }
 import ./layout { Area, Cell, Faces, Layout, Side, Span }
 import ./row_set { RowSet }
+import ./sleepers { Sleepers }
 
 pub data Row {
   water: Depths = Depths {},
@@ -20,6 +21,7 @@ pub data Row {
   stirred: u64 = 0,
 
   has_fittings: Bool = false,
+  has_sleepers: Bool = false,
   is_logged: Bool = false,
 }
 
@@ -37,6 +39,7 @@ pub type Grid {
 
   pub readonly fittings: Fittings = Fittings(),
   pub gauges: Gauges = Gauges(),
+  pub sleepers: Sleepers = Sleepers(),
 
   // The rows that this step visits, and those that the next one will.
   pub readonly awake: RowSet,
@@ -63,7 +66,9 @@ pub fn Grid.new(layout: Layout) -> Grid {
   grid
 }
 
-pub fn Grid.is_settled(self) -> Bool { @awake_next.size == 0 and @stirred.is_empty() }
+pub fn Grid.is_settled(self) -> Bool {
+  @awake_next.size == 0 and @stirred.is_empty() and @sleepers.are_all_asleep()
+}
 
 pub fn Grid.start_step(edit self) {
   swap(edit @awake, edit @awake_next)
@@ -102,6 +107,7 @@ pub fn Grid.take_stirred(edit self, edit spans: List<Span>) {
 
 pub fn Grid.dig(edit self, span: Span) {
   @hollow[span.row] |= span.lanes
+  @wake_machines(span)
   @update_faces_around(span.row)
 }
 
@@ -185,9 +191,22 @@ fn Grid.disturb_wet(edit self, index: Int, lanes: u64) {
 inline fn Grid.disturb(edit self, index: Int, lanes: u64) {
   if @rows[index].stirred == 0 { @stirred.push(u32(index)) }
   @rows[index].stirred |= lanes
+  @wake_machines(Span { row: index, lanes })
   @wake(index)
   above = index + @layout.y_stride
   if (lanes & @rows[index].open_up & @rows[above].water.wet()) != 0 { @wake(above) }
+}
+
+// Rests a machine until this cell is disturbed.
+pub fn Grid.put_to_sleep(edit self, device: Int, cell: Span) {
+  @sleepers.add_asleep(device, cell)
+  @rows[cell.row].has_sleepers = true
+}
+
+pub inline fn Grid.wake_machines(edit self, cells: Span) {
+  if not @rows[cells.row].has_sleepers { return }
+  @sleepers.wake(cells)
+  @rows[cells.row].has_sleepers = @sleepers.has_row(cells.row)
 }
 
 // The row is visited for the rest of this step, and all of the next.

@@ -6,7 +6,16 @@ import ./plain { Model, PlainPool, cells_of, faces_of, is_in, offset }
 
 data Sheet { device: Device, is_gate: Bool, faces: List<(Cell, Cell)> }
 
-data Trial { rng: Rng, world: World, model: Model, period: Int, sheets: List<Sheet> = [] }
+data Tap { device: Device, cell: Cell, is_source: Bool, rate: Int }
+
+data Trial {
+  rng: Rng,
+  world: World,
+  model: Model,
+  period: Int,
+  sheets: List<Sheet> = [],
+  taps: List<Tap> = [],
+}
 
 // The world is solid but for a cave, which may lie across the seam between two rows, or fill a row
 // from end to end.
@@ -103,15 +112,34 @@ fn Trial.remove_a_sheet(edit self) {
   @shut_faces(sheet.faces, false)
 }
 
+// Adds a source or a drain. No two share a cell, so the order that they run in doesn't matter.
+fn Trial.add_tap(edit self, is_source: Bool) {
+  (cell, rate) = (@any_cell(), @rng.below(8))
+  if @taps.any(tap => tap.cell == cell) { return }
+  device = if is_source { @world.add_source(cell, rate) } else { @world.add_drain(cell, rate) }
+  @taps.push(Tap { device, cell, is_source, rate })
+}
+
+fn Trial.change_a_tap(edit self) {
+  if @taps.is_empty() { return }
+  tap = @taps.swap_remove(@rng.below(@taps.size))
+  if @rng.below(2) == 0 { return @world.remove(tap.device) }
+  rate = @rng.below(8)
+  @world.set_rate(tap.device, rate)
+  @taps.push(Tap { ..tap, rate })
+}
+
 fn Trial.edit_at_random(edit self) {
-  match @rng.below(13) {
+  match @rng.below(16) {
     0 => @build(@any_cell().area())
     1 => @dig(@any_cell().area())
     2 => @scoop(@small_area(), @rng.below(8))
     3 | 4 => @add_sheet(@small_area(), Side.all[@rng.below(6)], @rng.below(3) > 0)
     5 | 6 => @move_a_gate()
     7 => @remove_a_sheet()
-    8 | 9 => @pour(@small_area(), @rng.below(8))
+    8 => @add_tap(is_source: @rng.below(2) == 0)
+    9 | 10 => @change_a_tap()
+    11 | 12 => @pour(@small_area(), @rng.below(8))
     else => @pour(@small_area(), 7)
   }
 }
@@ -122,6 +150,13 @@ fn Trial.depths(self) -> List<Int> {
 
 fn Trial.step(edit self) {
   @world.step()
+  for tap in @taps {
+    room = if @model.is_solid(tap.cell) { 0 } else { 7 - @model.depth(tap.cell) }
+    units = min(tap.rate, if tap.is_source { room } else { @model.depth(tap.cell) })
+    @model.add(tap.cell, if tap.is_source { units } else { -units })
+    expect @world.flow(tap.device).last_step == units
+  }
+
   @model.flow()
   if @world.steps % @period == 0 { @follow_pressure() } else { @check_readings() }
   expect @depths() == @model.depths
@@ -178,7 +213,16 @@ fn neighboring_pools(pools: [PlainPool]) -> List<List<PlainPool>> {
 }
 
 fn Trial.settle(edit self) {
-  for _ in 0..2000 {
+  // A source and a drain can keep water moving forever, so one kind is switched off.
+  stops_sources = @rng.below(3) > 0
+  for edit tap in @taps {
+    if tap.is_source == stops_sources {
+      tap.rate = 0
+      @world.set_rate(tap.device, 0)
+    }
+  }
+
+  for _ in 0..5000 {
     if not @world.is_settled() { @step() }
   }
 
