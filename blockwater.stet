@@ -58,7 +58,7 @@ pub type Device { id: Int }
 
 Device is Equal
 
-type Kind = gate(Area, Side) | meter(Area, Side) | machine
+type Kind = gate(Area, Side) | meter(Area, Side) | pump(Cell, Side) | source_or_drain
 
 pub type World {
   grid: Grid,
@@ -95,8 +95,7 @@ pub fn World.total_water(self) -> Int { @added - @removed }
 
 // Returns none for a cell that's outside the world, and 0 for a block.
 pub fn World.depth_at(self, cell: Cell) -> Depth? {
-  if not @grid.layout.has(cell) { return none }
-  @grid.rows[@grid.layout.row_of(cell)].water.at(lane_of(cell))
+  if @grid.layout.has(cell) { @grid.depth_at(cell) } else { none }
 }
 
 // Whether a cell is a block. Everything outside the world is.
@@ -146,6 +145,15 @@ pub fn World.add_meter(edit self, area: Area, side: Side) -> Device fails Proble
   @add_on_faces(:meter(area, side), area, side, is_shut: false)
 }
 
+// Adds a pump on one side of a cell, which pushes that cell's water into the next. If that one is
+// full, the water comes out of its pool at the nearest opening, however high. So a pump can feed a
+// pipe. Even when it's off, no water runs through it by itself.
+pub fn World.add_pump(edit self, intake: Cell, side: Side, rate: Rate) -> Device fails Problem {
+  device = @add_on_faces(:pump(intake, side), intake.area(), side, is_shut: true)
+  @machines.add(edit @grid, device.id, Machine { job: :pump(side), cell: intake, rate })
+  device
+}
+
 // Adds a source, which puts water in a cell at each step, as long as the cell has room.
 pub fn World.add_source(edit self, cell: Cell, rate: Rate) -> Device fails Problem {
   @add_in_cell(Machine { job: :source, cell, rate })
@@ -164,7 +172,11 @@ pub fn World.set_rate(edit self, device: Device, rate: Rate) fails Problem {
 pub fn World.remove(edit self, device: Device) fails Problem {
   match @devices.swap_remove(device.id) else fail :no_such_device {
     :gate(area, side) | :meter(area, side) => @grid.unfit(device.id, area, side)
-    :machine => @machines.remove(edit @grid, device.id)
+    :source_or_drain => @machines.remove(edit @grid, device.id)
+    :pump(intake, side) => {
+      @machines.remove(edit @grid, device.id)
+      @grid.unfit(device.id, intake.area(), side)
+    }
   }
 
   @grid.gauges.remove(device.id)
@@ -185,7 +197,7 @@ pub fn World.step(edit self) {
   @steps += 1
   if @is_settled() { return }
   @grid.gauges.start_step(@steps)
-  outcome = @machines.run(edit @grid)
+  outcome = @machines.run(edit @grid, edit @pressure)
   @added += outcome.added
   @removed += outcome.removed
   @work += outcome.work + flow.run(edit @grid)
@@ -210,7 +222,7 @@ fn World.add_on_faces(edit self, kind: Kind, area: Area, side: Side, is_shut: Bo
 
 fn World.add_in_cell(edit self, machine: Machine) -> Device fails Problem {
   @check_inside(machine.cell.area())
-  device = @register(:machine)
+  device = @register(:source_or_drain)
   @machines.add(edit @grid, device.id, machine)
   device
 }

@@ -4,7 +4,7 @@ import hint
 import ./depths { Depth, Depths, has_lane }
 import ./fittings { Fitting, Fittings }
 import ./gauges { Gauges }
-import ./layout { Area, Cell, Faces, Layout, Side, Span }
+import ./layout { Area, Cell, Faces, Layout, Side, Span, lane_of }
 import ./row_set { RowSet }
 import ./sleepers { Sleepers }
 
@@ -212,6 +212,10 @@ pub inline fn Grid.wake_machines(edit self, cells: Span) {
 // The row is visited for the rest of this step, and all of the next.
 inline fn Grid.wake(edit self, index: Int) {
   if @awake_next.add(index) { _ = @awake.add(index) }
+}
+
+pub fn Grid.depth_at(self, cell: Cell) -> Depth {
+  @rows[@layout.row_of(cell)].water.at(lane_of(cell))
 }
 
 pub fn Grid.has_water(self, span: Span) -> Bool { (@rows[span.row].water.wet() & span.lanes) != 0 }

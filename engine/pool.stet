@@ -28,6 +28,12 @@ pub type Survey {
   // The cells with room that are in a pool, beside it, or on top of its full cells.
   pub readonly openings: List<Patch> = [],
 
+  // The cells of the pools in rows where a machine is asleep.
+  pub readonly near_sleepers: List<Span> = [],
+
+  // How much more room the search has to find before it may stop early, if it may.
+  room_wanted: Int? = none,
+
   pub routes: Routes = Routes(),
   crossings: List<Crossing> = [],
 
@@ -48,6 +54,7 @@ pub fn Survey.clear(edit self) -> Int {
   @pools.clear()
   @surfaces.clear()
   @openings.clear()
+  @near_sleepers.clear()
   searched
 }
 
@@ -62,11 +69,21 @@ pub inline fn Survey.add_pools_in(edit self, grid: Grid, span: Span) {
   }
 }
 
+// Finds the part of a cell's pool that's nearest to it and has room for this many units, or the
+// whole pool if it hasn't that much. A pump would otherwise search all of a lake at every step.
+pub fn Survey.add_nearest_room(edit self, grid: Grid, cell: Span, units: Int) {
+  @room_wanted = units
+  @add_pools_in(grid, cell)
+  @room_wanted = none
+}
+
+inline fn Survey.has_enough_room(self) -> Bool { @room_wanted is some(units) and units <= 0 }
+
 fn Survey.add_pool(edit self, grid: Grid, start: Span) {
   (first_piece, first_surface, first_opening) = (@pieces.size, @surfaces.size, @openings.size)
   @add_zone(grid, start)
   var next = 0
-  while @crossings.get(next) is some(crossing) {
+  while @crossings.get(next) is some(crossing) and not @has_enough_room() {
     next += 1
     if (crossing.to.lanes & ~@seen[crossing.to.row]) != 0 { @add_zone(grid, crossing.to) }
   }
@@ -88,7 +105,7 @@ fn Survey.add_zone(edit self, grid: Grid, start: Span) {
   zone = @routes.add_zone()
   var next = @pieces.size
   @reach(grid, start, zone)
-  while next < @pieces.size {
+  while next < @pieces.size and not @has_enough_room() {
     @explore(grid, @pieces[next])
     next += 1
   }
@@ -102,9 +119,10 @@ fn Survey.link_zones(edit self, grid: Grid, first_piece: Int) {
   }
 
   for crossing in @crossings {
+    // A search that stopped early hasn't followed every crossing.
     piece = by_row.get(crossing.to.row)
         ?.first_where(piece => (piece.reached & crossing.to.lanes) != 0)
-      else panic("every crossing has been followed")
+      else continue
     if crossing.from < piece.zone {
       @routes.add_link(Link {
         from: crossing.from,
@@ -140,7 +158,15 @@ inline fn Survey.explore(edit self, grid: Grid, piece: Piece) {
   covered = full & open.up & grid.rows[index + grid.layout.y_stride].water.wet()
   add_patch(edit @surfaces, grid, piece, piece.members & ~covered)
   add_patch(edit @openings, grid, piece, piece.reached & ~full)
+  if edit @room_wanted is some(units) {
+    units -= grid.rows[index].water.room().only(piece.reached).total()
+  }
+
   if piece.members == 0 { return }
+  if grid.rows[index].has_sleepers {
+    @near_sleepers.push(Span { row: index, lanes: piece.members })
+  }
+
   var exits = Faces { ..open, up: open.up & full }.only(piece.members)
   if grid.rows[index].has_fittings { exits = @stop_at_fittings(grid, piece, exits) }
   grid.layout.visit_other_rows(index, exits, span => @reach(grid, span, piece.zone))

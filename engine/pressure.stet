@@ -33,9 +33,27 @@ pub fn Pressure.run(edit self, edit grid: Grid) -> Int {
     grid.layout.visit_other_rows(span.row, exits, next => @survey.add_pools_in(grid, next))
   }
 
+  for span in @survey.near_sleepers { grid.wake_machines(span) }
   for at in 0..@survey.pools.size { @level(edit grid, @survey.pools[at]) }
   @survey.routes.report(edit grid.gauges)
   @survey.clear()
+}
+
+// How much water a push delivered, and how many rows it searched.
+pub data Push { units: Int, work: Int }
+
+// Forces up to `units` of new water into the pool of a full cell. It comes out at the nearest
+// openings, however high they are.
+pub fn Pressure.push(edit self, edit grid: Grid, cell: Span, units: Int) -> Push {
+  @survey.add_nearest_room(grid, cell, units)
+  @vacant.count(grid, @survey.openings, (water, slot) => ~water.deeper_than(slot))
+  delivered = min(units, @vacant.total())
+  if delivered > 0 {
+    raise_openings(edit grid, edit @survey.routes, @survey.openings, @vacant.lowest(delivered))
+  }
+
+  @survey.routes.report(edit grid.gauges)
+  Push { units: delivered, work: @survey.clear() }
 }
 
 // No cell gives more than it holds or takes more than fits, so a level moves by one block at most.
@@ -72,6 +90,10 @@ inline fn Tally.count(edit self, grid: Grid, patches: [Patch], select: fn(Depths
       @counts[bottom + slot] += (select(water, slot) & patch.lanes).count_ones()
     }
   }
+}
+
+fn Tally.total(self) -> Int {
+  if @low < @end { @counts[@low..@end].sum() } else { 0 }
 }
 
 fn Tally.highest(self, units: Int) -> Limit {

@@ -1,4 +1,4 @@
-import blockwater { Cell, Flow, World }
+import blockwater { Area, Cell, Flow, World }
 import ./scenes { picture, settle, world_of }
 
 test "a source fills a basin up to its own cell, and then sleeps until there's room" {
@@ -53,4 +53,65 @@ test "a machine has to be in the world, and only a machine has a rate" {
   expect world.set_rate(source, 1) fails :no_such_device
   settle(edit world)
   expect world.total_water() == 0
+}
+
+test "a pump lifts water up a bent pipe, and a meter in the pipe counts it" {
+  var world = world_of([
+    "####.",
+    "7###.",
+    "7##..",
+    "7##.#",
+    "7...#",
+  ])
+
+  _ = world.add_source(Cell(0, 3, 0), 7)
+  pump = world.add_pump(Cell(0, 0, 0), :east, 7)
+  meter = world.add_meter(Cell(3, 1, 0).area(), :up)
+  settle(edit world)
+  expect picture(world) == [
+    "####7",
+    "7###7",
+    "7##77",
+    "7##7#",
+    "7777#",
+  ]
+
+  expect world.flow(pump).total == 8 * 7 and world.flow(meter).total == 4 * 7
+}
+
+test "a pump under a lake keeps its full rate, and searches only near its outlet" {
+  var world = World(400, 6, 100, pressure_period: 1000)
+  world.build(Area(Cell(0, 0, 1), Cell(1, 5, 99)))
+  world.build(Area(Cell(1, 1, 0), Cell(1, 5, 0)))
+  pump = world.add_pump(Cell(0, 0, 0), :east, 0)
+  _ = world.pour(Area(Cell(0, 0, 0), Cell(399, 2, 99)))
+  settle(edit world)
+
+  world.set_rate(pump, 5)
+  work = world.work
+  for _ in 0..4 { world.step() }
+  expect world.flow(pump) == Flow { last_step: 5, total: 20 }
+  expect world.work - work < 200  // The lake has 2,100 rows.
+}
+
+test "a pump that's off lets nothing run back" {
+  var world = world_of([".#7", "..7"])
+  pump = world.add_pump(Cell(1, 0, 0), :east, 0)
+  settle(edit world)
+  expect picture(world) == [".#7", "..7"]
+  world.remove(pump)
+  settle(edit world)
+  expect picture(world)[0] == ".#."
+}
+
+test "a blocked pump sleeps, and starts again when a distant gate opens" {
+  var world = world_of(["7#########.", "7777777777."])
+  pump = world.add_pump(Cell(0, 0, 0), :east, 7)
+  gate = world.add_gate(Cell(9, 0, 0).area(), :east)
+  settle(edit world)
+  expect world.flow(pump).total == 0 and world.depth_at(Cell(10, 0, 0)) == 0
+
+  world.open_gate(gate)
+  settle(edit world)
+  expect picture(world) == [".#########7", ".7777777777"]
 }

@@ -164,3 +164,27 @@ pub fn Model.level_out(edit self, pool: PlainPool) {
     @add(to, 1)
   }
 }
+
+// Divides the cells into groups that have no open face between them.
+pub fn Model.spaces(self) -> List<List<Cell>> {
+  var spaces = List<List<Cell>>(), known = Set<Cell>()
+  for start in cells_of(@area) {
+    if known.has(start) { continue }
+    known.add(start)
+    var space: List<Cell> = [start], next = 0
+    while space.get(next) is some(cell) {
+      next += 1
+      for side in Side.all {
+        other = offset(cell, side.dx, side.dy, side.dz)
+        if @is_open(cell, other) and not known.has(other) {
+          known.add(other)
+          space.push(other)
+        }
+      }
+    }
+
+    spaces.push(space)
+  }
+
+  spaces
+}

@@ -79,9 +79,7 @@ fn Trial.scoop(edit self, area: Area, units: Int) {
 fn Trial.add_sheet(edit self, area: Area, side: Side, is_gate: Bool) {
   faces = faces_of(area, side)
   if not faces.all(((_, outer)) => is_in(@model.area, outer)) { return }
-  if faces.any(
-    ((a, b)) => @sheets.any(sheet => sheet.faces.has((a, b)) or sheet.faces.has((b, a)))
-  ) {
+  if faces.any(face => @is_taken(face)) {
     expect @world.add_gate(area, side) fails :face_taken
     return
   }
@@ -89,6 +87,10 @@ fn Trial.add_sheet(edit self, area: Area, side: Side, is_gate: Bool) {
   device = if is_gate { @world.add_gate(area, side) } else { @world.add_meter(area, side) }
   @sheets.push(Sheet { device, is_gate, faces })
   @shut_faces(faces, is_gate)
+}
+
+fn Trial.is_taken(self, face: (Cell, Cell)) -> Bool {
+  @sheets.any(sheet => sheet.faces.has(face) or sheet.faces.has((face.1, face.0)))
 }
 
 fn Trial.shut_faces(edit self, faces: [(Cell, Cell)], is_shut: Bool) {
@@ -281,6 +283,69 @@ test "the readings around a box add up to what it gained or lost" (seed: Int) {
       trial.step()
       after = cells_of(box).sum(cell => trial.model.depth(cell))
       expect around.sum(device => trial.world.flow(device).last_step) == before - after
+    }
+  }
+}
+
+// Adds a pump, unless it would stick out of the cave or its face is taken.
+fn Trial.add_pump(edit self) -> Sheet? {
+  (intake, side) = (@any_cell(), Side.all[@rng.below(6)])
+  faces = faces_of(intake.area(), side)
+  if not is_in(@model.area, faces[0].1) or @is_taken(faces[0]) { return none }
+  pump = Sheet { device: @world.add_pump(intake, side, 1 + @rng.below(7)), is_gate: false, faces }
+  @sheets.push(pump)
+  @shut_faces(faces, true)
+  pump
+}
+
+// The plain version has no pumps, since they're free to choose among openings. This checks that
+// each space that blocks and devices enclose gains just what those devices read, and then copies
+// the step.
+fn Trial.step_with_pumps(edit self) {
+  @world.step()
+  after = Model { ..@model, depths: @depths() }
+  expect after.depths.sum() == @model.depths.sum()
+
+  // A device's reading covers all its faces, so it can't say which of several spaces they fed.
+  var walled = copy @model
+  for sheet in @sheets {
+    if sheet.faces is [(a, b)] { walled.shut.extend([(a, b), (b, a)]) }
+  }
+
+  for space in walled.spaces() {
+    inflow = @sheets.sum(sheet => {
+      [(from, to)] = sheet.faces else return 0
+      @world.flow(sheet.device).last_step * (Int(space.has(to)) - Int(space.has(from)))
+    })
+
+    expect space.sum(cell => after.depth(cell) - @model.depth(cell)) == inflow
+  }
+
+  @model = after
+}
+
+test "pumps move just what they read, pass no closed gate, and sleep only when stuck" (seed: Int) {
+  var trial = Trial(seed)
+  var pumps = List<Sheet>()
+  for _ in 0..8 {
+    if trial.rng.below(3) == 0 and trial.add_pump() is some(pump) { pumps.push(pump) }
+    trial.add_sheet(trial.small_area(), Side.all[trial.rng.below(6)], is_gate: true)
+    for _ in 0..2 {
+      trial.add_sheet(trial.any_cell().area(), Side.all[trial.rng.below(6)], is_gate: false)
+    }
+
+    for _ in 0..3 { trial.pour(trial.small_area(), 7) }
+    trial.scoop(trial.any_cell().area(), 7)
+    trial.move_a_gate()
+    for _ in 0..20 { trial.step_with_pumps() }
+
+    if not trial.world.is_settled() { continue }
+    model = trial.model
+    for pump in pumps {
+      (intake, outlet) = pump.faces[0]
+      expect model.depth(intake) == 0
+        or model.is_solid(outlet)
+        or model.pool_at(outlet).openings.is_empty()
     }
   }
 }
