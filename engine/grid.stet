@@ -182,7 +182,8 @@ fn Grid.update_faces(edit self, index: Int) {
   @disturb_wet(south, changed_south)
 }
 
-fn Grid.disturb_wet(edit self, index: Int, lanes: u64) {
+inline fn Grid.disturb_wet(edit self, index: Int, lanes: u64) {
+  if lanes == 0 { return }
   wet = lanes & @rows[index].water.wet()
   if wet != 0 { @disturb(index, wet) }
 }
@@ -252,6 +253,7 @@ pub inline fn Grid.set_water(edit self, index: Int, water: Depths) {
 // Returns the cells whose depth isn't what it was at the last call.
 pub fn Grid.take_changes(edit self) -> List<Change> {
   var changes = List<Change>()
+  changes.reserve(@log.sum(entry => entry.before.differs_from(@rows[entry.row].water).count_ones()))
   for entry in @log {
     edit row = @rows[entry.row]
     row.is_logged = false

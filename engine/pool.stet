@@ -35,22 +35,25 @@ pub type Survey {
   room_wanted: Int? = none,
 
   pub routes: Routes = Routes(),
+
+  // These are about the pool that's being found, and are empty between searches.
+  unexplored: Deque<Piece> = Deque(),
+  beside: List<Span> = [],
   crossings: List<Crossing> = [],
+  at_fittings: List<Piece> = [],
 
-  // This is also the search's queue.
-  pieces: List<Piece> = [],
-
-  // For each row, the lanes that a search mustn't enter again.
+  // For each row, the lanes that a search mustn't enter again, and the rows that may have any.
   seen: List<u64>,
+  visited: List<u32> = [],
 }
 
 pub fn Survey.new(row_count: Size) -> Survey { Survey { seen: List.filled(row_count, u64(0)) } }
 
 // Forgets every pool, and returns how many rows they took to search.
 pub fn Survey.clear(edit self) -> Int {
-  searched = @pieces.size
-  for piece in @pieces { @seen[piece.row] = 0 }
-  @pieces.clear()
+  searched = @visited.size
+  for row in @visited { @seen[row] = 0 }
+  @visited.clear()
   @pools.clear()
   @surfaces.clear()
   @openings.clear()
@@ -80,7 +83,7 @@ pub fn Survey.add_nearest_room(edit self, grid: Grid, cell: Span, units: Int) {
 inline fn Survey.has_enough_room(self) -> Bool { @room_wanted is some(units) and units <= 0 }
 
 fn Survey.add_pool(edit self, grid: Grid, start: Span) {
-  (first_piece, first_surface, first_opening) = (@pieces.size, @surfaces.size, @openings.size)
+  (first_surface, first_opening) = (@surfaces.size, @openings.size)
   @add_zone(grid, start)
   var next = 0
   while @crossings.get(next) is some(crossing) and not @has_enough_room() {
@@ -88,10 +91,12 @@ fn Survey.add_pool(edit self, grid: Grid, start: Span) {
     if (crossing.to.lanes & ~@seen[crossing.to.row]) != 0 { @add_zone(grid, crossing.to) }
   }
 
-  if not @crossings.is_empty() { @link_zones(grid, first_piece) }
+  if not @crossings.is_empty() { @link_zones() }
+  @at_fittings.clear()
 
   // A cell that's beside this pool may be beside another too.
-  for piece in @pieces[first_piece..] { @seen[piece.row] &= ~piece.reached | piece.members }
+  for span in @beside { @seen[span.row] &= ~span.lanes }
+  @beside.clear()
   @pools.push(Pool {
     first_surface,
     surfaces_end: @surfaces.size,
@@ -103,26 +108,25 @@ fn Survey.add_pool(edit self, grid: Grid, start: Span) {
 // Finds as much of a pool as can be reached from `start` without passing a gate or a meter.
 fn Survey.add_zone(edit self, grid: Grid, start: Span) {
   zone = @routes.add_zone()
-  var next = @pieces.size
   @reach(grid, start, zone)
-  while next < @pieces.size and not @has_enough_room() {
-    @explore(grid, @pieces[next])
-    next += 1
+  while not @has_enough_room() {
+    // A search for the nearest room goes breadth first. Depth first is faster for a whole pool,
+    // since it runs along z, where rows are next to each other in memory.
+    next = if @room_wanted is none { @unexplored.pop_back() } else { @unexplored.pop_front() }
+    piece = next else return
+    @explore(grid, piece)
   }
+
+  @unexplored.clear()
 }
 
 // Turns a pool's crossings into links, now that the zone of each cell is known.
-fn Survey.link_zones(edit self, grid: Grid, first_piece: Int) {
-  var by_row = Map<Int, List<Piece>>()
-  for piece in @pieces[first_piece..] {
-    if grid.rows[piece.row].has_fittings { by_row.get_or_insert(piece.row, []).push(piece) }
-  }
-
+fn Survey.link_zones(edit self) {
+  by_row = @at_fittings.group_by(piece => Int(piece.row))
   for crossing in @crossings {
     // A search that stopped early hasn't followed every crossing.
-    piece = by_row.get(crossing.to.row)
-        ?.first_where(piece => (piece.reached & crossing.to.lanes) != 0)
-      else continue
+    pieces = by_row.get(crossing.to.row) else continue
+    piece = pieces.first_where(piece => (piece.reached & crossing.to.lanes) != 0) else continue
     if crossing.from < piece.zone {
       @routes.add_link(Link {
         from: crossing.from,
@@ -147,7 +151,14 @@ inline fn Survey.reach(edit self, grid: Grid, span: Span, zone: u32) {
   members = fill_runs(entered & resting, open & resting & (resting >> 1))
   reached = (entered | ((members & open) << 1) | ((members >> 1) & open) | members) & unseen
   @seen[span.row] |= reached
-  @pieces.push(Piece { row: u32(span.row), zone, reached, members })
+  piece = Piece { row: u32(span.row), zone, reached, members }
+  @unexplored.push_back(piece)
+  @visited.push(piece.row)
+  if reached != members {
+    @beside.push(Span { row: span.row, lanes: reached & ~members })
+  }
+
+  if grid.rows[span.row].has_fittings { @at_fittings.push(piece) }
 }
 
 // Records a piece's surfaces and openings, and goes on to the rows around it.
