@@ -7,6 +7,7 @@
 // Only rows that are awake are visited, and the result is the same as if all of them had been.
 import ./depths { fall, ripple, share }
 import ./grid { Grid }
+import ./layout { Span }
 
 const even_lanes: u64 = 0x5555_5555_5555_5555
 
@@ -48,6 +49,8 @@ inline fn drop_row(edit grid: Grid, index: Int) {
   grid.set_water(index, result.upper)
   grid.set_water(below, result.lower)
   grid.record(index, :down, result.fallen)
+  whole = result.fallen.full()
+  if whole != 0 { grid.free_falling.push(Span { row: index, lanes: whole }) }
 }
 
 inline fn share_along_x(edit grid: Grid, index: Int) {

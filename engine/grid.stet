@@ -45,6 +45,9 @@ pub type Grid {
   pub readonly awake: RowSet,
   awake_next: RowSet,
 
+  // The cells that dropped a whole block of water in this step.
+  pub free_falling: List<Span> = [],
+
   // The rows that have a stirred lane.
   stirred: List<u32> = [],
 
@@ -73,6 +76,7 @@ pub fn Grid.is_settled(self) -> Bool {
 pub fn Grid.start_step(edit self) {
   swap(edit @awake, edit @awake_next)
   @awake_next.clear()
+  @free_falling.clear()
 }
 
 // The lanes of a row that water can't fall from, since there's a floor or a full cell below.
@@ -93,6 +97,11 @@ pub inline fn Grid.open_faces(self, index: Int) -> Faces {
     south: row.open_south,
     north: @rows[index - 1].open_south,
   }
+}
+
+// Makes the next pressure pass look at the cells that were in free fall, since they may stop there.
+pub fn Grid.stir_free_falling(edit self) {
+  for at in 0..@free_falling.size { @disturb(@free_falling[at].row, @free_falling[at].lanes) }
 }
 
 // Replaces what's in `spans` with the cells that have been disturbed since the last call.

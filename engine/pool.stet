@@ -1,7 +1,7 @@
 // Finds pools, along with the cells that each can give from and the cells that it can fill.
 //
 // A pool is a connected set of resting cells: wet ones that have a floor or a full cell below. So
-// only full cells pass pressure up or down, and falling water passes none.
+// only full cells pass pressure up or down.
 import ./grid { Grid }
 import ./layout { Faces, Span }
 import ./routes { Link, Routes }
@@ -59,6 +59,12 @@ pub fn Survey.clear(edit self) -> Int {
   @openings.clear()
   @near_sleepers.clear()
   searched
+}
+
+// Keeps these cells out of every pool, and its openings, until the next `clear`.
+pub fn Survey.leave_out(edit self, span: Span) {
+  @seen[span.row] |= span.lanes
+  @visited.push(u32(span.row))
 }
 
 // Finds each pool that has a cell in this span, unless it has been found already.
@@ -124,7 +130,7 @@ fn Survey.add_zone(edit self, grid: Grid, start: Span) {
 fn Survey.link_zones(edit self) {
   by_row = @at_fittings.group_by(piece => Int(piece.row))
   for crossing in @crossings {
-    // A search that stopped early hasn't followed every crossing.
+    // The far cell has no zone if it was left out, or the search stopped early.
     pieces = by_row.get(crossing.to.row) else continue
     piece = pieces.first_where(piece => (piece.reached & crossing.to.lanes) != 0) else continue
     if crossing.from < piece.zone {

@@ -24,8 +24,13 @@ pub fn Pressure.new(layout: Layout) -> Pressure {
 
 // Levels each pool that has a stirred cell, or is next to one. Returns how many rows it searched.
 pub fn Pressure.run(edit self, edit grid: Grid) -> Int {
-  // Every pool is found before any water moves, so that none of it moves twice.
   grid.take_stirred(edit @stirred)
+
+  // A falling column is full cells on full cells, but pressure there would spray it in mid-air.
+  for span in grid.free_falling { @survey.leave_out(span) }
+  grid.stir_free_falling()
+
+  // Every pool is found before any water moves, so that none of it moves twice.
   for span in @stirred {
     exits = grid.open_faces(span.row).only(span.lanes)
     beside = (exits.east <<% 1) | (exits.west >> 1)

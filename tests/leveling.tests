@@ -86,3 +86,14 @@ test "a settled lake costs nothing, even while water moves in the same rows" {
 
   expect work[0] > 0 and work[1] == work[0]
 }
+
+test "water that falls through the floor of a tank stays in one stream" {
+  var world = World(9, 40, 9)
+  world.build(Area(Cell(0, 30, 0), Cell(8, 30, 8)))
+  _ = world.pour(Area(Cell(0, 31, 0), Cell(8, 39, 8)))
+  world.dig(Cell(4, 30, 4).area())
+  for _ in 0..28 { world.step() }
+  expect every y in 3..30 { world.depth_at(Cell(4, y, 4)) == 7 }
+  expect world.take_changes()
+    .all(change => change.cell.y >= 30 or (change.cell.x, change.cell.z) == (4, 4))
+}

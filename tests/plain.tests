@@ -112,12 +112,16 @@ fn Model.move(edit self, from: Cell, to: Cell, units: Int) {
 // The height of a cell's surface, in units from the bottom of the world.
 pub fn Model.level(self, cell: Cell) -> Int { cell.y * 7 + @depth(cell) }
 
+fn Model.is_in_free_fall(self, cell: Cell) -> Bool {
+  @moved.get((cell, offset(cell, 0, -1, 0))) == 7
+}
+
 pub data PlainPool { members: List<Cell>, surfaces: List<Cell>, openings: List<Cell> }
 
 pub fn Model.pools(self) -> List<PlainPool> {
   var pools = List<PlainPool>(), taken = Set<Cell>()
   for cell in cells_of(@area) {
-    if not @is_resting(cell) or taken.has(cell) { continue }
+    if not @is_resting(cell) or @is_in_free_fall(cell) or taken.has(cell) { continue }
     pool = @pool_at(cell)
     taken.extend(pool.members)
     pools.push(pool)
@@ -133,6 +137,7 @@ pub fn Model.pool_at(self, start: Cell) -> PlainPool {
     if not @is_resting(cell) { continue }
     for (x, y, z) in [(1, 0, 0), (-1, 0, 0), (0, 0, 1), (0, 0, -1), (0, -1, 0), (0, 1, 0)] {
       other = offset(cell, x, y, z)
+      if @is_in_free_fall(other) { continue }
       if @is_open(cell, other) and (y < 1 or @depth(cell) == 7) and not known.has(other) {
         known.add(other)
         found.push(other)

@@ -230,6 +230,7 @@ fn Trial.settle(edit self) {
 
   expect @world.is_settled()
 
+  expect @model.moved.is_empty()
   for cell in cells_of(@model.area) { expect @model.depth(cell) == 0 or @model.is_resting(cell) }
   for pool in @model.pools() {
     top = pool.members.map(cell => @model.level(cell)).max() else panic("a pool has a cell")
