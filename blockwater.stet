@@ -194,6 +194,9 @@ pub fn World.is_settled(self) -> Bool { @grid.is_settled() }
 
 // Moves the water on by one tick.
 pub fn World.step(edit self) {
+  // Once everything has settled, a step only counts itself.
+  claim if (old self).is_settled() { identical(self, World { ..old self, steps: old @steps + 1 }) }
+
   @steps += 1
   if @is_settled() { return }
   @grid.gauges.start_step(@steps)
