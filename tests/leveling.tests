@@ -97,3 +97,9 @@ test "water that falls through the floor of a tank stays in one stream" {
   expect world.take_changes()
     .all(change => change.cell.y >= 30 or (change.cell.x, change.cell.z) == (4, 4))
 }
+
+test "a column that lands just as pressure acts is leveled by the next pass" {
+  var world = world_of(["7#.", "7#.", ".#.", "777"], pressure_period: 1)
+  settle(edit world)
+  expect picture(world) == [".#.", ".#.", "7#7", "777"]
+}

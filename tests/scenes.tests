@@ -1,8 +1,8 @@
 // Side views for tests. A # is a block, a digit is a depth of water, and a . is air.
 import blockwater { Cell, World }
 
-pub fn world_of(lines: [Str]) -> World {
-  var world = World(lines[0].size, lines.size, 1)
+pub fn world_of(lines: [Str], pressure_period: Int = 4) -> World {
+  var world = World(lines[0].size, lines.size, 1, pressure_period)
   for from_top, line in lines {
     for x, symbol in line.bytes {
       area = Cell(x, lines.size - 1 - from_top, 0).area()
