@@ -13,3 +13,12 @@
 4. Water levels out. Once it has settled, none hangs in the air, and no surface is more than one unit above an opening of its pool.
 5. A settled pool does no work until something disturbs it, and then it always wakes.
 6. The reports are true. Every cell whose depth changed is listed, and the readings around a space add up to what it gained or lost.
+
+## Other rules
+- A face holds one device at most, and a gate, meter or pump can't be on the world's edge. It may touch a block, where it does nothing until the block is dug out.
+- A source stops while its cell is full or is a block. It has no pressure of its own, so it never fills a pool above its cell.
+- A pump draws only from its own cell. If its outlet is full, the water comes out at nearby openings of that pool. If there are none, it stalls, and restarts once a pressure pass has found that there's room.
+- A step runs its machines first, oldest first, then falling and spreading, and then pressure.
+- A cell that dropped a whole block of water in a step is in free fall, and takes no part in that step's pressure.
+- Water under a roof counts as a surface, so a sealed tank can empty.
+- The same calls always give the same water.
