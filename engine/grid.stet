@@ -1,6 +1,5 @@
 // The world's blocks and water. Every change goes through this module, which logs it for the caller
 // and wakes the rows that it could set moving.
-import hint
 import ./depths { Depth, Depths, has_lane }
 import ./fittings { Fitting, Fittings }
 import ./gauges { Gauges }
@@ -157,7 +156,6 @@ pub inline fn Grid.record(edit self, index: Int, side: Side, moved: Depths) {
 }
 
 fn Grid.record_at_fittings(edit self, index: Int, side: Side, moved: Depths) {
-  hint.no_inline()
   for fitting in @fittings.in_row(index) {
     if fitting.side == side {
       @gauges.record(fitting.device, fitting.sign * moved.only(fitting.lanes).total())
