@@ -1,0 +1,37 @@
+// Keeps track of which machines have to run, and which cell each of the others is waiting for.
+import ./layout { Span }
+
+data Sleeper { device: Int, lanes: u64 }
+
+// Each machine is either awake, or asleep on one cell.
+pub type Sleepers { by_row: Map<Int, List<Sleeper>> = Map(), awake: List<Int> = [] }
+
+pub fn Sleepers.new() -> Sleepers { Sleepers {} }
+
+pub fn Sleepers.are_all_asleep(self) -> Bool { @awake.is_empty() }
+
+pub fn Sleepers.has_row(self, row: Int) -> Bool { @by_row.has(row) }
+
+pub fn Sleepers.add_awake(edit self, device: Int) { @awake.push(device) }
+
+pub fn Sleepers.add_asleep(edit self, device: Int, cell: Span) {
+  @by_row.get_or_insert(cell.row, []).push(Sleeper { device, lanes: cell.lanes })
+}
+
+// Wakes the machines that are asleep on these cells.
+pub fn Sleepers.wake(edit self, cells: Span) {
+  edit sleepers = @by_row.get(cells.row) else return
+  for sleeper in sleepers {
+    if (sleeper.lanes & cells.lanes) != 0 { @awake.push(sleeper.device) }
+  }
+
+  sleepers.retain(sleeper => (sleeper.lanes & cells.lanes) == 0)
+  if sleepers.is_empty() { _ = @by_row.swap_remove(cells.row) }
+}
+
+// Returns the machines that are awake, oldest first. The caller has to add each of them back.
+pub fn Sleepers.take_awake(edit self) -> List<Int> {
+  var devices = replace(edit @awake, [])
+  devices.sort()
+  devices
+}

@@ -1,0 +1,253 @@
+// Makes the same random calls on the package and on the reference, and compares all their answers.
+// The worlds are large enough to have open water, long pipes and rows that several pools share.
+import random { Rng }
+
+import blockwater { Area, Cell, Device, Problem, Side, World }
+import ./reference/world as reference
+
+pub data Mismatch { seed: Int, step: Int, about: Text }
+
+pub Mismatch is Shown {
+  fn text(self) -> Text {
+    "with seed {@seed}, at step {@step}, the two differ in {@about}"
+  }
+}
+
+type Kind = gate | meter | pump(Int) | source(Int) | drain(Int)
+
+// `near` is where it is, since edits there are the likeliest to matter.
+data Pair { fast: Device, plain: reference.Device, near: Cell }
+
+type Twins {
+  seed: Int,
+  rng: Rng,
+  fast: World,
+  plain: reference.World,
+  far: Cell,
+  pairs: List<Pair> = [],
+}
+
+// Plays a world for this many steps. Its width and length are at most `limit`.
+pub fn play(seed: Int, limit: Int, steps: Int) {
+  var twins = Twins(seed, limit)
+  twins.shape_land()
+  calm = 1 + twins.rng.below(12)
+  for _ in 0..steps {
+    if twins.rng.below(calm) == 0 {
+      for _ in 0..=twins.rng.below(3) { twins.edit_at_random() }
+    }
+
+    twins.step()
+  }
+
+  twins.compare_cells()
+}
+
+fn Twins.new(seed: Int, limit: Int) -> Twins {
+  var rng = random.new(seed)
+  sizes = [1, 5, 31, 63, 64, 65, 127, 128, 130, 192, 260].filter(size => size <= limit)
+  width = sizes[max(rng.below(sizes.size), rng.below(sizes.size))]
+  length = sizes[max(rng.below(sizes.size), rng.below(sizes.size))]
+  height = 2 + rng.below(limit / 16 + 4)
+  period = 1 + rng.below(5)
+  Twins {
+    seed,
+    rng,
+    fast: World(width, height, length, period),
+    plain: reference.World(width, height, length, period),
+    far: Cell(width - 1, height - 1, length - 1),
+  }
+}
+
+fn Twins.check(self, is_same: Bool, about: Str) {
+  if not is_same { fail Mismatch { seed: @seed, step: @plain.steps, about } }
+}
+
+// Makes a flat or rolling floor, floods it, and adds pipes and devices.
+fn Twins.shape_land(edit self) {
+  (wide, long) = (8 + @rng.below(60), 8 + @rng.below(60))
+  rise = @rng.below(@far.y + 1)
+  for x in 0..=@far.x by 4 {
+    for z in 0..=@far.z by 2 {
+      slope = (x % wide - wide / 2).abs() * long + (z % long - long / 2).abs() * wide
+      top = slope * rise / (wide * long)
+      @build(Area(Cell(x, 0, z), @inside(Cell(x + 3, top, z + 1))))
+    }
+  }
+
+  surface = max(@rng.below(@far.y + 1), @rng.below(@far.y + 1))
+  @pour(Area(Cell(0, 0, 0), Cell { ..@far, y: max(surface - 1, 0) }), 7)
+  @pour(Area(Cell(0, surface, 0), Cell { ..@far, y: surface }), @rng.below(8))
+  for _ in 0..@rng.below(4) { @lay_pipe() }
+  for _ in 0..@rng.below(6) { @add_any_device() }
+}
+
+fn Twins.inside(self, cell: Cell) -> Cell {
+  Cell(cell.x.clamp(0, @far.x), cell.y.clamp(0, @far.y), cell.z.clamp(0, @far.z))
+}
+
+fn Twins.any_cell(edit self) -> Cell {
+  if @rng.below(2) == 0 and @rng.choice(@pairs) is some(pair) {
+    (x, y, z) = (@rng.between(-1, 1), @rng.between(-1, 3), @rng.between(-3, 3))
+    return @inside(Cell(pair.near.x + x, pair.near.y + y, pair.near.z + z))
+  }
+
+  Cell(@rng.below(@far.x + 1), @rng.below(@far.y + 1), @rng.below(@far.z + 1))
+}
+
+fn Twins.any_area(edit self) -> Area {
+  from = @any_cell()
+  reach = [1, 1, 3, 3, 12, 100][@rng.below(6)]
+  (x, y, z) = (@rng.below(reach), @rng.below(reach), @rng.below(reach))
+  Area(from, @inside(Cell(from.x + x, from.y + y, from.z + z)))
+}
+
+fn Twins.pour(edit self, area: Area, units: Int) {
+  @check(@fast.pour(area, units) == @plain.pour(area, units), "what was poured")
+}
+
+fn Twins.scoop(edit self, area: Area, units: Int) {
+  @check(@fast.scoop(area, units) == @plain.scoop(area, units), "what was scooped")
+}
+
+fn Twins.dig(edit self, area: Area) {
+  @fast.dig(area)
+  @plain.dig(area)
+}
+
+fn Twins.build(edit self, area: Area) {
+  @check(problem_of(() => @fast.build(area)) == problem_of(() => @plain.build(area)), "building")
+}
+
+fn problem_of(call: fn() fails Problem) -> Problem? {
+  call() catch problem { return problem }
+  none
+}
+
+// Lays a full pipe along x or z, with a pump at its start, and perhaps meters and gates in it.
+fn Twins.lay_pipe(edit self) {
+  start = @any_cell()
+  side = [Side.south, :north, :east, :west][@rng.below(4)]
+  reach = 2 + @rng.below(80)
+  end = @inside(Cell(start.x + side.dx * reach, start.y, start.z + side.dz * reach))
+  pipe = Area(start, end)
+  casing = Area(
+    @inside(Cell(pipe.low.x - 1, start.y - 1, pipe.low.z - 1)),
+    @inside(Cell(pipe.high.x + 1, start.y + 1, pipe.high.z + 1)),
+  )
+
+  @scoop(casing, 7)
+  @build(casing)
+  for part in [pipe, start.toward(:up).area(), end.toward(:up).area()] {
+    inner = Area(@inside(part.low), @inside(part.high))
+    @dig(inner)
+    @pour(inner, 7)
+  }
+
+  if @rng.below(2) == 0 { @add(:source(7), start.area(), side) }
+  @add(:pump(1 + @rng.below(7)), start.area(), side)
+  for _ in 0..@rng.below(3) {
+    cell =
+      Cell(@rng.between(pipe.low.x, pipe.high.x), start.y, @rng.between(pipe.low.z, pipe.high.z))
+
+    @add(if @rng.below(4) == 0 { :gate } else { :meter }, cell.area(), side)
+  }
+}
+
+fn Twins.add_any_device(edit self) {
+  rate = @rng.below(8)
+  kind = [Kind.gate, :meter, :pump(rate), :pump(7), :source(rate), :drain(rate)][@rng.below(6)]
+  @add(kind, @any_area(), Side.all[@rng.below(6)])
+}
+
+fn Twins.add(edit self, kind: Kind, area: Area, side: Side) {
+  var fast: Device? = none, plain: reference.Device? = none
+  fast_problem = problem_of(() => {
+    fast = match kind {
+      :gate => @fast.add_gate(area, side)
+      :meter => @fast.add_meter(area, side)
+      :pump(rate) => @fast.add_pump(area.low, side, rate)
+      :source(rate) => @fast.add_source(area.low, rate)
+      :drain(rate) => @fast.add_drain(area.low, rate)
+    }
+  })
+
+  plain_problem = problem_of(() => {
+    plain = match kind {
+      :gate => @plain.add_gate(area, side)
+      :meter => @plain.add_meter(area, side)
+      :pump(rate) => @plain.add_pump(area.low, side, rate)
+      :source(rate) => @plain.add_source(area.low, rate)
+      :drain(rate) => @plain.add_drain(area.low, rate)
+    }
+  })
+
+  @check(fast_problem == plain_problem, "adding a device")
+  if fast is some(a) and plain is some(b) {
+    @pairs.push(Pair { fast: a, plain: b, near: area.low })
+  }
+}
+
+// A removed device stays in the list, so that later calls are made on it too.
+fn Twins.change_a_device(edit self) {
+  pair = @rng.choice(@pairs) else return
+  (choice, rate) = (@rng.below(8), @rng.below(8))
+  fast_problem = problem_of(() => match choice {
+    0 => @fast.remove(pair.fast)
+    1 | 2 | 3 => @fast.open_gate(pair.fast)
+    4 => @fast.close_gate(pair.fast)
+    else => @fast.set_rate(pair.fast, rate)
+  })
+
+  plain_problem = problem_of(() => match choice {
+    0 => @plain.remove(pair.plain)
+    1 | 2 | 3 => @plain.open_gate(pair.plain)
+    4 => @plain.close_gate(pair.plain)
+    else => @plain.set_rate(pair.plain, rate)
+  })
+
+  @check(fast_problem == plain_problem, "changing a device")
+}
+
+fn Twins.edit_at_random(edit self) {
+  area = @any_area()
+  match @rng.below(12) {
+    0 | 1 => @dig(area)
+    2 => @build(area)
+    3 => {
+      @scoop(area, 7)
+      @build(area)
+    }
+    4 | 5 => @pour(area, @rng.between(1, 7))
+    6 => @scoop(area, @rng.below(8))
+    7 => @add_any_device()
+    8 => @lay_pipe()
+    else => @change_a_device()
+  }
+}
+
+fn Twins.step(edit self) {
+  @check(@fast.is_settled() == @plain.is_settled(), "whether they've settled")
+  @fast.step()
+  @plain.step()
+  @check(@fast.added == @plain.added and @fast.removed == @plain.removed, "their totals")
+  for pair in @pairs {
+    fast = @fast.flow(pair.fast) catch :no_such_device { none }
+    plain = @plain.flow(pair.plain) catch :no_such_device { none }
+    @check(fast == plain, "a reading")
+  }
+
+  // Changes are listed in no special order, but so far it's the same one in both.
+  if @rng.below(8) > 0 {
+    @check(@fast.take_changes() == @plain.take_changes(), "their changes")
+  }
+}
+
+fn Twins.compare_cells(edit self) {
+  @check(@fast.take_changes() == @plain.take_changes(), "their changes")
+  for _ in 0..2000 {
+    cell = @any_cell()
+    @check(@fast.depth_at(cell) == @plain.depth_at(cell), "a depth")
+    @check(@fast.is_solid(cell) == @plain.is_solid(cell), "a block")
+  }
+}
