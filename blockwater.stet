@@ -13,6 +13,7 @@ import ./engine/grid { Grid }
 import ./engine/layout { Layout, lane_of }
 import ./engine/machines { Machine, Machines }
 import ./engine/pressure { Pressure }
+import ./engine/slots { Handle, Slots }
 
 pub type Cell = layout.Cell
 pub type Area = layout.Area
@@ -54,7 +55,7 @@ Problem is Shown {
 }
 
 // Refers to a device in the world that returned it. Once that's removed, it refers to nothing.
-pub type Device { id: Int }
+pub type Device { handle: Handle }
 
 Device is Equal
 
@@ -64,9 +65,8 @@ pub type World {
   grid: Grid,
   pressure: Pressure,
   pressure_period: Period,
-  devices: Map<Int, Kind> = Map(),
+  devices: Slots<Kind> = Slots.new(),
   machines: Machines = Machines(),
-  next_device: Int = 0,
 
   pub readonly steps: Int = 0,
 
@@ -150,7 +150,7 @@ pub fn World.add_meter(edit self, area: Area, side: Side) -> Device fails Proble
 // pipe. Even when it's off, no water runs through it by itself.
 pub fn World.add_pump(edit self, intake: Cell, side: Side, rate: Rate) -> Device fails Problem {
   device = @add_on_faces(:pump(intake, side), intake.area(), side, is_shut: true)
-  @machines.add(edit @grid, device.id, Machine { job: :pump(side), cell: intake, rate })
+  @machines.add(edit @grid, device.handle, Machine { job: :pump(side), cell: intake, rate })
   device
 }
 
@@ -166,27 +166,25 @@ pub fn World.add_drain(edit self, cell: Cell, rate: Rate) -> Device fails Proble
 
 pub fn World.set_rate(edit self, device: Device, rate: Rate) fails Problem {
   if @kind_of(device) is :gate(_, _) | :meter(_, _) { fail :has_no_rate }
-  @machines.set_rate(edit @grid, device.id, rate)
+  @machines.set_rate(edit @grid, device.handle, rate)
 }
 
 pub fn World.remove(edit self, device: Device) fails Problem {
-  match @devices.swap_remove(device.id) else fail :no_such_device {
-    :gate(area, side) | :meter(area, side) => @grid.unfit(device.id, area, side)
-    :source_or_drain => @machines.remove(edit @grid, device.id)
+  match @devices.remove(device.handle) else fail :no_such_device {
+    :gate(area, side) | :meter(area, side) => @grid.unfit(device.handle.slot, area, side)
+    :source_or_drain => @machines.remove(edit @grid, device.handle)
     :pump(intake, side) => {
-      @machines.remove(edit @grid, device.id)
-      @grid.unfit(device.id, intake.area(), side)
+      @machines.remove(edit @grid, device.handle)
+      @grid.unfit(device.handle.slot, intake.area(), side)
     }
   }
-
-  @grid.gauges.remove(device.id)
 }
 
 // How much water has passed a device. For a gate or a meter, that's what left its area through its
 // side, less what came back.
 pub fn World.flow(self, device: Device) -> Flow fails Problem {
-  if not @devices.has(device.id) { fail :no_such_device }
-  @grid.gauges.read(device.id, @steps)
+  if not @devices.has(device.handle) { fail :no_such_device }
+  @grid.gauges.read(device.handle.slot, @steps)
 }
 
 // Whether a step would have nothing to do.
@@ -219,31 +217,30 @@ fn World.add_on_faces(edit self, kind: Kind, area: Area, side: Side, is_shut: Bo
   }
 
   device = @register(kind)
-  @grid.fit(device.id, area, side, is_shut)
+  @grid.fit(device.handle.slot, area, side, is_shut)
   device
 }
 
 fn World.add_in_cell(edit self, machine: Machine) -> Device fails Problem {
   @check_inside(machine.cell.area())
   device = @register(:source_or_drain)
-  @machines.add(edit @grid, device.id, machine)
+  @machines.add(edit @grid, device.handle, machine)
   device
 }
 
 fn World.kind_of(self, device: Device) -> Kind fails Problem {
-  @devices.get(device.id) else fail :no_such_device
+  @devices.get(device.handle) else fail :no_such_device
 }
 
 fn World.register(edit self, kind: Kind) -> Device {
-  id = @next_device
-  @next_device += 1
-  @devices[id] = kind
-  Device { id }
+  handle = @devices.add(kind)
+  @grid.gauges.reset(handle.slot)
+  Device { handle }
 }
 
 fn World.move_gate(edit self, gate: Device, is_shut: Bool) fails Problem {
   :gate(area, side) = @kind_of(gate) else fail :not_a_gate
-  @grid.fit(gate.id, area, side, is_shut)
+  @grid.fit(gate.handle.slot, area, side, is_shut)
 }
 
 fn World.spans(self, area: Area) -> layout.Spans fails Problem {

@@ -1,4 +1,4 @@
-// Counts the water that passes each device.
+// Counts the water that passes each device. A device is known here by its slot.
 
 // How many units passed a device in the last step, and since it was added.
 pub data Flow { last_step: Int = 0, total: Int = 0 }
@@ -6,14 +6,20 @@ pub data Flow { last_step: Int = 0, total: Int = 0 }
 // `flow.last_step` is about the step `updated`, so an idle gauge needn't be reset at each step.
 data Gauge { flow: Flow = Flow {}, updated: Int = 0 }
 
-pub type Gauges { by_device: Map<Int, Gauge> = Map(), step: Int = 0 }
+pub type Gauges { by_device: List<Gauge> = [], step: Int = 0 }
 
 pub fn Gauges.new() -> Gauges { Gauges {} }
 
 pub fn Gauges.start_step(edit self, step: Int) { @step = step }
 
-pub fn Gauges.record(edit self, device: Int, units: Int) {
-  edit gauge = @by_device.get_or_insert(device, Gauge {})
+// Starts a new device's count.
+pub fn Gauges.reset(edit self, device: Int) {
+  @by_device.grow_to(device + 1, Gauge {})
+  @by_device[device] = Gauge {}
+}
+
+pub inline fn Gauges.record(edit self, device: Int, units: Int) {
+  edit gauge = @by_device[device]
   if gauge.updated != @step { gauge.flow.last_step = 0 }
   gauge.updated = @step
   gauge.flow.last_step += units
@@ -21,9 +27,10 @@ pub fn Gauges.record(edit self, device: Int, units: Int) {
 }
 
 // A device's reading, when `step` is the last step that was taken.
-pub fn Gauges.read(self, device: Int, step: Int) -> Flow {
-  gauge = @by_device.get(device) else return Flow {}
-  if gauge.updated == step { gauge.flow } else { Flow { total: gauge.flow.total } }
+pub inline fn Gauges.read(self, device: Int, step: Int) -> Flow {
+  gauge = @by_device[device]
+  Flow {
+    last_step: if gauge.updated == step { gauge.flow.last_step } else { 0 },
+    total: gauge.flow.total,
+  }
 }
-
-pub fn Gauges.remove(edit self, device: Int) { _ = @by_device.swap_remove(device) }

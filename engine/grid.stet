@@ -6,6 +6,7 @@ import ./gauges { Gauges }
 import ./layout { Area, Cell, Faces, Layout, Side, Span, lane_of }
 import ./row_set { RowSet }
 import ./sleepers { Sleepers }
+import ./slots { Handle }
 
 pub data Row {
   water: Depths = Depths {},
@@ -206,7 +207,7 @@ inline fn Grid.disturb(edit self, index: Int, lanes: u64) {
 }
 
 // Rests a machine until this cell is disturbed.
-pub fn Grid.put_to_sleep(edit self, device: Int, cell: Span) {
+pub fn Grid.put_to_sleep(edit self, device: Handle, cell: Span) {
   @sleepers.add_asleep(device, cell)
   @rows[cell.row].has_sleepers = true
 }

@@ -3,6 +3,7 @@ import ./depths { Depth }
 import ./grid { Grid }
 import ./layout { Cell, Side, Span }
 import ./pressure { Pressure }
+import ./slots { Handle }
 
 pub type Job = source | drain | pump(Side)
 
@@ -11,24 +12,28 @@ pub data Machine { job: Job, cell: Cell, rate: Depth }
 // What the machines did in one step.
 pub data Outcome { added: Int = 0, removed: Int = 0, work: Int = 0 }
 
-pub type Machines { by_device: Map<Int, Machine> = Map() }
+data Installed { device: Handle, machine: Machine }
+
+pub type Machines { by_slot: List<Installed?> = [] }
 
 pub fn Machines.new() -> Machines { Machines {} }
 
-pub fn Machines.add(edit self, edit grid: Grid, device: Int, machine: Machine) {
-  @by_device[device] = machine
+pub fn Machines.add(edit self, edit grid: Grid, device: Handle, machine: Machine) {
+  @by_slot.grow_to(device.slot + 1, none)
+  @by_slot[device.slot] = Installed { device, machine }
   grid.sleepers.add_awake(device)
 }
 
-pub fn Machines.set_rate(edit self, edit grid: Grid, device: Int, rate: Depth) {
-  edit machine = @by_device.get(device) else panic("the device is a machine")
-  machine.rate = rate
-  wake(edit grid, machine)
+pub fn Machines.set_rate(edit self, edit grid: Grid, device: Handle, rate: Depth) {
+  edit installed = @by_slot[device.slot] else panic("the device is a machine")
+  installed.machine.rate = rate
+  wake(edit grid, installed.machine)
 }
 
-pub fn Machines.remove(edit self, edit grid: Grid, device: Int) {
+pub fn Machines.remove(edit self, edit grid: Grid, device: Handle) {
   // The next step drops it from the list of those that are awake.
-  wake(edit grid, @by_device.swap_remove(device) else panic("the device is a machine"))
+  installed = @by_slot[device.slot].take() else panic("the device is a machine")
+  wake(edit grid, installed.machine)
 }
 
 fn wake(edit grid: Grid, machine: Machine) {
@@ -41,13 +46,15 @@ fn wake(edit grid: Grid, machine: Machine) {
 pub fn Machines.run(self, edit grid: Grid, edit pressure: Pressure) -> Outcome {
   var outcome = Outcome {}
   for device in grid.sleepers.take_awake() {
-    machine = @by_device.get(device) else continue
+    installed = @by_slot[device.slot] else continue
+    if installed.device != device { continue }
+    machine = installed.machine
     outcome.work += 1
     moved = run_machine(edit grid, edit pressure, machine, edit outcome)
     if moved == 0 {
       grid.put_to_sleep(device, awaited_cell(grid, machine))
     } else {
-      grid.gauges.record(device, moved)
+      grid.gauges.record(device.slot, moved)
       grid.sleepers.add_awake(device)
     }
   }

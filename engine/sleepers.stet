@@ -1,10 +1,11 @@
 // Keeps track of which machines have to run, and which cell each of the others is waiting for.
 import ./layout { Span }
+import ./slots { Handle }
 
-data Sleeper { device: Int, lanes: u64 }
+data Sleeper { device: Handle, lanes: u64 }
 
 // Each machine is either awake, or asleep on one cell.
-pub type Sleepers { by_row: Map<Int, List<Sleeper>> = Map(), awake: List<Int> = [] }
+pub type Sleepers { by_row: Map<Int, List<Sleeper>> = Map(), awake: List<Handle> = [] }
 
 pub fn Sleepers.new() -> Sleepers { Sleepers {} }
 
@@ -12,9 +13,9 @@ pub fn Sleepers.are_all_asleep(self) -> Bool { @awake.is_empty() }
 
 pub fn Sleepers.has_row(self, row: Int) -> Bool { @by_row.has(row) }
 
-pub fn Sleepers.add_awake(edit self, device: Int) { @awake.push(device) }
+pub fn Sleepers.add_awake(edit self, device: Handle) { @awake.push(device) }
 
-pub fn Sleepers.add_asleep(edit self, device: Int, cell: Span) {
+pub fn Sleepers.add_asleep(edit self, device: Handle, cell: Span) {
   @by_row.get_or_insert(cell.row, []).push(Sleeper { device, lanes: cell.lanes })
 }
 
@@ -30,8 +31,9 @@ pub fn Sleepers.wake(edit self, cells: Span) {
 }
 
 // Returns the machines that are awake, oldest first. The caller has to add each of them back.
-pub fn Sleepers.take_awake(edit self) -> List<Int> {
+pub fn Sleepers.take_awake(edit self) -> List<Handle> {
   var devices = replace(edit @awake, [])
-  devices.sort()
+  @awake.reserve(devices.size)
+  devices.sort_by(device => device.number)
   devices
 }
