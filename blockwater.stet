@@ -100,32 +100,37 @@ pub fn World.depth_at(self, cell: Cell) -> Depth? {
 
 // Whether a cell is a block. Everything outside the world is.
 pub fn World.is_solid(self, cell: Cell) -> Bool {
-  not (@grid.layout.has(cell) and has_lane(@grid.hollow[@grid.layout.row_of(cell)], lane_of(cell)))
+  not (@grid.layout.has(cell)
+    and has_lane(@grid.row(@grid.layout.row_of(cell)).hollow, lane_of(cell)))
 }
 
 // Fills an area with blocks. It fails if there's water in the area, so `scoop` that out first.
 pub fn World.build(edit self, area: Area) fails Problem {
-  if @spans(area).any(span => @grid.has_water(span)) { fail :holds_water }
-  for span in @spans(area) { @grid.build(span) }
+  @check_inside(area)
+  if @grid.has_water(area) { fail :holds_water }
+  @grid.build(area)
 }
 
 // Removes the blocks in an area.
 pub fn World.dig(edit self, area: Area) fails Problem {
-  for span in @spans(area) { @grid.dig(span) }
+  @check_inside(area)
+  @grid.dig(area)
 }
 
 // Adds `units` to each cell of an area, or as much as fits, and returns how much went in.
 pub fn World.pour(edit self, area: Area, units: Depth = full) -> Int fails Problem {
+  @check_inside(area)
   var poured = 0
-  for span in @spans(area) { poured += @grid.pour(span, units) }
+  (copy @grid.layout).visit_spans(area, span => { poured += @grid.pour(span, units) })
   @added += poured
   poured
 }
 
 // Takes `units` from each cell of an area, or as much as it has, and returns how much came out.
 pub fn World.scoop(edit self, area: Area, units: Depth = full) -> Int fails Problem {
+  @check_inside(area)
   var scooped = 0
-  for span in @spans(area) { scooped += @grid.scoop(span, units) }
+  (copy @grid.layout).visit_spans(area, span => { scooped += @grid.scoop(span, units) })
   @removed += scooped
   scooped
 }
@@ -212,10 +217,13 @@ pub fn World.take_changes(edit self) -> List<Change> { @grid.take_changes() }
 fn World.add_on_faces(edit self, kind: Kind, area: Area, side: Side, is_shut: Bool) -> Device
     fails Problem {
   @check_inside(area)
-  for span in @spans(area.beyond(side)) {
-    if (@grid.fittings.taken(span.row, side.opposite()) & span.lanes) != 0 { fail :face_taken }
-  }
+  @check_inside(area.beyond(side))
+  var taken: u64 = 0
+  @grid.layout.visit_spans(area.beyond(side), span => {
+    taken |= @grid.fittings.taken(span.row).on(side.opposite()) & span.lanes
+  })
 
+  if taken != 0 { fail :face_taken }
   device = @register(kind)
   @grid.fit(device.handle.slot, area, side, is_shut)
   device
@@ -241,11 +249,6 @@ fn World.register(edit self, kind: Kind) -> Device {
 fn World.move_gate(edit self, gate: Device, is_shut: Bool) fails Problem {
   :gate(area, side) = @kind_of(gate) else fail :not_a_gate
   @grid.fit(gate.handle.slot, area, side, is_shut)
-}
-
-fn World.spans(self, area: Area) -> layout.Spans fails Problem {
-  @check_inside(area)
-  @grid.layout.spans(area)
 }
 
 fn World.check_inside(self, area: Area) fails Problem {

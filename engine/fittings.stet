@@ -1,48 +1,56 @@
 // Which faces between cells have a device on them.
 import ./layout { Faces, Side }
+import ./row_map { RowMap }
 
 // The part of a device that's on one side of one row's cells. Each face is listed from both of its
 // cells. `sign` is 1 if water that leaves through it goes the way that the device points, or
 // else -1.
 pub data Fitting { device: Int, side: Side, lanes: u64, sign: Int, is_shut: Bool }
 
-pub type Fittings { by_row: Map<Int, List<Fitting>> = Map() }
+// A row's fittings, and the faces that they cover and shut.
+data Fitted { shut: Faces = Faces {}, taken: Faces = Faces {}, fittings: List<Fitting> = [] }
 
-pub fn Fittings.new() -> Fittings { Fittings {} }
+pub type Fittings { by_row: RowMap<Fitted> }
 
-pub fn Fittings.in_row(self, row: Int) -> [Fitting] {
-  if @by_row.get(row) is some(fittings) { fittings[..] } else { [] }
+pub fn Fittings.new(tile_count: Size) -> Fittings { Fittings { by_row: RowMap.new(tile_count) } }
+
+pub inline fn Fittings.has_row(self, row: Int) -> Bool { @by_row.has(row) }
+
+pub inline fn Fittings.in_row(self, row: Int) -> [Fitting] {
+  if @has_row(row) { @by_row.at(row).fittings[..] } else { [] }
 }
 
-// The lanes of a row that have a device on this side.
-pub fn Fittings.taken(self, row: Int, side: Side) -> u64 {
-  var lanes: u64 = 0
-  for fitting in @in_row(row) {
-    if fitting.side == side { lanes |= fitting.lanes }
-  }
-
-  lanes
+// The faces of a row that have a device on them.
+pub inline fn Fittings.taken(self, row: Int) -> Faces {
+  if @has_row(row) { @by_row.at(row).taken } else { Faces {} }
 }
 
-// The faces of a row that no device has shut.
-pub fn Fittings.unshut(self, row: Int) -> Faces {
-  var faces = Faces.all()
-  for fitting in @in_row(row) {
-    if fitting.is_shut { faces.remove(fitting.side, fitting.lanes) }
-  }
-
-  faces
+pub inline fn Fittings.shut(self, row: Int) -> Faces {
+  if @has_row(row) { @by_row.at(row).shut } else { Faces {} }
 }
 
 // Adds a fitting, in place of any that its device had on that side of the row.
 pub fn Fittings.put(edit self, row: Int, fitting: Fitting) {
-  edit fittings = @by_row.get_or_insert(row, [])
-  fittings.retain(other => other.device != fitting.device or other.side != fitting.side)
-  fittings.push(fitting)
+  @by_row.add_if_new(row, Fitted {})
+  edit fitted = @by_row.at(row)
+  fitted.fittings.retain(other => other.device != fitting.device or other.side != fitting.side)
+  fitted.fittings.reserve_exact(1)
+  fitted.fittings.push(fitting)
+  fitted.sum_up()
 }
 
 pub fn Fittings.remove(edit self, row: Int, device: Int) {
-  edit fittings = @by_row.get(row) else return
-  fittings.retain(fitting => fitting.device != device)
-  if fittings.is_empty() { _ = @by_row.swap_remove(row) }
+  if not @has_row(row) { return }
+  edit fitted = @by_row.at(row)
+  fitted.fittings.retain(fitting => fitting.device != device)
+  fitted.sum_up()
+  if fitted.fittings.is_empty() { @by_row.remove(row) }
+}
+
+fn Fitted.sum_up(edit self) {
+  (@shut, @taken) = (Faces {}, Faces {})
+  for fitting in @fittings {
+    @taken.add(fitting.side, fitting.lanes)
+    if fitting.is_shut { @shut.add(fitting.side, fitting.lanes) }
+  }
 }

@@ -18,7 +18,7 @@ const odd_lanes: u64 = 0x2aaa_aaaa_aaaa_aaaa
 pub fn run(edit grid: Grid) -> Int {
   grid.start_step()
   var visited = 0, end = 0
-  while grid.awake.first_in(end, grid.layout.row_count) is some(first) {
+  while grid.awake.first_in(end, grid.layout.tile_count * 64) is some(first) {
     start = first - first % grid.layout.y_stride
     end = start + grid.layout.y_stride
     visited += flow_within_rows(edit grid, first, end)
@@ -44,7 +44,7 @@ fn flow_within_rows(edit grid: Grid, start: Int, end: Int) -> Int {
 
 inline fn drop_row(edit grid: Grid, index: Int) {
   below = index - grid.layout.y_stride
-  result = fall(grid.rows[index].water, grid.rows[below].water, grid.rows[below].open_up)
+  result = fall(grid.row(index).water, grid.row(below).water, ~grid.supported(index))
   if result.fallen.wet() == 0 { return }
   grid.set_water(index, result.upper)
   grid.set_water(below, result.lower)
@@ -54,8 +54,9 @@ inline fn drop_row(edit grid: Grid, index: Int) {
 }
 
 inline fn share_along_x(edit grid: Grid, index: Int) {
-  water = grid.rows[index].water
-  open = grid.rows[index].open_east
+  water = grid.row(index).water
+  hollow = grid.row(index).hollow
+  open = hollow & (hollow >> 1) & ~grid.fittings.shut(index).east
 
   // Most rows are dry or level, and have no open face with a different depth on each side.
   if (water.differs_from(water.shifted_down(1)) & open) == 0 { return }
@@ -63,7 +64,7 @@ inline fn share_along_x(edit grid: Grid, index: Int) {
   even = ripple(water, open & even_lanes, gives)
   odd = ripple(even.row, open & odd_lanes, gives)
   grid.set_water(index, odd.row)
-  if grid.rows[index].has_fittings {
+  if grid.fittings.has_row(index) {
     grid.record(index, :east, even.forward.plus(odd.forward))
     grid.record(index, :west, even.backward.plus(odd.backward))
   }
@@ -81,13 +82,13 @@ fn share_across_seams(edit grid: Grid, start: Int, end: Int) {
 }
 
 inline fn share_across_seam(edit grid: Grid, west: Int, east: Int) {
-  open = grid.rows[west].open_east >> 63
-  last = grid.rows[west].water.shifted_down(63)
-  first = grid.rows[east].water
+  open = ((grid.row(west).hollow & ~grid.fittings.shut(west).east) >> 63) & grid.row(east).hollow
+  last = grid.row(west).water.shifted_down(63)
+  first = grid.row(east).water
   if (last.differs_from(first) & open) == 0 { return }
   result = share(last, first, open & (grid.supported(west) >> 63), open & grid.supported(east))
   if (result.forward.wet() | result.backward.wet()) == 0 { return }
-  others = grid.rows[west].water.minus(last.shifted_up(63))
+  others = grid.row(west).water.minus(last.shifted_up(63))
   grid.set_water(west, others.plus(result.first.shifted_up(63)))
   grid.set_water(east, result.second)
   grid.record(west, :east, result.forward.shifted_up(63))
@@ -101,9 +102,9 @@ fn share_along_z(edit grid: Grid, start: Int, end: Int, parity: Int) {
     north = index - ((index ^ parity) & 1)
     south = north + 1
     from = south + 1
-    open = grid.rows[north].open_south
-    first = grid.rows[north].water
-    second = grid.rows[south].water
+    open = grid.row(north).hollow & grid.row(south).hollow & ~grid.fittings.shut(north).south
+    first = grid.row(north).water
+    second = grid.row(south).water
     if (first.differs_from(second) & open) == 0 { continue }
     result = share(first, second, open & grid.supported(north), open & grid.supported(south))
     grid.set_water(north, result.first)

@@ -1,28 +1,22 @@
 // The world's blocks and water. Every change goes through this module, which logs it for the caller
 // and wakes the rows that it could set moving.
-import ./depths { Depth, Depths, has_lane }
+import ./depths { Depth, Depths, has_lane, lane_bit }
 import ./fittings { Fitting, Fittings }
 import ./gauges { Gauges }
 import ./layout { Area, Cell, Faces, Layout, Side, Span, lane_of }
 import ./row_set { RowSet }
 import ./sleepers { Sleepers }
-import ./slots { Handle }
 
-pub data Row {
-  water: Depths = Depths {},
+// `hollow` has the lanes that aren't blocks. The padding around the world has none.
+pub data Row { water: Depths = Depths {}, hollow: u64 = 0 }
 
-  // The lanes whose face on that side lets water through. The other three faces of a cell belong to
-  // its neighbors.
-  open_east: u64 = 0,
-  open_up: u64 = 0,
-  open_south: u64 = 0,
+// What's known of a tile's rows, with a bit for each.
+data Marks {
+  logged: u64 = 0,
 
-  // The lanes that have been disturbed since the last pressure pass.
-  stirred: u64 = 0,
-
-  has_fittings: Bool = false,
-  has_sleepers: Bool = false,
-  is_logged: Bool = false,
+  // Whether the tile has ever held water, and whether it or a neighbor has.
+  was_wet: Bool = false,
+  is_near_water: Bool = false,
 }
 
 // A cell whose depth has changed.
@@ -32,14 +26,12 @@ data LogEntry { row: Int, before: Depths }
 
 pub type Grid {
   pub readonly layout: Layout,
-  pub readonly rows: List<Row>,
+  rows: List<Row>,
+  marks: List<Marks>,
 
-  // For each row, the lanes that aren't blocks. The padding around the world has none.
-  pub readonly hollow: List<u64>,
-
-  pub readonly fittings: Fittings = Fittings(),
+  pub readonly fittings: Fittings,
   pub gauges: Gauges = Gauges(),
-  pub sleepers: Sleepers = Sleepers(),
+  pub sleepers: Sleepers,
 
   // The rows that this step visits, and those that the next one will.
   pub readonly awake: RowSet,
@@ -48,8 +40,9 @@ pub type Grid {
   // The cells that dropped a whole block of water in this step.
   pub free_falling: List<Span> = [],
 
-  // The rows that have a stirred lane.
-  stirred: List<u32> = [],
+  // Each row's lanes that have been disturbed since the last pressure pass, and the rows with any.
+  stirred_lanes: List<u64>,
+  stirred: List<Int> = [],
 
   // What each changed row held when the caller last looked. A row is here at most once.
   log: List<LogEntry> = [],
@@ -57,15 +50,19 @@ pub type Grid {
 
 // A grid that has only air.
 pub fn Grid.new(layout: Layout) -> Grid {
+  row_count = layout.tile_count * 64
   var grid = Grid {
     layout,
-    rows: List.filled(layout.row_count, Row {}),
-    hollow: List.filled(layout.row_count, u64(0)),
-    awake: RowSet(layout.row_count),
-    awake_next: RowSet(layout.row_count),
+    rows: List.filled(row_count, Row {}),
+    marks: List.filled(layout.tile_count, Marks {}),
+    fittings: Fittings(layout.tile_count),
+    sleepers: Sleepers(layout.tile_count),
+    awake: RowSet(row_count),
+    awake_next: RowSet(row_count),
+    stirred_lanes: List.filled(row_count, u64(0)),
   }
 
-  for span in layout.spans(layout.whole()) { grid.dig(span) }
+  layout.visit_spans(layout.whole(), span => { grid.rows[span.row].hollow = span.lanes })
   grid
 }
 
@@ -79,24 +76,29 @@ pub fn Grid.start_step(edit self) {
   @free_falling.clear()
 }
 
+pub inline fn Grid.row(self, index: Int) -> Row { @rows[index] }
+
 // The lanes of a row that water can't fall from, since there's a floor or a full cell below.
 pub inline fn Grid.supported(self, index: Int) -> u64 {
-  below = @rows[index - @layout.y_stride]
-  ~below.open_up | below.water.full()
+  below = @row(index - @layout.y_stride)
+  ~below.hollow | below.water.full() | @fittings.shut(index).down
 }
 
-pub inline fn Grid.resting(self, index: Int) -> u64 { @rows[index].water.wet() & @supported(index) }
+pub inline fn Grid.resting(self, index: Int) -> u64 { @row(index).water.wet() & @supported(index) }
 
+// The faces of a row that let water through.
 pub inline fn Grid.open_faces(self, index: Int) -> Faces {
-  row = @rows[index]
-  Faces {
-    east: row.open_east,
-    west: (row.open_east <<% 1) | (@rows[index - @layout.x_stride].open_east >> 63),
-    up: row.open_up,
-    down: @rows[index - @layout.y_stride].open_up,
-    south: row.open_south,
-    north: @rows[index - 1].open_south,
+  hollow = @row(index).hollow
+  beyond = Faces {
+    east: (hollow >> 1) | (@row(index + @layout.x_stride).hollow <<% 63),
+    west: (hollow <<% 1) | (@row(index - @layout.x_stride).hollow >> 63),
+    up: @row(index + @layout.y_stride).hollow,
+    down: @row(index - @layout.y_stride).hollow,
+    south: @row(index + 1).hollow,
+    north: @row(index - 1).hollow,
   }
+
+  beyond.only(hollow).without(@fittings.shut(index))
 }
 
 // Makes the next pressure pass look at the cells that were in free fall, since they may stop there.
@@ -108,52 +110,77 @@ pub fn Grid.stir_free_falling(edit self) {
 pub fn Grid.take_stirred(edit self, edit spans: List<Span>) {
   spans.clear()
   for index in @stirred {
-    spans.push(Span { row: index, lanes: replace(edit @rows[index].stirred, 0) })
+    spans.push(Span { row: index, lanes: replace(edit @stirred_lanes[index], 0) })
   }
 
   @stirred.clear()
 }
 
-pub fn Grid.dig(edit self, span: Span) {
-  @hollow[span.row] |= span.lanes
-  @wake_machines(span)
-  @update_faces_around(span.row)
+pub fn Grid.dig(edit self, area: Area) {
+  layout = @layout
+  layout.visit_spans(area, span => {
+    @sleepers.wake(span)
+    @set_hollow(span.row, @row(span.row).hollow | span.lanes)
+  })
 }
 
-pub fn Grid.build(edit self, span: Span) {
-  require not @has_water(span)
+// The area mustn't have any water.
+pub fn Grid.build(edit self, area: Area) {
+  layout = @layout
+  layout.visit_spans(area, span => @set_hollow(span.row, @row(span.row).hollow & ~span.lanes))
+}
 
-  @hollow[span.row] &= ~span.lanes
-  @update_faces_around(span.row)
+inline fn Grid.set_hollow(edit self, index: Int, hollow: u64) {
+  if @marks[index >> 6].is_near_water {
+    @set_hollow_near_water(index, hollow)
+  } else {
+    @rows[index].hollow = hollow
+  }
+}
+
+// The order of these disturbances decides where the next pressure pass starts its search.
+fn Grid.set_hollow_near_water(edit self, index: Int, hollow: u64) {
+  require (@row(index).water.wet() & ~hollow) == 0
+
+  if hollow == @row(index).hollow { return }
+  before = @open_faces(index)
+  @rows[index].hollow = hollow
+  changed = before.differs_from(@open_faces(index))
+  @disturb_across(index, changed)
+  @disturb_across(index - 1, Faces { south: changed.north })
+  @disturb_across(index - @layout.x_stride, Faces { east: changed.west <<% 63 })
+  @disturb_across(index - @layout.y_stride, Faces { up: changed.down })
 }
 
 // Puts a device on the faces of one side of an area, or changes whether it's shut.
 pub fn Grid.fit(edit self, device: Int, area: Area, side: Side, is_shut: Bool) {
+  layout = @layout
   for (cells, facing, sign) in [
     (area.edge(side), side, 1),
     (area.beyond(side), side.opposite(), -1),
   ] {
-    for span in @layout.spans(cells) {
+    layout.visit_spans(cells, span => {
+      before = @open_faces(span.row)
       @fittings.put(span.row, Fitting { device, side: facing, lanes: span.lanes, sign, is_shut })
-      @rows[span.row].has_fittings = true
-      @update_faces(span.row)
-    }
+      @disturb_across(span.row, before.differs_from(@open_faces(span.row)))
+    })
   }
 }
 
 pub fn Grid.unfit(edit self, device: Int, area: Area, side: Side) {
+  layout = @layout
   for cells in [area.edge(side), area.beyond(side)] {
-    for span in @layout.spans(cells) {
+    layout.visit_spans(cells, span => {
+      before = @open_faces(span.row)
       @fittings.remove(span.row, device)
-      @rows[span.row].has_fittings = not @fittings.in_row(span.row).is_empty()
-      @update_faces(span.row)
-    }
+      @disturb_across(span.row, before.differs_from(@open_faces(span.row)))
+    })
   }
 }
 
 // Tells the gauges that this water has left a row's cells through one side.
 pub inline fn Grid.record(edit self, index: Int, side: Side, moved: Depths) {
-  if @rows[index].has_fittings and moved.wet() != 0 { @record_at_fittings(index, side, moved) }
+  if @fittings.has_row(index) and moved.wet() != 0 { @record_at_fittings(index, side, moved) }
 }
 
 fn Grid.record_at_fittings(edit self, index: Int, side: Side, moved: Depths) {
@@ -164,58 +191,29 @@ fn Grid.record_at_fittings(edit self, index: Int, side: Side, moved: Depths) {
   }
 }
 
-fn Grid.update_faces_around(edit self, index: Int) {
-  for owner in [index, index - 1, index - @layout.x_stride, index - @layout.y_stride] {
-    @update_faces(owner)
-  }
-}
-
-// Works out which of a row's own faces are open, and disturbs the water beside any that changed.
-fn Grid.update_faces(edit self, index: Int) {
-  hollow = @hollow[index]
-  (east, above, south) = (index + @layout.x_stride, index + @layout.y_stride, index + 1)
-  beyond_seam = if @layout.is_at_east_edge(index) { u64(0) } else { @hollow[east] <<% 63 }
-  unshut = if @rows[index].has_fittings { @fittings.unshut(index) } else { Faces.all() }
-  open_east = hollow & ((hollow >> 1) | beyond_seam) & unshut.east
-  open_up = hollow & @hollow[above] & unshut.up
-  open_south = hollow & @hollow[south] & unshut.south
-
-  edit row = @rows[index]
-  changed_east = open_east ^ replace(edit row.open_east, open_east)
-  changed_up = open_up ^ replace(edit row.open_up, open_up)
-  changed_south = open_south ^ replace(edit row.open_south, open_south)
-  @disturb_wet(index, changed_east | (changed_east <<% 1) | changed_up | changed_south)
-  @disturb_wet(east, changed_east >> 63)
-  @disturb_wet(above, changed_up)
-  @disturb_wet(south, changed_south)
+// Disturbs the water on both sides of a row's faces to the east, above and to the south.
+inline fn Grid.disturb_across(edit self, index: Int, faces: Faces) {
+  @disturb_wet(index, faces.east | (faces.east <<% 1) | faces.up | faces.south)
+  @disturb_wet(index + @layout.x_stride, faces.east >> 63)
+  @disturb_wet(index + @layout.y_stride, faces.up)
+  @disturb_wet(index + 1, faces.south)
 }
 
 inline fn Grid.disturb_wet(edit self, index: Int, lanes: u64) {
   if lanes == 0 { return }
-  wet = lanes & @rows[index].water.wet()
+  wet = lanes & @row(index).water.wet()
   if wet != 0 { @disturb(index, wet) }
 }
 
 // Wakes a row in which these lanes have changed, and the water that was resting on them.
-inline fn Grid.disturb(edit self, index: Int, lanes: u64) {
-  if @rows[index].stirred == 0 { @stirred.push(u32(index)) }
-  @rows[index].stirred |= lanes
-  @wake_machines(Span { row: index, lanes })
+fn Grid.disturb(edit self, index: Int, lanes: u64) {
+  if @stirred_lanes[index] == 0 { @stirred.push(index) }
+  @stirred_lanes[index] |= lanes
+  @sleepers.wake(Span { row: index, lanes })
   @wake(index)
   above = index + @layout.y_stride
-  if (lanes & @rows[index].open_up & @rows[above].water.wet()) != 0 { @wake(above) }
-}
-
-// Rests a machine until this cell is disturbed.
-pub fn Grid.put_to_sleep(edit self, device: Handle, cell: Span) {
-  @sleepers.add_asleep(device, cell)
-  @rows[cell.row].has_sleepers = true
-}
-
-pub inline fn Grid.wake_machines(edit self, cells: Span) {
-  if not @rows[cells.row].has_sleepers { return }
-  @sleepers.wake(cells)
-  @rows[cells.row].has_sleepers = @sleepers.has_row(cells.row)
+  loaded = lanes & @row(above).water.wet()
+  if loaded != 0 and (loaded & ~@fittings.shut(index).up) != 0 { @wake(above) }
 }
 
 // The row is visited for the rest of this step, and all of the next.
@@ -224,22 +222,29 @@ inline fn Grid.wake(edit self, index: Int) {
 }
 
 pub fn Grid.depth_at(self, cell: Cell) -> Depth {
-  @rows[@layout.row_of(cell)].water.at(lane_of(cell))
+  @row(@layout.row_of(cell)).water.at(lane_of(cell))
 }
 
-pub fn Grid.has_water(self, span: Span) -> Bool { (@rows[span.row].water.wet() & span.lanes) != 0 }
+pub fn Grid.has_water(self, area: Area) -> Bool {
+  var wet: u64 = 0
+  @layout.visit_spans(area, span => {
+    if @marks[span.row >> 6].was_wet { wet |= @row(span.row).water.wet() & span.lanes }
+  })
+
+  wet != 0
+}
 
 // Adds up to `units` to each cell that isn't a block, and returns how much that was in all.
 pub fn Grid.pour(edit self, span: Span, units: Depth) -> Int {
-  water = @rows[span.row].water
-  poured = Depths.filled(span.lanes & @hollow[span.row], units).at_most(water.room())
+  water = @row(span.row).water
+  poured = Depths.filled(span.lanes & @row(span.row).hollow, units).at_most(water.room())
   @set_water(span.row, water.plus(poured))
   poured.total()
 }
 
 // Takes up to `units` from each cell, and returns how much that was in all.
 pub fn Grid.scoop(edit self, span: Span, units: Depth) -> Int {
-  water = @rows[span.row].water
+  water = @row(span.row).water
   scooped = Depths.filled(span.lanes, units).at_most(water)
   @set_water(span.row, water.minus(scooped))
   scooped.total()
@@ -249,22 +254,34 @@ pub inline fn Grid.set_water(edit self, index: Int, water: Depths) {
   edit row = @rows[index]
   changed = row.water.differs_from(water)
   if changed == 0 { return }
-  if not row.is_logged {
-    row.is_logged = true
-    @log.push(LogEntry { row: index, before: row.water })
+  before = replace(edit row.water, water)
+  if not has_lane(@marks[index >> 6].logged, index & 63) {
+    if not @marks[index >> 6].was_wet { @mark_wet(index >> 6) }
+    @marks[index >> 6].logged |= lane_bit(index & 63)
+    @log.push(LogEntry { row: index, before })
   }
 
-  row.water = water
   @disturb(index, changed)
+}
+
+fn Grid.mark_wet(edit self, tile: Int) {
+  @marks[tile].was_wet = true
+  for stride in [1, @layout.x_stride, @layout.y_stride] {
+    for end in [tile * 64, tile * 64 + 63] {
+      for neighbor in [end - stride, end + stride] {
+        if edit @marks.get(neighbor >> 6) is some(marks) { marks.is_near_water = true }
+      }
+    }
+  }
 }
 
 // Returns the cells whose depth isn't what it was at the last call.
 pub fn Grid.take_changes(edit self) -> List<Change> {
   var changes = List<Change>()
-  changes.reserve(@log.sum(entry => entry.before.differs_from(@rows[entry.row].water).count_ones()))
+  changes.reserve(@log.sum(entry => entry.before.differs_from(@row(entry.row).water).count_ones()))
   for entry in @log {
-    edit row = @rows[entry.row]
-    row.is_logged = false
+    row = @row(entry.row)
+    @marks[entry.row >> 6].logged = 0
     first = @layout.first_cell(entry.row)
     var lanes = entry.before.differs_from(row.water)
     while lanes != 0 {

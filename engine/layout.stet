@@ -65,17 +65,13 @@ pub fn Area.beyond(self, side: Side) -> Area {
 pub data Span { row: Int, lanes: u64 }
 
 // Some faces of the cells in one row, as a set of lanes for each side.
-pub data Faces { east: u64, west: u64, up: u64, down: u64, south: u64, north: u64 }
-
-pub fn Faces.all() -> Faces {
-  Faces {
-    east: all_lanes,
-    west: all_lanes,
-    up: all_lanes,
-    down: all_lanes,
-    south: all_lanes,
-    north: all_lanes,
-  }
+pub data Faces {
+  east: u64 = 0,
+  west: u64 = 0,
+  up: u64 = 0,
+  down: u64 = 0,
+  south: u64 = 0,
+  north: u64 = 0,
 }
 
 pub fn Faces.on(self, side: Side) -> edit u64 {
@@ -89,9 +85,31 @@ pub fn Faces.on(self, side: Side) -> edit u64 {
   }
 }
 
-pub fn Faces.remove(edit self, side: Side, lanes: u64) {
+pub fn Faces.add(edit self, side: Side, lanes: u64) {
   edit faces = @on(side)
-  faces &= ~lanes
+  faces |= lanes
+}
+
+pub inline fn Faces.without(self, others: Faces) -> Faces {
+  Faces {
+    east: @east & ~others.east,
+    west: @west & ~others.west,
+    up: @up & ~others.up,
+    down: @down & ~others.down,
+    south: @south & ~others.south,
+    north: @north & ~others.north,
+  }
+}
+
+pub inline fn Faces.differs_from(self, other: Faces) -> Faces {
+  Faces {
+    east: @east ^ other.east,
+    west: @west ^ other.west,
+    up: @up ^ other.up,
+    down: @down ^ other.down,
+    south: @south ^ other.south,
+    north: @north ^ other.north,
+  }
 }
 
 pub inline fn Faces.only(self, lanes: u64) -> Faces {
@@ -105,18 +123,22 @@ pub inline fn Faces.only(self, lanes: u64) -> Faces {
   }
 }
 
+// A number of rows. A world has fewer than 2^32, and padding adds at most a few times as many.
+pub type Rows = Int where 0 <= it < 1 << 36
+
 // A row is 64 cells along x. Rows are numbered along z first, then x, then y, so each layer's rows
-// are together, and lower layers come first.
+// are together, and lower layers come first. A tile is 64 rows that are numbered together, so that
+// a u64 can hold a bit for each.
 //
-// Unused rows pad the world: a layer below it, a layer above it, and at least one row after each
-// run along z. So every row of the world has a neighbor on each side.
+// Solid cells pad the world: a layer below it, a layer above it, at least one row after each run
+// along z, and at least one cell after each run along x. So every cell has a neighbor on each side.
 pub type Layout {
   pub readonly width: Size,
   pub readonly height: Size,
   pub readonly length: Size,
-  pub readonly x_stride: u32,
-  pub readonly y_stride: u32,
-  pub readonly row_count: u32,
+  pub readonly x_stride: Rows,
+  pub readonly y_stride: Rows,
+  pub readonly tile_count: Rows,
 }
 
 // Returns none if a size isn't positive, or the rows can't be numbered in 32 bits.
@@ -124,10 +146,11 @@ pub fn Layout.of(width: Int, height: Int, length: Int) -> Layout? {
   if [width, height, length].any(size => size < 1 or u32.of(size) is none) { return none }
 
   // This is even, so that a row's number is odd exactly when its z is.
-  x_stride = try u32.of((length + 1).round_up(2))
-  y_stride = try x_stride.checked_mul(u32(width.ceil_div(64)))
-  row_count = try y_stride.checked_mul(try u32.of(height + 2))
-  Layout { width, height, length, x_stride, y_stride, row_count }
+  x_stride = (length + 1).round_up(2)
+  if i128(x_stride) * width.ceil_div(64) * (height + 2) > u32.max_value() { return none }
+  y_stride = x_stride * (width / 64 + 1)
+  tile_count = (y_stride * (height + 2)).ceil_div(64)
+  Layout { width, height, length, x_stride, y_stride, tile_count }
 }
 
 pub fn Layout.whole(self) -> Area {
@@ -148,16 +171,12 @@ pub fn Layout.span_of(self, cell: Cell) -> Span {
   Span { row: @row_of(cell), lanes: lane_bit(lane_of(cell)) }
 }
 
-pub fn Layout.y_of(self, row: Int) -> Int { Int(u32(row) / @y_stride) - 1 }
-
-pub fn Layout.is_at_east_edge(self, row: Int) -> Bool {
-  u32(row) % @y_stride >= @y_stride - @x_stride
-}
+pub inline fn Layout.y_of(self, row: Int) -> Int { row / @y_stride - 1 }
 
 // The cell in a row's first lane.
-pub fn Layout.first_cell(self, row: Int) -> Cell {
-  in_layer = u32(row) % @y_stride
-  Cell(Int(in_layer / @x_stride) * 64, @y_of(row), in_layer % @x_stride)
+pub inline fn Layout.first_cell(self, row: Int) -> Cell {
+  in_layer = row % @y_stride
+  Cell(in_layer / @x_stride * 64, @y_of(row), in_layer % @x_stride)
 }
 
 // The cell that's next to this one on a side.
@@ -177,30 +196,28 @@ pub inline fn Layout.visit_other_rows(self, row: Int, faces: Faces, visit: fn(Sp
   visit(Span { row: row - 1, lanes: faces.north })
 }
 
-// An area's cells, a row at a time.
-pub fn Layout.spans(self, area: Area) -> Spans {
+// Calls `visit` with an area's cells, a row at a time.
+pub inline fn Layout.visit_spans(self, area: Area, visit: fn(Span)) {
   require @has(area.low), @has(area.high)
 
-  Spans { layout: self, area, at: area.low }
-}
-
-pub type Spans { layout: Layout, area: Area, at: Cell }
-
-pub Spans is Iterator {
-  fn next(edit self) -> Span? {
-    if @at.y > @area.high.y { return none }
-    last_x = min(@at.x | 63, @area.high.x)
-    lanes = (all_lanes <<% lane_of(@at)) & (all_lanes >> (63 - (last_x & 63)))
-    span = Span { row: @layout.row_of(@at), lanes }
-
-    @at = if @at.z < @area.high.z {
-      Cell(@at.x, @at.y, @at.z + 1)
-    } else if last_x < @area.high.x {
-      Cell(last_x + 1, @at.y, @area.low.z)
+  (first, last) = (@row_of(area.low), @row_of(area.high))
+  first_lanes = all_lanes <<% lane_of(area.low)
+  last_lanes = all_lanes >> (63 - lane_of(area.high))
+  (blocks, rows) = ((area.high.x >> 6) - (area.low.x >> 6), area.high.z - area.low.z)
+  var corner = first
+  while corner <= last {
+    if blocks == 0 and rows == 0 {
+      visit(Span { row: corner, lanes: first_lanes & last_lanes })
     } else {
-      Cell(@area.low.x, @at.y + 1, @area.low.z)
+      for block in 0..=blocks {
+        var lanes = all_lanes
+        if block == 0 { lanes &= first_lanes }
+        if block == blocks { lanes &= last_lanes }
+        start = corner + block * @x_stride
+        for row in start..=start + rows { visit(Span { row, lanes }) }
+      }
     }
 
-    span
+    corner += @y_stride
   }
 }

@@ -37,9 +37,9 @@ pub fn Machines.remove(edit self, edit grid: Grid, device: Handle) {
 }
 
 fn wake(edit grid: Grid, machine: Machine) {
-  grid.wake_machines(grid.layout.span_of(machine.cell))
+  grid.sleepers.wake(grid.layout.span_of(machine.cell))
   if machine.job is :pump(side) {
-    grid.wake_machines(grid.layout.span_of(machine.cell.toward(side)))
+    grid.sleepers.wake(grid.layout.span_of(machine.cell.toward(side)))
   }
 }
 
@@ -52,7 +52,7 @@ pub fn Machines.run(self, edit grid: Grid, edit pressure: Pressure) -> Outcome {
     outcome.work += 1
     moved = run_machine(edit grid, edit pressure, machine, edit outcome)
     if moved == 0 {
-      grid.put_to_sleep(device, awaited_cell(grid, machine))
+      grid.sleepers.add_asleep(device, awaited_cell(grid, machine))
     } else {
       grid.gauges.record(device.slot, moved)
       grid.sleepers.add_awake(device)

@@ -7,10 +7,10 @@ import ./layout { Faces, Span }
 import ./routes { Link, Routes }
 
 // Cells of one row that a search has reached. Those that aren't members lie beside the pool.
-data Piece { row: u32, zone: u32, reached: u64, members: u64 }
+data Piece { row: Int, zone: u32, reached: u64, members: u64 }
 
 // Cells of one row, at height y.
-pub data Patch { row: u32, y: u32, zone: u32, lanes: u64 }
+pub data Patch { row: Int, y: u32, zone: u32, lanes: u64 }
 
 // An open gate or a meter that a search has come to, and the cell on its far side.
 data Crossing { from: u32, to: Span, device: Int, sign: Int }
@@ -44,7 +44,7 @@ pub type Survey {
 
   // For each row, the lanes that a search mustn't enter again, and the rows that may have any.
   seen: List<u64>,
-  visited: List<u32> = [],
+  visited: List<Int> = [],
 }
 
 pub fn Survey.new(row_count: Size) -> Survey { Survey { seen: List.filled(row_count, u64(0)) } }
@@ -64,7 +64,7 @@ pub fn Survey.clear(edit self) -> Int {
 // Keeps these cells out of every pool, and its openings, until the next `clear`.
 pub fn Survey.leave_out(edit self, span: Span) {
   @seen[span.row] |= span.lanes
-  @visited.push(u32(span.row))
+  @visited.push(span.row)
 }
 
 // Finds each pool that has a cell in this span, unless it has been found already.
@@ -128,7 +128,7 @@ fn Survey.add_zone(edit self, grid: Grid, start: Span) {
 
 // Turns a pool's crossings into links, now that the zone of each cell is known.
 fn Survey.link_zones(edit self) {
-  by_row = @at_fittings.group_by(piece => Int(piece.row))
+  by_row = @at_fittings.group_by(piece => piece.row)
   for crossing in @crossings {
     // The far cell has no zone if it was left out, or the search stopped early.
     pieces = by_row.get(crossing.to.row) else continue
@@ -152,49 +152,47 @@ inline fn Survey.reach(edit self, grid: Grid, span: Span, zone: u32) {
   entered = span.lanes & unseen
   if entered == 0 { return }
   resting = grid.resting(span.row) & unseen
-  var open = grid.rows[span.row].open_east & ~(u64(1) << 63)
-  if grid.rows[span.row].has_fittings { open &= ~grid.fittings.taken(span.row, :east) }
+  hollow = grid.row(span.row).hollow
+  open = hollow & (hollow >> 1) & ~grid.fittings.taken(span.row).east
   members = fill_runs(entered & resting, open & resting & (resting >> 1))
   reached = (entered | ((members & open) << 1) | ((members >> 1) & open) | members) & unseen
   @seen[span.row] |= reached
-  piece = Piece { row: u32(span.row), zone, reached, members }
+  piece = Piece { row: span.row, zone, reached, members }
   @unexplored.push_back(piece)
   @visited.push(piece.row)
   if reached != members {
     @beside.push(Span { row: span.row, lanes: reached & ~members })
   }
 
-  if grid.rows[span.row].has_fittings { @at_fittings.push(piece) }
+  if grid.fittings.has_row(span.row) { @at_fittings.push(piece) }
 }
 
 // Records a piece's surfaces and openings, and goes on to the rows around it.
 inline fn Survey.explore(edit self, grid: Grid, piece: Piece) {
-  index = Int(piece.row)
-  full = grid.rows[index].water.full()
+  index = piece.row
+  full = grid.row(index).water.full()
   open = grid.open_faces(index)
-  covered = full & open.up & grid.rows[index + grid.layout.y_stride].water.wet()
+  covered = full & open.up & grid.row(index + grid.layout.y_stride).water.wet()
   add_patch(edit @surfaces, grid, piece, piece.members & ~covered)
   add_patch(edit @openings, grid, piece, piece.reached & ~full)
   if edit @room_wanted is some(units) {
-    units -= grid.rows[index].water.room().only(piece.reached).total()
+    units -= grid.row(index).water.room().only(piece.reached).total()
   }
 
   if piece.members == 0 { return }
-  if grid.rows[index].has_sleepers {
+  if grid.sleepers.has_row(index) {
     @near_sleepers.push(Span { row: index, lanes: piece.members })
   }
 
   var exits = Faces { ..open, up: open.up & full }.only(piece.members)
-  if grid.rows[index].has_fittings { exits = @stop_at_fittings(grid, piece, exits) }
+  if grid.fittings.has_row(index) { exits = @stop_at_fittings(grid, piece, exits) }
   grid.layout.visit_other_rows(index, exits, span => @reach(grid, span, piece.zone))
 }
 
 // Sets aside the exits that have a device on them as crossings, and returns the rest.
 fn Survey.stop_at_fittings(edit self, grid: Grid, piece: Piece, exits: Faces) -> Faces {
-  var rest = copy exits
   for fitting in grid.fittings.in_row(piece.row) {
     var lanes = exits.on(fitting.side) & fitting.lanes
-    rest.remove(fitting.side, lanes)
     while lanes != 0 {
       to = grid.layout.neighbor(piece.row, lanes.trailing_zeros(), fitting.side)
       @crossings.push(Crossing { from: piece.zone, to, device: fitting.device, sign: fitting.sign })
@@ -202,7 +200,7 @@ fn Survey.stop_at_fittings(edit self, grid: Grid, piece: Piece, exits: Faces) ->
     }
   }
 
-  rest
+  exits.without(grid.fittings.taken(piece.row))
 }
 
 inline fn add_patch(edit patches: List<Patch>, grid: Grid, piece: Piece, lanes: u64) {

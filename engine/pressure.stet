@@ -19,7 +19,7 @@ pub type Pressure {
 }
 
 pub fn Pressure.new(layout: Layout) -> Pressure {
-  Pressure { survey: Survey(layout.row_count), filled: Tally(layout), vacant: Tally(layout) }
+  Pressure { survey: Survey(layout.tile_count * 64), filled: Tally(layout), vacant: Tally(layout) }
 }
 
 // Levels each pool that has a stirred cell, or is next to one. Returns how many rows it searched.
@@ -38,7 +38,7 @@ pub fn Pressure.run(edit self, edit grid: Grid) -> Int {
     grid.layout.visit_other_rows(span.row, exits, next => @survey.add_pools_in(grid, next))
   }
 
-  for span in @survey.near_sleepers { grid.wake_machines(span) }
+  for span in @survey.near_sleepers { grid.sleepers.wake(span) }
   for at in 0..@survey.pools.size { @level(edit grid, @survey.pools[at]) }
   @survey.routes.report(edit grid.gauges)
   @survey.clear()
@@ -90,7 +90,7 @@ inline fn Tally.count(edit self, grid: Grid, patches: [Patch], select: fn(Depths
   for patch in patches {
     bottom = Int(patch.y) * full_depth
     (@low, @end) = (min(@low, bottom), max(@end, bottom + full_depth))
-    water = grid.rows[patch.row].water
+    water = grid.row(patch.row).water
     for slot in 0..full_depth {
       @counts[bottom + slot] += (select(water, slot) & patch.lanes).count_ones()
     }
@@ -140,7 +140,7 @@ fn lower_surfaces(edit grid: Grid, edit routes: Routes, surfaces: [Patch], limit
   for patch in surfaces {
     slot = limit.slot - Int(patch.y) * full_depth
     if slot >= full_depth { continue }
-    before = grid.rows[patch.row].water
+    before = grid.row(patch.row).water
     var kept = Depths {}
     if slot >= 0 {
       chosen = first_lanes(before.deeper_than(slot) & patch.lanes, left)
@@ -159,7 +159,7 @@ fn raise_openings(edit grid: Grid, edit routes: Routes, openings: [Patch], limit
   for patch in openings {
     slot = limit.slot - Int(patch.y) * full_depth
     if slot < 0 { continue }
-    before = grid.rows[patch.row].water
+    before = grid.row(patch.row).water
     var wanted = Depths.filled(patch.lanes, full_depth)
     if slot < full_depth {
       chosen = first_lanes(~before.deeper_than(slot) & patch.lanes, left)

@@ -1,33 +1,39 @@
 // Keeps track of which machines have to run, and which cell each of the others is waiting for.
 import ./layout { Span }
+import ./row_map { RowMap }
 import ./slots { Handle }
 
 data Sleeper { device: Handle, lanes: u64 }
 
 // Each machine is either awake, or asleep on one cell.
-pub type Sleepers { by_row: Map<Int, List<Sleeper>> = Map(), awake: List<Handle> = [] }
+pub type Sleepers { by_row: RowMap<List<Sleeper>>, awake: List<Handle> = [] }
 
-pub fn Sleepers.new() -> Sleepers { Sleepers {} }
+pub fn Sleepers.new(tile_count: Size) -> Sleepers { Sleepers { by_row: RowMap.new(tile_count) } }
 
 pub fn Sleepers.are_all_asleep(self) -> Bool { @awake.is_empty() }
 
-pub fn Sleepers.has_row(self, row: Int) -> Bool { @by_row.has(row) }
+pub inline fn Sleepers.has_row(self, row: Int) -> Bool { @by_row.has(row) }
 
 pub fn Sleepers.add_awake(edit self, device: Handle) { @awake.push(device) }
 
 pub fn Sleepers.add_asleep(edit self, device: Handle, cell: Span) {
-  @by_row.get_or_insert(cell.row, []).push(Sleeper { device, lanes: cell.lanes })
+  @by_row.add_if_new(cell.row, [])
+  @by_row.at(cell.row).push(Sleeper { device, lanes: cell.lanes })
 }
 
 // Wakes the machines that are asleep on these cells.
-pub fn Sleepers.wake(edit self, cells: Span) {
-  edit sleepers = @by_row.get(cells.row) else return
+pub inline fn Sleepers.wake(edit self, cells: Span) {
+  if @has_row(cells.row) { @wake_in_row(cells) }
+}
+
+fn Sleepers.wake_in_row(edit self, cells: Span) {
+  edit sleepers = @by_row.at(cells.row)
   for sleeper in sleepers {
     if (sleeper.lanes & cells.lanes) != 0 { @awake.push(sleeper.device) }
   }
 
   sleepers.retain(sleeper => (sleeper.lanes & cells.lanes) == 0)
-  if sleepers.is_empty() { _ = @by_row.swap_remove(cells.row) }
+  if sleepers.is_empty() { @by_row.remove(cells.row) }
 }
 
 // Returns the machines that are awake, oldest first. The caller has to add each of them back.
