@@ -14,6 +14,15 @@ pub inline fn lane_bit(lane: Lane) -> u64 { u64(1) << lane }
 
 pub inline fn has_lane(lanes: u64, lane: Lane) -> Bool { ((lanes >> lane) & 1) == 1 }
 
+// Calls `visit` with the position of each bit that's set, from the lowest up.
+pub inline fn visit_bits(bits: u64, visit: fn(Lane)) {
+  var rest = bits
+  while rest != 0 {
+    visit(rest.trailing_zeros())
+    rest &= rest - 1
+  }
+}
+
 // The same depth in each of these lanes, and none in the others.
 pub inline fn Depths.filled(lanes: u64, depth: Depth) -> Depths {
   claim every lane in 0..64 {

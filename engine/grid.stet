@@ -86,6 +86,11 @@ pub inline fn Grid.supported(self, index: Int) -> u64 {
 
 pub inline fn Grid.resting(self, index: Int) -> u64 { @row(index).water.wet() & @supported(index) }
 
+// The full cells of a row that have water on top of them.
+pub inline fn Grid.covered(self, index: Int) -> u64 {
+  @row(index).water.full() & @row(index + @layout.y_stride).water.wet() & ~@fittings.shut(index).up
+}
+
 // The faces of a row that let water through.
 pub inline fn Grid.open_faces(self, index: Int) -> Faces {
   hollow = @row(index).hollow

@@ -1,19 +1,10 @@
-// Finds pools, along with the cells that each can give from and the cells that it can fill.
+// Finds whole pools, along with the cells that each can give from and the cells that it can fill.
 //
-// A pool is a connected set of resting cells: wet ones that have a floor or a full cell below. So
-// only full cells pass pressure up or down.
+// The search goes depth first. Its order decides which of two equally high cells gives or gets a
+// unit of water, so it has to stay the order of tests/reference/pool.stet.
 import ./grid { Grid }
-import ./layout { Faces, Span }
-import ./routes { Link, Routes }
-
-// Cells of one row that a search has reached. Those that aren't members lie beside the pool.
-data Piece { row: Int, zone: u32, reached: u64, members: u64 }
-
-// Cells of one row, at height y.
-pub data Patch { row: Int, y: u32, zone: u32, lanes: u64 }
-
-// An open gate or a meter that a search has come to, and the cell on its far side.
-data Crossing { from: u32, to: Span, device: Int, sign: Int }
+import ./layout { Span }
+import ./trail { Patch, Piece, Trail, patch_of }
 
 // A pool's parts of its Survey's lists.
 pub data Pool { first_surface: Int, surfaces_end: Int, first_opening: Int, openings_end: Int }
@@ -28,80 +19,42 @@ pub type Survey {
   // The cells with room that are in a pool, beside it, or on top of its full cells.
   pub readonly openings: List<Patch> = [],
 
-  // The cells of the pools in rows where a machine is asleep.
-  pub readonly near_sleepers: List<Span> = [],
-
-  // How much more room the search has to find before it may stop early, if it may.
-  room_wanted: Int? = none,
-
-  pub routes: Routes = Routes(),
-
   // These are about the pool that's being found, and are empty between searches.
-  unexplored: Deque<Piece> = Deque(),
+  unexplored: List<Piece> = [],
   beside: List<Span> = [],
-  crossings: List<Crossing> = [],
-  at_fittings: List<Piece> = [],
 
-  // For each row, the lanes that a search mustn't enter again, and the rows that may have any.
-  seen: List<u64>,
-  visited: List<Int> = [],
+  searched: Int = 0,
 }
 
-pub fn Survey.new(row_count: Size) -> Survey { Survey { seen: List.filled(row_count, u64(0)) } }
+pub fn Survey.new() -> Survey { Survey {} }
 
 // Forgets every pool, and returns how many rows they took to search.
 pub fn Survey.clear(edit self) -> Int {
-  searched = @visited.size
-  for row in @visited { @seen[row] = 0 }
-  @visited.clear()
   @pools.clear()
   @surfaces.clear()
   @openings.clear()
-  @near_sleepers.clear()
-  searched
-}
-
-// Keeps these cells out of every pool, and its openings, until the next `clear`.
-pub fn Survey.leave_out(edit self, span: Span) {
-  @seen[span.row] |= span.lanes
-  @visited.push(span.row)
+  replace(edit @searched, 0)
 }
 
 // Finds each pool that has a cell in this span, unless it has been found already.
-pub inline fn Survey.add_pools_in(edit self, grid: Grid, span: Span) {
+pub inline fn Survey.add_pools_in(edit self, grid: Grid, edit trail: Trail, span: Span) {
   loop {
-    unseen = span.lanes & ~@seen[span.row]
+    unseen = span.lanes & ~trail.seen.lanes(span.row)
     if unseen == 0 { return }
     resting = unseen & grid.resting(span.row)
     if resting == 0 { return }
-    @add_pool(grid, Span { row: span.row, lanes: resting & ~(resting - 1) })
+    @add_pool(grid, edit trail, Span { row: span.row, lanes: resting & ~(resting - 1) })
   }
 }
 
-// Finds the part of a cell's pool that's nearest to it and has room for this many units, or the
-// whole pool if it hasn't that much. A pump would otherwise search all of a lake at every step.
-pub fn Survey.add_nearest_room(edit self, grid: Grid, cell: Span, units: Int) {
-  @room_wanted = units
-  @add_pools_in(grid, cell)
-  @room_wanted = none
-}
-
-inline fn Survey.has_enough_room(self) -> Bool { @room_wanted is some(units) and units <= 0 }
-
-fn Survey.add_pool(edit self, grid: Grid, start: Span) {
+fn Survey.add_pool(edit self, grid: Grid, edit trail: Trail, start: Span) {
   (first_surface, first_opening) = (@surfaces.size, @openings.size)
-  @add_zone(grid, start)
-  var next = 0
-  while @crossings.get(next) is some(crossing) and not @has_enough_room() {
-    next += 1
-    if (crossing.to.lanes & ~@seen[crossing.to.row]) != 0 { @add_zone(grid, crossing.to) }
-  }
-
-  if not @crossings.is_empty() { @link_zones() }
-  @at_fittings.clear()
+  @add_zone(grid, edit trail, start)
+  while trail.next_entrance() is some(entrance) { @add_zone(grid, edit trail, entrance) }
+  trail.link_zones()
 
   // A cell that's beside this pool may be beside another too.
-  for span in @beside { @seen[span.row] &= ~span.lanes }
+  for span in @beside { trail.seen.forget(span) }
   @beside.clear()
   @pools.push(Pool {
     first_surface,
@@ -112,120 +65,34 @@ fn Survey.add_pool(edit self, grid: Grid, start: Span) {
 }
 
 // Finds as much of a pool as can be reached from `start` without passing a gate or a meter.
-fn Survey.add_zone(edit self, grid: Grid, start: Span) {
-  zone = @routes.add_zone()
-  @reach(grid, start, zone)
-  while not @has_enough_room() {
-    // A search for the nearest room goes breadth first. Depth first is faster for a whole pool,
-    // since it runs along z, where rows are next to each other in memory.
-    next = if @room_wanted is none { @unexplored.pop_back() } else { @unexplored.pop_front() }
-    piece = next else return
-    @explore(grid, piece)
-  }
-
-  @unexplored.clear()
+simd fn Survey.add_zone(edit self, grid: Grid, edit trail: Trail, start: Span) {
+  trail.start_zone()
+  @reach(grid, edit trail, start)
+  while @unexplored.pop() is some(piece) { @explore(grid, edit trail, piece) }
 }
 
-// Turns a pool's crossings into links, now that the zone of each cell is known.
-fn Survey.link_zones(edit self) {
-  by_row = @at_fittings.group_by(piece => piece.row)
-  for crossing in @crossings {
-    // The far cell has no zone if it was left out, or the search stopped early.
-    pieces = by_row.get(crossing.to.row) else continue
-    piece = pieces.first_where(piece => (piece.reached & crossing.to.lanes) != 0) else continue
-    if crossing.from < piece.zone {
-      @routes.add_link(Link {
-        from: crossing.from,
-        to: piece.zone,
-        device: crossing.device,
-        sign: crossing.sign,
-      })
-    }
-  }
-
-  @crossings.clear()
-}
-
-// Claims these cells, and as much of their row as the pool covers from there.
-inline fn Survey.reach(edit self, grid: Grid, span: Span, zone: u32) {
-  unseen = ~@seen[span.row]
-  entered = span.lanes & unseen
-  if entered == 0 { return }
-  resting = grid.resting(span.row) & unseen
-  hollow = grid.row(span.row).hollow
-  open = hollow & (hollow >> 1) & ~grid.fittings.taken(span.row).east
-  members = fill_runs(entered & resting, open & resting & (resting >> 1))
-  reached = (entered | ((members & open) << 1) | ((members >> 1) & open) | members) & unseen
-  @seen[span.row] |= reached
-  piece = Piece { row: span.row, zone, reached, members }
-  @unexplored.push_back(piece)
-  @visited.push(piece.row)
-  if reached != members {
-    @beside.push(Span { row: span.row, lanes: reached & ~members })
-  }
-
-  if grid.fittings.has_row(span.row) { @at_fittings.push(piece) }
+inline fn Survey.reach(edit self, grid: Grid, edit trail: Trail, span: Span) {
+  trail.reach(grid, span, piece => @unexplored.push(piece))
 }
 
 // Records a piece's surfaces and openings, and goes on to the rows around it.
-inline fn Survey.explore(edit self, grid: Grid, piece: Piece) {
-  index = piece.row
-  full = grid.row(index).water.full()
-  open = grid.open_faces(index)
-  covered = full & open.up & grid.row(index + grid.layout.y_stride).water.wet()
-  add_patch(edit @surfaces, grid, piece, piece.members & ~covered)
-  add_patch(edit @openings, grid, piece, piece.reached & ~full)
-  if edit @room_wanted is some(units) {
-    units -= grid.row(index).water.room().only(piece.reached).total()
+inline fn Survey.explore(edit self, grid: Grid, edit trail: Trail, piece: Piece) {
+  @searched += 1
+  @add_patches(grid, piece, trail.zone)
+  if piece.reached != piece.members {
+    @beside.push(Span { row: piece.row, lanes: piece.reached & ~piece.members })
   }
 
   if piece.members == 0 { return }
-  if grid.sleepers.has_row(index) {
-    @near_sleepers.push(Span { row: index, lanes: piece.members })
-  }
-
-  var exits = Faces { ..open, up: open.up & full }.only(piece.members)
-  if grid.fittings.has_row(index) { exits = @stop_at_fittings(grid, piece, exits) }
-  grid.layout.visit_other_rows(index, exits, span => @reach(grid, span, piece.zone))
+  exits = trail.exits(grid, piece)
+  grid.layout.visit_other_rows(piece.row, exits, span => {
+    if span.lanes != 0 { @reach(grid, edit trail, span) }
+  })
 }
 
-// Sets aside the exits that have a device on them as crossings, and returns the rest.
-fn Survey.stop_at_fittings(edit self, grid: Grid, piece: Piece, exits: Faces) -> Faces {
-  for fitting in grid.fittings.in_row(piece.row) {
-    var lanes = exits.on(fitting.side) & fitting.lanes
-    while lanes != 0 {
-      to = grid.layout.neighbor(piece.row, lanes.trailing_zeros(), fitting.side)
-      @crossings.push(Crossing { from: piece.zone, to, device: fitting.device, sign: fitting.sign })
-      lanes &= lanes - 1
-    }
-  }
-
-  exits.without(grid.fittings.taken(piece.row))
-}
-
-inline fn add_patch(edit patches: List<Patch>, grid: Grid, piece: Piece, lanes: u64) {
-  if lanes != 0 {
-    patches.push(Patch {
-      row: piece.row,
-      y: u32(grid.layout.y_of(piece.row)),
-      zone: piece.zone,
-      lanes,
-    })
-  }
-}
-
-// Adds to `seeds` every lane that's joined to one of them. Bit i of `links` joins lanes i and
-// i + 1.
-inline fn fill_runs(seeds: u64, links: u64) -> u64 {
-  if ((seeds ^ (seeds >> 1)) & links) == 0 { return seeds }
-
-  // In each round, bit i of `joined` says that lane i is joined to lane i + distance.
-  var filled = seeds, joined = links
-  for round in 0..6 {
-    distance = 1 << round
-    filled |= ((filled & joined) <<% distance) | ((filled >> distance) & joined)
-    joined &= joined >> distance
-  }
-
-  filled
+inline fn Survey.add_patches(edit self, grid: Grid, piece: Piece, zone: u32) {
+  surface = piece.members & ~grid.covered(piece.row)
+  opening = piece.reached & ~grid.row(piece.row).water.full()
+  if surface != 0 { @surfaces.push(patch_of(grid, piece.row, zone, surface)) }
+  if opening != 0 { @openings.push(patch_of(grid, piece.row, zone, opening)) }
 }

@@ -3,14 +3,18 @@
 //
 // Heights here are slots. A cell at height y has the seven slots from 7 * y up, and its water fills
 // the lowest of them. A unit only ever moves to a lower slot, so a pool can't slosh forever.
-import ./depths { Depth, Depths, full_depth }
+import ./depths { Depth, Depths, full_depth, visit_bits }
 import ./grid { Grid }
 import ./layout { Layout, Span }
-import ./pool { Patch, Pool, Survey }
+import ./pool { Pool, Survey }
+import ./room { RoomSearch }
 import ./routes { Routes }
+import ./trail { Patch, Trail }
 
 pub type Pressure {
-  survey: Survey,
+  trail: Trail,
+  survey: Survey = Survey(),
+  room: RoomSearch = RoomSearch(),
   stirred: List<Span> = [],
 
   // For each slot, how many of the pool's surface cells fill it, and how many openings don't.
@@ -19,7 +23,7 @@ pub type Pressure {
 }
 
 pub fn Pressure.new(layout: Layout) -> Pressure {
-  Pressure { survey: Survey(layout.tile_count * 64), filled: Tally(layout), vacant: Tally(layout) }
+  Pressure { trail: Trail(layout.tile_count), filled: Tally(layout), vacant: Tally(layout) }
 }
 
 // Levels each pool that has a stirred cell, or is next to one. Returns how many rows it searched.
@@ -27,21 +31,37 @@ pub fn Pressure.run(edit self, edit grid: Grid) -> Int {
   grid.take_stirred(edit @stirred)
 
   // A falling column is full cells on full cells, but pressure there would spray it in mid-air.
-  for span in grid.free_falling { @survey.leave_out(span) }
+  for span in grid.free_falling {
+    @trail.seen.set(span.row, span.lanes, grid.row(span.row).hollow)
+  }
+
   grid.stir_free_falling()
 
   // Every pool is found before any water moves, so that none of it moves twice.
   for span in @stirred {
     exits = grid.open_faces(span.row).only(span.lanes)
     beside = (exits.east <<% 1) | (exits.west >> 1)
-    @survey.add_pools_in(grid, Span { row: span.row, lanes: span.lanes | beside })
-    grid.layout.visit_other_rows(span.row, exits, next => @survey.add_pools_in(grid, next))
+    @survey.add_pools_in(grid, edit @trail, Span { row: span.row, lanes: span.lanes | beside })
+    grid.layout.visit_other_rows(
+      span.row,
+      exits,
+      next => @survey.add_pools_in(grid, edit @trail, next),
+    )
   }
 
-  for span in @survey.near_sleepers { grid.sleepers.wake(span) }
+  @wake_machines(edit grid)
   for at in 0..@survey.pools.size { @level(edit grid, @survey.pools[at]) }
-  @survey.routes.report(edit grid.gauges)
+  @trail.routes.report(edit grid.gauges)
+  @trail.seen.clear()
   @survey.clear()
+}
+
+// Wakes the machines that are asleep anywhere in the pools that were found.
+fn Pressure.wake_machines(self, edit grid: Grid) {
+  @trail.seen.visit_tiles((tile, rows) => visit_bits(rows & grid.sleepers.rows_in(tile), bit => {
+    row = tile * 64 + bit
+    grid.sleepers.wake(Span { row, lanes: @trail.seen.lanes(row) & grid.row(row).hollow })
+  }))
 }
 
 // How much water a push delivered, and how many rows it searched.
@@ -50,15 +70,16 @@ pub data Push { units: Int, work: Int }
 // Forces up to `units` of new water into the pool of a full cell. It comes out at the nearest
 // openings, however high they are.
 pub fn Pressure.push(edit self, edit grid: Grid, cell: Span, units: Int) -> Push {
-  @survey.add_nearest_room(grid, cell, units)
-  @vacant.count(grid, @survey.openings, (water, slot) => ~water.deeper_than(slot))
+  work = @room.run(grid, edit @trail, cell, units)
+  @trail.seen.clear()
+  @vacant.count(grid, @room.openings, (water, slot) => ~water.deeper_than(slot))
   delivered = min(units, @vacant.total())
   if delivered > 0 {
-    raise_openings(edit grid, edit @survey.routes, @survey.openings, @vacant.lowest(delivered))
+    raise_openings(edit grid, edit @trail.routes, @room.openings, @vacant.lowest(delivered))
   }
 
-  @survey.routes.report(edit grid.gauges)
-  Push { units: delivered, work: @survey.clear() }
+  @trail.routes.report(edit grid.gauges)
+  Push { units: delivered, work }
 }
 
 // No cell gives more than it holds or takes more than fits, so a level moves by one block at most.
@@ -69,8 +90,8 @@ fn Pressure.level(edit self, edit grid: Grid, pool: Pool) {
   @vacant.count(grid, openings, (water, slot) => ~water.deeper_than(slot))
   units = units_that_can_drop(@filled, @vacant)
   if units == 0 { return }
-  lower_surfaces(edit grid, edit @survey.routes, surfaces, @filled.highest(units))
-  raise_openings(edit grid, edit @survey.routes, openings, @vacant.lowest(units))
+  lower_surfaces(edit grid, edit @trail.routes, surfaces, @filled.highest(units))
+  raise_openings(edit grid, edit @trail.routes, openings, @vacant.lowest(units))
 }
 
 // A count for each slot. All those outside `low..end` are 0.

@@ -14,6 +14,8 @@ pub fn Sleepers.are_all_asleep(self) -> Bool { @awake.is_empty() }
 
 pub inline fn Sleepers.has_row(self, row: Int) -> Bool { @by_row.has(row) }
 
+pub inline fn Sleepers.rows_in(self, tile: Int) -> u64 { @by_row.rows_in(tile) }
+
 pub fn Sleepers.add_awake(edit self, device: Handle) { @awake.push(device) }
 
 pub fn Sleepers.add_asleep(edit self, device: Handle, cell: Span) {

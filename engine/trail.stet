@@ -1,0 +1,146 @@
+// The steps that every search of a pool takes, in whichever order it goes.
+//
+// A pool is a connected set of resting cells: wet ones that have a floor or a full cell below. So
+// only full cells pass pressure up or down. Gates and meters cut it into zones, and a search
+// finishes one zone before it starts the next.
+import ./grid { Grid }
+import ./layout { Faces, Span }
+import ./routes { Link, Routes }
+import ./seen { Seen }
+
+// Cells of one row that a search has reached. Those that aren't members lie beside the pool.
+pub data Piece { row: Int, reached: u64, members: u64 }
+
+// Cells of one row, at height y.
+pub data Patch { row: Int, y: u32, zone: u32, lanes: u64 }
+
+// An open gate or a meter that a search has come to, and the cell on its far side.
+pub data Crossing { from: u32, to: Span, device: Int, sign: Int }
+
+// Cells that a search has reached in a row that has fittings.
+pub data Landing { row: Int, zone: u32, lanes: u64 }
+
+// How far a search has got through the zones of one pool.
+pub data Borders {
+  crossings: List<Crossing> = [],
+  next_crossing: Size = 0,
+  landings: List<Landing> = [],
+}
+
+pub data Trail {
+  seen: Seen,
+  routes: Routes = Routes(),
+  borders: Borders = Borders {},
+  zone: u32 = 0,
+}
+
+pub fn Trail.new(tile_count: Size) -> Trail { Trail { seen: Seen(tile_count) } }
+
+pub inline fn Trail.start_zone(edit self) { @zone = @routes.add_zone() }
+
+// The cell where the pool's next zone starts.
+pub inline fn Trail.next_entrance(edit self) -> Span? {
+  while @borders.crossings.get(@borders.next_crossing) is some(crossing) {
+    to = crossing.to
+    @borders.next_crossing += 1
+    if (to.lanes & ~@seen.lanes(to.row)) != 0 { return to }
+  }
+
+  none
+}
+
+// Claims those of these cells that are hollow and unseen, and as much of their row as the pool
+// covers from there. Calls `found` if there were any.
+pub inline fn Trail.reach(edit self, grid: Grid, span: Span, found: fn(Piece)) {
+  seen = @seen.lanes(span.row)
+  if (span.lanes & ~seen) == 0 { return }
+  hollow = grid.row(span.row).hollow
+  entered = span.lanes & hollow & ~seen
+  if entered == 0 { return }
+  resting = grid.resting(span.row) & ~seen
+  open = hollow & (hollow >> 1) & ~grid.fittings.taken(span.row).east
+  members = fill_runs(entered & resting, open & resting & (resting >> 1))
+  reached = (entered | ((members & open) <<% 1) | ((members >> 1) & open) | members) & ~seen
+  @seen.set(span.row, seen | reached, hollow)
+  if grid.fittings.has_row(span.row) {
+    @borders.landings.push(Landing { row: span.row, zone: @zone, lanes: reached })
+  }
+
+  found(Piece { row: span.row, reached, members })
+}
+
+// The faces that a piece's zone may go on through, unless there's a block behind them. Those that
+// have an open gate or a meter are set aside as crossings.
+pub inline fn Trail.exits(edit self, grid: Grid, piece: Piece) -> Faces {
+  lanes = piece.members
+  up = lanes & grid.row(piece.row).water.full()
+  exits = Faces { east: lanes, west: lanes, up, down: lanes, south: lanes, north: lanes }
+  if not grid.fittings.has_row(piece.row) { return exits }
+  @add_crossings(grid, piece.row, exits)
+  exits.without(grid.fittings.taken(piece.row))
+}
+
+fn Trail.add_crossings(edit self, grid: Grid, row: Int, exits: Faces) {
+  for fitting in grid.fittings.in_row(row) {
+    var lanes = if fitting.is_shut { u64(0) } else { exits.on(fitting.side) & fitting.lanes }
+    while lanes != 0 {
+      to = grid.layout.neighbor(row, lanes.trailing_zeros(), fitting.side)
+      lanes &= lanes - 1
+      if (grid.row(to.row).hollow & to.lanes) == 0 { continue }
+      @borders.crossings.push(Crossing {
+        from: @zone,
+        to,
+        device: fitting.device,
+        sign: fitting.sign,
+      })
+    }
+  }
+}
+
+// Turns a pool's crossings into links, now that the zone of each cell is known.
+pub fn Trail.link_zones(edit self) {
+  edit landings = @borders.landings
+  if not @borders.crossings.is_empty() { landings.sort_by(landing => landing.row) }
+  for crossing in @borders.crossings {
+    // The far cell has no zone if it was left out, or the search stopped early.
+    var at = landings.partition_point(landing => landing.row < crossing.to.row)
+    while landings.get(at) is some(landing) and landing.row == crossing.to.row {
+      at += 1
+      if (landing.lanes & crossing.to.lanes) == 0 or landing.zone <= crossing.from { continue }
+      @routes.add_link(Link {
+        from: crossing.from,
+        to: landing.zone,
+        device: crossing.device,
+        sign: crossing.sign,
+      })
+    }
+  }
+
+  @borders.clear()
+}
+
+pub fn Borders.clear(edit self) {
+  @crossings.clear()
+  @next_crossing = 0
+  @landings.clear()
+}
+
+pub inline fn patch_of(grid: Grid, row: Int, zone: u32, lanes: u64) -> Patch {
+  Patch { row, y: u32(grid.layout.y_of(row)), zone, lanes }
+}
+
+// Adds to `seeds` every lane that's joined to one of them. Bit i of `links` joins lanes i and
+// i + 1.
+inline fn fill_runs(seeds: u64, links: u64) -> u64 {
+  if ((seeds ^ (seeds >> 1)) & links) == 0 { return seeds }
+
+  // In each round, bit i of `joined` says that lane i is joined to lane i + distance.
+  var filled = seeds, joined = links
+  for round in 0..6 {
+    distance = 1 << round
+    filled |= ((filled & joined) <<% distance) | ((filled >> distance) & joined)
+    joined &= joined >> distance
+  }
+
+  filled
+}
