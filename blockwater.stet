@@ -180,6 +180,7 @@ pub fn World.remove(edit self, device: Device) fails Problem {
     :source_or_drain => @machines.remove(edit @grid, device.handle)
     :pump(intake, side) => {
       @machines.remove(edit @grid, device.handle)
+      @pressure.forget_pump(device.handle.slot)
       @grid.unfit(device.handle.slot, intake.area(), side)
     }
   }

@@ -14,6 +14,13 @@ pub data Row { water: Depths = Depths {}, hollow: u64 = 0 }
 data Marks {
   logged: u64 = 0,
 
+  // Rows in which every hollow cell is full. One that has no hollow cell may be left out.
+  brimming: u64 = 0,
+
+  // Rows whose shape a shortcut depends on, and the `reshapings` when one of those last changed.
+  watched: u64 = 0,
+  reshaped_at: Int = 0,
+
   // Whether the tile has ever held water, and whether it or a neighbor has.
   was_wet: Bool = false,
   is_near_water: Bool = false,
@@ -28,6 +35,9 @@ pub type Grid {
   pub readonly layout: Layout,
   rows: List<Row>,
   marks: List<Marks>,
+
+  // Counts the changes to the blocks, faces and fittings of rows that are watched.
+  pub readonly reshapings: Int = 0,
 
   pub readonly fittings: Fittings,
   pub gauges: Gauges = Gauges(),
@@ -150,6 +160,8 @@ fn Grid.set_hollow_near_water(edit self, index: Int, hollow: u64) {
   if hollow == @row(index).hollow { return }
   before = @open_faces(index)
   @rows[index].hollow = hollow
+  @reshape(index)
+  @note_brim(index)
   changed = before.differs_from(@open_faces(index))
   @disturb_across(index, changed)
   @disturb_across(index - 1, Faces { south: changed.north })
@@ -167,6 +179,7 @@ pub fn Grid.fit(edit self, device: Int, area: Area, side: Side, is_shut: Bool) {
     layout.visit_spans(cells, span => {
       before = @open_faces(span.row)
       @fittings.put(span.row, Fitting { device, side: facing, lanes: span.lanes, sign, is_shut })
+      @reshape(span.row)
       @disturb_across(span.row, before.differs_from(@open_faces(span.row)))
     })
   }
@@ -178,6 +191,7 @@ pub fn Grid.unfit(edit self, device: Int, area: Area, side: Side) {
     layout.visit_spans(cells, span => {
       before = @open_faces(span.row)
       @fittings.remove(span.row, device)
+      @reshape(span.row)
       @disturb_across(span.row, before.differs_from(@open_faces(span.row)))
     })
   }
@@ -198,16 +212,47 @@ fn Grid.record_at_fittings(edit self, index: Int, side: Side, moved: Depths) {
 
 // Disturbs the water on both sides of a row's faces to the east, above and to the south.
 inline fn Grid.disturb_across(edit self, index: Int, faces: Faces) {
-  @disturb_wet(index, faces.east | (faces.east <<% 1) | faces.up | faces.south)
-  @disturb_wet(index + @layout.x_stride, faces.east >> 63)
-  @disturb_wet(index + @layout.y_stride, faces.up)
-  @disturb_wet(index + 1, faces.south)
+  @change_faces_of(index, faces.east | (faces.east <<% 1) | faces.up | faces.south)
+  @change_faces_of(index + @layout.x_stride, faces.east >> 63)
+  @change_faces_of(index + @layout.y_stride, faces.up)
+  @change_faces_of(index + 1, faces.south)
 }
 
-inline fn Grid.disturb_wet(edit self, index: Int, lanes: u64) {
+inline fn Grid.change_faces_of(edit self, index: Int, lanes: u64) {
   if lanes == 0 { return }
+  @reshape(index)
   wet = lanes & @row(index).water.wet()
   if wet != 0 { @disturb(index, wet) }
+}
+
+// Notes a change to a row's blocks, fittings or faces.
+fn Grid.reshape(edit self, index: Int) {
+  edit marks = @marks[index >> 6]
+  if has_lane(marks.watched, index & 63) {
+    @reshapings += 1
+    (marks.watched, marks.reshaped_at) = (0, @reshapings)
+  }
+}
+
+pub fn Grid.watch(edit self, tile: Int, rows: u64) { @marks[tile].watched |= rows }
+
+// Whether the rows that were watched in a tile when `reshapings` was `then` have kept their shape.
+pub inline fn Grid.has_kept_shape(self, tile: Int, then: Int) -> Bool {
+  @marks[tile].reshaped_at <= then
+}
+
+pub inline fn Grid.brimming(self, tile: Int) -> u64 { @marks[tile].brimming }
+
+pub inline fn Grid.is_full(self, span: Span) -> Bool {
+  has_lane(@brimming(span.row >> 6), span.row & 63)
+    or (span.lanes & ~@row(span.row).water.full()) == 0
+}
+
+inline fn Grid.note_brim(edit self, index: Int) {
+  row = @row(index)
+  edit marks = @marks[index >> 6]
+  others = marks.brimming & ~lane_bit(index & 63)
+  marks.brimming = others | (u64(row.water.full() == row.hollow) << (index & 63))
 }
 
 // Wakes a row in which these lanes have changed, and the water that was resting on them.
@@ -266,6 +311,7 @@ pub inline fn Grid.set_water(edit self, index: Int, water: Depths) {
     @log.push(LogEntry { row: index, before })
   }
 
+  @note_brim(index)
   @disturb(index, changed)
 }
 

@@ -50,7 +50,7 @@ pub fn Machines.run(self, edit grid: Grid, edit pressure: Pressure) -> Outcome {
     if installed.device != device { continue }
     machine = installed.machine
     outcome.work += 1
-    moved = run_machine(edit grid, edit pressure, machine, edit outcome)
+    moved = run_machine(edit grid, edit pressure, device.slot, machine, edit outcome)
     if moved == 0 {
       grid.sleepers.add_asleep(device, awaited_cell(grid, machine))
     } else {
@@ -66,6 +66,7 @@ pub fn Machines.run(self, edit grid: Grid, edit pressure: Pressure) -> Outcome {
 fn run_machine(
   edit grid: Grid,
   edit pressure: Pressure,
+  slot: Int,
   machine: Machine,
   edit outcome: Outcome,
 ) -> Int {
@@ -86,7 +87,7 @@ fn run_machine(
       wanted = min(machine.rate, grid.depth_at(machine.cell))
       var moved = grid.pour(outlet, wanted)
       if moved < wanted {
-        push = pressure.push(edit grid, outlet, wanted - moved)
+        push = pressure.push(edit grid, slot, outlet, wanted - moved)
         moved += push.units
         outcome.work += push.work
       }

@@ -31,9 +31,7 @@ pub fn Pressure.run(edit self, edit grid: Grid) -> Int {
   grid.take_stirred(edit @stirred)
 
   // A falling column is full cells on full cells, but pressure there would spray it in mid-air.
-  for span in grid.free_falling {
-    @trail.seen.set(span.row, span.lanes, grid.row(span.row).hollow)
-  }
+  for span in grid.free_falling { @trail.seen.add(span, grid.row(span.row).hollow) }
 
   grid.stir_free_falling()
 
@@ -69,18 +67,19 @@ pub data Push { units: Int, work: Int }
 
 // Forces up to `units` of new water into the pool of a full cell. It comes out at the nearest
 // openings, however high they are.
-pub fn Pressure.push(edit self, edit grid: Grid, cell: Span, units: Int) -> Push {
-  work = @room.run(grid, edit @trail, cell, units)
-  @trail.seen.clear()
-  @vacant.count(grid, @room.openings, (water, slot) => ~water.deeper_than(slot))
+pub fn Pressure.push(edit self, edit grid: Grid, pump: Int, cell: Span, units: Int) -> Push {
+  work = @room.run(edit grid, edit @trail, pump, cell, units)
+  @vacant.count(grid, @room.openings(), (water, slot) => ~water.deeper_than(slot))
   delivered = min(units, @vacant.total())
   if delivered > 0 {
-    raise_openings(edit grid, edit @trail.routes, @room.openings, @vacant.lowest(delivered))
+    raise_openings(edit grid, edit @trail.routes, @room.openings(), @vacant.lowest(delivered))
   }
 
   @trail.routes.report(edit grid.gauges)
   Push { units: delivered, work }
 }
+
+pub fn Pressure.forget_pump(edit self, pump: Int) { @room.forget(pump) }
 
 // No cell gives more than it holds or takes more than fits, so a level moves by one block at most.
 fn Pressure.level(edit self, edit grid: Grid, pool: Pool) {

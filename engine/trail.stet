@@ -3,6 +3,7 @@
 // A pool is a connected set of resting cells: wet ones that have a floor or a full cell below. So
 // only full cells pass pressure up or down. Gates and meters cut it into zones, and a search
 // finishes one zone before it starts the next.
+import ./depths { Depths }
 import ./grid { Grid }
 import ./layout { Faces, Span }
 import ./routes { Link, Routes }
@@ -10,6 +11,11 @@ import ./seen { Seen }
 
 // Cells of one row that a search has reached. Those that aren't members lie beside the pool.
 pub data Piece { row: Int, reached: u64, members: u64 }
+
+// Whether all of its cells are full and resting.
+pub inline fn Piece.is_submerged(self, water: Depths) -> Bool {
+  @reached == (@members & water.full())
+}
 
 // Cells of one row, at height y.
 pub data Patch { row: Int, y: u32, zone: u32, lanes: u64 }

@@ -115,3 +115,19 @@ test "a blocked pump sleeps, and starts again when a distant gate opens" {
   settle(edit world)
   expect picture(world) == [".#########7", ".7777777777"]
 }
+
+test "a pump notices a hole that was dug under its pipe while that was dry" {
+  var world = World(1, 2, 30, pressure_period: 1000)
+  world.build(Area(Cell(0, 0, 0), Cell(0, 0, 19)))
+  _ = world.pour(Area(Cell(0, 1, 0), Cell(0, 1, 19)))
+  _ = world.add_source(Cell(0, 1, 0), 7)
+  pump = world.add_pump(Cell(0, 1, 0), :south, 7)
+  world.step()
+  expect world.flow(pump).last_step == 7
+
+  _ = world.scoop(Cell(0, 1, 5).area())
+  world.dig(Cell(0, 0, 5).area())
+  _ = world.pour(Area(Cell(0, 1, 0), Cell(0, 1, 19)))
+  world.step()
+  expect world.flow(pump).last_step == 0  // Water that hangs over a hole passes no pressure.
+}

@@ -124,33 +124,31 @@ fn problem_of(call: fn() fails Problem) -> Problem? {
   none
 }
 
-// Lays a full pipe along x or z, with a pump at its start, and perhaps meters and gates in it.
+// Lays a full pipe, with a pump at its start, and perhaps meters, gates and drains in it.
 fn Twins.lay_pipe(edit self) {
-  start = @any_cell()
-  side = [Side.south, :north, :east, :west][@rng.below(4)]
-  reach = 2 + @rng.below(80)
-  end = @inside(Cell(start.x + side.dx * reach, start.y, start.z + side.dz * reach))
-  pipe = Area(start, end)
+  (start, side, reach) = (@any_cell(), Side.all[@rng.below(6)], 2 + @rng.below(80))
+  end = Cell(start.x + side.dx * reach, start.y + side.dy * reach, start.z + side.dz * reach)
+  pipe = Area(start, @inside(end))
+  (low, high) = (pipe.low, pipe.high)
   casing = Area(
-    @inside(Cell(pipe.low.x - 1, start.y - 1, pipe.low.z - 1)),
-    @inside(Cell(pipe.high.x + 1, start.y + 1, pipe.high.z + 1)),
+    @inside(Cell(low.x - 1, low.y - 1, low.z - 1)),
+    @inside(Cell(high.x + 1, high.y + 1, high.z + 1)),
   )
 
   @scoop(casing, 7)
   @build(casing)
-  for part in [pipe, start.toward(:up).area(), end.toward(:up).area()] {
-    inner = Area(@inside(part.low), @inside(part.high))
-    @dig(inner)
-    @pour(inner, 7)
+  for part in [pipe, @inside(start.toward(:up)).area(), @inside(@inside(end).toward(:up)).area()] {
+    @dig(part)
+    @pour(part, 7)
   }
 
   if @rng.below(2) == 0 { @add(:source(7), start.area(), side) }
   @add(:pump(1 + @rng.below(7)), start.area(), side)
-  for _ in 0..@rng.below(3) {
+  for _ in 0..@rng.below(4) {
     cell =
-      Cell(@rng.between(pipe.low.x, pipe.high.x), start.y, @rng.between(pipe.low.z, pipe.high.z))
-
-    @add(if @rng.below(4) == 0 { :gate } else { :meter }, cell.area(), side)
+      Cell(@rng.between(low.x, high.x), @rng.between(low.y, high.y), @rng.between(low.z, high.z))
+    kind = [Kind.meter, :meter, :meter, :gate, :drain(1 + @rng.below(3))][@rng.below(5)]
+    @add(kind, cell.area(), if @rng.below(2) == 0 { side } else { Side.all[@rng.below(6)] })
   }
 }
 

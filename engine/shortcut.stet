@@ -1,0 +1,146 @@
+// Lets a pump's search start from the middle, past the full pipe or deep water that it went through
+// before.
+//
+// A search goes the same way again for as long as the rows that it reached have the same shape, and
+// the same cells of those are full and resting. Nearly all of them are both, which is checked a
+// tile at a time. The rest are the shortcut's quirks.
+import ./depths { lane_bit, visit_bits }
+import ./grid { Grid }
+import ./layout { Span }
+import ./seen { Seen, Snapshot }
+import ./trail { Borders, Piece, Trail }
+
+// A piece that has a cell which isn't both full and resting.
+pub data Quirk { piece: Piece, zone: u32, full: u64 }
+
+// A point that a search came to, as the sizes of its lists.
+pub data Progress {
+  explored: Size = 0,
+  reached: Size = 0,
+  quirks: Size = 0,
+  crossings: Size = 0,
+  next_crossing: Size = 0,
+  landings: Size = 0,
+  zone: u32 = 0,
+}
+
+// The default one skips nothing.
+pub type Shortcut {
+  pub readonly quirks: List<Quirk> = [],
+
+  // The other pieces that had been reached, and the cells beyond them that they rest on.
+  submerged: Snapshot = Snapshot {},
+  supports: List<Span> = [],
+
+  pub readonly unexplored: List<Piece> = [],
+  borders: Borders = Borders {},
+  zone: u32 = 0,
+
+  // The grid's count of reshapings when this was made.
+  made_at: Int = 0,
+
+  // How many pieces it skips.
+  pub readonly saving: Int = 0,
+}
+
+pub fn Shortcut.new() -> Shortcut { Shortcut {} }
+
+// Makes a longer shortcut, to a point in a search that has just gone on from this one. That search
+// reached `pieces`, and had `quirks` and the trail's borders at its end.
+pub simd fn Shortcut.extended(
+  self,
+  edit grid: Grid,
+  edit trail: Trail,
+  pieces: [Piece],
+  quirks: [Quirk],
+  to: Progress,
+) -> Shortcut {
+  edit seen = trail.seen
+  seen.restore(@submerged)
+  var supports = copy @supports
+  for piece in pieces[..to.reached] {
+    row = grid.row(piece.row)
+    if piece.is_submerged(row.water) {
+      seen.add(Span { row: piece.row, lanes: piece.reached }, row.hollow)
+    }
+  }
+
+  for piece in pieces[..to.reached] {
+    below = piece.row - grid.layout.y_stride
+    lanes = piece.members & grid.row(below).hollow & ~grid.fittings.shut(piece.row).down
+    if (lanes & ~seen.lanes(below)) != 0 { supports.push(Span { row: below, lanes }) }
+  }
+
+  supports.retain(span => (span.lanes & ~seen.lanes(span.row)) != 0)
+  seen.visit_tiles((tile, rows) => grid.watch(tile, rows))
+  for quirk in quirks[..to.quirks] {
+    grid.watch(quirk.piece.row >> 6, lane_bit(quirk.piece.row & 63))
+  }
+
+  submerged = seen.snapshot()
+  seen.clear()
+  inherited = min(to.explored, @unexplored.size)
+  Shortcut {
+    quirks: quirks[..to.quirks],
+    submerged,
+    supports,
+    unexplored: @unexplored[inherited..] + pieces[to.explored - inherited..to.reached],
+    borders: Borders {
+      crossings: trail.borders.crossings[..to.crossings],
+      next_crossing: to.next_crossing,
+      landings: trail.borders.landings[..to.landings],
+    },
+    zone: to.zone,
+    made_at: grid.reshapings,
+    saving: @saving + to.explored,
+  }
+}
+
+// Whether a search for this many units would come the same way, and still need more at the end.
+pub inline fn Shortcut.holds(self, grid: Grid, units: Int) -> Bool {
+  var room = 0
+  for quirk in @quirks {
+    piece = quirk.piece
+    water = grid.row(piece.row).water
+    room += water.room().only(piece.reached).total()
+    if room >= units
+        or (water.full() & piece.reached) != quirk.full
+        or (grid.resting(piece.row) & piece.reached) != piece.members
+        or not grid.has_kept_shape(piece.row >> 6, @made_at) {
+      return false
+    }
+  }
+
+  var next = 0
+  for rows in @submerged.tiles {
+    brimming = grid.brimming(rows.tile)
+    if (rows.whole & ~brimming) != 0 or not grid.has_kept_shape(rows.tile, @made_at) {
+      return false
+    }
+
+    var missing: u64 = 0
+    visit_bits(rows.partial & ~brimming, bit => {
+      lanes = @submerged.lanes[next + (rows.partial & (lane_bit(bit) - 1)).count_ones()]
+      missing |= lanes & ~grid.row(rows.tile * 64 + bit).water.full()
+    })
+
+    if missing != 0 { return false }
+    next += rows.partial.count_ones()
+  }
+
+  @supports.all(span => grid.is_full(span))
+}
+
+// Leaves the trail as the search had it.
+pub inline fn Shortcut.resume(self, grid: Grid, edit trail: Trail) {
+  trail.seen.restore(@submerged)
+  for quirk in @quirks {
+    piece = quirk.piece
+    trail.seen.add(Span { row: piece.row, lanes: piece.reached }, grid.row(piece.row).hollow)
+  }
+
+  trail.borders.crossings.extend(@borders.crossings)
+  trail.borders.next_crossing = @borders.next_crossing
+  trail.borders.landings.extend(@borders.landings)
+  for _ in 0..=@zone { trail.start_zone() }
+}
