@@ -14,6 +14,10 @@ pub inline fn lane_bit(lane: Lane) -> u64 { u64(1) << lane }
 
 pub inline fn has_lane(lanes: u64, lane: Lane) -> Bool { ((lanes >> lane) & 1) == 1 }
 
+pub inline fn set_bit(edit bits: u64, at: Lane, is_set: Bool) {
+  bits = (bits & ~lane_bit(at)) | (u64(is_set) << at)
+}
+
 // Calls `visit` with the position of each bit that's set, from the lowest up.
 pub inline fn visit_bits(bits: u64, visit: fn(Lane)) {
   var rest = bits

@@ -16,6 +16,8 @@ pub fn Fittings.new(tile_count: Size) -> Fittings { Fittings { by_row: RowMap.ne
 
 pub inline fn Fittings.has_row(self, row: Int) -> Bool { @by_row.has(row) }
 
+pub inline fn Fittings.rows_in(self, tile: Int) -> u64 { @by_row.rows_in(tile) }
+
 pub inline fn Fittings.in_row(self, row: Int) -> [Fitting] {
   if @has_row(row) { @by_row.at(row).fittings[..] } else { [] }
 }

@@ -1,6 +1,6 @@
 // The world's blocks and water. Every change goes through this module, which logs it for the caller
 // and wakes the rows that it could set moving.
-import ./depths { Depth, Depths, has_lane, lane_bit }
+import ./depths { Depth, Depths, has_lane, lane_bit, set_bit }
 import ./fittings { Fitting, Fittings }
 import ./gauges { Gauges }
 import ./layout { Area, Cell, Faces, Layout, Side, Span, lane_of }
@@ -16,6 +16,9 @@ data Marks {
 
   // Rows in which every hollow cell is full. One that has no hollow cell may be left out.
   brimming: u64 = 0,
+
+  // Rows whose shape has changed since the last pressure pass.
+  reshaped: u64 = 0,
 
   // Rows whose shape a shortcut depends on, and the `reshapings` when one of those last changed.
   watched: u64 = 0,
@@ -35,6 +38,9 @@ pub type Grid {
   pub readonly layout: Layout,
   rows: List<Row>,
   marks: List<Marks>,
+
+  // The tiles that have a reshaped row.
+  reshaped: List<Int> = [],
 
   // Counts the changes to the blocks, faces and fittings of rows that are watched.
   pub readonly reshapings: Int = 0,
@@ -228,10 +234,19 @@ inline fn Grid.change_faces_of(edit self, index: Int, lanes: u64) {
 // Notes a change to a row's blocks, fittings or faces.
 fn Grid.reshape(edit self, index: Int) {
   edit marks = @marks[index >> 6]
+  if marks.reshaped == 0 { @reshaped.push(index >> 6) }
+  marks.reshaped |= lane_bit(index & 63)
   if has_lane(marks.watched, index & 63) {
     @reshapings += 1
     (marks.watched, marks.reshaped_at) = (0, @reshapings)
   }
+}
+
+// Calls `visit` with each tile's rows that have been reshaped since the last call. It may leave out
+// rows that have never been wet.
+pub inline fn Grid.take_reshaped(edit self, visit: fn(Int, u64)) {
+  for tile in @reshaped { visit(tile, replace(edit @marks[tile].reshaped, 0)) }
+  @reshaped.clear()
 }
 
 pub fn Grid.watch(edit self, tile: Int, rows: u64) { @marks[tile].watched |= rows }
@@ -250,9 +265,7 @@ pub inline fn Grid.is_full(self, span: Span) -> Bool {
 
 inline fn Grid.note_brim(edit self, index: Int) {
   row = @row(index)
-  edit marks = @marks[index >> 6]
-  others = marks.brimming & ~lane_bit(index & 63)
-  marks.brimming = others | (u64(row.water.full() == row.hollow) << (index & 63))
+  set_bit(edit @marks[index >> 6].brimming, index & 63, row.water.full() == row.hollow)
 }
 
 // Wakes a row in which these lanes have changed, and the water that was resting on them.

@@ -90,6 +90,9 @@ pub fn Faces.add(edit self, side: Side, lanes: u64) {
   faces |= lanes
 }
 
+// The lanes that have any of their faces.
+pub inline fn Faces.any(self) -> u64 { @east | @west | @up | @down | @south | @north }
+
 pub inline fn Faces.without(self, others: Faces) -> Faces {
   Faces {
     east: @east & ~others.east,
@@ -146,8 +149,11 @@ pub fn Layout.of(width: Int, height: Int, length: Int) -> Layout? {
   if [width, height, length].any(size => size < 1 or u32.of(size) is none) { return none }
 
   // This is even, so that a row's number is odd exactly when its z is.
-  x_stride = (length + 1).round_up(2)
-  if i128(x_stride) * width.ceil_div(64) * (height + 2) > u32.max_value() { return none }
+  run = (length + 1).round_up(2)
+  if i128(run) * width.ceil_div(64) * (height + 2) > u32.max_value() { return none }
+
+  // Whole tiles would be mostly padding in a short world.
+  x_stride = if length < 16 { run } else { run.round_up(64) }
   y_stride = x_stride * (width / 64 + 1)
   tile_count = (y_stride * (height + 2)).ceil_div(64)
   Layout { width, height, length, x_stride, y_stride, tile_count }
@@ -156,6 +162,9 @@ pub fn Layout.of(width: Int, height: Int, length: Int) -> Layout? {
 pub fn Layout.whole(self) -> Area {
   Area(Cell(0, 0, 0), Cell(@width - 1, @height - 1, @length - 1))
 }
+
+// Whether each tile is one stretch along z, with a tile on each side of it.
+pub fn Layout.is_tiled(self) -> Bool { @x_stride % 64 == 0 }
 
 pub fn Layout.has(self, cell: Cell) -> Bool {
   0 <= cell.x < @width and 0 <= cell.y < @height and 0 <= cell.z < @length

@@ -2,12 +2,24 @@
 //
 // The search goes depth first. Its order decides which of two equally high cells gives or gets a
 // unit of water, so it has to stay the order of tests/reference/pool.stet.
+//
+// That order runs along z for as long as it can, and leaves the rows on each side for later. Among
+// simple rows, such a run is taken in one go, and the rows on its sides wait as a ribbon.
+import ./chart { Chart }
+import ./depths { all_lanes, has_lane, lane_bit }
 import ./grid { Grid }
-import ./layout { Span }
+import ./layout { Faces, Layout, Span }
+import ./seen { Seen }
 import ./trail { Patch, Piece, Trail, patch_of }
 
 // A pool's parts of its Survey's lists.
 pub data Pool { first_surface: Int, surfaces_end: Int, first_opening: Int, openings_end: Int }
+
+// Something that has been reached, and is waiting to be explored.
+type Task = piece(Piece) | simple_row(Int) | ribbon
+
+// The simple rows on each side of a run through a tile.
+data Ribbon { tile: Int, ran_south: Bool, east: u64, west: u64, up: u64, down: u64 }
 
 // The pools that have been found since the last `clear`. Its lists are reused from pass to pass.
 pub type Survey {
@@ -20,13 +32,15 @@ pub type Survey {
   pub readonly openings: List<Patch> = [],
 
   // These are about the pool that's being found, and are empty between searches.
-  unexplored: List<Piece> = [],
+  tasks: List<Task> = [],
+  ribbons: List<Ribbon> = [],
   beside: List<Span> = [],
 
+  chart: Chart,
   searched: Int = 0,
 }
 
-pub fn Survey.new() -> Survey { Survey {} }
+pub fn Survey.new(layout: Layout) -> Survey { Survey { chart: Chart(layout) } }
 
 // Forgets every pool, and returns how many rows they took to search.
 pub fn Survey.clear(edit self) -> Int {
@@ -36,8 +50,28 @@ pub fn Survey.clear(edit self) -> Int {
   replace(edit @searched, 0)
 }
 
+// Finds each pool that has a stirred cell, or is next to one.
+pub simd fn Survey.find_pools(edit self, edit grid: Grid, edit trail: Trail, stirred: [Span]) {
+  @chart.update(edit grid, stirred)
+
+  // A falling column is full cells on full cells, but pressure there would spray it in mid-air.
+  for span in grid.free_falling {
+    @chart.exclude(span.row)
+    trail.seen.add(span, grid.row(span.row).hollow)
+  }
+
+  for span in stirred {
+    // Any pool next to a row that's all in one pool is that pool.
+    if @chart.is_simple(span.row) and trail.seen.has_whole(span.row) { continue }
+    exits = grid.open_faces(span.row).only(span.lanes)
+    beside = (exits.east <<% 1) | (exits.west >> 1)
+    @add_pools_in(grid, edit trail, Span { row: span.row, lanes: span.lanes | beside })
+    grid.layout.visit_other_rows(span.row, exits, next => @add_pools_in(grid, edit trail, next))
+  }
+}
+
 // Finds each pool that has a cell in this span, unless it has been found already.
-pub inline fn Survey.add_pools_in(edit self, grid: Grid, edit trail: Trail, span: Span) {
+inline fn Survey.add_pools_in(edit self, grid: Grid, edit trail: Trail, span: Span) {
   loop {
     unseen = span.lanes & ~trail.seen.lanes(span.row)
     if unseen == 0 { return }
@@ -68,16 +102,203 @@ fn Survey.add_pool(edit self, grid: Grid, edit trail: Trail, start: Span) {
 simd fn Survey.add_zone(edit self, grid: Grid, edit trail: Trail, start: Span) {
   trail.start_zone()
   @reach(grid, edit trail, start)
-  while @unexplored.pop() is some(piece) { @explore(grid, edit trail, piece) }
+  while @tasks.pop() is some(task) {
+    var row = 0
+    match task {
+      :piece(piece) => {
+        @explore(grid, edit trail, piece)
+        continue
+      }
+      :simple_row(index) => row = index
+      :ribbon => row = @next_in_ribbon(grid, trail.seen, trail.zone) else continue
+    }
+
+    @explore_simple(grid, edit trail, row)
+  }
 }
 
 inline fn Survey.reach(edit self, grid: Grid, edit trail: Trail, span: Span) {
-  trail.reach(grid, span, piece => @unexplored.push(piece))
+  if trail.seen.has_whole(span.row) { return }
+  if not @chart.is_simple(span.row) {
+    @reach_piece(grid, edit trail, span)
+  } else if (span.lanes & grid.row(span.row).hollow) != 0 {
+    @reach_simple(edit trail.seen, span.row)
+  }
+}
+
+inline fn Survey.reach_piece(edit self, grid: Grid, edit trail: Trail, span: Span) {
+  trail.reach(grid, span, piece => {
+    @searched += 1
+    @tasks.push(:piece(piece))
+  })
+}
+
+inline fn Survey.reach_simple(edit self, edit seen: Seen, row: Int) {
+  @searched += 1
+  seen.add_whole_rows(row >> 6, lane_bit(row & 63))
+  @tasks.push(:simple_row(row))
+}
+
+// The rows of a tile that have a passage on each side to a row that isn't wholly seen.
+inline fn Survey.ways_out(self, layout: Layout, seen: Seen, tile: Int) -> Faces {
+  (across, layer) = (layout.x_stride >> 6, layout.y_stride >> 6)
+  own = seen.whole_rows(tile)
+  @chart.tile(tile).passages.without(Faces {
+    east: seen.whole_rows(tile + across),
+    west: seen.whole_rows(tile - across),
+    up: seen.whole_rows(tile + layer),
+    down: seen.whole_rows(tile - layer),
+    south: (own >> 1) | (seen.whole_rows(tile + 1) <<% 63),
+    north: (own <<% 1) | (seen.whole_rows(tile - 1) >> 63),
+  })
+}
+
+// Explores a simple row, or else a whole run that starts with it.
+inline fn Survey.explore_simple(edit self, grid: Grid, edit trail: Trail, row: Int) {
+  (tile, bit) = (row >> 6, row & 63)
+  ways = @ways_out(grid.layout, trail.seen, tile)
+  goes_south = has_lane(ways.south, bit)
+  if goes_south != has_lane(ways.north, bit) and @run(grid, edit trail, row, ways, goes_south) {
+    return
+  }
+
+  @add_simple_patches(grid, row, trail.zone)
+  layout = grid.layout
+  if has_lane(ways.east, bit) { @go(grid, edit trail, row + layout.x_stride, () => 1) }
+  if has_lane(ways.west, bit) {
+    @go(grid, edit trail, row - layout.x_stride, () => lane_bit(63))
+  }
+
+  if has_lane(ways.up, bit) {
+    @go(grid, edit trail, row + layout.y_stride, () => grid.row(row).water.full())
+  }
+
+  if has_lane(ways.down, bit) {
+    @go(grid, edit trail, row - layout.y_stride, () => grid.row(row).hollow)
+  }
+
+  if has_lane(ways.south, bit) { @go(grid, edit trail, row + 1, () => grid.row(row).hollow) }
+  if has_lane(ways.north, bit) { @go(grid, edit trail, row - 1, () => grid.row(row).hollow) }
+}
+
+// Goes from a simple row into one that isn't wholly seen. If that's simple too, the lanes don't
+// matter.
+inline fn Survey.go(edit self, grid: Grid, edit trail: Trail, row: Int, lanes: fn() -> u64) {
+  if @chart.is_simple(row) {
+    @reach_simple(edit trail.seen, row)
+  } else {
+    @reach_piece(grid, edit trail, Span { row, lanes: lanes() })
+  }
+}
+
+// Explores rows along z from `row`, for as long as they lead only to simple rows, and stay in its
+// tile. Returns false if even the first doesn't.
+inline fn Survey.run(
+  edit self,
+  grid: Grid,
+  edit trail: Trail,
+  row: Int,
+  ways: Faces,
+  goes_south: Bool,
+) -> Bool {
+  (tile, bit) = (row >> 6, row & 63)
+  (across, layer) = (grid.layout.x_stride >> 6, grid.layout.y_stride >> 6)
+  rough = (ways.east & ~@chart.tile(tile + across).simple)
+    | (ways.west & ~@chart.tile(tile - across).simple)
+    | (ways.up & ~@chart.tile(tile + layer).simple)
+    | (ways.down & ~@chart.tile(tile - layer).simple)
+  simple = @chart.tile(tile).simple
+  stops =
+    rough | ~(if goes_south { ways.south & (simple >> 1) } else { ways.north & (simple <<% 1) })
+  if has_lane(stops, bit) { return false }
+
+  // The run is from `bit` up to `end`, which is reached but not explored.
+  end = if goes_south {
+    (stops & (all_lanes <<% bit)).trailing_zeros()
+  } else {
+    (stops & (lane_bit(bit) - 1)).bit_width() - 1
+  }
+
+  between = lane_bit(max(bit, end)) - lane_bit(min(bit, end))
+  rows = if goes_south { between } else { between << 1 }
+  var shallow = rows & ~@chart.tile(tile).inner
+  while shallow != 0 {
+    next = if goes_south { shallow.trailing_zeros() } else { shallow.bit_width() - 1 }
+    shallow ^= lane_bit(next)
+    @add_simple_patches(grid, tile * 64 + next, trail.zone)
+  }
+
+  sides = ways.only(rows)
+  edit seen = trail.seen
+  seen.add_whole_rows(tile, rows | lane_bit(end))
+  @searched += rows.count_ones()
+  if (sides.east | sides.west | sides.up | sides.down) != 0 {
+    for (side, claimed) in [
+      (tile + across, sides.east),
+      (tile - across, sides.west),
+      (tile + layer, sides.up),
+      (tile - layer, sides.down),
+    ] {
+      seen.add_whole_rows(side, claimed)
+      @searched += claimed.count_ones()
+    }
+
+    @ribbons.push(Ribbon {
+      tile,
+      ran_south: goes_south,
+      east: sides.east,
+      west: sides.west,
+      up: sides.up,
+      down: sides.down,
+    })
+
+    @tasks.push(:ribbon)
+  }
+
+  @tasks.push(:simple_row(tile * 64 + end))
+  true
+}
+
+// Explores the newest ribbon's rows, from the last that was reached, up to one that leads further.
+// Returns that one, and leaves the rest as a task.
+inline fn Survey.next_in_ribbon(edit self, grid: Grid, seen: Seen, zone: u32) -> Int? {
+  ribbon = @ribbons.pop() else panic("each of these tasks has a ribbon")
+  (across, layer) = (grid.layout.x_stride >> 6, grid.layout.y_stride >> 6)
+  tiles = [ribbon.tile - layer, ribbon.tile + layer, ribbon.tile - across, ribbon.tile + across]
+  var rows = [ribbon.down, ribbon.up, ribbon.west, ribbon.east], leading = [u64(0); 4]
+  for side in 0..4 {
+    if rows[side] == 0 { continue }
+    leading[side] = @ways_out(grid.layout, seen, tiles[side]).any()
+    rows[side] &= leading[side] | ~@chart.tile(tiles[side]).inner
+  }
+
+  loop {
+    left = rows[0] | rows[1] | rows[2] | rows[3]
+    if left == 0 { return none }
+    bit = if ribbon.ran_south { left.bit_width() - 1 } else { left.trailing_zeros() }
+    for side in 0..4 {
+      if not has_lane(rows[side], bit) { continue }
+      rows[side] ^= lane_bit(bit)
+      row = tiles[side] * 64 + bit
+      if has_lane(leading[side], bit) {
+        @ribbons.push(Ribbon { ..ribbon, down: rows[0], up: rows[1], west: rows[2], east: rows[3] })
+        @tasks.push(:ribbon)
+        return row
+      }
+
+      @add_simple_patches(grid, row, zone)
+    }
+  }
+}
+
+inline fn Survey.add_simple_patches(edit self, grid: Grid, row: Int, zone: u32) {
+  if has_lane(@chart.tile(row >> 6).inner, row & 63) { return }
+  hollow = grid.row(row).hollow
+  @add_patches(grid, Piece { row, reached: hollow, members: hollow }, zone)
 }
 
 // Records a piece's surfaces and openings, and goes on to the rows around it.
 inline fn Survey.explore(edit self, grid: Grid, edit trail: Trail, piece: Piece) {
-  @searched += 1
   @add_patches(grid, piece, trail.zone)
   if piece.reached != piece.members {
     @beside.push(Span { row: piece.row, lanes: piece.reached & ~piece.members })

@@ -13,7 +13,7 @@ import ./trail { Patch, Trail }
 
 pub type Pressure {
   trail: Trail,
-  survey: Survey = Survey(),
+  survey: Survey,
   room: RoomSearch = RoomSearch(),
   stirred: List<Span> = [],
 
@@ -23,30 +23,21 @@ pub type Pressure {
 }
 
 pub fn Pressure.new(layout: Layout) -> Pressure {
-  Pressure { trail: Trail(layout.tile_count), filled: Tally(layout), vacant: Tally(layout) }
+  Pressure {
+    trail: Trail(layout.tile_count),
+    survey: Survey(layout),
+    filled: Tally(layout),
+    vacant: Tally(layout),
+  }
 }
 
 // Levels each pool that has a stirred cell, or is next to one. Returns how many rows it searched.
 pub fn Pressure.run(edit self, edit grid: Grid) -> Int {
   grid.take_stirred(edit @stirred)
 
-  // A falling column is full cells on full cells, but pressure there would spray it in mid-air.
-  for span in grid.free_falling { @trail.seen.add(span, grid.row(span.row).hollow) }
-
-  grid.stir_free_falling()
-
   // Every pool is found before any water moves, so that none of it moves twice.
-  for span in @stirred {
-    exits = grid.open_faces(span.row).only(span.lanes)
-    beside = (exits.east <<% 1) | (exits.west >> 1)
-    @survey.add_pools_in(grid, edit @trail, Span { row: span.row, lanes: span.lanes | beside })
-    grid.layout.visit_other_rows(
-      span.row,
-      exits,
-      next => @survey.add_pools_in(grid, edit @trail, next),
-    )
-  }
-
+  @survey.find_pools(edit grid, edit @trail, @stirred)
+  grid.stir_free_falling()
   @wake_machines(edit grid)
   for at in 0..@survey.pools.size { @level(edit grid, @survey.pools[at]) }
   @trail.routes.report(edit grid.gauges)
