@@ -78,6 +78,20 @@ pub inline fn Depths.less_than(self, other: Depths) -> u64 {
   majority(~@fours, other.fours, borrow)
 }
 
+// The lanes where the two differ by more than one unit, so that they could share.
+pub inline fn Depths.far_from(self, other: Depths) -> u64 {
+  claim every lane in 0..64 {
+    has_lane(result, lane) == ((@at(lane) - other.at(lane)).abs() > 1)
+  }
+
+  // Neighbors differ in their lowest bit, in their lowest two, or in all three. The highest of
+  // those is then set in one of them, and the rest in the other.
+  (ones, twos, fours) = (@ones ^ other.ones, @twos ^ other.twos, @fours ^ other.fours)
+  crosses_two = ones & twos & (@ones ^ @twos)
+  crosses_four = ones & twos & (@ones ^ @fours) & (@twos ^ @fours)
+  (fours & ~crosses_four) | (twos & ~fours & ~crosses_two)
+}
+
 pub inline fn Depths.at_most(self, limit: Depths) -> Depths {
   claim every lane in 0..64 { result.at(lane) == min(@at(lane), limit.at(lane)) }
 

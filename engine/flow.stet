@@ -5,111 +5,170 @@
 // the same along z. A cell is in one pair in each round, so it can't overfill or give twice.
 //
 // Only rows that are awake are visited, and the result is the same as if all of them had been.
-import ./depths { fall, ripple, share }
+// The order in which rows first change decides where the next pressure pass starts its search.
+import ./depths { all_lanes, fall, ripple, share, visit_bits }
 import ./grid { Grid }
-import ./layout { Span }
+import ./layout { Faces, Span }
 
 const even_lanes: u64 = 0x5555_5555_5555_5555
 
 // Lane 63 is left out, since its partner is in another row.
 const odd_lanes: u64 = 0x2aaa_aaaa_aaaa_aaaa
 
+// The rows of one layer. In a short world, its first and last tiles have other rows too.
+data Layer { first_tile: Int, tiles_end: Int, first_rows: u64, last_rows: u64 }
+
+fn Layer.new(start: Int, end: Int) -> Layer {
+  Layer {
+    first_tile: start >> 6,
+    tiles_end: ((end - 1) >> 6) + 1,
+    first_rows: all_lanes <<% (start & 63),
+    last_rows: all_lanes >> (63 - ((end - 1) & 63)),
+  }
+}
+
+inline fn Layer.rows_in(self, tile: Int) -> u64 {
+  (if tile == @first_tile { @first_rows } else { all_lanes })
+    & (if tile == @tiles_end - 1 { @last_rows } else { all_lanes })
+}
+
 // Returns how many rows it visited.
-pub fn run(edit grid: Grid) -> Int {
+pub simd fn run(edit grid: Grid) -> Int {
   grid.start_step()
   var visited = 0, end = 0
-  while grid.awake.first_in(end, grid.layout.tile_count * 64) is some(first) {
+  while grid.awake.first_tile_in(end >> 6, grid.layout.tile_count) is some(tile) {
+    rows = grid.awake.rows_in(tile) & (all_lanes <<% max(end - tile * 64, 0))
+    if rows == 0 {
+      end = tile * 64 + 64
+      continue
+    }
+
+    first = tile * 64 + rows.trailing_zeros()
     start = first - first % grid.layout.y_stride
     end = start + grid.layout.y_stride
-    visited += flow_within_rows(edit grid, first, end)
-    if grid.layout.width > 64 { share_across_seams(edit grid, start, end) }
-    share_along_z(edit grid, start, end, 0)
-    share_along_z(edit grid, start, end, 1)
+    layer = Layer(start, end)
+    visited += flow_within_rows(edit grid, layer)
+    if grid.layout.width > 64 { share_across_seams(edit grid, layer) }
+    share_along_z(edit grid, layer, 0)
+    share_along_z(edit grid, layer, 1)
   }
 
   visited
 }
 
-fn flow_within_rows(edit grid: Grid, start: Int, end: Int) -> Int {
-  var from = start, visited = 0
-  while grid.awake.first_in(from, end) is some(index) {
-    from = index + 1
-    visited += 1
-    drop_row(edit grid, index)
-    share_along_x(edit grid, index)
+simd fn flow_within_rows(edit grid: Grid, layer: Layer) -> Int {
+  var from = layer.first_tile, visited = 0
+  while grid.awake.first_tile_in(from, layer.tiles_end) is some(tile) {
+    from = tile + 1
+    rows = grid.awake.rows_in(tile) & layer.rows_in(tile)
+    visited += rows.count_ones()
+    visit_bits(rows, bit => flow_within_row(edit grid, tile * 64 + bit))
   }
 
   visited
 }
 
-inline fn drop_row(edit grid: Grid, index: Int) {
+// Lets a row's water fall, and then shares what's left along x.
+inline fn flow_within_row(edit grid: Grid, index: Int) {
+  row = grid.row(index)
+  if row.water.wet() == 0 { return }
   below = index - grid.layout.y_stride
-  result = fall(grid.row(index).water, grid.row(below).water, ~grid.supported(index))
-  if result.fallen.wet() == 0 { return }
-  grid.set_water(index, result.upper)
-  grid.set_water(below, result.lower)
-  grid.record(index, :down, result.fallen)
-  whole = result.fallen.full()
+  lower = grid.row(below)
+  has_fittings = grid.fittings.has_row(index)
+  shut = if has_fittings { grid.fittings.shut(index) } else { Faces {} }
+  open_down = lower.hollow & ~shut.down
+  open_east = row.hollow & (row.hollow >> 1) & ~shut.east
+  dropped = fall(row.water, lower.water, open_down)
+  fell = dropped.fallen.wet()
+
+  var water = dropped.upper
+  if (water.far_from(water.shifted_down(1)) & open_east) != 0 {
+    gives = ~open_down | dropped.lower.full()
+    even = ripple(water, open_east & even_lanes, gives)
+    odd = ripple(even.row, open_east & odd_lanes, gives)
+    water = odd.row
+    if has_fittings {
+      grid.record(index, :east, even.forward.plus(odd.forward))
+      grid.record(index, :west, even.backward.plus(odd.backward))
+    }
+  }
+
+  changed = fell | water.differs_from(dropped.upper)
+  if changed == 0 { return }
+  grid.change_water(index, water, changed)
+  if fell == 0 { return }
+  grid.catch_water(below, dropped.lower, fell)
+  if has_fittings { grid.record(index, :down, dropped.fallen) }
+  whole = dropped.fallen.full()
   if whole != 0 { grid.free_falling.push(Span { row: index, lanes: whole }) }
 }
 
-inline fn share_along_x(edit grid: Grid, index: Int) {
-  water = grid.row(index).water
-  hollow = grid.row(index).hollow
-  open = hollow & (hollow >> 1) & ~grid.fittings.shut(index).east
-
-  // Most rows are dry or level, and have no open face with a different depth on each side.
-  if (water.differs_from(water.shifted_down(1)) & open) == 0 { return }
-  gives = grid.supported(index)
-  even = ripple(water, open & even_lanes, gives)
-  odd = ripple(even.row, open & odd_lanes, gives)
-  grid.set_water(index, odd.row)
-  if grid.fittings.has_row(index) {
-    grid.record(index, :east, even.forward.plus(odd.forward))
-    grid.record(index, :west, even.backward.plus(odd.backward))
-  }
-}
-
 // Shares between the last cell of a row and the first of the next, which ends the odd round on x.
-fn share_across_seams(edit grid: Grid, start: Int, end: Int) {
-  var from = start
-  while grid.awake.first_in(from, end) is some(index) {
-    from = index + 1
-    east = index + grid.layout.x_stride
-    share_across_seam(edit grid, index - grid.layout.x_stride, index)
-    if not grid.awake.has(east) { share_across_seam(edit grid, index, east) }
+// Nothing can move there unless one of the two has woken its row.
+simd fn share_across_seams(edit grid: Grid, layer: Layer) {
+  var from = layer.first_tile
+  while grid.awake.first_tile_in(from, layer.tiles_end) is some(tile) {
+    from = tile + 1
+    var ahead = layer.rows_in(tile)
+    loop {
+      rows = grid.awake.edge_rows_in(tile) & ahead
+      if rows == 0 { break }
+      ahead &= ~(rows ^ (rows - 1))
+      index = tile * 64 + rows.trailing_zeros()
+      east = index + grid.layout.x_stride
+      share_across_seam(edit grid, index - grid.layout.x_stride, index)
+      if grid.awake.has(east) {
+        grid.awake.add_edge(east)
+      } else {
+        share_across_seam(edit grid, index, east)
+      }
+    }
   }
 }
 
 inline fn share_across_seam(edit grid: Grid, west: Int, east: Int) {
-  open = ((grid.row(west).hollow & ~grid.fittings.shut(west).east) >> 63) & grid.row(east).hollow
-  last = grid.row(west).water.shifted_down(63)
-  first = grid.row(east).water
-  if (last.differs_from(first) & open) == 0 { return }
+  (west_row, east_row) = (grid.row(west), grid.row(east))
+  last = west_row.water.shifted_down(63)
+  first = east_row.water
+  var open = (west_row.hollow >> 63) & east_row.hollow
+  if (last.far_from(first) & open) == 0 { return }
+  open &= ~grid.fittings.shut(east).west
   result = share(last, first, open & (grid.supported(west) >> 63), open & grid.supported(east))
   if (result.forward.wet() | result.backward.wet()) == 0 { return }
-  others = grid.row(west).water.minus(last.shifted_up(63))
-  grid.set_water(west, others.plus(result.first.shifted_up(63)))
-  grid.set_water(east, result.second)
+  others = west_row.water.minus(last.shifted_up(63))
+  grid.change_water(west, others.plus(result.first.shifted_up(63)), u64(1) << 63)
+  grid.change_water(east, result.second, 1)
   grid.record(west, :east, result.forward.shifted_up(63))
   grid.record(east, :west, result.backward)
 }
 
 // Shares between each row whose z has this parity and the row to its south.
-fn share_along_z(edit grid: Grid, start: Int, end: Int, parity: Int) {
-  var from = start
-  while grid.awake.first_in(from, end) is some(index) {
-    north = index - ((index ^ parity) & 1)
-    south = north + 1
-    from = south + 1
-    open = grid.row(north).hollow & grid.row(south).hollow & ~grid.fittings.shut(north).south
-    first = grid.row(north).water
-    second = grid.row(south).water
-    if (first.differs_from(second) & open) == 0 { continue }
-    result = share(first, second, open & grid.supported(north), open & grid.supported(south))
-    grid.set_water(north, result.first)
-    grid.set_water(south, result.second)
-    grid.record(north, :south, result.forward)
-    grid.record(south, :north, result.backward)
+simd fn share_along_z(edit grid: Grid, layer: Layer, parity: Int) {
+  north_rows = if parity == 0 { even_lanes } else { ~even_lanes }
+  var from = layer.first_tile
+  while grid.awake.first_tile_in(from, layer.tiles_end) is some(tile) {
+    from = tile + 1
+    rows = grid.awake.rows_in(tile) & layer.rows_in(tile)
+
+    // A pair that spans two tiles may come up twice, but then it has nothing left to share.
+    visit_bits(rows & ~((rows & north_rows) <<% 1), bit => {
+      share_with_south(edit grid, tile * 64 + bit - ((bit ^ parity) & 1))
+    })
   }
+}
+
+inline fn share_with_south(edit grid: Grid, north: Int) {
+  south = north + 1
+  (first, second) = (grid.row(north), grid.row(south))
+  var open = first.hollow & second.hollow
+  if (first.water.far_from(second.water) & open) == 0 { return }
+  open &= ~grid.fittings.shut(north).south
+  result =
+    share(first.water, second.water, open & grid.supported(north), open & grid.supported(south))
+  changed = result.forward.wet() | result.backward.wet()
+  if changed == 0 { return }
+  grid.change_water(north, result.first, changed)
+  grid.change_water(south, result.second, changed)
+  grid.record(north, :south, result.forward)
+  grid.record(south, :north, result.backward)
 }

@@ -1,14 +1,21 @@
 // The world's blocks and water. Every change goes through this module, which logs it for the caller
 // and wakes the rows that it could set moving.
+import ./awake { Awake }
 import ./depths { Depth, Depths, has_lane, lane_bit, set_bit }
 import ./fittings { Fitting, Fittings }
 import ./gauges { Gauges }
 import ./layout { Area, Cell, Faces, Layout, Side, Span, lane_of }
-import ./row_set { RowSet }
 import ./sleepers { Sleepers }
 
-// `hollow` has the lanes that aren't blocks. The padding around the world has none.
-pub data Row { water: Depths = Depths {}, hollow: u64 = 0 }
+pub data Row {
+  water: Depths = Depths {},
+
+  // The lanes that aren't blocks. The padding around the world has none.
+  hollow: u64 = 0,
+
+  // The lanes that have been disturbed since the last pressure pass.
+  stirred: u64 = 0,
+}
 
 // What's known of a tile's rows, with a bit for each.
 data Marks {
@@ -49,15 +56,12 @@ pub type Grid {
   pub gauges: Gauges = Gauges(),
   pub sleepers: Sleepers,
 
-  // The rows that this step visits, and those that the next one will.
-  pub readonly awake: RowSet,
-  awake_next: RowSet,
+  pub awake: Awake,
 
   // The cells that dropped a whole block of water in this step.
   pub free_falling: List<Span> = [],
 
-  // Each row's lanes that have been disturbed since the last pressure pass, and the rows with any.
-  stirred_lanes: List<u64>,
+  // The rows that have a stirred lane.
   stirred: List<Int> = [],
 
   // What each changed row held when the caller last looked. A row is here at most once.
@@ -73,9 +77,7 @@ pub fn Grid.new(layout: Layout) -> Grid {
     marks: List.filled(layout.tile_count, Marks {}),
     fittings: Fittings(layout.tile_count),
     sleepers: Sleepers(layout.tile_count),
-    awake: RowSet(row_count),
-    awake_next: RowSet(row_count),
-    stirred_lanes: List.filled(row_count, u64(0)),
+    awake: Awake(layout.tile_count),
   }
 
   layout.visit_spans(layout.whole(), span => { grid.rows[span.row].hollow = span.lanes })
@@ -83,12 +85,11 @@ pub fn Grid.new(layout: Layout) -> Grid {
 }
 
 pub fn Grid.is_settled(self) -> Bool {
-  @awake_next.size == 0 and @stirred.is_empty() and @sleepers.are_all_asleep()
+  not @awake.has_later and @stirred.is_empty() and @sleepers.are_all_asleep()
 }
 
 pub fn Grid.start_step(edit self) {
-  swap(edit @awake, edit @awake_next)
-  @awake_next.clear()
+  @awake.start_step()
   @free_falling.clear()
 }
 
@@ -131,7 +132,7 @@ pub fn Grid.stir_free_falling(edit self) {
 pub fn Grid.take_stirred(edit self, edit spans: List<Span>) {
   spans.clear()
   for index in @stirred {
-    spans.push(Span { row: index, lanes: replace(edit @stirred_lanes[index], 0) })
+    spans.push(Span { row: index, lanes: replace(edit @rows[index].stirred, 0) })
   }
 
   @stirred.clear()
@@ -270,18 +271,22 @@ inline fn Grid.note_brim(edit self, index: Int) {
 
 // Wakes a row in which these lanes have changed, and the water that was resting on them.
 fn Grid.disturb(edit self, index: Int, lanes: u64) {
-  if @stirred_lanes[index] == 0 { @stirred.push(index) }
-  @stirred_lanes[index] |= lanes
-  @sleepers.wake(Span { row: index, lanes })
-  @wake(index)
-  above = index + @layout.y_stride
-  loaded = lanes & @row(above).water.wet()
-  if loaded != 0 and (loaded & ~@fittings.shut(index).up) != 0 { @wake(above) }
+  @stir(index, lanes)
+  @wake_above(index, lanes)
 }
 
-// The row is visited for the rest of this step, and all of the next.
-inline fn Grid.wake(edit self, index: Int) {
-  if @awake_next.add(index) { _ = @awake.add(index) }
+inline fn Grid.stir(edit self, index: Int, lanes: u64) {
+  edit row = @rows[index]
+  if row.stirred == 0 { @stirred.push(index) }
+  row.stirred |= lanes
+  @sleepers.wake(Span { row: index, lanes })
+  @awake.wake(index, lanes)
+}
+
+inline fn Grid.wake_above(edit self, index: Int, lanes: u64) {
+  above = index + @layout.y_stride
+  loaded = lanes & @row(above).water.wet() & ~@fittings.shut(index).up
+  if loaded != 0 { @awake.wake(above, loaded) }
 }
 
 pub fn Grid.depth_at(self, cell: Cell) -> Depth {
@@ -314,18 +319,31 @@ pub fn Grid.scoop(edit self, span: Span, units: Depth) -> Int {
 }
 
 pub inline fn Grid.set_water(edit self, index: Int, water: Depths) {
-  edit row = @rows[index]
-  changed = row.water.differs_from(water)
-  if changed == 0 { return }
-  before = replace(edit row.water, water)
+  changed = @row(index).water.differs_from(water)
+  if changed != 0 { @change_water(index, water, changed) }
+}
+
+// Sets a row's water, given the lanes that have changed. There has to be at least one.
+pub simd fn Grid.change_water(edit self, index: Int, water: Depths, changed: u64) {
+  @store_water(index, water, changed)
+  @wake_above(index, changed)
+}
+
+// The same, for water that has fallen from the row above, which has woken that row already.
+pub simd fn Grid.catch_water(edit self, index: Int, water: Depths, changed: u64) {
+  @store_water(index, water, changed)
+}
+
+inline fn Grid.store_water(edit self, index: Int, water: Depths, changed: u64) {
   if not has_lane(@marks[index >> 6].logged, index & 63) {
     if not @marks[index >> 6].was_wet { @mark_wet(index >> 6) }
     @marks[index >> 6].logged |= lane_bit(index & 63)
-    @log.push(LogEntry { row: index, before })
+    @log.push(LogEntry { row: index, before: @row(index).water })
   }
 
+  @rows[index].water = water
   @note_brim(index)
-  @disturb(index, changed)
+  @stir(index, changed)
 }
 
 fn Grid.mark_wet(edit self, tile: Int) {

@@ -1,17 +1,18 @@
 // Values for a few of the world's rows. One bit says whether a row has one, and nothing is hashed.
 import ./depths { has_lane, lane_bit }
 
-// The values of a tile's rows, in order. `rows` has a bit for each.
-data Shelf<Value: Owned> { rows: u64, values: List<Value> }
-
-pub type RowMap<Value: Owned> { shelves: List<Shelf<Value>> }
+// For each tile, a bit for each row that has a value, and those values in order.
+pub type RowMap<Value: Owned> { rows: List<u64>, values: List<List<Value>> }
 
 pub fn RowMap.new(tile_count: Size) -> RowMap<Value> {
-  RowMap { shelves: List.filled_by(tile_count, _ => Shelf<Value> { rows: 0, values: [] }) }
+  RowMap {
+    rows: List.filled(tile_count, u64(0)),
+    values: List.filled_by(tile_count, _ => List<Value>()),
+  }
 }
 
 // A bit for each of a tile's rows that has a value.
-pub inline fn RowMap.rows_in(self, tile: Int) -> u64 { @shelves[tile].rows }
+pub inline fn RowMap.rows_in(self, tile: Int) -> u64 { @rows[tile] }
 
 pub inline fn RowMap.has(self, row: Int) -> Bool { has_lane(@rows_in(row >> 6), row & 63) }
 
@@ -23,20 +24,20 @@ inline fn RowMap.rank(self, row: Int) -> Int {
 pub inline fn RowMap.at(self, row: Int) -> edit Value {
   require @has(row)
 
-  @shelves[row >> 6].values[@rank(row)]
+  @values[row >> 6][@rank(row)]
 }
 
 // Gives a row this value, unless it has one.
 pub fn RowMap.add_if_new(edit self, row: Int, take value: Value) {
   if @has(row) { return }
   rank = @rank(row)
-  @shelves[row >> 6].values.insert(rank, value)
-  @shelves[row >> 6].rows |= lane_bit(row & 63)
+  @values[row >> 6].insert(rank, value)
+  @rows[row >> 6] |= lane_bit(row & 63)
 }
 
 pub fn RowMap.remove(edit self, row: Int) {
   if not @has(row) { return }
   rank = @rank(row)
-  _ = @shelves[row >> 6].values.remove(rank)
-  @shelves[row >> 6].rows &= ~lane_bit(row & 63)
+  _ = @values[row >> 6].remove(rank)
+  @rows[row >> 6] &= ~lane_bit(row & 63)
 }
