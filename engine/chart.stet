@@ -7,24 +7,29 @@ import ./depths { has_lane, lane_bit, set_bit, visit_bits }
 import ./grid { Grid }
 import ./layout { Faces, Layout, Span }
 
-// Each of these has a bit for each of a tile's rows.
+// Each of these has a bit for each of a tile's rows, and is only right for those that are simple.
 pub data Tile {
-  simple: u64 = 0,
-
-  // The simple rows that have no surface and no opening.
+  // The rows that are all full and under water, and those that have no cell like that.
   inner: u64 = 0,
+  bare: u64 = 0,
 
-  // The rows that have an open face on each side. It's only right for those that are simple.
+  // The rows that have an open face on each side.
   passages: Faces = Faces {},
 }
 
 // `mapped` has the rows whose passages are right, and `outdated` those that need another look.
 data Upkeep { mapped: u64 = 0, outdated: u64 = 0 }
 
-pub type Chart { tiles: List<Tile>, upkeep: List<Upkeep>, outdated: List<Int> = [] }
+pub type Chart {
+  simple: List<u64>,
+  tiles: List<Tile>,
+  upkeep: List<Upkeep>,
+  outdated: List<Int> = [],
+}
 
 pub fn Chart.new(layout: Layout) -> Chart {
   Chart {
+    simple: List.filled(layout.tile_count, u64(0)),
     tiles: List.filled(layout.tile_count, Tile {}),
     upkeep: List.filled(layout.tile_count, Upkeep {}),
   }
@@ -32,9 +37,9 @@ pub fn Chart.new(layout: Layout) -> Chart {
 
 pub inline fn Chart.tile(self, index: Int) -> read Tile { @tiles[index] }
 
-pub inline fn Chart.is_simple(self, row: Int) -> Bool {
-  has_lane(@tiles[row >> 6].simple, row & 63)
-}
+pub inline fn Chart.simple_rows(self, tile: Int) -> u64 { @simple[tile] }
+
+pub inline fn Chart.is_simple(self, row: Int) -> Bool { has_lane(@simple[row >> 6], row & 63) }
 
 // Catches up with the grid, given the cells that have been disturbed since the last call.
 pub simd fn Chart.update(edit self, edit grid: Grid, stirred: [Span]) {
@@ -60,10 +65,7 @@ pub simd fn Chart.update(edit self, edit grid: Grid, stirred: [Span]) {
 }
 
 // Makes a row count as not simple, until it's next disturbed.
-pub inline fn Chart.exclude(edit self, row: Int) {
-  @tiles[row >> 6].simple &= ~lane_bit(row & 63)
-  @tiles[row >> 6].inner &= ~lane_bit(row & 63)
-}
+pub inline fn Chart.exclude(edit self, row: Int) { @simple[row >> 6] &= ~lane_bit(row & 63) }
 
 inline fn Chart.outdate(edit self, tile: Int, rows: u64) {
   if @upkeep[tile].outdated == 0 { @outdated.push(tile) }
@@ -73,19 +75,23 @@ inline fn Chart.outdate(edit self, tile: Int, rows: u64) {
 inline fn Chart.update_tile(edit self, grid: Grid, index: Int) {
   edit upkeep = @upkeep[index]
   rows = replace(edit upkeep.outdated, 0)
-  var simple: u64 = 0, inner: u64 = 0
+  var simple: u64 = 0, inner: u64 = 0, bare: u64 = 0
   visit_bits(rows & ~grid.fittings.rows_in(index), bit => {
     row = index * 64 + bit
     hollow = grid.row(row).hollow
     run_starts = hollow & ~(hollow <<% 1)
     if run_starts.is_power_of_two() and grid.resting(row) == hollow {
       simple |= lane_bit(bit)
-      inner |= u64(grid.covered(row) == hollow) << bit
+      covered = grid.covered(row)
+      inner |= u64(covered == hollow) << bit
+      bare |= u64(covered == 0) << bit
     }
   })
 
+  @simple[index] = (@simple[index] & ~rows) | simple
+  if simple == 0 { return }
   edit tile = @tiles[index]
-  tile.simple = (tile.simple & ~rows) | simple
+  tile.bare = (tile.bare & ~rows) | bare
   tile.inner = (tile.inner & ~rows) | inner
   visit_bits(simple & ~upkeep.mapped, bit => {
     open = grid.open_faces(index * 64 + bit)

@@ -95,6 +95,8 @@ pub fn Grid.start_step(edit self) {
 
 pub inline fn Grid.row(self, index: Int) -> Row { @rows[index] }
 
+pub inline fn Grid.prefetch(self, index: Int) { @rows.prefetch(index) }
+
 // The lanes of a row that water can't fall from, since there's a floor or a full cell below.
 pub inline fn Grid.supported(self, index: Int) -> u64 {
   below = @row(index - @layout.y_stride)

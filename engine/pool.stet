@@ -12,8 +12,15 @@ import ./layout { Faces, Layout, Span }
 import ./seen { Seen }
 import ./trail { Patch, Piece, Trail, patch_of }
 
-// A pool's parts of its Survey's lists.
-pub data Pool { first_surface: Int, surfaces_end: Int, first_opening: Int, openings_end: Int }
+// A pool's parts of its Survey's lists, and the layers of its highest surface and lowest opening.
+pub data Pool {
+  first_surface: Int,
+  surfaces_end: Int,
+  first_opening: Int,
+  openings_end: Int,
+  highest_surface: Int,
+  lowest_opening: Int,
+}
 
 // Something that has been reached, and is waiting to be explored.
 type Task = piece(Piece) | simple_row(Int) | ribbon
@@ -28,7 +35,8 @@ pub type Survey {
   // The top cell of each of a pool's columns, whether or not it's under a roof.
   pub readonly surfaces: List<Patch> = [],
 
-  // The cells with room that are in a pool, beside it, or on top of its full cells.
+  // The cells with room that are in a pool, beside it, or on top of its full cells. Some of its own
+  // full cells may be listed too.
   pub readonly openings: List<Patch> = [],
 
   // These are about the pool that's being found, and are empty between searches.
@@ -90,11 +98,16 @@ fn Survey.add_pool(edit self, grid: Grid, edit trail: Trail, start: Span) {
   // A cell that's beside this pool may be beside another too.
   for span in @beside { trail.seen.forget(span) }
   @beside.clear()
+  var highest_surface: u32 = 0, lowest_opening = u32.max_value()
+  for patch in @surfaces[first_surface..] { highest_surface = max(highest_surface, patch.y) }
+  for patch in @openings[first_opening..] { lowest_opening = min(lowest_opening, patch.y) }
   @pools.push(Pool {
     first_surface,
     surfaces_end: @surfaces.size,
     first_opening,
     openings_end: @openings.size,
+    highest_surface,
+    lowest_opening,
   })
 }
 
@@ -203,11 +216,11 @@ inline fn Survey.run(
 ) -> Bool {
   (tile, bit) = (row >> 6, row & 63)
   (across, layer) = (grid.layout.x_stride >> 6, grid.layout.y_stride >> 6)
-  rough = (ways.east & ~@chart.tile(tile + across).simple)
-    | (ways.west & ~@chart.tile(tile - across).simple)
-    | (ways.up & ~@chart.tile(tile + layer).simple)
-    | (ways.down & ~@chart.tile(tile - layer).simple)
-  simple = @chart.tile(tile).simple
+  rough = (ways.east & ~@chart.simple_rows(tile + across))
+    | (ways.west & ~@chart.simple_rows(tile - across))
+    | (ways.up & ~@chart.simple_rows(tile + layer))
+    | (ways.down & ~@chart.simple_rows(tile - layer))
+  simple = @chart.simple_rows(tile)
   stops =
     rough | ~(if goes_south { ways.south & (simple >> 1) } else { ways.north & (simple <<% 1) })
   if has_lane(stops, bit) { return false }
@@ -291,10 +304,18 @@ inline fn Survey.next_in_ribbon(edit self, grid: Grid, seen: Seen, zone: u32) ->
   }
 }
 
+// The chart usually says enough that the row itself needn't be read.
 inline fn Survey.add_simple_patches(edit self, grid: Grid, row: Int, zone: u32) {
-  if has_lane(@chart.tile(row >> 6).inner, row & 63) { return }
-  hollow = grid.row(row).hollow
-  @add_patches(grid, Piece { row, reached: hollow, members: hollow }, zone)
+  tile = @chart.tile(row >> 6)
+  if has_lane(tile.inner, row & 63) { return }
+  patch = patch_of(grid, row, zone, all_lanes)
+  if has_lane(tile.bare, row & 63) {
+    @surfaces.push(patch)
+  } else {
+    @surfaces.push(Patch { ..patch, lanes: ~grid.covered(row) })
+  }
+
+  if not has_lane(grid.brimming(row >> 6), row & 63) { @openings.push(patch) }
 }
 
 // Records a piece's surfaces and openings, and goes on to the rows around it.

@@ -1,14 +1,15 @@
 // The slower pass: in each pool that has been disturbed, water moves from the highest surfaces to
 // the lowest openings.
 //
-// Heights here are slots. A cell at height y has the seven slots from 7 * y up, and its water fills
-// the lowest of them. A unit only ever moves to a lower slot, so a pool can't slosh forever.
-import ./depths { Depth, Depths, full_depth, visit_bits }
+// A unit only ever moves to a lower slot, as engine/tally.stet counts them, so a pool can't slosh
+// forever.
+import ./depths { Depths, all_lanes, full_depth, visit_bits }
 import ./grid { Grid }
 import ./layout { Layout, Span }
 import ./pool { Pool, Survey }
 import ./room { RoomSearch }
 import ./routes { Routes }
+import ./tally { Limit, Tally, units_that_can_drop }
 import ./trail { Patch, Trail }
 
 pub type Pressure {
@@ -26,8 +27,8 @@ pub fn Pressure.new(layout: Layout) -> Pressure {
   Pressure {
     trail: Trail(layout.tile_count),
     survey: Survey(layout),
-    filled: Tally(layout),
-    vacant: Tally(layout),
+    filled: Tally(layout.height),
+    vacant: Tally(layout.height),
   }
 }
 
@@ -58,9 +59,9 @@ pub data Push { units: Int, work: Int }
 
 // Forces up to `units` of new water into the pool of a full cell. It comes out at the nearest
 // openings, however high they are.
-pub fn Pressure.push(edit self, edit grid: Grid, pump: Int, cell: Span, units: Int) -> Push {
+pub simd fn Pressure.push(edit self, edit grid: Grid, pump: Int, cell: Span, units: Int) -> Push {
   work = @room.run(edit grid, edit @trail, pump, cell, units)
-  @vacant.count(grid, @room.openings(), (water, slot) => ~water.deeper_than(slot))
+  @vacant.count_vacant(grid, @room.openings(), grid.layout.height)
   delivered = min(units, @vacant.total())
   if delivered > 0 {
     raise_openings(edit grid, edit @trail.routes, @room.openings(), @vacant.lowest(delivered))
@@ -73,112 +74,58 @@ pub fn Pressure.push(edit self, edit grid: Grid, pump: Int, cell: Span, units: I
 pub fn Pressure.forget_pump(edit self, pump: Int) { @room.forget(pump) }
 
 // No cell gives more than it holds or takes more than fits, so a level moves by one block at most.
-fn Pressure.level(edit self, edit grid: Grid, pool: Pool) {
+simd fn Pressure.level(edit self, edit grid: Grid, pool: Pool) {
+  if pool.lowest_opening > pool.highest_surface { return }
   surfaces = @survey.surfaces[pool.first_surface..pool.surfaces_end]
   openings = @survey.openings[pool.first_opening..pool.openings_end]
-  @filled.count(grid, surfaces, (water, slot) => water.deeper_than(slot))
-  @vacant.count(grid, openings, (water, slot) => ~water.deeper_than(slot))
+  @filled.count_filled(grid, surfaces, pool.lowest_opening)
+  @vacant.count_vacant(grid, openings, pool.highest_surface)
   units = units_that_can_drop(@filled, @vacant)
   if units == 0 { return }
   lower_surfaces(edit grid, edit @trail.routes, surfaces, @filled.highest(units))
   raise_openings(edit grid, edit @trail.routes, openings, @vacant.lowest(units))
 }
 
-// A count for each slot. All those outside `low..end` are 0.
-type Tally { counts: List<Int>, low: Int = 0, end: Int = 0 }
-
-// Where a transfer stops. It covers `count` of the units in this slot, and all those before it.
-data Limit { slot: Int, count: Int }
-
-fn Tally.new(layout: Layout) -> Tally {
-  Tally { counts: List.filled(layout.height * full_depth, 0) }
-}
-
-// Counts the cells that `select` picks from a row's water, for each of the cells' seven slots.
-inline fn Tally.count(edit self, grid: Grid, patches: [Patch], select: fn(Depths, Depth) -> u64) {
-  if @low < @end { @counts[@low..@end].fill(0) }
-  (@low, @end) = (@counts.size, 0)
-  for patch in patches {
-    bottom = Int(patch.y) * full_depth
-    (@low, @end) = (min(@low, bottom), max(@end, bottom + full_depth))
-    water = grid.row(patch.row).water
-    for slot in 0..full_depth {
-      @counts[bottom + slot] += (select(water, slot) & patch.lanes).count_ones()
-    }
-  }
-}
-
-fn Tally.total(self) -> Int {
-  if @low < @end { @counts[@low..@end].sum() } else { 0 }
-}
-
-fn Tally.highest(self, units: Int) -> Limit {
-  var limit = Limit { slot: @end - 1, count: units }
-  while limit.count > @counts[limit.slot] {
-    limit = Limit { slot: limit.slot - 1, count: limit.count - @counts[limit.slot] }
-  }
-
-  limit
-}
-
-fn Tally.lowest(self, units: Int) -> Limit {
-  var limit = Limit { slot: @low, count: units }
-  while limit.count > @counts[limit.slot] {
-    limit = Limit { slot: limit.slot + 1, count: limit.count - @counts[limit.slot] }
-  }
-
-  limit
-}
-
-// Pairs the highest unit with the lowest vacancy, and so on for as long as the unit is higher.
-fn units_that_can_drop(filled: Tally, vacant: Tally) -> Int {
-  var above = 0
-  for slot in vacant.low..filled.end { above += filled.counts[slot] }
-
-  // Any units can drop that are above some slot, into vacancies that are at or below it.
-  var below = 0, most = 0
-  for slot in vacant.low..filled.end {
-    above -= filled.counts[slot]
-    below += vacant.counts[slot]
-    most = max(most, min(above, below))
-  }
-
-  most
-}
-
-fn lower_surfaces(edit grid: Grid, edit routes: Routes, surfaces: [Patch], limit: Limit) {
+simd fn lower_surfaces(edit grid: Grid, edit routes: Routes, surfaces: [Patch], limit: Limit) {
+  (y, slot) = (limit.slot / full_depth, limit.slot % full_depth)
   var left = limit.count
   for patch in surfaces {
-    slot = limit.slot - Int(patch.y) * full_depth
-    if slot >= full_depth { continue }
+    if patch.y < y { continue }
     before = grid.row(patch.row).water
-    var kept = Depths {}
-    if slot >= 0 {
-      chosen = first_lanes(before.deeper_than(slot) & patch.lanes, left)
+    var given = before.only(patch.lanes)
+    if patch.y == y {
+      // Once the limit's own slot has given its share, only the water above that moves.
+      deep = before.deeper_than(if left > 0 { slot } else { slot + 1 }) & patch.lanes
+      if deep == 0 { continue }
+      chosen = first_lanes(deep, left)
       left -= chosen.count_ones()
       kept = Depths.filled(~chosen, slot + 1).plus(Depths.filled(chosen, slot))
+      given = before.minus(kept).only(deep)
     }
 
-    given = before.excess_over(kept).only(patch.lanes)
     grid.set_water(patch.row, before.minus(given))
     routes.add_gain(patch.zone, -given.total())
   }
 }
 
-fn raise_openings(edit grid: Grid, edit routes: Routes, openings: [Patch], limit: Limit) {
+simd fn raise_openings(edit grid: Grid, edit routes: Routes, openings: [Patch], limit: Limit) {
+  (y, slot) = (limit.slot / full_depth, limit.slot % full_depth)
   var left = limit.count
   for patch in openings {
-    slot = limit.slot - Int(patch.y) * full_depth
-    if slot < 0 { continue }
-    before = grid.row(patch.row).water
-    var wanted = Depths.filled(patch.lanes, full_depth)
-    if slot < full_depth {
-      chosen = first_lanes(~before.deeper_than(slot) & patch.lanes, left)
+    if patch.y > y { continue }
+    row = grid.row(patch.row)
+    (before, lanes) = (row.water, patch.lanes & row.hollow)
+    var taken = before.room().only(lanes)
+    if patch.y == y {
+      shallow =
+        before.less_than(Depths.filled(all_lanes, if left > 0 { slot + 1 } else { slot })) & lanes
+      if shallow == 0 { continue }
+      chosen = first_lanes(shallow, left)
       left -= chosen.count_ones()
       wanted = Depths.filled(~chosen, slot).plus(Depths.filled(chosen, slot + 1))
+      taken = wanted.minus(before).only(shallow)
     }
 
-    taken = wanted.excess_over(before).only(patch.lanes)
     grid.set_water(patch.row, before.plus(taken))
     routes.add_gain(patch.zone, taken.total())
   }

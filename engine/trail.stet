@@ -17,7 +17,7 @@ pub inline fn Piece.is_submerged(self, water: Depths) -> Bool {
   @reached == (@members & water.full())
 }
 
-// Cells of one row, at height y.
+// Cells of one row, at height y. The lanes may include blocks.
 pub data Patch { row: Int, y: u32, zone: u32, lanes: u64 }
 
 // An open gate or a meter that a search has come to, and the cell on its far side.
