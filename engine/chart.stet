@@ -45,7 +45,7 @@ pub inline fn Chart.is_simple(self, row: Int) -> Bool { has_lane(@simple[row >> 
 pub simd fn Chart.update(edit self, edit grid: Grid, stirred: [Span]) {
   // Where the neighbors of a tile's rows aren't a tile too, no row counts as simple.
   if not grid.layout.is_tiled() { return }
-  grid.take_reshaped((tile, rows) => {
+  grid.shapes.take_changed((tile, rows) => {
     @upkeep[tile].mapped &= ~rows
     @outdate(tile, rows)
   })

@@ -5,6 +5,7 @@ import ./depths { Depth, Depths, has_lane, lane_bit, set_bit }
 import ./fittings { Fitting, Fittings }
 import ./gauges { Gauges }
 import ./layout { Area, Cell, Faces, Layout, Side, Span, lane_of }
+import ./shapes { Shapes }
 import ./sleepers { Sleepers }
 
 pub data Row {
@@ -17,24 +18,9 @@ pub data Row {
   stirred: u64 = 0,
 }
 
-// What's known of a tile's rows, with a bit for each.
-data Marks {
-  logged: u64 = 0,
-
-  // Rows in which every hollow cell is full. One that has no hollow cell may be left out.
-  brimming: u64 = 0,
-
-  // Rows whose shape has changed since the last pressure pass.
-  reshaped: u64 = 0,
-
-  // Rows whose shape a shortcut depends on, and the `reshapings` when one of those last changed.
-  watched: u64 = 0,
-  reshaped_at: Int = 0,
-
-  // Whether the tile has ever held water, and whether it or a neighbor has.
-  was_wet: Bool = false,
-  is_near_water: Bool = false,
-}
+// Whether a tile has ever held water, or has a neighbor that has. Blocks are cheap to change in one
+// that's dry, since there's nothing there to disturb.
+type Wetness = dry | near_water | wet
 
 // A cell whose depth has changed.
 pub data Change { cell: Cell, before: Depth, after: Depth }
@@ -44,13 +30,14 @@ data LogEntry { row: Int, before: Depths }
 pub type Grid {
   pub readonly layout: Layout,
   rows: List<Row>,
-  marks: List<Marks>,
 
-  // The tiles that have a reshaped row.
-  reshaped: List<Int> = [],
+  // These are for each tile. `brimming` has a bit for each row whose hollow cells are all full,
+  // though it may leave out one that has none.
+  wetness: List<Wetness>,
+  brimming: List<u64>,
 
-  // Counts the changes to the blocks, faces and fittings of rows that are watched.
-  pub readonly reshapings: Int = 0,
+  // It isn't told about the blocks of dry tiles.
+  pub shapes: Shapes,
 
   pub readonly fittings: Fittings,
   pub gauges: Gauges = Gauges(),
@@ -64,8 +51,9 @@ pub type Grid {
   // The rows that have a stirred lane.
   stirred: List<Int> = [],
 
-  // What each changed row held when the caller last looked. A row is here at most once.
+  // What each changed row held when the caller last looked. `logged` has a bit for each of them.
   log: List<LogEntry> = [],
+  logged: List<u64>,
 }
 
 // A grid that has only air.
@@ -74,7 +62,10 @@ pub fn Grid.new(layout: Layout) -> Grid {
   var grid = Grid {
     layout,
     rows: List.filled(row_count, Row {}),
-    marks: List.filled(layout.tile_count, Marks {}),
+    wetness: List.filled(layout.tile_count, Wetness.dry),
+    brimming: List.filled(layout.tile_count, u64(0)),
+    shapes: Shapes(layout.tile_count),
+    logged: List.filled(layout.tile_count, u64(0)),
     fittings: Fittings(layout.tile_count),
     sleepers: Sleepers(layout.tile_count),
     awake: Awake(layout.tile_count),
@@ -155,7 +146,7 @@ pub fn Grid.build(edit self, area: Area) {
 }
 
 inline fn Grid.set_hollow(edit self, index: Int, hollow: u64) {
-  if @marks[index >> 6].is_near_water {
+  if @wetness[index >> 6] is not :dry {
     @set_hollow_near_water(index, hollow)
   } else {
     @rows[index].hollow = hollow
@@ -169,7 +160,7 @@ fn Grid.set_hollow_near_water(edit self, index: Int, hollow: u64) {
   if hollow == @row(index).hollow { return }
   before = @open_faces(index)
   @rows[index].hollow = hollow
-  @reshape(index)
+  @shapes.note_change(index)
   @note_brim(index)
   changed = before.differs_from(@open_faces(index))
   @disturb_across(index, changed)
@@ -188,7 +179,7 @@ pub fn Grid.fit(edit self, device: Int, area: Area, side: Side, is_shut: Bool) {
     layout.visit_spans(cells, span => {
       before = @open_faces(span.row)
       @fittings.put(span.row, Fitting { device, side: facing, lanes: span.lanes, sign, is_shut })
-      @reshape(span.row)
+      @shapes.note_change(span.row)
       @disturb_across(span.row, before.differs_from(@open_faces(span.row)))
     })
   }
@@ -200,7 +191,7 @@ pub fn Grid.unfit(edit self, device: Int, area: Area, side: Side) {
     layout.visit_spans(cells, span => {
       before = @open_faces(span.row)
       @fittings.remove(span.row, device)
-      @reshape(span.row)
+      @shapes.note_change(span.row)
       @disturb_across(span.row, before.differs_from(@open_faces(span.row)))
     })
   }
@@ -229,46 +220,21 @@ inline fn Grid.disturb_across(edit self, index: Int, faces: Faces) {
 
 inline fn Grid.change_faces_of(edit self, index: Int, lanes: u64) {
   if lanes == 0 { return }
-  @reshape(index)
+  @shapes.note_change(index)
   wet = lanes & @row(index).water.wet()
   if wet != 0 { @disturb(index, wet) }
 }
 
-// Notes a change to a row's blocks, fittings or faces.
-fn Grid.reshape(edit self, index: Int) {
-  edit marks = @marks[index >> 6]
-  if marks.reshaped == 0 { @reshaped.push(index >> 6) }
-  marks.reshaped |= lane_bit(index & 63)
-  if has_lane(marks.watched, index & 63) {
-    @reshapings += 1
-    (marks.watched, marks.reshaped_at) = (0, @reshapings)
-  }
-}
-
-// Calls `visit` with each tile's rows that have been reshaped since the last call. It may leave out
-// rows that have never been wet.
-pub inline fn Grid.take_reshaped(edit self, visit: fn(Int, u64)) {
-  for tile in @reshaped { visit(tile, replace(edit @marks[tile].reshaped, 0)) }
-  @reshaped.clear()
-}
-
-pub fn Grid.watch(edit self, tile: Int, rows: u64) { @marks[tile].watched |= rows }
-
-// Whether the rows that were watched in a tile when `reshapings` was `then` have kept their shape.
-pub inline fn Grid.has_kept_shape(self, tile: Int, then: Int) -> Bool {
-  @marks[tile].reshaped_at <= then
-}
-
-pub inline fn Grid.brimming(self, tile: Int) -> u64 { @marks[tile].brimming }
+pub inline fn Grid.brimming_rows(self, tile: Int) -> u64 { @brimming[tile] }
 
 pub inline fn Grid.is_full(self, span: Span) -> Bool {
-  has_lane(@brimming(span.row >> 6), span.row & 63)
+  has_lane(@brimming_rows(span.row >> 6), span.row & 63)
     or (span.lanes & ~@row(span.row).water.full()) == 0
 }
 
 inline fn Grid.note_brim(edit self, index: Int) {
   row = @row(index)
-  set_bit(edit @marks[index >> 6].brimming, index & 63, row.water.full() == row.hollow)
+  set_bit(edit @brimming[index >> 6], index & 63, row.water.full() == row.hollow)
 }
 
 // Wakes a row in which these lanes have changed, and the water that was resting on them.
@@ -298,7 +264,7 @@ pub fn Grid.depth_at(self, cell: Cell) -> Depth {
 pub fn Grid.has_water(self, area: Area) -> Bool {
   var wet: u64 = 0
   @layout.visit_spans(area, span => {
-    if @marks[span.row >> 6].was_wet { wet |= @row(span.row).water.wet() & span.lanes }
+    if @wetness[span.row >> 6] is :wet { wet |= @row(span.row).water.wet() & span.lanes }
   })
 
   wet != 0
@@ -337,9 +303,9 @@ pub simd fn Grid.catch_water(edit self, index: Int, water: Depths, changed: u64)
 }
 
 inline fn Grid.store_water(edit self, index: Int, water: Depths, changed: u64) {
-  if not has_lane(@marks[index >> 6].logged, index & 63) {
-    if not @marks[index >> 6].was_wet { @mark_wet(index >> 6) }
-    @marks[index >> 6].logged |= lane_bit(index & 63)
+  if not has_lane(@logged[index >> 6], index & 63) {
+    if @wetness[index >> 6] is not :wet { @mark_wet(index >> 6) }
+    @logged[index >> 6] |= lane_bit(index & 63)
     @log.push(LogEntry { row: index, before: @row(index).water })
   }
 
@@ -349,11 +315,11 @@ inline fn Grid.store_water(edit self, index: Int, water: Depths, changed: u64) {
 }
 
 fn Grid.mark_wet(edit self, tile: Int) {
-  @marks[tile].was_wet = true
+  @wetness[tile] = :wet
   for stride in [1, @layout.x_stride, @layout.y_stride] {
     for end in [tile * 64, tile * 64 + 63] {
       for neighbor in [end - stride, end + stride] {
-        if edit @marks.get(neighbor >> 6) is some(marks) { marks.is_near_water = true }
+        if @wetness.get(neighbor >> 6) == :dry { @wetness[neighbor >> 6] = :near_water }
       }
     }
   }
@@ -365,7 +331,7 @@ pub fn Grid.take_changes(edit self) -> List<Change> {
   changes.reserve(@log.sum(entry => entry.before.differs_from(@row(entry.row).water).count_ones()))
   for entry in @log {
     row = @row(entry.row)
-    @marks[entry.row >> 6].logged = 0
+    @logged[entry.row >> 6] = 0
     first = @layout.first_cell(entry.row)
     var lanes = entry.before.differs_from(row.water)
     while lanes != 0 {

@@ -74,6 +74,10 @@ pub data Faces {
   north: u64 = 0,
 }
 
+pub inline fn Faces.all(lanes: u64) -> Faces {
+  Faces { east: lanes, west: lanes, up: lanes, down: lanes, south: lanes, north: lanes }
+}
+
 pub fn Faces.on(self, side: Side) -> edit u64 {
   match side {
     :east => @east

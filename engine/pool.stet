@@ -71,19 +71,23 @@ pub simd fn Survey.find_pools(edit self, edit grid: Grid, edit trail: Trail, sti
   for span in stirred {
     // Any pool next to a row that's all in one pool is that pool.
     if @chart.is_simple(span.row) and trail.seen.has_whole(span.row) { continue }
-    exits = grid.open_faces(span.row).only(span.lanes)
+    lanes = span.lanes & grid.row(span.row).hollow
+    exits = Faces.all(lanes).without(grid.fittings.shut(span.row))
     beside = (exits.east <<% 1) | (exits.west >> 1)
-    @add_pools_in(grid, edit trail, Span { row: span.row, lanes: span.lanes | beside })
+    @add_pools_in(grid, edit trail, Span { row: span.row, lanes: lanes | beside })
     grid.layout.visit_other_rows(span.row, exits, next => @add_pools_in(grid, edit trail, next))
   }
 }
 
 // Finds each pool that has a cell in this span, unless it has been found already.
 inline fn Survey.add_pools_in(edit self, grid: Grid, edit trail: Trail, span: Span) {
+  if span.lanes == 0 { return }
+  wet = span.lanes & grid.row(span.row).water.wet()
+  if wet == 0 { return }
   loop {
-    unseen = span.lanes & ~trail.seen.lanes(span.row)
+    unseen = wet & ~trail.seen.lanes(span.row)
     if unseen == 0 { return }
-    resting = unseen & grid.resting(span.row)
+    resting = unseen & grid.supported(span.row)
     if resting == 0 { return }
     @add_pool(grid, edit trail, Span { row: span.row, lanes: resting & ~(resting - 1) })
   }
@@ -114,7 +118,7 @@ fn Survey.add_pool(edit self, grid: Grid, edit trail: Trail, start: Span) {
 // Finds as much of a pool as can be reached from `start` without passing a gate or a meter.
 simd fn Survey.add_zone(edit self, grid: Grid, edit trail: Trail, start: Span) {
   trail.start_zone()
-  @reach(grid, edit trail, start)
+  @go(grid, edit trail, start.row, () => start.lanes)
   while @tasks.pop() is some(task) {
     var row = 0
     match task {
@@ -127,15 +131,6 @@ simd fn Survey.add_zone(edit self, grid: Grid, edit trail: Trail, start: Span) {
     }
 
     @explore_simple(grid, edit trail, row)
-  }
-}
-
-inline fn Survey.reach(edit self, grid: Grid, edit trail: Trail, span: Span) {
-  if trail.seen.has_whole(span.row) { return }
-  if not @chart.is_simple(span.row) {
-    @reach_piece(grid, edit trail, span)
-  } else if (span.lanes & grid.row(span.row).hollow) != 0 {
-    @reach_simple(edit trail.seen, span.row)
   }
 }
 
@@ -170,6 +165,7 @@ inline fn Survey.ways_out(self, layout: Layout, seen: Seen, tile: Int) -> Faces 
 inline fn Survey.explore_simple(edit self, grid: Grid, edit trail: Trail, row: Int) {
   (tile, bit) = (row >> 6, row & 63)
   ways = @ways_out(grid.layout, trail.seen, tile)
+  if not has_lane(ways.any(), bit) { return @add_simple_patches(grid, row, trail.zone) }
   goes_south = has_lane(ways.south, bit)
   if goes_south != has_lane(ways.north, bit) and @run(grid, edit trail, row, ways, goes_south) {
     return
@@ -194,7 +190,7 @@ inline fn Survey.explore_simple(edit self, grid: Grid, edit trail: Trail, row: I
   if has_lane(ways.north, bit) { @go(grid, edit trail, row - 1, () => grid.row(row).hollow) }
 }
 
-// Goes from a simple row into one that isn't wholly seen. If that's simple too, the lanes don't
+// Goes into a row that isn't wholly seen, by a face that's open. If it's simple, the lanes don't
 // matter.
 inline fn Survey.go(edit self, grid: Grid, edit trail: Trail, row: Int, lanes: fn() -> u64) {
   if @chart.is_simple(row) {
@@ -315,7 +311,7 @@ inline fn Survey.add_simple_patches(edit self, grid: Grid, row: Int, zone: u32) 
     @surfaces.push(Patch { ..patch, lanes: ~grid.covered(row) })
   }
 
-  if not has_lane(grid.brimming(row >> 6), row & 63) { @openings.push(patch) }
+  if not has_lane(grid.brimming_rows(row >> 6), row & 63) { @openings.push(patch) }
 }
 
 // Records a piece's surfaces and openings, and goes on to the rows around it.
@@ -328,7 +324,7 @@ inline fn Survey.explore(edit self, grid: Grid, edit trail: Trail, piece: Piece)
   if piece.members == 0 { return }
   exits = trail.exits(grid, piece)
   grid.layout.visit_other_rows(piece.row, exits, span => {
-    if span.lanes != 0 { @reach(grid, edit trail, span) }
+    if trail.may_enter(grid, span) { @go(grid, edit trail, span.row, () => span.lanes) }
   })
 }
 

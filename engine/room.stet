@@ -146,7 +146,7 @@ inline fn Walk.explore(edit self, grid: Grid, edit trail: Trail, piece: Piece) {
   if piece.members == 0 { return }
   exits = trail.exits(grid, piece)
   grid.layout.visit_other_rows(piece.row, exits, span => {
-    if span.lanes != 0 { @reach(grid, edit trail, span) }
+    if trail.may_enter(grid, span) { @reach(grid, edit trail, span) }
   })
 }
 

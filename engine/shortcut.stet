@@ -36,7 +36,7 @@ pub type Shortcut {
   borders: Borders = Borders {},
   zone: u32 = 0,
 
-  // The grid's count of reshapings when this was made.
+  // The version of the grid's shapes when this was made.
   made_at: Int = 0,
 
   // How many pieces it skips.
@@ -72,9 +72,9 @@ pub simd fn Shortcut.extended(
   }
 
   supports.retain(span => (span.lanes & ~seen.lanes(span.row)) != 0)
-  seen.visit_tiles((tile, rows) => grid.watch(tile, rows))
+  seen.visit_tiles((tile, rows) => grid.shapes.watch(tile, rows))
   for quirk in quirks[..to.quirks] {
-    grid.watch(quirk.piece.row >> 6, lane_bit(quirk.piece.row & 63))
+    grid.shapes.watch(quirk.piece.row >> 6, lane_bit(quirk.piece.row & 63))
   }
 
   submerged = seen.snapshot()
@@ -91,7 +91,7 @@ pub simd fn Shortcut.extended(
       landings: trail.borders.landings[..to.landings],
     },
     zone: to.zone,
-    made_at: grid.reshapings,
+    made_at: grid.shapes.version,
     saving: @saving + to.explored,
   }
 }
@@ -106,26 +106,26 @@ pub inline fn Shortcut.holds(self, grid: Grid, units: Int) -> Bool {
     if room >= units
         or (water.full() & piece.reached) != quirk.full
         or (grid.resting(piece.row) & piece.reached) != piece.members
-        or not grid.has_kept_shape(piece.row >> 6, @made_at) {
+        or not grid.shapes.is_unchanged(piece.row >> 6, @made_at) {
       return false
     }
   }
 
-  var next = 0
-  for rows in @submerged.tiles {
-    brimming = grid.brimming(rows.tile)
-    if (rows.whole & ~brimming) != 0 or not grid.has_kept_shape(rows.tile, @made_at) {
-      return false
-    }
+  for part in @submerged.whole {
+    if (part.rows & ~grid.brimming_rows(part.tile)) != 0 { return false }
+    if not grid.shapes.is_unchanged(part.tile, @made_at) { return false }
+  }
 
+  var next = 0
+  for part in @submerged.partial {
     var missing: u64 = 0
-    visit_bits(rows.partial & ~brimming, bit => {
-      lanes = @submerged.lanes[next + (rows.partial & (lane_bit(bit) - 1)).count_ones()]
-      missing |= lanes & ~grid.row(rows.tile * 64 + bit).water.full()
+    visit_bits(part.rows & ~grid.brimming_rows(part.tile), bit => {
+      lanes = @submerged.lanes[next + (part.rows & (lane_bit(bit) - 1)).count_ones()]
+      missing |= lanes & ~grid.row(part.tile * 64 + bit).water.full()
     })
 
-    if missing != 0 { return false }
-    next += rows.partial.count_ones()
+    if missing != 0 or not grid.shapes.is_unchanged(part.tile, @made_at) { return false }
+    next += part.rows.count_ones()
   }
 
   @supports.all(span => grid.is_full(span))

@@ -55,32 +55,36 @@ pub inline fn Trail.next_entrance(edit self) -> Span? {
   none
 }
 
+// Whether a span has a hollow cell in a row that isn't wholly seen.
+pub inline fn Trail.may_enter(self, grid: Grid, span: Span) -> Bool {
+  span.lanes != 0
+    and (span.lanes & grid.row(span.row).hollow) != 0
+    and not @seen.has_whole(span.row)
+}
+
 // Claims those of these cells that are hollow and unseen, and as much of their row as the pool
-// covers from there. Calls `found` if there were any.
+// covers from there. Calls `found` if there were any. The row mustn't be wholly seen.
 pub inline fn Trail.reach(edit self, grid: Grid, span: Span, found: fn(Piece)) {
-  seen = @seen.lanes(span.row)
-  if (span.lanes & ~seen) == 0 { return }
-  hollow = grid.row(span.row).hollow
-  entered = span.lanes & hollow & ~seen
+  seen = @seen.listed_lanes(span.row)
+  row = grid.row(span.row)
+  entered = span.lanes & row.hollow & ~seen
   if entered == 0 { return }
   resting = grid.resting(span.row) & ~seen
-  open = hollow & (hollow >> 1) & ~grid.fittings.taken(span.row).east
+  open = row.hollow & (row.hollow >> 1) & ~grid.fittings.taken(span.row).east
   members = fill_runs(entered & resting, open & resting & (resting >> 1))
   reached = (entered | ((members & open) <<% 1) | ((members >> 1) & open) | members) & ~seen
-  @seen.set(span.row, seen | reached, hollow)
   if grid.fittings.has_row(span.row) {
     @borders.landings.push(Landing { row: span.row, zone: @zone, lanes: reached })
   }
 
+  @seen.set(span.row, seen | reached, row.hollow)
   found(Piece { row: span.row, reached, members })
 }
 
 // The faces that a piece's zone may go on through, unless there's a block behind them. Those that
 // have an open gate or a meter are set aside as crossings.
 pub inline fn Trail.exits(edit self, grid: Grid, piece: Piece) -> Faces {
-  lanes = piece.members
-  up = lanes & grid.row(piece.row).water.full()
-  exits = Faces { east: lanes, west: lanes, up, down: lanes, south: lanes, north: lanes }
+  exits = Faces { ..Faces.all(piece.members), up: piece.members & grid.row(piece.row).water.full() }
   if not grid.fittings.has_row(piece.row) { return exits }
   @add_crossings(grid, piece.row, exits)
   exits.without(grid.fittings.taken(piece.row))
@@ -140,11 +144,13 @@ pub inline fn patch_of(grid: Grid, row: Int, zone: u32, lanes: u64) -> Patch {
 inline fn fill_runs(seeds: u64, links: u64) -> u64 {
   if ((seeds ^ (seeds >> 1)) & links) == 0 { return seeds }
 
+  // A seed's carry runs up through the links above it, and flips each lane that it comes to.
+  var filled = seeds | (((seeds & links) +% links) ^ links), joined = links
+
   // In each round, bit i of `joined` says that lane i is joined to lane i + distance.
-  var filled = seeds, joined = links
   for round in 0..6 {
     distance = 1 << round
-    filled |= ((filled & joined) <<% distance) | ((filled >> distance) & joined)
+    filled |= (filled >> distance) & joined
     joined &= joined >> distance
   }
 
