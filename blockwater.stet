@@ -101,7 +101,7 @@ pub fn World.depth_at(self, cell: Cell) -> Depth? {
 // Whether a cell is a block. Everything outside the world is.
 pub fn World.is_solid(self, cell: Cell) -> Bool {
   not (@grid.layout.has(cell)
-    and has_lane(@grid.row(@grid.layout.row_of(cell)).hollow, lane_of(cell)))
+    and has_lane(@grid.hollow_in(@grid.layout.row_of(cell)), lane_of(cell)))
 }
 
 // Fills an area with blocks. It fails if there's water in the area, so `scoop` that out first.

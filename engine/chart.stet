@@ -37,6 +37,8 @@ pub fn Chart.new(layout: Layout) -> Chart {
 
 pub inline fn Chart.tile(self, index: Int) -> read Tile { @tiles[index] }
 
+pub inline fn Chart.prefetch(self, tile: Int) { @tiles.prefetch(tile) }
+
 pub inline fn Chart.simple_rows(self, tile: Int) -> u64 { @simple[tile] }
 
 pub inline fn Chart.is_simple(self, row: Int) -> Bool { has_lane(@simple[row >> 6], row & 63) }
@@ -78,7 +80,7 @@ inline fn Chart.update_tile(edit self, grid: Grid, index: Int) {
   var simple: u64 = 0, inner: u64 = 0, bare: u64 = 0
   visit_bits(rows & ~grid.fittings.rows_in(index), bit => {
     row = index * 64 + bit
-    hollow = grid.row(row).hollow
+    hollow = grid.hollow_in(row)
     run_starts = hollow & ~(hollow <<% 1)
     if run_starts.is_power_of_two() and grid.resting(row) == hollow {
       simple |= lane_bit(bit)

@@ -70,15 +70,14 @@ simd fn flow_within_rows(edit grid: Grid, layer: Layer) -> Int {
 
 // Lets a row's water fall, and then shares what's left along x.
 inline fn flow_within_row(edit grid: Grid, index: Int) {
-  row = grid.row(index)
-  if row.water.wet() == 0 { return }
+  (upper, hollow) = (grid.water_in(index), grid.hollow_in(index))
+  if upper.wet() == 0 { return }
   below = index - grid.layout.y_stride
-  lower = grid.row(below)
   has_fittings = grid.fittings.has_row(index)
   shut = if has_fittings { grid.fittings.shut(index) } else { Faces {} }
-  open_down = lower.hollow & ~shut.down
-  open_east = row.hollow & (row.hollow >> 1) & ~shut.east
-  dropped = fall(row.water, lower.water, open_down)
+  open_down = grid.hollow_in(below) & ~shut.down
+  open_east = hollow & (hollow >> 1) & ~shut.east
+  dropped = fall(upper, grid.water_in(below), open_down)
   fell = dropped.fallen.wet()
 
   var water = dropped.upper
@@ -127,15 +126,14 @@ simd fn share_across_seams(edit grid: Grid, layer: Layer) {
 }
 
 inline fn share_across_seam(edit grid: Grid, west: Int, east: Int) {
-  (west_row, east_row) = (grid.row(west), grid.row(east))
-  last = west_row.water.shifted_down(63)
-  first = east_row.water
-  var open = (west_row.hollow >> 63) & east_row.hollow
+  last = grid.water_in(west).shifted_down(63)
+  first = grid.water_in(east)
+  var open = (grid.hollow_in(west) >> 63) & grid.hollow_in(east)
   if (last.far_from(first) & open) == 0 { return }
   open &= ~grid.fittings.shut(east).west
   result = share(last, first, open & (grid.supported(west) >> 63), open & grid.supported(east))
   if (result.forward.wet() | result.backward.wet()) == 0 { return }
-  others = west_row.water.minus(last.shifted_up(63))
+  others = grid.water_in(west).minus(last.shifted_up(63))
   grid.change_water(west, others.plus(result.first.shifted_up(63)), u64(1) << 63)
   grid.change_water(east, result.second, 1)
   grid.record(west, :east, result.forward.shifted_up(63))
@@ -159,12 +157,11 @@ simd fn share_along_z(edit grid: Grid, layer: Layer, parity: Int) {
 
 inline fn share_with_south(edit grid: Grid, north: Int) {
   south = north + 1
-  (first, second) = (grid.row(north), grid.row(south))
-  var open = first.hollow & second.hollow
-  if (first.water.far_from(second.water) & open) == 0 { return }
+  (first, second) = (grid.water_in(north), grid.water_in(south))
+  var open = grid.hollow_in(north) & grid.hollow_in(south)
+  if (first.far_from(second) & open) == 0 { return }
   open &= ~grid.fittings.shut(north).south
-  result =
-    share(first.water, second.water, open & grid.supported(north), open & grid.supported(south))
+  result = share(first, second, open & grid.supported(north), open & grid.supported(south))
   changed = result.forward.wet() | result.backward.wet()
   if changed == 0 { return }
   grid.change_water(north, result.first, changed)

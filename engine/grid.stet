@@ -1,22 +1,15 @@
 // The world's blocks and water. Every change goes through this module, which logs it for the caller
 // and wakes the rows that it could set moving.
 import ./awake { Awake }
-import ./depths { Depth, Depths, has_lane, lane_bit, set_bit }
+import ./depths { Depth, Depths, all_lanes, has_lane, lane_bit, set_bit }
 import ./fittings { Fitting, Fittings }
 import ./gauges { Gauges }
 import ./layout { Area, Cell, Faces, Layout, Side, Span, lane_of }
 import ./shapes { Shapes }
 import ./sleepers { Sleepers }
 
-pub data Row {
-  water: Depths = Depths {},
-
-  // The lanes that aren't blocks. The padding around the world has none.
-  hollow: u64 = 0,
-
-  // The lanes that have been disturbed since the last pressure pass.
-  stirred: u64 = 0,
-}
+// `stirred` has the lanes that have been disturbed since the last pressure pass.
+data Row { water: Depths = Depths {}, stirred: u64 = 0 }
 
 // Whether a tile has ever held water, or has a neighbor that has. Blocks are cheap to change in one
 // that's dry, since there's nothing there to disturb.
@@ -30,6 +23,9 @@ data LogEntry { row: Int, before: Depths }
 pub type Grid {
   pub readonly layout: Layout,
   rows: List<Row>,
+
+  // For each row, the lanes that aren't blocks. The padding around the world has none.
+  hollow: List<u64>,
 
   // These are for each tile. `brimming` has a bit for each row whose hollow cells are all full,
   // though it may leave out one that has none.
@@ -62,6 +58,7 @@ pub fn Grid.new(layout: Layout) -> Grid {
   var grid = Grid {
     layout,
     rows: List.filled(row_count, Row {}),
+    hollow: List.filled(row_count, u64(0)),
     wetness: List.filled(layout.tile_count, Wetness.dry),
     brimming: List.filled(layout.tile_count, u64(0)),
     shapes: Shapes(layout.tile_count),
@@ -71,7 +68,7 @@ pub fn Grid.new(layout: Layout) -> Grid {
     awake: Awake(layout.tile_count),
   }
 
-  layout.visit_spans(layout.whole(), span => { grid.rows[span.row].hollow = span.lanes })
+  layout.visit_spans(layout.whole(), span => { grid.hollow[span.row] = span.lanes })
   grid
 }
 
@@ -84,33 +81,42 @@ pub fn Grid.start_step(edit self) {
   @free_falling.clear()
 }
 
-pub inline fn Grid.row(self, index: Int) -> Row { @rows[index] }
+pub inline fn Grid.water_in(self, index: Int) -> Depths { @rows[index].water }
 
-pub inline fn Grid.prefetch(self, index: Int) { @rows.prefetch(index) }
+pub inline fn Grid.hollow_in(self, index: Int) -> u64 { @hollow[index] }
+
+pub inline fn Grid.prefetch(self, index: Int) {
+  @rows.prefetch(index)
+  @hollow.prefetch(index)
+}
 
 // The lanes of a row that water can't fall from, since there's a floor or a full cell below.
 pub inline fn Grid.supported(self, index: Int) -> u64 {
-  below = @row(index - @layout.y_stride)
-  ~below.hollow | below.water.full() | @fittings.shut(index).down
+  below = index - @layout.y_stride
+  open = @hollow[below] & @hollow[index]
+  if open == 0 { return all_lanes }
+  ~open | @rows[below].water.full() | @fittings.shut(index).down
 }
 
-pub inline fn Grid.resting(self, index: Int) -> u64 { @row(index).water.wet() & @supported(index) }
+pub inline fn Grid.resting(self, index: Int) -> u64 { @water_in(index).wet() & @supported(index) }
 
 // The full cells of a row that have water on top of them.
 pub inline fn Grid.covered(self, index: Int) -> u64 {
-  @row(index).water.full() & @row(index + @layout.y_stride).water.wet() & ~@fittings.shut(index).up
+  above = index + @layout.y_stride
+  open = @rows[index].water.full() & @hollow[above]
+  if open == 0 { 0 } else { open & @rows[above].water.wet() & ~@fittings.shut(index).up }
 }
 
 // The faces of a row that let water through.
 pub inline fn Grid.open_faces(self, index: Int) -> Faces {
-  hollow = @row(index).hollow
+  hollow = @hollow_in(index)
   beyond = Faces {
-    east: (hollow >> 1) | (@row(index + @layout.x_stride).hollow <<% 63),
-    west: (hollow <<% 1) | (@row(index - @layout.x_stride).hollow >> 63),
-    up: @row(index + @layout.y_stride).hollow,
-    down: @row(index - @layout.y_stride).hollow,
-    south: @row(index + 1).hollow,
-    north: @row(index - 1).hollow,
+    east: (hollow >> 1) | (@hollow_in(index + @layout.x_stride) <<% 63),
+    west: (hollow <<% 1) | (@hollow_in(index - @layout.x_stride) >> 63),
+    up: @hollow_in(index + @layout.y_stride),
+    down: @hollow_in(index - @layout.y_stride),
+    south: @hollow_in(index + 1),
+    north: @hollow_in(index - 1),
   }
 
   beyond.only(hollow).without(@fittings.shut(index))
@@ -135,31 +141,31 @@ pub fn Grid.dig(edit self, area: Area) {
   layout = @layout
   layout.visit_spans(area, span => {
     @sleepers.wake(span)
-    @set_hollow(span.row, @row(span.row).hollow | span.lanes)
+    @set_hollow(span.row, @hollow_in(span.row) | span.lanes)
   })
 }
 
 // The area mustn't have any water.
 pub fn Grid.build(edit self, area: Area) {
   layout = @layout
-  layout.visit_spans(area, span => @set_hollow(span.row, @row(span.row).hollow & ~span.lanes))
+  layout.visit_spans(area, span => @set_hollow(span.row, @hollow_in(span.row) & ~span.lanes))
 }
 
 inline fn Grid.set_hollow(edit self, index: Int, hollow: u64) {
   if @wetness[index >> 6] is not :dry {
     @set_hollow_near_water(index, hollow)
   } else {
-    @rows[index].hollow = hollow
+    @hollow[index] = hollow
   }
 }
 
 // The order of these disturbances decides where the next pressure pass starts its search.
 fn Grid.set_hollow_near_water(edit self, index: Int, hollow: u64) {
-  require (@row(index).water.wet() & ~hollow) == 0
+  require (@water_in(index).wet() & ~hollow) == 0
 
-  if hollow == @row(index).hollow { return }
+  if hollow == @hollow_in(index) { return }
   before = @open_faces(index)
-  @rows[index].hollow = hollow
+  @hollow[index] = hollow
   @shapes.note_change(index)
   @note_brim(index)
   changed = before.differs_from(@open_faces(index))
@@ -221,7 +227,7 @@ inline fn Grid.disturb_across(edit self, index: Int, faces: Faces) {
 inline fn Grid.change_faces_of(edit self, index: Int, lanes: u64) {
   if lanes == 0 { return }
   @shapes.note_change(index)
-  wet = lanes & @row(index).water.wet()
+  wet = lanes & @water_in(index).wet()
   if wet != 0 { @disturb(index, wet) }
 }
 
@@ -229,12 +235,11 @@ pub inline fn Grid.brimming_rows(self, tile: Int) -> u64 { @brimming[tile] }
 
 pub inline fn Grid.is_full(self, span: Span) -> Bool {
   has_lane(@brimming_rows(span.row >> 6), span.row & 63)
-    or (span.lanes & ~@row(span.row).water.full()) == 0
+    or (span.lanes & ~@water_in(span.row).full()) == 0
 }
 
 inline fn Grid.note_brim(edit self, index: Int) {
-  row = @row(index)
-  set_bit(edit @brimming[index >> 6], index & 63, row.water.full() == row.hollow)
+  set_bit(edit @brimming[index >> 6], index & 63, @rows[index].water.full() == @hollow[index])
 }
 
 // Wakes a row in which these lanes have changed, and the water that was resting on them.
@@ -253,18 +258,18 @@ inline fn Grid.stir(edit self, index: Int, lanes: u64) {
 
 inline fn Grid.wake_above(edit self, index: Int, lanes: u64) {
   above = index + @layout.y_stride
-  loaded = lanes & @row(above).water.wet() & ~@fittings.shut(index).up
+  loaded = lanes & @water_in(above).wet() & ~@fittings.shut(index).up
   if loaded != 0 { @awake.wake(above, loaded) }
 }
 
 pub fn Grid.depth_at(self, cell: Cell) -> Depth {
-  @row(@layout.row_of(cell)).water.at(lane_of(cell))
+  @water_in(@layout.row_of(cell)).at(lane_of(cell))
 }
 
 pub fn Grid.has_water(self, area: Area) -> Bool {
   var wet: u64 = 0
   @layout.visit_spans(area, span => {
-    if @wetness[span.row >> 6] is :wet { wet |= @row(span.row).water.wet() & span.lanes }
+    if @wetness[span.row >> 6] is :wet { wet |= @water_in(span.row).wet() & span.lanes }
   })
 
   wet != 0
@@ -272,22 +277,22 @@ pub fn Grid.has_water(self, area: Area) -> Bool {
 
 // Adds up to `units` to each cell that isn't a block, and returns how much that was in all.
 pub fn Grid.pour(edit self, span: Span, units: Depth) -> Int {
-  water = @row(span.row).water
-  poured = Depths.filled(span.lanes & @row(span.row).hollow, units).at_most(water.room())
+  water = @water_in(span.row)
+  poured = Depths.filled(span.lanes & @hollow_in(span.row), units).at_most(water.room())
   @set_water(span.row, water.plus(poured))
   poured.total()
 }
 
 // Takes up to `units` from each cell, and returns how much that was in all.
 pub fn Grid.scoop(edit self, span: Span, units: Depth) -> Int {
-  water = @row(span.row).water
+  water = @water_in(span.row)
   scooped = Depths.filled(span.lanes, units).at_most(water)
   @set_water(span.row, water.minus(scooped))
   scooped.total()
 }
 
 pub inline fn Grid.set_water(edit self, index: Int, water: Depths) {
-  changed = @row(index).water.differs_from(water)
+  changed = @water_in(index).differs_from(water)
   if changed != 0 { @change_water(index, water, changed) }
 }
 
@@ -306,7 +311,7 @@ inline fn Grid.store_water(edit self, index: Int, water: Depths, changed: u64) {
   if not has_lane(@logged[index >> 6], index & 63) {
     if @wetness[index >> 6] is not :wet { @mark_wet(index >> 6) }
     @logged[index >> 6] |= lane_bit(index & 63)
-    @log.push(LogEntry { row: index, before: @row(index).water })
+    @log.push(LogEntry { row: index, before: @water_in(index) })
   }
 
   @rows[index].water = water
@@ -328,9 +333,9 @@ fn Grid.mark_wet(edit self, tile: Int) {
 // Returns the cells whose depth isn't what it was at the last call.
 pub fn Grid.take_changes(edit self) -> List<Change> {
   var changes = List<Change>()
-  changes.reserve(@log.sum(entry => entry.before.differs_from(@row(entry.row).water).count_ones()))
+  changes.reserve(@log.sum(entry => entry.before.differs_from(@water_in(entry.row)).count_ones()))
   for entry in @log {
-    row = @row(entry.row)
+    row = @rows[entry.row]
     @logged[entry.row >> 6] = 0
     first = @layout.first_cell(entry.row)
     var lanes = entry.before.differs_from(row.water)

@@ -65,13 +65,13 @@ pub simd fn Survey.find_pools(edit self, edit grid: Grid, edit trail: Trail, sti
   // A falling column is full cells on full cells, but pressure there would spray it in mid-air.
   for span in grid.free_falling {
     @chart.exclude(span.row)
-    trail.seen.add(span, grid.row(span.row).hollow)
+    trail.seen.add(span, grid.hollow_in(span.row))
   }
 
   for span in stirred {
     // Any pool next to a row that's all in one pool is that pool.
     if @chart.is_simple(span.row) and trail.seen.has_whole(span.row) { continue }
-    lanes = span.lanes & grid.row(span.row).hollow
+    lanes = span.lanes & grid.hollow_in(span.row)
     exits = Faces.all(lanes).without(grid.fittings.shut(span.row))
     beside = (exits.east <<% 1) | (exits.west >> 1)
     @add_pools_in(grid, edit trail, Span { row: span.row, lanes: lanes | beside })
@@ -82,7 +82,7 @@ pub simd fn Survey.find_pools(edit self, edit grid: Grid, edit trail: Trail, sti
 // Finds each pool that has a cell in this span, unless it has been found already.
 inline fn Survey.add_pools_in(edit self, grid: Grid, edit trail: Trail, span: Span) {
   if span.lanes == 0 { return }
-  wet = span.lanes & grid.row(span.row).water.wet()
+  wet = span.lanes & grid.water_in(span.row).wet()
   if wet == 0 { return }
   loop {
     unseen = wet & ~trail.seen.lanes(span.row)
@@ -143,6 +143,7 @@ inline fn Survey.reach_piece(edit self, grid: Grid, edit trail: Trail, span: Spa
 
 inline fn Survey.reach_simple(edit self, edit seen: Seen, row: Int) {
   @searched += 1
+  @chart.prefetch(row >> 6)
   seen.add_whole_rows(row >> 6, lane_bit(row & 63))
   @tasks.push(:simple_row(row))
 }
@@ -179,15 +180,15 @@ inline fn Survey.explore_simple(edit self, grid: Grid, edit trail: Trail, row: I
   }
 
   if has_lane(ways.up, bit) {
-    @go(grid, edit trail, row + layout.y_stride, () => grid.row(row).water.full())
+    @go(grid, edit trail, row + layout.y_stride, () => grid.water_in(row).full())
   }
 
   if has_lane(ways.down, bit) {
-    @go(grid, edit trail, row - layout.y_stride, () => grid.row(row).hollow)
+    @go(grid, edit trail, row - layout.y_stride, () => grid.hollow_in(row))
   }
 
-  if has_lane(ways.south, bit) { @go(grid, edit trail, row + 1, () => grid.row(row).hollow) }
-  if has_lane(ways.north, bit) { @go(grid, edit trail, row - 1, () => grid.row(row).hollow) }
+  if has_lane(ways.south, bit) { @go(grid, edit trail, row + 1, () => grid.hollow_in(row)) }
+  if has_lane(ways.north, bit) { @go(grid, edit trail, row - 1, () => grid.hollow_in(row)) }
 }
 
 // Goes into a row that isn't wholly seen, by a face that's open. If it's simple, the lanes don't
@@ -237,6 +238,7 @@ inline fn Survey.run(
     @add_simple_patches(grid, tile * 64 + next, trail.zone)
   }
 
+  @chart.prefetch(if goes_south { tile + 1 } else { tile - 1 })
   sides = ways.only(rows)
   edit seen = trail.seen
   seen.add_whole_rows(tile, rows | lane_bit(end))
@@ -249,6 +251,7 @@ inline fn Survey.run(
       (tile - layer, sides.down),
     ] {
       seen.add_whole_rows(side, claimed)
+      if claimed != 0 { @chart.prefetch(side) }
       @searched += claimed.count_ones()
     }
 
@@ -330,7 +333,7 @@ inline fn Survey.explore(edit self, grid: Grid, edit trail: Trail, piece: Piece)
 
 inline fn Survey.add_patches(edit self, grid: Grid, piece: Piece, zone: u32) {
   surface = piece.members & ~grid.covered(piece.row)
-  opening = piece.reached & ~grid.row(piece.row).water.full()
+  opening = piece.reached & ~grid.water_in(piece.row).full()
   if surface != 0 { @surfaces.push(patch_of(grid, piece.row, zone, surface)) }
   if opening != 0 { @openings.push(patch_of(grid, piece.row, zone, opening)) }
 }

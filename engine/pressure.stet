@@ -50,7 +50,7 @@ pub fn Pressure.run(edit self, edit grid: Grid) -> Int {
 fn Pressure.wake_machines(self, edit grid: Grid) {
   @trail.seen.visit_tiles((tile, rows) => visit_bits(rows & grid.sleepers.rows_in(tile), bit => {
     row = tile * 64 + bit
-    grid.sleepers.wake(Span { row, lanes: @trail.seen.lanes(row) & grid.row(row).hollow })
+    grid.sleepers.wake(Span { row, lanes: @trail.seen.lanes(row) & grid.hollow_in(row) })
   }))
 }
 
@@ -91,7 +91,7 @@ simd fn lower_surfaces(edit grid: Grid, edit routes: Routes, surfaces: [Patch], 
   var left = limit.count
   for patch in surfaces {
     if patch.y < y { continue }
-    before = grid.row(patch.row).water
+    before = grid.water_in(patch.row)
     var given = before.only(patch.lanes)
     if patch.y == y {
       // Once the limit's own slot has given its share, only the water above that moves.
@@ -113,8 +113,7 @@ simd fn raise_openings(edit grid: Grid, edit routes: Routes, openings: [Patch], 
   var left = limit.count
   for patch in openings {
     if patch.y > y { continue }
-    row = grid.row(patch.row)
-    (before, lanes) = (row.water, patch.lanes & row.hollow)
+    (before, lanes) = (grid.water_in(patch.row), patch.lanes & grid.hollow_in(patch.row))
     var taken = before.room().only(lanes)
     if patch.y == y {
       shallow =

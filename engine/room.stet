@@ -154,7 +154,7 @@ inline fn Walk.reach(edit self, grid: Grid, edit trail: Trail, span: Span) {
   zone = trail.zone
   trail.reach(grid, span, piece => {
     @queue.push(piece)
-    water = grid.row(piece.row).water
+    water = grid.water_in(piece.row)
     if piece.is_submerged(water) { return }
     if @cut.explored >= least_saving { @has_cut = true }
     @add_quirk(grid, Quirk { piece, zone, full: water.full() & piece.reached })
@@ -163,7 +163,7 @@ inline fn Walk.reach(edit self, grid: Grid, edit trail: Trail, span: Span) {
 
 fn Walk.add_quirk(edit self, grid: Grid, quirk: Quirk) {
   if not @has_cut { @quirks.push(quirk) }
-  room = grid.row(quirk.piece.row).water.room().only(quirk.piece.reached)
+  room = grid.water_in(quirk.piece.row).room().only(quirk.piece.reached)
   if room.wet() == 0 or @wanted <= 0 { return }
   @openings.push(patch_of(grid, quirk.piece.row, quirk.zone, room.wet()))
   @wanted -= room.total()

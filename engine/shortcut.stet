@@ -59,15 +59,14 @@ pub simd fn Shortcut.extended(
   seen.restore(@submerged)
   var supports = copy @supports
   for piece in pieces[..to.reached] {
-    row = grid.row(piece.row)
-    if piece.is_submerged(row.water) {
-      seen.add(Span { row: piece.row, lanes: piece.reached }, row.hollow)
+    if piece.is_submerged(grid.water_in(piece.row)) {
+      seen.add(Span { row: piece.row, lanes: piece.reached }, grid.hollow_in(piece.row))
     }
   }
 
   for piece in pieces[..to.reached] {
     below = piece.row - grid.layout.y_stride
-    lanes = piece.members & grid.row(below).hollow & ~grid.fittings.shut(piece.row).down
+    lanes = piece.members & grid.hollow_in(below) & ~grid.fittings.shut(piece.row).down
     if (lanes & ~seen.lanes(below)) != 0 { supports.push(Span { row: below, lanes }) }
   }
 
@@ -101,7 +100,7 @@ pub inline fn Shortcut.holds(self, grid: Grid, units: Int) -> Bool {
   var room = 0
   for quirk in @quirks {
     piece = quirk.piece
-    water = grid.row(piece.row).water
+    water = grid.water_in(piece.row)
     room += water.room().only(piece.reached).total()
     if room >= units
         or (water.full() & piece.reached) != quirk.full
@@ -121,7 +120,7 @@ pub inline fn Shortcut.holds(self, grid: Grid, units: Int) -> Bool {
     var missing: u64 = 0
     visit_bits(part.rows & ~grid.brimming_rows(part.tile), bit => {
       lanes = @submerged.lanes[next + (part.rows & (lane_bit(bit) - 1)).count_ones()]
-      missing |= lanes & ~grid.row(part.tile * 64 + bit).water.full()
+      missing |= lanes & ~grid.water_in(part.tile * 64 + bit).full()
     })
 
     if missing != 0 or not grid.shapes.is_unchanged(part.tile, @made_at) { return false }
@@ -136,7 +135,7 @@ pub inline fn Shortcut.resume(self, grid: Grid, edit trail: Trail) {
   trail.seen.restore(@submerged)
   for quirk in @quirks {
     piece = quirk.piece
-    trail.seen.add(Span { row: piece.row, lanes: piece.reached }, grid.row(piece.row).hollow)
+    trail.seen.add(Span { row: piece.row, lanes: piece.reached }, grid.hollow_in(piece.row))
   }
 
   trail.borders.crossings.extend(@borders.crossings)

@@ -78,8 +78,7 @@ inline fn Tally.count(
     if patches.get(at + 8) is some(later) and has_layer(later.y) { grid.prefetch(later.row) }
     if not has_layer(patch.y) { continue }
     (bottom, top) = (min(bottom, Int(patch.y)), max(top, Int(patch.y)))
-    row = grid.row(patch.row)
-    @layers[patch.y].add(row.water, patch.lanes & row.hollow)
+    @layers[patch.y].add(grid.water_in(patch.row), patch.lanes & grid.hollow_in(patch.row))
   }
 
   (@low, @end) = (bottom * full_depth, (top + 1) * full_depth)

@@ -57,34 +57,32 @@ pub inline fn Trail.next_entrance(edit self) -> Span? {
 
 // Whether a span has a hollow cell in a row that isn't wholly seen.
 pub inline fn Trail.may_enter(self, grid: Grid, span: Span) -> Bool {
-  span.lanes != 0
-    and (span.lanes & grid.row(span.row).hollow) != 0
-    and not @seen.has_whole(span.row)
+  span.lanes != 0 and (span.lanes & grid.hollow_in(span.row)) != 0 and not @seen.has_whole(span.row)
 }
 
 // Claims those of these cells that are hollow and unseen, and as much of their row as the pool
 // covers from there. Calls `found` if there were any. The row mustn't be wholly seen.
 pub inline fn Trail.reach(edit self, grid: Grid, span: Span, found: fn(Piece)) {
   seen = @seen.listed_lanes(span.row)
-  row = grid.row(span.row)
-  entered = span.lanes & row.hollow & ~seen
+  hollow = grid.hollow_in(span.row)
+  entered = span.lanes & hollow & ~seen
   if entered == 0 { return }
   resting = grid.resting(span.row) & ~seen
-  open = row.hollow & (row.hollow >> 1) & ~grid.fittings.taken(span.row).east
+  open = hollow & (hollow >> 1) & ~grid.fittings.taken(span.row).east
   members = fill_runs(entered & resting, open & resting & (resting >> 1))
   reached = (entered | ((members & open) <<% 1) | ((members >> 1) & open) | members) & ~seen
   if grid.fittings.has_row(span.row) {
     @borders.landings.push(Landing { row: span.row, zone: @zone, lanes: reached })
   }
 
-  @seen.set(span.row, seen | reached, row.hollow)
+  @seen.set(span.row, seen | reached, hollow)
   found(Piece { row: span.row, reached, members })
 }
 
 // The faces that a piece's zone may go on through, unless there's a block behind them. Those that
 // have an open gate or a meter are set aside as crossings.
 pub inline fn Trail.exits(edit self, grid: Grid, piece: Piece) -> Faces {
-  exits = Faces { ..Faces.all(piece.members), up: piece.members & grid.row(piece.row).water.full() }
+  exits = Faces { ..Faces.all(piece.members), up: piece.members & grid.water_in(piece.row).full() }
   if not grid.fittings.has_row(piece.row) { return exits }
   @add_crossings(grid, piece.row, exits)
   exits.without(grid.fittings.taken(piece.row))
@@ -96,7 +94,7 @@ fn Trail.add_crossings(edit self, grid: Grid, row: Int, exits: Faces) {
     while lanes != 0 {
       to = grid.layout.neighbor(row, lanes.trailing_zeros(), fitting.side)
       lanes &= lanes - 1
-      if (grid.row(to.row).hollow & to.lanes) == 0 { continue }
+      if (grid.hollow_in(to.row) & to.lanes) == 0 { continue }
       @borders.crossings.push(Crossing {
         from: @zone,
         to,
