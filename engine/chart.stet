@@ -3,7 +3,9 @@
 // A row is simple if its hollow cells are one unbroken run of resting water, and it has no
 // fittings. A search that enters any of those cells reaches all of them. Most of a lake is like
 // that.
-import ./depths { has_lane, lane_bit, set_bit, visit_bits }
+import masks { bitmask_x64 }
+
+import ./depths { has_lane, lane_bit, visit_bits }
 import ./grid { Grid }
 import ./layout { Faces, Layout, Span }
 
@@ -17,8 +19,17 @@ pub data Tile {
   passages: Faces = Faces {},
 }
 
-// `mapped` has the rows whose passages are right, and `outdated` those that need another look.
-data Upkeep { mapped: u64 = 0, outdated: u64 = 0 }
+data Upkeep {
+  // The rows that need another look.
+  outdated: u64 = 0,
+
+  // Whether the tile's passages and the two sets below are right for its present shape.
+  is_mapped: Bool = false,
+
+  // The rows that are one run with no fittings, and those that have no block on top of any cell.
+  one_run: u64 = 0,
+  roofless: u64 = 0,
+}
 
 pub type Chart {
   simple: List<u64>,
@@ -48,7 +59,7 @@ pub simd fn Chart.update(edit self, edit grid: Grid, stirred: [Span]) {
   // Where the neighbors of a tile's rows aren't a tile too, no row counts as simple.
   if not grid.layout.is_tiled() { return }
   grid.shapes.take_changed((tile, rows) => {
-    @upkeep[tile].mapped &= ~rows
+    @upkeep[tile].is_mapped = false
     @outdate(tile, rows)
   })
 
@@ -75,14 +86,24 @@ inline fn Chart.outdate(edit self, tile: Int, rows: u64) {
 }
 
 inline fn Chart.update_tile(edit self, grid: Grid, index: Int) {
-  edit upkeep = @upkeep[index]
-  rows = replace(edit upkeep.outdated, 0)
-  var simple: u64 = 0, inner: u64 = 0, bare: u64 = 0
-  visit_bits(rows & ~grid.fittings.rows_in(index), bit => {
+  rows = replace(edit @upkeep[index].outdated, 0)
+  if not grid.has_been_wet(index) { return }
+  if not @upkeep[index].is_mapped { @map_tile(grid, index) }
+  upkeep = @upkeep[index]
+  layer = grid.layout.y_stride >> 6
+
+  // These are deep under water, and needn't be read.
+  deep = rows
+    & upkeep.one_run
+    & upkeep.roofless
+    & grid.brimming_rows(index)
+    & grid.brimming_rows(index - layer)
+    & grid.brimming_rows(index + layer)
+  var simple = deep, inner = deep, bare: u64 = 0
+  visit_bits(rows & upkeep.one_run & ~deep, bit => {
     row = index * 64 + bit
     hollow = grid.hollow_in(row)
-    run_starts = hollow & ~(hollow <<% 1)
-    if run_starts.is_power_of_two() and grid.resting(row) == hollow {
+    if grid.water_in(row).wet() == hollow and (hollow & ~grid.supported(row)) == 0 {
       simple |= lane_bit(bit)
       covered = grid.covered(row)
       inner |= u64(covered == hollow) << bit
@@ -95,16 +116,26 @@ inline fn Chart.update_tile(edit self, grid: Grid, index: Int) {
   edit tile = @tiles[index]
   tile.bare = (tile.bare & ~rows) | bare
   tile.inner = (tile.inner & ~rows) | inner
-  visit_bits(simple & ~upkeep.mapped, bit => {
-    open = grid.open_faces(index * 64 + bit)
-    edit passages = tile.passages
-    set_bit(edit passages.east, bit, (open.east >> 63) != 0)
-    set_bit(edit passages.west, bit, (open.west & 1) != 0)
-    set_bit(edit passages.up, bit, open.up != 0)
-    set_bit(edit passages.down, bit, open.down != 0)
-    set_bit(edit passages.south, bit, open.south != 0)
-    set_bit(edit passages.north, bit, open.north != 0)
-  })
+}
 
-  upkeep.mapped |= simple
+simd fn Chart.map_tile(edit self, grid: Grid, index: Int) {
+  (first, x_stride, y_stride) = (index * 64, grid.layout.x_stride, grid.layout.y_stride)
+  own = grid.hollow_from(first)
+  (east, west) = (grid.hollow_from(first + x_stride), grid.hollow_from(first - x_stride))
+  (up, down) = (grid.hollow_from(first + y_stride), grid.hollow_from(first - y_stride))
+  (south, north) = (grid.hollow_from(first + 1), grid.hollow_from(first - 1))
+  @tiles[index].passages = Faces {
+    east: bitmask_x64(row => ((own[row] >> 63) & east[row]) != 0),
+    west: bitmask_x64(row => (own[row] & (west[row] >> 63)) != 0),
+    up: bitmask_x64(row => (own[row] & up[row]) != 0),
+    down: bitmask_x64(row => (own[row] & down[row]) != 0),
+    south: bitmask_x64(row => (own[row] & south[row]) != 0),
+    north: bitmask_x64(row => (own[row] & north[row]) != 0),
+  }
+
+  edit upkeep = @upkeep[index]
+  upkeep.is_mapped = true
+  upkeep.roofless = bitmask_x64(row => (own[row] & ~up[row]) == 0)
+  upkeep.one_run = bitmask_x64(row => (own[row] & ~(own[row] <<% 1)).is_power_of_two())
+    & ~grid.fittings.rows_in(index)
 }

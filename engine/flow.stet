@@ -58,11 +58,19 @@ pub simd fn run(edit grid: Grid) -> Int {
 
 simd fn flow_within_rows(edit grid: Grid, layer: Layer) -> Int {
   var from = layer.first_tile, visited = 0
+  is_tiled = grid.layout.is_tiled()
   while grid.awake.first_tile_in(from, layer.tiles_end) is some(tile) {
     from = tile + 1
     rows = grid.awake.rows_in(tile) & layer.rows_in(tile)
     visited += rows.count_ones()
-    visit_bits(rows, bit => flow_within_row(edit grid, tile * 64 + bit))
+
+    // Nothing moves in a full row that's on a full row.
+    var still: u64 = 0
+    if is_tiled {
+      still = grid.brimming_rows(tile) & grid.brimming_rows(tile - (grid.layout.y_stride >> 6))
+    }
+
+    visit_bits(rows & ~still, bit => flow_within_row(edit grid, tile * 64 + bit))
   }
 
   visited
@@ -126,6 +134,7 @@ simd fn share_across_seams(edit grid: Grid, layer: Layer) {
 }
 
 inline fn share_across_seam(edit grid: Grid, west: Int, east: Int) {
+  if grid.is_brimming(west) and grid.is_brimming(east) { return }
   last = grid.water_in(west).shifted_down(63)
   first = grid.water_in(east)
   var open = (grid.hollow_in(west) >> 63) & grid.hollow_in(east)
@@ -147,9 +156,11 @@ simd fn share_along_z(edit grid: Grid, layer: Layer, parity: Int) {
   while grid.awake.first_tile_in(from, layer.tiles_end) is some(tile) {
     from = tile + 1
     rows = grid.awake.rows_in(tile) & layer.rows_in(tile)
+    brimming = grid.brimming_rows(tile)
+    full_pairs = brimming & (brimming >> 1) & north_rows
 
     // A pair that spans two tiles may come up twice, but then it has nothing left to share.
-    visit_bits(rows & ~((rows & north_rows) <<% 1), bit => {
+    visit_bits(rows & ~full_pairs & ~(((rows & north_rows) | full_pairs) <<% 1), bit => {
       share_with_south(edit grid, tile * 64 + bit - ((bit ^ parity) & 1))
     })
   }

@@ -85,6 +85,11 @@ pub inline fn Grid.water_in(self, index: Int) -> Depths { @rows[index].water }
 
 pub inline fn Grid.hollow_in(self, index: Int) -> u64 { @hollow[index] }
 
+// The hollow lanes of 64 rows.
+pub inline fn Grid.hollow_from(self, first: Int) -> [u64] { @hollow[first..first + 64] }
+
+pub inline fn Grid.has_been_wet(self, tile: Int) -> Bool { @wetness[tile] is :wet }
+
 pub inline fn Grid.prefetch(self, index: Int) {
   @rows.prefetch(index)
   @hollow.prefetch(index)
@@ -233,9 +238,12 @@ inline fn Grid.change_faces_of(edit self, index: Int, lanes: u64) {
 
 pub inline fn Grid.brimming_rows(self, tile: Int) -> u64 { @brimming[tile] }
 
+pub inline fn Grid.is_brimming(self, index: Int) -> Bool {
+  has_lane(@brimming[index >> 6], index & 63)
+}
+
 pub inline fn Grid.is_full(self, span: Span) -> Bool {
-  has_lane(@brimming_rows(span.row >> 6), span.row & 63)
-    or (span.lanes & ~@water_in(span.row).full()) == 0
+  @is_brimming(span.row) or (span.lanes & ~@water_in(span.row).full()) == 0
 }
 
 inline fn Grid.note_brim(edit self, index: Int) {

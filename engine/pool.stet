@@ -314,7 +314,7 @@ inline fn Survey.add_simple_patches(edit self, grid: Grid, row: Int, zone: u32) 
     @surfaces.push(Patch { ..patch, lanes: ~grid.covered(row) })
   }
 
-  if not has_lane(grid.brimming_rows(row >> 6), row & 63) { @openings.push(patch) }
+  if not grid.is_brimming(row) { @openings.push(patch) }
 }
 
 // Records a piece's surfaces and openings, and goes on to the rows around it.
