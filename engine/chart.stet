@@ -15,7 +15,7 @@ pub data Tile {
   inner: u64 = 0,
   bare: u64 = 0,
 
-  // The rows that have an open face on each side.
+  // The rows that a pool goes on from, on each side. Only a full cell leads up.
   passages: Faces = Faces {},
 }
 
@@ -99,7 +99,7 @@ inline fn Chart.update_tile(edit self, grid: Grid, index: Int) {
     & grid.brimming_rows(index)
     & grid.brimming_rows(index - layer)
     & grid.brimming_rows(index + layer)
-  var simple = deep, inner = deep, bare: u64 = 0
+  var simple = deep, inner = deep, bare: u64 = 0, rising = deep
   visit_bits(rows & upkeep.one_run & ~deep, bit => {
     row = index * 64 + bit
     hollow = grid.hollow_in(row)
@@ -107,6 +107,8 @@ inline fn Chart.update_tile(edit self, grid: Grid, index: Int) {
       simple |= lane_bit(bit)
       covered = grid.covered(row)
       inner |= u64(covered == hollow) << bit
+      rising |= u64((grid.water_in(row).full() & grid.hollow_in(row + grid.layout.y_stride)) != 0)
+        << bit
       bare |= u64(covered == 0) << bit
     }
   })
@@ -114,6 +116,7 @@ inline fn Chart.update_tile(edit self, grid: Grid, index: Int) {
   @simple[index] = (@simple[index] & ~rows) | simple
   if simple == 0 { return }
   edit tile = @tiles[index]
+  tile.passages.up = (tile.passages.up & ~rows) | rising
   tile.bare = (tile.bare & ~rows) | bare
   tile.inner = (tile.inner & ~rows) | inner
 }
@@ -127,7 +130,7 @@ simd fn Chart.map_tile(edit self, grid: Grid, index: Int) {
   @tiles[index].passages = Faces {
     east: bitmask_x64(row => ((own[row] >> 63) & east[row]) != 0),
     west: bitmask_x64(row => (own[row] & (west[row] >> 63)) != 0),
-    up: bitmask_x64(row => (own[row] & up[row]) != 0),
+    up: @tiles[index].passages.up,
     down: bitmask_x64(row => (own[row] & down[row]) != 0),
     south: bitmask_x64(row => (own[row] & south[row]) != 0),
     north: bitmask_x64(row => (own[row] & north[row]) != 0),
