@@ -47,6 +47,7 @@ pub simd fn run(edit grid: Grid) -> Int {
     start = first - first % grid.layout.y_stride
     end = start + grid.layout.y_stride
     layer = Layer(start, end)
+    prefetch_layer(grid, Layer(end, end + grid.layout.y_stride))
     visited += flow_within_rows(edit grid, layer)
     if grid.layout.width > 64 { share_across_seams(edit grid, layer) }
     share_along_z(edit grid, layer, 0)
@@ -54,6 +55,18 @@ pub simd fn run(edit grid: Grid) -> Int {
   }
 
   visited
+}
+
+// Awake rows are scattered, so each would be a wait for memory. So would the row above it.
+inline fn prefetch_layer(grid: Grid, layer: Layer) {
+  var from = layer.first_tile
+  while grid.awake.first_tile_in(from, layer.tiles_end) is some(tile) {
+    from = tile + 1
+    visit_bits(grid.awake.rows_in(tile), bit => {
+      grid.prefetch(tile * 64 + bit)
+      grid.prefetch(tile * 64 + bit + grid.layout.y_stride)
+    })
+  }
 }
 
 simd fn flow_within_rows(edit grid: Grid, layer: Layer) -> Int {

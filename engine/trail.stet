@@ -67,6 +67,7 @@ pub inline fn Trail.reach(edit self, grid: Grid, span: Span, found: fn(Piece)) {
   hollow = grid.hollow_in(span.row)
   entered = span.lanes & hollow & ~seen
   if entered == 0 { return }
+  grid.prefetch(span.row + grid.layout.y_stride)
   resting = grid.resting(span.row) & ~seen
   open = hollow & (hollow >> 1) & ~grid.fittings.taken(span.row).east
   members = fill_runs(entered & resting, open & resting & (resting >> 1))
