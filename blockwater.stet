@@ -6,6 +6,7 @@
 
 pub module
 
+import ./engine/changes
 import ./engine/depths { has_lane }
 import ./engine/flow
 import ./engine/gauges
@@ -19,7 +20,7 @@ pub type Cell = layout.Cell
 pub type Area = layout.Area
 pub type Side = layout.Side
 pub type Depth = depths.Depth
-pub type Change = grid.Change
+pub type Change = changes.Change
 pub type Flow = gauges.Flow
 
 // The most units that a device moves in a step. At 0 it's switched off.

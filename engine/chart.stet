@@ -7,7 +7,7 @@ import masks { bitmask_x64 }
 
 import ./depths { has_lane, lane_bit, visit_bits }
 import ./grid { Grid }
-import ./layout { Faces, Layout, Span }
+import ./layout { Faces, Layout }
 
 // Each of these has a bit for each of a tile's rows, and is only right for those that are simple.
 pub data Tile {
@@ -54,8 +54,9 @@ pub inline fn Chart.simple_rows(self, tile: Int) -> u64 { @simple[tile] }
 
 pub inline fn Chart.is_simple(self, row: Int) -> Bool { has_lane(@simple[row >> 6], row & 63) }
 
-// Catches up with the grid, given the cells that have been disturbed since the last call.
-pub simd fn Chart.update(edit self, edit grid: Grid, stirred: [Span]) {
+// Catches up with the grid, which has to have forgotten nothing that's been stirred since the last
+// call.
+pub simd fn Chart.update(edit self, edit grid: Grid) {
   // Where the neighbors of a tile's rows aren't a tile too, no row counts as simple.
   if not grid.layout.is_tiled() { return }
   grid.shapes.take_changed((tile, rows) => {
@@ -63,7 +64,7 @@ pub simd fn Chart.update(edit self, edit grid: Grid, stirred: [Span]) {
     @outdate(tile, rows)
   })
 
-  for span in stirred { @outdate(span.row >> 6, lane_bit(span.row & 63)) }
+  for tile in grid.stirred_tiles { @outdate(tile, grid.stirred_rows(tile)) }
 
   // Whether a row rests depends on the one below, and whether it's covered on the one above.
   layer = grid.layout.y_stride >> 6

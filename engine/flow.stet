@@ -130,6 +130,13 @@ simd fn share_across_seams(edit grid: Grid, layer: Layer) {
   while grid.awake.first_tile_in(from, layer.tiles_end) is some(tile) {
     from = tile + 1
     var ahead = layer.rows_in(tile)
+    if grid.layout.is_tiled() {
+      across = grid.layout.x_stride >> 6
+      ahead &= ~(grid.brimming_rows(tile - across)
+        & grid.brimming_rows(tile)
+        & grid.brimming_rows(tile + across))
+    }
+
     loop {
       rows = grid.awake.edge_rows_in(tile) & ahead
       if rows == 0 { break }

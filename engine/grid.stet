@@ -1,6 +1,7 @@
 // The world's blocks and water. Every change goes through this module, which logs it for the caller
 // and wakes the rows that it could set moving.
 import ./awake { Awake }
+import ./changes { Change, ChangeLog }
 import ./depths { Depth, Depths, all_lanes, has_lane, lane_bit, set_bit }
 import ./fittings { Fitting, Fittings }
 import ./gauges { Gauges }
@@ -8,17 +9,12 @@ import ./layout { Area, Cell, Faces, Layout, Side, Span, lane_of }
 import ./shapes { Shapes }
 import ./sleepers { Sleepers }
 
-// `stirred` has the lanes that have been disturbed since the last pressure pass.
+// `stirred` has the lanes that have been disturbed, and is left over unless the row is listed.
 data Row { water: Depths = Depths {}, stirred: u64 = 0 }
 
 // Whether a tile has ever held water, or has a neighbor that has. Blocks are cheap to change in one
 // that's dry, since there's nothing there to disturb.
 type Wetness = dry | near_water | wet
-
-// A cell whose depth has changed.
-pub data Change { cell: Cell, before: Depth, after: Depth }
-
-data LogEntry { row: Int, before: Depths }
 
 pub type Grid {
   pub readonly layout: Layout,
@@ -44,12 +40,12 @@ pub type Grid {
   // The cells that dropped a whole block of water in this step.
   pub free_falling: List<Span> = [],
 
-  // The rows that have a stirred lane.
-  stirred: List<Int> = [],
+  // The rows that have been disturbed since the last pressure pass, in order and as bits by tile.
+  pub readonly stirred: List<Int> = [],
+  stirred_bits: List<u64>,
+  pub readonly stirred_tiles: List<Int> = [],
 
-  // What each changed row held when the caller last looked. `logged` has a bit for each of them.
-  log: List<LogEntry> = [],
-  logged: List<u64>,
+  log: ChangeLog,
 }
 
 // A grid that has only air.
@@ -62,7 +58,8 @@ pub fn Grid.new(layout: Layout) -> Grid {
     wetness: List.filled(layout.tile_count, Wetness.dry),
     brimming: List.filled(layout.tile_count, u64(0)),
     shapes: Shapes(layout.tile_count),
-    logged: List.filled(layout.tile_count, u64(0)),
+    stirred_bits: List.filled(layout.tile_count, u64(0)),
+    log: ChangeLog(layout.tile_count),
     fittings: Fittings(layout.tile_count),
     sleepers: Sleepers(layout.tile_count),
     awake: Awake(layout.tile_count),
@@ -132,13 +129,14 @@ pub fn Grid.stir_free_falling(edit self) {
   for at in 0..@free_falling.size { @disturb(@free_falling[at].row, @free_falling[at].lanes) }
 }
 
-// Replaces what's in `spans` with the cells that have been disturbed since the last call.
-pub fn Grid.take_stirred(edit self, edit spans: List<Span>) {
-  spans.clear()
-  for index in @stirred {
-    spans.push(Span { row: index, lanes: replace(edit @rows[index].stirred, 0) })
-  }
+pub inline fn Grid.stirred_rows(self, tile: Int) -> u64 { @stirred_bits[tile] }
 
+// The disturbed lanes of a row that's listed as stirred.
+pub inline fn Grid.stirred_lanes(self, index: Int) -> u64 { @rows[index].stirred }
+
+pub fn Grid.forget_stirred(edit self) {
+  for tile in @stirred_tiles { @stirred_bits[tile] = 0 }
+  @stirred_tiles.clear()
   @stirred.clear()
 }
 
@@ -258,8 +256,16 @@ fn Grid.disturb(edit self, index: Int, lanes: u64) {
 
 inline fn Grid.stir(edit self, index: Int, lanes: u64) {
   edit row = @rows[index]
-  if row.stirred == 0 { @stirred.push(index) }
-  row.stirred |= lanes
+  listed = @stirred_bits[index >> 6]
+  if has_lane(listed, index & 63) {
+    row.stirred |= lanes
+  } else {
+    row.stirred = lanes
+    @stirred_bits[index >> 6] = listed | lane_bit(index & 63)
+    @stirred.push(index)
+    if listed == 0 { @stirred_tiles.push(index >> 6) }
+  }
+
   @sleepers.wake(Span { row: index, lanes })
   @awake.wake(index, lanes)
 }
@@ -316,10 +322,9 @@ pub simd fn Grid.catch_water(edit self, index: Int, water: Depths, changed: u64)
 }
 
 inline fn Grid.store_water(edit self, index: Int, water: Depths, changed: u64) {
-  if not has_lane(@logged[index >> 6], index & 63) {
+  if not @log.has(index) {
     if @wetness[index >> 6] is not :wet { @mark_wet(index >> 6) }
-    @logged[index >> 6] |= lane_bit(index & 63)
-    @log.push(LogEntry { row: index, before: @water_in(index) })
+    @log.add(index, @water_in(index))
   }
 
   @rows[index].water = water
@@ -339,25 +344,7 @@ fn Grid.mark_wet(edit self, tile: Int) {
 }
 
 // Returns the cells whose depth isn't what it was at the last call.
-pub fn Grid.take_changes(edit self) -> List<Change> {
-  var changes = List<Change>()
-  changes.reserve(@log.sum(entry => entry.before.differs_from(@water_in(entry.row)).count_ones()))
-  for entry in @log {
-    row = @rows[entry.row]
-    @logged[entry.row >> 6] = 0
-    first = @layout.first_cell(entry.row)
-    var lanes = entry.before.differs_from(row.water)
-    while lanes != 0 {
-      lane = lanes.trailing_zeros()
-      lanes &= lanes - 1
-      changes.push(Change {
-        cell: Cell(first.x + lane, first.y, first.z),
-        before: entry.before.at(lane),
-        after: row.water.at(lane),
-      })
-    }
-  }
-
-  @log.clear()
-  changes
+pub simd fn Grid.take_changes(edit self) -> List<Change> {
+  rows = @rows[..]
+  @log.take_changes(@layout, index => rows[index].water)
 }

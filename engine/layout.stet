@@ -188,8 +188,10 @@ pub inline fn Layout.y_of(self, row: Int) -> Int { row / @y_stride - 1 }
 
 // The cell in a row's first lane.
 pub inline fn Layout.first_cell(self, row: Int) -> Cell {
-  in_layer = row % @y_stride
-  Cell(in_layer / @x_stride * 64, @y_of(row), in_layer % @x_stride)
+  y = @y_of(row)
+  in_layer = row - (y + 1) * @y_stride
+  block = in_layer / @x_stride
+  Cell(block * 64, y, in_layer - block * @x_stride)
 }
 
 // The cell that's next to this one on a side.

@@ -59,8 +59,8 @@ pub fn Survey.clear(edit self) -> Int {
 }
 
 // Finds each pool that has a stirred cell, or is next to one.
-pub simd fn Survey.find_pools(edit self, edit grid: Grid, edit trail: Trail, stirred: [Span]) {
-  @chart.update(edit grid, stirred)
+pub simd fn Survey.find_pools(edit self, edit grid: Grid, edit trail: Trail) {
+  @chart.update(edit grid)
 
   // A falling column is full cells on full cells, but pressure there would spray it in mid-air.
   for span in grid.free_falling {
@@ -68,15 +68,20 @@ pub simd fn Survey.find_pools(edit self, edit grid: Grid, edit trail: Trail, sti
     trail.seen.add(span, grid.hollow_in(span.row))
   }
 
-  for span in stirred {
+  for row in grid.stirred {
     // Any pool next to a row that's all in one pool is that pool.
-    if @chart.is_simple(span.row) and trail.seen.has_whole(span.row) { continue }
-    lanes = span.lanes & grid.hollow_in(span.row)
-    exits = Faces.all(lanes).without(grid.fittings.shut(span.row))
-    beside = (exits.east <<% 1) | (exits.west >> 1)
-    @add_pools_in(grid, edit trail, Span { row: span.row, lanes: lanes | beside })
-    grid.layout.visit_other_rows(span.row, exits, next => @add_pools_in(grid, edit trail, next))
+    if not (@chart.is_simple(row) and trail.seen.has_whole(row)) {
+      @add_pools_around(grid, edit trail, row)
+    }
   }
+}
+
+simd fn Survey.add_pools_around(edit self, grid: Grid, edit trail: Trail, row: Int) {
+  lanes = grid.stirred_lanes(row) & grid.hollow_in(row)
+  exits = Faces.all(lanes).without(grid.fittings.shut(row))
+  beside = (exits.east <<% 1) | (exits.west >> 1)
+  @add_pools_in(grid, edit trail, Span { row, lanes: lanes | beside })
+  grid.layout.visit_other_rows(row, exits, next => @add_pools_in(grid, edit trail, next))
 }
 
 // Finds each pool that has a cell in this span, unless it has been found already.

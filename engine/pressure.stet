@@ -16,7 +16,6 @@ pub type Pressure {
   trail: Trail,
   survey: Survey,
   room: RoomSearch = RoomSearch(),
-  stirred: List<Span> = [],
 
   // For each slot, how many of the pool's surface cells fill it, and how many openings don't.
   filled: Tally,
@@ -34,10 +33,9 @@ pub fn Pressure.new(layout: Layout) -> Pressure {
 
 // Levels each pool that has a stirred cell, or is next to one. Returns how many rows it searched.
 pub fn Pressure.run(edit self, edit grid: Grid) -> Int {
-  grid.take_stirred(edit @stirred)
-
   // Every pool is found before any water moves, so that none of it moves twice.
-  @survey.find_pools(edit grid, edit @trail, @stirred)
+  @survey.find_pools(edit grid, edit @trail)
+  grid.forget_stirred()
   grid.stir_free_falling()
   @wake_machines(edit grid)
   for at in 0..@survey.pools.size { @level(edit grid, @survey.pools[at]) }
