@@ -49,6 +49,6 @@ pub inline fn ChangeLog.take_changes(
     }))
   }
 
-  @entries.clear()
+  layout.recycle(edit @entries)
   changes
 }

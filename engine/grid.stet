@@ -137,7 +137,7 @@ pub inline fn Grid.stirred_lanes(self, index: Int) -> u64 { @rows[index].stirred
 pub fn Grid.forget_stirred(edit self) {
   for tile in @stirred_tiles { @stirred_bits[tile] = 0 }
   @stirred_tiles.clear()
-  @stirred.clear()
+  @layout.recycle(edit @stirred)
 }
 
 pub fn Grid.dig(edit self, area: Area) {

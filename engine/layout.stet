@@ -170,6 +170,12 @@ pub fn Layout.whole(self) -> Area {
 // Whether each tile is one stretch along z, with a tile on each side of it.
 pub fn Layout.is_tiled(self) -> Bool { @x_stride % 64 == 0 }
 
+// Empties a list of rows. Its memory is kept for next time, unless it had a large part of the
+// world, as it does after a sea has been poured.
+pub fn Layout.recycle<Item: Owned>(self, edit rows: List<Item>) {
+  if rows.size > max(@tile_count * 8, 1 << 16) { rows = [] } else { rows.clear() }
+}
+
 pub fn Layout.has(self, cell: Cell) -> Bool {
   0 <= cell.x < @width and 0 <= cell.y < @height and 0 <= cell.z < @length
 }
