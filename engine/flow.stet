@@ -47,11 +47,13 @@ pub simd fn run(edit grid: Grid) -> Int {
     start = first - first % grid.layout.y_stride
     end = start + grid.layout.y_stride
     layer = Layer(start, end)
-    prefetch_layer(grid, Layer(end, end + grid.layout.y_stride))
+    if grid.layout.is_tiled() { prefetch_layer(grid, Layer(end, end + grid.layout.y_stride)) }
     visited += flow_within_rows(edit grid, layer)
     if grid.layout.width > 64 { share_across_seams(edit grid, layer) }
-    share_along_z(edit grid, layer, 0)
-    share_along_z(edit grid, layer, 1)
+    if grid.layout.length > 1 {
+      share_along_z(edit grid, layer, 0)
+      share_along_z(edit grid, layer, 1)
+    }
   }
 
   visited

@@ -209,8 +209,8 @@ pub fn Layout.neighbor(self, row: Int, lane: Lane, side: Side) -> Span {
 // Calls `visit` with the cells of each other row that lie across these faces. A span may be empty.
 // The rows along z come last, so that a depth-first search goes that way first.
 pub inline fn Layout.visit_other_rows(self, row: Int, faces: Faces, visit: fn(Span)) {
-  visit(Span { row: row + @x_stride, lanes: faces.east >> 63 })
-  visit(Span { row: row - @x_stride, lanes: faces.west <<% 63 })
+  if (faces.east >> 63) != 0 { visit(Span { row: row + @x_stride, lanes: 1 }) }
+  if (faces.west & 1) != 0 { visit(Span { row: row - @x_stride, lanes: lane_bit(63) }) }
   visit(Span { row: row + @y_stride, lanes: faces.up })
   visit(Span { row: row - @y_stride, lanes: faces.down })
   visit(Span { row: row + 1, lanes: faces.south })

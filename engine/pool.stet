@@ -123,7 +123,7 @@ fn Survey.add_pool(edit self, grid: Grid, edit trail: Trail, start: Span) {
 // Finds as much of a pool as can be reached from `start` without passing a gate or a meter.
 simd fn Survey.add_zone(edit self, grid: Grid, edit trail: Trail, start: Span) {
   trail.start_zone()
-  @go(grid, edit trail, start.row, () => start.lanes)
+  @reach(grid, edit trail, start)
   while @tasks.pop() is some(task) {
     var row = 0
     match task {
@@ -139,11 +139,18 @@ simd fn Survey.add_zone(edit self, grid: Grid, edit trail: Trail, start: Span) {
   }
 }
 
+// The span's cells have to be hollow and unseen.
+inline fn Survey.reach(edit self, grid: Grid, edit trail: Trail, span: Span) {
+  if @chart.is_simple(span.row) {
+    @reach_simple(edit trail.seen, span.row)
+  } else {
+    @reach_piece(grid, edit trail, span)
+  }
+}
+
 inline fn Survey.reach_piece(edit self, grid: Grid, edit trail: Trail, span: Span) {
-  trail.reach(grid, span, piece => {
-    @searched += 1
-    @tasks.push(:piece(piece))
-  })
+  @searched += 1
+  @tasks.push(:piece(trail.reach(grid, span.row, span.lanes)))
 }
 
 inline fn Survey.reach_simple(edit self, edit seen: Seen, row: Int) {
@@ -202,7 +209,8 @@ inline fn Survey.go(edit self, grid: Grid, edit trail: Trail, row: Int, lanes: f
   if @chart.is_simple(row) {
     @reach_simple(edit trail.seen, row)
   } else {
-    @reach_piece(grid, edit trail, Span { row, lanes: lanes() })
+    entered = trail.entrances(grid, Span { row, lanes: lanes() })
+    if entered != 0 { @reach_piece(grid, edit trail, Span { row, lanes: entered }) }
   }
 }
 
@@ -332,7 +340,10 @@ inline fn Survey.explore(edit self, grid: Grid, edit trail: Trail, piece: Piece)
   if piece.members == 0 { return }
   exits = trail.exits(grid, piece)
   grid.layout.visit_other_rows(piece.row, exits, span => {
-    if trail.may_enter(grid, span) { @go(grid, edit trail, span.row, () => span.lanes) }
+    entered = trail.entrances(grid, span)
+    if entered != 0 {
+      @reach(grid, edit trail, Span { row: span.row, lanes: entered })
+    }
   })
 }
 

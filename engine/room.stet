@@ -146,19 +146,21 @@ inline fn Walk.explore(edit self, grid: Grid, edit trail: Trail, piece: Piece) {
   if piece.members == 0 { return }
   exits = trail.exits(grid, piece)
   grid.layout.visit_other_rows(piece.row, exits, span => {
-    if trail.may_enter(grid, span) { @reach(grid, edit trail, span) }
+    entered = trail.entrances(grid, span)
+    if entered != 0 {
+      @reach(grid, edit trail, Span { row: span.row, lanes: entered })
+    }
   })
 }
 
+// The span's cells have to be hollow and unseen.
 inline fn Walk.reach(edit self, grid: Grid, edit trail: Trail, span: Span) {
-  zone = trail.zone
-  trail.reach(grid, span, piece => {
-    @queue.push(piece)
-    water = grid.water_in(piece.row)
-    if piece.is_submerged(water) { return }
-    if @cut.explored >= least_saving { @has_cut = true }
-    @add_quirk(grid, Quirk { piece, zone, full: water.full() & piece.reached })
-  })
+  piece = trail.reach(grid, span.row, span.lanes)
+  @queue.push(piece)
+  water = grid.water_in(piece.row)
+  if piece.is_submerged(water) { return }
+  if @cut.explored >= least_saving { @has_cut = true }
+  @add_quirk(grid, Quirk { piece, zone: trail.zone, full: water.full() & piece.reached })
 }
 
 fn Walk.add_quirk(edit self, grid: Grid, quirk: Quirk) {

@@ -76,8 +76,7 @@ pub simd fn Shortcut.extended(
     grid.shapes.watch(quirk.piece.row >> 6, lane_bit(quirk.piece.row & 63))
   }
 
-  submerged = seen.snapshot()
-  seen.clear()
+  submerged = seen.take_snapshot()
   inherited = min(to.explored, @unexplored.size)
   Shortcut {
     quirks: quirks[..to.quirks],

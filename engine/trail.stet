@@ -55,29 +55,26 @@ pub inline fn Trail.next_entrance(edit self) -> Span? {
   none
 }
 
-// Whether a span has a hollow cell in a row that isn't wholly seen.
-pub inline fn Trail.may_enter(self, grid: Grid, span: Span) -> Bool {
-  span.lanes != 0 and (span.lanes & grid.hollow_in(span.row)) != 0 and not @seen.has_whole(span.row)
+// The cells of a span that are hollow and unseen.
+pub inline fn Trail.entrances(self, grid: Grid, span: Span) -> u64 {
+  span.lanes & grid.hollow_in(span.row) & ~@seen.lanes(span.row)
 }
 
-// Claims those of these cells that are hollow and unseen, and as much of their row as the pool
-// covers from there. Calls `found` if there were any. The row mustn't be wholly seen.
-pub inline fn Trail.reach(edit self, grid: Grid, span: Span, found: fn(Piece)) {
-  seen = @seen.listed_lanes(span.row)
-  hollow = grid.hollow_in(span.row)
-  entered = span.lanes & hollow & ~seen
-  if entered == 0 { return }
-  grid.prefetch(span.row + grid.layout.y_stride)
-  resting = grid.resting(span.row) & ~seen
-  open = hollow & (hollow >> 1) & ~grid.fittings.taken(span.row).east
+// Claims some entrances, and as much of their row as the pool covers from there.
+pub inline fn Trail.reach(edit self, grid: Grid, row: Int, entered: u64) -> Piece {
+  grid.prefetch(row + grid.layout.y_stride)
+  unseen = ~@seen.lanes(row)
+  hollow = grid.hollow_in(row)
+  resting = grid.resting(row) & unseen
+  open = hollow & (hollow >> 1) & ~grid.fittings.taken(row).east
   members = fill_runs(entered & resting, open & resting & (resting >> 1))
-  reached = (entered | ((members & open) <<% 1) | ((members >> 1) & open) | members) & ~seen
-  if grid.fittings.has_row(span.row) {
-    @borders.landings.push(Landing { row: span.row, zone: @zone, lanes: reached })
+  reached = (entered | ((members & open) <<% 1) | ((members >> 1) & open) | members) & unseen
+  if grid.fittings.has_row(row) {
+    @borders.landings.push(Landing { row, zone: @zone, lanes: reached })
   }
 
-  @seen.set(span.row, seen | reached, hollow)
-  found(Piece { row: span.row, reached, members })
+  @seen.add(Span { row, lanes: reached }, hollow)
+  Piece { row, reached, members }
 }
 
 // The faces that a piece's zone may go on through, unless there's a block behind them. Those that
@@ -144,7 +141,7 @@ inline fn fill_runs(seeds: u64, links: u64) -> u64 {
   if ((seeds ^ (seeds >> 1)) & links) == 0 { return seeds }
 
   // A seed's carry runs up through the links above it, and flips each lane that it comes to.
-  var filled = seeds | (((seeds & links) +% links) ^ links), joined = links
+  var filled = seeds | (((seeds & links) + links) ^ links), joined = links
 
   // In each round, bit i of `joined` says that lane i is joined to lane i + distance.
   for round in 0..6 {
