@@ -66,14 +66,10 @@ pub simd fn Chart.update(edit self, edit grid: Grid) {
 
   for tile in grid.stirred_tiles { @outdate(tile, grid.stirred_rows(tile)) }
 
-  // Whether a row rests depends on the one below, and whether it's covered on the one above.
+  // Whether a row is covered depends on the one above. It also depends on the one below, but if it
+  // had lost its support, its own water would have fallen in this step, and stirred it.
   layer = grid.layout.y_stride >> 6
-  changed = @outdated.map(tile => (tile, @upkeep[tile].outdated))
-  for (tile, rows) in changed {
-    @outdate(tile - layer, rows)
-    @outdate(tile + layer, rows)
-  }
-
+  for tile in grid.stirred_tiles { @outdate(tile - layer, grid.stirred_rows(tile)) }
   for at in 0..@outdated.size { @update_tile(grid, @outdated[at]) }
   @outdated.clear()
 }

@@ -1,4 +1,5 @@
-import blockwater { Area, Cell, Change, World }
+import blockwater { Area, Cell, Change, Side, World }
+import ./scenes { settle }
 
 test "a world needs a size that can be stored" {
   size = each(0, -1, 1 << 32, Int.max_value(), Int.min_value())
@@ -45,4 +46,23 @@ test "a changed cell is listed once, and not at all if it has changed back" {
   _ = world.scoop(Cell(71, 2, 1).area())
   expect world.take_changes() == [Change { cell: Cell(70, 2, 1), before: 0, after: 5 }]
   expect world.take_changes().is_empty()
+}
+
+// In a short world, the rows beside a tile's own are spread over two tiles.
+test "a lone wet cell wakes when a block beside it is dug out" {
+  length = each(5, 70)
+  for side in Side.all {
+    for z in 1..length - 1 by length / 4 {
+      for y in 1..4 {
+        cell = Cell(64 * y + (if side is :west { 0 } else { 63 }), y, z)
+        var world = World(400, 5, length)
+        world.build(world.bounds())
+        world.dig(cell.area())
+        _ = world.pour(cell.area())
+        settle(edit world)
+        world.dig(cell.toward(side).area())
+        expect not world.is_settled()
+      }
+    }
+  }
 }

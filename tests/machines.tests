@@ -131,3 +131,14 @@ test "a pump notices a hole that was dug under its pipe while that was dry" {
   world.step()
   expect world.flow(pump).last_step == 0  // Water that hangs over a hole passes no pressure.
 }
+
+test "meters side by side share what a pump pushes through them" {
+  var world = World(1, 2, 3, pressure_period: 1000)
+  world.build(Cell(0, 1, 0).area())
+  _ = world.pour(Area(Cell(0, 0, 0), Cell(0, 0, 2)))
+  _ = world.pour(Area(Cell(0, 1, 1), Cell(0, 1, 2)), 1)
+  _ = world.add_pump(Cell(0, 0, 0), :south, 4)
+  meters = [1, 2].map(z => world.add_meter(Cell(0, 0, z).area(), :up))
+  world.step()
+  expect meters.map(meter => world.flow(meter).last_step) == [2, 2]
+}
