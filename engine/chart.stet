@@ -54,8 +54,7 @@ pub inline fn Chart.simple_rows(self, tile: Int) -> u64 { @simple[tile] }
 
 pub inline fn Chart.is_simple(self, row: Int) -> Bool { has_lane(@simple[row >> 6], row & 63) }
 
-// Catches up with the grid, which has to have forgotten nothing that's been stirred since the last
-// call.
+// Catches up with the grid. Call it at every pressure pass, straight after the water has flowed.
 pub simd fn Chart.update(edit self, edit grid: Grid) {
   // Where the neighbors of a tile's rows aren't a tile too, no row counts as simple.
   if not grid.layout.is_tiled() { return }

@@ -311,13 +311,13 @@ pub inline fn Grid.set_water(edit self, index: Int, water: Depths) {
 }
 
 // Sets a row's water, given the lanes that have changed. There has to be at least one.
-pub simd fn Grid.change_water(edit self, index: Int, water: Depths, changed: u64) {
+pub inline fn Grid.change_water(edit self, index: Int, water: Depths, changed: u64) {
   @store_water(index, water, changed)
   @wake_above(index, changed)
 }
 
 // The same, for water that has fallen from the row above, which has woken that row already.
-pub simd fn Grid.catch_water(edit self, index: Int, water: Depths, changed: u64) {
+pub inline fn Grid.catch_water(edit self, index: Int, water: Depths, changed: u64) {
   @store_water(index, water, changed)
 }
 

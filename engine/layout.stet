@@ -157,7 +157,7 @@ pub fn Layout.of(width: Int, height: Int, length: Int) -> Layout? {
   if i128(run) * width.ceil_div(64) * (height + 2) > u32.max_value() { return none }
 
   // Whole tiles would be mostly padding in a short world.
-  x_stride = if length < 16 { run } else { run.round_up(64) }
+  x_stride = if length < 32 { run } else { run.round_up(64) }
   y_stride = x_stride * (width / 64 + 1)
   tile_count = (y_stride * (height + 2)).ceil_div(64)
   Layout { width, height, length, x_stride, y_stride, tile_count }
