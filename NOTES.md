@@ -5,6 +5,7 @@
 - **May a pump push water through a closed gate?** "Without a pump" could be read that way. Here it may not: a pump moves water across one face, and no gate can share that face.
 - **What is a flow reading?** Here it's the water that has passed a device: a gate, a meter, a pump, a source or a drain. There's no velocity for each cell.
 - **Where does water go when a block is built in it?** Losing it would break rule 1, and lifting it would break rule 3. So building is refused until the caller has scooped the water out.
+- **May a faster version break ties differently?** The spec doesn't say which of two equally high cells gives or gets a unit. Here it may not, so that a game's recorded calls keep giving the same water. That's why a pressure pass still searches each disturbed pool in a fixed order, which is over a third of a tick.
 
 ## What must always hold
 1. No water appears or vanishes. The total changes only by what sources add and drains remove. Pouring counts as a source, and scooping as a drain.
@@ -21,4 +22,4 @@
 - A step runs its machines first, oldest first, then falling and spreading, and then pressure.
 - A cell that dropped a whole block of water in a step is in free fall, and takes no part in that step's pressure.
 - Water under a roof counts as a surface, so a sealed tank can empty.
-- The same calls always give the same water.
+- The same calls always give the same water and the same readings. Only `work` may differ from one version to the next.

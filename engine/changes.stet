@@ -43,7 +43,7 @@ pub inline fn ChangeLog.take_changes(
   for entry in @entries[..kept] {
     (first, after) = (layout.first_cell(entry.row), water_in(entry.row))
     visit_bits(entry.before.differs_from(after), lane => changes.push(Change {
-      cell: Cell(first.x | lane, first.y, first.z),
+      cell: Cell(first.x + lane, first.y, first.z),
       before: entry.before.at(lane),
       after: after.at(lane),
     }))
