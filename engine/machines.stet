@@ -45,7 +45,8 @@ fn wake(edit grid: Grid, machine: Machine) {
 
 pub fn Machines.run(self, edit grid: Grid, edit pressure: Pressure) -> Outcome {
   var outcome = Outcome {}
-  for device in grid.sleepers.take_awake() {
+  grid.sleepers.start_turns()
+  while grid.sleepers.next_turn() is some(device) {
     installed = @by_slot[device.slot] else continue
     if installed.device != device { continue }
     machine = installed.machine

@@ -6,7 +6,16 @@ import ./slots { Handle }
 data Sleeper { device: Handle, lanes: u64 }
 
 // Each machine is either awake, or asleep on one cell.
-pub type Sleepers { by_row: RowMap<List<Sleeper>>, awake: List<Handle> = [] }
+pub type Sleepers {
+  by_row: RowMap<List<Sleeper>>,
+
+  // Those that will have a turn in the next step.
+  awake: List<Handle> = [],
+
+  // While machines take their turns: whose turn it is, and those still to come, youngest first.
+  running: Handle? = none,
+  waiting: List<Handle> = [],
+}
 
 pub fn Sleepers.new(tile_count: Size) -> Sleepers { Sleepers { by_row: RowMap.new(tile_count) } }
 
@@ -23,7 +32,8 @@ pub fn Sleepers.add_asleep(edit self, device: Handle, cell: Span) {
   @by_row.at(cell.row).push(Sleeper { device, lanes: cell.lanes })
 }
 
-// Wakes the machines that are asleep on these cells.
+// Wakes the machines that are asleep on these cells. One whose turn hasn't passed runs in this
+// step.
 pub inline fn Sleepers.wake(edit self, cells: Span) {
   if @has_row(cells.row) { @wake_in_row(cells) }
 }
@@ -31,17 +41,27 @@ pub inline fn Sleepers.wake(edit self, cells: Span) {
 fn Sleepers.wake_in_row(edit self, cells: Span) {
   edit sleepers = @by_row.at(cells.row)
   for sleeper in sleepers {
-    if (sleeper.lanes & cells.lanes) != 0 { @awake.push(sleeper.device) }
+    if (sleeper.lanes & cells.lanes) == 0 { continue }
+    device = sleeper.device
+    if @running is some(running) and running.number < device.number {
+      @waiting.insert(@waiting.partition_point(other => other.number > device.number), device)
+    } else {
+      @awake.push(device)
+    }
   }
 
   sleepers.retain(sleeper => (sleeper.lanes & cells.lanes) == 0)
   if sleepers.is_empty() { @by_row.remove(cells.row) }
 }
 
-// Returns the machines that are awake, oldest first. The caller has to add each of them back.
-pub fn Sleepers.take_awake(edit self) -> List<Handle> {
-  var devices = replace(edit @awake, [])
-  @awake.reserve(devices.size)
-  devices.sort_by(device => device.number)
-  devices
+// Gives each machine that's awake a turn in this step.
+pub fn Sleepers.start_turns(edit self) {
+  swap(edit @awake, edit @waiting)
+  @waiting.sort_by(device => -device.number)
+}
+
+// The oldest machine that's waiting for its turn. The caller has to add it back.
+pub fn Sleepers.next_turn(edit self) -> Handle? {
+  @running = @waiting.pop()
+  @running
 }

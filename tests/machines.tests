@@ -142,3 +142,24 @@ test "meters side by side share what a pump pushes through them" {
   world.step()
   expect meters.map(meter => world.flow(meter).last_step) == [2, 2]
 }
+
+test "machines run oldest first, whether or not they had gone to sleep" {
+  (intakes, expected) = each(([0, 1], "..7"), ([1, 0], ".7."))
+  var world = world_of(["..."])
+  for x in intakes { _ = world.add_pump(Cell(x, 0, 0), :east, 7) }
+  for _ in 0..each(0, 2) { world.step() }
+  _ = world.pour(Cell(0, 0, 0).area())
+  world.step()
+  expect picture(world) == [expected]
+}
+
+test "a machine that an older one wakes runs before a younger one that was awake" {
+  var world = world_of([".."])
+  _ = world.add_pump(Cell(0, 0, 0), :east, 7)
+  woken = world.add_drain(Cell(1, 0, 0), 5)
+  settle(edit world)
+  awake = world.add_drain(Cell(1, 0, 0), 5)
+  _ = world.pour(Cell(0, 0, 0).area())
+  world.step()
+  expect [woken, awake].map(drain => world.flow(drain).last_step) == [5, 2]
+}

@@ -40,8 +40,9 @@ fn wake(edit grid: Grid, machine: Machine) {
 }
 
 pub fn Machines.run(self, edit grid: Grid, edit pressure: Pressure) -> Outcome {
-  var outcome = Outcome {}
-  for device in grid.sleepers.take_awake() {
+  var outcome = Outcome {}, last = -1
+  while grid.sleepers.take_next(last) is some(device) {
+    last = device
     machine = @by_device.get(device) else continue
     outcome.work += 1
     moved = run_machine(edit grid, edit pressure, machine, edit outcome)

@@ -29,9 +29,9 @@ pub fn Sleepers.wake(edit self, cells: Span) {
   if sleepers.is_empty() { _ = @by_row.swap_remove(cells.row) }
 }
 
-// Returns the machines that are awake, oldest first. The caller has to add each of them back.
-pub fn Sleepers.take_awake(edit self) -> List<Int> {
-  var devices = replace(edit @awake, [])
-  devices.sort()
-  devices
+// Takes the oldest machine that's awake and is younger than `last`. The caller has to add it back.
+pub fn Sleepers.take_next(edit self, last: Int) -> Int? {
+  next = try @awake.filter(device => device > last).min()
+  @awake.retain(device => device != next)
+  next
 }
