@@ -1,0 +1,379 @@
+// Runs the package beside the plain version, in small worlds that are edited at random.
+import random { Rng }
+
+import blockwater { Area, Cell, Device, Side, World }
+import ./plain { Model, PlainPool, cells_of, faces_of, is_in, offset }
+
+pub data Broken { rule: Text }
+
+fn check(holds: Bool, rule: Str) {
+  if not holds { fail Broken { rule } }
+}
+
+data Sheet { device: Device, is_gate: Bool, faces: List<(Cell, Cell)> }
+
+data Tap { device: Device, cell: Cell, is_source: Bool, rate: Int }
+
+data Trial {
+  rng: Rng,
+  world: World,
+  model: Model,
+  period: Int,
+  sheets: List<Sheet> = [],
+  taps: List<Tap> = [],
+}
+
+// The world is solid but for a cave, which may lie across the seam between two rows, or fill a row
+// from end to end.
+fn Trial.new(seed: Int) -> Trial {
+  var rng = random.new(seed)
+  shapes = [(0, 6, 4), (60, 68, 3), (123, 128, 4), (59, 70, 1), (0, 64, 1), (0, 1, 7)]
+  (from_x, width, length) = shapes[rng.below(shapes.size)]
+  height = 1 + rng.below(7)
+  cave = Area(Cell(from_x, 0, 0), Cell(width - 1, height - 1, length - 1))
+  period = 1 + rng.below(5)
+  var world = World(width, height, length, period)
+  world.build(world.bounds())
+  world.dig(cave)
+  var trial = Trial { rng, world, model: Model(cave), period }
+  for cell in cells_of(cave) {
+    if trial.rng.below(4) == 0 { trial.build(cell.area()) }
+  }
+
+  trial
+}
+
+fn Trial.any_cell(edit self) -> Cell {
+  cells = cells_of(@model.area)
+  cells[@rng.below(cells.size)]
+}
+
+fn Trial.small_area(edit self) -> Area {
+  from = @any_cell()
+  to = offset(from, @rng.below(4), @rng.below(3), @rng.below(3))
+  high = @model.area.high
+  Area(from, Cell(min(to.x, high.x), min(to.y, high.y), min(to.z, high.z)))
+}
+
+fn Trial.build(edit self, area: Area) {
+  @scoop(area, 7)
+  @world.build(area)
+  for cell in cells_of(area) { @model.blocks[@model.index(cell)] = true }
+}
+
+fn Trial.dig(edit self, area: Area) {
+  @world.dig(area)
+  for cell in cells_of(area) { @model.blocks[@model.index(cell)] = false }
+}
+
+fn Trial.pour(edit self, area: Area, units: Int) {
+  before = @model.depths.sum()
+  for cell in cells_of(area) {
+    if not @model.is_solid(cell) { @model.add(cell, min(units, 7 - @model.depth(cell))) }
+  }
+
+  check(@world.pour(area, units) == @model.depths.sum() - before, "a pour says what went in")
+}
+
+fn Trial.scoop(edit self, area: Area, units: Int) {
+  before = @model.depths.sum()
+  for cell in cells_of(area) { @model.add(cell, -min(units, @model.depth(cell))) }
+  check(@world.scoop(area, units) == before - @model.depths.sum(), "a scoop says what came out")
+}
+
+// Adds a gate or a meter, unless it would stick out of the cave.
+fn Trial.add_sheet(edit self, area: Area, side: Side, is_gate: Bool) {
+  faces = faces_of(area, side)
+  if not faces.all(((_, outer)) => is_in(@model.area, outer)) { return }
+  if faces.any(face => @is_taken(face)) {
+    _ = @world.add_gate(area, side) catch :face_taken { return }
+    fail Broken { rule: "a face holds one device at most" }
+  }
+
+  device = if is_gate { @world.add_gate(area, side) } else { @world.add_meter(area, side) }
+  @sheets.push(Sheet { device, is_gate, faces })
+  @shut_faces(faces, is_gate)
+}
+
+fn Trial.is_taken(self, face: (Cell, Cell)) -> Bool {
+  @sheets.any(sheet => sheet.faces.has(face) or sheet.faces.has((face.1, face.0)))
+}
+
+fn Trial.shut_faces(edit self, faces: [(Cell, Cell)], is_shut: Bool) {
+  for face in faces.flat_map(((a, b)) => [(a, b), (b, a)]) {
+    if is_shut { @model.shut.add(face) } else { _ = @model.shut.swap_remove(face) }
+  }
+}
+
+fn Trial.move_a_gate(edit self) {
+  gates = @sheets.filter(sheet => sheet.is_gate)
+  gate = @rng.choice(gates) else return
+  is_shut = @rng.below(3) == 0
+  if is_shut { @world.close_gate(gate.device) } else { @world.open_gate(gate.device) }
+  @shut_faces(gate.faces, is_shut)
+}
+
+fn Trial.remove_a_sheet(edit self) {
+  if @sheets.is_empty() { return }
+  sheet = @sheets.swap_remove(@rng.below(@sheets.size))
+  @world.remove(sheet.device)
+  @shut_faces(sheet.faces, false)
+}
+
+// Adds a source or a drain. No two share a cell, so the order that they run in doesn't matter.
+fn Trial.add_tap(edit self, is_source: Bool) {
+  (cell, rate) = (@any_cell(), @rng.below(8))
+  if @taps.any(tap => tap.cell == cell) { return }
+  device = if is_source { @world.add_source(cell, rate) } else { @world.add_drain(cell, rate) }
+  @taps.push(Tap { device, cell, is_source, rate })
+}
+
+fn Trial.change_a_tap(edit self) {
+  if @taps.is_empty() { return }
+  tap = @taps.swap_remove(@rng.below(@taps.size))
+  if @rng.below(2) == 0 { return @world.remove(tap.device) }
+  rate = @rng.below(8)
+  @world.set_rate(tap.device, rate)
+  @taps.push(Tap { ..tap, rate })
+}
+
+fn Trial.edit_at_random(edit self) {
+  match @rng.below(16) {
+    0 => @build(@any_cell().area())
+    1 => @dig(@any_cell().area())
+    2 => @scoop(@small_area(), @rng.below(8))
+    3 | 4 => @add_sheet(@small_area(), Side.all[@rng.below(6)], @rng.below(3) > 0)
+    5 | 6 => @move_a_gate()
+    7 => @remove_a_sheet()
+    8 => @add_tap(is_source: @rng.below(2) == 0)
+    9 | 10 => @change_a_tap()
+    11 | 12 => @pour(@small_area(), @rng.below(8))
+    else => @pour(@small_area(), 7)
+  }
+}
+
+fn Trial.depths(self) -> List<Int> {
+  cells_of(@model.area).map(cell => @world.depth_at(cell) else panic("the cave is in the world"))
+}
+
+fn Trial.step(edit self) {
+  @world.step()
+  for tap in @taps {
+    room = if @model.is_solid(tap.cell) { 0 } else { 7 - @model.depth(tap.cell) }
+    units = min(tap.rate, if tap.is_source { room } else { @model.depth(tap.cell) })
+    @model.add(tap.cell, if tap.is_source { units } else { -units })
+    check(@world.flow(tap.device).last_step == units, "a machine moves what it can")
+  }
+
+  @model.flow()
+  if @world.steps % @period == 0 { @follow_pressure() } else { @check_readings() }
+  check(@depths() == @model.depths, "the depths match")
+  check(@world.total_water() == @model.depths.sum(), "the total is what the cells hold")
+}
+
+fn Trial.check_readings(self) {
+  for sheet in @sheets {
+    passed = sheet.faces.sum(face => @model.moved.get(face) else 0)
+    check(@world.flow(sheet.device).last_step == passed, "a device reads what passed it")
+  }
+}
+
+// Checks a pressure pass, which is free to choose among equally high cells, and then copies it.
+fn Trial.follow_pressure(edit self) {
+  after = Model { ..@model, depths: @depths() }
+  check(after.depths.sum() == @model.depths.sum(), "pressure keeps the total")
+  var touched = Set<Cell>()
+  for group in neighboring_pools(@model.pools()) {
+    cells = Set.of(group.flat_map(pool => pool.surfaces + pool.openings)).keys()
+    touched.extend(cells)
+    check(cells.sum(cell => after.depth(cell) - @model.depth(cell)) == 0, "a pool keeps its water")
+
+    top = group.flat_map(pool => pool.surfaces).map(cell => @model.level(cell)).max() else 0
+    check(
+      cells.all(cell => after.depth(cell) <= @model.depth(cell) or after.level(cell) < top),
+      "water stays below its pool's highest surface",
+    )
+
+    if group is [pool] {
+      var expected = copy @model
+      expected.level_out(pool)
+      levels = cells.map(cell => (cell.y, after.depth(cell))).sorted()
+      check(
+        levels == cells.map(cell => (cell.y, expected.depth(cell))).sorted(),
+        "the levels match",
+      )
+    }
+  }
+
+  for cell in cells_of(@model.area) {
+    check(touched.has(cell) or after.depth(cell) == @model.depth(cell), "pressure stays in pools")
+  }
+
+  @model = after
+}
+
+// Groups the pools that share an opening, where the order of leveling them matters.
+fn neighboring_pools(pools: [PlainPool]) -> List<List<PlainPool>> {
+  var groups = List<List<PlainPool>>()
+  for pool in pools {
+    joined = groups.filter(
+      group => group.any(other => other.openings.any(cell => pool.openings.has(cell)))
+    )
+    groups.retain(group => not joined.has(group))
+    groups.push(joined.flat_map(group => group) + [pool])
+  }
+
+  groups
+}
+
+fn Trial.settle(edit self) {
+  // A source and a drain can keep water moving forever, so one kind is switched off.
+  stops_sources = @rng.below(3) > 0
+  for edit tap in @taps {
+    if tap.is_source == stops_sources {
+      tap.rate = 0
+      @world.set_rate(tap.device, 0)
+    }
+  }
+
+  for _ in 0..5000 {
+    if not @world.is_settled() { @step() }
+  }
+
+  check(@world.is_settled(), "the water settles")
+
+  check(@model.moved.is_empty(), "settled water is still")
+  for cell in cells_of(@model.area) {
+    check(@model.depth(cell) == 0 or @model.is_resting(cell), "no water hangs in the air")
+  }
+
+  for pool in @model.pools() {
+    top = pool.members.map(cell => @model.level(cell)).max() else panic("a pool has a cell")
+    check(pool.openings.all(cell => @model.level(cell) >= top - 1), "a settled pool is level")
+  }
+
+  // The plain version agrees that there's nothing left to do.
+  work = @world.work
+  @step()
+  check(@world.work == work, "settled water does no work")
+}
+
+// Edits come both while the water is moving and after it has gone to sleep.
+pub fn check_motion(seed: Int) {
+  var trial = Trial(seed)
+  for _ in 0..40 {
+    trial.edit_at_random()
+    if trial.rng.below(3) == 0 { trial.settle() } else { trial.step() }
+  }
+
+  trial.settle()
+}
+
+pub fn check_changes(seed: Int) {
+  var trial = Trial(seed)
+  var mirror = Model(trial.model.area)
+  for _ in 0..15 {
+    trial.edit_at_random()
+    for _ in 0..trial.rng.below(4) { trial.step() }
+    for change in trial.world.take_changes() {
+      check(
+        change.before == mirror.depth(change.cell) and change.after != change.before,
+        "a listed change is true",
+      )
+      mirror.add(change.cell, change.after - change.before)
+    }
+
+    check(mirror.depths == trial.depths(), "every change is listed")
+  }
+}
+
+pub fn check_box_readings(seed: Int) {
+  var trial = Trial(seed)
+  box = trial.small_area()
+  for side in Side.all { trial.add_sheet(box, side, is_gate: trial.rng.below(3) == 0) }
+  around = trial.sheets.map(sheet => sheet.device)
+  for _ in 0..20 {
+    trial.pour(trial.small_area(), 7)
+    trial.scoop(trial.small_area(), trial.rng.below(8))
+    trial.add_sheet(trial.small_area(), Side.all[trial.rng.below(6)], is_gate: false)
+    trial.move_a_gate()
+    for _ in 0..3 {
+      before = cells_of(box).sum(cell => trial.model.depth(cell))
+      trial.step()
+      after = cells_of(box).sum(cell => trial.model.depth(cell))
+      check(
+        around.sum(device => trial.world.flow(device).last_step) == before - after,
+        "the readings around a box add up",
+      )
+    }
+  }
+}
+
+// Adds a pump, unless it would stick out of the cave or its face is taken.
+fn Trial.add_pump(edit self) -> Sheet? {
+  (intake, side) = (@any_cell(), Side.all[@rng.below(6)])
+  faces = faces_of(intake.area(), side)
+  if not is_in(@model.area, faces[0].1) or @is_taken(faces[0]) { return none }
+  pump = Sheet { device: @world.add_pump(intake, side, 1 + @rng.below(7)), is_gate: false, faces }
+  @sheets.push(pump)
+  @shut_faces(faces, true)
+  pump
+}
+
+// The plain version has no pumps, since they're free to choose among openings. This checks that
+// each space that blocks and devices enclose gains just what those devices read, and then copies
+// the step.
+fn Trial.step_with_pumps(edit self) {
+  @world.step()
+  after = Model { ..@model, depths: @depths() }
+  check(after.depths.sum() == @model.depths.sum(), "pumps keep the total")
+
+  // A device's reading covers all its faces, so it can't say which of several spaces they fed.
+  var walled = copy @model
+  for sheet in @sheets {
+    if sheet.faces is [(a, b)] { walled.shut.extend([(a, b), (b, a)]) }
+  }
+
+  for space in walled.spaces() {
+    inflow = @sheets.sum(sheet => {
+      [(from, to)] = sheet.faces else return 0
+      @world.flow(sheet.device).last_step * (Int(space.has(to)) - Int(space.has(from)))
+    })
+
+    check(
+      space.sum(cell => after.depth(cell) - @model.depth(cell)) == inflow,
+      "a space gains what its devices read",
+    )
+  }
+
+  @model = after
+}
+
+pub fn check_pumps(seed: Int) {
+  var trial = Trial(seed)
+  var pumps = List<Sheet>()
+  for _ in 0..8 {
+    if trial.rng.below(3) == 0 and trial.add_pump() is some(pump) { pumps.push(pump) }
+    trial.add_sheet(trial.small_area(), Side.all[trial.rng.below(6)], is_gate: true)
+    for _ in 0..2 {
+      trial.add_sheet(trial.any_cell().area(), Side.all[trial.rng.below(6)], is_gate: false)
+    }
+
+    for _ in 0..3 { trial.pour(trial.small_area(), 7) }
+    trial.scoop(trial.any_cell().area(), 7)
+    trial.move_a_gate()
+    for _ in 0..20 { trial.step_with_pumps() }
+
+    if not trial.world.is_settled() { continue }
+    model = trial.model
+    for pump in pumps {
+      (intake, outlet) = pump.faces[0]
+      check(
+        model.depth(intake) == 0
+          or model.is_solid(outlet)
+          or model.pool_at(outlet).openings.is_empty(),
+        "a pump sleeps only when stuck",
+      )
+    }
+  }
+}
