@@ -1,6 +1,6 @@
 // Compares the package with the plain version on more worlds than a test has time for. The
 // arguments are the first seed and the number of seeds.
-import /tests/random_worlds { Broken }
+import /tests/random_worlds { Broken, Cave, large_lakes, short_caves, small_lakes }
 
 fn main() -> u8 {
   numbers = Env.args().map(text => text.to_int() else panic("an argument is a number"))
@@ -17,8 +17,14 @@ fn main() -> u8 {
 }
 
 fn check_seed(seed: Int) {
-  random_worlds.check_motion(seed)
-  random_worlds.check_changes(seed)
-  random_worlds.check_box_readings(seed)
-  random_worlds.check_pumps(seed)
+  check_caves(seed, short_caves)
+  check_caves(seed, small_lakes)
+  if seed % 10 == 0 { check_caves(seed, large_lakes) }
+}
+
+fn check_caves(seed: Int, caves: [Cave]) {
+  random_worlds.check_motion(seed, caves)
+  random_worlds.check_changes(seed, caves)
+  random_worlds.check_box_readings(seed, caves)
+  random_worlds.check_pumps(seed, caves)
 }

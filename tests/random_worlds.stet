@@ -23,29 +23,77 @@ data Trial {
   taps: List<Tap> = [],
 }
 
-// The world is solid but for a cave, which may lie across the seam between two rows, or fill a row
-// from end to end.
-fn Trial.new(seed: Int) -> Trial {
+// A world is solid but for a cave, which runs from this x and z to its far corner.
+pub data Cave { from_x: Int = 0, width: Int, from_z: Int = 0, length: Int, is_lake: Bool = false }
+
+// These may lie across the seam between two rows, or fill a row from end to end.
+pub const short_caves = [
+  Cave { width: 6, length: 4 },
+  Cave { from_x: 60, width: 68, length: 3 },
+  Cave { from_x: 123, width: 128, length: 4 },
+  Cave { from_x: 59, width: 70, length: 1 },
+  Cave { width: 64, length: 1 },
+  Cave { width: 1, length: 7 },
+]
+
+// Worlds that are at least 32 long are searched by tiles, which meet at multiples of 64.
+pub const small_lakes = [
+  Cave { width: 1, length: 32, is_lake: true },
+  Cave { width: 2, from_z: 58, length: 70, is_lake: true },
+  Cave { from_x: 63, width: 65, from_z: 56, length: 64, is_lake: true },
+  Cave { from_x: 62, width: 66, from_z: 60, length: 68, is_lake: true },
+]
+
+// These cover whole tiles, or whole rows that have a row on each side.
+pub const large_lakes = [
+  Cave { width: 5, length: 33, is_lake: true },
+  Cave { width: 1, length: 130, is_lake: true },
+  Cave { from_x: 63, width: 65, from_z: 60, length: 132, is_lake: true },
+  Cave { from_x: 63, width: 129, from_z: 61, length: 67, is_lake: true },
+]
+
+fn Trial.new(seed: Int, caves: [Cave]) -> Trial {
   var rng = random.new(seed)
-  shapes = [(0, 6, 4), (60, 68, 3), (123, 128, 4), (59, 70, 1), (0, 64, 1), (0, 1, 7)]
-  (from_x, width, length) = shapes[rng.below(shapes.size)]
-  height = 1 + rng.below(7)
-  cave = Area(Cell(from_x, 0, 0), Cell(width - 1, height - 1, length - 1))
-  period = 1 + rng.below(5)
-  var world = World(width, height, length, period)
+  cave = caves[rng.below(caves.size)]
+  (height, period) = (1 + rng.below(7), 1 + rng.below(5))
+  var world = World(cave.width, height, cave.length, period)
+  area = Area(Cell(cave.from_x, 0, cave.from_z), world.bounds().high)
   world.build(world.bounds())
-  world.dig(cave)
-  var trial = Trial { rng, world, model: Model(cave), period }
-  for cell in cells_of(cave) {
-    if trial.rng.below(4) == 0 { trial.build(cell.area()) }
+  world.dig(area)
+  var trial = Trial { rng, world, model: Model(area), period }
+
+  // The search only takes rows together where it finds open water, so most lakes have few blocks.
+  cells_per_block = if cave.is_lake { [4, 12, 50, 1000][trial.rng.below(4)] } else { 4 }
+  for cell in cells_of(area) {
+    if trial.rng.below(cells_per_block) == 0 { trial.build(cell.area()) }
   }
 
+  if cave.is_lake { trial.flood() }
   trial
 }
 
+// Fills the cave to some level, and perhaps walls off a part of it, apart from one hole.
+fn Trial.flood(edit self) {
+  (low, high, level) = (@model.area.low, @model.area.high, @any_cell().y)
+  if level > 0 { @pour(Area(low, Cell { ..high, y: level - 1 }), 7) }
+  @pour(Area(Cell { ..low, y: level }, Cell { ..high, y: level }), 1 + @rng.below(7))
+  for _ in 0..@rng.below(3) {
+    hole = @any_cell()
+    @build(
+      if @rng.below(3) == 0 {
+        Area(Cell { ..low, x: hole.x }, Cell { ..high, x: hole.x })
+      } else {
+        Area(Cell { ..low, z: hole.z }, Cell { ..high, z: hole.z })
+      }
+    )
+
+    if @rng.below(3) > 0 { @dig(hole.area()) }
+  }
+}
+
 fn Trial.any_cell(edit self) -> Cell {
-  cells = cells_of(@model.area)
-  cells[@rng.below(cells.size)]
+  (low, high) = (@model.area.low, @model.area.high)
+  Cell(@rng.between(low.x, high.x), @rng.between(low.y, high.y), @rng.between(low.z, high.z))
 }
 
 fn Trial.small_area(edit self) -> Area {
@@ -259,8 +307,8 @@ fn Trial.settle(edit self) {
 }
 
 // Edits come both while the water is moving and after it has gone to sleep.
-pub fn check_motion(seed: Int) {
-  var trial = Trial(seed)
+pub fn check_motion(seed: Int, caves: [Cave]) {
+  var trial = Trial(seed, caves)
   for _ in 0..40 {
     trial.edit_at_random()
     if trial.rng.below(3) == 0 { trial.settle() } else { trial.step() }
@@ -269,8 +317,8 @@ pub fn check_motion(seed: Int) {
   trial.settle()
 }
 
-pub fn check_changes(seed: Int) {
-  var trial = Trial(seed)
+pub fn check_changes(seed: Int, caves: [Cave]) {
+  var trial = Trial(seed, caves)
   var mirror = Model(trial.model.area)
   for _ in 0..15 {
     trial.edit_at_random()
@@ -287,8 +335,8 @@ pub fn check_changes(seed: Int) {
   }
 }
 
-pub fn check_box_readings(seed: Int) {
-  var trial = Trial(seed)
+pub fn check_box_readings(seed: Int, caves: [Cave]) {
+  var trial = Trial(seed, caves)
   box = trial.small_area()
   for side in Side.all { trial.add_sheet(box, side, is_gate: trial.rng.below(3) == 0) }
   around = trial.sheets.map(sheet => sheet.device)
@@ -349,8 +397,8 @@ fn Trial.step_with_pumps(edit self) {
   @model = after
 }
 
-pub fn check_pumps(seed: Int) {
-  var trial = Trial(seed)
+pub fn check_pumps(seed: Int, caves: [Cave]) {
+  var trial = Trial(seed, caves)
   var pumps = List<Sheet>()
   for _ in 0..8 {
     if trial.rng.below(3) == 0 and trial.add_pump() is some(pump) { pumps.push(pump) }

@@ -1,13 +1,19 @@
-test "water moves as the plain version says" (seed: Int) { expect check_motion(seed) succeeds }
+test "water moves as the plain version says" (seed: Int) {
+  expect check_motion(seed, short_caves) succeeds
+}
 
 test "the listed changes keep a caller's copy of the world exact" (seed: Int) {
-  expect check_changes(seed) succeeds
+  expect check_changes(seed, short_caves) succeeds
 }
 
 test "the readings around a box add up to what it gained or lost" (seed: Int) {
-  expect check_box_readings(seed) succeeds
+  expect check_box_readings(seed, short_caves) succeeds
 }
 
 test "pumps move just what they read, pass no closed gate, and sleep only when stuck" (seed: Int) {
-  expect check_pumps(seed) succeeds
+  expect check_pumps(seed, short_caves) succeeds
+}
+
+test "water that's searched by tiles moves as the plain version says" (seed: Int) {
+  expect check_motion(seed, small_lakes) succeeds
 }
