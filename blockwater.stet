@@ -206,11 +206,17 @@ pub fn World.step(edit self) {
   @steps += 1
   if @is_settled() { return }
   @grid.gauges.start_step(@steps)
+  @run_machines()
+  @work += flow.run(edit @grid)
+  if @steps % @pressure_period == 0 { @work += @pressure.run(edit @grid) }
+}
+
+// The first part of a step. The tests run it alone, to see where a pump has put its water.
+internal fn World.run_machines(edit self) {
   outcome = @machines.run(edit @grid, edit @pressure)
   @added += outcome.added
   @removed += outcome.removed
-  @work += outcome.work + flow.run(edit @grid)
-  if @steps % @pressure_period == 0 { @work += @pressure.run(edit @grid) }
+  @work += outcome.work
 }
 
 // Lists each cell whose depth isn't what it was at the last call, once and in no special order.

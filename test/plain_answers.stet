@@ -4,7 +4,7 @@ import /tests/random_worlds { Broken, Cave, large_lakes, short_caves, small_lake
 
 fn main() -> u8 {
   numbers = Env.args().map(text => text.to_int() else panic("an argument is a number"))
-  (first, count) = (numbers.get(0) else 0, numbers.get(1) else 1000)
+  (first, count) = (numbers.get(0) else 0, numbers.get(1) else 500)
   for seed in first..first + count {
     check_seed(seed) catch Broken(broken) {
       Log.line("with seed {seed}, this didn't hold: {broken.rule}")

@@ -39,7 +39,7 @@ pub data Model {
   // The faces that devices have shut, from both of their cells.
   shut: Set<(Cell, Cell)> = Set(),
 
-  // How much went from one cell to another in the last `flow`.
+  // How much went from one cell to another in this step, by falling and spreading.
   moved: Map<(Cell, Cell), Int> = Map(),
 }
 
@@ -62,6 +62,10 @@ pub fn Model.is_solid(self, cell: Cell) -> Bool { not is_in(@area, cell) or @blo
 
 pub fn Model.add(edit self, cell: Cell, units: Int) { @depths[@index(cell)] += units }
 
+pub fn Model.room(self, cell: Cell) -> Int {
+  if @is_solid(cell) { 0 } else { 7 - @depth(cell) }
+}
+
 pub fn Model.is_open(self, a: Cell, b: Cell) -> Bool {
   not @is_solid(a) and not @is_solid(b) and not @shut.has((a, b))
 }
@@ -73,7 +77,6 @@ pub fn Model.is_resting(self, cell: Cell) -> Bool {
 
 // One step of falling and spreading.
 pub fn Model.flow(edit self) {
-  @moved = Map()
   (low, high) = (@area.low, @area.high)
   for y in low.y..=high.y {
     layer = cells_of(Area(Cell(low.x, y, low.z), Cell(high.x, y, high.z)))

@@ -1,7 +1,7 @@
 // Runs the package beside the plain version, in small worlds that are edited at random.
 import random { Rng }
 
-import blockwater { Area, Cell, Device, Side, World }
+import /blockwater { Area, Cell, Device, Side, World }
 import ./plain { Model, PlainPool, cells_of, faces_of, is_in, offset }
 
 pub data Broken { rule: Text }
@@ -12,7 +12,11 @@ fn check(holds: Bool, rule: Str) {
 
 data Sheet { device: Device, is_gate: Bool, faces: List<(Cell, Cell)> }
 
-data Tap { device: Device, cell: Cell, is_source: Bool, rate: Int }
+// A pump has its outlet.
+type Job = source | drain | pump(Cell)
+
+// A pump `is_stalled` from when it finds no room until a pressure pass has found some.
+data Machine { device: Device, cell: Cell, job: Job, rate: Int, is_stalled: Bool = false }
 
 data Trial {
   rng: Rng,
@@ -20,7 +24,12 @@ data Trial {
   model: Model,
   period: Int,
   sheets: List<Sheet> = [],
-  taps: List<Tap> = [],
+
+  // Oldest first.
+  machines: List<Machine> = [],
+
+  // Whether pressure or a pump may have moved water across a pool in this step, by no set path.
+  has_jumped: Bool = false,
 }
 
 // A world is solid but for a cave, which runs from this x and z to its far corner.
@@ -162,31 +171,57 @@ fn Trial.move_a_gate(edit self) {
 }
 
 fn Trial.remove_a_sheet(edit self) {
-  if @sheets.is_empty() { return }
-  sheet = @sheets.swap_remove(@rng.below(@sheets.size))
-  @world.remove(sheet.device)
-  @shut_faces(sheet.faces, false)
+  if @rng.choice(@sheets) is some(sheet) { @remove(sheet.device) }
 }
 
-// Adds a source or a drain. No two share a cell, so the order that they run in doesn't matter.
+fn Trial.remove(edit self, device: Device) {
+  @world.remove(device)
+  @machines.retain(machine => machine.device != device)
+  if @sheets.find_where(sheet => sheet.device == device) is some(at) {
+    sheet = @sheets.remove(at)
+    @shut_faces(sheet.faces, false)
+  }
+}
+
+// Machines often share a cell, or follow on from a pump, so that their order matters.
+fn Trial.place_for_machine(edit self) -> Cell {
+  if @rng.below(2) == 0 and @rng.choice(@machines) is some(other) {
+    return if other.job is :pump(outlet) and @rng.below(2) == 0 { outlet } else { other.cell }
+  }
+
+  @any_cell()
+}
+
 fn Trial.add_tap(edit self, is_source: Bool) {
-  (cell, rate) = (@any_cell(), @rng.below(8))
-  if @taps.any(tap => tap.cell == cell) { return }
+  (cell, rate) = (@place_for_machine(), @rng.below(8))
   device = if is_source { @world.add_source(cell, rate) } else { @world.add_drain(cell, rate) }
-  @taps.push(Tap { device, cell, is_source, rate })
+  @machines.push(Machine { device, cell, job: if is_source { :source } else { :drain }, rate })
 }
 
-fn Trial.change_a_tap(edit self) {
-  if @taps.is_empty() { return }
-  tap = @taps.swap_remove(@rng.below(@taps.size))
-  if @rng.below(2) == 0 { return @world.remove(tap.device) }
-  rate = @rng.below(8)
-  @world.set_rate(tap.device, rate)
-  @taps.push(Tap { ..tap, rate })
+// Adds a pump, unless it would stick out of the cave or its face is taken.
+fn Trial.add_pump(edit self) {
+  (cell, side, rate) = (@place_for_machine(), Side.all[@rng.below(6)], 1 + @rng.below(7))
+  outlet = offset(cell, side.dx, side.dy, side.dz)
+  if not is_in(@model.area, outlet) or @is_taken((cell, outlet)) { return }
+  device = @world.add_pump(cell, side, rate)
+  @machines.push(Machine { device, cell, job: :pump(outlet), rate })
+  @sheets.push(Sheet { device, is_gate: false, faces: [(cell, outlet)] })
+  @shut_faces([(cell, outlet)], true)
+}
+
+fn Trial.change_a_machine(edit self) {
+  if @machines.is_empty() { return }
+  at = @rng.below(@machines.size)
+  if @rng.below(2) == 0 { @remove(@machines[at].device) } else { @set_rate(at, @rng.below(8)) }
+}
+
+fn Trial.set_rate(edit self, at: Int, rate: Int) {
+  @machines[at] = Machine { ..@machines[at], rate, is_stalled: false }
+  @world.set_rate(@machines[at].device, rate)
 }
 
 fn Trial.edit_at_random(edit self) {
-  match @rng.below(16) {
+  match @rng.below(18) {
     0 => @build(@any_cell().area())
     1 => @dig(@any_cell().area())
     2 => @scoop(@small_area(), @rng.below(8))
@@ -194,33 +229,95 @@ fn Trial.edit_at_random(edit self) {
     5 | 6 => @move_a_gate()
     7 => @remove_a_sheet()
     8 => @add_tap(is_source: @rng.below(2) == 0)
-    9 | 10 => @change_a_tap()
+    9 | 10 => @change_a_machine()
     11 | 12 => @pour(@small_area(), @rng.below(8))
+    13 | 14 => @add_pump()
     else => @pour(@small_area(), 7)
   }
 }
 
-fn Trial.depths(self) -> List<Int> {
-  cells_of(@model.area).map(cell => @world.depth_at(cell) else panic("the cave is in the world"))
+fn Trial.depths(self) -> List<Int> { @depths_in(@world) }
+
+fn Trial.depths_in(self, world: World) -> List<Int> {
+  cells_of(@model.area).map(cell => world.depth_at(cell) else panic("the cave is in the world"))
 }
 
 fn Trial.step(edit self) {
+  before = copy @world
   @world.step()
-  for tap in @taps {
-    room = if @model.is_solid(tap.cell) { 0 } else { 7 - @model.depth(tap.cell) }
-    units = min(tap.rate, if tap.is_source { room } else { @model.depth(tap.cell) })
-    @model.add(tap.cell, if tap.is_source { units } else { -units })
-    check(@world.flow(tap.device).last_step == units, "a machine moves what it can")
+  @model.moved = Map()
+  @has_jumped = false
+  for at in 0..@machines.size {
+    units = @run_machine(at, before)
+    check(@reading(at) == units, "a machine moves what it can")
   }
 
   @model.flow()
-  if @world.steps % @period == 0 { @follow_pressure() } else { @check_readings() }
+  if @world.steps % @period == 0 { @follow_pressure() }
+  @check_readings()
   check(@depths() == @model.depths, "the depths match")
   check(@world.total_water() == @model.depths.sum(), "the total is what the cells hold")
+  if @world.is_settled() { @check_settled() }
 }
 
+fn Trial.reading(self, at: Int) -> Int { @world.flow(@machines[at].device).last_step }
+
+// Gives a machine its turn in the model, and returns how much it moved.
+fn Trial.run_machine(edit self, at: Int, before: World) -> Int {
+  machine = @machines[at]
+  wanted = min(machine.rate, @model.depth(machine.cell))
+  gain = match machine.job {
+    :source => min(machine.rate, @model.room(machine.cell))
+    :drain => -wanted
+    :pump(outlet) => -@deliver(at, outlet, wanted, before)
+  }
+
+  @model.add(machine.cell, gain)
+  gain.abs()
+}
+
+// Puts a pump's water in its outlet and then that cell's pool, and returns how much fitted.
+fn Trial.deliver(edit self, at: Int, outlet: Cell, wanted: Int, before: World) -> Int {
+  direct = min(wanted, @model.room(outlet))
+
+  // A stalled pump may notice room before the pressure pass does, but it needn't.
+  if direct == 0 and @machines[at].is_stalled and @reading(at) == 0 { return 0 }
+  @model.add(outlet, direct)
+  var pushed = 0
+  if direct < wanted and @model.is_resting(outlet) {
+    openings = @model.pool_at(outlet).openings
+    pushed = min(wanted - direct, openings.sum(cell => @model.room(cell)))
+    if pushed > 0 { @follow_push(at, openings, pushed, before) }
+  }
+
+  @machines[at].is_stalled = wanted > 0 and direct + pushed == 0
+  direct + pushed
+}
+
+// Checks a push, which is free to choose among its pool's openings, and then copies it.
+fn Trial.follow_push(edit self, at: Int, openings: [Cell], units: Int, before: World) {
+  var replay = copy before
+  for other, machine in @machines {
+    if other > at or @reading(other) == 0 { replay.set_rate(machine.device, 0) }
+  }
+
+  replay.run_machines()
+  var after = Model { ..@model, depths: @depths_in(replay) }
+  after.add(@machines[at].cell, @reading(at))  // The model hasn't drawn from the intake yet.
+  check(after.depths.sum() - @model.depths.sum() == units, "a pump delivers all that fits")
+  for cell in cells_of(@model.area) {
+    gain = after.depth(cell) - @model.depth(cell)
+    check(gain == 0 or (gain > 0 and openings.has(cell)), "a pump fills only its outlet's pool")
+  }
+
+  (@model, @has_jumped) = (after, true)
+}
+
+// After a jump, what open gates and meters read is left to the checks on boxes and spaces.
 fn Trial.check_readings(self) {
   for sheet in @sheets {
+    if @machines.any(machine => machine.device == sheet.device) { continue }
+    if @has_jumped and not @model.shut.has(sheet.faces[0]) { continue }
     passed = sheet.faces.sum(face => @model.moved.get(face) else 0)
     check(@world.flow(sheet.device).last_step == passed, "a device reads what passed it")
   }
@@ -231,16 +328,20 @@ fn Trial.follow_pressure(edit self) {
   after = Model { ..@model, depths: @depths() }
   check(after.depths.sum() == @model.depths.sum(), "pressure keeps the total")
   var touched = Set<Cell>()
-  for group in neighboring_pools(@model.pools()) {
+  pools = @model.pools()
+  for pool in pools { @restart_pumps(pool) }
+  for group in neighboring_pools(pools) {
     cells = Set.of(group.flat_map(pool => pool.surfaces + pool.openings)).keys()
     touched.extend(cells)
     check(cells.sum(cell => after.depth(cell) - @model.depth(cell)) == 0, "a pool keeps its water")
 
-    top = group.flat_map(pool => pool.surfaces).map(cell => @model.level(cell)).max() else 0
-    check(
-      cells.all(cell => after.depth(cell) <= @model.depth(cell) or after.level(cell) < top),
-      "water stays below its pool's highest surface",
-    )
+    tops = group.map(pool => pool.surfaces.map(cell => @model.level(cell)).max() else 0)
+    for cell in cells.filter(cell => after.depth(cell) > @model.depth(cell)) {
+      check(
+        any at, pool in group { pool.openings.has(cell) and after.level(cell) < tops[at] },
+        "water stays below its pool's highest surface",
+      )
+    }
 
     if group is [pool] {
       var expected = copy @model
@@ -257,7 +358,14 @@ fn Trial.follow_pressure(edit self) {
     check(touched.has(cell) or after.depth(cell) == @model.depth(cell), "pressure stays in pools")
   }
 
-  @model = after
+  (@model, @has_jumped) = (after, true)
+}
+
+fn Trial.restart_pumps(edit self, pool: PlainPool) {
+  if pool.openings.is_empty() { return }
+  for edit machine in @machines {
+    if machine.job is :pump(outlet) and pool.members.has(outlet) { machine.is_stalled = false }
+  }
 }
 
 // Groups the pools that share an opening, where the order of leveling them matters.
@@ -276,20 +384,32 @@ fn neighboring_pools(pools: [PlainPool]) -> List<List<PlainPool>> {
 
 fn Trial.settle(edit self) {
   // A source and a drain can keep water moving forever, so one kind is switched off.
-  stops_sources = @rng.below(3) > 0
-  for edit tap in @taps {
-    if tap.is_source == stops_sources {
-      tap.rate = 0
-      @world.set_rate(tap.device, 0)
+  stopped: Job = if @rng.below(3) > 0 { :source } else { :drain }
+  for at in 0..@machines.size {
+    if @machines[at].job == stopped { @set_rate(at, 0) }
+  }
+
+  // A slow source or drain may take a step for each unit that the cave can hold.
+  for steps in 0..max(5000, 8 * @model.depths.size) {
+    if @world.is_settled() { break }
+    @step()
+
+    // A pump can go on forever too, if it doesn't run dry or stall.
+    for at in 0..@machines.size {
+      if steps >= 20 and @machines[at].job is :pump(_) and @reading(at) > 0 { @set_rate(at, 0) }
     }
   }
 
-  for _ in 0..5000 {
-    if not @world.is_settled() { @step() }
-  }
-
   check(@world.is_settled(), "the water settles")
+  @check_settled()
 
+  // The plain version agrees that there's nothing left to do.
+  work = @world.work
+  @step()
+  check(@world.work == work, "settled water does no work")
+}
+
+fn Trial.check_settled(self) {
   check(@model.moved.is_empty(), "settled water is still")
   for cell in cells_of(@model.area) {
     check(@model.depth(cell) == 0 or @model.is_resting(cell), "no water hangs in the air")
@@ -300,10 +420,17 @@ fn Trial.settle(edit self) {
     check(pool.openings.all(cell => @model.level(cell) >= top - 1), "a settled pool is level")
   }
 
-  // The plain version agrees that there's nothing left to do.
-  work = @world.work
-  @step()
-  check(@world.work == work, "settled water does no work")
+  for machine in @machines {
+    is_stuck = match machine.job {
+      :source => @model.room(machine.cell) == 0
+      :drain => @model.depth(machine.cell) == 0
+      :pump(outlet) => @model.depth(machine.cell) == 0
+        or @model.is_solid(outlet)
+        or @model.pool_at(outlet).openings.is_empty()
+    }
+
+    check(machine.rate == 0 or is_stuck, "a machine sleeps only when stuck")
+  }
 }
 
 // Edits come both while the water is moving and after it has gone to sleep.
@@ -357,24 +484,12 @@ pub fn check_box_readings(seed: Int, caves: [Cave]) {
   }
 }
 
-// Adds a pump, unless it would stick out of the cave or its face is taken.
-fn Trial.add_pump(edit self) -> Sheet? {
-  (intake, side) = (@any_cell(), Side.all[@rng.below(6)])
-  faces = faces_of(intake.area(), side)
-  if not is_in(@model.area, faces[0].1) or @is_taken(faces[0]) { return none }
-  pump = Sheet { device: @world.add_pump(intake, side, 1 + @rng.below(7)), is_gate: false, faces }
-  @sheets.push(pump)
-  @shut_faces(faces, true)
-  pump
-}
-
-// The plain version has no pumps, since they're free to choose among openings. This checks that
-// each space that blocks and devices enclose gains just what those devices read, and then copies
-// the step.
-fn Trial.step_with_pumps(edit self) {
-  @world.step()
-  after = Model { ..@model, depths: @depths() }
-  check(after.depths.sum() == @model.depths.sum(), "pumps keep the total")
+// Takes a step, in which each space that blocks and devices enclose has to gain just what those
+// devices read.
+fn Trial.step_and_check_spaces(edit self) {
+  before = copy @model
+  @step()
+  check(@model.depths.sum() == before.depths.sum(), "pumps keep the total")
 
   // A device's reading covers all its faces, so it can't say which of several spaces they fed.
   var walled = copy @model
@@ -389,19 +504,16 @@ fn Trial.step_with_pumps(edit self) {
     })
 
     check(
-      space.sum(cell => after.depth(cell) - @model.depth(cell)) == inflow,
+      space.sum(cell => @model.depth(cell) - before.depth(cell)) == inflow,
       "a space gains what its devices read",
     )
   }
-
-  @model = after
 }
 
 pub fn check_pumps(seed: Int, caves: [Cave]) {
   var trial = Trial(seed, caves)
-  var pumps = List<Sheet>()
   for _ in 0..8 {
-    if trial.rng.below(3) == 0 and trial.add_pump() is some(pump) { pumps.push(pump) }
+    if trial.rng.below(3) == 0 { trial.add_pump() }
     trial.add_sheet(trial.small_area(), Side.all[trial.rng.below(6)], is_gate: true)
     for _ in 0..2 {
       trial.add_sheet(trial.any_cell().area(), Side.all[trial.rng.below(6)], is_gate: false)
@@ -410,18 +522,6 @@ pub fn check_pumps(seed: Int, caves: [Cave]) {
     for _ in 0..3 { trial.pour(trial.small_area(), 7) }
     trial.scoop(trial.any_cell().area(), 7)
     trial.move_a_gate()
-    for _ in 0..20 { trial.step_with_pumps() }
-
-    if not trial.world.is_settled() { continue }
-    model = trial.model
-    for pump in pumps {
-      (intake, outlet) = pump.faces[0]
-      check(
-        model.depth(intake) == 0
-          or model.is_solid(outlet)
-          or model.pool_at(outlet).openings.is_empty(),
-        "a pump sleeps only when stuck",
-      )
-    }
+    for _ in 0..20 { trial.step_and_check_spaces() }
   }
 }
