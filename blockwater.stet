@@ -79,6 +79,7 @@ pub type World {
   // cost.
   pub readonly work: Int = 0,
 }
+  claim @grid.is_walled()
 
 // A world of air, whose edges hold water in. Its sizes are along x, y and z, and y is up.
 //
@@ -97,6 +98,9 @@ pub fn World.total_water(self) -> Int { @added - @removed }
 
 // Returns none for a cell that's outside the world, and 0 for a block.
 pub fn World.depth_at(self, cell: Cell) -> Depth? {
+  // Water never enters a block.
+  claim if @is_solid(cell) { (result else 0) == 0 }
+
   if @grid.layout.has(cell) { @grid.depth_at(cell) } else { none }
 }
 

@@ -11,12 +11,20 @@ data Entry { row: Int, before: Depths }
 pub type ChangeLog { entries: List<Entry> = [], logged: List<u64> }
 
 pub fn ChangeLog.new(tile_count: Size) -> ChangeLog {
+  claim every row: Int { not result.lists(row) }
+
   ChangeLog { logged: List.filled(tile_count, u64(0)) }
+}
+
+pub spec fn ChangeLog.lists(self, row: Int) -> Bool {
+  0 <= row < @logged.size * 64 and has_lane(@logged[row >> 6], row & 63)
 }
 
 pub inline fn ChangeLog.has(self, row: Int) -> Bool { has_lane(@logged[row >> 6], row & 63) }
 
 pub inline fn ChangeLog.add(edit self, row: Int, before: Depths) {
+  claim every other: Int { @lists(other) == (other == row or (old self).lists(other)) }
+
   @logged[row >> 6] |= lane_bit(row & 63)
   @entries.push(Entry { row, before })
 }
@@ -27,6 +35,10 @@ pub inline fn ChangeLog.take_changes(
   layout: Layout,
   water_in: fn(Int) -> Depths,
 ) -> List<Change> {
+  claim every row: Int {
+    if @lists(row) { (old self).lists(row) }
+  }
+
   // Many rows end up as they began, such as those that water only fell through.
   var kept = 0, count = 0
   for at in 0..@entries.size {

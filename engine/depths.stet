@@ -7,6 +7,10 @@ pub type Lane = Int where 0 <= it < 64
 
 pub const full_depth = 7
 pub const all_lanes: u64 = 0xffff_ffff_ffff_ffff
+pub const even_lanes: u64 = 0x5555_5555_5555_5555
+
+// Lane 63 is left out, since its partner is in another row.
+const odd_lanes: u64 = 0x2aaa_aaaa_aaaa_aaaa
 
 pub data Depths { ones: u64 = 0, twos: u64 = 0, fours: u64 = 0 }
 
@@ -166,6 +170,10 @@ pub inline fn fall(upper: Depths, lower: Depths, open: u64) -> Fall {
     }
   }
 
+  claim result.fallen.wet() == (upper.wet() & open & ~lower.full())
+  claim result.lower.wet() == (lower.wet() | result.fallen.wet())
+  claim (result.upper.wet() & ~upper.wet()) == 0
+
   fallen = upper.at_most(lower.room()).only(open)
   Fall { upper: upper.minus(fallen), lower: lower.plus(fallen), fallen }
 }
@@ -192,6 +200,10 @@ pub inline fn share(first: Depths, second: Depths, first_gives: u64, second_give
       and max(result.first.at(lane), result.second.at(lane)) <= max(first.at(lane), second.at(lane))
   }
 
+  claim ((result.forward.wet() | result.backward.wet()) & ~(first_gives | second_gives)) == 0
+  claim result.first.differs_from(first) == (result.forward.wet() | result.backward.wet())
+  claim result.second.differs_from(second) == (result.forward.wet() | result.backward.wet())
+
   is_less = first.less_than(second)
   gap = first.minus(second)
 
@@ -213,6 +225,24 @@ pub inline fn share(first: Depths, second: Depths, first_gives: u64, second_give
 
 spec fn gift(giver: Int, taker: Int, may_give: Bool) -> Int {
   if may_give and giver > taker { (giver - taker) / 2 } else { 0 }
+}
+
+// The same, between the last lane of one row and the first lane of the next. Each amount is in the
+// lane that it left.
+pub inline fn share_ends(west: Depths, east: Depths, west_gives: Bool, east_gives: Bool) -> Share {
+  spec flow = gift(west.at(63), east.at(0), west_gives) - gift(east.at(0), west.at(63), east_gives)
+
+  claim result.first.at(63) == west.at(63) - flow and result.second.at(0) == east.at(0) + flow
+  claim result.first.differs_from(west) == if flow == 0 { u64(0) } else { lane_bit(63) }
+  claim result.second.differs_from(east) == if flow == 0 { u64(0) } else { lane_bit(0) }
+  claim ((result.forward.wet() | result.backward.wet()) == 0) == (flow == 0)
+
+  shared = share(west.shifted_down(63), east, u64(west_gives), u64(east_gives))
+  Share {
+    ..shared,
+    first: west.only(all_lanes >> 1).merged(shared.first.shifted_up(63)),
+    forward: shared.forward.shifted_up(63),
+  }
 }
 
 // A row after sharing within itself. Each amount is in the lane that it left: `forward` went to the
@@ -238,6 +268,8 @@ pub inline fn ripple(row: Depths, pairs: u64, gives: u64) -> Ripple {
     if not has_lane(pairs | (pairs <<% 1), lane) { result.row.at(lane) == row.at(lane) }
   }
 
+  claim (result.row.differs_from(row) & ~(pairs | (pairs <<% 1))) == 0
+
   shared = share(row, row.shifted_down(1), pairs & gives, pairs & (gives >> 1))
   Ripple {
     row: row.only(~(pairs | (pairs <<% 1)))
@@ -245,5 +277,18 @@ pub inline fn ripple(row: Depths, pairs: u64, gives: u64) -> Ripple {
       .merged(shared.second.only(pairs).shifted_up(1)),
     forward: shared.forward,
     backward: shared.backward.shifted_up(1),
+  }
+}
+
+// Each lane of `open` shares with the lane after it: first the even ones, and then the odd ones.
+pub inline fn spread(row: Depths, open: u64, gives: u64) -> Ripple {
+  claim (result.row.differs_from(row) & ~(open | (open <<% 1))) == 0
+
+  even = ripple(row, open & even_lanes, gives)
+  odd = ripple(even.row, open & odd_lanes, gives)
+  Ripple {
+    row: odd.row,
+    forward: even.forward.plus(odd.forward),
+    backward: even.backward.plus(odd.backward),
   }
 }

@@ -6,14 +6,11 @@
 //
 // Only rows that are awake are visited, and the result is the same as if all of them had been.
 // The order in which rows first change decides where the next pressure pass starts its search.
-import ./depths { all_lanes, fall, ripple, share, visit_bits }
+import ./depths {
+  Depths, all_lanes, even_lanes, fall, has_lane, share, share_ends, spread, visit_bits,
+}
 import ./grid { Grid }
 import ./layout { Faces, Span }
-
-const even_lanes: u64 = 0x5555_5555_5555_5555
-
-// Lane 63 is left out, since its partner is in another row.
-const odd_lanes: u64 = 0x2aaa_aaaa_aaaa_aaaa
 
 // The rows of one layer. In a short world, its first and last tiles have other rows too.
 data Layer { first_tile: Int, tiles_end: Int, first_rows: u64, last_rows: u64 }
@@ -105,13 +102,12 @@ inline fn flow_within_row(edit grid: Grid, index: Int) {
 
   var water = dropped.upper
   if (water.far_from(water.shifted_down(1)) & open_east) != 0 {
-    gives = ~open_down | dropped.lower.full()
-    even = ripple(water, open_east & even_lanes, gives)
-    odd = ripple(even.row, open_east & odd_lanes, gives)
-    water = odd.row
+    shared = spread(water, open_east, gives: ~open_down | dropped.lower.full())
+    proof stays_within(water, shared.row, hollow)
+    water = shared.row
     if has_fittings {
-      grid.record(index, :east, even.forward.plus(odd.forward))
-      grid.record(index, :west, even.backward.plus(odd.backward))
+      grid.record(index, :east, shared.forward)
+      grid.record(index, :west, shared.backward)
     }
   }
 
@@ -157,17 +153,19 @@ simd fn share_across_seams(edit grid: Grid, layer: Layer) {
 
 inline fn share_across_seam(edit grid: Grid, west: Int, east: Int) {
   if grid.is_brimming(west) and grid.is_brimming(east) { return }
-  last = grid.water_in(west).shifted_down(63)
-  first = grid.water_in(east)
-  var open = (grid.hollow_in(west) >> 63) & grid.hollow_in(east)
-  if (last.far_from(first) & open) == 0 { return }
-  open &= ~grid.fittings.shut(east).west
-  result = share(last, first, open & (grid.supported(west) >> 63), open & grid.supported(east))
+  (first, second) = (grid.water_in(west), grid.water_in(east))
+  open = (grid.hollow_in(west) >> 63) & grid.hollow_in(east)
+  if (first.shifted_down(63).far_from(second) & open) == 0 { return }
+  if has_lane(grid.fittings.shut(east).west, 0) { return }
+  result =
+    share_ends(first, second, has_lane(grid.supported(west), 63), has_lane(grid.supported(east), 0))
   if (result.forward.wet() | result.backward.wet()) == 0 { return }
-  others = grid.water_in(west).minus(last.shifted_up(63))
-  grid.change_water(west, others.plus(result.first.shifted_up(63)), u64(1) << 63)
+  proof has_both_ends(grid.hollow[west], grid.hollow[east], first.shifted_down(63).far_from(second))
+  proof stays_within(first, result.first, grid.hollow[west])
+  proof stays_within(second, result.second, grid.hollow[east])
+  grid.change_water(west, result.first, u64(1) << 63)
   grid.change_water(east, result.second, 1)
-  grid.record(west, :east, result.forward.shifted_up(63))
+  grid.record(west, :east, result.forward)
   grid.record(east, :west, result.backward)
 }
 
@@ -201,4 +199,14 @@ inline fn share_with_south(edit grid: Grid, north: Int) {
   grid.change_water(south, result.second, changed)
   grid.record(north, :south, result.forward)
   grid.record(south, :north, result.backward)
+}
+
+proof fn has_both_ends(west: u64, east: u64, lanes: u64) {
+  require (lanes & ((west >> 63) & east)) != 0
+  claim has_lane(west, 63), has_lane(east, 0)
+}
+
+proof fn stays_within(before: Depths, after: Depths, hollow: u64) {
+  require (before.wet() & ~hollow) == 0, (after.differs_from(before) & ~hollow) == 0
+  claim (after.wet() & ~hollow) == 0
 }

@@ -20,8 +20,11 @@ pub type Grid {
   pub readonly layout: Layout,
   rows: List<Row>,
 
+  // The water of each row, which is all that claims need to know of it.
+  pub readonly water: ProofOnly<List<Depths>>,
+
   // For each row, the lanes that aren't blocks. The padding around the world has none.
-  hollow: List<u64>,
+  pub readonly hollow: List<u64>,
 
   // These are for each tile. `brimming` has a bit for each row whose hollow cells are all full,
   // though it may leave out one that has none.
@@ -47,13 +50,29 @@ pub type Grid {
 
   log: ChangeLog,
 }
+  claim @rows.size == @layout.tile_count * 64, @water.size == @rows.size, @hollow.size == @rows.size
+  claim @wetness.size == @layout.tile_count
+  claim every index in 0..@rows.size { @water[index] == @rows[index].water }
+  // No block holds water.
+  claim every index in 0..@water.size { (@water[index].wet() & ~@hollow[index]) == 0 }
+  claim every index in 0..@water.size {
+    if @water[index].wet() != 0 or @log.lists(index) { @wetness[index >> 6] is :wet }
+  }
+
+// Whether everything around the world is solid, so that all the water is in its cells.
+pub spec fn Grid.is_walled(self) -> Bool {
+  every index in 0..@hollow.size { @layout.stores(index, @hollow[index]) }
+}
 
 // A grid that has only air.
 pub fn Grid.new(layout: Layout) -> Grid {
+  claim result.is_walled()
+
   row_count = layout.tile_count * 64
   var grid = Grid {
     layout,
     rows: List.filled(row_count, Row {}),
+    water: proof_only(List.filled(row_count, Depths {})),
     hollow: List.filled(row_count, u64(0)),
     wetness: List.filled(layout.tile_count, Wetness.dry),
     brimming: List.filled(layout.tile_count, u64(0)),
@@ -141,8 +160,12 @@ pub fn Grid.forget_stirred(edit self) {
 }
 
 pub fn Grid.dig(edit self, area: Area) {
+  claim if (old self).is_walled() { @is_walled() }
+
   layout = @layout
   layout.visit_spans(area, span => {
+    invariant if (old self).is_walled() { @is_walled() }
+
     @sleepers.wake(span)
     @set_hollow(span.row, @hollow_in(span.row) | span.lanes)
   })
@@ -150,11 +173,19 @@ pub fn Grid.dig(edit self, area: Area) {
 
 // The area mustn't have any water.
 pub fn Grid.build(edit self, area: Area) {
+  claim if (old self).is_walled() { @is_walled() }
+
   layout = @layout
-  layout.visit_spans(area, span => @set_hollow(span.row, @hollow_in(span.row) & ~span.lanes))
+  layout.visit_spans(area, span => {
+    invariant if (old self).is_walled() { @is_walled() }
+
+    @set_hollow(span.row, @hollow_in(span.row) & ~span.lanes)
+  })
 }
 
 inline fn Grid.set_hollow(edit self, index: Int, hollow: u64) {
+  claim 0 <= index < @hollow.size and @hollow == (old @hollow).with_item_at(index, hollow)
+
   if @wetness[index >> 6] is not :dry {
     @set_hollow_near_water(index, hollow)
   } else {
@@ -165,6 +196,8 @@ inline fn Grid.set_hollow(edit self, index: Int, hollow: u64) {
 // The order of these disturbances decides where the next pressure pass starts its search.
 fn Grid.set_hollow_near_water(edit self, index: Int, hollow: u64) {
   require (@water_in(index).wet() & ~hollow) == 0
+
+  claim 0 <= index < @hollow.size and @hollow == (old @hollow).with_item_at(index, hollow)
 
   if hollow == @hollow_in(index) { return }
   before = @open_faces(index)
@@ -305,29 +338,47 @@ pub fn Grid.scoop(edit self, span: Span, units: Depth) -> Int {
   scooped.total()
 }
 
+// Whether this water would be clear of a row's blocks.
+pub spec fn Grid.can_hold(self, index: Int, water: Depths) -> Bool {
+  0 <= index < @hollow.size and (water.wet() & ~@hollow[index]) == 0
+}
+
 pub inline fn Grid.set_water(edit self, index: Int, water: Depths) {
+  proved require @can_hold(index, water)
+  claim 0 <= index < @water.size and @water == (old @water).with_item_at(index, water)
+
   changed = @water_in(index).differs_from(water)
   if changed != 0 { @change_water(index, water, changed) }
 }
 
 // Sets a row's water, given the lanes that have changed. There has to be at least one.
 pub inline fn Grid.change_water(edit self, index: Int, water: Depths, changed: u64) {
+  proved require @can_hold(index, water)
+  claim 0 <= index < @water.size and @water == (old @water).with_item_at(index, water)
+
   @store_water(index, water, changed)
   @wake_above(index, changed)
 }
 
 // The same, for water that has fallen from the row above, which has woken that row already.
 pub inline fn Grid.catch_water(edit self, index: Int, water: Depths, changed: u64) {
+  proved require @can_hold(index, water)
+  claim 0 <= index < @water.size and @water == (old @water).with_item_at(index, water)
+
   @store_water(index, water, changed)
 }
 
 inline fn Grid.store_water(edit self, index: Int, water: Depths, changed: u64) {
+  proved require @can_hold(index, water)
+  claim 0 <= index < @water.size and @water == (old @water).with_item_at(index, water)
+
   if not @log.has(index) {
     if @wetness[index >> 6] is not :wet { @mark_wet(index >> 6) }
     @log.add(index, @water_in(index))
   }
 
   @rows[index].water = water
+  @water = proof_only(@water.with_item_at(index, water))
   @note_brim(index)
   @stir(index, changed)
 }

@@ -1,5 +1,5 @@
 // Positions in the world, and where each one is stored.
-import ./depths { Lane, all_lanes, lane_bit }
+import ./depths { Lane, all_lanes, has_lane, lane_bit }
 
 pub table Side | dx: Int | dy: Int | dz: Int {
   east         | 1       | 0       | 0
@@ -147,6 +147,9 @@ pub type Layout {
   pub readonly y_stride: Rows,
   pub readonly tile_count: Rows,
 }
+  claim @length < @x_stride, @x_stride % 2 == 0
+  claim @y_stride == @x_stride * (@width / 64 + 1), @x_stride <= @y_stride
+  claim @y_stride * (@height + 2) <= @tile_count * 64
 
 // Returns none if a size isn't positive, or the rows can't be numbered in 32 bits.
 pub fn Layout.of(width: Int, height: Int, length: Int) -> Layout? {
@@ -178,6 +181,18 @@ pub fn Layout.recycle<Item: Owned>(self, edit rows: List<Item>) {
 
 pub fn Layout.has(self, cell: Cell) -> Bool {
   0 <= cell.x < @width and 0 <= cell.y < @height and 0 <= cell.z < @length
+}
+
+// Whether a lane of a row is a cell of the world, and not padding.
+pub spec fn Layout.is_cell(self, row: Int, lane: Int) -> Bool {
+  opaque
+  1 <= row / @y_stride <= @height
+    and row % @y_stride % @x_stride < @length
+    and row % @y_stride / @x_stride * 64 + lane < @width
+}
+
+pub spec fn Layout.stores(self, row: Int, lanes: u64) -> Bool {
+  every lane in 0..64 { not has_lane(lanes, lane) or @is_cell(row, lane) }
 }
 
 pub fn Layout.row_of(self, cell: Cell) -> Int {
@@ -221,24 +236,45 @@ pub inline fn Layout.visit_other_rows(self, row: Int, faces: Faces, visit: fn(Sp
 pub inline fn Layout.visit_spans(self, area: Area, visit: fn(Span)) {
   require @has(area.low), @has(area.high)
 
-  (first, last) = (@row_of(area.low), @row_of(area.high))
-  first_lanes = all_lanes <<% lane_of(area.low)
-  last_lanes = all_lanes >> (63 - lane_of(area.high))
-  (blocks, rows) = ((area.high.x >> 6) - (area.low.x >> 6), area.high.z - area.low.z)
-  var corner = first
-  while corner <= last {
-    if blocks == 0 and rows == 0 {
-      visit(Span { row: corner, lanes: first_lanes & last_lanes })
-    } else {
-      for block in 0..=blocks {
-        var lanes = all_lanes
-        if block == 0 { lanes &= first_lanes }
-        if block == blocks { lanes &= last_lanes }
-        start = corner + block * @x_stride
-        for row in start..=start + rows { visit(Span { row, lanes }) }
-      }
-    }
-
-    corner += @y_stride
+  (low, high) = (area.low, area.high)
+  (first, last) = (low.x >> 6, high.x >> 6)
+  (first_lanes, last_lanes) = (all_lanes <<% lane_of(low), all_lanes >> (63 - lane_of(high)))
+  if first == last and low.z == high.z {
+    for y in low.y..=high.y { visit(@span_at(y, first, low.z, first_lanes & last_lanes)) }
+    return
   }
+
+  for y in low.y..=high.y {
+    for block in first..=last {
+      var lanes = all_lanes
+      if block == first { lanes &= first_lanes }
+      if block == last { lanes &= last_lanes }
+      for z in low.z..=high.z { visit(@span_at(y, block, z, lanes)) }
+    }
+  }
+}
+
+// Some cells of the row that starts at an x of 64 * `block`.
+inline fn Layout.span_at(self, y: Int, block: Int, z: Int, lanes: u64) -> Span {
+  spec is_row = 0 <= y < @height and 0 <= block <= @width / 64 and 0 <= z < @length
+
+  claim if is_row and every lane in 0..64 {
+    if has_lane(lanes, lane) { block * 64 + lane < @width }
+  } {
+    @stores(result.row, result.lanes)
+  }
+
+  row = (y + 1) * @y_stride + block * @x_stride + z
+  proof if is_row {
+    prove block * @x_stride <= (@width / 64) * @x_stride
+    divides(row, @y_stride, y + 1, block * @x_stride + z)
+    divides(row % @y_stride, @x_stride, block, z)
+  }
+
+  Span { row, lanes }
+}
+
+proof fn divides(number: Int, divisor: Int, quotient: Int, rest: Int) {
+  require number == quotient * divisor + rest, quotient >= 0, 0 <= rest < divisor
+  claim number / divisor == quotient, number % divisor == rest
 }
