@@ -1,5 +1,6 @@
 // The depths of a row of 64 cells, kept as three bit planes, and the arithmetic that moves water in
 // all 64 at once. A cell's place in its row is its lane, and a set of lanes is a u64.
+part proofs/amounts
 
 // How much water a cell holds, in sevenths of a block.
 pub type Depth = Int where 0 <= it <= full_depth
@@ -50,6 +51,16 @@ pub inline fn Depths.at(self, lane: Lane) -> Depth {
 
 pub inline fn Depths.total(self) -> Int {
   @ones.count_ones() + 2 * @twos.count_ones() + 4 * @fours.count_ones()
+}
+
+// All the water in these lanes.
+pub spec fn Depths.amount_in(self, lanes: u64) -> Int {
+  opaque
+  range_list(0, 64).sum(lane => @part_at(lanes, lane))
+}
+
+pub spec fn Depths.part_at(self, lanes: u64, lane: Int) -> Int {
+  if 0 <= lane < 64 and has_lane(lanes, lane) { @at(lane) } else { 0 }
 }
 
 pub inline fn Depths.wet(self) -> u64 {
@@ -173,6 +184,7 @@ pub inline fn fall(upper: Depths, lower: Depths, open: u64) -> Fall {
   claim result.fallen.wet() == (upper.wet() & open & ~lower.full())
   claim result.lower.wet() == (lower.wet() | result.fallen.wet())
   claim (result.upper.wet() & ~upper.wet()) == 0
+  claim if result.fallen.wet() == 0 { result.upper == upper and result.lower == lower }
 
   fallen = upper.at_most(lower.room()).only(open)
   Fall { upper: upper.minus(fallen), lower: lower.plus(fallen), fallen }
@@ -270,6 +282,14 @@ pub inline fn ripple(row: Depths, pairs: u64, gives: u64) -> Ripple {
 
   claim (result.row.differs_from(row) & ~(pairs | (pairs <<% 1))) == 0
 
+  claim every counted: u64 {
+    if ((counted ^ (counted >> 1)) & pairs) == 0 {
+      result.row.amount_in(counted) == row.amount_in(counted)
+    }
+  } by {
+    pairs_keep_amount(row, result.row, pairs, counted, 64)
+  }
+
   shared = share(row, row.shifted_down(1), pairs & gives, pairs & (gives >> 1))
   Ripple {
     row: row.only(~(pairs | (pairs <<% 1)))
@@ -283,6 +303,13 @@ pub inline fn ripple(row: Depths, pairs: u64, gives: u64) -> Ripple {
 // Each lane of `open` shares with the lane after it: first the even ones, and then the odd ones.
 pub inline fn spread(row: Depths, open: u64, gives: u64) -> Ripple {
   claim (result.row.differs_from(row) & ~(open | (open <<% 1))) == 0
+
+  // A set of lanes keeps its water, unless an open face leads out of it.
+  claim every counted: u64 {
+    if ((counted ^ (counted >> 1)) & open) == 0 {
+      result.row.amount_in(counted) == row.amount_in(counted)
+    }
+  }
 
   even = ripple(row, open & even_lanes, gives)
   odd = ripple(even.row, open & odd_lanes, gives)

@@ -14,7 +14,11 @@ pub type Fittings { by_row: RowMap<Fitted> }
 
 pub fn Fittings.new(tile_count: Size) -> Fittings { Fittings { by_row: RowMap.new(tile_count) } }
 
-pub inline fn Fittings.has_row(self, row: Int) -> Bool { @by_row.has(row) }
+pub inline fn Fittings.has_row(self, row: Int) -> Bool {
+  claim result or @shut_faces(row) == Faces {}
+
+  @by_row.has(row)
+}
 
 pub inline fn Fittings.rows_in(self, tile: Int) -> u64 { @by_row.rows_in(tile) }
 
@@ -27,7 +31,14 @@ pub inline fn Fittings.taken(self, row: Int) -> Faces {
   if @has_row(row) { @by_row.at(row).taken } else { Faces {} }
 }
 
+pub spec fn Fittings.shut_faces(self, row: Int) -> Faces {
+  opaque
+  if @by_row.find(row) is some(fitted) { fitted.shut } else { Faces {} }
+}
+
 pub inline fn Fittings.shut(self, row: Int) -> Faces {
+  claim result == @shut_faces(row)
+
   if @has_row(row) { @by_row.at(row).shut } else { Faces {} }
 }
 

@@ -11,6 +11,7 @@ import ./depths {
 }
 import ./grid { Grid }
 import ./layout { Faces, Span }
+import ./rules
 
 // The rows of one layer. In a short world, its first and last tiles have other rows too.
 data Layer { first_tile: Int, tiles_end: Int, first_rows: u64, last_rows: u64 }
@@ -29,11 +30,21 @@ inline fn Layer.rows_in(self, tile: Int) -> u64 {
     & (if tile == @tiles_end - 1 { @last_rows } else { all_lanes })
 }
 
+// What every part of this pass keeps to.
+spec fn has_flowed(before: Grid, after: Grid) -> Bool {
+  before.terrain().is_watertight(before.water, after.water)
+}
+
 // Returns how many rows it visited.
 pub simd fn run(edit grid: Grid) -> Int {
+  // No water falls or spreads through a block or a closed gate.
+  claim grid.terrain().is_watertight(old grid.water, grid.water)
+
   grid.start_step()
   var visited = 0, end = 0
   while grid.awake.first_tile_in(end >> 6, grid.layout.tile_count) is some(tile) {
+    invariant has_flowed(old grid, grid)
+
     rows = grid.awake.rows_in(tile) & (all_lanes <<% max(end - tile * 64, 0))
     if rows == 0 {
       end = tile * 64 + 64
@@ -69,9 +80,13 @@ inline fn prefetch_layer(grid: Grid, layer: Layer) {
 }
 
 simd fn flow_within_rows(edit grid: Grid, layer: Layer) -> Int {
+  claim has_flowed(old grid, grid)
+
   var from = layer.first_tile, visited = 0
   is_tiled = grid.layout.is_tiled()
   while grid.awake.first_tile_in(from, layer.tiles_end) is some(tile) {
+    invariant has_flowed(old grid, grid)
+
     from = tile + 1
     rows = grid.awake.rows_in(tile) & layer.rows_in(tile)
     visited += rows.count_ones()
@@ -82,7 +97,11 @@ simd fn flow_within_rows(edit grid: Grid, layer: Layer) -> Int {
       still = grid.brimming_rows(tile) & grid.brimming_rows(tile - (grid.layout.y_stride >> 6))
     }
 
-    visit_bits(rows & ~still, bit => flow_within_row(edit grid, tile * 64 + bit))
+    visit_bits(rows & ~still, bit => {
+      invariant has_flowed(old grid, grid)
+
+      flow_within_row(edit grid, tile * 64 + bit)
+    })
   }
 
   visited
@@ -90,6 +109,8 @@ simd fn flow_within_rows(edit grid: Grid, layer: Layer) -> Int {
 
 // Lets a row's water fall, and then shares what's left along x.
 inline fn flow_within_row(edit grid: Grid, index: Int) {
+  claim has_flowed(old grid, grid)
+
   (upper, hollow) = (grid.water_in(index), grid.hollow_in(index))
   if upper.wet() == 0 { return }
   below = index - grid.layout.y_stride
@@ -99,11 +120,22 @@ inline fn flow_within_row(edit grid: Grid, index: Int) {
   open_east = hollow & (hollow >> 1) & ~shut.east
   dropped = fall(upper, grid.water_in(below), open_down)
   fell = dropped.fallen.wet()
+  proof rules.rows_trade(
+    grid.terrain(),
+    grid.water,
+    index,
+    :down,
+    below,
+    dropped.upper,
+    dropped.lower,
+  )
+  spec fallen = grid.water.with_item_at(index, dropped.upper).with_item_at(below, dropped.lower)
 
   var water = dropped.upper
   if (water.far_from(water.shifted_down(1)) & open_east) != 0 {
     shared = spread(water, open_east, gives: ~open_down | dropped.lower.full())
     proof stays_within(water, shared.row, hollow)
+    proof rules.row_spreads(grid.terrain(), fallen, index, shared.row, open_east)
     water = shared.row
     if has_fittings {
       grid.record(index, :east, shared.forward)
@@ -111,11 +143,14 @@ inline fn flow_within_row(edit grid: Grid, index: Int) {
     }
   }
 
+  prove grid.terrain().is_watertight(grid.water, fallen.with_item_at(index, water))
+  prove fell != 0 or fallen == grid.water
   changed = fell | water.differs_from(dropped.upper)
   if changed == 0 { return }
   grid.change_water(index, water, changed)
   if fell == 0 { return }
   grid.catch_water(below, dropped.lower, fell)
+  prove grid.water == fallen.with_item_at(index, water)
   if has_fittings { grid.record(index, :down, dropped.fallen) }
   whole = dropped.fallen.full()
   if whole != 0 { grid.free_falling.push(Span { row: index, lanes: whole }) }
@@ -124,8 +159,12 @@ inline fn flow_within_row(edit grid: Grid, index: Int) {
 // Shares between the last cell of a row and the first of the next, which ends the odd round on x.
 // Nothing can move there unless one of the two has woken its row.
 simd fn share_across_seams(edit grid: Grid, layer: Layer) {
+  claim has_flowed(old grid, grid)
+
   var from = layer.first_tile
   while grid.awake.first_tile_in(from, layer.tiles_end) is some(tile) {
+    invariant has_flowed(old grid, grid)
+
     from = tile + 1
     var ahead = layer.rows_in(tile)
     if grid.layout.is_tiled() {
@@ -136,6 +175,8 @@ simd fn share_across_seams(edit grid: Grid, layer: Layer) {
     }
 
     loop {
+      invariant has_flowed(old grid, grid)
+
       rows = grid.awake.edge_rows_in(tile) & ahead
       if rows == 0 { break }
       ahead &= ~(rows ^ (rows - 1))
@@ -152,6 +193,9 @@ simd fn share_across_seams(edit grid: Grid, layer: Layer) {
 }
 
 inline fn share_across_seam(edit grid: Grid, west: Int, east: Int) {
+  proved require east == west + grid.layout.x_stride
+  claim has_flowed(old grid, grid)
+
   if grid.is_brimming(west) and grid.is_brimming(east) { return }
   (first, second) = (grid.water_in(west), grid.water_in(east))
   open = (grid.hollow_in(west) >> 63) & grid.hollow_in(east)
@@ -163,6 +207,7 @@ inline fn share_across_seam(edit grid: Grid, west: Int, east: Int) {
   proof has_both_ends(grid.hollow[west], grid.hollow[east], first.shifted_down(63).far_from(second))
   proof stays_within(first, result.first, grid.hollow[west])
   proof stays_within(second, result.second, grid.hollow[east])
+  proof rules.ends_trade(grid.terrain(), grid.water, west, east, result.first, result.second)
   grid.change_water(west, result.first, u64(1) << 63)
   grid.change_water(east, result.second, 1)
   grid.record(west, :east, result.forward)
@@ -171,9 +216,13 @@ inline fn share_across_seam(edit grid: Grid, west: Int, east: Int) {
 
 // Shares between each row whose z has this parity and the row to its south.
 simd fn share_along_z(edit grid: Grid, layer: Layer, parity: Int) {
+  claim has_flowed(old grid, grid)
+
   north_rows = if parity == 0 { even_lanes } else { ~even_lanes }
   var from = layer.first_tile
   while grid.awake.first_tile_in(from, layer.tiles_end) is some(tile) {
+    invariant has_flowed(old grid, grid)
+
     from = tile + 1
     rows = grid.awake.rows_in(tile) & layer.rows_in(tile)
     brimming = grid.brimming_rows(tile)
@@ -181,12 +230,16 @@ simd fn share_along_z(edit grid: Grid, layer: Layer, parity: Int) {
 
     // A pair that spans two tiles may come up twice, but then it has nothing left to share.
     visit_bits(rows & ~full_pairs & ~(((rows & north_rows) | full_pairs) <<% 1), bit => {
+      invariant has_flowed(old grid, grid)
+
       share_with_south(edit grid, tile * 64 + bit - ((bit ^ parity) & 1))
     })
   }
 }
 
 inline fn share_with_south(edit grid: Grid, north: Int) {
+  claim has_flowed(old grid, grid)
+
   south = north + 1
   (first, second) = (grid.water_in(north), grid.water_in(south))
   var open = grid.hollow_in(north) & grid.hollow_in(south)
@@ -195,6 +248,15 @@ inline fn share_with_south(edit grid: Grid, north: Int) {
   result = share(first, second, open & grid.supported(north), open & grid.supported(south))
   changed = result.forward.wet() | result.backward.wet()
   if changed == 0 { return }
+  proof rules.rows_trade(
+    grid.terrain(),
+    grid.water,
+    north,
+    :south,
+    south,
+    result.first,
+    result.second,
+  )
   grid.change_water(north, result.first, changed)
   grid.change_water(south, result.second, changed)
   grid.record(north, :south, result.forward)

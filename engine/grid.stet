@@ -6,6 +6,7 @@ import ./depths { Depth, Depths, all_lanes, has_lane, lane_bit, set_bit }
 import ./fittings { Fitting, Fittings }
 import ./gauges { Gauges }
 import ./layout { Area, Cell, Faces, Layout, Side, Span, lane_of }
+import ./rules { Terrain }
 import ./shapes { Shapes }
 import ./sleepers { Sleepers }
 
@@ -58,6 +59,10 @@ pub type Grid {
   claim every index in 0..@water.size {
     if @water[index].wet() != 0 or @log.lists(index) { @wetness[index >> 6] is :wet }
   }
+
+pub spec fn Grid.terrain(self) -> Terrain {
+  Terrain { layout: @layout, hollow: @hollow, fittings: @fittings }
+}
 
 // Whether everything around the world is solid, so that all the water is in its cells.
 pub spec fn Grid.is_walled(self) -> Bool {

@@ -20,6 +20,11 @@ inline fn RowMap.rank(self, row: Int) -> Int {
   (@rows_in(row >> 6) & (lane_bit(row & 63) - 1)).count_ones()
 }
 
+pub spec fn RowMap.find(self, row: Int) -> Value? {
+  if not (0 <= row < min(@rows.size, @values.size) * 64 and @has(row)) { return none }
+  @values[row >> 6].get(@rank(row))
+}
+
 // The value of a row that has one.
 pub inline fn RowMap.at(self, row: Int) -> edit Value {
   require @has(row)

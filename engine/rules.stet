@@ -1,0 +1,55 @@
+// The words that the claims about the whole world are written in. None of this is built.
+//
+// A world's water is a list with the depths of each row.
+part proofs/regions
+
+import ./depths { Depths, Lane, all_lanes, has_lane, lane_bit }
+import ./fittings { Fittings }
+import ./layout { Layout, Side }
+
+// Where a cell is stored.
+pub spec data Spot { row: Int, lane: Lane }
+
+// Everything about a world that a step leaves alone.
+pub spec data Terrain { layout: Layout, hollow: List<u64>, fittings: Fittings }
+
+// A set of cells is a list with the lanes that it has in each row.
+pub spec fn lanes_of(cells: [u64], row: Int) -> u64 { cells.get(row) else 0 }
+
+pub spec fn Spot.is_in(self, cells: [u64]) -> Bool { has_lane(lanes_of(cells, @row), @lane) }
+
+pub spec fn Terrain.beside(self, spot: Spot, side: Side) -> Spot {
+  if side is :east and spot.lane == 63 { return Spot { row: spot.row + @layout.x_stride, lane: 0 } }
+  if side is :west and spot.lane == 0 { return Spot { row: spot.row - @layout.x_stride, lane: 63 } }
+  Spot { row: spot.row + side.dy * @layout.y_stride + side.dz, lane: spot.lane + side.dx }
+}
+
+// Whether a cell's face has no block on either side, and no closed gate or pump on it.
+pub spec fn Terrain.is_open(self, spot: Spot, side: Side) -> Bool {
+  spot.is_in(@hollow)
+    and @beside(spot, side).is_in(@hollow)
+    and not has_lane(@fittings.shut_faces(spot.row).on(side), spot.lane)
+}
+
+// Whether no open face leads into a set of cells, or out of it.
+pub spec fn Terrain.seals(self, region: [u64]) -> Bool {
+  opaque
+  every spot: Spot {
+    every side: Side {
+      not @is_open(spot, side) or spot.is_in(region) == @beside(spot, side).is_in(region)
+    }
+  }
+}
+
+pub spec fn amount_in(water: [Depths], region: [u64]) -> Int {
+  opaque
+  range_list(0, water.size).sum(row => water[row].amount_in(lanes_of(region, row)))
+}
+
+// Whether every region that blocks and closed gates seal off has as much water as it had.
+pub spec fn Terrain.is_watertight(self, before: [Depths], after: [Depths]) -> Bool {
+  opaque
+  every region: List<u64> {
+    not @seals(region) or amount_in(after, region) == amount_in(before, region)
+  }
+}
