@@ -80,6 +80,12 @@ pub type World {
   pub readonly work: Int = 0,
 }
   claim @grid.is_walled()
+  // No water appears or vanishes: the cells hold all that was added, less all that was removed.
+  claim @grid.total() == @added - @removed
+  // No other call moves any water.
+  claim every pub method except [pour, scoop, step, run_machines] {
+    @grid.water == old @grid.water and @added == old @added and @removed == old @removed
+  }
 
 // A world of air, whose edges hold water in. Its sizes are along x, y and z, and y is up.
 //
@@ -94,7 +100,11 @@ pub fn World.new(width: Int, height: Int, length: Int, pressure_period: Period =
 // The area that has every cell.
 pub fn World.bounds(self) -> Area { @grid.layout.whole() }
 
-pub fn World.total_water(self) -> Int { @added - @removed }
+pub fn World.total_water(self) -> Int {
+  claim result == @grid.total()
+
+  @added - @removed
+}
 
 // Returns none for a cell that's outside the world, and 0 for a block.
 pub fn World.depth_at(self, cell: Cell) -> Depth? {
@@ -125,6 +135,8 @@ pub fn World.dig(edit self, area: Area) fails Problem {
 
 // Adds `units` to each cell of an area, or as much as fits, and returns how much went in.
 pub fn World.pour(edit self, area: Area, units: Depth = full) -> Int fails Problem {
+  claim @added == old @added + (if succeeds { result } else { 0 }), @removed == old @removed
+
   @check_inside(area)
   var poured = 0
   (copy @grid.layout).visit_spans(area, span => { poured += @grid.pour(span, units) })
@@ -134,6 +146,8 @@ pub fn World.pour(edit self, area: Area, units: Depth = full) -> Int fails Probl
 
 // Takes `units` from each cell of an area, or as much as it has, and returns how much came out.
 pub fn World.scoop(edit self, area: Area, units: Depth = full) -> Int fails Problem {
+  claim @removed == old @removed + (if succeeds { result } else { 0 }), @added == old @added
+
   @check_inside(area)
   var scooped = 0
   (copy @grid.layout).visit_spans(area, span => { scooped += @grid.scoop(span, units) })

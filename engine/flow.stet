@@ -39,6 +39,9 @@ spec fn has_flowed(before: Grid, after: Grid) -> Bool {
 pub simd fn run(edit grid: Grid) -> Int {
   // No water falls or spreads through a block or a closed gate.
   claim grid.terrain().is_watertight(old grid.water, grid.water)
+  claim grid.total() == (old grid).total() by {
+    rules.watertight_keeps_total(grid.terrain(), old grid.water, grid.water)
+  }
 
   grid.start_step()
   var visited = 0, end = 0

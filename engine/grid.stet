@@ -6,7 +6,7 @@ import ./depths { Depth, Depths, all_lanes, has_lane, lane_bit, set_bit }
 import ./fittings { Fitting, Fittings }
 import ./gauges { Gauges }
 import ./layout { Area, Cell, Faces, Layout, Side, Span, lane_of }
-import ./rules { Terrain }
+import ./rules { Terrain, total_of }
 import ./shapes { Shapes }
 import ./sleepers { Sleepers }
 
@@ -64,6 +64,8 @@ pub spec fn Grid.terrain(self) -> Terrain {
   Terrain { layout: @layout, hollow: @hollow, fittings: @fittings }
 }
 
+pub spec fn Grid.total(self) -> Int { total_of(@water) }
+
 // Whether everything around the world is solid, so that all the water is in its cells.
 pub spec fn Grid.is_walled(self) -> Bool {
   every index in 0..@hollow.size { @layout.stores(index, @hollow[index]) }
@@ -71,7 +73,7 @@ pub spec fn Grid.is_walled(self) -> Bool {
 
 // A grid that has only air.
 pub fn Grid.new(layout: Layout) -> Grid {
-  claim result.is_walled()
+  claim result.is_walled(), result.total() == 0
 
   row_count = layout.tile_count * 64
   var grid = Grid {
@@ -329,18 +331,43 @@ pub fn Grid.has_water(self, area: Area) -> Bool {
 
 // Adds up to `units` to each cell that isn't a block, and returns how much that was in all.
 pub fn Grid.pour(edit self, span: Span, units: Depth) -> Int {
-  water = @water_in(span.row)
-  poured = Depths.filled(span.lanes & @hollow_in(span.row), units).at_most(water.room())
-  @set_water(span.row, water.plus(poured))
-  poured.total()
+  claim @total() == (old self).total() + result
+
+  wanted = Depths.filled(span.lanes & @hollow_in(span.row), units)
+  @add_water(span.row, wanted.at_most(@water_in(span.row).room()))
 }
 
 // Takes up to `units` from each cell, and returns how much that was in all.
 pub fn Grid.scoop(edit self, span: Span, units: Depth) -> Int {
-  water = @water_in(span.row)
-  scooped = Depths.filled(span.lanes, units).at_most(water)
-  @set_water(span.row, water.minus(scooped))
-  scooped.total()
+  claim @total() == (old self).total() - result
+
+  @take_water(span.row, Depths.filled(span.lanes, units).at_most(@water_in(span.row)))
+}
+
+// Adds water that a row has room for, and returns how much that was.
+pub inline fn Grid.add_water(edit self, index: Int, added: Depths) -> Int {
+  proved require @can_hold(index, added), @water[index].room().less_than(added) == 0
+
+  claim @water == (old @water).with_item_at(index, (old @water)[index].plus(added))
+  claim @total() == (old self).total() + result
+
+  before = @water_in(index)
+  proof depths.totals_add_up(before, added, before.plus(added))
+  @set_water(index, before.plus(added))
+  added.total()
+}
+
+// Takes water that a row has, and returns how much that was.
+pub inline fn Grid.take_water(edit self, index: Int, taken: Depths) -> Int {
+  proved require 0 <= index < @water.size, @water[index].less_than(taken) == 0
+
+  claim @water == (old @water).with_item_at(index, (old @water)[index].minus(taken))
+  claim @total() == (old self).total() - result
+
+  before = @water_in(index)
+  proof depths.totals_add_up(before.minus(taken), taken, before)
+  @set_water(index, before.minus(taken))
+  taken.total()
 }
 
 // Whether this water would be clear of a row's blocks.
@@ -348,7 +375,7 @@ pub spec fn Grid.can_hold(self, index: Int, water: Depths) -> Bool {
   0 <= index < @hollow.size and (water.wet() & ~@hollow[index]) == 0
 }
 
-pub inline fn Grid.set_water(edit self, index: Int, water: Depths) {
+inline fn Grid.set_water(edit self, index: Int, water: Depths) {
   proved require @can_hold(index, water)
   claim 0 <= index < @water.size and @water == (old @water).with_item_at(index, water)
 

@@ -44,6 +44,8 @@ fn wake(edit grid: Grid, machine: Machine) {
 }
 
 pub fn Machines.run(self, edit grid: Grid, edit pressure: Pressure) -> Outcome {
+  claim grid.total() == (old grid).total() + result.added - result.removed
+
   var outcome = Outcome {}
   grid.sleepers.start_turns()
   while grid.sleepers.next_turn() is some(device) {
@@ -71,6 +73,15 @@ fn run_machine(
   machine: Machine,
   edit outcome: Outcome,
 ) -> Int {
+  // Only a source adds water, and only a drain removes any.
+  claim outcome.added == old outcome.added + if machine.job is :source { result } else { 0 }
+  claim outcome.removed == old outcome.removed + if machine.job is :drain { result } else { 0 }
+  claim grid.total() - (old grid).total() == match machine.job {
+    :source => result
+    :drain => -result
+    :pump(_) => 0
+  }
+
   cell = grid.layout.span_of(machine.cell)
   match machine.job {
     :source => {
@@ -93,7 +104,8 @@ fn run_machine(
         outcome.work += push.work
       }
 
-      grid.scoop(cell, moved)
+      if grid.scoop(cell, moved) != moved { panic("a pump delivers no more than its intake has") }
+      moved
     }
   }
 }

@@ -33,6 +33,8 @@ pub fn Pressure.new(layout: Layout) -> Pressure {
 
 // Levels each pool that has a stirred cell, or is next to one. Returns how many rows it searched.
 pub fn Pressure.run(edit self, edit grid: Grid) -> Int {
+  claim grid.total() == (old grid).total()
+
   // Every pool is found before any water moves, so that none of it moves twice.
   @survey.find_pools(edit grid, edit @trail)
   grid.forget_stirred()
@@ -58,11 +60,15 @@ pub data Push { units: Int, work: Int }
 // Forces up to `units` of new water into the pool of a full cell. It comes out at the nearest
 // openings, however high they are.
 pub simd fn Pressure.push(edit self, edit grid: Grid, pump: Int, cell: Span, units: Int) -> Push {
+  claim grid.total() == (old grid).total() + result.units
+
   work = @room.run(edit grid, edit @trail, pump, cell, units)
   @vacant.count_vacant(grid, @room.openings(), grid.layout.height)
-  delivered = min(units, @vacant.total())
-  if delivered > 0 {
-    raise_openings(edit grid, edit @trail.routes, @room.openings(), @vacant.lowest(delivered))
+  fitting = min(units, @vacant.total())
+  var delivered = 0
+  if fitting > 0 {
+    delivered =
+      raise_openings(edit grid, edit @trail.routes, @room.openings(), @vacant.lowest(fitting))
   }
 
   @trail.routes.report(edit grid.gauges)
@@ -73,6 +79,8 @@ pub fn Pressure.forget_pump(edit self, pump: Int) { @room.forget(pump) }
 
 // No cell gives more than it holds or takes more than fits, so a level moves by one block at most.
 simd fn Pressure.level(edit self, edit grid: Grid, pool: Pool) {
+  claim grid.total() == (old grid).total()
+
   if pool.lowest_opening > pool.highest_surface { return }
   surfaces = @survey.surfaces[pool.first_surface..pool.surfaces_end]
   openings = @survey.openings[pool.first_opening..pool.openings_end]
@@ -80,13 +88,24 @@ simd fn Pressure.level(edit self, edit grid: Grid, pool: Pool) {
   @vacant.count_vacant(grid, openings, pool.highest_surface)
   units = units_that_can_drop(@filled, @vacant)
   if units == 0 { return }
-  lower_surfaces(edit grid, edit @trail.routes, surfaces, @filled.highest(units))
-  raise_openings(edit grid, edit @trail.routes, openings, @vacant.lowest(units))
+  given = lower_surfaces(edit grid, edit @trail.routes, surfaces, @filled.highest(units))
+  taken = raise_openings(edit grid, edit @trail.routes, openings, @vacant.lowest(units))
+
+  // They could only differ if the search or the tallies were wrong, and those aren't proved.
+  if taken != given { panic("a pool's openings take what its surfaces give") }
 }
 
-simd fn lower_surfaces(edit grid: Grid, edit routes: Routes, surfaces: [Patch], limit: Limit) {
+// Returns how many units it took.
+simd fn lower_surfaces(
+  edit grid: Grid,
+  edit routes: Routes,
+  surfaces: [Patch],
+  limit: Limit,
+) -> Int {
+  claim grid.total() == (old grid).total() - result
+
   (y, slot) = (limit.slot / full_depth, limit.slot % full_depth)
-  var left = limit.count
+  var left = limit.count, moved = 0
   for patch in surfaces {
     if patch.y < y { continue }
     before = grid.water_in(patch.row)
@@ -101,14 +120,25 @@ simd fn lower_surfaces(edit grid: Grid, edit routes: Routes, surfaces: [Patch], 
       given = before.minus(kept).only(deep)
     }
 
-    grid.set_water(patch.row, before.minus(given))
-    routes.add_gain(patch.zone, -given.total())
+    units = grid.take_water(patch.row, given)
+    routes.add_gain(patch.zone, -units)
+    moved += units
   }
+
+  moved
 }
 
-simd fn raise_openings(edit grid: Grid, edit routes: Routes, openings: [Patch], limit: Limit) {
+// Returns how many units it added.
+simd fn raise_openings(
+  edit grid: Grid,
+  edit routes: Routes,
+  openings: [Patch],
+  limit: Limit,
+) -> Int {
+  claim grid.total() == (old grid).total() + result
+
   (y, slot) = (limit.slot / full_depth, limit.slot % full_depth)
-  var left = limit.count
+  var left = limit.count, moved = 0
   for patch in openings {
     if patch.y > y { continue }
     (before, lanes) = (grid.water_in(patch.row), patch.lanes & grid.hollow_in(patch.row))
@@ -123,9 +153,12 @@ simd fn raise_openings(edit grid: Grid, edit routes: Routes, openings: [Patch], 
       taken = wanted.minus(before).only(shallow)
     }
 
-    grid.set_water(patch.row, before.plus(taken))
-    routes.add_gain(patch.zone, taken.total())
+    units = grid.add_water(patch.row, taken)
+    routes.add_gain(patch.zone, units)
+    moved += units
   }
+
+  moved
 }
 
 // The lowest `count` of these lanes, or all of them if there are no more than that.

@@ -53,3 +53,8 @@ pub spec fn Terrain.is_watertight(self, before: [Depths], after: [Depths]) -> Bo
     not @seals(region) or amount_in(after, region) == amount_in(before, region)
   }
 }
+
+pub spec fn total_of(water: [Depths]) -> Int {
+  opaque
+  water.sum(row => row.total())
+}

@@ -75,3 +75,12 @@ proof fn pairs_keep_amount(before: Depths, after: Depths, pairs: u64, counted: u
     }
   }
 }
+
+pub proof fn totals_add_up(a: Depths, b: Depths, sum: Depths) {
+  require every lane in 0..64 { sum.at(lane) == a.at(lane) + b.at(lane) }
+  claim sum.total() == a.total() + b.total()
+
+  total_is_amount(a)
+  total_is_amount(b)
+  total_is_amount(sum)
+}

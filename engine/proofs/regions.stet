@@ -129,3 +129,26 @@ pub proof fn ends_trade(
     amount_with_row(water.with_item_at(west, new_west), region, east, new_east)
   }
 }
+
+// The whole world is a sealed region.
+pub proof fn watertight_keeps_total(terrain: Terrain, before: [Depths], after: [Depths]) {
+  require terrain.is_watertight(before, after)
+  require before.size == terrain.hollow.size, after.size == before.size, before.size < 1 << 48
+  claim total_of(after) == total_of(before)
+
+  everywhere = List.filled(before.size, all_lanes)
+  prove terrain.seals(everywhere)
+  total_is_amount_everywhere(before, everywhere)
+  total_is_amount_everywhere(after, everywhere)
+}
+
+proof fn total_is_amount_everywhere(water: [Depths], everywhere: [u64]) {
+  require every row in 0..water.size { lanes_of(everywhere, row) == all_lanes }
+  claim total_of(water) == amount_in(water, everywhere)
+
+  prove every row in 0..water.size {
+    water[row].total() == water[row].amount_in(lanes_of(everywhere, row))
+  } by {
+    depths.total_is_amount(water[row])
+  }
+}
