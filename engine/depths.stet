@@ -63,6 +63,27 @@ pub spec fn Depths.part_at(self, lanes: u64, lane: Int) -> Int {
   if 0 <= lane < 64 and has_lane(lanes, lane) { @at(lane) } else { 0 }
 }
 
+pub spec fn Depths.deepest(self) -> Int {
+  opaque
+
+  claim 0 <= result <= 7
+  claim every lane in 0..64 { @at(lane) <= result }
+  claim any lane in 0..64 { @at(lane) == result }
+
+  @deepest_before(64)
+}
+
+spec fn Depths.deepest_before(self, end: Int) -> Int {
+  require 1 <= end <= 64
+  claim every lane in 0..end { @at(lane) <= result }
+  claim any lane in 0..end { @at(lane) == result }
+
+  if end == 1 { @at(0) } else { max(@deepest_before(end - 1), @at(end - 1)) }
+}
+
+// Whether none of the row's water is more than this far above its floor.
+pub spec fn Depths.is_under(self, height: Int) -> Bool { @deepest() <= max(height, 0) }
+
 pub inline fn Depths.wet(self) -> u64 {
   claim every lane in 0..64 { has_lane(result, lane) == (@at(lane) > 0) }
 
@@ -183,7 +204,7 @@ pub inline fn fall(upper: Depths, lower: Depths, open: u64) -> Fall {
 
   claim result.fallen.wet() == (upper.wet() & open & ~lower.full())
   claim result.lower.wet() == (lower.wet() | result.fallen.wet())
-  claim (result.upper.wet() & ~upper.wet()) == 0
+  claim (result.upper.wet() & ~upper.wet()) == 0, result.upper.deepest() <= upper.deepest()
   claim if result.fallen.wet() == 0 { result.upper == upper and result.lower == lower }
 
   fallen = upper.at_most(lower.room()).only(open)
@@ -215,6 +236,8 @@ pub inline fn share(first: Depths, second: Depths, first_gives: u64, second_give
   claim ((result.forward.wet() | result.backward.wet()) & ~(first_gives | second_gives)) == 0
   claim result.first.differs_from(first) == (result.forward.wet() | result.backward.wet())
   claim result.second.differs_from(second) == (result.forward.wet() | result.backward.wet())
+  claim max(result.first.deepest(), result.second.deepest())
+    <= max(first.deepest(), second.deepest())
 
   is_less = first.less_than(second)
   gap = first.minus(second)
@@ -248,6 +271,7 @@ pub inline fn share_ends(west: Depths, east: Depths, west_gives: Bool, east_give
   claim result.first.differs_from(west) == if flow == 0 { u64(0) } else { lane_bit(63) }
   claim result.second.differs_from(east) == if flow == 0 { u64(0) } else { lane_bit(0) }
   claim ((result.forward.wet() | result.backward.wet()) == 0) == (flow == 0)
+  claim max(result.first.deepest(), result.second.deepest()) <= max(west.deepest(), east.deepest())
 
   shared = share(west.shifted_down(63), east, u64(west_gives), u64(east_gives))
   Share {
@@ -281,6 +305,7 @@ pub inline fn ripple(row: Depths, pairs: u64, gives: u64) -> Ripple {
   }
 
   claim (result.row.differs_from(row) & ~(pairs | (pairs <<% 1))) == 0
+  claim result.row.deepest() <= row.deepest()
 
   claim every counted: u64 {
     if ((counted ^ (counted >> 1)) & pairs) == 0 {
@@ -303,6 +328,7 @@ pub inline fn ripple(row: Depths, pairs: u64, gives: u64) -> Ripple {
 // Each lane of `open` shares with the lane after it: first the even ones, and then the odd ones.
 pub inline fn spread(row: Depths, open: u64, gives: u64) -> Ripple {
   claim (result.row.differs_from(row) & ~(open | (open <<% 1))) == 0
+  claim result.row.deepest() <= row.deepest()
 
   // A set of lanes keeps its water, unless an open face leads out of it.
   claim every counted: u64 {

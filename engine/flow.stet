@@ -33,12 +33,14 @@ inline fn Layer.rows_in(self, tile: Int) -> u64 {
 // What every part of this pass keeps to.
 spec fn has_flowed(before: Grid, after: Grid) -> Bool {
   before.terrain().is_watertight(before.water, after.water)
+    and (not before.is_walled() or rules.is_no_higher(before.layout, before.water, after.water))
 }
 
 // Returns how many rows it visited.
 pub simd fn run(edit grid: Grid) -> Int {
   // No water falls or spreads through a block or a closed gate.
   claim grid.terrain().is_watertight(old grid.water, grid.water)
+  claim if grid.is_walled() { rules.is_no_higher(grid.layout, old grid.water, grid.water) }
   claim grid.total() == (old grid).total() by {
     rules.watertight_keeps_total(grid.terrain(), old grid.water, grid.water)
   }
@@ -132,6 +134,7 @@ inline fn flow_within_row(edit grid: Grid, index: Int) {
     dropped.upper,
     dropped.lower,
   )
+  proof rules.row_falls(grid.layout, grid.water, index, dropped.upper, dropped.lower)
   spec fallen = grid.water.with_item_at(index, dropped.upper).with_item_at(below, dropped.lower)
 
   var water = dropped.upper
@@ -139,6 +142,7 @@ inline fn flow_within_row(edit grid: Grid, index: Int) {
     shared = spread(water, open_east, gives: ~open_down | dropped.lower.full())
     proof stays_within(water, shared.row, hollow)
     proof rules.row_spreads(grid.terrain(), fallen, index, shared.row, open_east)
+    proof rules.row_sinks(grid.layout, fallen, index, shared.row)
     water = shared.row
     if has_fittings {
       grid.record(index, :east, shared.forward)
@@ -147,6 +151,7 @@ inline fn flow_within_row(edit grid: Grid, index: Int) {
   }
 
   prove grid.terrain().is_watertight(grid.water, fallen.with_item_at(index, water))
+  prove rules.is_no_higher(grid.layout, grid.water, fallen.with_item_at(index, water))
   prove fell != 0 or fallen == grid.water
   changed = fell | water.differs_from(dropped.upper)
   if changed == 0 { return }
@@ -211,6 +216,8 @@ inline fn share_across_seam(edit grid: Grid, west: Int, east: Int) {
   proof stays_within(first, result.first, grid.hollow[west])
   proof stays_within(second, result.second, grid.hollow[east])
   proof rules.ends_trade(grid.terrain(), grid.water, west, east, result.first, result.second)
+  proof rules.neighbors_are_level(grid.terrain(), west)
+  proof rules.rows_level(grid.layout, grid.water, west, east, result.first, result.second)
   grid.change_water(west, result.first, u64(1) << 63)
   grid.change_water(east, result.second, 1)
   grid.record(west, :east, result.forward)
@@ -260,6 +267,8 @@ inline fn share_with_south(edit grid: Grid, north: Int) {
     result.first,
     result.second,
   )
+  proof rules.neighbors_are_level(grid.terrain(), north)
+  proof rules.rows_level(grid.layout, grid.water, north, south, result.first, result.second)
   grid.change_water(north, result.first, changed)
   grid.change_water(south, result.second, changed)
   grid.record(north, :south, result.forward)

@@ -66,10 +66,7 @@ pub spec fn Grid.terrain(self) -> Terrain {
 
 pub spec fn Grid.total(self) -> Int { total_of(@water) }
 
-// Whether everything around the world is solid, so that all the water is in its cells.
-pub spec fn Grid.is_walled(self) -> Bool {
-  every index in 0..@hollow.size { @layout.stores(index, @hollow[index]) }
-}
+pub spec fn Grid.is_walled(self) -> Bool { @terrain().is_walled() }
 
 // A grid that has only air.
 pub fn Grid.new(layout: Layout) -> Grid {
@@ -192,6 +189,9 @@ pub fn Grid.build(edit self, area: Area) {
 
 inline fn Grid.set_hollow(edit self, index: Int, hollow: u64) {
   claim 0 <= index < @hollow.size and @hollow == (old @hollow).with_item_at(index, hollow)
+  claim if (old self).is_walled() and @layout.stores(index, hollow & ~(old @hollow)[index]) {
+    @is_walled()
+  }
 
   if @wetness[index >> 6] is not :dry {
     @set_hollow_near_water(index, hollow)

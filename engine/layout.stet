@@ -274,7 +274,7 @@ inline fn Layout.span_at(self, y: Int, block: Int, z: Int, lanes: u64) -> Span {
   Span { row, lanes }
 }
 
-proof fn divides(number: Int, divisor: Int, quotient: Int, rest: Int) {
+pub proof fn divides(number: Int, divisor: Int, quotient: Int, rest: Int) {
   require number == quotient * divisor + rest, quotient >= 0, 0 <= rest < divisor
   claim number / divisor == quotient, number % divisor == rest
 }

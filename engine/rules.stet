@@ -1,17 +1,25 @@
 // The words that the claims about the whole world are written in. None of this is built.
 //
 // A world's water is a list with the depths of each row.
-part proofs/regions
+part proofs/heights, proofs/regions
 
 import ./depths { Depths, Lane, all_lanes, has_lane, lane_bit }
 import ./fittings { Fittings }
-import ./layout { Layout, Side }
+import ./layout { Layout, Side, divides }
 
 // Where a cell is stored.
 pub spec data Spot { row: Int, lane: Lane }
 
 // Everything about a world that a step leaves alone.
 pub spec data Terrain { layout: Layout, hollow: List<u64>, fittings: Fittings }
+
+// Whether everything around the world is solid, so that all the water is in its cells.
+pub spec fn Terrain.is_walled(self) -> Bool { is_walled(@layout, @hollow) }
+
+pub spec fn is_walled(layout: Layout, hollow: [u64]) -> Bool {
+  opaque
+  every row in 0..hollow.size { layout.stores(row, hollow[row]) }
+}
 
 // A set of cells is a list with the lanes that it has in each row.
 pub spec fn lanes_of(cells: [u64], row: Int) -> u64 { cells.get(row) else 0 }
@@ -57,4 +65,23 @@ pub spec fn Terrain.is_watertight(self, before: [Depths], after: [Depths]) -> Bo
 pub spec fn total_of(water: [Depths]) -> Int {
   opaque
   water.sum(row => row.total())
+}
+
+// The height of a row's floor, in units from the bottom of the world.
+pub spec fn floor_of(layout: Layout, row: Int) -> Int {
+  opaque
+  (row / max(layout.y_stride, 1) - 1) * 7
+}
+
+// Whether no water is above a height.
+pub spec fn is_under(layout: Layout, water: [Depths], height: Int) -> Bool {
+  every row in 0..water.size { water[row].is_under(height - floor_of(layout, row)) }
+}
+
+// Whether the highest water is no higher than it was.
+pub spec fn is_no_higher(layout: Layout, before: [Depths], after: [Depths]) -> Bool {
+  opaque
+  every height: Int {
+    not is_under(layout, before, height) or is_under(layout, after, height)
+  }
 }

@@ -1,3 +1,4 @@
+// Lemmas for showing that each move keeps the water of every sealed region.
 part of rules
 
 proof fn amount_with_row(water: [Depths], region: [u64], row: Int, new: Depths) {
