@@ -14,6 +14,7 @@ import ./engine/grid { Grid }
 import ./engine/layout { Layout, lane_of }
 import ./engine/machines { Machine, Machines }
 import ./engine/pressure { Pressure }
+import ./engine/rules { is_no_higher }
 import ./engine/slots { Handle, Slots }
 
 pub type Cell = layout.Cell
@@ -79,7 +80,7 @@ pub type World {
   // cost.
   pub readonly work: Int = 0,
 }
-  claim @grid.is_walled()
+  claim @grid.is_walled(), @pressure.is_clear()
   // No water appears or vanishes: the cells hold all that was added, less all that was removed.
   claim @grid.total() == @added - @removed
   // No other call moves any water.
@@ -221,6 +222,9 @@ pub fn World.step(edit self) {
   // Once everything has settled, a step only counts itself.
   claim if (old self).is_settled() { identical(self, World { ..old self, steps: old @steps + 1 }) }
 
+  // Without a pump or a source, the highest water never rises.
+  claim if @machines.are_all_drains() { is_no_higher(@grid.layout, old @grid.water, @grid.water) }
+
   @steps += 1
   if @is_settled() { return }
   @grid.gauges.start_step(@steps)
@@ -231,6 +235,8 @@ pub fn World.step(edit self) {
 
 // The first part of a step. The tests run it alone, to see where a pump has put its water.
 internal fn World.run_machines(edit self) {
+  claim if @machines.are_all_drains() { is_no_higher(@grid.layout, old @grid.water, @grid.water) }
+
   outcome = @machines.run(edit @grid, edit @pressure)
   @added += outcome.added
   @removed += outcome.removed

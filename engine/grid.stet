@@ -340,8 +340,12 @@ pub fn Grid.pour(edit self, span: Span, units: Depth) -> Int {
 // Takes up to `units` from each cell, and returns how much that was in all.
 pub fn Grid.scoop(edit self, span: Span, units: Depth) -> Int {
   claim @total() == (old self).total() - result
+  claim rules.is_no_higher(@layout, old @water, @water)
 
-  @take_water(span.row, Depths.filled(span.lanes, units).at_most(@water_in(span.row)))
+  before = @water_in(span.row)
+  scooped = Depths.filled(span.lanes, units).at_most(before)
+  proof rules.row_sinks(@layout, @water, span.row, before.minus(scooped))
+  @take_water(span.row, scooped)
 }
 
 // Adds water that a row has room for, and returns how much that was.

@@ -3,6 +3,7 @@ import ./depths { Depth }
 import ./grid { Grid }
 import ./layout { Cell, Side, Span }
 import ./pressure { Pressure }
+import ./rules { is_no_higher }
 import ./slots { Handle }
 
 pub type Job = source | drain | pump(Side)
@@ -43,12 +44,21 @@ fn wake(edit grid: Grid, machine: Machine) {
   }
 }
 
+pub spec fn Machines.are_all_drains(self) -> Bool {
+  every slot in @by_slot {
+    if slot is some(installed) { installed.machine.job is :drain } else { true }
+  }
+}
+
 pub fn Machines.run(self, edit grid: Grid, edit pressure: Pressure) -> Outcome {
   claim grid.total() == (old grid).total() + result.added - result.removed
+  claim if @are_all_drains() { is_no_higher(grid.layout, old grid.water, grid.water) }
 
   var outcome = Outcome {}
   grid.sleepers.start_turns()
   while grid.sleepers.next_turn() is some(device) {
+    invariant if @are_all_drains() { is_no_higher(grid.layout, old grid.water, grid.water) }
+
     installed = @by_slot[device.slot] else continue
     if installed.device != device { continue }
     machine = installed.machine
@@ -81,6 +91,8 @@ fn run_machine(
     :drain => -result
     :pump(_) => 0
   }
+
+  claim if machine.job is :drain { is_no_higher(grid.layout, old grid.water, grid.water) }
 
   cell = grid.layout.span_of(machine.cell)
   match machine.job {

@@ -10,7 +10,7 @@ import ./depths { all_lanes, has_lane, lane_bit }
 import ./grid { Grid }
 import ./layout { Faces, Layout, Span }
 import ./seen { Seen }
-import ./trail { Patch, Piece, Trail, patch_of }
+import ./trail { Patch, Piece, Trail, are_placed, patch_of }
 
 // A pool's parts of its Survey's lists, and the layers of its highest surface and lowest opening.
 pub data Pool {
@@ -50,6 +50,10 @@ pub type Survey {
 
 pub fn Survey.new(layout: Layout) -> Survey { Survey { chart: Chart(layout) } }
 
+pub spec fn Survey.is_placed(self, layout: Layout) -> Bool {
+  are_placed(layout, @surfaces) and are_placed(layout, @openings)
+}
+
 // Forgets every pool, and returns how many rows they took to search.
 pub fn Survey.clear(edit self) -> Int {
   @pools.clear()
@@ -60,6 +64,8 @@ pub fn Survey.clear(edit self) -> Int {
 
 // Finds each pool that has a stirred cell, or is next to one.
 pub simd fn Survey.find_pools(edit self, edit grid: Grid, edit trail: Trail) {
+  claim if (old self).is_placed(grid.layout) { @is_placed(grid.layout) }
+
   @chart.update(edit grid)
 
   // A falling column is full cells on full cells, but pressure there would spray it in mid-air.
@@ -77,6 +83,8 @@ pub simd fn Survey.find_pools(edit self, edit grid: Grid, edit trail: Trail) {
 }
 
 simd fn Survey.add_pools_around(edit self, grid: Grid, edit trail: Trail, row: Int) {
+  claim if (old self).is_placed(grid.layout) { @is_placed(grid.layout) }
+
   lanes = grid.stirred_lanes(row) & grid.hollow_in(row)
   exits = Faces.all(lanes).without(grid.fittings.shut(row))
   beside = (exits.east <<% 1) | (exits.west >> 1)
@@ -99,6 +107,8 @@ inline fn Survey.add_pools_in(edit self, grid: Grid, edit trail: Trail, span: Sp
 }
 
 fn Survey.add_pool(edit self, grid: Grid, edit trail: Trail, start: Span) {
+  claim if (old self).is_placed(grid.layout) { @is_placed(grid.layout) }
+
   (first_surface, first_opening) = (@surfaces.size, @openings.size)
   @add_zone(grid, edit trail, start)
   while trail.next_entrance() is some(entrance) { @add_zone(grid, edit trail, entrance) }
@@ -122,6 +132,8 @@ fn Survey.add_pool(edit self, grid: Grid, edit trail: Trail, start: Span) {
 
 // Finds as much of a pool as can be reached from `start` without passing a gate or a meter.
 simd fn Survey.add_zone(edit self, grid: Grid, edit trail: Trail, start: Span) {
+  claim if (old self).is_placed(grid.layout) { @is_placed(grid.layout) }
+
   trail.start_zone()
   @reach(grid, edit trail, start)
   while @tasks.pop() is some(task) {
@@ -176,6 +188,8 @@ inline fn Survey.ways_out(self, layout: Layout, seen: Seen, tile: Int) -> Faces 
 
 // Explores a simple row, or else a whole run that starts with it.
 inline fn Survey.explore_simple(edit self, grid: Grid, edit trail: Trail, row: Int) {
+  claim if (old self).is_placed(grid.layout) { @is_placed(grid.layout) }
+
   (tile, bit) = (row >> 6, row & 63)
   ways = @ways_out(grid.layout, trail.seen, tile)
   if not has_lane(ways.any(), bit) { return @add_simple_patches(grid, row, trail.zone) }
@@ -224,6 +238,8 @@ inline fn Survey.run(
   ways: Faces,
   goes_south: Bool,
 ) -> Bool {
+  claim if (old self).is_placed(grid.layout) { @is_placed(grid.layout) }
+
   (tile, bit) = (row >> 6, row & 63)
   (across, layer) = (grid.layout.x_stride >> 6, grid.layout.y_stride >> 6)
   rough = (ways.east & ~@chart.simple_rows(tile + across))
@@ -287,6 +303,8 @@ inline fn Survey.run(
 // Explores the newest ribbon's rows, from the last that was reached, up to one that leads further.
 // Returns that one, and leaves the rest as a task.
 inline fn Survey.next_in_ribbon(edit self, grid: Grid, seen: Seen, zone: u32) -> Int? {
+  claim if (old self).is_placed(grid.layout) { @is_placed(grid.layout) }
+
   ribbon = @ribbons.pop() else panic("each of these tasks has a ribbon")
   (across, layer) = (grid.layout.x_stride >> 6, grid.layout.y_stride >> 6)
   tiles = [ribbon.tile - layer, ribbon.tile + layer, ribbon.tile - across, ribbon.tile + across]
@@ -318,6 +336,8 @@ inline fn Survey.next_in_ribbon(edit self, grid: Grid, seen: Seen, zone: u32) ->
 
 // The chart usually says enough that the row itself needn't be read.
 inline fn Survey.add_simple_patches(edit self, grid: Grid, row: Int, zone: u32) {
+  claim if (old self).is_placed(grid.layout) { @is_placed(grid.layout) }
+
   tile = @chart.tile(row >> 6)
   if has_lane(tile.inner, row & 63) { return }
   patch = patch_of(grid, row, zone, all_lanes)
@@ -332,6 +352,8 @@ inline fn Survey.add_simple_patches(edit self, grid: Grid, row: Int, zone: u32) 
 
 // Records a piece's surfaces and openings, and goes on to the rows around it.
 inline fn Survey.explore(edit self, grid: Grid, edit trail: Trail, piece: Piece) {
+  claim if (old self).is_placed(grid.layout) { @is_placed(grid.layout) }
+
   @add_patches(grid, piece, trail.zone)
   if piece.reached != piece.members {
     @beside.push(Span { row: piece.row, lanes: piece.reached & ~piece.members })
@@ -348,6 +370,8 @@ inline fn Survey.explore(edit self, grid: Grid, edit trail: Trail, piece: Piece)
 }
 
 inline fn Survey.add_patches(edit self, grid: Grid, piece: Piece, zone: u32) {
+  claim if (old self).is_placed(grid.layout) { @is_placed(grid.layout) }
+
   surface = piece.members & ~grid.covered(piece.row)
   opening = piece.reached & ~grid.water_in(piece.row).full()
   if surface != 0 { @surfaces.push(patch_of(grid, piece.row, zone, surface)) }

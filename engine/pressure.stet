@@ -3,14 +3,15 @@
 //
 // A unit only ever moves to a lower slot, as engine/tally.stet counts them, so a pool can't slosh
 // forever.
-import ./depths { Depths, all_lanes, full_depth, visit_bits }
+import ./depths { Depths, all_lanes, full_depth, has_lane, visit_bits }
 import ./grid { Grid }
 import ./layout { Layout, Span }
 import ./pool { Pool, Survey }
 import ./room { RoomSearch }
 import ./routes { Routes }
-import ./tally { Limit, Tally, units_that_can_drop }
-import ./trail { Patch, Trail }
+import ./rules { gains_are_below, is_no_higher, is_under }
+import ./tally { Limit, Tally, are_under, units_that_can_drop }
+import ./trail { Patch, Trail, are_placed, covers }
 
 pub type Pressure {
   trail: Trail,
@@ -31,16 +32,36 @@ pub fn Pressure.new(layout: Layout) -> Pressure {
   }
 }
 
+pub spec fn Pressure.is_clear(self) -> Bool {
+  @survey.surfaces.is_empty() and @survey.openings.is_empty()
+}
+
 // Levels each pool that has a stirred cell, or is next to one. Returns how many rows it searched.
 pub fn Pressure.run(edit self, edit grid: Grid) -> Int {
+  proved require @is_clear()
+
+  claim @is_clear()
   claim grid.total() == (old grid).total()
+  claim is_no_higher(grid.layout, old grid.water, grid.water)
 
   // Every pool is found before any water moves, so that none of it moves twice.
   @survey.find_pools(edit grid, edit @trail)
   grid.forget_stirred()
   grid.stir_free_falling()
   @wake_machines(edit grid)
-  for at in 0..@survey.pools.size { @level(edit grid, @survey.pools[at]) }
+  for at in 0..@survey.pools.size {
+    invariant is_no_higher(grid.layout, old grid.water, grid.water)
+
+    spec before = grid
+    pool = @survey.pools[at]
+    @level(edit grid, pool)
+    proof pool_is_no_higher(
+      before,
+      grid.water,
+      part_of(@survey.surfaces, pool.first_surface, pool.surfaces_end),
+    )
+  }
+
   @trail.routes.report(edit grid.gauges)
   @trail.seen.clear()
   @survey.clear()
@@ -79,7 +100,21 @@ pub fn Pressure.forget_pump(edit self, pump: Int) { @room.forget(pump) }
 
 // No cell gives more than it holds or takes more than fits, so a level moves by one block at most.
 simd fn Pressure.level(edit self, edit grid: Grid, pool: Pool) {
+  proved require @survey.is_placed(grid.layout)
+
+  spec tops = part_of(old @survey.surfaces, pool.first_surface, pool.surfaces_end)
+  spec gaps = part_of(old @survey.openings, pool.first_opening, pool.openings_end)
+
+  // Water only leaves the pool's surfaces, and only comes out at its openings.
   claim grid.total() == (old grid).total()
+  claim only_moves(old grid.water, grid.water, from: tops, to: gaps)
+
+  // It ends up below the highest of those surfaces.
+  claim every height: Int {
+    if are_under(old grid, tops, height) {
+      gains_are_below(grid.layout, old grid.water, grid.water, height)
+    }
+  }
 
   if pool.lowest_opening > pool.highest_surface { return }
   surfaces = @survey.surfaces[pool.first_surface..pool.surfaces_end]
@@ -95,6 +130,36 @@ simd fn Pressure.level(edit self, edit grid: Grid, pool: Pool) {
   if taken != given { panic("a pool's openings take what its surfaces give") }
 }
 
+spec fn part_of(patches: [Patch], first: Int, end: Int) -> [Patch] {
+  if 0 <= first <= end <= patches.size { patches[first..end] } else { [] }
+}
+
+// Whether only cells of `from` have lost water, and only cells of `to` have gained any.
+spec fn only_moves(before: [Depths], after: [Depths], from: [Patch], to: [Patch]) -> Bool {
+  every row in 0..min(before.size, after.size) {
+    every lane in 0..64 {
+      (after[row].at(lane) >= before[row].at(lane) or covers(from, row, lane))
+        and (after[row].at(lane) <= before[row].at(lane) or covers(to, row, lane))
+    }
+  }
+}
+
+proof fn pool_is_no_higher(grid: Grid, after: [Depths], surfaces: [Patch]) {
+  require after.size == grid.water.size, are_placed(grid.layout, surfaces)
+  require every height: Int {
+    not are_under(grid, surfaces, height) or gains_are_below(grid.layout, grid.water, after, height)
+  }
+
+  claim is_no_higher(grid.layout, grid.water, after)
+
+  prove every height: Int {
+    if is_under(grid.layout, grid.water, height) { is_under(grid.layout, after, height) }
+  } by {
+    prove are_under(grid, surfaces, height)
+    rules.low_gains_stay_under(grid.layout, grid.water, after, height)
+  }
+}
+
 // Returns how many units it took.
 simd fn lower_surfaces(
   edit grid: Grid,
@@ -103,10 +168,13 @@ simd fn lower_surfaces(
   limit: Limit,
 ) -> Int {
   claim grid.total() == (old grid).total() - result
+  claim only_moves(old grid.water, grid.water, from: surfaces, to: [])
 
   (y, slot) = (limit.slot / full_depth, limit.slot % full_depth)
   var left = limit.count, moved = 0
   for patch in surfaces {
+    invariant only_moves(old grid.water, grid.water, from: surfaces, to: [])
+
     if patch.y < y { continue }
     before = grid.water_in(patch.row)
     var given = before.only(patch.lanes)
@@ -118,6 +186,11 @@ simd fn lower_surfaces(
       left -= chosen.count_ones()
       kept = Depths.filled(~chosen, slot + 1).plus(Depths.filled(chosen, slot))
       given = before.minus(kept).only(deep)
+    }
+
+    prove every lane in 0..64 {
+      before.minus(given).at(lane) == before.at(lane)
+        or (has_lane(patch.lanes, lane) and before.minus(given).at(lane) < before.at(lane))
     }
 
     units = grid.take_water(patch.row, given)
@@ -136,10 +209,19 @@ simd fn raise_openings(
   limit: Limit,
 ) -> Int {
   claim grid.total() == (old grid).total() + result
+  claim only_moves(old grid.water, grid.water, from: [], to: openings)
+  claim if are_placed(grid.layout, openings) and limit.slot >= 0 {
+    gains_are_below(grid.layout, old grid.water, grid.water, limit.slot + 2)
+  }
 
   (y, slot) = (limit.slot / full_depth, limit.slot % full_depth)
   var left = limit.count, moved = 0
   for patch in openings {
+    invariant only_moves(old grid.water, grid.water, from: [], to: openings)
+    invariant if are_placed(grid.layout, openings) and limit.slot >= 0 {
+      gains_are_below(grid.layout, old grid.water, grid.water, limit.slot + 2)
+    }
+
     if patch.y > y { continue }
     (before, lanes) = (grid.water_in(patch.row), patch.lanes & grid.hollow_in(patch.row))
     var taken = before.room().only(lanes)
@@ -151,6 +233,13 @@ simd fn raise_openings(
       left -= chosen.count_ones()
       wanted = Depths.filled(~chosen, slot).plus(Depths.filled(chosen, slot + 1))
       taken = wanted.minus(before).only(shallow)
+    }
+
+    prove every lane in 0..64 {
+      before.plus(taken).at(lane) == before.at(lane)
+        or (has_lane(patch.lanes, lane)
+          and before.at(lane) < before.plus(taken).at(lane)
+          and (patch.y < y or before.plus(taken).at(lane) <= slot + 1))
     }
 
     units = grid.add_water(patch.row, taken)

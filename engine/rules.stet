@@ -85,3 +85,18 @@ pub spec fn is_no_higher(layout: Layout, before: [Depths], after: [Depths]) -> B
     not is_under(layout, before, height) or is_under(layout, after, height)
   }
 }
+
+// Whether each cell that has gained water has its surface below a height.
+pub spec fn gains_are_below(
+  layout: Layout,
+  before: [Depths],
+  after: [Depths],
+  height: Int,
+) -> Bool {
+  every row in 0..min(before.size, after.size) {
+    every lane in 0..64 {
+      after[row].at(lane) <= before[row].at(lane)
+        or floor_of(layout, row) + after[row].at(lane) < height
+    }
+  }
+}

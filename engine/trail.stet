@@ -3,10 +3,11 @@
 // A pool is a connected set of resting cells: wet ones that have a floor or a full cell below. So
 // only full cells pass pressure up or down. Gates and meters cut it into zones, and a search
 // finishes one zone before it starts the next.
-import ./depths { Depths }
+import ./depths { Depths, Lane, full_depth, has_lane }
 import ./grid { Grid }
-import ./layout { Faces, Span }
+import ./layout { Faces, Layout, Span }
 import ./routes { Link, Routes }
+import ./rules { floor_of }
 import ./seen { Seen }
 
 // Cells of one row that a search has reached. Those that aren't members lie beside the pool.
@@ -19,6 +20,15 @@ pub inline fn Piece.is_submerged(self, water: Depths) -> Bool {
 
 // Cells of one row, at height y. The lanes may include blocks.
 pub data Patch { row: Int, y: u32, zone: u32, lanes: u64 }
+
+// Whether each patch has its row's true height.
+pub spec fn are_placed(layout: Layout, patches: [Patch]) -> Bool {
+  every patch in patches { Int(patch.y) * full_depth == floor_of(layout, patch.row) }
+}
+
+pub spec fn covers(patches: [Patch], row: Int, lane: Lane) -> Bool {
+  any patch in patches { patch.row == row and has_lane(patch.lanes, lane) }
+}
 
 // An open gate or a meter that a search has come to, and the cell on its far side.
 pub data Crossing { from: u32, to: Span, device: Int, sign: Int }
@@ -132,6 +142,8 @@ pub fn Borders.clear(edit self) {
 }
 
 pub inline fn patch_of(grid: Grid, row: Int, zone: u32, lanes: u64) -> Patch {
+  claim result.row == row, Int(result.y) * full_depth == floor_of(grid.layout, row)
+
   Patch { row, y: u32(grid.layout.y_of(row)), zone, lanes }
 }
 

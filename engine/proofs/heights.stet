@@ -70,3 +70,9 @@ pub proof fn neighbors_are_level(terrain: Terrain, row: Int) {
   prove (block + 1) * layout.x_stride <= (layout.width / 64) * layout.x_stride
   divides(row + layout.x_stride, layout.y_stride, y, in_layer + layout.x_stride)
 }
+
+pub proof fn low_gains_stay_under(layout: Layout, before: [Depths], after: [Depths], height: Int) {
+  require before.size == after.size
+  require is_under(layout, before, height), gains_are_below(layout, before, after, height)
+  claim is_under(layout, after, height)
+}
