@@ -1,6 +1,6 @@
 // The rows that a step has to visit. One that's woken is visited for the rest of that step, and all
 // of the next. They're visited in order, without reading through the world's quiet stretches.
-import ./depths { all_lanes, has_lane, lane_bit, visit_bits }
+import ./depths { Lane, all_lanes, has_lane, lane_bit, take_lowest }
 
 // A bit for each of a tile's rows. `earlier` has those that were woken before this step began, and
 // `later` those since. The rows `at_edge` were woken for their first or last lane.
@@ -8,6 +8,42 @@ data Tile { earlier: u64 = 0, later: u64 = 0, earlier_at_edge: u64 = 0, later_at
 
 // `summary` has a bit for each tile that has an awake row.
 pub type Awake { tiles: List<Tile>, summary: List<u64>, pub readonly has_later: Bool = false }
+  claim @summary.size == (@tiles.size >> 6) + 1
+  claim every at in 0..@tiles.size {
+    (@tiles[at].earlier | @tiles[at].later) == 0 or has_lane(@summary[at >> 6], at & 63)
+  }
+  claim @has_later or every at in 0..@tiles.size { @tiles[at].later == 0 }
+
+spec fn Awake.tile_of(self, row: Int) -> Tile { @tiles.get(row >> 6) else Tile {} }
+
+// Whether this step visits a row, and whether it visits the seams at its ends too.
+pub spec fn Awake.visits(self, row: Int) -> Bool {
+  has_lane(@tile_of(row).earlier | @tile_of(row).later, row & 63)
+}
+
+pub spec fn Awake.visits_ends(self, row: Int) -> Bool {
+  @visits(row) and has_lane(@tile_of(row).earlier_at_edge | @tile_of(row).later_at_edge, row & 63)
+}
+
+// Whether the next step will look at all the faces of a cell.
+pub spec fn Awake.watches(self, row: Int, lane: Lane) -> Bool {
+  opaque
+  has_lane(@tile_of(row).later, row & 63)
+    and (0 < lane < 63 or has_lane(@tile_of(row).later_at_edge, row & 63))
+}
+
+pub spec fn Awake.watches_all(self, row: Int, lanes: u64) -> Bool {
+  every lane in 0..64 { not has_lane(lanes, lane) or @watches(row, lane) }
+}
+
+// Whether nothing has gone to sleep.
+pub spec fn Awake.includes(self, before: Awake) -> Bool {
+  every row in 0..before.tiles.size * 64 {
+    (@visits(row) or not before.visits(row))
+      and (@visits_ends(row) or not before.visits_ends(row))
+      and every lane in 0..64 { @watches(row, lane) or not before.watches(row, lane) }
+  }
+}
 
 const edge_lanes: u64 = 0x8000_0000_0000_0001
 
@@ -19,6 +55,9 @@ pub fn Awake.new(tile_count: Size) -> Awake {
 }
 
 pub inline fn Awake.wake(edit self, row: Int, lanes: u64) {
+  claim @includes(old self), @watches_all(row, lanes)
+  claim every lane in 1..63 { @watches(row, lane) }
+
   edit tile = @tiles[row >> 6]
   tile.later |= lane_bit(row & 63)
   tile.later_at_edge |= u64((lanes & edge_lanes) != 0) << (row & 63)
@@ -36,16 +75,30 @@ pub inline fn Awake.edge_rows_in(self, tile: Int) -> u64 {
 
 // Counts an awake row as woken at its edge, for this step only.
 pub inline fn Awake.add_edge(edit self, row: Int) {
+  claim @includes(old self), @visits_ends(row) == (old self).visits(row)
+
   @tiles[row >> 6].earlier_at_edge |= lane_bit(row & 63)
 }
 
 // The first tile in `from..end` that has an awake row.
 pub inline fn Awake.first_tile_in(self, from: Int, end: Int) -> Int? {
+  claim if result is some(tile) { from <= tile < end }
+  claim every row in from * 64..(result else end) * 64 { not @visits(row) }
+
   var later = all_lanes <<% (from & 63)
-  for group in (from >> 6)..=(end >> 6) {
+  for group in (from >> 6)..(end >> 6) + 1 {
+    invariant later == if group == (from >> 6) { all_lanes <<% (from & 63) } else { all_lanes }
+    invariant every at in max(from, 0)..min(group * 64, @tiles.size) {
+      not has_lane(@summary[at >> 6], at & 63)
+    }
+
     used = @summary[group] & later
     if used != 0 {
       tile = group * 64 + used.trailing_zeros()
+      prove every at in max(from, 0)..min(tile, @tiles.size) {
+        not has_lane(@summary[at >> 6], at & 63)
+      }
+
       return if tile < end { tile } else { none }
     }
 
@@ -56,16 +109,60 @@ pub inline fn Awake.first_tile_in(self, from: Int, end: Int) -> Int? {
 }
 
 pub simd fn Awake.start_step(edit self) {
-  for group, edit used in @summary {
-    var kept: u64 = 0
-    visit_bits(used, bit => {
-      edit tile = @tiles[group * 64 + bit]
-      tile = Tile { earlier: tile.later, earlier_at_edge: tile.later_at_edge }
-      kept |= u64(tile.earlier != 0) << bit
-    })
+  claim every row: Int {
+    every lane in 0..64 {
+      if (old self).watches(row, lane) { @visits(row) and (0 < lane < 63 or @visits_ends(row)) }
+    }
+  }
 
-    used = kept
+  for group in 0..@summary.size {
+    invariant every at in 0..@tiles.size {
+      if (at >> 6) < group {
+        has_turned((old @tiles)[at], @tiles[at], has_lane(@summary[at >> 6], at & 63))
+      } else {
+        @tiles[at] == (old @tiles)[at]
+      }
+    }
+
+    invariant every at in group..@summary.size { @summary[at] == (old @summary)[at] }
+
+    @summary[group] = turn_group(edit @tiles, group, @summary[group])
   }
 
   @has_later = false
+}
+
+// Starts a step for the `used` tiles of a group of 64, and returns those that are still awake.
+inline fn turn_group(edit tiles: [Tile], group: Int, used: u64) -> u64 {
+  claim every at in 0..tiles.size {
+    if (at >> 6) == group and has_lane(used, at & 63) {
+      has_turned((old tiles)[at], tiles[at], has_lane(result, at & 63))
+    } else {
+      tiles[at] == (old tiles)[at]
+    }
+  }
+
+  var kept: u64 = 0, rest = used
+  while take_lowest(edit rest) is some(bit) {
+    invariant (rest & ~used) == 0
+    invariant every at in 0..tiles.size {
+      if (at >> 6) == group and has_lane(used, at & 63) and not has_lane(rest, at & 63) {
+        has_turned((old tiles)[at], tiles[at], has_lane(kept, at & 63))
+      } else {
+        tiles[at] == (old tiles)[at]
+      }
+    }
+
+    edit tile = tiles[group * 64 + bit]
+    tile = Tile { earlier: tile.later, earlier_at_edge: tile.later_at_edge }
+    kept |= u64(tile.earlier != 0) << bit
+  }
+
+  kept
+}
+
+spec fn has_turned(before: Tile, after: Tile, is_listed: Bool) -> Bool {
+  after.later == 0
+    and after.earlier == before.later
+    and (after.earlier == 0 or (is_listed and after.earlier_at_edge == before.later_at_edge))
 }

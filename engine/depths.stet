@@ -20,7 +20,25 @@ pub inline fn lane_bit(lane: Lane) -> u64 { u64(1) << lane }
 pub inline fn has_lane(lanes: u64, lane: Lane) -> Bool { ((lanes >> lane) & 1) == 1 }
 
 pub inline fn set_bit(edit bits: u64, at: Lane, is_set: Bool) {
+  claim every lane in 0..64 {
+    has_lane(bits, lane) == if lane == at { is_set } else { has_lane(old bits, lane) }
+  }
+
   bits = (bits & ~lane_bit(at)) | (u64(is_set) << at)
+}
+
+// Clears the lowest bit that's set, and returns its position.
+pub inline fn take_lowest(edit bits: u64) -> Lane? {
+  claim (result is none) == (old bits == 0), (bits & ~old bits) == 0
+  claim if result is some(lane) { has_lane(old bits, lane) }
+  claim every lane in 0..64 {
+    has_lane(bits, lane) == (has_lane(old bits, lane) and result != lane)
+  }
+
+  if bits == 0 { return none }
+  lowest = bits.trailing_zeros()
+  bits &= bits - 1
+  lowest
 }
 
 // Calls `visit` with the position of each bit that's set, from the lowest up.

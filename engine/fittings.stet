@@ -44,6 +44,12 @@ pub inline fn Fittings.shut(self, row: Int) -> Faces {
 
 // Adds a fitting, in place of any that its device had on that side of the row.
 pub fn Fittings.put(edit self, row: Int, fitting: Fitting) {
+  claim every other: Int {
+    other == row or @shut_faces(other) == (old self).shut_faces(other)
+  } by {
+    @by_row.rows_are_apart(row, other)
+  }
+
   @by_row.add_if_new(row, Fitted {})
   edit fitted = @by_row.at(row)
   fitted.fittings.retain(other => other.device != fitting.device or other.side != fitting.side)
@@ -53,11 +59,22 @@ pub fn Fittings.put(edit self, row: Int, fitting: Fitting) {
 }
 
 pub fn Fittings.remove(edit self, row: Int, device: Int) {
+  claim every other: Int {
+    other == row or @shut_faces(other) == (old self).shut_faces(other)
+  }
+
   if not @has_row(row) { return }
   edit fitted = @by_row.at(row)
   fitted.fittings.retain(fitting => fitting.device != device)
   fitted.sum_up()
-  if fitted.fittings.is_empty() { @by_row.remove(row) }
+  is_bare = fitted.fittings.is_empty()
+  prove every other: Int {
+    other == row or identical(@by_row.find(other), (old @by_row).find(other))
+  } by {
+    @by_row.rows_are_apart(row, other)
+  }
+
+  if is_bare { @by_row.remove(row) }
 }
 
 fn Fitted.sum_up(edit self) {

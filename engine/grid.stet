@@ -59,6 +59,12 @@ pub type Grid {
   claim every index in 0..@water.size {
     if @water[index].wet() != 0 or @log.lists(index) { @wetness[index >> 6] is :wet }
   }
+  claim @brimming.size == @layout.tile_count
+  claim every index in 0..@water.size {
+    if has_lane(@brimming[index >> 6], index & 63) {
+      @water[index].full() == @hollow[index] and @wetness[index >> 6] is not :dry
+    }
+  }
 
 pub spec fn Grid.terrain(self) -> Terrain {
   Terrain { layout: @layout, hollow: @hollow, fittings: @fittings }
@@ -203,14 +209,15 @@ inline fn Grid.set_hollow(edit self, index: Int, hollow: u64) {
 // The order of these disturbances decides where the next pressure pass starts its search.
 fn Grid.set_hollow_near_water(edit self, index: Int, hollow: u64) {
   require (@water_in(index).wet() & ~hollow) == 0
+  proved require @wetness.get(index >> 6) != :dry
 
   claim 0 <= index < @hollow.size and @hollow == (old @hollow).with_item_at(index, hollow)
 
   if hollow == @hollow_in(index) { return }
   before = @open_faces(index)
   @hollow[index] = hollow
+  set_bit(edit @brimming[index >> 6], index & 63, @rows[index].water.full() == hollow)
   @shapes.note_change(index)
-  @note_brim(index)
   changed = before.differs_from(@open_faces(index))
   @disturb_across(index, changed)
   @disturb_across(index - 1, Faces { south: changed.north })
@@ -282,10 +289,6 @@ pub inline fn Grid.is_brimming(self, index: Int) -> Bool {
 
 pub inline fn Grid.is_full(self, span: Span) -> Bool {
   @is_brimming(span.row) or (span.lanes & ~@water_in(span.row).full()) == 0
-}
-
-inline fn Grid.note_brim(edit self, index: Int) {
-  set_bit(edit @brimming[index >> 6], index & 63, @rows[index].water.full() == @hollow[index])
 }
 
 // Wakes a row in which these lanes have changed, and the water that was resting on them.
@@ -415,7 +418,7 @@ inline fn Grid.store_water(edit self, index: Int, water: Depths, changed: u64) {
 
   @rows[index].water = water
   @water = proof_only(@water.with_item_at(index, water))
-  @note_brim(index)
+  set_bit(edit @brimming[index >> 6], index & 63, water.full() == @hollow[index])
   @stir(index, changed)
 }
 
