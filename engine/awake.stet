@@ -28,6 +28,9 @@ pub spec fn Awake.visits_ends(self, row: Int) -> Bool {
 // Whether the next step will look at all the faces of a cell.
 pub spec fn Awake.watches(self, row: Int, lane: Lane) -> Bool {
   opaque
+
+  claim if result { 0 <= row < @tiles.size * 64 }
+
   has_lane(@tile_of(row).later, row & 63)
     and (0 < lane < 63 or has_lane(@tile_of(row).later_at_edge, row & 63))
 }

@@ -223,6 +223,8 @@ pub inline fn fall(upper: Depths, lower: Depths, open: u64) -> Fall {
   claim result.fallen.wet() == (upper.wet() & open & ~lower.full())
   claim result.lower.wet() == (lower.wet() | result.fallen.wet())
   claim (result.upper.wet() & ~upper.wet()) == 0, result.upper.deepest() <= upper.deepest()
+  claim result.upper.differs_from(upper) == result.fallen.wet()
+  claim result.lower.differs_from(lower) == result.fallen.wet()
   claim if result.fallen.wet() == 0 { result.upper == upper and result.lower == lower }
 
   fallen = upper.at_most(lower.room()).only(open)
@@ -353,6 +355,10 @@ pub inline fn spread(row: Depths, open: u64, gives: u64) -> Ripple {
     if ((counted ^ (counted >> 1)) & open) == 0 {
       result.row.amount_in(counted) == row.amount_in(counted)
     }
+  }
+
+  if (row.far_from(row.shifted_down(1)) & open) == 0 {
+    return Ripple { row, forward: Depths {}, backward: Depths {} }
   }
 
   even = ripple(row, open & even_lanes, gives)

@@ -6,8 +6,11 @@
 //
 // Only rows that are awake are visited, and the result is the same as if all of them had been.
 // The order in which rows first change decides where the next pressure pass starts its search.
+part proofs/moves
+
 import ./depths {
-  Depths, all_lanes, even_lanes, fall, has_lane, share, share_ends, spread, visit_bits,
+  Depths, Fall, Ripple, Share, all_lanes, even_lanes, fall, has_lane, lane_bit, share, share_ends,
+  spread, visit_bits,
 }
 import ./grid { Grid }
 import ./layout { Faces, Span }
@@ -30,11 +33,13 @@ inline fn Layer.rows_in(self, tile: Int) -> u64 {
     & (if tile == @tiles_end - 1 { @last_rows } else { all_lanes })
 }
 
-// What every part of this pass keeps to.
-spec fn has_flowed(before: Grid, after: Grid) -> Bool {
-  before.terrain().is_watertight(before.water, after.water)
-    and (not before.is_walled() or rules.is_no_higher(before.layout, before.water, after.water))
+spec fn is_lawful(grid: Grid, after: [Depths]) -> Bool {
+  grid.terrain().is_watertight(grid.water, after)
+    and (not grid.is_walled() or rules.is_no_higher(grid.layout, grid.water, after))
 }
+
+// What every part of this pass keeps to.
+spec fn has_flowed(before: Grid, after: Grid) -> Bool { is_lawful(before, after.water) }
 
 // Returns how many rows it visited.
 pub simd fn run(edit grid: Grid) -> Int {
@@ -124,44 +129,25 @@ inline fn flow_within_row(edit grid: Grid, index: Int) {
   open_down = grid.hollow_in(below) & ~shut.down
   open_east = hollow & (hollow >> 1) & ~shut.east
   dropped = fall(upper, grid.water_in(below), open_down)
+  shared = spread(dropped.upper, open_east, gives: ~open_down | dropped.lower.full())
+  proof row_flows(grid, index, open_down, open_east, dropped, shared.row)
   fell = dropped.fallen.wet()
-  proof rules.rows_trade(
-    grid.terrain(),
-    grid.water,
-    index,
-    :down,
-    below,
-    dropped.upper,
-    dropped.lower,
-  )
-  proof rules.row_falls(grid.layout, grid.water, index, dropped.upper, dropped.lower)
-  spec fallen = grid.water.with_item_at(index, dropped.upper).with_item_at(below, dropped.lower)
-
-  var water = dropped.upper
-  if (water.far_from(water.shifted_down(1)) & open_east) != 0 {
-    shared = spread(water, open_east, gives: ~open_down | dropped.lower.full())
-    proof stays_within(water, shared.row, hollow)
-    proof rules.row_spreads(grid.terrain(), fallen, index, shared.row, open_east)
-    proof rules.row_sinks(grid.layout, fallen, index, shared.row)
-    water = shared.row
-    if has_fittings {
-      grid.record(index, :east, shared.forward)
-      grid.record(index, :west, shared.backward)
-    }
+  changed = fell | shared.row.differs_from(dropped.upper)
+  if changed == 0 { return }
+  grid.change_water(index, shared.row, changed)
+  if fell != 0 {
+    grid.catch_water(below, dropped.lower, fell)
+    whole = dropped.fallen.full()
+    if whole != 0 { grid.free_falling.push(Span { row: index, lanes: whole }) }
   }
 
-  prove grid.terrain().is_watertight(grid.water, fallen.with_item_at(index, water))
-  prove rules.is_no_higher(grid.layout, grid.water, fallen.with_item_at(index, water))
-  prove fell != 0 or fallen == grid.water
-  changed = fell | water.differs_from(dropped.upper)
-  if changed == 0 { return }
-  grid.change_water(index, water, changed)
-  if fell == 0 { return }
-  grid.catch_water(below, dropped.lower, fell)
-  prove grid.water == fallen.with_item_at(index, water)
-  if has_fittings { grid.record(index, :down, dropped.fallen) }
-  whole = dropped.fallen.full()
-  if whole != 0 { grid.free_falling.push(Span { row: index, lanes: whole }) }
+  if has_fittings { record_row(edit grid, index, dropped.fallen, shared) }
+}
+
+fn record_row(edit grid: Grid, index: Int, fallen: Depths, shared: Ripple) {
+  grid.record(index, :down, fallen)
+  grid.record(index, :east, shared.forward)
+  grid.record(index, :west, shared.backward)
 }
 
 // Shares between the last cell of a row and the first of the next, which ends the odd round on x.
@@ -207,17 +193,13 @@ inline fn share_across_seam(edit grid: Grid, west: Int, east: Int) {
   if grid.is_brimming(west) and grid.is_brimming(east) { return }
   (first, second) = (grid.water_in(west), grid.water_in(east))
   open = (grid.hollow_in(west) >> 63) & grid.hollow_in(east)
+  proof has_both_ends(grid.hollow[west], grid.hollow[east], first.shifted_down(63).far_from(second))
   if (first.shifted_down(63).far_from(second) & open) == 0 { return }
   if has_lane(grid.fittings.shut(east).west, 0) { return }
   result =
     share_ends(first, second, has_lane(grid.supported(west), 63), has_lane(grid.supported(east), 0))
   if (result.forward.wet() | result.backward.wet()) == 0 { return }
-  proof has_both_ends(grid.hollow[west], grid.hollow[east], first.shifted_down(63).far_from(second))
-  proof stays_within(first, result.first, grid.hollow[west])
-  proof stays_within(second, result.second, grid.hollow[east])
-  proof rules.ends_trade(grid.terrain(), grid.water, west, east, result.first, result.second)
-  proof rules.neighbors_are_level(grid.terrain(), west)
-  proof rules.rows_level(grid.layout, grid.water, west, east, result.first, result.second)
+  proof seam_flows(grid, west, east, result)
   grid.change_water(west, result.first, u64(1) << 63)
   grid.change_water(east, result.second, 1)
   grid.record(west, :east, result.forward)
@@ -258,29 +240,9 @@ inline fn share_with_south(edit grid: Grid, north: Int) {
   result = share(first, second, open & grid.supported(north), open & grid.supported(south))
   changed = result.forward.wet() | result.backward.wet()
   if changed == 0 { return }
-  proof rules.rows_trade(
-    grid.terrain(),
-    grid.water,
-    north,
-    :south,
-    south,
-    result.first,
-    result.second,
-  )
-  proof rules.neighbors_are_level(grid.terrain(), north)
-  proof rules.rows_level(grid.layout, grid.water, north, south, result.first, result.second)
+  proof pair_flows(grid, north, open, result)
   grid.change_water(north, result.first, changed)
   grid.change_water(south, result.second, changed)
   grid.record(north, :south, result.forward)
   grid.record(south, :north, result.backward)
-}
-
-proof fn has_both_ends(west: u64, east: u64, lanes: u64) {
-  require (lanes & ((west >> 63) & east)) != 0
-  claim has_lane(west, 63), has_lane(east, 0)
-}
-
-proof fn stays_within(before: Depths, after: Depths, hollow: u64) {
-  require (before.wet() & ~hollow) == 0, (after.differs_from(before) & ~hollow) == 0
-  claim (after.wet() & ~hollow) == 0
 }

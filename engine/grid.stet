@@ -9,6 +9,7 @@ import ./layout { Area, Cell, Faces, Layout, Side, Span, lane_of }
 import ./rules { Terrain, total_of }
 import ./shapes { Shapes }
 import ./sleepers { Sleepers }
+import ./watch { Watch }
 
 // `stirred` has the lanes that have been disturbed, and is left over unless the row is listed.
 data Row { water: Depths = Depths {}, stirred: u64 = 0 }
@@ -68,6 +69,10 @@ pub type Grid {
 
 pub spec fn Grid.terrain(self) -> Terrain {
   Terrain { layout: @layout, hollow: @hollow, fittings: @fittings }
+}
+
+pub spec fn Grid.watch(self) -> Watch {
+  Watch { terrain: @terrain(), water: @water, awake: @awake }
 }
 
 pub spec fn Grid.total(self) -> Int { total_of(@water) }
@@ -155,6 +160,8 @@ pub inline fn Grid.open_faces(self, index: Int) -> Faces {
 
 // Makes the next pressure pass look at the cells that were in free fall, since they may stop there.
 pub fn Grid.stir_free_falling(edit self) {
+  claim @watch().keeps_up((old self).watch())
+
   for at in 0..@free_falling.size { @disturb(@free_falling[at].row, @free_falling[at].lanes) }
 }
 
@@ -293,11 +300,18 @@ pub inline fn Grid.is_full(self, span: Span) -> Bool {
 
 // Wakes a row in which these lanes have changed, and the water that was resting on them.
 fn Grid.disturb(edit self, index: Int, lanes: u64) {
+  claim @awake.includes(old @awake), @awake.watches_all(index, lanes)
+  claim @watch().keeps_up((old self).watch()) by {
+    watch.waking_keeps_up((old self).watch(), @awake)
+  }
+
   @stir(index, lanes)
   @wake_above(index, lanes)
 }
 
 inline fn Grid.stir(edit self, index: Int, lanes: u64) {
+  claim @awake.includes(old @awake), @awake.watches_all(index, lanes)
+
   edit row = @rows[index]
   listed = @stirred_bits[index >> 6]
   if has_lane(listed, index & 63) {
@@ -314,8 +328,10 @@ inline fn Grid.stir(edit self, index: Int, lanes: u64) {
 }
 
 inline fn Grid.wake_above(edit self, index: Int, lanes: u64) {
+  claim @awake.includes(old @awake), @watch().sees_above(index, lanes)
+
   above = index + @layout.y_stride
-  loaded = lanes & @water_in(above).wet() & ~@fittings.shut(index).up
+  loaded = lanes & @water_in(above).wet() & ~@fittings.shut(above).down
   if loaded != 0 { @awake.wake(above, loaded) }
 }
 
@@ -335,6 +351,7 @@ pub fn Grid.has_water(self, area: Area) -> Bool {
 // Adds up to `units` to each cell that isn't a block, and returns how much that was in all.
 pub fn Grid.pour(edit self, span: Span, units: Depth) -> Int {
   claim @total() == (old self).total() + result
+  claim @watch().keeps_up((old self).watch())
 
   wanted = Depths.filled(span.lanes & @hollow_in(span.row), units)
   @add_water(span.row, wanted.at_most(@water_in(span.row).room()))
@@ -343,6 +360,7 @@ pub fn Grid.pour(edit self, span: Span, units: Depth) -> Int {
 // Takes up to `units` from each cell, and returns how much that was in all.
 pub fn Grid.scoop(edit self, span: Span, units: Depth) -> Int {
   claim @total() == (old self).total() - result
+  claim @watch().keeps_up((old self).watch())
   claim rules.is_no_higher(@layout, old @water, @water)
 
   before = @water_in(span.row)
@@ -357,6 +375,7 @@ pub inline fn Grid.add_water(edit self, index: Int, added: Depths) -> Int {
 
   claim @water == (old @water).with_item_at(index, (old @water)[index].plus(added))
   claim @total() == (old self).total() + result
+  claim @watch().keeps_up((old self).watch())
 
   before = @water_in(index)
   proof depths.totals_add_up(before, added, before.plus(added))
@@ -370,6 +389,7 @@ pub inline fn Grid.take_water(edit self, index: Int, taken: Depths) -> Int {
 
   claim @water == (old @water).with_item_at(index, (old @water)[index].minus(taken))
   claim @total() == (old self).total() - result
+  claim @watch().keeps_up((old self).watch())
 
   before = @water_in(index)
   proof depths.totals_add_up(before.minus(taken), taken, before)
@@ -382,9 +402,15 @@ pub spec fn Grid.can_hold(self, index: Int, water: Depths) -> Bool {
   0 <= index < @hollow.size and (water.wet() & ~@hollow[index]) == 0
 }
 
+pub spec fn Grid.differs_only_in(self, index: Int, water: Depths, lanes: u64) -> Bool {
+  0 <= index < @water.size and (water.differs_from(@water[index]) & ~lanes) == 0
+}
+
 inline fn Grid.set_water(edit self, index: Int, water: Depths) {
   proved require @can_hold(index, water)
-  claim 0 <= index < @water.size and @water == (old @water).with_item_at(index, water)
+
+  claim @water == (old @water).with_item_at(index, water)
+  claim @watch().keeps_up((old self).watch())
 
   changed = @water_in(index).differs_from(water)
   if changed != 0 { @change_water(index, water, changed) }
@@ -392,24 +418,33 @@ inline fn Grid.set_water(edit self, index: Int, water: Depths) {
 
 // Sets a row's water, given the lanes that have changed. There has to be at least one.
 pub inline fn Grid.change_water(edit self, index: Int, water: Depths, changed: u64) {
-  proved require @can_hold(index, water)
-  claim 0 <= index < @water.size and @water == (old @water).with_item_at(index, water)
+  proved require @can_hold(index, water), @differs_only_in(index, water, changed)
+
+  claim @water == (old @water).with_item_at(index, water), @awake.watches_all(index, changed)
+  claim @watch().keeps_up((old self).watch())
 
   @store_water(index, water, changed)
   @wake_above(index, changed)
+  proof watch.new_water_is_tended((old self).watch(), @watch(), index, changed)
 }
 
 // The same, for water that has fallen from the row above, which has woken that row already.
 pub inline fn Grid.catch_water(edit self, index: Int, water: Depths, changed: u64) {
-  proved require @can_hold(index, water)
-  claim 0 <= index < @water.size and @water == (old @water).with_item_at(index, water)
+  proved require @can_hold(index, water), @differs_only_in(index, water, changed)
+  proved require @awake.watches_all(index + @layout.y_stride, changed)
+
+  claim @water == (old @water).with_item_at(index, water)
+  claim @watch().keeps_up((old self).watch())
 
   @store_water(index, water, changed)
+  proof watch.new_water_is_tended((old self).watch(), @watch(), index, changed)
 }
 
 inline fn Grid.store_water(edit self, index: Int, water: Depths, changed: u64) {
   proved require @can_hold(index, water)
-  claim 0 <= index < @water.size and @water == (old @water).with_item_at(index, water)
+
+  claim @water == (old @water).with_item_at(index, water)
+  claim @awake.includes(old @awake), @awake.watches_all(index, changed)
 
   if not @log.has(index) {
     if @wetness[index >> 6] is not :wet { @mark_wet(index >> 6) }

@@ -52,6 +52,7 @@ pub spec fn Machines.are_all_drains(self) -> Bool {
 
 pub fn Machines.run(self, edit grid: Grid, edit pressure: Pressure) -> Outcome {
   claim grid.total() == (old grid).total() + result.added - result.removed
+  claim grid.watch().keeps_up((old grid).watch())
   claim if @are_all_drains() { is_no_higher(grid.layout, old grid.water, grid.water) }
 
   var outcome = Outcome {}
@@ -92,6 +93,7 @@ fn run_machine(
     :pump(_) => 0
   }
 
+  claim grid.watch().keeps_up((old grid).watch())
   claim if machine.job is :drain { is_no_higher(grid.layout, old grid.water, grid.water) }
 
   cell = grid.layout.span_of(machine.cell)

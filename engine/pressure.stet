@@ -42,6 +42,7 @@ pub fn Pressure.run(edit self, edit grid: Grid) -> Int {
 
   claim @is_clear()
   claim grid.total() == (old grid).total()
+  claim grid.watch().keeps_up((old grid).watch())
   claim is_no_higher(grid.layout, old grid.water, grid.water)
 
   // Every pool is found before any water moves, so that none of it moves twice.
@@ -82,6 +83,7 @@ pub data Push { units: Int, work: Int }
 // openings, however high they are.
 pub simd fn Pressure.push(edit self, edit grid: Grid, pump: Int, cell: Span, units: Int) -> Push {
   claim grid.total() == (old grid).total() + result.units
+  claim grid.watch().keeps_up((old grid).watch())
 
   work = @room.run(edit grid, edit @trail, pump, cell, units)
   @vacant.count_vacant(grid, @room.openings(), grid.layout.height)
@@ -107,6 +109,7 @@ simd fn Pressure.level(edit self, edit grid: Grid, pool: Pool) {
 
   // Water only leaves the pool's surfaces, and only comes out at its openings.
   claim grid.total() == (old grid).total()
+  claim grid.watch().keeps_up((old grid).watch())
   claim only_moves(old grid.water, grid.water, from: tops, to: gaps)
 
   // It ends up below the highest of those surfaces.
@@ -168,6 +171,7 @@ simd fn lower_surfaces(
   limit: Limit,
 ) -> Int {
   claim grid.total() == (old grid).total() - result
+  claim grid.watch().keeps_up((old grid).watch())
   claim only_moves(old grid.water, grid.water, from: surfaces, to: [])
 
   (y, slot) = (limit.slot / full_depth, limit.slot % full_depth)
@@ -209,6 +213,7 @@ simd fn raise_openings(
   limit: Limit,
 ) -> Int {
   claim grid.total() == (old grid).total() + result
+  claim grid.watch().keeps_up((old grid).watch())
   claim only_moves(old grid.water, grid.water, from: [], to: openings)
   claim if are_placed(grid.layout, openings) and limit.slot >= 0 {
     gains_are_below(grid.layout, old grid.water, grid.water, limit.slot + 2)
