@@ -60,12 +60,25 @@ pub type Grid {
   claim every index in 0..@water.size {
     if @water[index].wet() != 0 or @log.lists(index) { @wetness[index >> 6] is :wet }
   }
+  claim is_ringed(@layout, @wetness)
   claim @brimming.size == @layout.tile_count
   claim every index in 0..@water.size {
     if has_lane(@brimming[index >> 6], index & 63) {
       @water[index].full() == @hollow[index] and @wetness[index >> 6] is not :dry
     }
   }
+
+// Whether no row of a wet tile is next to a row of a dry one.
+spec fn is_ringed(layout: Layout, wetness: [Wetness]) -> Bool {
+  opaque
+  every row in 0..wetness.size * 64 {
+    every other in 0..wetness.size * 64 {
+      wetness[row >> 6] is not :wet
+        or wetness[other >> 6] is not :dry
+        or not layout.touches(row, other)
+    }
+  }
+}
 
 pub spec fn Grid.terrain(self) -> Terrain {
   Terrain { layout: @layout, hollow: @hollow, fittings: @fittings }
@@ -99,7 +112,12 @@ pub fn Grid.new(layout: Layout) -> Grid {
     awake: Awake(layout.tile_count),
   }
 
-  layout.visit_spans(layout.whole(), span => { grid.hollow[span.row] = span.lanes })
+  layout.visit_spans(layout.whole(), span => {
+    invariant every row in 0..grid.hollow.size { layout.stores(row, grid.hollow[row]) }
+
+    grid.hollow[span.row] = span.lanes
+  })
+
   grid
 }
 
@@ -145,6 +163,8 @@ pub inline fn Grid.covered(self, index: Int) -> u64 {
 
 // The faces of a row that let water through.
 pub inline fn Grid.open_faces(self, index: Int) -> Faces {
+  claim @terrain().has_open(index, result)
+
   hollow = @hollow_in(index)
   beyond = Faces {
     east: (hollow >> 1) | (@hollow_in(index + @layout.x_stride) <<% 63),
@@ -178,10 +198,12 @@ pub fn Grid.forget_stirred(edit self) {
 
 pub fn Grid.dig(edit self, area: Area) {
   claim if (old self).is_walled() { @is_walled() }
+  claim @watch().keeps_up((old self).watch())
 
   layout = @layout
   layout.visit_spans(area, span => {
     invariant if (old self).is_walled() { @is_walled() }
+    invariant @watch().keeps_up((old self).watch())
 
     @sleepers.wake(span)
     @set_hollow(span.row, @hollow_in(span.row) | span.lanes)
@@ -191,10 +213,12 @@ pub fn Grid.dig(edit self, area: Area) {
 // The area mustn't have any water.
 pub fn Grid.build(edit self, area: Area) {
   claim if (old self).is_walled() { @is_walled() }
+  claim @watch().keeps_up((old self).watch())
 
   layout = @layout
   layout.visit_spans(area, span => {
     invariant if (old self).is_walled() { @is_walled() }
+    invariant @watch().keeps_up((old self).watch())
 
     @set_hollow(span.row, @hollow_in(span.row) & ~span.lanes)
   })
@@ -202,6 +226,7 @@ pub fn Grid.build(edit self, area: Area) {
 
 inline fn Grid.set_hollow(edit self, index: Int, hollow: u64) {
   claim 0 <= index < @hollow.size and @hollow == (old @hollow).with_item_at(index, hollow)
+  claim @watch().keeps_up((old self).watch())
   claim if (old self).is_walled() and @layout.stores(index, hollow & ~(old @hollow)[index]) {
     @is_walled()
   }
@@ -210,6 +235,7 @@ inline fn Grid.set_hollow(edit self, index: Int, hollow: u64) {
     @set_hollow_near_water(index, hollow)
   } else {
     @hollow[index] = hollow
+    proof watch.dry_faces_are_tended((old self).watch(), @watch(), index)
   }
 }
 
@@ -219,45 +245,68 @@ fn Grid.set_hollow_near_water(edit self, index: Int, hollow: u64) {
   proved require @wetness.get(index >> 6) != :dry
 
   claim 0 <= index < @hollow.size and @hollow == (old @hollow).with_item_at(index, hollow)
+  claim @watch().keeps_up((old self).watch())
 
   if hollow == @hollow_in(index) { return }
-  before = @open_faces(index)
+  (before, dug) = (@open_faces(index), hollow & ~@hollow_in(index))
   @hollow[index] = hollow
   set_bit(edit @brimming[index >> 6], index & 63, @rows[index].water.full() == hollow)
   @shapes.note_change(index)
-  changed = before.differs_from(@open_faces(index))
+  after = @open_faces(index)
+  changed = before.differs_from(after)
   @disturb_across(index, changed)
-  @disturb_across(index - 1, Faces { south: changed.north })
-  @disturb_across(index - @layout.x_stride, Faces { east: changed.west <<% 63 })
-  @disturb_across(index - @layout.y_stride, Faces { up: changed.down })
+  @disturb_behind(index, changed, dug)
+  proof watch.new_faces_are_tended((old self).watch(), @watch(), index, before, after)
+}
+
+// Disturbs the water at a row's other faces, and wakes what's over the lanes that were dug out.
+inline fn Grid.disturb_behind(edit self, index: Int, faces: Faces, dug: u64) {
+  claim @awake.includes(old @awake),
+    @watch().sees_behind(index, faces),
+    @watch().sees_above(index, dug)
+
+  @disturb_across(index - 1, Faces { south: faces.north })
+  @disturb_across(index - @layout.x_stride, Faces { east: faces.west <<% 63 })
+  @disturb_across(index - @layout.y_stride, Faces { up: faces.down })
+  @wake_above(index, dug)
+  @wake_behind(index, faces)
 }
 
 // Puts a device on the faces of one side of an area, or changes whether it's shut.
 pub fn Grid.fit(edit self, device: Int, area: Area, side: Side, is_shut: Bool) {
+  claim @watch().keeps_up((old self).watch())
+
   layout = @layout
   for (cells, facing, sign) in [
     (area.edge(side), side, 1),
     (area.beyond(side), side.opposite(), -1),
   ] {
     layout.visit_spans(cells, span => {
-      before = @open_faces(span.row)
-      @fittings.put(span.row, Fitting { device, side: facing, lanes: span.lanes, sign, is_shut })
-      @shapes.note_change(span.row)
-      @disturb_across(span.row, before.differs_from(@open_faces(span.row)))
+      @refit(span.row, device, Fitting { device, side: facing, lanes: span.lanes, sign, is_shut })
     })
   }
 }
 
 pub fn Grid.unfit(edit self, device: Int, area: Area, side: Side) {
+  claim @watch().keeps_up((old self).watch())
+
   layout = @layout
   for cells in [area.edge(side), area.beyond(side)] {
-    layout.visit_spans(cells, span => {
-      before = @open_faces(span.row)
-      @fittings.remove(span.row, device)
-      @shapes.note_change(span.row)
-      @disturb_across(span.row, before.differs_from(@open_faces(span.row)))
-    })
+    layout.visit_spans(cells, span => @refit(span.row, device, none))
   }
+}
+
+// Gives a device a new fitting in one row, or with none, takes it out of that row.
+fn Grid.refit(edit self, index: Int, device: Int, fitting: Fitting?) {
+  claim @watch().keeps_up((old self).watch())
+
+  before = @open_faces(index)
+  if fitting is some(new) { @fittings.put(index, new) } else { @fittings.remove(index, device) }
+  @shapes.note_change(index)
+  after = @open_faces(index)
+  @disturb_across(index, before.differs_from(after))
+  @wake_behind(index, before.differs_from(after))
+  proof watch.new_faces_are_tended((old self).watch(), @watch(), index, before, after)
 }
 
 // Tells the gauges that this water has left a row's cells through one side.
@@ -275,13 +324,36 @@ fn Grid.record_at_fittings(edit self, index: Int, side: Side, moved: Depths) {
 
 // Disturbs the water on both sides of a row's faces to the east, above and to the south.
 inline fn Grid.disturb_across(edit self, index: Int, faces: Faces) {
+  claim @awake.includes(old @awake)
+  claim @watch().sees_faces(index, :east, faces.east)
+  claim @watch().sees_faces(index, :south, faces.south)
+
   @change_faces_of(index, faces.east | (faces.east <<% 1) | faces.up | faces.south)
   @change_faces_of(index + @layout.x_stride, faces.east >> 63)
   @change_faces_of(index + @layout.y_stride, faces.up)
   @change_faces_of(index + 1, faces.south)
 }
 
+// Wakes the water at a row's other faces. It gets disturbed from the far side of those too, but
+// with this a change to one row is safe by itself.
+fn Grid.wake_behind(edit self, index: Int, faces: Faces) {
+  claim @awake.includes(old @awake), @watch().sees_behind(index, faces)
+
+  @wake_wet(index, faces.west | (faces.west >> 1) | faces.down | faces.north)
+  @wake_wet(index - @layout.x_stride, faces.west <<% 63)
+  @wake_wet(index - 1, faces.north)
+}
+
+inline fn Grid.wake_wet(edit self, index: Int, lanes: u64) {
+  claim @awake.includes(old @awake), @watch().sees_wet(index, lanes)
+
+  wet = lanes & @water_in(index).wet()
+  if wet != 0 { @awake.wake(index, wet) }
+}
+
 inline fn Grid.change_faces_of(edit self, index: Int, lanes: u64) {
+  claim @awake.includes(old @awake), @watch().sees_wet(index, lanes)
+
   if lanes == 0 { return }
   @shapes.note_change(index)
   wet = lanes & @water_in(index).wet()
@@ -331,8 +403,7 @@ inline fn Grid.wake_above(edit self, index: Int, lanes: u64) {
   claim @awake.includes(old @awake), @watch().sees_above(index, lanes)
 
   above = index + @layout.y_stride
-  loaded = lanes & @water_in(above).wet() & ~@fittings.shut(above).down
-  if loaded != 0 { @awake.wake(above, loaded) }
+  @wake_wet(above, lanes & ~@fittings.shut(above).down)
 }
 
 pub fn Grid.depth_at(self, cell: Cell) -> Depth {
@@ -458,13 +529,28 @@ inline fn Grid.store_water(edit self, index: Int, water: Depths, changed: u64) {
 }
 
 fn Grid.mark_wet(edit self, tile: Int) {
+  claim @wetness.get(tile) == :wet
+
+  mark_near_water(edit @wetness, tile, 1)
+  mark_near_water(edit @wetness, tile, @layout.x_stride)
+  mark_near_water(edit @wetness, tile, @layout.y_stride)
   @wetness[tile] = :wet
-  for stride in [1, @layout.x_stride, @layout.y_stride] {
-    for end in [tile * 64, tile * 64 + 63] {
-      for neighbor in [end - stride, end + stride] {
-        if @wetness.get(neighbor >> 6) == :dry { @wetness[neighbor >> 6] = :near_water }
-      }
-    }
+}
+
+// Marks the dry tiles that have a row this far from one of a tile's rows.
+fn mark_near_water(edit wetness: [Wetness], tile: Int, stride: Int) {
+  claim every at in 0..wetness.size {
+    wetness[at] == (old wetness)[at] or ((old wetness)[at] is :dry and wetness[at] is :near_water)
+  }
+
+  claim every row in 0..wetness.size * 64 {
+    wetness[row >> 6] is not :dry
+      or (((row - stride) >> 6) != tile and ((row + stride) >> 6) != tile)
+  }
+
+  (first, last) = (tile * 64, tile * 64 + 63)
+  for row in [first - stride, first + stride, last - stride, last + stride] {
+    if wetness.get(row >> 6) == :dry { wetness[row >> 6] = :near_water }
   }
 }
 

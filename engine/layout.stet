@@ -195,6 +195,12 @@ pub spec fn Layout.stores(self, row: Int, lanes: u64) -> Bool {
   every lane in 0..64 { not has_lane(lanes, lane) or @is_cell(row, lane) }
 }
 
+// Whether two rows are the same, or are next to each other.
+pub spec fn Layout.touches(self, row: Int, other: Int) -> Bool {
+  gap = max(row - other, other - row)
+  gap <= 1 or gap == @x_stride or gap == @y_stride
+}
+
 pub fn Layout.row_of(self, cell: Cell) -> Int {
   (cell.y + 1) * @y_stride + (cell.x >> 6) * @x_stride + cell.z
 }

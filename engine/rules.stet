@@ -5,7 +5,7 @@ part proofs/heights, proofs/regions
 
 import ./depths { Depths, Lane, all_lanes, has_lane, lane_bit }
 import ./fittings { Fittings }
-import ./layout { Layout, Side, divides }
+import ./layout { Faces, Layout, Side, divides }
 
 // Where a cell is stored.
 pub spec data Spot { row: Int, lane: Lane }
@@ -37,6 +37,26 @@ pub spec fn Terrain.is_open(self, spot: Spot, side: Side) -> Bool {
   spot.is_in(@hollow)
     and @beside(spot, side).is_in(@hollow)
     and not has_lane(@fittings.shut_faces(spot.row).on(side), spot.lane)
+}
+
+// Whether these are just the open faces of a row.
+pub spec fn Terrain.has_open(self, row: Int, faces: Faces) -> Bool {
+  opaque
+  every side: Side {
+    every lane in 0..64 {
+      has_lane(faces.on(side), lane) == @is_open(Spot { row, lane }, side)
+    }
+  }
+}
+
+pub spec fn Terrain.differs_only_at(self, other: Terrain, row: Int) -> Bool {
+  identical(@layout, other.layout)
+    and @hollow.size == other.hollow.size
+    and every at in 0..@hollow.size {
+      at == row
+        or (@hollow[at] == other.hollow[at]
+          and @fittings.shut_faces(at) == other.fittings.shut_faces(at))
+    }
 }
 
 // Whether no open face leads into a set of cells, or out of it.

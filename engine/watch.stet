@@ -5,7 +5,7 @@
 part proofs/waking
 
 import ./awake { Awake }
-import ./depths { Depths, has_lane }
+import ./depths { Depths, Lane, has_lane }
 import ./layout { Faces, Side }
 import ./rules { Spot, Terrain, lanes_of }
 
@@ -75,4 +75,22 @@ pub spec fn Watch.sees_wet(self, row: Int, lanes: u64) -> Bool {
 pub spec fn Watch.sees_above(self, row: Int, lanes: u64) -> Bool {
   above = row + @terrain.layout.y_stride
   @sees_wet(above, lanes & ~@terrain.fittings.shut_faces(above).down)
+}
+
+// The same, for the two cells of a face.
+pub spec fn Watch.sees_face(self, spot: Spot, side: Side) -> Bool {
+  other = @terrain.beside(spot, side)
+  (@depth(spot) == 0 or @sees(spot)) and (@depth(other) == 0 or @sees(other))
+}
+
+pub spec fn Watch.sees_faces(self, row: Int, side: Side, lanes: u64) -> Bool {
+  every lane in 0..64 {
+    not has_lane(lanes, lane) or @sees_face(Spot { row, lane }, side)
+  }
+}
+
+pub spec fn Watch.sees_behind(self, row: Int, faces: Faces) -> Bool {
+  @sees_wet(row, faces.down)
+    and @sees_faces(row, :west, faces.west)
+    and @sees_faces(row, :north, faces.north)
 }
