@@ -16,6 +16,7 @@ import ./engine/machines { Machine, Machines }
 import ./engine/pressure { Pressure }
 import ./engine/rules { is_no_higher }
 import ./engine/slots { Handle, Slots }
+import ./engine/watch
 
 pub type Cell = layout.Cell
 pub type Area = layout.Area
@@ -83,6 +84,8 @@ pub type World {
   claim @grid.is_walled(), @pressure.is_clear()
   // No water appears or vanishes: the cells hold all that was added, less all that was removed.
   claim @grid.total() == @added - @removed
+  // Wherever water could fall or spread, the next step will look.
+  claim @grid.watch().tends_all()
   // No other call moves any water.
   claim every pub method except [pour, scoop, step, run_machines] {
     @grid.water == old @grid.water and @added == old @added and @removed == old @removed
@@ -215,7 +218,12 @@ pub fn World.flow(self, device: Device) -> Flow fails Problem {
 }
 
 // Whether a step would have nothing to do.
-pub fn World.is_settled(self) -> Bool { @grid.is_settled() }
+pub fn World.is_settled(self) -> Bool {
+  // It's never true while water could fall, or two neighbors are more than a unit apart.
+  claim if result { @grid.watch().is_calm() } by { watch.unwatched_is_calm(@grid.watch()) }
+
+  @grid.is_settled()
+}
 
 // Moves the water on by one tick.
 pub fn World.step(edit self) {

@@ -111,12 +111,28 @@ pub inline fn Awake.first_tile_in(self, from: Int, end: Int) -> Int? {
   none
 }
 
-pub simd fn Awake.start_step(edit self) {
-  claim every row: Int {
+pub inline fn Awake.first_row_from(self, from: Int) -> Int? {
+  claim if result is some(first) { from <= first }
+  claim every row in from..(result else Int.max_value()) { not @visits(row) }
+
+  if (from >> 6) >= @tiles.size { return none }
+  rows = @rows_in(from >> 6) & (all_lanes <<% (from & 63))
+  if rows != 0 { return (from >> 6) * 64 + rows.trailing_zeros() }
+  tile = try @first_tile_in((from >> 6) + 1, @tiles.size)
+  tile * 64 + @rows_in(tile).trailing_zeros()
+}
+
+// Whether this step visits all that was watched before it.
+pub spec fn Awake.follows(self, before: Awake) -> Bool {
+  every row in 0..before.tiles.size * 64 {
     every lane in 0..64 {
-      if (old self).watches(row, lane) { @visits(row) and (0 < lane < 63 or @visits_ends(row)) }
+      not before.watches(row, lane) or (@visits(row) and (0 < lane < 63 or @visits_ends(row)))
     }
   }
+}
+
+pub simd fn Awake.start_step(edit self) {
+  claim @follows(old self)
 
   for group in 0..@summary.size {
     invariant every at in 0..@tiles.size {

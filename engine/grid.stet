@@ -6,7 +6,7 @@ import ./depths { Depth, Depths, all_lanes, has_lane, lane_bit, set_bit }
 import ./fittings { Fitting, Fittings }
 import ./gauges { Gauges }
 import ./layout { Area, Cell, Faces, Layout, Side, Span, lane_of }
-import ./rules { Terrain, total_of }
+import ./rules { Spot, Terrain, total_of }
 import ./shapes { Shapes }
 import ./sleepers { Sleepers }
 import ./watch { Watch }
@@ -126,6 +126,10 @@ pub fn Grid.is_settled(self) -> Bool {
 }
 
 pub fn Grid.start_step(edit self) {
+  claim if (old self).watch().tends_all() { @watch().is_on_course() } by {
+    watch.step_starts_on_course((old self).watch(), @watch())
+  }
+
   @awake.start_step()
   @free_falling.clear()
 }
@@ -146,6 +150,12 @@ pub inline fn Grid.prefetch(self, index: Int) {
 
 // The lanes of a row that water can't fall from, since there's a floor or a full cell below.
 pub inline fn Grid.supported(self, index: Int) -> u64 {
+  claim every lane in 0..64 {
+    has_lane(result, lane)
+      or @watch().depth(Spot { row: index, lane }) == 0
+      or @watch().hangs(Spot { row: index, lane })
+  }
+
   below = index - @layout.y_stride
   open = @hollow[below] & @hollow[index]
   if open == 0 { return all_lanes }
@@ -360,7 +370,13 @@ inline fn Grid.change_faces_of(edit self, index: Int, lanes: u64) {
   if wet != 0 { @disturb(index, wet) }
 }
 
-pub inline fn Grid.brimming_rows(self, tile: Int) -> u64 { @brimming[tile] }
+pub inline fn Grid.brimming_rows(self, tile: Int) -> u64 {
+  claim every bit in 0..64 {
+    not has_lane(result, bit) or @watch().has_no_room(tile * 64 + bit)
+  }
+
+  @brimming[tile]
+}
 
 pub inline fn Grid.is_brimming(self, index: Int) -> Bool {
   has_lane(@brimming[index >> 6], index & 63)

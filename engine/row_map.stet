@@ -21,8 +21,9 @@ inline fn RowMap.rank(self, row: Int) -> Int { ones_below(@rows_in(row >> 6), ro
 inline fn ones_below(bits: u64, lane: Lane) -> Int { (bits & (lane_bit(lane) - 1)).count_ones() }
 
 pub spec fn RowMap.find(self, row: Int) -> Value? {
-  if not (0 <= row < min(@rows.size, @values.size) * 64 and @has(row)) { return none }
-  @values[row >> 6].get(@rank(row))
+  bits = try @rows.get(row >> 6)
+  values = try @values.get(row >> 6)
+  if has_lane(bits, row & 63) { values.get(ones_below(bits, row & 63)) } else { none }
 }
 
 // The value of a row that has one.

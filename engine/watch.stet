@@ -2,7 +2,7 @@
 //
 // A face is restless if water could move through it, and it's tended if it isn't, or if the next
 // step will look at it. Between steps, every face is tended.
-part proofs/waking
+part proofs/rounds, proofs/waking
 
 import ./awake { Awake }
 import ./depths { Depths, Lane, has_lane }
@@ -13,6 +13,11 @@ pub spec data Watch { terrain: Terrain, water: List<Depths>, awake: Awake }
 
 pub spec fn Watch.depth(self, spot: Spot) -> Int {
   (@water.get(spot.row) else Depths {}).at(spot.lane)
+}
+
+pub spec fn Watch.has_no_room(self, row: Int) -> Bool {
+  opaque
+  (@water.get(row) else Depths {}).full() == lanes_of(@terrain.hollow, row)
 }
 
 // Whether a cell has water that could fall.
@@ -46,6 +51,42 @@ pub spec fn Watch.tends(self, spot: Spot, side: Side) -> Bool {
       not @is_uneven(spot, side) or @sees(spot) or @sees(@terrain.beside(spot, side))
     else => true
   }
+}
+
+// The faces of a row that one round of a step deals with: those within it and below it, the one at
+// its east end, or those to its south.
+pub spec type Round = within | seam | south
+
+pub spec fn Watch.is_done(self, row: Int, round: Round) -> Bool {
+  opaque
+  match round {
+    :within => every lane in 0..64 {
+      @tends(Spot { row, lane }, :down) and (lane == 63 or @tends(Spot { row, lane }, :east))
+    }
+    :seam => @tends(Spot { row, lane: 63 }, :east)
+    :south => every lane in 0..64 { @tends(Spot { row, lane }, :south) }
+  }
+}
+
+pub spec fn Watch.are_done(self, start: Int, end: Int, round: Round) -> Bool {
+  every row in start..end { @is_done(row, round) }
+}
+
+pub spec fn Watch.is_done_before(self, end: Int) -> Bool {
+  @are_done(0, end, :within) and @are_done(0, end, :seam) and @are_done(0, end, :south)
+}
+
+// Whether this step visits each of a row's faces that isn't tended yet.
+pub spec fn Watch.is_due(self, row: Int) -> Bool {
+  east = row + @terrain.layout.x_stride
+  (@is_done(row, :within) or @awake.visits(row))
+    and (@is_done(row, :seam) or @awake.visits_ends(row) or @awake.visits_ends(east))
+    and (@is_done(row, :south) or @awake.visits(row) or @awake.visits(row + 1))
+}
+
+pub spec fn Watch.is_on_course(self) -> Bool {
+  opaque
+  every row in 0..@terrain.hollow.size { @is_due(row) }
 }
 
 pub spec fn Watch.tends_all(self) -> Bool {

@@ -84,3 +84,72 @@ pub proof fn totals_add_up(a: Depths, b: Depths, sum: Depths) {
   total_is_amount(b)
   total_is_amount(sum)
 }
+
+// If every wet cell may give, an uneven row always changes.
+pub proof fn still_row_is_even(row: Depths, open: u64, gives: u64) {
+  require spread(row, open, gives).row == row, (row.wet() & ~gives) == 0
+  claim every lane in 0..63 {
+    not has_lane(open, lane) or -1 <= row.at(lane) - row.at(lane + 1) <= 1
+  }
+
+  if (row.far_from(row.shifted_down(1)) & open) == 0 { return }
+  even = ripple(row, open & even_lanes, gives).row
+  pairs_keep_sums(row, open & even_lanes, gives, even, 0)
+  pairs_keep_sums(even, open & odd_lanes, gives, row, 1)
+  odd_cant_undo_even(row, even, 63)
+  same_lanes_are_equal(even, row)
+  still_pairs_are_even(row, open & even_lanes, gives)
+  still_pairs_are_even(row, open & odd_lanes, gives)
+  prove every lane in 0..63 {
+    not has_lane(open, lane)
+      or has_lane(open & even_lanes, lane)
+      or has_lane(open & odd_lanes, lane)
+  }
+}
+
+proof fn still_pairs_are_even(row: Depths, pairs: u64, gives: u64) {
+  require (pairs & (pairs >> 1)) == 0, (pairs >> 63) == 0
+  require ripple(row, pairs, gives).row == row, (row.wet() & ~gives) == 0
+  claim every lane in 0..63 {
+    not has_lane(pairs, lane) or -1 <= row.at(lane) - row.at(lane + 1) <= 1
+  }
+
+  prove every lane in 0..64 { row.at(lane) == 0 or has_lane(gives, lane) }
+}
+
+spec fn has_same_sums(before: Depths, after: Depths, parity: Int) -> Bool {
+  every lane in 0..63 {
+    lane % 2 != parity
+      or after.at(lane) + after.at(lane + 1) == before.at(lane) + before.at(lane + 1)
+  }
+}
+
+proof fn pairs_keep_sums(row: Depths, pairs: u64, gives: u64, after: Depths, parity: Int) {
+  require 0 <= parity <= 1, (pairs & ~(if parity == 0 { even_lanes } else { odd_lanes })) == 0
+  require after == ripple(row, pairs, gives).row
+  claim has_same_sums(row, after, parity), parity == 0 or after.at(0) == row.at(0)
+
+  prove every lane in 0..63 {
+    lane % 2 != parity
+      or has_lane(pairs, lane)
+      or not (has_lane(pairs | (pairs <<% 1), lane) or has_lane(pairs | (pairs <<% 1), lane + 1))
+  }
+}
+
+proof fn odd_cant_undo_even(row: Depths, middle: Depths, last: Lane) {
+  require has_same_sums(row, middle, 0), has_same_sums(middle, row, 1), middle.at(0) == row.at(0)
+  claim every lane in 0..=last { middle.at(lane) == row.at(lane) }
+
+  if last == 0 { return }
+  odd_cant_undo_even(row, middle, last - 1)
+  prove middle.at(last - 1) + middle.at(last) == row.at(last - 1) + row.at(last)
+}
+
+proof fn same_lanes_are_equal(a: Depths, b: Depths) {
+  require every lane in 0..64 { a.at(lane) == b.at(lane) }
+  claim a == b
+
+  if a.differs_from(b) == 0 { return }
+  lane = a.differs_from(b).trailing_zeros()
+  prove has_lane(a.differs_from(b), lane), a.at(lane) == b.at(lane)
+}

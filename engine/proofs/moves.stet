@@ -41,7 +41,7 @@ proof fn row_flows(
 
 proof fn seam_flows(grid: Grid, west: Int, east: Int, shared: Share) {
   require 0 <= west, east == west + grid.layout.x_stride, east < grid.water.size
-  require grid.terrain().is_open(rules.Spot { row: east, lane: 0 }, :west)
+  require grid.terrain().is_open(Spot { row: east, lane: 0 }, :west)
 
   spec first = grid.water[west]
   spec second = grid.water[east]
@@ -103,4 +103,165 @@ proof fn has_both_ends(west: u64, east: u64, lanes: u64) {
 proof fn stays_within(before: Depths, after: Depths, hollow: u64) {
   require (before.wet() & ~hollow) == 0, (after.differs_from(before) & ~hollow) == 0
   claim (after.wet() & ~hollow) == 0
+}
+
+proof fn still_row_is_done(
+  grid: Grid,
+  index: Int,
+  open_down: u64,
+  open_east: u64,
+  dropped: Fall,
+  spread_row: Depths,
+) {
+  spec below = index - grid.layout.y_stride
+
+  require 0 <= below, index < grid.water.size
+
+  spec row = grid.water[index]
+  spec shut = grid.fittings.shut_faces(index)
+
+  require open_down == (grid.hollow[below] & ~shut.down)
+  require open_east == (grid.hollow[index] & (grid.hollow[index] >> 1) & ~shut.east)
+
+  spec gives = ~open_down | dropped.lower.full()
+
+  require dropped == fall(row, grid.water[below], open_down)
+  require spread_row == spread(dropped.upper, open_east, gives).row
+  require (dropped.fallen.wet() | spread_row.differs_from(dropped.upper)) == 0
+
+  claim grid.watch().is_done(index, :within)
+
+  prove dropped.fallen.wet() == 0, spread_row == dropped.upper, dropped.upper == row
+  depths.still_row_is_even(dropped.upper, open_east, gives)
+  prove every lane in 0..64 { not grid.watch().hangs(Spot { row: index, lane }) }
+  prove every lane in 0..63 { not grid.watch().is_uneven(Spot { row: index, lane }, :east) }
+}
+
+proof fn moved_row_is_done(before: Grid, after: Grid, index: Int, fell: u64, changed: u64) {
+  spec below = index - before.layout.y_stride
+
+  require 0 <= below, index < before.water.size, identical(after.terrain(), before.terrain())
+  require after.water[below] == before.water[below],
+    before.differs_only_in(index, after.water[index], changed)
+
+  spec open = before.hollow[below] & ~before.fittings.shut_faces(index).down
+
+  require fell == (before.water[index].wet() & open & ~before.water[below].full())
+  require changed != 0, (fell & ~changed) == 0, after.awake.watches_all(index, changed)
+
+  claim after.watch().is_done(index, :within)
+
+  prove after.awake.watches(index, changed.trailing_zeros())
+  prove every lane in 1..63 { after.awake.watches(index, lane) }
+  prove every lane in 0..64 {
+    has_lane(changed, lane) or not after.watch().hangs(Spot { row: index, lane })
+  }
+}
+
+spec fn cant_share(watch: Watch, spot: Spot, side: layout.Side) -> Bool {
+  not watch.is_uneven(spot, side)
+    or watch.hangs(spot)
+    or watch.hangs(watch.terrain.beside(spot, side))
+}
+
+proof fn pair_is_done(before: Grid, after: Grid, north: Int, changed: u64) {
+  require after.watch().keeps_up(before.watch()), after.awake.watches_all(north, changed)
+  require every lane in 0..64 {
+    has_lane(changed, lane) or cant_share(before.watch(), Spot { row: north, lane }, :south)
+  }
+
+  require 0 <= north < before.water.size
+  claim if have_fallen(before, north, north + 1) { after.watch().is_done(north, :south) }
+
+  if not have_fallen(before, north, north + 1) { return }
+  prove every lane in 0..64 { after.watch().tends(Spot { row: north, lane }, :south) } by {
+    prove before.watch().tends(Spot { row: north, lane }, :down),
+      before.watch().tends(Spot { row: north + 1, lane }, :down)
+    prove has_lane(changed, lane) or before.watch().tends(Spot { row: north, lane }, :south)
+  }
+}
+
+proof fn still_seam_is_done(grid: Grid, west: Int, east: Int) {
+  require east == west + grid.layout.x_stride
+  claim if cant_share(grid.watch(), Spot { row: west, lane: 63 }, :east)
+      and have_fallen(grid, west, east) {
+    grid.watch().is_done(west, :seam)
+  }
+
+  if not have_fallen(grid, west, east) { return }
+  prove grid.watch().tends(Spot { row: west, lane: 63 }, :down)
+  prove grid.watch().tends(Spot { row: east, lane: 0 }, :down)
+}
+
+proof fn tiles_line_up(grid: Grid) {
+  claim if grid.layout.is_tiled() { grid.layout.y_stride % 64 == 0 }
+
+  if not grid.layout.is_tiled() { return }
+  layout.divides(
+    grid.layout.y_stride,
+    64,
+    grid.layout.x_stride / 64 * (grid.layout.width / 64 + 1),
+    0,
+  )
+}
+
+proof fn all_are_due(grid: Grid, layer: Layer) {
+  claim if is_ready(grid) {
+    every row in layer.start..layer.end { grid.watch().is_due(row) }
+  }
+
+  if not is_ready(grid) { return }
+  prove every row in layer.start..layer.end { grid.watch().is_due(row) } by {
+    watch.outside_is_done(grid.watch(), row, :within)
+    watch.outside_is_done(grid.watch(), row, :seam)
+    watch.outside_is_done(grid.watch(), row, :south)
+  }
+}
+
+spec fn is_closed_at(grid: Grid, row: Int, end: Int) -> Bool {
+  (grid.watch().is_done(row, :seam)
+      or (grid.layout.width > 64 and row + grid.layout.x_stride < end))
+    and (grid.watch().is_done(row, :south) or (grid.layout.length > 1 and row + 1 < end))
+}
+
+proof fn layer_is_closed(grid: Grid, layer: Layer) {
+  claim if grid.is_walled() and is_layer(grid, layer) {
+    every row in layer.start..layer.end { is_closed_at(grid, row, layer.end) }
+  }
+
+  if not (grid.is_walled() and is_layer(grid, layer)) { return }
+  prove every row in layer.start..layer.end { is_closed_at(grid, row, layer.end) } by {
+    watch.faces_stay_in_layer(grid.watch(), layer.start, row)
+  }
+}
+
+// No row is awake from `from` to the layer that starts at `end`.
+proof fn quiet_rows_are_done(grid: Grid, from: Int, end: Int) {
+  spec stride = grid.layout.y_stride
+
+  require 0 <= from,
+    0 <= end,
+    end % stride == 0,
+    every row in from..end { not grid.awake.visits(row) }
+
+  claim if is_ready(grid) and grid.watch().is_done_before(from) { grid.watch().is_done_before(end) }
+
+  if not is_ready(grid) { return }
+  all_are_due(grid, Layer { start: from, end })
+  prove every row in from..end { is_closed_at(grid, row, end) } by {
+    start = row / stride * stride
+    layout.divides(start, stride, row / stride, 0)
+    prove row / stride + 1 <= end / stride
+    prove start + stride <= end
+    watch.faces_stay_in_layer(grid.watch(), start, row)
+  }
+}
+
+proof fn quiet_end_is_done(grid: Grid, from: Int) {
+  require every row in from..Int.max_value() { not grid.awake.visits(row) }
+  claim if is_ready(grid) and grid.watch().is_done_before(from) {
+    grid.watch().is_done_before(grid.hollow.size)
+  }
+
+  all_are_due(grid, Layer { start: from, end: grid.hollow.size })
 }
