@@ -86,7 +86,11 @@ pub type World {
   claim @grid.total() == @added - @removed
   // Wherever water could fall or spread, the next step will look.
   claim @grid.watch().tends_all()
-  // No other call moves any water.
+  // A call that fails changes nothing.
+  claim every pub method {
+    if fails { identical(self, old self) }
+  }
+  // Only pouring, scooping and stepping change any water.
   claim every pub method except [pour, scoop, step, run_machines] {
     @grid.water == old @grid.water and @added == old @added and @removed == old @removed
   }
