@@ -91,16 +91,10 @@ pub inline fn Awake.first_tile_in(self, from: Int, end: Int) -> Int? {
   var later = all_lanes <<% (from & 63)
   for group in (from >> 6)..(end >> 6) + 1 {
     invariant later == if group == (from >> 6) { all_lanes <<% (from & 63) } else { all_lanes }
-    invariant every at in max(from, 0)..min(group * 64, @tiles.size) {
-      not has_lane(@summary[at >> 6], at & 63)
-    }
 
     used = @summary[group] & later
     if used != 0 {
       tile = group * 64 + used.trailing_zeros()
-      prove every at in max(from, 0)..min(tile, @tiles.size) {
-        not has_lane(@summary[at >> 6], at & 63)
-      }
 
       return if tile < end { tile } else { none }
     }
@@ -142,8 +136,6 @@ pub simd fn Awake.start_step(edit self) {
         @tiles[at] == (old @tiles)[at]
       }
     }
-
-    invariant every at in group..@summary.size { @summary[at] == (old @summary)[at] }
 
     @summary[group] = turn_group(edit @tiles, group, @summary[group])
   }

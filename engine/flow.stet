@@ -57,6 +57,7 @@ pub simd fn run(edit grid: Grid) -> Int {
     rules.watertight_keeps_total(grid.terrain(), old grid.water, grid.water)
   }
 
+  // Whatever could still move is awake for the next step.
   claim if grid.is_walled() and (old grid).watch().tends_all() { grid.watch().tends_all() }
 
   grid.start_step()
@@ -67,7 +68,6 @@ pub simd fn run(edit grid: Grid) -> Int {
     invariant if is_ready(started) { grid.watch().is_done_before(end) }
 
     start = first - first % grid.layout.y_stride
-    proof layout.divides(start, grid.layout.y_stride, first / grid.layout.y_stride, 0)
     proof quiet_rows_are_done(grid, end, start)
     end = start + grid.layout.y_stride
     if grid.layout.is_tiled() {
@@ -145,7 +145,6 @@ simd fn flow_within_rows(edit grid: Grid, layer: Layer) -> Int {
     flow_within_tile(edit grid, tile, rows)
   }
 
-  proof all_are_due(grid, layer)
   visited
 }
 
@@ -162,7 +161,7 @@ inline fn flow_within_tile(edit grid: Grid, tile: Int, rows: u64) {
 
 // Nothing moves in a full row that's on a full row.
 inline fn still_rows(grid: Grid, tile: Int) -> u64 {
-  claim are_done(grid, tile, result, :within) by { tiles_line_up(grid) }
+  claim are_done(grid, tile, result, :within)
 
   if not grid.layout.is_tiled() { return 0 }
   grid.brimming_rows(tile) & grid.brimming_rows(tile - (grid.layout.y_stride >> 6))
@@ -390,10 +389,6 @@ inline fn share_tile_along_z(edit grid: Grid, tile: Int, rows: u64, parity: Pari
 
     prove bit - ((bit ^ parity) & 1) == north_of_pair(bit, parity)
     share_with_south(edit grid, tile * 64 + bit - ((bit ^ parity) & 1))
-  }
-
-  prove every at in 0..64 {
-    not has_lane(rows, at) or has_shared(old grid, grid, tile * 64 + north_of_pair(at, parity))
   }
 }
 

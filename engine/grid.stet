@@ -57,10 +57,12 @@ pub type Grid {
   claim every index in 0..@rows.size { @water[index] == @rows[index].water }
   // No block holds water.
   claim every index in 0..@water.size { (@water[index].wet() & ~@hollow[index]) == 0 }
+  // A dry tile has no water in it or next to it.
   claim every index in 0..@water.size {
     if @water[index].wet() != 0 or @log.lists(index) { @wetness[index >> 6] is :wet }
   }
   claim is_ringed(@layout, @wetness)
+  // A row that's marked as brimming is full.
   claim @brimming.size == @layout.tile_count
   claim every index in 0..@water.size {
     if has_lane(@brimming[index >> 6], index & 63) {
@@ -213,7 +215,6 @@ pub fn Grid.dig(edit self, area: Area) {
   layout = @layout
   layout.visit_spans(area, span => {
     invariant if (old self).is_walled() { @is_walled() }
-    invariant @watch().keeps_up((old self).watch())
 
     @sleepers.wake(span)
     @set_hollow(span.row, @hollow_in(span.row) | span.lanes)

@@ -271,12 +271,6 @@ inline fn Layout.span_at(self, y: Int, block: Int, z: Int, lanes: u64) -> Span {
   }
 
   row = (y + 1) * @y_stride + block * @x_stride + z
-  proof if is_row {
-    prove block * @x_stride <= (@width / 64) * @x_stride
-    divides(row, @y_stride, y + 1, block * @x_stride + z)
-    divides(row % @y_stride, @x_stride, block, z)
-  }
-
   Span { row, lanes }
 }
 

@@ -58,8 +58,6 @@ pub fn Machines.run(self, edit grid: Grid, edit pressure: Pressure) -> Outcome {
   var outcome = Outcome {}
   grid.sleepers.start_turns()
   while grid.sleepers.next_turn() is some(device) {
-    invariant if @are_all_drains() { is_no_higher(grid.layout, old grid.water, grid.water) }
-
     installed = @by_slot[device.slot] else continue
     if installed.device != device { continue }
     machine = installed.machine

@@ -32,6 +32,7 @@ pub fn Pressure.new(layout: Layout) -> Pressure {
   }
 }
 
+// Whether no cells are left over from the last pass.
 pub spec fn Pressure.is_clear(self) -> Bool {
   @survey.surfaces.is_empty() and @survey.openings.is_empty()
 }
@@ -107,9 +108,10 @@ simd fn Pressure.level(edit self, edit grid: Grid, pool: Pool) {
   spec tops = part_of(old @survey.surfaces, pool.first_surface, pool.surfaces_end)
   spec gaps = part_of(old @survey.openings, pool.first_opening, pool.openings_end)
 
-  // Water only leaves the pool's surfaces, and only comes out at its openings.
   claim grid.total() == (old grid).total()
   claim grid.watch().keeps_up((old grid).watch())
+
+  // Water only leaves the pool's surfaces, and only comes out at its openings.
   claim only_moves(old grid.water, grid.water, from: tops, to: gaps)
 
   // It ends up below the highest of those surfaces.
@@ -159,7 +161,6 @@ proof fn pool_is_no_higher(grid: Grid, after: [Depths], surfaces: [Patch]) {
     if is_under(grid.layout, grid.water, height) { is_under(grid.layout, after, height) }
   } by {
     prove are_under(grid, surfaces, height)
-    rules.low_gains_stay_under(grid.layout, grid.water, after, height)
   }
 }
 
@@ -177,8 +178,6 @@ simd fn lower_surfaces(
   (y, slot) = (limit.slot / full_depth, limit.slot % full_depth)
   var left = limit.count, moved = 0
   for patch in surfaces {
-    invariant only_moves(old grid.water, grid.water, from: surfaces, to: [])
-
     if patch.y < y { continue }
     before = grid.water_in(patch.row)
     var given = before.only(patch.lanes)

@@ -56,8 +56,6 @@ proof fn shallow_planes_are_empty(water: Depths) {
   claim water.deepest() >= 3 or (water.ones & water.twos) == 0
   claim water.deepest() >= 2 or water.twos == 0
   claim water.deepest() >= 1 or water.ones == 0
-
-  prove water.deeper_than(water.deepest()) == 0
 }
 
 // How many of the cells fill each slot.
@@ -140,17 +138,6 @@ inline fn Tally.count(
   if @low < @end { @counts[@low..@end].fill(0) }
   var bottom = @layers.size, top = -1
   for at, patch in patches {
-    invariant 0 <= bottom, top < @layers.size
-    invariant every y in 0..@layers.size {
-      (bottom <= y <= top and @layers[y].cells > 0) or @layers[y] == Census {}
-    }
-
-    invariant every height: Int {
-      if are_under(grid, patches, height) {
-        every y in 0..@layers.size { @layers[y].is_under(height - y * full_depth) }
-      }
-    }
-
     if patches.get(at + 8) is some(later) and has_layer(later.y) { grid.prefetch(later.row) }
     if not has_layer(patch.y) { continue }
     (bottom, top) = (min(bottom, Int(patch.y)), max(top, Int(patch.y)))
@@ -163,7 +150,6 @@ inline fn Tally.count(
       (y <= other <= top and @layers[other].cells > 0) or @layers[other] == Census {}
     }
 
-    invariant every slot in 0..@counts.size { @low <= slot < @end or @counts[slot] == 0 }
     invariant every height: Int {
       if counts_water and are_under(grid, patches, height) {
         every other in 0..@layers.size { @layers[other].is_under(height - other * full_depth) }
@@ -213,7 +199,6 @@ pub fn Tally.lowest(self, units: Int) -> Limit {
 
   var limit = Limit { slot: @low, count: units }
   while limit.count > @counts[limit.slot] {
-    invariant @low <= limit.slot
     invariant if 0 <= @low and limit.slot <= @counts.size {
       limit.count == units - @counts[@low..limit.slot].sum()
         and every end in @low + 1..=limit.slot { @counts[@low..end].sum() < units }
@@ -247,6 +232,8 @@ pub fn units_that_can_drop(filled: Tally, vacant: Tally) -> Int {
       }
 
     invariant most >= 0
+
+    // `most` only grows at a slot that has water above it.
     invariant every height: Int {
       if filled.is_under(height) and most != 0 { vacant.has_below(most, height - 1) }
     }

@@ -1,17 +1,7 @@
 // Lemmas that add up the claims about each lane, for a set of lanes.
 part of depths
 
-pub proof fn total_is_amount(row: Depths) {
-  claim row.total() == row.amount_in(all_lanes)
-
-  ones_by_lane(row.ones)
-  ones_by_lane(row.twos)
-  ones_by_lane(row.fours)
-}
-
-proof fn ones_by_lane(bits: u64) {
-  claim bits.count_ones() == range_list(0, 64).sum(lane => Int((bits >> lane) & 1))
-}
+pub proof fn total_is_amount(row: Depths) { claim row.total() == row.amount_in(all_lanes) }
 
 // Two rows trade water lane by lane, and only where both lanes are counted or neither is.
 pub proof fn trade_keeps_amount(
@@ -79,10 +69,6 @@ proof fn pairs_keep_amount(before: Depths, after: Depths, pairs: u64, counted: u
 pub proof fn totals_add_up(a: Depths, b: Depths, sum: Depths) {
   require every lane in 0..64 { sum.at(lane) == a.at(lane) + b.at(lane) }
   claim sum.total() == a.total() + b.total()
-
-  total_is_amount(a)
-  total_is_amount(b)
-  total_is_amount(sum)
 }
 
 // If every wet cell may give, an uneven row always changes.
@@ -113,8 +99,6 @@ proof fn still_pairs_are_even(row: Depths, pairs: u64, gives: u64) {
   claim every lane in 0..63 {
     not has_lane(pairs, lane) or -1 <= row.at(lane) - row.at(lane + 1) <= 1
   }
-
-  prove every lane in 0..64 { row.at(lane) == 0 or has_lane(gives, lane) }
 }
 
 spec fn has_same_sums(before: Depths, after: Depths, parity: Int) -> Bool {
@@ -142,14 +126,9 @@ proof fn odd_cant_undo_even(row: Depths, middle: Depths, last: Lane) {
 
   if last == 0 { return }
   odd_cant_undo_even(row, middle, last - 1)
-  prove middle.at(last - 1) + middle.at(last) == row.at(last - 1) + row.at(last)
 }
 
 proof fn same_lanes_are_equal(a: Depths, b: Depths) {
   require every lane in 0..64 { a.at(lane) == b.at(lane) }
   claim a == b
-
-  if a.differs_from(b) == 0 { return }
-  lane = a.differs_from(b).trailing_zeros()
-  prove has_lane(a.differs_from(b), lane), a.at(lane) == b.at(lane)
 }

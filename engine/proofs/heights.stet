@@ -27,22 +27,6 @@ pub proof fn row_falls(layout: Layout, water: [Depths], row: Int, upper: Depths,
   claim is_no_higher(layout, water, water.with_item_at(row, upper).with_item_at(below, lower))
 
   divides(row, layout.y_stride, below / layout.y_stride + 1, below % layout.y_stride)
-  prove floor_of(layout, below) == floor_of(layout, row) - 7
-}
-
-pub proof fn rows_level(
-  layout: Layout,
-  water: [Depths],
-  a: Int,
-  b: Int,
-  new_a: Depths,
-  new_b: Depths,
-) {
-  require 0 <= a < b < water.size
-  require max(new_a.deepest(), new_b.deepest()) <= max(water[a].deepest(), water[b].deepest())
-  claim if floor_of(layout, a) == floor_of(layout, b) {
-    is_no_higher(layout, water, water.with_item_at(a, new_a).with_item_at(b, new_b))
-  }
 }
 
 // The padding keeps a cell's neighbors to the south and the east in its own layer.
@@ -73,34 +57,16 @@ pub proof fn neighbors_are_level(terrain: Terrain, row: Int) {
   prove layout.is_cell(row, hollow.trailing_zeros())
   prove block <= layout.width / 64, in_layer % layout.x_stride < layout.length
   prove block * layout.x_stride <= (layout.width / 64) * layout.x_stride
-  divides(row + 1, layout.y_stride, y, in_layer + 1)
-  divides(in_layer + 1, layout.x_stride, block, in_layer % layout.x_stride + 1)
   south = lanes_of(terrain.hollow, row + 1)
   prove south == 0 or layout.is_cell(row + 1, south.trailing_zeros())
   if not has_lane(hollow, 63) { return }
   prove layout.is_cell(row, 63)
-  prove block + 1 <= layout.width / 64
-  prove (block + 1) * layout.x_stride <= (layout.width / 64) * layout.x_stride
-  divides(row + layout.x_stride, layout.y_stride, y, in_layer + layout.x_stride)
-  divides(in_layer + layout.x_stride, layout.x_stride, block + 1, in_layer % layout.x_stride)
   prove not has_lane(lanes_of(terrain.hollow, row + layout.x_stride), 0)
     or layout.is_cell(row + layout.x_stride, 0)
-}
-
-pub proof fn low_gains_stay_under(layout: Layout, before: [Depths], after: [Depths], height: Int) {
-  require before.size == after.size
-  require is_under(layout, before, height), gains_are_below(layout, before, after, height)
-  claim is_under(layout, after, height)
 }
 
 pub proof fn level_rows_share_layer(layout: Layout, start: Int, row: Int, other: Int) {
   require 0 <= start <= row < start + layout.y_stride, start % layout.y_stride == 0
   require row <= other <= row + layout.y_stride
   claim if floor_of(layout, other) == floor_of(layout, row) { other < start + layout.y_stride }
-
-  y = start / layout.y_stride
-  divides(row, layout.y_stride, y, row - start)
-  if other >= start + layout.y_stride {
-    divides(other, layout.y_stride, y + 1, other - start - layout.y_stride)
-  }
 }

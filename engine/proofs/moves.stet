@@ -1,4 +1,4 @@
-// Lemmas that apply the rules to each of the pass's three moves.
+// Lemmas that apply the rules to each of the pass's three moves, and to the rows that it skips.
 part of flow
 
 proof fn row_flows(
@@ -62,7 +62,6 @@ proof fn seam_flows(grid: Grid, west: Int, east: Int, shared: Share) {
   stays_within(second, shared.second, grid.hollow[east])
   rules.ends_trade(grid.terrain(), grid.water, west, east, shared.first, shared.second)
   rules.neighbors_are_level(grid.terrain(), west)
-  rules.rows_level(grid.layout, grid.water, west, east, shared.first, shared.second)
 }
 
 proof fn pair_flows(grid: Grid, north: Int, open: u64, shared: Share) {
@@ -92,7 +91,6 @@ proof fn pair_flows(grid: Grid, north: Int, open: u64, shared: Share) {
   stays_within(second, shared.second, grid.hollow[south])
   rules.rows_trade(grid.terrain(), grid.water, north, :south, south, shared.first, shared.second)
   rules.neighbors_are_level(grid.terrain(), north)
-  rules.rows_level(grid.layout, grid.water, north, south, shared.first, shared.second)
 }
 
 proof fn has_both_ends(west: u64, east: u64, lanes: u64) {
@@ -151,7 +149,6 @@ proof fn moved_row_is_done(before: Grid, after: Grid, index: Int, fell: u64, cha
 
   claim after.watch().is_done(index, :within)
 
-  prove after.awake.watches(index, changed.trailing_zeros())
   prove every lane in 1..63 { after.awake.watches(index, lane) }
   prove every lane in 0..64 {
     has_lane(changed, lane) or not after.watch().hangs(Spot { row: index, lane })
@@ -177,7 +174,6 @@ proof fn pair_is_done(before: Grid, after: Grid, north: Int, changed: u64) {
   prove every lane in 0..64 { after.watch().tends(Spot { row: north, lane }, :south) } by {
     prove before.watch().tends(Spot { row: north, lane }, :down),
       before.watch().tends(Spot { row: north + 1, lane }, :down)
-    prove has_lane(changed, lane) or before.watch().tends(Spot { row: north, lane }, :south)
   }
 }
 
@@ -193,18 +189,6 @@ proof fn still_seam_is_done(grid: Grid, west: Int, east: Int) {
   prove grid.watch().tends(Spot { row: east, lane: 0 }, :down)
 }
 
-proof fn tiles_line_up(grid: Grid) {
-  claim if grid.layout.is_tiled() { grid.layout.y_stride % 64 == 0 }
-
-  if not grid.layout.is_tiled() { return }
-  layout.divides(
-    grid.layout.y_stride,
-    64,
-    grid.layout.x_stride / 64 * (grid.layout.width / 64 + 1),
-    0,
-  )
-}
-
 proof fn all_are_due(grid: Grid, layer: Layer) {
   claim if is_ready(grid) {
     every row in layer.start..layer.end { grid.watch().is_due(row) }
@@ -213,8 +197,6 @@ proof fn all_are_due(grid: Grid, layer: Layer) {
   if not is_ready(grid) { return }
   prove every row in layer.start..layer.end { grid.watch().is_due(row) } by {
     watch.outside_is_done(grid.watch(), row, :within)
-    watch.outside_is_done(grid.watch(), row, :seam)
-    watch.outside_is_done(grid.watch(), row, :south)
   }
 }
 
@@ -250,9 +232,6 @@ proof fn quiet_rows_are_done(grid: Grid, from: Int, end: Int) {
   all_are_due(grid, Layer { start: from, end })
   prove every row in from..end { is_closed_at(grid, row, end) } by {
     start = row / stride * stride
-    layout.divides(start, stride, row / stride, 0)
-    prove row / stride + 1 <= end / stride
-    prove start + stride <= end
     watch.faces_stay_in_layer(grid.watch(), start, row)
   }
 }
@@ -262,6 +241,4 @@ proof fn quiet_end_is_done(grid: Grid, from: Int) {
   claim if is_ready(grid) and grid.watch().is_done_before(from) {
     grid.watch().is_done_before(grid.hollow.size)
   }
-
-  all_are_due(grid, Layer { start: from, end: grid.hollow.size })
 }

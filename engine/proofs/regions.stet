@@ -98,7 +98,6 @@ pub proof fn row_spreads(terrain: Terrain, water: [Depths], row: Int, spread: De
     }
 
     prove ((counted ^ (counted >> 1)) & open) == 0
-    amount_with_row(water, region, row, spread)
   }
 }
 
@@ -138,6 +137,8 @@ pub proof fn watertight_keeps_total(terrain: Terrain, before: [Depths], after: [
   claim total_of(after) == total_of(before)
 
   everywhere = List.filled(before.size, all_lanes)
+
+  // No face leads out of the world, since nothing beyond its rows is hollow.
   prove terrain.seals(everywhere)
   total_is_amount_everywhere(before, everywhere)
   total_is_amount_everywhere(after, everywhere)

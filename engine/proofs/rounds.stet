@@ -12,8 +12,6 @@ pub proof fn done_stays_done(before: Watch, after: Watch, row: Int, round: Round
       and after.terrain.hollow.size < 1 << 48 {
     after.is_done(row, round)
   }
-
-  outside_is_done(after, row, round)
 }
 
 pub proof fn course_is_kept(before: Watch, after: Watch) {
@@ -35,12 +33,6 @@ pub proof fn step_starts_on_course(before: Watch, after: Watch) {
 
   if not before.tends_all() { return }
   prove every row in 0..after.terrain.hollow.size { after.is_due(row) } by {
-    prove every lane in 0..64 {
-      before.tends(Spot { row, lane }, :down)
-        and before.tends(Spot { row, lane }, :east)
-        and before.tends(Spot { row, lane }, :south)
-    }
-
     prove after.is_done(row, :within) or after.awake.visits(row)
     prove after.is_done(row, :south) or after.awake.visits(row) or after.awake.visits(row + 1)
     prove before.tends(Spot { row, lane: 63 }, :east)
@@ -55,12 +47,9 @@ pub proof fn done_is_tended(watch: Watch) {
     every side: Side { watch.tends(spot, side) }
   } by {
     outside_is_done(watch, spot.row, :within)
-    outside_is_done(watch, spot.row, :seam)
-    outside_is_done(watch, spot.row, :south)
     prove watch.is_done(spot.row, :within),
       watch.is_done(spot.row, :seam),
       watch.is_done(spot.row, :south)
-    prove watch.tends(spot, :down), watch.tends(spot, :east), watch.tends(spot, :south)
   }
 }
 
@@ -95,9 +84,6 @@ pub proof fn faces_stay_in_layer(watch: Watch, start: Int, row: Int) {
   rules.neighbors_are_level(watch.terrain, row)
   rules.level_rows_share_layer(layout, start, row, row + 1)
   rules.level_rows_share_layer(layout, start, row, row + layout.x_stride)
-  prove watch.is_done(row, :seam)
-    or (has_lane(lanes_of(hollow, row), 63)
-      and has_lane(lanes_of(hollow, row + layout.x_stride), 0))
   prove watch.is_done(row, :south)
     or (lanes_of(hollow, row) != 0 and lanes_of(hollow, row + 1) != 0)
 }

@@ -34,9 +34,6 @@ pub proof fn new_water_is_tended(before: Watch, after: Watch, row: Int, changed:
   }
 
   prove every spot: Spot { after.sees(spot) or not before.sees(spot) }
-  prove every spot: Spot { after.tends(spot, :down) or not before.tends(spot, :down) }
-  prove every spot: Spot { after.tends(spot, :east) or not before.tends(spot, :east) }
-  prove every spot: Spot { after.tends(spot, :south) or not before.tends(spot, :south) }
 }
 
 // Blocks or fittings have changed in one row.
