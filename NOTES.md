@@ -5,6 +5,7 @@
 - **May a pump push water through a closed gate?** "Without a pump" could be read that way. Here it may not: a pump moves water across one face, and no gate can share that face.
 - **What is a flow reading?** Here it's the water that has passed a device: a gate, a meter, a pump, a source or a drain. There's no velocity for each cell.
 - **Where does water go when a block is built in it?** Losing it would break rule 1, and lifting it would break rule 3. So building is refused until the caller has scooped the water out.
+- **When does a stalled pump restart?** Here it's by the step after a pressure pass has found room, or sooner if its outlet is disturbed. So it may miss a few turns after an older machine has made room far from its outlet. Restarting at once would take a search of its pool at every step.
 - **May a faster version break ties differently?** The spec doesn't say which of two equally high cells gives or gets a unit. Here it may not, so that a game's recorded calls keep giving the same water. That's why a pressure pass still searches each disturbed pool in a fixed order, which is over a third of a tick.
 
 ## What must always hold

@@ -163,3 +163,20 @@ test "a machine that an older one wakes runs before a younger one that was awake
   world.step()
   expect [woken, awake].map(drain => world.flow(drain).last_step) == [5, 2]
 }
+
+test "a pump notices that the water under its pipe has gone, beyond a meter" {
+  var world = World(1, 2, 30, pressure_period: 1000)
+  world.build(Area(Cell(0, 0, 0), Cell(0, 0, 19)))
+  world.dig(Cell(0, 0, 5).area())
+  _ = world.add_meter(Cell(0, 0, 5).area(), :up)
+  _ = world.pour(Area(Cell(0, 0, 0), Cell(0, 1, 19)))
+  _ = world.add_source(Cell(0, 1, 0), 7)
+  pump = world.add_pump(Cell(0, 1, 0), :south, 7)
+  world.step()
+  expect world.flow(pump).last_step == 7
+
+  _ = world.scoop(Cell(0, 0, 5).area())
+  _ = world.pour(Area(Cell(0, 1, 0), Cell(0, 1, 19)))
+  world.step()
+  expect world.flow(pump).last_step == 0
+}
