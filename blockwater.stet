@@ -234,6 +234,10 @@ pub fn World.step(edit self) {
   // Once everything has settled, a step only counts itself.
   claim if (old self).is_settled() { identical(self, World { ..old self, steps: old @steps + 1 }) }
 
+  // Only a source adds water, and only a drain removes any.
+  claim @machines.has_job(:source) or @added == old @added
+  claim @machines.has_job(:drain) or @removed == old @removed
+
   // Without a pump or a source, the highest water never rises.
   claim if @machines.are_all_drains() { is_no_higher(@grid.layout, old @grid.water, @grid.water) }
 
@@ -247,6 +251,8 @@ pub fn World.step(edit self) {
 
 // The first part of a step. The tests run it alone, to see where a pump has put its water.
 internal fn World.run_machines(edit self) {
+  claim @machines.has_job(:source) or @added == old @added
+  claim @machines.has_job(:drain) or @removed == old @removed
   claim if @machines.are_all_drains() { is_no_higher(@grid.layout, old @grid.water, @grid.water) }
 
   outcome = @machines.run(edit @grid, edit @pressure)

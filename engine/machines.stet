@@ -50,8 +50,13 @@ pub spec fn Machines.are_all_drains(self) -> Bool {
   }
 }
 
+pub spec fn Machines.has_job(self, job: Job) -> Bool {
+  any slot in @by_slot { slot is some(installed) and installed.machine.job == job }
+}
+
 pub fn Machines.run(self, edit grid: Grid, edit pressure: Pressure) -> Outcome {
   claim grid.total() == (old grid).total() + result.added - result.removed
+  claim @has_job(:source) or result.added == 0, @has_job(:drain) or result.removed == 0
   claim grid.watch().keeps_up((old grid).watch())
   claim if @are_all_drains() { is_no_higher(grid.layout, old grid.water, grid.water) }
 
