@@ -180,3 +180,22 @@ test "a pump notices that the water under its pipe has gone, beyond a meter" {
   world.step()
   expect world.flow(pump).last_step == 0
 }
+
+test "a meter or an open gate doesn't turn a pump's water away from the nearest opening" {
+  var world = world_of([
+    ".######",
+    "7######",
+    "7#####.",
+    "7777777",
+    "#####7#",
+  ])
+
+  _ = world.add_pump(Cell(5, 0, 0), :up, 7)
+  is_gate = each(false, true)
+  branch = Cell(5, 1, 0).area()
+  device = if is_gate { world.add_gate(branch, :east) } else { world.add_meter(branch, :east) }
+  if is_gate { world.open_gate(device) }
+  world.step()
+  expect picture(world)[..3] == [".######", "7######", "7#####7"]
+  expect world.flow(device).last_step == 7
+}
