@@ -294,15 +294,23 @@ fn Trial.deliver(edit self, at: Int, outlet: Cell, wanted: Int, before: World) -
   direct + pushed
 }
 
-// Checks a push, which is free to choose among its pool's openings, and then copies it.
+// Checks a push, and then copies it. It's free to choose among its pool's openings, as long as it
+// would choose the same ones if there were no meters or open gates.
 fn Trial.follow_push(edit self, at: Int, openings: [Cell], units: Int, before: World) {
   var replay = copy before
   for other, machine in @machines {
     if other > at or @reading(other) == 0 { replay.set_rate(machine.device, 0) }
   }
 
+  var unmetered = copy replay
+  for sheet in @sheets {
+    if not @model.shut.has(sheet.faces[0]) { unmetered.remove(sheet.device) }
+  }
+
   replay.run_machines()
+  unmetered.run_machines()
   var after = Model { ..@model, depths: @depths_in(replay) }
+  check(after.depths == @depths_in(unmetered), "meters and open gates don't steer a pump")
   after.add(@machines[at].cell, @reading(at))  // The model hasn't drawn from the intake yet.
   check(after.depths.sum() - @model.depths.sum() == units, "a pump delivers all that fits")
   for cell in cells_of(@model.area) {
