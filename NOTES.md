@@ -19,7 +19,7 @@
 ## Other rules
 - A face holds one device at most, and a gate, meter or pump can't be on the world's edge. It may touch a block, where it does nothing until the block is dug out.
 - A source stops while its cell is full or is a block. It has no pressure of its own, so it never fills a pool above its cell.
-- A pump draws only from its own cell. If its outlet is full, the water comes out at nearby openings of that pool. If there are none, it stalls, and restarts once a pressure pass has found that there's room.
+- A pump draws only from its own cell. If its outlet is full, the water comes out at nearby openings of that pool, and meters and open gates make no difference to which. If there are none, it stalls, and restarts once a pressure pass has found that there's room.
 - A step runs its machines first, oldest first, then falling and spreading, and then pressure. A machine that was idle keeps its turn, so it acts in the same step on what an older one has just done to its cell.
 - A cell that dropped a whole block of water in a step is in free fall, and takes no part in that step's pressure.
 - Water under a roof counts as a surface, so a sealed tank can empty.

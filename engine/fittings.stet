@@ -31,6 +31,11 @@ pub inline fn Fittings.taken(self, row: Int) -> Faces {
   if @has_row(row) { @by_row.at(row).taken } else { Faces {} }
 }
 
+// The lanes of a row that have a meter or an open gate on any face.
+pub inline fn Fittings.metered(self, row: Int) -> u64 {
+  if @has_row(row) { @taken(row).without(@shut(row)).any() } else { 0 }
+}
+
 pub spec fn Fittings.shut_faces(self, row: Int) -> Faces {
   opaque
   if @by_row.find(row) is some(fitted) { fitted.shut } else { Faces {} }

@@ -16,7 +16,7 @@ import ./trail { Patch, Trail, are_placed, covers }
 pub type Pressure {
   trail: Trail,
   survey: Survey,
-  room: RoomSearch = RoomSearch(),
+  room: RoomSearch,
 
   // For each slot, how many of the pool's surface cells fill it, and how many openings don't.
   filled: Tally,
@@ -27,6 +27,7 @@ pub fn Pressure.new(layout: Layout) -> Pressure {
   Pressure {
     trail: Trail(layout.tile_count),
     survey: Survey(layout),
+    room: RoomSearch(layout),
     filled: Tally(layout.height),
     vacant: Tally(layout.height),
   }

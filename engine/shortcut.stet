@@ -8,21 +8,17 @@ import ./depths { lane_bit, visit_bits }
 import ./grid { Grid }
 import ./layout { Span }
 import ./seen { Seen, Snapshot }
-import ./trail { Borders, Piece, Trail }
+import ./trail { Piece }
+
+// A piece that a search has reached. It `is_metered` if it, or any piece on the way to it, has a
+// meter or an open gate.
+pub data Visit { piece: Piece, is_metered: Bool }
 
 // A piece that has a cell which isn't both full and resting.
-pub data Quirk { piece: Piece, zone: u32, full: u64 }
+pub data Quirk { piece: Piece, is_metered: Bool, full: u64 }
 
 // A point that a search came to, as the sizes of its lists.
-pub data Progress {
-  explored: Size = 0,
-  reached: Size = 0,
-  quirks: Size = 0,
-  crossings: Size = 0,
-  next_crossing: Size = 0,
-  landings: Size = 0,
-  zone: u32 = 0,
-}
+pub data Progress { explored: Size = 0, reached: Size = 0, quirks: Size = 0 }
 
 // The default one skips nothing.
 pub type Shortcut {
@@ -32,9 +28,7 @@ pub type Shortcut {
   submerged: Snapshot = Snapshot {},
   supports: List<Span> = [],
 
-  pub readonly unexplored: List<Piece> = [],
-  borders: Borders = Borders {},
-  zone: u32 = 0,
+  pub readonly unexplored: List<Visit> = [],
 
   // The version of the grid's shapes when this was made.
   made_at: Int = 0,
@@ -46,25 +40,24 @@ pub type Shortcut {
 pub fn Shortcut.new() -> Shortcut { Shortcut {} }
 
 // Makes a longer shortcut, to a point in a search that has just gone on from this one. That search
-// reached `pieces`, and had `quirks` and the trail's borders at its end.
+// made `visits`, and had `quirks` at its end. `seen` has to be empty, and is left so.
 pub simd fn Shortcut.extended(
   self,
   edit grid: Grid,
-  edit trail: Trail,
-  pieces: [Piece],
+  edit seen: Seen,
+  visits: [Visit],
   quirks: [Quirk],
   to: Progress,
 ) -> Shortcut {
-  edit seen = trail.seen
   seen.restore(@submerged)
   var supports = copy @supports
-  for piece in pieces[..to.reached] {
+  for Visit { piece, .. } in visits[..to.reached] {
     if piece.is_submerged(grid.water_in(piece.row)) {
       seen.add(Span { row: piece.row, lanes: piece.reached }, grid.hollow_in(piece.row))
     }
   }
 
-  for piece in pieces[..to.reached] {
+  for Visit { piece, .. } in visits[..to.reached] {
     below = piece.row - grid.layout.y_stride
     lanes = piece.members & grid.hollow_in(below) & ~grid.fittings.shut(piece.row).down
     if (lanes & ~seen.lanes(below)) != 0 { supports.push(Span { row: below, lanes }) }
@@ -82,13 +75,7 @@ pub simd fn Shortcut.extended(
     quirks: quirks[..to.quirks],
     submerged,
     supports,
-    unexplored: @unexplored[inherited..] + pieces[to.explored - inherited..to.reached],
-    borders: Borders {
-      crossings: trail.borders.crossings[..to.crossings],
-      next_crossing: to.next_crossing,
-      landings: trail.borders.landings[..to.landings],
-    },
-    zone: to.zone,
+    unexplored: @unexplored[inherited..] + visits[to.explored - inherited..to.reached],
     made_at: grid.shapes.version,
     saving: @saving + to.explored,
   }
@@ -129,16 +116,11 @@ pub inline fn Shortcut.holds(self, grid: Grid, units: Int) -> Bool {
   @supports.all(span => grid.is_full(span))
 }
 
-// Leaves the trail as the search had it.
-pub inline fn Shortcut.resume(self, grid: Grid, edit trail: Trail) {
-  trail.seen.restore(@submerged)
+// Marks the cells that the search had seen.
+pub inline fn Shortcut.resume(self, grid: Grid, edit seen: Seen) {
+  seen.restore(@submerged)
   for quirk in @quirks {
     piece = quirk.piece
-    trail.seen.add(Span { row: piece.row, lanes: piece.reached }, grid.hollow_in(piece.row))
+    seen.add(Span { row: piece.row, lanes: piece.reached }, grid.hollow_in(piece.row))
   }
-
-  trail.borders.crossings.extend(@borders.crossings)
-  trail.borders.next_crossing = @borders.next_crossing
-  trail.borders.landings.extend(@borders.landings)
-  for _ in 0..=@zone { trail.start_zone() }
 }

@@ -1,9 +1,9 @@
 // The steps that every search of a pool takes, in whichever order it goes.
 //
 // A pool is a connected set of resting cells: wet ones that have a floor or a full cell below. So
-// only full cells pass pressure up or down. Gates and meters cut it into zones, and a search
-// finishes one zone before it starts the next.
-import ./depths { Depths, Lane, full_depth, has_lane }
+// only full cells pass pressure up or down. Gates and meters cut it into zones, and a search that
+// keeps a trail finishes one zone before it starts the next.
+import ./depths { Depths, Lane, all_lanes, full_depth, has_lane }
 import ./grid { Grid }
 import ./layout { Faces, Layout, Span }
 import ./routes { Link, Routes }
@@ -12,6 +12,23 @@ import ./seen { Seen }
 
 // Cells of one row that a search has reached. Those that aren't members lie beside the pool.
 pub data Piece { row: Int, reached: u64, members: u64 }
+
+// Some entrances, and as much of their row as the pool covers from there. It keeps to the `free`
+// lanes, and stops at the east faces of `walls`.
+pub inline fn Piece.new(grid: Grid, row: Int, entered: u64, free: u64, walls: u64) -> Piece {
+  grid.prefetch(row + grid.layout.y_stride)
+  hollow = grid.hollow_in(row)
+  resting = grid.resting(row) & free
+  open = hollow & (hollow >> 1) & ~walls
+  members = fill_runs(entered & resting, open & resting & (resting >> 1))
+  reached = (entered | ((members & open) <<% 1) | ((members >> 1) & open) | members) & free
+  Piece { row, reached, members }
+}
+
+// The faces that its pool may go on through, unless there's a block or a device in the way.
+pub inline fn Piece.exits(self, grid: Grid) -> Faces {
+  Faces { ..Faces.all(@members), up: @members & grid.water_in(@row).full() }
+}
 
 // Whether all of its cells are full and resting.
 pub inline fn Piece.is_submerged(self, water: Depths) -> Bool {
@@ -31,13 +48,13 @@ pub spec fn covers(patches: [Patch], row: Int, lane: Lane) -> Bool {
 }
 
 // An open gate or a meter that a search has come to, and the cell on its far side.
-pub data Crossing { from: u32, to: Span, device: Int, sign: Int }
+data Crossing { from: u32, to: Span, device: Int, sign: Int }
 
 // Cells that a search has reached in a row that has fittings.
-pub data Landing { row: Int, zone: u32, lanes: u64 }
+data Landing { row: Int, zone: u32, lanes: u64 }
 
 // How far a search has got through the zones of one pool.
-pub data Borders {
+data Borders {
   crossings: List<Crossing> = [],
   next_crossing: Size = 0,
   landings: List<Landing> = [],
@@ -70,27 +87,27 @@ pub inline fn Trail.entrances(self, grid: Grid, span: Span) -> u64 {
   span.lanes & grid.hollow_in(span.row) & ~@seen.lanes(span.row)
 }
 
-// Claims some entrances, and as much of their row as the pool covers from there.
-pub inline fn Trail.reach(edit self, grid: Grid, row: Int, entered: u64) -> Piece {
-  grid.prefetch(row + grid.layout.y_stride)
-  unseen = ~@seen.lanes(row)
-  hollow = grid.hollow_in(row)
-  resting = grid.resting(row) & unseen
-  open = hollow & (hollow >> 1) & ~grid.fittings.taken(row).east
-  members = fill_runs(entered & resting, open & resting & (resting >> 1))
-  reached = (entered | ((members & open) <<% 1) | ((members >> 1) & open) | members) & unseen
+// Claims some entrances, and as much of the lanes `within` as their zone covers from there.
+pub inline fn Trail.reach(
+  edit self,
+  grid: Grid,
+  row: Int,
+  entered: u64,
+  within: u64 = all_lanes,
+) -> Piece {
+  piece = Piece(grid, row, entered, within & ~@seen.lanes(row), grid.fittings.taken(row).east)
   if grid.fittings.has_row(row) {
-    @borders.landings.push(Landing { row, zone: @zone, lanes: reached })
+    @borders.landings.push(Landing { row, zone: @zone, lanes: piece.reached })
   }
 
-  @seen.add(Span { row, lanes: reached }, hollow)
-  Piece { row, reached, members }
+  @seen.add(Span { row, lanes: piece.reached }, grid.hollow_in(row))
+  piece
 }
 
 // The faces that a piece's zone may go on through, unless there's a block behind them. Those that
 // have an open gate or a meter are set aside as crossings.
 pub inline fn Trail.exits(edit self, grid: Grid, piece: Piece) -> Faces {
-  exits = Faces { ..Faces.all(piece.members), up: piece.members & grid.water_in(piece.row).full() }
+  exits = piece.exits(grid)
   if not grid.fittings.has_row(piece.row) { return exits }
   @add_crossings(grid, piece.row, exits)
   exits.without(grid.fittings.taken(piece.row))
@@ -118,7 +135,7 @@ pub fn Trail.link_zones(edit self) {
   edit landings = @borders.landings
   if not @borders.crossings.is_empty() { landings.sort_by(landing => landing.row) }
   for crossing in @borders.crossings {
-    // The far cell has no zone if it was left out, or the search stopped early.
+    // The far cell has no zone if it was left out.
     var at = landings.partition_point(landing => landing.row < crossing.to.row)
     while landings.get(at) is some(landing) and landing.row == crossing.to.row {
       at += 1
@@ -135,7 +152,7 @@ pub fn Trail.link_zones(edit self) {
   @borders.clear()
 }
 
-pub fn Borders.clear(edit self) {
+fn Borders.clear(edit self) {
   @crossings.clear()
   @next_crossing = 0
   @landings.clear()

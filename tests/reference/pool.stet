@@ -34,6 +34,10 @@ pub type Survey {
   // How much more room the search has to find before it may stop early, if it may.
   room_wanted: Int? = none,
 
+  // The cells that a search for room has reached, by row. While there are any, a search for zones
+  // keeps to them.
+  near: Map<Int, u64> = Map(),
+
   pub routes: Routes = Routes(),
 
   // These are about the pool that's being found, and are empty between searches.
@@ -84,6 +88,33 @@ pub fn Survey.add_nearest_room(edit self, grid: Grid, cell: Span, units: Int) {
   @room_wanted = units
   @add_pools_in(grid, cell)
   @room_wanted = none
+
+  // That search paid no heed to meters and open gates, so a second one finds the zones.
+  nearest = copy @openings
+  for row in @visited { @seen[row] = 0 }
+  @add_pools_in(grid, cell)
+  @near.clear()
+  zoned = replace(edit @openings, [])[nearest.size..]
+  for patch in nearest {
+    for lane in 0..64 {
+      lanes = patch.lanes & (u64(1) << lane)
+      for other in zoned {
+        if other.row == patch.row and (other.lanes & lanes) != 0 {
+          @openings.push(Patch { ..other, lanes })
+        }
+      }
+    }
+  }
+}
+
+// The lanes of a row that the search may still enter.
+inline fn Survey.unseen(self, row: Int) -> u64 {
+  if @room_wanted is not none or @near.is_empty() { return ~@seen[row] }
+  (@near.get(row) else 0) & ~@seen[row]
+}
+
+inline fn Survey.stops_at_fittings(self, grid: Grid, row: Int) -> Bool {
+  @room_wanted is none and grid.rows[row].has_fittings
 }
 
 inline fn Survey.has_enough_room(self) -> Bool { @room_wanted is some(units) and units <= 0 }
@@ -92,9 +123,9 @@ fn Survey.add_pool(edit self, grid: Grid, start: Span) {
   (first_surface, first_opening) = (@surfaces.size, @openings.size)
   @add_zone(grid, start)
   var next = 0
-  while @crossings.get(next) is some(crossing) and not @has_enough_room() {
+  while @crossings.get(next) is some(crossing) {
     next += 1
-    if (crossing.to.lanes & ~@seen[crossing.to.row]) != 0 { @add_zone(grid, crossing.to) }
+    if (crossing.to.lanes & @unseen(crossing.to.row)) != 0 { @add_zone(grid, crossing.to) }
   }
 
   if not @crossings.is_empty() { @link_zones() }
@@ -130,7 +161,7 @@ fn Survey.add_zone(edit self, grid: Grid, start: Span) {
 fn Survey.link_zones(edit self) {
   by_row = @at_fittings.group_by(piece => Int(piece.row))
   for crossing in @crossings {
-    // The far cell has no zone if it was left out, or the search stopped early.
+    // The far cell has no zone if it was left out.
     pieces = by_row.get(crossing.to.row) else continue
     piece = pieces.first_where(piece => (piece.reached & crossing.to.lanes) != 0) else continue
     if crossing.from < piece.zone {
@@ -148,15 +179,16 @@ fn Survey.link_zones(edit self) {
 
 // Claims these cells, and as much of their row as the pool covers from there.
 inline fn Survey.reach(edit self, grid: Grid, span: Span, zone: u32) {
-  unseen = ~@seen[span.row]
+  unseen = @unseen(span.row)
   entered = span.lanes & unseen
   if entered == 0 { return }
   resting = grid.resting(span.row) & unseen
   var open = grid.rows[span.row].open_east & ~(u64(1) << 63)
-  if grid.rows[span.row].has_fittings { open &= ~grid.fittings.taken(span.row, :east) }
+  if @stops_at_fittings(grid, span.row) { open &= ~grid.fittings.taken(span.row, :east) }
   members = fill_runs(entered & resting, open & resting & (resting >> 1))
   reached = (entered | ((members & open) << 1) | ((members >> 1) & open) | members) & unseen
   @seen[span.row] |= reached
+  if @room_wanted is not none { @near[span.row] = @seen[span.row] }
   piece = Piece { row: u32(span.row), zone, reached, members }
   @unexplored.push_back(piece)
   @visited.push(piece.row)
@@ -185,7 +217,7 @@ inline fn Survey.explore(edit self, grid: Grid, piece: Piece) {
   }
 
   var exits = Faces { ..open, up: open.up & full }.only(piece.members)
-  if grid.rows[index].has_fittings { exits = @stop_at_fittings(grid, piece, exits) }
+  if @stops_at_fittings(grid, index) { exits = @stop_at_fittings(grid, piece, exits) }
   grid.layout.visit_other_rows(index, exits, span => @reach(grid, span, piece.zone))
 }
 
