@@ -72,3 +72,17 @@ test "two gates side by side share the flow" {
   settle(edit world)
   expect gates.map(gate => world.flow(gate).total) == [14, 14]
 }
+
+test "two gates side by side share a trickle too" {
+  var world = World(3, 3, 8)
+  world.build(Area(Cell(1, 1, 0), Cell(1, 2, 7)))
+  _ = world.pour(Area(Cell(0, 0, 0), Cell(2, 0, 7)))
+  _ = world.add_source(Cell(0, 2, 0), 1)
+  for z in 0..8 { _ = world.add_drain(Cell(2, 1, z), 7) }
+  gates = [0, 4].map(z => world.add_gate(Area(Cell(1, 0, z), Cell(1, 0, z + 3)), :east))
+  for gate in gates { world.open_gate(gate) }
+  for _ in 0..400 { world.step() }
+  totals = gates.map(gate => world.flow(gate).total)
+  expect totals.sum() > 380
+  expect (totals[0] - totals[1]).abs() <= 8
+}
