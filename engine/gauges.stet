@@ -6,7 +6,7 @@ pub data Flow { last_step: Int = 0, total: Int = 0 }
 // `flow.last_step` is about the step `updated`, so an idle gauge needn't be reset at each step.
 data Gauge { flow: Flow = Flow {}, updated: Int = 0 }
 
-pub type Gauges { by_device: List<Gauge> = [], step: Int = 0 }
+pub type Gauges { by_device: List<Gauge> = [], pub readonly step: Int = 0 }
 
 pub fn Gauges.new() -> Gauges { Gauges {} }
 

@@ -4,7 +4,7 @@ import blockwater { Flow }
 // `flow.last_step` is about the step `updated`, so an idle gauge needn't be reset at each step.
 data Gauge { flow: Flow = Flow {}, updated: Int = 0 }
 
-pub type Gauges { by_device: Map<Int, Gauge> = Map(), step: Int = 0 }
+pub type Gauges { by_device: Map<Int, Gauge> = Map(), pub readonly step: Int = 0 }
 
 pub fn Gauges.new() -> Gauges { Gauges {} }
 

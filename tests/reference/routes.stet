@@ -30,11 +30,13 @@ pub fn Routes.report(edit self, edit gauges: Gauges) {
   // Going backward, a zone's gain includes all that passed through it to later zones.
   @links.sort_by_int(link => -link.to)
   for inlets in @links.chunks_by(link => link.to) {
-    var left = @gains[inlets[0].to]
+    // The faces share the flow evenly, by rounding their running total.
+    (gain, bias) = (@gains[inlets[0].to], rounding_bias(gauges.step, inlets.size))
+    var shared = 0
     for at, link in inlets {
-      units = left / (inlets.size - at)  // The faces share the flow evenly.
+      units = (gain * (at + 1) + bias).floor_div(inlets.size) - shared
       if units == 0 { continue }
-      left -= units
+      shared += units
       @gains[link.from] += units
       gauges.record(link.device, link.sign * units)
     }
@@ -42,4 +44,11 @@ pub fn Routes.report(edit self, edit gauges: Gauges) {
 
   @gains.clear()
   @links.clear()
+}
+
+// A number below `faces`, which decides the faces that get the units left over. It goes round by
+// the golden ratio, so it favors none of them, even if water only passes at every so many steps.
+fn rounding_bias(step: Int, faces: Int) -> Int {
+  fraction = (u64.wrap(step) *% 0x9e37_79b9_7f4a_7c15) >> 32
+  (Int(fraction) * faces) >> 32
 }
