@@ -1,27 +1,50 @@
 // Checks that a step isn't much slower when its machines wake each other than when they were all
-// awake to begin with.
+// awake to begin with, whichever kind is woken and in whatever order.
+import random
+
 import blockwater { Area, Cell, Device, World }
 
 const size = 256
 
+// The machine at the outlet of each pump.
+type Follower = drain | pump
+
+// The order in which the followers were added, beside that of the pumps.
+type Order = same | opposite | shuffled
+
 fn main() -> u8 {
-  var world = World(size, 2, size), devices = List<Device>()
-  for x in 0..size {
-    for z in 0..size { devices.push(world.add_pump(Cell(x, 1, z), :down, 7)) }
+  var failed: u8 = 0
+  for follower in Follower.all {
+    for order in Order.all {
+      (asleep, awake) = step_times(follower, order)
+      if asleep < awake * 8 { continue }
+      Log.line("{follower}, {order}: a step took {asleep}, or {awake} with all awake")
+      failed = 1
+    }
   }
 
-  for x in 0..size {
-    for z in 0..size { devices.push(world.add_drain(Cell(x, 0, z), 7)) }
+  failed
+}
+
+fn step_times(follower: Follower, order: Order) -> (Duration, Duration) {
+  var world = World(size, 3, size), devices = List<Device>(), rng = random.new(1)
+  var intakes = List.filled_by(size * size, at => Cell(at / size, 2, at % size))
+  for intake in intakes { devices.push(world.add_pump(intake, :down, 7)) }
+  if order is :opposite { intakes.reverse() }
+  if order is :shuffled { rng.shuffle(edit intakes) }
+  for intake in intakes {
+    outlet = intake.toward(:down)
+    devices.push(
+      if follower is :drain { world.add_drain(outlet, 7) } else { world.add_pump(outlet, :down, 7) }
+    )
   }
 
+  // They all go to sleep, and then only the first pumps are woken.
   world.step()
-  _ = world.pour(Area(Cell(0, 1, 0), world.bounds().high))
+  _ = world.pour(Area(Cell(0, 2, 0), world.bounds().high))
   asleep = step_time(world)
   for device in devices { world.set_rate(device, 7) }
-  awake = step_time(world)
-  if asleep < awake * 8 { return 0 }
-  Log.line("a step took {asleep}, but only {awake} with every machine awake")
-  1
+  (asleep, step_time(world))
 }
 
 // The best of three, since the machine may be busy.
