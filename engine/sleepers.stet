@@ -15,6 +15,9 @@ pub type Sleepers {
   // While machines take their turns: whose turn it is, and those still to come, youngest first.
   running: Handle? = none,
   waiting: List<Handle> = [],
+
+  // Those that are still to come too, since an older machine has woken them.
+  woken: Heap<Handle> = Heap(),
 }
 
 pub fn Sleepers.new(tile_count: Size) -> Sleepers { Sleepers { by_row: RowMap.new(tile_count) } }
@@ -43,8 +46,8 @@ fn Sleepers.wake_in_row(edit self, cells: Span) {
   for sleeper in sleepers {
     if (sleeper.lanes & cells.lanes) == 0 { continue }
     device = sleeper.device
-    if @running is some(running) and running.number < device.number {
-      @waiting.insert(@waiting.partition_point(other => other.number > device.number), device)
+    if @running is some(running) and is_older(running, device) {
+      @woken.push(device, is_older)
     } else {
       @awake.push(device)
     }
@@ -62,6 +65,10 @@ pub fn Sleepers.start_turns(edit self) {
 
 // The oldest machine that's waiting for its turn. The caller has to add it back.
 pub fn Sleepers.next_turn(edit self) -> Handle? {
-  @running = @waiting.pop()
+  is_woken = @woken.peek() is some(woken)
+    and not (@waiting.last() is some(waiting) and is_older(waiting, woken))
+  @running = if is_woken { @woken.pop(is_older) } else { @waiting.pop() }
   @running
 }
+
+fn is_older(a: Handle, b: Handle) -> Bool { a.number < b.number }
