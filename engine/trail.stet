@@ -3,7 +3,7 @@
 // A pool is a connected set of resting cells: wet ones that have a floor or a full cell below. So
 // only full cells pass pressure up or down. Gates and meters cut it into zones, and a search that
 // keeps a trail finishes one zone before it starts the next.
-import ./depths { Depths, Lane, all_lanes, full_depth, has_lane }
+import ./depths { Depths, Lane, full_depth, has_lane }
 import ./grid { Grid }
 import ./layout { Faces, Layout, Span }
 import ./routes { Link, Routes }
@@ -13,15 +13,15 @@ import ./seen { Seen }
 // Cells of one row that a search has reached. Those that aren't members lie beside the pool.
 pub data Piece { row: Int, reached: u64, members: u64 }
 
-// Some entrances, and as much of their row as the pool covers from there. It keeps to the `free`
+// Some entrances, and as much of their row as the pool covers from there. It keeps to the `unseen`
 // lanes, and stops at the east faces of `walls`.
-pub inline fn Piece.new(grid: Grid, row: Int, entered: u64, free: u64, walls: u64) -> Piece {
+pub inline fn Piece.new(grid: Grid, row: Int, entered: u64, unseen: u64, walls: u64) -> Piece {
   grid.prefetch(row + grid.layout.y_stride)
   hollow = grid.hollow_in(row)
-  resting = grid.resting(row) & free
+  resting = grid.resting(row) & unseen
   open = hollow & (hollow >> 1) & ~walls
   members = fill_runs(entered & resting, open & resting & (resting >> 1))
-  reached = (entered | ((members & open) <<% 1) | ((members >> 1) & open) | members) & free
+  reached = (entered | ((members & open) <<% 1) | ((members >> 1) & open) | members) & unseen
   Piece { row, reached, members }
 }
 
@@ -87,15 +87,9 @@ pub inline fn Trail.entrances(self, grid: Grid, span: Span) -> u64 {
   span.lanes & grid.hollow_in(span.row) & ~@seen.lanes(span.row)
 }
 
-// Claims some entrances, and as much of the lanes `within` as their zone covers from there.
-pub inline fn Trail.reach(
-  edit self,
-  grid: Grid,
-  row: Int,
-  entered: u64,
-  within: u64 = all_lanes,
-) -> Piece {
-  piece = Piece(grid, row, entered, within & ~@seen.lanes(row), grid.fittings.taken(row).east)
+// Claims some entrances, and as much of their row as their zone covers from there.
+pub inline fn Trail.reach(edit self, grid: Grid, row: Int, entered: u64) -> Piece {
+  piece = Piece(grid, row, entered, ~@seen.lanes(row), grid.fittings.taken(row).east)
   if grid.fittings.has_row(row) {
     @borders.landings.push(Landing { row, zone: @zone, lanes: piece.reached })
   }

@@ -1,5 +1,6 @@
 // Works out which zone each of a pump's openings is in, so that the gates and meters on the way can
-// count its water. It keeps to the cells that the search for those openings reached.
+// count its water. It keeps to the cells that the search for those openings reached, which include
+// all that's joined to them along x in the same row.
 import ./depths { lane_bit, visit_bits }
 import ./grid { Grid }
 import ./layout { Span }
@@ -52,7 +53,7 @@ simd fn Flood.add_zone(edit self, grid: Grid, edit trail: Trail, start: Span, wi
 inline fn Flood.reach(edit self, grid: Grid, edit trail: Trail, span: Span, within: Seen) {
   entered = trail.entrances(grid, span) & within.lanes(span.row)
   if entered == 0 { return }
-  piece = trail.reach(grid, span.row, entered, within.lanes(span.row))
+  piece = trail.reach(grid, span.row, entered)
   @pieces.push(piece)
   @searched += 1
   room = piece.reached & ~grid.water_in(piece.row).full()
