@@ -14,7 +14,7 @@ import ./engine/grid { Grid }
 import ./engine/layout { Layout, lane_of }
 import ./engine/machines { Machine, Machines }
 import ./engine/pressure { Pressure }
-import ./engine/rules { is_no_higher }
+import ./engine/rules { Spot, is_no_higher }
 import ./engine/slots { Handle, Slots }
 import ./engine/watch
 
@@ -116,6 +116,16 @@ pub fn World.total_water(self) -> Int {
 
 // Returns none for a cell that's outside the world, and 0 for a block.
 pub fn World.depth_at(self, cell: Cell) -> Depth? {
+  spec spot = Spot { row: @grid.layout.row_of(cell), lane: lane_of(cell) }
+
+  // It reads the water that the other claims speak of, from the place that they take to be this
+  // cell.
+  claim if @grid.layout.has(cell) {
+    result == @grid.watch().depth(spot) and @grid.layout.cell_at(spot.row, spot.lane) == cell
+  } by {
+    @grid.layout.finds(cell)
+  }
+
   // Water never enters a block.
   claim if @is_solid(cell) { (result else 0) == 0 }
 

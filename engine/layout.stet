@@ -191,6 +191,12 @@ pub spec fn Layout.is_cell(self, row: Int, lane: Int) -> Bool {
     and row % @y_stride / @x_stride * 64 + lane < @width
 }
 
+// Where in the world a lane of a row is.
+pub spec fn Layout.cell_at(self, row: Int, lane: Int) -> Cell {
+  in_layer = row % @y_stride
+  Cell(in_layer / @x_stride * 64 + lane, row / @y_stride - 1, in_layer % @x_stride)
+}
+
 pub spec fn Layout.stores(self, row: Int, lanes: u64) -> Bool {
   every lane in 0..64 { not has_lane(lanes, lane) or @is_cell(row, lane) }
 }
@@ -203,6 +209,15 @@ pub spec fn Layout.touches(self, row: Int, other: Int) -> Bool {
 
 pub fn Layout.row_of(self, cell: Cell) -> Int {
   (cell.y + 1) * @y_stride + (cell.x >> 6) * @x_stride + cell.z
+}
+
+pub proof fn Layout.finds(self, cell: Cell) {
+  require @has(cell)
+  claim @cell_at(@row_of(cell), lane_of(cell)) == cell
+
+  in_layer = (cell.x >> 6) * @x_stride + cell.z
+  divides(@row_of(cell), @y_stride, cell.y + 1, in_layer)
+  divides(in_layer, @x_stride, cell.x >> 6, cell.z)
 }
 
 pub fn lane_of(cell: Cell) -> Lane { cell.x & 63 }
