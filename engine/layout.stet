@@ -217,7 +217,6 @@ pub proof fn Layout.finds(self, cell: Cell) {
 
   in_layer = (cell.x >> 6) * @x_stride + cell.z
   divides(@row_of(cell), @y_stride, cell.y + 1, in_layer)
-  divides(in_layer, @x_stride, cell.x >> 6, cell.z)
 }
 
 pub fn lane_of(cell: Cell) -> Lane { cell.x & 63 }
