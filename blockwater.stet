@@ -58,6 +58,7 @@ Problem is Shown {
 }
 
 // Refers to a device in the world that returned it. Once that's removed, it refers to nothing.
+// Don't pass it to another world, which may take it for one of its own.
 pub type Device { handle: Handle }
 
 Device is Equal
@@ -183,13 +184,14 @@ pub fn World.open_gate(edit self, gate: Device) fails Problem { @move_gate(gate,
 
 pub fn World.close_gate(edit self, gate: Device) fails Problem { @move_gate(gate, is_shut: true) }
 
-// Adds a meter that covers one side of an area. It only counts the water that passes.
+// Adds a meter that covers one side of an area. It counts the water that passes, and holds none
+// back. It misses what pressure moves if there's a way round it, so cover the whole channel.
 pub fn World.add_meter(edit self, area: Area, side: Side) -> Device fails Problem {
   @add_on_faces(:meter(area, side), area, side, is_shut: false)
 }
 
 // Adds a pump on one side of a cell, which pushes that cell's water into the next. If that one is
-// full, the water comes out of its pool at the nearest opening, however high. So a pump can feed a
+// full, the water comes out of its pool at nearby openings, however high. So a pump can feed a
 // pipe. Even when it's off, no water runs through it by itself.
 pub fn World.add_pump(edit self, intake: Cell, side: Side, rate: Rate) -> Device fails Problem {
   device = @add_on_faces(:pump(intake, side), intake.area(), side, is_shut: true)
