@@ -245,6 +245,7 @@ fn Trial.depths_in(self, world: World) -> List<Int> {
 fn Trial.step(edit self) {
   before = copy @world
   @world.step()
+  @check_unsteered(before)
   @model.moved = Map()
   @has_jumped = false
   for at in 0..@machines.size {
@@ -258,6 +259,20 @@ fn Trial.step(edit self) {
   check(@depths() == @model.depths, "the depths match")
   check(@world.total_water() == @model.depths.sum(), "the total is what the cells hold")
   if @world.is_settled() { @check_settled() }
+}
+
+// Takes the last step again, with no meters or open gates.
+fn Trial.check_unsteered(self, before: World) {
+  open = @sheets.filter(sheet => not @model.shut.has(sheet.faces[0]))
+  if open.is_empty() { return }
+  var bare = copy before
+  for sheet in open { bare.remove(sheet.device) }
+  bare.step()
+  check(@depths_in(bare) == @depths(), "meters and open gates steer no water")
+  check(
+    @machines.all(machine => bare.flow(machine.device) == @world.flow(machine.device)),
+    "meters and open gates change no machine's reading",
+  )
 }
 
 fn Trial.reading(self, at: Int) -> Int { @world.flow(@machines[at].device).last_step }

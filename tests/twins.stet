@@ -1,8 +1,10 @@
 // Makes the same random calls on the package and on the reference, and compares all their answers.
 // The worlds are large enough to have open water, long pipes and rows that several pools share.
+//
+// A third world gets every call that isn't about a meter, and has to have the same water.
 import random { Rng }
 
-import blockwater { Area, Cell, Device, Problem, Side, World }
+import blockwater { Area, Cell, Change, Device, Problem, Side, World }
 import ./reference/world as reference
 
 pub data Mismatch { seed: Int, step: Int, about: Text }
@@ -16,13 +18,14 @@ pub Mismatch is Shown {
 type Kind = gate | meter | pump(Int) | source(Int) | drain(Int)
 
 // `near` is where it is, since edits there are the likeliest to matter.
-data Pair { fast: Device, plain: reference.Device, near: Cell }
+data Pair { kind: Kind, fast: Device, plain: reference.Device, unmetered: Device?, near: Cell }
 
 type Twins {
   seed: Int,
   rng: Rng,
   fast: World,
   plain: reference.World,
+  unmetered: World,
   far: Cell,
   pairs: List<Pair> = [],
 }
@@ -55,6 +58,7 @@ fn Twins.new(seed: Int, limit: Int) -> Twins {
     rng,
     fast: World(width, height, length, period),
     plain: reference.World(width, height, length, period),
+    unmetered: World(width, height, length, period),
     far: Cell(width - 1, height - 1, length - 1),
   }
 }
@@ -104,19 +108,24 @@ fn Twins.any_area(edit self) -> Area {
 
 fn Twins.pour(edit self, area: Area, units: Int) {
   @check(@fast.pour(area, units) == @plain.pour(area, units), "what was poured")
+  _ = @unmetered.pour(area, units)
 }
 
 fn Twins.scoop(edit self, area: Area, units: Int) {
   @check(@fast.scoop(area, units) == @plain.scoop(area, units), "what was scooped")
+  _ = @unmetered.scoop(area, units)
 }
 
 fn Twins.dig(edit self, area: Area) {
   @fast.dig(area)
   @plain.dig(area)
+  @unmetered.dig(area)
 }
 
 fn Twins.build(edit self, area: Area) {
-  @check(problem_of(() => @fast.build(area)) == problem_of(() => @plain.build(area)), "building")
+  problem = problem_of(() => @fast.build(area))
+  @check(problem == problem_of(() => @plain.build(area)), "building")
+  @check(problem == problem_of(() => @unmetered.build(area)), "building, without meters")
 }
 
 fn problem_of(call: fn() fails Problem) -> Problem? {
@@ -160,16 +169,7 @@ fn Twins.add_any_device(edit self) {
 
 fn Twins.add(edit self, kind: Kind, area: Area, side: Side) {
   var fast: Device? = none, plain: reference.Device? = none
-  fast_problem = problem_of(() => {
-    fast = match kind {
-      :gate => @fast.add_gate(area, side)
-      :meter => @fast.add_meter(area, side)
-      :pump(rate) => @fast.add_pump(area.low, side, rate)
-      :source(rate) => @fast.add_source(area.low, rate)
-      :drain(rate) => @fast.add_drain(area.low, rate)
-    }
-  })
-
+  fast_problem = problem_of(() => { fast = add_to(edit @fast, kind, area, side) })
   plain_problem = problem_of(() => {
     plain = match kind {
       :gate => @plain.add_gate(area, side)
@@ -182,7 +182,18 @@ fn Twins.add(edit self, kind: Kind, area: Area, side: Side) {
 
   @check(fast_problem == plain_problem, "adding a device")
   if fast is some(a) and plain is some(b) {
-    @pairs.push(Pair { fast: a, plain: b, near: area.low })
+    unmetered = if kind is :meter { none } else { add_to(edit @unmetered, kind, area, side) }
+    @pairs.push(Pair { kind, fast: a, plain: b, unmetered, near: area.low })
+  }
+}
+
+fn add_to(edit world: World, kind: Kind, area: Area, side: Side) -> Device {
+  match kind {
+    :gate => world.add_gate(area, side)
+    :meter => world.add_meter(area, side)
+    :pump(rate) => world.add_pump(area.low, side, rate)
+    :source(rate) => world.add_source(area.low, rate)
+    :drain(rate) => world.add_drain(area.low, rate)
   }
 }
 
@@ -190,13 +201,7 @@ fn Twins.add(edit self, kind: Kind, area: Area, side: Side) {
 fn Twins.change_a_device(edit self) {
   pair = @rng.choice(@pairs) else return
   (choice, rate) = (@rng.below(8), @rng.below(8))
-  fast_problem = problem_of(() => match choice {
-    0 => @fast.remove(pair.fast)
-    1 | 2 | 3 => @fast.open_gate(pair.fast)
-    4 => @fast.close_gate(pair.fast)
-    else => @fast.set_rate(pair.fast, rate)
-  })
-
+  fast_problem = problem_of(() => change(edit @fast, pair.fast, choice, rate))
   plain_problem = problem_of(() => match choice {
     0 => @plain.remove(pair.plain)
     1 | 2 | 3 => @plain.open_gate(pair.plain)
@@ -205,6 +210,18 @@ fn Twins.change_a_device(edit self) {
   })
 
   @check(fast_problem == plain_problem, "changing a device")
+  if fast_problem is none and pair.unmetered is some(device) {
+    change(edit @unmetered, device, choice, rate)
+  }
+}
+
+fn change(edit world: World, device: Device, choice: Int, rate: Int) {
+  match choice {
+    0 => world.remove(device)
+    1 | 2 | 3 => world.open_gate(device)
+    4 => world.close_gate(device)
+    else => world.set_rate(device, rate)
+  }
 }
 
 fn Twins.edit_at_random(edit self) {
@@ -228,21 +245,39 @@ fn Twins.step(edit self) {
   @check(@fast.is_settled() == @plain.is_settled(), "whether they've settled")
   @fast.step()
   @plain.step()
+  @unmetered.step()
   @check(@fast.added == @plain.added and @fast.removed == @plain.removed, "their totals")
   for pair in @pairs {
     fast = @fast.flow(pair.fast) catch :no_such_device { none }
     plain = @plain.flow(pair.plain) catch :no_such_device { none }
     @check(fast == plain, "a reading")
+    if fast is not none and pair.kind is not :gate and pair.unmetered is some(machine) {
+      @check(fast == @unmetered.flow(machine), "a machine's reading, without meters")
+    }
   }
 
-  // Changes are listed in no special order, but so far it's the same one in both.
-  if @rng.below(8) > 0 {
-    @check(@fast.take_changes() == @plain.take_changes(), "their changes")
-  }
+  if @rng.below(8) > 0 { @compare_changes() }
+}
+
+// Changes are listed in no special order, but so far it's the same one as the reference's.
+fn Twins.compare_changes(edit self) {
+  changes = @fast.take_changes()
+  @check(changes == @plain.take_changes(), "their changes")
+  unmetered = @unmetered.take_changes()
+  @check(
+    changes == unmetered or @by_position(changes) == @by_position(unmetered),
+    "their changes, without meters",
+  )
+}
+
+fn Twins.by_position(self, take changes: List<Change>) -> List<Change> {
+  (width, length) = (@far.x + 1, @far.z + 1)
+  changes.sort_by_int(change => (change.cell.y * length + change.cell.z) * width + change.cell.x)
+  changes
 }
 
 fn Twins.compare_cells(edit self) {
-  @check(@fast.take_changes() == @plain.take_changes(), "their changes")
+  @compare_changes()
   for _ in 0..2000 {
     cell = @any_cell()
     @check(@fast.depth_at(cell) == @plain.depth_at(cell), "a depth")
