@@ -1,5 +1,5 @@
 // Which of equally high cells gives a unit, and which of equally low ones gets it.
-import blockwater { Area, Cell, Device, World }
+import blockwater { Area, Cell, Device, Side, World }
 import ./scenes { picture, world_of }
 
 // A slow spring between two like spouts, and the drain in each of those.
@@ -22,4 +22,40 @@ test "a meter doesn't change which spout gets a trickle" {
     expect picture(metered) == picture(bare)
     for drain in drains { expect metered.flow(drain) == bare.flow(drain) }
   }
+}
+
+test "two like spouts share a trickle" {
+  (start, drains) = spring_between_spouts()
+  var world = copy start
+  for _ in 0..200 { world.step() }
+  totals = drains.map(drain => world.flow(drain).total)
+  expect totals.sum() == 198
+  expect totals.all(total => total >= 70)
+}
+
+test "a slow spring on a flat floor makes a puddle, and not a stripe" {
+  var world = World(41, 3, 41)
+  _ = world.add_source(Cell(20, 0, 20), 1)
+  for _ in 0..120 { world.step() }
+  wet = world.take_changes().map(change => change.cell)
+  for side in [Side.east, :west, :north, :south] {
+    reach = wet.map(cell => (cell.x - 20) * side.dx + (cell.z - 20) * side.dz).max()
+    expect reach is some(3..=13)
+  }
+}
+
+test "of two tanks that share an opening, each fills it first about half the time" {
+  var west_first = 0
+  for delay in 0..200 {
+    var world = world_of([".#.#.", ".....", "##.##"], pressure_period: 1)
+    for _ in 0..delay { world.step() }
+    for x in [0, 3] { _ = world.pour(Area(Cell(x, 1, 0), Cell(x + 1, 2, 0))) }
+    world.step()
+
+    // Spreading leaves room for two units in the middle.
+    expect picture(world)[0] is "3#.#4" | "5#.#2"
+    west_first += Int(picture(world)[0] == "3#.#4")
+  }
+
+  expect 70 <= west_first <= 130
 }
