@@ -1,7 +1,6 @@
 # Notes
 
 ## Open questions about the spec
-- **May a meter change a tie?** Here a meter or an open gate changes the order in which pressure searches a pool, and so which of two equally low cells gets the last unit. If only one unit moves at each pass, that can send a whole trickle to the other of two spouts. Breaking ties by position would stop it, but would change the water of every recorded game.
 - **Which opening is nearest to a pump?** Here distance is counted in rows, so moving along x is free within each stretch of 64 cells. A pipe with spouts 3 and 48 cells from the pump feeds only the first if it runs along z, and may feed both alike if it runs along x. Counting cells would make a build work the same when it's turned, but would change the water of every recorded game that has a pump.
 
 ## What must always hold
@@ -11,6 +10,21 @@
 4. Water levels out. Once it has settled, none hangs in the air, and no surface is more than one unit above an opening of its pool.
 5. A settled pool does no work until something disturbs it, and then it always wakes.
 6. The reports are true. Every cell whose depth changed is listed, and the readings around a space add up to what it gained or lost.
+7. With or without meters, the same calls give the same water at every step, and the same readings for every machine. A gate that stays open steers no water either.
+
+## Ties
+Pressure moves one unit at a time from a pool's highest surface to its lowest opening, for as long as those are at least two units apart. Ties are settled by drawing lots, which depend only on where a cell is and on the step's number, and favor no direction.
+
+A cell's lot is a 32-bit number. Start with h = 0, and do this four times, with n as the step's number (the first is 1), and then the cell's y, z and x. The arithmetic is modulo 2^32, and the last three lines are MurmurHash3's finalizer.
+
+    h = h + n
+    h = (h xor (h >> 16)) * 0x85ebca6b
+    h = (h xor (h >> 13)) * 0xc2b2ae35
+    h = h xor (h >> 16)
+
+The lowest lot wins. Of equal lots, the one with the lower y wins, and then the one with the lower z. Cells that differ only in x never have equal lots.
+- Of equally high surfaces, the winner gives the unit. Of equally low openings, the winner gets it.
+- A pass finds every pool's surfaces and openings before any water moves, and then levels one pool at a time, winner first. A pool has the lot of its first surface, which is the one with the least y, then z, then x. That order only matters where pools share an opening.
 
 ## Other rules
 - A pool is a connected set of resting cells: wet ones, full or not, that are on a floor or on a full cell. Pressure passes up and down only through full cells. A pool's surfaces are the top cells of its columns. Its openings are the cells with room that are in it, beside it, or on top of its full cells.

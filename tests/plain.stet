@@ -35,6 +35,7 @@ pub data Model {
   area: Area,
   depths: List<Int>,
   blocks: List<Bool>,
+  steps: Int = 0,
 
   // The faces that devices have shut, from both of their cells.
   shut: Set<(Cell, Cell)> = Set(),
@@ -161,16 +162,44 @@ fn Model.is_under_water(self, cell: Cell) -> Bool {
   @depth(cell) == 7 and @is_open(cell, above) and @depth(above) > 0
 }
 
-// Moves one unit at a time from a pool's highest surface to its lowest opening. Of cells that are
-// equally high, it may choose others than the package does.
-pub fn Model.level_out(edit self, pool: PlainPool) {
+// One pressure pass, over the pools that were found before it.
+pub fn Model.press(edit self, pools: [PlainPool]) {
+  giving = pools.filter(pool => not pool.surfaces.is_empty())
+  for pool in giving.sorted_by(pool => @rank(first_of(pool.surfaces))) { @level_out(pool) }
+}
+
+fn first_of(cells: [Cell]) -> Cell {
+  cells.min_by(cell => (cell.y, cell.z, cell.x)) else panic("there's a cell")
+}
+
+// Moves one unit at a time from a pool's highest surface to its lowest opening.
+fn Model.level_out(edit self, pool: PlainPool) {
   loop {
-    from = pool.surfaces.filter(cell => @depth(cell) > 0).max_by(cell => @level(cell)) else return
-    to = pool.openings.filter(cell => @depth(cell) < 7).min_by(cell => @level(cell)) else return
+    from = @highest(pool.surfaces.filter(cell => @depth(cell) > 0)) else return
+    to = @lowest(pool.openings.filter(cell => @depth(cell) < 7)) else return
     if @level(from) - @level(to) < 2 { return }
     @add(from, -1)
     @add(to, 1)
   }
+}
+
+fn Model.highest(self, cells: [Cell]) -> Cell? {
+  cells.min_by(cell => (-@level(cell), @rank(cell)))
+}
+
+fn Model.lowest(self, cells: [Cell]) -> Cell? { cells.min_by(cell => (@level(cell), @rank(cell))) }
+
+// The least of these wins a tie, as NOTES.md says.
+fn Model.rank(self, cell: Cell) -> (u32, Int, Int) {
+  var lot: u32 = 0
+  for number in [@steps, cell.y, cell.z, cell.x] {
+    lot = lot +% u32.wrap(number)
+    lot = (lot ^ (lot >> 16)) *% 0x85eb_ca6b
+    lot = (lot ^ (lot >> 13)) *% 0xc2b2_ae35
+    lot ^= lot >> 16
+  }
+
+  (lot, cell.y, cell.z)
 }
 
 // Divides the cells into groups that have no open face between them.

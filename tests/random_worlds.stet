@@ -246,6 +246,7 @@ fn Trial.step(edit self) {
   before = copy @world
   @world.step()
   @check_unsteered(before)
+  @model.steps += 1
   @model.moved = Map()
   @has_jumped = false
   for at in 0..@machines.size {
@@ -254,7 +255,7 @@ fn Trial.step(edit self) {
   }
 
   @model.flow()
-  if @world.steps % @period == 0 { @follow_pressure() }
+  if @world.steps % @period == 0 { @run_pressure() }
   @check_readings()
   check(@depths() == @model.depths, "the depths match")
   check(@world.total_water() == @model.depths.sum(), "the total is what the cells hold")
@@ -346,42 +347,22 @@ fn Trial.check_readings(self) {
   }
 }
 
-// Checks a pressure pass, which is free to choose among equally high cells, and then copies it.
-fn Trial.follow_pressure(edit self) {
-  after = Model { ..@model, depths: @depths() }
-  check(after.depths.sum() == @model.depths.sum(), "pressure keeps the total")
-  var touched = Set<Cell>()
-  pools = @model.pools()
+// Runs a pressure pass in the model. The depths are compared afterward, so this check holds of the
+// package too.
+fn Trial.run_pressure(edit self) {
+  before = copy @model
+  pools = before.pools()
   for pool in pools { @restart_pumps(pool) }
-  for group in neighboring_pools(pools) {
-    cells = Set.of(group.flat_map(pool => pool.surfaces + pool.openings)).keys()
-    touched.extend(cells)
-    check(cells.sum(cell => after.depth(cell) - @model.depth(cell)) == 0, "a pool keeps its water")
+  @model.press(pools)
+  @has_jumped = true
 
-    tops = group.map(pool => pool.surfaces.map(cell => @model.level(cell)).max() else 0)
-    for cell in cells.filter(cell => after.depth(cell) > @model.depth(cell)) {
-      check(
-        any at, pool in group { pool.openings.has(cell) and after.level(cell) < tops[at] },
-        "water stays below its pool's highest surface",
-      )
-    }
-
-    if group is [pool] {
-      var expected = copy @model
-      expected.level_out(pool)
-      levels = cells.map(cell => (cell.y, after.depth(cell))).sorted()
-      check(
-        levels == cells.map(cell => (cell.y, expected.depth(cell))).sorted(),
-        "the levels match",
-      )
-    }
+  tops = pools.map(pool => pool.surfaces.map(cell => before.level(cell)).max() else 0)
+  for cell in cells_of(@model.area).filter(cell => @model.depth(cell) > before.depth(cell)) {
+    check(
+      any at, pool in pools { pool.openings.has(cell) and @model.level(cell) < tops[at] },
+      "water stays below its pool's highest surface",
+    )
   }
-
-  for cell in cells_of(@model.area) {
-    check(touched.has(cell) or after.depth(cell) == @model.depth(cell), "pressure stays in pools")
-  }
-
-  (@model, @has_jumped) = (after, true)
 }
 
 fn Trial.restart_pumps(edit self, pool: PlainPool) {
@@ -389,20 +370,6 @@ fn Trial.restart_pumps(edit self, pool: PlainPool) {
   for edit machine in @machines {
     if machine.job is :pump(outlet) and pool.members.has(outlet) { machine.is_stalled = false }
   }
-}
-
-// Groups the pools that share an opening, where the order of leveling them matters.
-fn neighboring_pools(pools: [PlainPool]) -> List<List<PlainPool>> {
-  var groups = List<List<PlainPool>>()
-  for pool in pools {
-    joined = groups.filter(
-      group => group.any(other => other.openings.any(cell => pool.openings.has(cell)))
-    )
-    groups.retain(group => not joined.has(group))
-    groups.push(joined.flat_map(group => group) + [pool])
-  }
-
-  groups
 }
 
 fn Trial.settle(edit self) {

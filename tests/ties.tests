@@ -59,3 +59,32 @@ test "of two tanks that share an opening, each fills it first about half the tim
 
   expect 70 <= west_first <= 130
 }
+
+// Four like pipes meet under a shaft, and each has a spout at its end. A slow source in the shaft
+// feeds drains in the spouts, or else sources in the spouts feed a slow drain in the shaft.
+data Cross {
+  x: Int where 0 <= it <= 70,
+  z: Int where 0 <= it <= 70,
+  arm: Int where 2 <= it <= 9,
+  period: Int where 1 <= it <= 3,
+  flows_out: Bool,
+}
+
+test "over time, ties favor no direction, wherever a build is" (cross: Cross) {
+  var world = World(90, 2, 90, cross.period), ends = List<Device>()
+  world.build(world.bounds())
+  shaft = Cell(cross.x + cross.arm, 1, cross.z + cross.arm)
+  for side in [Side.east, :west, :north, :south] {
+    spout = Cell(shaft.x + side.dx * cross.arm, 1, shaft.z + side.dz * cross.arm)
+    pipe = Area(shaft.toward(:down), spout.toward(:down))
+    for part in [shaft.area(), pipe, spout.area()] { world.dig(part) }
+    _ = world.pour(if cross.flows_out { pipe } else { Area(shaft.toward(:down), spout) })
+    ends.push(if cross.flows_out { world.add_drain(spout, 7) } else { world.add_source(spout, 7) })
+  }
+
+  _ = if cross.flows_out { world.add_source(shaft, 1) } else { world.add_drain(shaft, 1) }
+  for _ in 0..800 { world.step() }
+
+  // A fair share is 200, and chance gives that a standard deviation of 12.
+  for end in ends { expect 130 <= world.flow(end).total <= 270 }
+}
