@@ -22,7 +22,7 @@ A cell's lot is a 32-bit number. Start with h = 0, and do this four times, with 
     h = (h xor (h >> 13)) * 0xc2b2ae35
     h = h xor (h >> 16)
 
-The lowest lot wins. Of equal lots, the one with the lower y wins, and then the one with the lower z. Cells that differ only in x never have equal lots.
+So at step 4, the cell (1, 2, 3) has the lot 1516256576. The lowest lot wins. Of equal lots, the one with the lower y wins, and then the one with the lower z. Cells that differ only in x never have equal lots.
 - Of equally high surfaces, the winner gives the unit. Of equally low openings, the winner gets it.
 - A pass finds every pool's surfaces and openings before any water moves, and then levels one pool at a time, winner first. A pool has the lot of its first surface, which is the one with the least y, then z, then x. That order only matters where pools share an opening.
 

@@ -255,18 +255,18 @@ pub fn World.step(edit self) {
 
   @steps += 1
   if @is_settled() { return }
-  @grid.gauges.start_step(@steps)
-  @run_machines()
+  @run_machines(@steps)
   @work += flow.run(edit @grid)
   if @steps % @pressure_period == 0 { @work += @pressure.run(edit @grid) }
 }
 
 // The first part of a step. The tests run it alone, to see where a pump has put its water.
-internal fn World.run_machines(edit self) {
+internal fn World.run_machines(edit self, step: Int) {
   claim @machines.has_job(:source) or @added == old @added
   claim @machines.has_job(:drain) or @removed == old @removed
   claim if @machines.are_all_drains() { is_no_higher(@grid.layout, old @grid.water, @grid.water) }
 
+  @grid.gauges.start_step(step)
   outcome = @machines.run(edit @grid, edit @pressure)
   @added += outcome.added
   @removed += outcome.removed

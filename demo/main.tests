@@ -5,7 +5,7 @@ test "the demo levels the lakes, fills the tank and comes to rest" {
   code = with Console = edit stdout, Log = FakeLog.new() { main() }
   expect code == 0
   output = stdout.out.utf8_lossy()
-  expect output.contains("###▆▆▆▆▆▆▆▆▆▆#########▆▆▆▆▆")
+  expect output.contains("###▆▆▆▆▆▆▆▆▆▆#########▆▆▅▅▆▅▆#")
   expect output.contains("#█#███████#")
   expect output.ends_with("There are 441 units, and 1000 more steps visited 0 rows.\n")
 }

@@ -1,19 +1,21 @@
 // Finds whole pools, along with the cells that each can give from and the cells that it can fill.
 //
-// The search goes depth first. Its order decides which of two equally high cells gives or gets a
-// unit of water, so it has to stay the order of tests/reference/pool.stet.
+// The search goes depth first. Its order moves no water, but it numbers the zones, which decides
+// how gates and meters share a flow. So it has to stay the order of tests/reference/pool.stet.
 //
 // That order runs along z for as long as it can, and leaves the rows on each side for later. Among
 // simple rows, such a run is taken in one go, and the rows on its sides wait as a ribbon.
 import ./chart { Chart }
 import ./depths { all_lanes, has_lane, lane_bit }
 import ./grid { Grid }
-import ./layout { Faces, Layout, Span }
+import ./layout { Cell, Faces, Layout, Span }
+import ./lots { Rank }
 import ./seen { Seen }
 import ./trail { Patch, Piece, Trail, are_placed, patch_of }
 
 // A pool's parts of its Survey's lists, and the layers of its highest surface and lowest opening.
 pub data Pool {
+  rank: Rank,
   first_surface: Int,
   surfaces_end: Int,
   first_opening: Int,
@@ -62,7 +64,7 @@ pub fn Survey.clear(edit self) -> Int {
   replace(edit @searched, 0)
 }
 
-// Finds each pool that has a stirred cell, or is next to one.
+// Finds each pool that has a stirred cell, or is next to one, and lists them in order of rank.
 pub simd fn Survey.find_pools(edit self, edit grid: Grid, edit trail: Trail) {
   claim if (old self).is_placed(grid.layout) { @is_placed(grid.layout) }
 
@@ -80,6 +82,8 @@ pub simd fn Survey.find_pools(edit self, edit grid: Grid, edit trail: Trail) {
       @add_pools_around(grid, edit trail, row)
     }
   }
+
+  @pools.sort_by(pool => pool.rank)
 }
 
 simd fn Survey.add_pools_around(edit self, grid: Grid, edit trail: Trail, row: Int) {
@@ -117,10 +121,14 @@ fn Survey.add_pool(edit self, grid: Grid, edit trail: Trail, start: Span) {
   // A cell that's beside this pool may be beside another too.
   for span in @beside { trail.seen.forget(span) }
   @beside.clear()
+
+  // A pool that's all under falling water has no surface, and so nothing to give.
+  first = first_cell_of(grid, @surfaces[first_surface..]) else return
   var highest_surface: u32 = 0, lowest_opening = u32.max_value()
   for patch in @surfaces[first_surface..] { highest_surface = max(highest_surface, patch.y) }
   for patch in @openings[first_opening..] { lowest_opening = min(lowest_opening, patch.y) }
   @pools.push(Pool {
+    rank: Rank(grid.gauges.step, first),
     first_surface,
     surfaces_end: @surfaces.size,
     first_opening,
@@ -128,6 +136,21 @@ fn Survey.add_pool(edit self, grid: Grid, edit trail: Trail, start: Span) {
     highest_surface,
     lowest_opening,
   })
+}
+
+// The cell that has the least y, then z, then x.
+fn first_cell_of(grid: Grid, patches: [Patch]) -> Cell? {
+  var first: Cell? = none
+  for patch in patches {
+    if first is some(best) and patch.y > best.y { continue }
+    start = grid.layout.first_cell(patch.row)
+    if first is some(best) and (start.y, start.z) > (best.y, best.z) { continue }
+    x = start.x + (patch.lanes & grid.hollow_in(patch.row)).trailing_zeros()
+    if first is some(best) and (start.y, start.z, x) > (best.y, best.z, best.x) { continue }
+    first = Cell { ..start, x }
+  }
+
+  first
 }
 
 // Finds as much of a pool as can be reached from `start` without passing a gate or a meter.

@@ -6,6 +6,7 @@
 import ./depths { Depths, all_lanes, full_depth, has_lane, visit_bits }
 import ./grid { Grid }
 import ./layout { Layout, Span }
+import ./lots { Draw }
 import ./pool { Pool, Survey }
 import ./room { RoomSearch }
 import ./routes { Routes }
@@ -17,6 +18,7 @@ pub type Pressure {
   trail: Trail,
   survey: Survey,
   room: RoomSearch,
+  draw: Draw = Draw(),
 
   // For each slot, how many of the pool's surface cells fill it, and how many openings don't.
   filled: Tally,
@@ -92,8 +94,13 @@ pub simd fn Pressure.push(edit self, edit grid: Grid, pump: Int, cell: Span, uni
   fitting = min(units, @vacant.total())
   var delivered = 0
   if fitting > 0 {
-    delivered =
-      raise_openings(edit grid, edit @trail.routes, @room.openings(), @vacant.lowest(fitting))
+    delivered = raise_openings(
+      edit grid,
+      edit @trail.routes,
+      edit @draw,
+      @room.openings(),
+      @vacant.lowest(fitting),
+    )
   }
 
   @trail.routes.report(edit grid.gauges)
@@ -129,8 +136,9 @@ simd fn Pressure.level(edit self, edit grid: Grid, pool: Pool) {
   @vacant.count_vacant(grid, openings, pool.highest_surface)
   units = units_that_can_drop(@filled, @vacant)
   if units == 0 { return }
-  given = lower_surfaces(edit grid, edit @trail.routes, surfaces, @filled.highest(units))
-  taken = raise_openings(edit grid, edit @trail.routes, openings, @vacant.lowest(units))
+  given =
+    lower_surfaces(edit grid, edit @trail.routes, edit @draw, surfaces, @filled.highest(units))
+  taken = raise_openings(edit grid, edit @trail.routes, edit @draw, openings, @vacant.lowest(units))
 
   // They could only differ if the search or the tallies were wrong, and those aren't proved.
   if taken != given { panic("a pool's openings take what its surfaces give") }
@@ -169,6 +177,7 @@ proof fn pool_is_no_higher(grid: Grid, after: [Depths], surfaces: [Patch]) {
 simd fn lower_surfaces(
   edit grid: Grid,
   edit routes: Routes,
+  edit draw: Draw,
   surfaces: [Patch],
   limit: Limit,
 ) -> Int {
@@ -177,18 +186,17 @@ simd fn lower_surfaces(
   claim only_moves(old grid.water, grid.water, from: surfaces, to: [])
 
   (y, slot) = (limit.slot / full_depth, limit.slot % full_depth)
-  var left = limit.count, moved = 0
-  for patch in surfaces {
+  settle_tie(edit draw, grid, surfaces, limit, water => water.deeper_than(slot))
+  var moved = 0
+  for at, patch in surfaces {
     if patch.y < y { continue }
     before = grid.water_in(patch.row)
     var given = before.only(patch.lanes)
     if patch.y == y {
-      // Once the limit's own slot has given its share, only the water above that moves.
-      deep = before.deeper_than(if left > 0 { slot } else { slot + 1 }) & patch.lanes
-      if deep == 0 { continue }
-      chosen = first_lanes(deep, left)
-      left -= chosen.count_ones()
+      chosen = draw.winners[at]
       kept = Depths.filled(~chosen, slot + 1).plus(Depths.filled(chosen, slot))
+      deep = kept.less_than(before) & patch.lanes
+      if deep == 0 { continue }
       given = before.minus(kept).only(deep)
     }
 
@@ -209,6 +217,7 @@ simd fn lower_surfaces(
 simd fn raise_openings(
   edit grid: Grid,
   edit routes: Routes,
+  edit draw: Draw,
   openings: [Patch],
   limit: Limit,
 ) -> Int {
@@ -220,8 +229,9 @@ simd fn raise_openings(
   }
 
   (y, slot) = (limit.slot / full_depth, limit.slot % full_depth)
-  var left = limit.count, moved = 0
-  for patch in openings {
+  settle_tie(edit draw, grid, openings, limit, water => ~water.deeper_than(slot))
+  var moved = 0
+  for at, patch in openings {
     invariant only_moves(old grid.water, grid.water, from: [], to: openings)
     invariant if are_placed(grid.layout, openings) and limit.slot >= 0 {
       gains_are_below(grid.layout, old grid.water, grid.water, limit.slot + 2)
@@ -231,12 +241,10 @@ simd fn raise_openings(
     (before, lanes) = (grid.water_in(patch.row), patch.lanes & grid.hollow_in(patch.row))
     var taken = before.room().only(lanes)
     if patch.y == y {
-      shallow =
-        before.less_than(Depths.filled(all_lanes, if left > 0 { slot + 1 } else { slot })) & lanes
-      if shallow == 0 { continue }
-      chosen = first_lanes(shallow, left)
-      left -= chosen.count_ones()
+      chosen = draw.winners[at]
       wanted = Depths.filled(~chosen, slot).plus(Depths.filled(chosen, slot + 1))
+      shallow = before.less_than(wanted) & lanes
+      if shallow == 0 { continue }
       taken = wanted.minus(before).only(shallow)
     }
 
@@ -255,10 +263,22 @@ simd fn raise_openings(
   moved
 }
 
-// The lowest `count` of these lanes, or all of them if there are no more than that.
-inline fn first_lanes(lanes: u64, count: Int) -> u64 {
-  if lanes.count_ones() <= count { return lanes }
-  var rest = lanes
-  for _ in 0..count { rest &= rest - 1 }
-  lanes ^ rest
+// Draws the cells that give or get the units of a limit's own slot. `could` says which of a row's
+// lanes are able to.
+inline fn settle_tie(
+  edit draw: Draw,
+  grid: Grid,
+  patches: [Patch],
+  limit: Limit,
+  could: fn(Depths) -> u64,
+) {
+  y = limit.slot / full_depth
+  draw.start(grid.gauges.step, patches.size)
+  for at, patch in patches {
+    if patch.y != y { continue }
+    tied = could(grid.water_in(patch.row)) & patch.lanes & grid.hollow_in(patch.row)
+    if tied != 0 { draw.enter(at, grid.layout.first_cell(patch.row), tied) }
+  }
+
+  draw.pick(limit.count)
 }

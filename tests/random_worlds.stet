@@ -323,8 +323,8 @@ fn Trial.follow_push(edit self, at: Int, openings: [Cell], units: Int, before: W
     if not @model.shut.has(sheet.faces[0]) { unmetered.remove(sheet.device) }
   }
 
-  replay.run_machines()
-  unmetered.run_machines()
+  replay.run_machines(@world.steps)
+  unmetered.run_machines(@world.steps)
   var after = Model { ..@model, depths: @depths_in(replay) }
   check(after.depths == @depths_in(unmetered), "meters and open gates don't steer a pump")
   after.add(@machines[at].cell, @reading(at))  // The model hasn't drawn from the intake yet.

@@ -3,7 +3,8 @@
 //
 // Heights here are slots. A cell at height y has the seven slots from 7 * y up, and its water fills
 // the lowest of them. A unit only ever moves to a lower slot, so a pool can't slosh forever.
-import /engine/depths { Depth, Depths, full_depth }
+import blockwater { Cell }
+import /engine/depths { Depth, Depths, full_depth, lane_bit, visit_bits }
 import ./grid { Grid }
 import ./layout { Layout, Span }
 import ./pool { Patch, Pool, Survey }
@@ -39,9 +40,23 @@ pub fn Pressure.run(edit self, edit grid: Grid) -> Int {
   }
 
   for span in @survey.near_sleepers { grid.wake_machines(span) }
-  for at in 0..@survey.pools.size { @level(edit grid, @survey.pools[at]) }
+  for (_, pool) in @ranked_pools(grid) { @level(edit grid, pool) }
   @survey.routes.report(edit grid.gauges)
   @survey.clear()
+}
+
+// The pools that have a surface, in the order that they're leveled.
+fn Pressure.ranked_pools(self, grid: Grid) -> List<(Rank, Pool)> {
+  var ranked = List<(Rank, Pool)>()
+  for pool in @survey.pools {
+    starts = @survey.surfaces[pool.first_surface..pool.surfaces_end].map(
+      patch => cell_of(grid, patch, patch.lanes.trailing_zeros())
+    )
+    first = starts.min_by(cell => (cell.y, cell.z, cell.x)) else continue
+    ranked.push((rank_of(grid, first), pool))
+  }
+
+  ranked.sorted_by(((rank, _)) => rank)
 }
 
 // How much water a push delivered, and how many rows it searched.
@@ -136,15 +151,14 @@ fn units_that_can_drop(filled: Tally, vacant: Tally) -> Int {
 }
 
 fn lower_surfaces(edit grid: Grid, edit routes: Routes, surfaces: [Patch], limit: Limit) {
-  var left = limit.count
-  for patch in surfaces {
+  winners = draw_lots(grid, surfaces, limit, (water, slot) => water.deeper_than(slot))
+  for at, patch in surfaces {
     slot = limit.slot - Int(patch.y) * full_depth
     if slot >= full_depth { continue }
     before = grid.rows[patch.row].water
     var kept = Depths {}
     if slot >= 0 {
-      chosen = first_lanes(before.deeper_than(slot) & patch.lanes, left)
-      left -= chosen.count_ones()
+      chosen = winners[at]
       kept = Depths.filled(~chosen, slot + 1).plus(Depths.filled(chosen, slot))
     }
 
@@ -155,15 +169,14 @@ fn lower_surfaces(edit grid: Grid, edit routes: Routes, surfaces: [Patch], limit
 }
 
 fn raise_openings(edit grid: Grid, edit routes: Routes, openings: [Patch], limit: Limit) {
-  var left = limit.count
-  for patch in openings {
+  winners = draw_lots(grid, openings, limit, (water, slot) => ~water.deeper_than(slot))
+  for at, patch in openings {
     slot = limit.slot - Int(patch.y) * full_depth
     if slot < 0 { continue }
     before = grid.rows[patch.row].water
     var wanted = Depths.filled(patch.lanes, full_depth)
     if slot < full_depth {
-      chosen = first_lanes(~before.deeper_than(slot) & patch.lanes, left)
-      left -= chosen.count_ones()
+      chosen = winners[at]
       wanted = Depths.filled(~chosen, slot).plus(Depths.filled(chosen, slot + 1))
     }
 
@@ -173,10 +186,45 @@ fn raise_openings(edit grid: Grid, edit routes: Routes, openings: [Patch], limit
   }
 }
 
-// The lowest `count` of these lanes, or all of them if there are no more than that.
-inline fn first_lanes(lanes: u64, count: Int) -> u64 {
-  if lanes.count_ones() <= count { return lanes }
-  var rest = lanes
-  for _ in 0..count { rest &= rest - 1 }
-  lanes ^ rest
+// For each patch, the lanes that give or get a unit of the limit's own slot, of those that `select`
+// picks.
+fn draw_lots(
+  grid: Grid,
+  patches: [Patch],
+  limit: Limit,
+  select: fn(Depths, Depth) -> u64,
+) -> List<u64> {
+  var tied = List<(Rank, Int, u64)>()
+  for at, patch in patches {
+    if patch.y != limit.slot / full_depth { continue }
+    lanes = select(grid.rows[patch.row].water, limit.slot % full_depth) & patch.lanes
+    visit_bits(lanes, lane => {
+      tied.push((rank_of(grid, cell_of(grid, patch, lane)), at, lane_bit(lane)))
+    })
+  }
+
+  tied.sort()
+  var winners = List.filled(patches.size, u64(0))
+  for (_, at, lanes) in tied[..limit.count] { winners[at] |= lanes }
+  winners
+}
+
+fn cell_of(grid: Grid, patch: Patch, lane: Int) -> Cell {
+  first = grid.layout.first_cell(patch.row)
+  Cell { ..first, x: first.x + lane }
+}
+
+// A cell's lot, y and z. The least wins a tie.
+type Rank = (u32, Int, Int)
+
+fn rank_of(grid: Grid, cell: Cell) -> Rank {
+  var lot: u32 = 0
+  for number in [grid.gauges.step, cell.y, cell.z, cell.x] {
+    lot = lot +% u32.wrap(number)
+    lot = (lot ^ (lot >> 16)) *% 0x85eb_ca6b
+    lot = (lot ^ (lot >> 13)) *% 0xc2b2_ae35
+    lot ^= lot >> 16
+  }
+
+  (lot, cell.y, cell.z)
 }
