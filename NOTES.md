@@ -1,8 +1,5 @@
 # Notes
 
-## Open questions about the spec
-- **Which opening is nearest to a pump?** Here distance is counted in rows, so moving along x is free within each stretch of 64 cells. A pipe with spouts 3 and 48 cells from the pump feeds only the first if it runs along z, and may feed both alike if it runs along x. Counting cells would make a build work the same when it's turned, but would change the water of every recorded game that has a pump.
-
 ## What must always hold
 1. No water appears or vanishes. The total changes only by what sources add and drains remove. Pouring counts as a source, and scooping as a drain.
 2. Water never crosses a closed gate, and never enters a block.
@@ -11,6 +8,10 @@
 5. A settled pool does no work until something disturbs it, and then it always wakes.
 6. The reports are true. Every cell whose depth changed is listed, and the readings around a space add up to what it gained or lost.
 7. With or without meters, the same calls give the same water at every step, and the same readings for every machine. A gate that stays open steers no water either.
+8. A pump never feeds an opening while a nearer one still has room, however the build is turned or placed.
+
+## Where a pump's water goes
+A pump draws only from its own cell, and fills its outlet first. What's left goes to the openings that the outlet's pool then has. An opening's distance is the fewest open faces crossed from the outlet, through that pool, and all six directions count alike. Each unit goes to the nearest opening that still has room. Of equally near ones, it goes to the one whose water stands lowest, and then by lot. What doesn't fit stays in the pump's cell, and if nothing fits, the pump stalls.
 
 ## Ties
 Pressure moves one unit at a time from a pool's highest surface to its lowest opening, for as long as those are at least two units apart. Ties are settled by drawing lots, which depend only on where a cell is and on the step's number, and favor no direction.
@@ -34,7 +35,6 @@ So at step 4, the cell (1, 2, 3) has the lot 1516256576. The lowest lot wins. Of
 - A face holds one device at most, and a gate, meter or pump can't be on the world's edge. It may touch a block, where it does nothing until the block is dug out.
 - A device belongs to the world that returned it, and to copies of that world. Passing it to another world is the caller's mistake, and that world may take it for one of its own.
 - A source stops while its cell is full or is a block. It has no pressure of its own, so it never fills a pool above its cell.
-- A pump draws only from its own cell. If its outlet is full, the water comes out at nearby openings of that pool, and meters and open gates make no difference to which. If there are none, it stalls.
 - A stalled pump may wait for the next pressure pass. It restarts by the step after a pass has found room, or sooner if its outlet is disturbed.
 - A step runs its machines first, oldest first, then falling and spreading, and then pressure. A machine that was idle keeps its turn, so it acts in the same step on what an older one has just done to its cell.
 - A cell that dropped a whole block of water in a step is in free fall, and takes no part in that step's pressure.

@@ -92,7 +92,7 @@ pub type World {
     if fails { identical(self, old self) }
   }
   // Only pouring, scooping and stepping change any water.
-  claim every pub method except [pour, scoop, step, run_machines] {
+  claim every pub method except [pour, scoop, step] {
     @grid.water == old @grid.water and @added == old @added and @removed == old @removed
   }
 
@@ -255,22 +255,12 @@ pub fn World.step(edit self) {
 
   @steps += 1
   if @is_settled() { return }
-  @run_machines(@steps)
-  @work += flow.run(edit @grid)
-  if @steps % @pressure_period == 0 { @work += @pressure.run(edit @grid) }
-}
-
-// The first part of a step. The tests run it alone, to see where a pump has put its water.
-internal fn World.run_machines(edit self, step: Int) {
-  claim @machines.has_job(:source) or @added == old @added
-  claim @machines.has_job(:drain) or @removed == old @removed
-  claim if @machines.are_all_drains() { is_no_higher(@grid.layout, old @grid.water, @grid.water) }
-
-  @grid.gauges.start_step(step)
+  @grid.gauges.start_step(@steps)
   outcome = @machines.run(edit @grid, edit @pressure)
   @added += outcome.added
   @removed += outcome.removed
-  @work += outcome.work
+  @work += outcome.work + flow.run(edit @grid)
+  if @steps % @pressure_period == 0 { @work += @pressure.run(edit @grid) }
 }
 
 // Lists each cell whose depth isn't what it was at the last call, once and in no special order.

@@ -120,7 +120,14 @@ fn Model.is_in_free_fall(self, cell: Cell) -> Bool {
   @moved.get((cell, offset(cell, 0, -1, 0))) == 7
 }
 
-pub data PlainPool { members: List<Cell>, surfaces: List<Cell>, openings: List<Cell> }
+pub data PlainPool {
+  members: List<Cell>,
+  surfaces: List<Cell>,
+  openings: List<Cell>,
+
+  // The fewest faces crossed to each of those cells, from the one that the pool was found at.
+  distances: Map<Cell, Int>,
+}
 
 pub fn Model.pools(self) -> List<PlainPool> {
   var pools = List<PlainPool>(), taken = Set<Cell>()
@@ -135,15 +142,15 @@ pub fn Model.pools(self) -> List<PlainPool> {
 }
 
 pub fn Model.pool_at(self, start: Cell) -> PlainPool {
-  var found: List<Cell> = [start], known = Set.of([start]), next = 0
+  var found: List<Cell> = [start], distances = Map.of_pairs([(start, 0)]), next = 0
   while found.get(next) is some(cell) {
     next += 1
     if not @is_resting(cell) { continue }
     for (x, y, z) in [(1, 0, 0), (-1, 0, 0), (0, 0, 1), (0, 0, -1), (0, -1, 0), (0, 1, 0)] {
       other = offset(cell, x, y, z)
       if @is_in_free_fall(other) { continue }
-      if @is_open(cell, other) and (y < 1 or @depth(cell) == 7) and not known.has(other) {
-        known.add(other)
+      if @is_open(cell, other) and (y < 1 or @depth(cell) == 7) and not distances.has(other) {
+        distances[other] = distances[cell] + 1
         found.push(other)
       }
     }
@@ -154,12 +161,27 @@ pub fn Model.pool_at(self, start: Cell) -> PlainPool {
     members,
     surfaces: members.filter(cell => not @is_under_water(cell)),
     openings: found.filter(cell => @depth(cell) < 7),
+    distances,
   }
 }
 
 fn Model.is_under_water(self, cell: Cell) -> Bool {
   above = offset(cell, 0, 1, 0)
   @depth(cell) == 7 and @is_open(cell, above) and @depth(above) > 0
+}
+
+// Puts one unit at a time in the lowest of the nearest openings of a full outlet's pool, and returns
+// how many fitted.
+pub fn Model.push(edit self, outlet: Cell, units: Int) -> Int {
+  pool = @pool_at(outlet)
+  for pushed in 0..units {
+    to = pool.openings
+      .filter(cell => @depth(cell) < 7)
+      .min_by(cell => (pool.distances[cell], @level(cell), @rank(cell))) else return pushed
+    @add(to, 1)
+  }
+
+  units
 }
 
 // One pressure pass, over the pools that were found before it.

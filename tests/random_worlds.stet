@@ -250,7 +250,7 @@ fn Trial.step(edit self) {
   @model.moved = Map()
   @has_jumped = false
   for at in 0..@machines.size {
-    units = @run_machine(at, before)
+    units = @run_machine(at)
     check(@reading(at) == units, "a machine moves what it can")
   }
 
@@ -279,13 +279,13 @@ fn Trial.check_unsteered(self, before: World) {
 fn Trial.reading(self, at: Int) -> Int { @world.flow(@machines[at].device).last_step }
 
 // Gives a machine its turn in the model, and returns how much it moved.
-fn Trial.run_machine(edit self, at: Int, before: World) -> Int {
+fn Trial.run_machine(edit self, at: Int) -> Int {
   machine = @machines[at]
   wanted = min(machine.rate, @model.depth(machine.cell))
   gain = match machine.job {
     :source => min(machine.rate, @model.room(machine.cell))
     :drain => -wanted
-    :pump(outlet) => -@deliver(at, outlet, wanted, before)
+    :pump(outlet) => -@deliver(at, outlet, wanted)
   }
 
   @model.add(machine.cell, gain)
@@ -293,48 +293,16 @@ fn Trial.run_machine(edit self, at: Int, before: World) -> Int {
 }
 
 // Puts a pump's water in its outlet and then that cell's pool, and returns how much fitted.
-fn Trial.deliver(edit self, at: Int, outlet: Cell, wanted: Int, before: World) -> Int {
+fn Trial.deliver(edit self, at: Int, outlet: Cell, wanted: Int) -> Int {
   direct = min(wanted, @model.room(outlet))
 
   // A stalled pump may notice room before the pressure pass does, but it needn't.
   if direct == 0 and @machines[at].is_stalled and @reading(at) == 0 { return 0 }
   @model.add(outlet, direct)
-  var pushed = 0
-  if direct < wanted and @model.is_resting(outlet) {
-    openings = @model.pool_at(outlet).openings
-    pushed = min(wanted - direct, openings.sum(cell => @model.room(cell)))
-    if pushed > 0 { @follow_push(at, openings, pushed, before) }
-  }
-
+  pushed = if direct < wanted and @model.is_resting(outlet) { @model.push(outlet, wanted - direct) } else { 0 }
+  if pushed > 0 { @has_jumped = true }
   @machines[at].is_stalled = wanted > 0 and direct + pushed == 0
   direct + pushed
-}
-
-// Checks a push, and then copies it. It's free to choose among its pool's openings, as long as it
-// would choose the same ones if there were no meters or open gates.
-fn Trial.follow_push(edit self, at: Int, openings: [Cell], units: Int, before: World) {
-  var replay = copy before
-  for other, machine in @machines {
-    if other > at or @reading(other) == 0 { replay.set_rate(machine.device, 0) }
-  }
-
-  var unmetered = copy replay
-  for sheet in @sheets {
-    if not @model.shut.has(sheet.faces[0]) { unmetered.remove(sheet.device) }
-  }
-
-  replay.run_machines(@world.steps)
-  unmetered.run_machines(@world.steps)
-  var after = Model { ..@model, depths: @depths_in(replay) }
-  check(after.depths == @depths_in(unmetered), "meters and open gates don't steer a pump")
-  after.add(@machines[at].cell, @reading(at))  // The model hasn't drawn from the intake yet.
-  check(after.depths.sum() - @model.depths.sum() == units, "a pump delivers all that fits")
-  for cell in cells_of(@model.area) {
-    gain = after.depth(cell) - @model.depth(cell)
-    check(gain == 0 or (gain > 0 and openings.has(cell)), "a pump fills only its outlet's pool")
-  }
-
-  (@model, @has_jumped) = (after, true)
 }
 
 // After a jump, what open gates and meters read is left to the checks on boxes and spaces.

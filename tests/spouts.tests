@@ -1,5 +1,5 @@
 // Which openings a pump's water comes out at.
-import blockwater { Area, Cell, World }
+import blockwater { Area, Cell, Side, World }
 
 // A pump feeds a straight pipe at 62, and each end of the pipe has a spout with a drain. Returns
 // what those have taken after 100 steps.
@@ -30,4 +30,64 @@ test "equally near spouts share a trickle" {
   taken = taken_at([59, 65], rate: 1, is_along_x: each(true, false))
   expect taken.sum() == 100
   expect taken.all(units => units >= 30)
+}
+
+// A pipe that runs level from a pump's outlet, dips, goes on for two cells, and rises to a spout.
+data Branch {
+  run: Int where 2 <= it <= 20,
+  dip: Int where 0 <= it <= 4,
+  rise: Int where 1 <= it <= 9,
+}
+
+fn Branch.length(self) -> Int { @run + @dip + 2 + @rise }
+
+// Digs and fills the pipe, and returns its spout.
+fn Branch.lay(self, edit world: World, outlet: Cell, side: Side) -> Cell {
+  var cell = outlet
+  for (way, cells) in [(side, @run), (Side.down, @dip), (side, 2), (Side.up, @rise)] {
+    for _ in 0..cells {
+      world.dig(cell.area())
+      _ = world.pour(cell.area())
+      cell = cell.toward(way)
+    }
+  }
+
+  world.dig(cell.area())
+  cell
+}
+
+// Rows and tiles meet at 64.
+type Place = Int where 40 <= it <= 88
+
+test "the nearer spout gets it all, however the build is turned or placed" (
+  first: Branch,
+  second: Branch,
+  x: Place,
+  z: Place,
+) {
+  sides = [Side.east, :south, :west, :north]
+  for turn in 0..4 {
+    for angle in 1..4 {
+      // No pressure pass comes, which would level the two branches.
+      var world = World(112, 14, 112, pressure_period: 1000)
+      world.build(world.bounds())
+      outlet = Cell(x, 4, z)
+      spouts = [
+        first.lay(edit world, outlet, sides[turn]),
+        second.lay(edit world, outlet, sides[(turn + angle) % 4]),
+      ]
+
+      world.dig(outlet.toward(:up).area())
+      _ = world.add_source(outlet.toward(:up), 6)
+      _ = world.add_pump(outlet.toward(:up), :down, 6)
+      drains = spouts.map(spout => world.add_drain(spout, 7))
+      for _ in 0..3 { world.step() }
+
+      // If they're equally near, the lower one gets it.
+      one = (first.length(), spouts[0].y)
+      other = (second.length(), spouts[1].y)
+      expected = if one < other { [18, 0] } else if other < one { [0, 18] } else { [9, 9] }
+      expect drains.map(drain => world.flow(drain).total) == expected
+    }
+  }
 }
