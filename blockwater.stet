@@ -191,8 +191,8 @@ pub fn World.add_meter(edit self, area: Area, side: Side) -> Device fails Proble
 }
 
 // Adds a pump on one side of a cell, which pushes that cell's water into the next. If that one is
-// full, the water comes out of its pool at nearby openings, however high. So a pump can feed a
-// pipe. Even when it's off, no water runs through it by itself.
+// full, the water comes out of its pool at the openings that are the fewest cells away, however
+// high. So a pump can feed a pipe. Even when it's off, no water runs through it by itself.
 pub fn World.add_pump(edit self, intake: Cell, side: Side, rate: Rate) -> Device fails Problem {
   device = @add_on_faces(:pump(intake, side), intake.area(), side, is_shut: true)
   @machines.add(edit @grid, device.handle, Machine { job: :pump(side), cell: intake, rate })

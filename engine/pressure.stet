@@ -90,17 +90,13 @@ pub simd fn Pressure.push(edit self, edit grid: Grid, pump: Int, cell: Span, uni
   claim grid.watch().keeps_up((old grid).watch())
 
   work = @room.run(edit grid, edit @trail, pump, cell, units)
-  @vacant.count_vacant(grid, @room.openings(), grid.layout.height)
-  fitting = min(units, @vacant.total())
   var delivered = 0
-  if fitting > 0 {
-    delivered = raise_openings(
-      edit grid,
-      edit @trail.routes,
-      edit @draw,
-      @room.openings(),
-      @vacant.lowest(fitting),
-    )
+  for openings in [@room.nearer_openings(), @room.openings()] {
+    @vacant.count_vacant(grid, openings, grid.layout.height)
+    fitting = min(units - delivered, @vacant.total())
+    if fitting == 0 { continue }
+    limit = @vacant.lowest(fitting)
+    delivered += raise_openings(edit grid, edit @trail.routes, edit @draw, openings, limit)
   }
 
   @trail.routes.report(edit grid.gauges)

@@ -1,15 +1,16 @@
-// Finds the openings that are nearest to a pump's outlet, by a search that goes breadth first.
+// Finds the openings that are nearest to a pump's outlet. The search goes out a ring at a time,
+// where a ring is all the cells that are the same number of faces from the outlet.
 //
 // It goes through meters and open gates as if they weren't there, so that they can't steer the
 // water. Which of them the water passes is worked out afterward.
 import ./grid { Grid }
-import ./layout { Layout, Span }
+import ./layout { Faces, Layout, Span }
 import ./seen { Seen }
-import ./shortcut { Progress, Quirk, Shortcut, Visit }
-import ./trail { Patch, Piece, Trail, patch_of }
+import ./shortcut { Quirk, Shortcut, Visit }
+import ./trail { Patch, Trail, patch_of }
 import ./zones
 
-// A shortcut isn't worth making unless it skips this many more pieces.
+// A shortcut isn't worth making unless it skips this many more visits.
 const least_saving = 6
 
 // Water at the end of a pipe often goes round a few states, so a pump keeps several shortcuts.
@@ -17,49 +18,48 @@ const most_shortcuts = 4
 
 data Kept { shortcut: Shortcut, used_at: Int }
 
-// A pump's shortcuts, longest first. `lost` counts the pieces that a new one would have skipped.
+// A pump's shortcuts, longest first. `lost` counts the visits that a new one would have skipped.
 data Memory { kept: List<Kept> = [], lost: Int = 0 }
 
 pub type RoomSearch { by_pump: List<Memory> = [], searches: Int = 0, walk: Walk }
 
 // The state of one search.
 type Walk {
-  // The openings that it needs, nearest first.
+  // The openings that it has found, and those of them that are inside its ring.
   openings: List<Patch> = [],
+  nearer: List<Patch> = [],
 
-  // The pieces that it has reached. They're explored in the same order.
-  queue: List<Visit> = [],
+  ring: List<Visit> = [],
+  next_ring: List<Visit> = [],
+  distance: Int = 0,
+  quirks: List<Quirk> = [],
   seen: Seen,
 
-  // How much more room it has to find, and the size of the queue once it has found all of it.
+  // How much more room it has to find.
   wanted: Int = 0,
-  needed_pieces: Int = 0,
 
-  // Whether the way to any opening may pass a meter or an open gate, and how many rows it took to
-  // find out which.
+  // Whether the way to any opening may pass a meter or an open gate.
   is_metered: Bool = false,
-  zoned_rows: Int = 0,
 
-  // Where a new shortcut would end: just before the first quirk that's far enough along. The quirks
-  // up to there are listed.
-  cut: Progress = Progress {},
-  has_cut: Bool = false,
-  quirks: List<Quirk> = [],
+  searched: Int = 0,
 }
 
 pub fn RoomSearch.new(layout: Layout) -> RoomSearch {
   RoomSearch { walk: Walk { seen: Seen(layout.tile_count) } }
 }
 
-// What the last search found, nearest first.
+// Every opening as far out as the last search had to go.
 pub inline fn RoomSearch.openings(self) -> [Patch] { @walk.openings }
+
+// Those that are nearer than that. They have less room than was wanted, so they all get filled.
+pub inline fn RoomSearch.nearer_openings(self) -> [Patch] { @walk.nearer }
 
 pub fn RoomSearch.forget(edit self, pump: Int) {
   if edit @by_pump.get(pump) is some(memory) { memory = Memory {} }
 }
 
-// Finds the part of an outlet's pool that's nearest to it and has room for this many units, or the
-// whole pool if it hasn't that much. The trail is left with the routes to its openings.
+// Searches a full outlet's pool, up to the first ring that brings its room to this many units, or
+// all of the pool if it hasn't that much. The trail is left with the routes to its openings.
 // Returns how many rows it searched.
 pub simd fn RoomSearch.run(
   edit self,
@@ -74,20 +74,20 @@ pub simd fn RoomSearch.run(
   @searches += 1
   @by_pump.grow_to(pump + 1, Memory {})
   edit memory = @by_pump[pump]
-  var longer: Shortcut? = none
   if memory.kept.find_where(kept => kept.shortcut.holds(grid, units)) is some(at) {
     memory.kept[at].used_at = @searches
-    shortcut = memory.kept[at].shortcut
-    shortcut.resume(grid, edit @walk.seen)
-    for quirk in shortcut.quirks { @walk.add_quirk(grid, quirk) }
-    longer = @walk.finish(edit grid, edit trail, outlet, shortcut, edit memory.lost)
+    @walk.follow(grid, memory.kept[at].shortcut)
   } else {
-    @walk.reach(grid, outlet, is_metered: false)
-    longer = @walk.finish(edit grid, edit trail, outlet, Shortcut(), edit memory.lost)
+    @walk.seen.add(outlet, grid.hollow_in(outlet.row))
+    @walk.ring.push(Visit { cells: outlet, is_metered: false })
   }
 
-  if take longer is some(shortcut) { memory.keep(Kept { shortcut, used_at: @searches }) }
-  @walk.queue.size + @walk.zoned_rows
+  if @walk.go_on(edit grid, edit memory.lost) is some(shortcut) {
+    memory.keep(Kept { shortcut, used_at: @searches })
+  }
+
+  @walk.finish(grid, edit trail, outlet)
+  @walk.searched
 }
 
 fn Memory.keep(edit self, take new: Kept) {
@@ -95,93 +95,98 @@ fn Memory.keep(edit self, take new: Kept) {
     _ = @kept.remove(oldest)
   }
 
-  @kept.insert(@kept.partition_point(kept => kept.shortcut.saving > new.shortcut.saving), new)
+  @kept.insert(@kept.partition_point(kept => kept.shortcut.distance > new.shortcut.distance), new)
 }
 
 inline fn Walk.start(edit self, units: Int) {
   @openings.clear()
-  @queue.clear()
+  @nearer.clear()
+  @ring.clear()
   @quirks.clear()
-  (@wanted, @needed_pieces) = (units, Int.max_value())
-  (@is_metered, @zoned_rows) = (false, 0)
-  (@cut, @has_cut) = (Progress {}, false)
+  (@distance, @wanted, @is_metered, @searched) = (0, units, false, 0)
 }
 
-// Searches on from a shortcut, and returns a longer one if that would pay for the copying.
-inline fn Walk.finish(
-  edit self,
-  edit grid: Grid,
-  edit trail: Trail,
-  outlet: Span,
-  from: Shortcut,
-  edit lost: Int,
-) -> Shortcut? {
-  @explore_all(grid, from.unexplored)
+inline fn Walk.follow(edit self, grid: Grid, shortcut: Shortcut) {
+  for quirk in shortcut.quirks { @add_openings(grid, quirk.visit) }
+  @nearer.extend(@openings)
+  for visit in shortcut.ring { @add_openings(grid, visit) }
+  if @wanted <= 0 and not @is_metered { return }
+  shortcut.resume(grid, edit @seen)
+  @ring.extend(shortcut.ring)
+  @quirks.extend(shortcut.quirks)
+  @distance = shortcut.distance
+}
+
+// Goes out as far as it has to. It returns a shortcut to the first ring that has room and is far
+// enough along, or to the pool's end, if that would pay for the copying.
+simd fn Walk.go_on(edit self, edit grid: Grid, edit lost: Int) -> Shortcut? {
+  var made: Shortcut? = none, may_cut = true
+  while @wanted > 0 and not @ring.is_empty() {
+    @nearer.extend(@openings[@nearer.size..])
+    @widen(grid)
+    for at in 0..@ring.size { @add_openings(grid, @ring[at]) }
+    is_stop = @openings.size > @nearer.size or @ring.is_empty()
+    if not (may_cut and is_stop and @searched >= least_saving) { continue }
+    may_cut = false
+    lost += @searched
+    if lost < @ring.size { continue }
+    lost = 0
+    made = Shortcut(edit grid, edit @seen, @ring, @distance, @quirks)
+  }
+
+  made
+}
+
+// Moves on to the next ring.
+inline fn Walk.widen(edit self, grid: Grid) {
+  for at in 0..@ring.size { @explore(grid, @ring[at]) }
+  @searched += @ring.size
+  @distance += 1
+  swap(edit @ring, edit @next_ring)
+  @next_ring.clear()
+}
+
+inline fn Walk.explore(edit self, grid: Grid, visit: Visit) {
+  Span { row, lanes } = visit.cells
+  (full, resting) = (grid.water_in(row).full() & lanes, grid.resting(row) & lanes)
+  if (full & resting) != lanes { @quirks.push(Quirk { visit, full, resting }) }
+  exits = Faces { ..Faces.all(resting), up: resting & full }.without(grid.fittings.shut(row))
+  is_metered = visit.is_metered or (grid.fittings.metered(row) & resting) != 0
+  @reach(grid, Span { row, lanes: (exits.east <<% 1) | (exits.west >> 1) }, is_metered)
+  grid.layout.visit_other_rows(row, exits, span => @reach(grid, span, is_metered))
+}
+
+// Puts the span's hollow cells in the next ring, unless they've been seen.
+inline fn Walk.reach(edit self, grid: Grid, span: Span, is_metered: Bool) {
+  hollow = grid.hollow_in(span.row)
+  cells = Span { row: span.row, lanes: span.lanes & hollow & ~@seen.lanes(span.row) }
+  if cells.lanes == 0 { return }
+  @seen.add(cells, hollow)
+  @next_ring.push(Visit { cells, is_metered })
+}
+
+inline fn Walk.add_openings(edit self, grid: Grid, visit: Visit) {
+  if grid.is_full(visit.cells) { return }
+  room = grid.water_in(visit.cells.row).room().only(visit.cells.lanes)
+  @openings.push(patch_of(grid, visit.cells.row, 0, room.wet()))
+  if visit.is_metered { @is_metered = true }
+  @wanted -= room.total()
+}
+
+// Gives each opening its zone.
+inline fn Walk.finish(edit self, grid: Grid, edit trail: Trail, outlet: Span) {
   if @is_metered {
-    @zoned_rows = zones.place(edit @openings, grid, edit trail, outlet, within: @seen)
+    flood = zones.find(grid, edit trail, outlet, within: @seen)
+    @searched += flood.searched
+    @nearer = @nearer.flat_map(patch => flood.split(patch))
+    @openings = take flood.openings
   } else {
     trail.start_zone()
   }
 
   @seen.clear()
-  if @cut.explored < least_saving { return none }
-  lost += @cut.explored
-  if lost < from.unexplored.size + @cut.reached - @cut.explored { return none }
-  lost = 0
-  from.extended(edit grid, edit @seen, @queue, @quirks, @cut)
-}
 
-// Explores `inherited`, and then the queue.
-simd fn Walk.explore_all(edit self, grid: Grid, inherited: [Visit]) {
-  var explored = 0
-
-  // Once there's enough room, the rest of the search only decides which meters the water passes.
-  while explored - inherited.size < @needed_pieces and (@wanted > 0 or @is_metered) {
-    if not @has_cut and @wanted > 0 {
-      @cut = Progress { explored, reached: @queue.size, quirks: @quirks.size }
-    }
-
-    queued = explored - inherited.size
-    if queued == @queue.size { return }
-    visit = if queued < 0 { inherited[explored] } else { @queue[queued] }
-    explored += 1
-    @explore(grid, visit)
-  }
-}
-
-inline fn Walk.explore(edit self, grid: Grid, visit: Visit) {
-  piece = visit.piece
-  if piece.members == 0 { return }
-  exits = piece.exits(grid).without(grid.fittings.shut(piece.row))
-  grid.layout.visit_other_rows(piece.row, exits, span => @reach(grid, span, visit.is_metered))
-}
-
-// Claims the span's hollow cells that are unseen, and as much of their row as the pool covers.
-inline fn Walk.reach(edit self, grid: Grid, span: Span, is_metered: Bool) {
-  (hollow, unseen) = (grid.hollow_in(span.row), ~@seen.lanes(span.row))
-  entered = span.lanes & hollow & unseen
-  if entered == 0 { return }
-  piece = Piece(grid, span.row, entered, unseen, grid.fittings.shut(span.row).east)
-  @seen.add(Span { row: piece.row, lanes: piece.reached }, hollow)
-  has_meter = (grid.fittings.metered(piece.row) & piece.reached) != 0
-  visit = Visit { piece, is_metered: is_metered or has_meter }
-  @queue.push(visit)
-  water = grid.water_in(piece.row)
-  if piece.is_submerged(water) { return }
-  if @cut.explored >= least_saving { @has_cut = true }
-  @add_quirk(grid, Quirk {
-    piece,
-    is_metered: visit.is_metered,
-    full: water.full() & piece.reached,
-  })
-}
-
-fn Walk.add_quirk(edit self, grid: Grid, quirk: Quirk) {
-  if not @has_cut { @quirks.push(quirk) }
-  room = grid.water_in(quirk.piece.row).room().only(quirk.piece.reached)
-  if room.wet() == 0 or @wanted <= 0 { return }
-  @openings.push(patch_of(grid, quirk.piece.row, 0, room.wet()))
-  if quirk.is_metered { @is_metered = true }
-  @wanted -= room.total()
-  if @wanted <= 0 { @needed_pieces = @queue.size }
+  // Rows are stirred in this order, which has to be the reference's.
+  @openings.sort_by(patch => patch.row)
+  @nearer.sort_by(patch => patch.row)
 }

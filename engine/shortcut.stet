@@ -1,97 +1,74 @@
-// Lets a pump's search start from the middle, past the full pipe or deep water that it went through
-// before.
+// Lets a pump's search start from a later ring, past the full pipe or deep water that it went
+// through before.
 //
-// A search goes the same way again for as long as the rows that it reached have the same shape, and
+// A search comes to the same ring again for as long as the rows inside it have the same shape, and
 // the same cells of those are full and resting. Nearly all of them are both, which is checked a
 // tile at a time. The rest are the shortcut's quirks.
 import ./depths { lane_bit, visit_bits }
 import ./grid { Grid }
 import ./layout { Span }
 import ./seen { Seen, Snapshot }
-import ./trail { Piece }
 
-// A piece that a search has reached. It `is_metered` if it, or any piece on the way to it, has a
-// meter or an open gate.
-pub data Visit { piece: Piece, is_metered: Bool }
+// Equally distant cells of one row. It `is_metered` if a cell on the way to them has a meter or an
+// open gate.
+pub data Visit { cells: Span, is_metered: Bool }
 
-// A piece that has a cell which isn't both full and resting.
-pub data Quirk { piece: Piece, is_metered: Bool, full: u64 }
+// A visit that has a cell which isn't both full and resting.
+pub data Quirk { visit: Visit, full: u64, resting: u64 }
 
-// A point that a search came to, as the sizes of its lists.
-pub data Progress { explored: Size = 0, reached: Size = 0, quirks: Size = 0 }
-
-// The default one skips nothing.
 pub type Shortcut {
-  pub readonly quirks: List<Quirk> = [],
+  pub readonly ring: List<Visit>,
+  pub readonly distance: Int,
 
-  // The other pieces that had been reached, and the cells beyond them that they rest on.
-  submerged: Snapshot = Snapshot {},
-  supports: List<Span> = [],
-
-  pub readonly unexplored: List<Visit> = [],
+  // The cells inside the ring, and those of the ring that the submerged ones rest on.
+  pub readonly quirks: List<Quirk>,
+  submerged: Snapshot,
+  supports: List<Span>,
 
   // The version of the grid's shapes when this was made.
-  made_at: Int = 0,
-
-  // How many pieces it skips.
-  pub readonly saving: Int = 0,
+  made_at: Int,
 }
 
-pub fn Shortcut.new() -> Shortcut { Shortcut {} }
-
-// Makes a longer shortcut, to a point in a search that has just gone on from this one. That search
-// made `visits`, and had `quirks` at its end. `seen` has to be empty, and is left so.
-pub simd fn Shortcut.extended(
-  self,
+// A shortcut to the ring that a search has just come to. It leaves `seen` with the same cells.
+pub simd fn Shortcut.new(
   edit grid: Grid,
   edit seen: Seen,
-  visits: [Visit],
+  ring: [Visit],
+  distance: Int,
   quirks: [Quirk],
-  to: Progress,
 ) -> Shortcut {
-  seen.restore(@submerged)
-  var supports = copy @supports
-  for Visit { piece, .. } in visits[..to.reached] {
-    if piece.is_submerged(grid.water_in(piece.row)) {
-      seen.add(Span { row: piece.row, lanes: piece.reached }, grid.hollow_in(piece.row))
-    }
+  for visit in ring { seen.forget(visit.cells) }
+  for quirk in quirks {
+    cells = quirk.visit.cells
+    seen.forget(cells)
+    grid.shapes.watch(cells.row >> 6, lane_bit(cells.row & 63))
   }
 
-  for Visit { piece, .. } in visits[..to.reached] {
-    below = piece.row - grid.layout.y_stride
-    lanes = piece.members & grid.hollow_in(below) & ~grid.fittings.shut(piece.row).down
-    if (lanes & ~seen.lanes(below)) != 0 { supports.push(Span { row: below, lanes }) }
-  }
-
-  supports.retain(span => (span.lanes & ~seen.lanes(span.row)) != 0)
   seen.visit_tiles((tile, rows) => grid.shapes.watch(tile, rows))
-  for quirk in quirks[..to.quirks] {
-    grid.shapes.watch(quirk.piece.row >> 6, lane_bit(quirk.piece.row & 63))
+  var supports = List<Span>()
+  for Visit { cells, .. } in ring {
+    above = seen.lanes(cells.row + grid.layout.y_stride)
+    if (cells.lanes & above) == 0 { continue }
+    supports.push(Span { row: cells.row, lanes: cells.lanes & above & grid.covered(cells.row) })
   }
 
   submerged = seen.take_snapshot()
-  inherited = min(to.explored, @unexplored.size)
-  Shortcut {
-    quirks: quirks[..to.quirks],
-    submerged,
-    supports,
-    unexplored: @unexplored[inherited..] + visits[to.explored - inherited..to.reached],
-    made_at: grid.shapes.version,
-    saving: @saving + to.explored,
-  }
+  shortcut = Shortcut { ring, distance, quirks, submerged, supports, made_at: grid.shapes.version }
+  shortcut.resume(grid, edit seen)
+  shortcut
 }
 
-// Whether a search for this many units would come the same way, and still need more at the end.
+// Whether a search for this many units would come to the same ring, and still need more there.
 pub inline fn Shortcut.holds(self, grid: Grid, units: Int) -> Bool {
   var room = 0
   for quirk in @quirks {
-    piece = quirk.piece
-    water = grid.water_in(piece.row)
-    room += water.room().only(piece.reached).total()
+    Span { row, lanes } = quirk.visit.cells
+    water = grid.water_in(row)
+    room += water.room().only(lanes).total()
     if room >= units
-        or (water.full() & piece.reached) != quirk.full
-        or (grid.resting(piece.row) & piece.reached) != piece.members
-        or not grid.shapes.is_unchanged(piece.row >> 6, @made_at) {
+        or (water.full() & lanes) != quirk.full
+        or (grid.resting(row) & lanes) != quirk.resting
+        or not grid.shapes.is_unchanged(row >> 6, @made_at) {
       return false
     }
   }
@@ -119,8 +96,6 @@ pub inline fn Shortcut.holds(self, grid: Grid, units: Int) -> Bool {
 // Marks the cells that the search had seen.
 pub inline fn Shortcut.resume(self, grid: Grid, edit seen: Seen) {
   seen.restore(@submerged)
-  for quirk in @quirks {
-    piece = quirk.piece
-    seen.add(Span { row: piece.row, lanes: piece.reached }, grid.hollow_in(piece.row))
-  }
+  for Quirk { visit, .. } in @quirks { seen.add(visit.cells, grid.hollow_in(visit.cells.row)) }
+  for visit in @ring { seen.add(visit.cells, grid.hollow_in(visit.cells.row)) }
 }

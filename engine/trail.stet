@@ -1,9 +1,9 @@
-// The steps that every search of a pool takes, in whichever order it goes.
+// The steps that a search for a pool's zones takes, in whichever order it goes.
 //
 // A pool is a connected set of resting cells: wet ones that have a floor or a full cell below. So
 // only full cells pass pressure up or down. Gates and meters cut it into zones, and a search that
 // keeps a trail finishes one zone before it starts the next.
-import ./depths { Depths, Lane, full_depth, has_lane }
+import ./depths { Lane, all_lanes, full_depth, has_lane }
 import ./grid { Grid }
 import ./layout { Faces, Layout, Span }
 import ./routes { Link, Routes }
@@ -15,7 +15,7 @@ pub data Piece { row: Int, reached: u64, members: u64 }
 
 // Some entrances, and as much of their row as the pool covers from there. It keeps to the `unseen`
 // lanes, and stops at the east faces of `walls`.
-pub inline fn Piece.new(grid: Grid, row: Int, entered: u64, unseen: u64, walls: u64) -> Piece {
+inline fn Piece.new(grid: Grid, row: Int, entered: u64, unseen: u64, walls: u64) -> Piece {
   grid.prefetch(row + grid.layout.y_stride)
   hollow = grid.hollow_in(row)
   resting = grid.resting(row) & unseen
@@ -26,13 +26,8 @@ pub inline fn Piece.new(grid: Grid, row: Int, entered: u64, unseen: u64, walls: 
 }
 
 // The faces that its pool may go on through, unless there's a block or a device in the way.
-pub inline fn Piece.exits(self, grid: Grid) -> Faces {
+inline fn Piece.exits(self, grid: Grid) -> Faces {
   Faces { ..Faces.all(@members), up: @members & grid.water_in(@row).full() }
-}
-
-// Whether all of its cells are full and resting.
-pub inline fn Piece.is_submerged(self, water: Depths) -> Bool {
-  @reached == (@members & water.full())
 }
 
 // Cells of one row, at height y. The lanes may include blocks.
@@ -87,9 +82,16 @@ pub inline fn Trail.entrances(self, grid: Grid, span: Span) -> u64 {
   span.lanes & grid.hollow_in(span.row) & ~@seen.lanes(span.row)
 }
 
-// Claims some entrances, and as much of their row as their zone covers from there.
-pub inline fn Trail.reach(edit self, grid: Grid, row: Int, entered: u64) -> Piece {
-  piece = Piece(grid, row, entered, ~@seen.lanes(row), grid.fittings.taken(row).east)
+// Claims some entrances, and as much of their row as their zone covers from there, `within` some
+// lanes.
+pub inline fn Trail.reach(
+  edit self,
+  grid: Grid,
+  row: Int,
+  entered: u64,
+  within: u64 = all_lanes,
+) -> Piece {
+  piece = Piece(grid, row, entered, within & ~@seen.lanes(row), grid.fittings.taken(row).east)
   if grid.fittings.has_row(row) {
     @borders.landings.push(Landing { row, zone: @zone, lanes: piece.reached })
   }

@@ -7,7 +7,7 @@ fn main() -> u8 {
   var valley = Valley(1024, 1)
   _ = valley.world.take_changes()
   found = [ticks.play(edit valley).fingerprint, ticks.settle(edit valley).fingerprint]
-  if found == [0x4a5e_2771_7a28_20a6, 0xd66b_0e96_022c_8d1a] { return 0 }
+  if found == [0x080b_6ea4_1309_f665, 0x2783_137f_56cf_db74] { return 0 }
   Log.line("the water isn't what it was")
   1
 }

@@ -133,12 +133,9 @@ test "a pump notices a hole that was dug under its pipe while that was dry" {
 }
 
 test "meters side by side share what a pump pushes through them" {
-  var world = World(1, 2, 3, pressure_period: 1000)
-  world.build(Cell(0, 1, 0).area())
-  _ = world.pour(Area(Cell(0, 0, 0), Cell(0, 0, 2)))
-  _ = world.pour(Area(Cell(0, 1, 1), Cell(0, 1, 2)), 1)
-  _ = world.add_pump(Cell(0, 0, 0), :south, 4)
-  meters = [1, 2].map(z => world.add_meter(Cell(0, 0, z).area(), :up))
+  var world = world_of(["##.", "#77", "777"], pressure_period: 1000)
+  _ = world.add_pump(Cell(0, 0, 0), :east, 4)
+  meters = [0, 1].map(y => world.add_meter(Cell(1, y, 0).area(), :east))
   world.step()
   expect meters.map(meter => world.flow(meter).last_step) == [2, 2]
 }

@@ -170,14 +170,15 @@ fn Model.is_under_water(self, cell: Cell) -> Bool {
   @depth(cell) == 7 and @is_open(cell, above) and @depth(above) > 0
 }
 
-// Puts one unit at a time in the lowest of the nearest openings of a full outlet's pool, and returns
-// how many fitted.
+// Puts one unit at a time in the lowest of the nearest openings of a full outlet's pool, and
+// returns how many fitted.
 pub fn Model.push(edit self, outlet: Cell, units: Int) -> Int {
   pool = @pool_at(outlet)
   for pushed in 0..units {
     to = pool.openings
-      .filter(cell => @depth(cell) < 7)
-      .min_by(cell => (pool.distances[cell], @level(cell), @rank(cell))) else return pushed
+        .filter(cell => @depth(cell) < 7)
+        .min_by(cell => (pool.distances[cell], @level(cell), @rank(cell)))
+      else return pushed
     @add(to, 1)
   }
 

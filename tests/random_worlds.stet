@@ -299,7 +299,12 @@ fn Trial.deliver(edit self, at: Int, outlet: Cell, wanted: Int) -> Int {
   // A stalled pump may notice room before the pressure pass does, but it needn't.
   if direct == 0 and @machines[at].is_stalled and @reading(at) == 0 { return 0 }
   @model.add(outlet, direct)
-  pushed = if direct < wanted and @model.is_resting(outlet) { @model.push(outlet, wanted - direct) } else { 0 }
+  pushed = if direct < wanted and @model.is_resting(outlet) {
+    @model.push(outlet, wanted - direct)
+  } else {
+    0
+  }
+
   if pushed > 0 { @has_jumped = true }
   @machines[at].is_stalled = wanted > 0 and direct + pushed == 0
   direct + pushed

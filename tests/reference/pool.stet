@@ -31,9 +31,6 @@ pub type Survey {
   // The cells of the pools in rows where a machine is asleep.
   pub readonly near_sleepers: List<Span> = [],
 
-  // How much more room the search has to find before it may stop early, if it may.
-  room_wanted: Int? = none,
-
   // The cells that a search for room has reached, by row. While there are any, a search for zones
   // keeps to them.
   near: Map<Int, u64> = Map(),
@@ -41,7 +38,7 @@ pub type Survey {
   pub routes: Routes = Routes(),
 
   // These are about the pool that's being found, and are empty between searches.
-  unexplored: Deque<Piece> = Deque(),
+  unexplored: List<Piece> = [],
   beside: List<Span> = [],
   crossings: List<Crossing> = [],
   at_fittings: List<Piece> = [],
@@ -83,41 +80,44 @@ pub inline fn Survey.add_pools_in(edit self, grid: Grid, span: Span) {
 }
 
 // Finds the part of a cell's pool that's nearest to it and has room for this many units, or the
-// whole pool if it hasn't that much. A pump would otherwise search all of a lake at every step.
-pub fn Survey.add_nearest_room(edit self, grid: Grid, cell: Span, units: Int) {
-  @room_wanted = units
-  @add_pools_in(grid, cell)
-  @room_wanted = none
-
-  // That search paid no heed to meters and open gates, so a second one finds the zones.
-  nearest = copy @openings
-  for row in @visited { @seen[row] = 0 }
-  @add_pools_in(grid, cell)
-  @near.clear()
-  zoned = replace(edit @openings, [])[nearest.size..]
-  for patch in nearest {
-    for lane in 0..64 {
-      lanes = patch.lanes & (u64(1) << lane)
-      for other in zoned {
-        if other.row == patch.row and (other.lanes & lanes) != 0 {
-          @openings.push(Patch { ..other, lanes })
-        }
-      }
+// whole pool if it hasn't that much. Returns the openings that are nearer than the farthest, and
+// then all of them.
+pub fn Survey.add_nearest_room(edit self, grid: Grid, cell: Span, units: Int) -> List<List<Patch>> {
+  var ring: List<Span> = [cell], rooms = Map<Int, u64>(), nearer = Map<Int, u64>(), wanted = units
+  while wanted > 0 and not ring.is_empty() {
+    nearer = rooms
+    for span in replace(edit ring, []) {
+      (row, lanes) = (span.row, span.lanes & ~@seen[span.row])
+      if lanes == 0 { continue }
+      if @seen[row] == 0 { @visited.push(u32(row)) }
+      @seen[row] |= lanes
+      water = grid.rows[row].water
+      wanted -= water.room().only(lanes).total()
+      if (lanes & ~water.full()) != 0 { rooms[row] = (rooms.get(row) else 0) | lanes }
+      open = grid.open_faces(row)
+      exits = Faces { ..open, up: open.up & water.full() }.only(lanes & grid.resting(row))
+      ring.push(Span { row, lanes: (exits.east <<% 1) | (exits.west >> 1) })
+      grid.layout.visit_other_rows(row, exits, next => {
+        if (next.lanes & ~@seen[next.row]) != 0 { ring.push(next) }
+      })
     }
   }
+
+  // That search paid no heed to meters and open gates, so a second one finds the zones.
+  for row in @visited { @near[row] = replace(edit @seen[row], 0) }
+  @add_pools_in(grid, cell)
+  @near.clear()
+  zoned = @openings.sorted_by(patch => patch.row)
+  [
+    zoned.map(patch => Patch { ..patch, lanes: patch.lanes & (nearer.get(patch.row) else 0) }),
+    zoned,
+  ]
 }
 
 // The lanes of a row that the search may still enter.
 inline fn Survey.unseen(self, row: Int) -> u64 {
-  if @room_wanted is not none or @near.is_empty() { return ~@seen[row] }
-  (@near.get(row) else 0) & ~@seen[row]
+  if @near.is_empty() { ~@seen[row] } else { (@near.get(row) else 0) & ~@seen[row] }
 }
-
-inline fn Survey.stops_at_fittings(self, grid: Grid, row: Int) -> Bool {
-  @room_wanted is none and grid.rows[row].has_fittings
-}
-
-inline fn Survey.has_enough_room(self) -> Bool { @room_wanted is some(units) and units <= 0 }
 
 fn Survey.add_pool(edit self, grid: Grid, start: Span) {
   (first_surface, first_opening) = (@surfaces.size, @openings.size)
@@ -146,15 +146,7 @@ fn Survey.add_pool(edit self, grid: Grid, start: Span) {
 fn Survey.add_zone(edit self, grid: Grid, start: Span) {
   zone = @routes.add_zone()
   @reach(grid, start, zone)
-  while not @has_enough_room() {
-    // A search for the nearest room goes breadth first. Depth first is faster for a whole pool,
-    // since it runs along z, where rows are next to each other in memory.
-    next = if @room_wanted is none { @unexplored.pop_back() } else { @unexplored.pop_front() }
-    piece = next else return
-    @explore(grid, piece)
-  }
-
-  @unexplored.clear()
+  while @unexplored.pop() is some(piece) { @explore(grid, piece) }
 }
 
 // Turns a pool's crossings into links, now that the zone of each cell is known.
@@ -184,13 +176,12 @@ inline fn Survey.reach(edit self, grid: Grid, span: Span, zone: u32) {
   if entered == 0 { return }
   resting = grid.resting(span.row) & unseen
   var open = grid.rows[span.row].open_east & ~(u64(1) << 63)
-  if @stops_at_fittings(grid, span.row) { open &= ~grid.fittings.taken(span.row, :east) }
+  if grid.rows[span.row].has_fittings { open &= ~grid.fittings.taken(span.row, :east) }
   members = fill_runs(entered & resting, open & resting & (resting >> 1))
   reached = (entered | ((members & open) << 1) | ((members >> 1) & open) | members) & unseen
   @seen[span.row] |= reached
-  if @room_wanted is not none { @near[span.row] = @seen[span.row] }
   piece = Piece { row: u32(span.row), zone, reached, members }
-  @unexplored.push_back(piece)
+  @unexplored.push(piece)
   @visited.push(piece.row)
   if reached != members {
     @beside.push(Span { row: span.row, lanes: reached & ~members })
@@ -207,17 +198,13 @@ inline fn Survey.explore(edit self, grid: Grid, piece: Piece) {
   covered = full & open.up & grid.rows[index + grid.layout.y_stride].water.wet()
   add_patch(edit @surfaces, grid, piece, piece.members & ~covered)
   add_patch(edit @openings, grid, piece, piece.reached & ~full)
-  if edit @room_wanted is some(units) {
-    units -= grid.rows[index].water.room().only(piece.reached).total()
-  }
-
   if piece.members == 0 { return }
   if grid.rows[index].has_sleepers {
     @near_sleepers.push(Span { row: index, lanes: piece.members })
   }
 
   var exits = Faces { ..open, up: open.up & full }.only(piece.members)
-  if @stops_at_fittings(grid, index) { exits = @stop_at_fittings(grid, piece, exits) }
+  if grid.rows[index].has_fittings { exits = @stop_at_fittings(grid, piece, exits) }
   grid.layout.visit_other_rows(index, exits, span => @reach(grid, span, piece.zone))
 }
 

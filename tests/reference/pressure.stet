@@ -65,11 +65,13 @@ pub data Push { units: Int, work: Int }
 // Forces up to `units` of new water into the pool of a full cell. It comes out at the nearest
 // openings, however high they are.
 pub fn Pressure.push(edit self, edit grid: Grid, cell: Span, units: Int) -> Push {
-  @survey.add_nearest_room(grid, cell, units)
-  @vacant.count(grid, @survey.openings, (water, slot) => ~water.deeper_than(slot))
-  delivered = min(units, @vacant.total())
-  if delivered > 0 {
-    raise_openings(edit grid, edit @survey.routes, @survey.openings, @vacant.lowest(delivered))
+  var delivered = 0
+  for openings in @survey.add_nearest_room(grid, cell, units) {
+    @vacant.count(grid, openings, (water, slot) => ~water.deeper_than(slot))
+    fitting = min(units - delivered, @vacant.total())
+    if fitting == 0 { continue }
+    raise_openings(edit grid, edit @survey.routes, openings, @vacant.lowest(fitting))
+    delivered += fitting
   }
 
   @survey.routes.report(edit grid.gauges)
