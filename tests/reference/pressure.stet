@@ -3,6 +3,8 @@
 //
 // Heights here are slots. A cell at height y has the seven slots from 7 * y up, and its water fills
 // the lowest of them. A unit only ever moves to a lower slot, so a pool can't slosh forever.
+import sorted
+
 import blockwater { Cell }
 import /engine/depths { Depth, Depths, full_depth, lane_bit, visit_bits }
 import ./grid { Grid }
@@ -205,7 +207,7 @@ fn draw_lots(
     })
   }
 
-  tied.sort()
+  sorted.select_nth(edit tied, limit.count - 1, (a, b) => a.0 < b.0)
   var winners = List.filled(patches.size, u64(0))
   for (_, at, lanes) in tied[..limit.count] { winners[at] |= lanes }
   winners
