@@ -86,3 +86,17 @@ test "two gates side by side share a trickle too" {
   expect totals.sum() > 380
   expect (totals[0] - totals[1]).abs() <= 8
 }
+
+test "a gate that's opened as soon as it's added doesn't restart a stalled pump early" {
+  var bare = world_of(["7#########", "7777777777"], pressure_period: 20)
+  _ = bare.add_pump(Cell(0, 0, 0), :east, 7)
+  settle(edit bare)
+  _ = bare.scoop(Cell(9, 0, 0).area())
+  var gated = copy bare
+  gated.open_gate(gated.add_gate(Cell(1, 0, 0).area(), :east))
+  for _ in 0..40 {
+    bare.step()
+    gated.step()
+    expect picture(gated) == picture(bare)
+  }
+}
