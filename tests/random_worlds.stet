@@ -262,16 +262,27 @@ fn Trial.step(edit self) {
   if @world.is_settled() { @check_settled() }
 }
 
-// Takes the last step again, with no meters or open gates.
-fn Trial.check_unsteered(self, before: World) {
+// Takes the last step again without its meters and open gates, and then with new ones.
+fn Trial.check_unsteered(edit self, take before: World) {
   open = @sheets.filter(sheet => not @model.shut.has(sheet.faces[0]))
-  if open.is_empty() { return }
-  var bare = copy before
-  for sheet in open { bare.remove(sheet.device) }
-  bare.step()
-  check(@depths_in(bare) == @depths(), "meters and open gates steer no water")
+  for sheet in open { before.remove(sheet.device) }
+  if not open.is_empty() { @check_same_step(before) }
+
+  // These go round one cell, which is often a pump's outlet.
+  cell = @place_for_machine()
+  for side in Side.all {
+    gate = before.add_gate(cell.area(), side) catch :face_taken | :outside(_) { continue }
+    before.open_gate(gate)
+  }
+
+  @check_same_step(before)
+}
+
+fn Trial.check_same_step(self, take other: World) {
+  other.step()
+  check(@depths_in(other) == @depths(), "meters and open gates steer no water")
   check(
-    @machines.all(machine => bare.flow(machine.device) == @world.flow(machine.device)),
+    @machines.all(machine => other.flow(machine.device) == @world.flow(machine.device)),
     "meters and open gates change no machine's reading",
   )
 }

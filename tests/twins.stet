@@ -1,7 +1,7 @@
 // Makes the same random calls on the package and on the reference, and compares all their answers.
 // The worlds are large enough to have open water, long pipes and rows that several pools share.
 //
-// A third world gets every call that isn't about a meter, and has to have the same water.
+// A third, bare world has no meters or gates that stay open, and has to have the same water.
 import random { Rng }
 
 import blockwater { Area, Cell, Change, Device, Problem, Side, World }
@@ -15,17 +15,17 @@ pub Mismatch is Shown {
   }
 }
 
-type Kind = gate | meter | pump(Int) | source(Int) | drain(Int)
+type Kind = gate | open_gate | meter | pump(Int) | source(Int) | drain(Int)
 
 // `near` is where it is, since edits there are the likeliest to matter.
-data Pair { kind: Kind, fast: Device, plain: reference.Device, unmetered: Device?, near: Cell }
+data Pair { kind: Kind, fast: Device, plain: reference.Device, bare: Device?, near: Cell }
 
 type Twins {
   seed: Int,
   rng: Rng,
   fast: World,
   plain: reference.World,
-  unmetered: World,
+  bare: World,
   far: Cell,
   pairs: List<Pair> = [],
 }
@@ -58,7 +58,7 @@ fn Twins.new(seed: Int, limit: Int) -> Twins {
     rng,
     fast: World(width, height, length, period),
     plain: reference.World(width, height, length, period),
-    unmetered: World(width, height, length, period),
+    bare: World(width, height, length, period),
     far: Cell(width - 1, height - 1, length - 1),
   }
 }
@@ -108,24 +108,24 @@ fn Twins.any_area(edit self) -> Area {
 
 fn Twins.pour(edit self, area: Area, units: Int) {
   @check(@fast.pour(area, units) == @plain.pour(area, units), "what was poured")
-  _ = @unmetered.pour(area, units)
+  _ = @bare.pour(area, units)
 }
 
 fn Twins.scoop(edit self, area: Area, units: Int) {
   @check(@fast.scoop(area, units) == @plain.scoop(area, units), "what was scooped")
-  _ = @unmetered.scoop(area, units)
+  _ = @bare.scoop(area, units)
 }
 
 fn Twins.dig(edit self, area: Area) {
   @fast.dig(area)
   @plain.dig(area)
-  @unmetered.dig(area)
+  @bare.dig(area)
 }
 
 fn Twins.build(edit self, area: Area) {
   problem = problem_of(() => @fast.build(area))
   @check(problem == problem_of(() => @plain.build(area)), "building")
-  @check(problem == problem_of(() => @unmetered.build(area)), "building, without meters")
+  @check(problem == problem_of(() => @bare.build(area)), "building, in the bare world")
 }
 
 fn problem_of(call: fn() fails Problem) -> Problem? {
@@ -156,15 +156,15 @@ fn Twins.lay_pipe(edit self) {
   for _ in 0..@rng.below(4) {
     cell =
       Cell(@rng.between(low.x, high.x), @rng.between(low.y, high.y), @rng.between(low.z, high.z))
-    kind = [Kind.meter, :meter, :meter, :gate, :drain(1 + @rng.below(3))][@rng.below(5)]
+    kind = [Kind.meter, :meter, :meter, :gate, :open_gate, :drain(1 + @rng.below(3))][@rng.below(6)]
     @add(kind, cell.area(), if @rng.below(2) == 0 { side } else { Side.all[@rng.below(6)] })
   }
 }
 
 fn Twins.add_any_device(edit self) {
   rate = @rng.below(8)
-  kind = [Kind.gate, :meter, :pump(rate), :pump(7), :source(rate), :drain(rate)][@rng.below(6)]
-  @add(kind, @any_area(), Side.all[@rng.below(6)])
+  kinds = [Kind.gate, :open_gate, :meter, :pump(rate), :pump(7), :source(rate), :drain(rate)]
+  @add(kinds[@rng.below(kinds.size)], @any_area(), Side.all[@rng.below(6)])
 }
 
 fn Twins.add(edit self, kind: Kind, area: Area, side: Side) {
@@ -172,7 +172,7 @@ fn Twins.add(edit self, kind: Kind, area: Area, side: Side) {
   fast_problem = problem_of(() => { fast = add_to(edit @fast, kind, area, side) })
   plain_problem = problem_of(() => {
     plain = match kind {
-      :gate => @plain.add_gate(area, side)
+      :gate | :open_gate => @plain.add_gate(area, side)
       :meter => @plain.add_meter(area, side)
       :pump(rate) => @plain.add_pump(area.low, side, rate)
       :source(rate) => @plain.add_source(area.low, rate)
@@ -182,14 +182,19 @@ fn Twins.add(edit self, kind: Kind, area: Area, side: Side) {
 
   @check(fast_problem == plain_problem, "adding a device")
   if fast is some(a) and plain is some(b) {
-    unmetered = if kind is :meter { none } else { add_to(edit @unmetered, kind, area, side) }
-    @pairs.push(Pair { kind, fast: a, plain: b, unmetered, near: area.low })
+    if kind is :open_gate {
+      @fast.open_gate(a)
+      @plain.open_gate(b)
+    }
+
+    bare = if kind is :meter | :open_gate { none } else { add_to(edit @bare, kind, area, side) }
+    @pairs.push(Pair { kind, fast: a, plain: b, bare, near: area.low })
   }
 }
 
 fn add_to(edit world: World, kind: Kind, area: Area, side: Side) -> Device {
   match kind {
-    :gate => world.add_gate(area, side)
+    :gate | :open_gate => world.add_gate(area, side)
     :meter => world.add_meter(area, side)
     :pump(rate) => world.add_pump(area.low, side, rate)
     :source(rate) => world.add_source(area.low, rate)
@@ -201,6 +206,7 @@ fn add_to(edit world: World, kind: Kind, area: Area, side: Side) -> Device {
 fn Twins.change_a_device(edit self) {
   pair = @rng.choice(@pairs) else return
   (choice, rate) = (@rng.below(8), @rng.below(8))
+  if pair.kind is :open_gate and choice == 4 { return }  // That would close it.
   fast_problem = problem_of(() => change(edit @fast, pair.fast, choice, rate))
   plain_problem = problem_of(() => match choice {
     0 => @plain.remove(pair.plain)
@@ -210,9 +216,7 @@ fn Twins.change_a_device(edit self) {
   })
 
   @check(fast_problem == plain_problem, "changing a device")
-  if fast_problem is none and pair.unmetered is some(device) {
-    change(edit @unmetered, device, choice, rate)
-  }
+  if fast_problem is none and pair.bare is some(device) { change(edit @bare, device, choice, rate) }
 }
 
 fn change(edit world: World, device: Device, choice: Int, rate: Int) {
@@ -245,14 +249,14 @@ fn Twins.step(edit self) {
   @check(@fast.is_settled() == @plain.is_settled(), "whether they've settled")
   @fast.step()
   @plain.step()
-  @unmetered.step()
+  @bare.step()
   @check(@fast.added == @plain.added and @fast.removed == @plain.removed, "their totals")
   for pair in @pairs {
     fast = @fast.flow(pair.fast) catch :no_such_device { none }
     plain = @plain.flow(pair.plain) catch :no_such_device { none }
     @check(fast == plain, "a reading")
-    if fast is not none and pair.kind is not :gate and pair.unmetered is some(machine) {
-      @check(fast == @unmetered.flow(machine), "a machine's reading, without meters")
+    if fast is not none and pair.kind is not :gate and pair.bare is some(machine) {
+      @check(fast == @bare.flow(machine), "a machine's reading, in the bare world")
     }
   }
 
@@ -263,10 +267,10 @@ fn Twins.step(edit self) {
 fn Twins.compare_changes(edit self) {
   changes = @fast.take_changes()
   @check(changes == @plain.take_changes(), "their changes")
-  unmetered = @unmetered.take_changes()
+  bare = @bare.take_changes()
   @check(
-    changes == unmetered or @by_position(changes) == @by_position(unmetered),
-    "their changes, without meters",
+    changes == bare or @by_position(changes) == @by_position(bare),
+    "their changes, in the bare world",
   )
 }
 
