@@ -7,7 +7,7 @@
 4. Water levels out. Once it has settled, none hangs in the air, and no surface is more than one unit above an opening of its pool.
 5. A settled pool does no work until something disturbs it, and then it always wakes.
 6. The reports are true. Every cell whose depth changed is listed, and the readings around a space add up to what it gained or lost.
-7. With or without meters, the same calls give the same water at every step, and the same readings for every machine. A gate that stays open steers no water either.
+7. With or without meters, the same calls give the same water at every step, and the same readings for every machine. A gate that's open at every step steers no water either, whenever it's added.
 8. A pump never feeds an opening while a nearer one still has room, however the build is turned or placed.
 
 ## Where a pump's water goes
@@ -35,7 +35,7 @@ So at step 4, the cell (1, 2, 3) has the lot 1516256576. The lowest lot wins. Of
 - A face holds one device at most, and a gate, meter or pump can't be on the world's edge. It may touch a block, where it does nothing until the block is dug out.
 - A device belongs to the world that returned it, and to copies of that world. Passing it to another world is the caller's mistake, and that world may take it for one of its own.
 - A source stops while its cell is full or is a block. It has no pressure of its own, so it never fills a pool above its cell.
-- A stalled pump may wait for the next pressure pass. It restarts by the step after a pass has found room, or sooner if its outlet is disturbed.
+- A stalled pump may wait for the next pressure pass. It restarts by the step after a pass has found room, or sooner if its outlet is disturbed. A gate that's moved and put back between two steps disturbs nothing.
 - A step runs its machines first, oldest first, then falling and spreading, and then pressure. A machine that was idle keeps its turn, so it acts in the same step on what an older one has just done to its cell.
 - A cell that dropped a whole block of water in a step is in free fall, and takes no part in that step's pressure.
 - Water under a roof counts as a surface, so a sealed tank can empty.

@@ -50,6 +50,9 @@ pub type Grid {
   stirred_bits: List<u64>,
   pub readonly stirred_tiles: List<Int> = [],
 
+  // By row, the faces that devices have opened or shut since the last step, and not put back.
+  refitted: Map<Int, Faces> = Map(),
+
   log: ChangeLog,
 }
   claim @rows.size == @layout.tile_count * 64, @water.size == @rows.size, @hollow.size == @rows.size
@@ -315,9 +318,20 @@ fn Grid.refit(edit self, index: Int, device: Int, fitting: Fitting?) {
   if fitting is some(new) { @fittings.put(index, new) } else { @fittings.remove(index, device) }
   @shapes.note_change(index)
   after = @open_faces(index)
-  @disturb_across(index, before.differs_from(after))
-  @wake_behind(index, before.differs_from(after))
+  changed = before.differs_from(after)
+  @refitted[index] = changed.differs_from(@refitted.get(index) else Faces {})
+  @wake_across(index, changed)
+  @wake_behind(index, changed)
   proof watch.new_faces_are_tended((old self).watch(), @watch(), index, before, after)
+}
+
+// Disturbs the water at the faces that devices have changed. That can restart a stalled pump, so it
+// waits for the step, in case a gate is put back first. A new gate that's opened at once would
+// otherwise change the water.
+pub fn Grid.disturb_refitted(edit self) {
+  claim @watch().keeps_up((old self).watch())
+
+  for index, faces in replace(edit @refitted, Map()) { @disturb_across(index, faces) }
 }
 
 // Tells the gauges that this water has left a row's cells through one side.
@@ -343,6 +357,17 @@ inline fn Grid.disturb_across(edit self, index: Int, faces: Faces) {
   @change_faces_of(index + @layout.x_stride, faces.east >> 63)
   @change_faces_of(index + @layout.y_stride, faces.up)
   @change_faces_of(index + 1, faces.south)
+}
+
+// Wakes the water at those same faces, so that it flows, but doesn't stir it.
+fn Grid.wake_across(edit self, index: Int, faces: Faces) {
+  claim @awake.includes(old @awake)
+  claim @watch().sees_faces(index, :east, faces.east)
+  claim @watch().sees_faces(index, :south, faces.south)
+
+  @wake_wet(index, faces.east | (faces.east <<% 1) | faces.up | faces.south)
+  @wake_wet(index + @layout.x_stride, faces.east >> 63)
+  @wake_wet(index + 1, faces.south)
 }
 
 // Wakes the water at a row's other faces. It gets disturbed from the far side of those too, but

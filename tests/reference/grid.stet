@@ -25,6 +25,9 @@ pub data Row {
   is_logged: Bool = false,
 }
 
+// Some of a row's own faces.
+data OwnFaces { east: u64 = 0, up: u64 = 0, south: u64 = 0 }
+
 data LogEntry { row: Int, before: Depths }
 
 pub type Grid {
@@ -47,6 +50,9 @@ pub type Grid {
 
   // The rows that have a stirred lane.
   stirred: List<u32> = [],
+
+  // By row, the faces that devices have opened or shut since the last step, and not put back.
+  refitted: Map<Int, OwnFaces> = Map(),
 
   // What each changed row held when the caller last looked. A row is here at most once.
   log: List<LogEntry> = [],
@@ -133,7 +139,7 @@ pub fn Grid.fit(edit self, device: Int, area: Area, side: Side, is_shut: Bool) {
     for span in @layout.spans(cells) {
       @fittings.put(span.row, Fitting { device, side: facing, lanes: span.lanes, sign, is_shut })
       @rows[span.row].has_fittings = true
-      @update_faces(span.row)
+      @refit(span.row)
     }
   }
 }
@@ -143,7 +149,7 @@ pub fn Grid.unfit(edit self, device: Int, area: Area, side: Side) {
     for span in @layout.spans(cells) {
       @fittings.remove(span.row, device)
       @rows[span.row].has_fittings = not @fittings.in_row(span.row).is_empty()
-      @update_faces(span.row)
+      @refit(span.row)
     }
   }
 }
@@ -163,12 +169,26 @@ fn Grid.record_at_fittings(edit self, index: Int, side: Side, moved: Depths) {
 
 fn Grid.update_faces_around(edit self, index: Int) {
   for owner in [index, index - 1, index - @layout.x_stride, index - @layout.y_stride] {
-    @update_faces(owner)
+    @disturb_across(owner, @update_faces(owner))
   }
 }
 
-// Works out which of a row's own faces are open, and disturbs the water beside any that changed.
-fn Grid.update_faces(edit self, index: Int) {
+// Catches up with a row's fittings. The water there is woken now, and disturbed at the next step.
+fn Grid.refit(edit self, index: Int) {
+  changed = @update_faces(index)
+  edit net = @refitted.get_or_insert(index, OwnFaces {})
+  net.east ^= changed.east
+  net.up ^= changed.up
+  net.south ^= changed.south
+  for span in @wet_beside(index, changed) { @wake(span.row) }
+}
+
+pub fn Grid.disturb_refitted(edit self) {
+  for index, faces in replace(edit @refitted, Map()) { @disturb_across(index, faces) }
+}
+
+// Works out which of a row's own faces are open, and returns those that changed.
+fn Grid.update_faces(edit self, index: Int) -> OwnFaces {
   hollow = @hollow[index]
   (east, above, south) = (index + @layout.x_stride, index + @layout.y_stride, index + 1)
   beyond_seam = if @layout.is_at_east_edge(index) { u64(0) } else { @hollow[east] <<% 63 }
@@ -178,19 +198,28 @@ fn Grid.update_faces(edit self, index: Int) {
   open_south = hollow & @hollow[south] & unshut.south
 
   edit row = @rows[index]
-  changed_east = open_east ^ replace(edit row.open_east, open_east)
-  changed_up = open_up ^ replace(edit row.open_up, open_up)
-  changed_south = open_south ^ replace(edit row.open_south, open_south)
-  @disturb_wet(index, changed_east | (changed_east <<% 1) | changed_up | changed_south)
-  @disturb_wet(east, changed_east >> 63)
-  @disturb_wet(above, changed_up)
-  @disturb_wet(south, changed_south)
+  OwnFaces {
+    east: open_east ^ replace(edit row.open_east, open_east),
+    up: open_up ^ replace(edit row.open_up, open_up),
+    south: open_south ^ replace(edit row.open_south, open_south),
+  }
 }
 
-inline fn Grid.disturb_wet(edit self, index: Int, lanes: u64) {
-  if lanes == 0 { return }
-  wet = lanes & @rows[index].water.wet()
-  if wet != 0 { @disturb(index, wet) }
+fn Grid.disturb_across(edit self, index: Int, faces: OwnFaces) {
+  for span in @wet_beside(index, faces) { @disturb(span.row, span.lanes) }
+}
+
+// The wet cells on both sides of some faces.
+fn Grid.wet_beside(self, index: Int, faces: OwnFaces) -> List<Span> {
+  [
+    (index, faces.east | (faces.east <<% 1) | faces.up | faces.south),
+    (index + @layout.x_stride, faces.east >> 63),
+    (index + @layout.y_stride, faces.up),
+    (index + 1, faces.south),
+  ].filter_map(((row, lanes)) => {
+    wet = if lanes == 0 { lanes } else { lanes & @rows[row].water.wet() }
+    if wet == 0 { none } else { Span { row, lanes: wet } }
+  })
 }
 
 // Wakes a row in which these lanes have changed, and the water that was resting on them.
