@@ -91,3 +91,20 @@ test "the nearer spout gets it all, however the build is turned or placed" (
     }
   }
 }
+
+test "what a near spout can't take goes to a far one, until the near one is widened" {
+  var world = World(2, 2, 32, pressure_period: 1000)
+  world.build(world.bounds())
+  (pipe, near, far) = (Area(Cell(0, 0, 0), Cell(0, 0, 30)), Cell(0, 1, 10), Cell(0, 1, 30))
+  for part in [pipe, near.area(), far.area()] { world.dig(part) }
+  _ = world.pour(pipe)
+  _ = world.add_source(pipe.low, 7)
+  _ = world.add_pump(pipe.low, :south, 7)
+  drains = [world.add_drain(near, 1), world.add_drain(far, 7)]
+  for _ in 0..10 { world.step() }
+  expect drains.map(drain => world.flow(drain).last_step) == [1, 6]
+
+  world.dig(near.toward(:east).area())
+  world.step()
+  expect drains.map(drain => world.flow(drain).last_step) == [1, 0]
+}
