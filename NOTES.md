@@ -1,5 +1,8 @@
 # Notes
 
+## Open questions about the spec
+- **Should a pump look for openings again in the middle of its turn?** Here it looks once, after it has filled its outlet. So when it tops up a near spout's cell, the cell above only counts from the next step, and the rest of that turn's water can go to a far spout. Looking again after each unit would keep that water near, but would also change how much a pump moves up a narrow pipe.
+
 ## What must always hold
 1. No water appears or vanishes. The total changes only by what sources add and drains remove. Pouring counts as a source, and scooping as a drain.
 2. Water never crosses a closed gate, and never enters a block.
@@ -7,7 +10,7 @@
 4. Water levels out. Once it has settled, none hangs in the air, and no surface is more than one unit above an opening of its pool.
 5. A settled pool does no work until something disturbs it, and then it always wakes.
 6. The reports are true. Every cell whose depth changed is listed, and the readings around a space add up to what it gained or lost.
-7. With or without meters, the same calls give the same water at every step, and the same readings for every machine. A gate that's open at every step steers no water either, whenever it's added.
+7. With or without meters, the same calls give the same water at every step, and the same readings for every machine. A gate that's opened as soon as it's added, and stays open, steers no water either.
 8. A pump never feeds an opening while a nearer one still has room, however the build is turned or placed.
 
 ## Where a pump's water goes
