@@ -16,6 +16,7 @@ import ./engine/machines { Machine, Machines }
 import ./engine/pressure { Pressure }
 import ./engine/rules { Spot, is_no_higher }
 import ./engine/slots { Handle, Slots }
+import ./engine/sluices { Sluice, Sluices }
 import ./engine/watch
 
 pub type Cell = layout.Cell
@@ -25,7 +26,7 @@ pub type Depth = depths.Depth
 pub type Change = changes.Change
 pub type Flow = gauges.Flow
 
-// The most units that a device moves in a step. At 0 it's switched off.
+// The most units that a machine, or each face of a sluice, moves in a step. At 0 it's switched off.
 pub type Rate = Depth
 
 // A number of steps.
@@ -63,7 +64,12 @@ pub type Device { handle: Handle }
 
 Device is Equal
 
-type Kind = gate(Area, Side) | meter(Area, Side) | pump(Cell, Side) | source_or_drain
+type Kind =
+  | gate(Area, Side)
+  | meter(Area, Side)
+  | sluice(Area, Side)
+  | pump(Cell, Side)
+  | source_or_drain
 
 pub type World {
   grid: Grid,
@@ -71,6 +77,7 @@ pub type World {
   pressure_period: Period,
   devices: Slots<Kind> = Slots.new(),
   machines: Machines = Machines(),
+  sluices: Sluices = Sluices(),
 
   pub readonly steps: Int = 0,
 
@@ -190,6 +197,21 @@ pub fn World.add_meter(edit self, area: Area, side: Side) -> Device fails Proble
   @add_on_faces(:meter(area, side), area, side, is_shut: false)
 }
 
+// Adds a sluice that covers one side of an area. Each of its faces lets up to `rate` units run
+// downhill in a step, from the pool on one side to the other. If it's one-way, water only passes
+// out of the area.
+pub fn World.add_sluice(
+  edit self,
+  area: Area,
+  side: Side,
+  rate: Rate,
+  is_one_way: Bool = false,
+) -> Device fails Problem {
+  device = @add_on_faces(:sluice(area, side), area, side, is_shut: true)
+  @sluices.add(Sluice { device: device.handle, area, side, rate, is_one_way })
+  device
+}
+
 // Adds a pump on one side of a cell, which pushes that cell's water into the next. If that one is
 // full, the water comes out of its pool at the openings that are the fewest cells away, however
 // high. So a pump can feed a pipe. Even when it's off, no water runs through it by itself.
@@ -210,13 +232,20 @@ pub fn World.add_drain(edit self, cell: Cell, rate: Rate) -> Device fails Proble
 }
 
 pub fn World.set_rate(edit self, device: Device, rate: Rate) fails Problem {
-  if @kind_of(device) is :gate(_, _) | :meter(_, _) { fail :has_no_rate }
-  @machines.set_rate(edit @grid, device.handle, rate)
+  match @kind_of(device) {
+    :gate(_, _) | :meter(_, _) => fail :has_no_rate
+    :sluice(_, _) => @sluices.set_rate(device.handle, rate)
+    :pump(_, _) | :source_or_drain => @machines.set_rate(edit @grid, device.handle, rate)
+  }
 }
 
 pub fn World.remove(edit self, device: Device) fails Problem {
   match @devices.remove(device.handle) else fail :no_such_device {
     :gate(area, side) | :meter(area, side) => @grid.unfit(device.handle.slot, area, side)
+    :sluice(area, side) => {
+      @sluices.remove(device.handle)
+      @grid.unfit(device.handle.slot, area, side)
+    }
     :source_or_drain => @machines.remove(edit @grid, device.handle)
     :pump(intake, side) => {
       @machines.remove(edit @grid, device.handle)
@@ -226,8 +255,8 @@ pub fn World.remove(edit self, device: Device) fails Problem {
   }
 }
 
-// How much water has passed a device. For a gate or a meter, that's what left its area through its
-// side, less what came back.
+// How much water has passed a device. For a gate, a meter or a sluice, that's what left its area
+// through its side, less what came back.
 pub fn World.flow(self, device: Device) -> Flow fails Problem {
   if not @devices.has(device.handle) { fail :no_such_device }
   @grid.gauges.read(device.handle.slot, @steps)
