@@ -20,8 +20,9 @@ pub data Tile {
 }
 
 data Upkeep {
-  // The rows that need another look.
+  // The rows that need another look, and whether the tile is in the chart's list of those.
   outdated: u64 = 0,
+  is_listed: Bool = false,
 
   // Whether the tile's passages and the two sets below are right for its present shape.
   is_mapped: Bool = false,
@@ -58,6 +59,32 @@ pub inline fn Chart.is_simple(self, row: Int) -> Bool { has_lane(@simple[row >> 
 pub simd fn Chart.update(edit self, edit grid: Grid) {
   // Where the neighbors of a tile's rows aren't a tile too, no row counts as simple.
   if not grid.layout.is_tiled() { return }
+  @outdate_changes(edit grid)
+  for at in 0..@outdated.size {
+    @upkeep[@outdated[at]].is_listed = false
+    @update_tile(grid, @outdated[at])
+  }
+
+  @outdated.clear()
+}
+
+// Makes the chart safe for a search between passes, which mustn't pay for the rest of the world.
+// Rows that may have changed count as not simple, until `catch_up` or the next pass comes to them.
+pub fn Chart.exclude_changes(edit self, edit grid: Grid) {
+  if not grid.layout.is_tiled() { return }
+  @outdate_changes(edit grid)
+
+  // Water that has lost its support hasn't fallen yet.
+  layer = grid.layout.y_stride >> 6
+  for tile in grid.stirred_tiles { @outdate(tile + layer, grid.stirred_rows(tile)) }
+  for tile in @outdated { @simple[tile] &= ~@upkeep[tile].outdated }
+}
+
+pub simd fn Chart.catch_up(edit self, grid: Grid, tile: Int) {
+  if @upkeep[tile].outdated != 0 { @update_tile(grid, tile) }
+}
+
+inline fn Chart.outdate_changes(edit self, edit grid: Grid) {
   grid.shapes.take_changed((tile, rows) => {
     @upkeep[tile].is_mapped = false
     @outdate(tile, rows)
@@ -69,15 +96,13 @@ pub simd fn Chart.update(edit self, edit grid: Grid) {
   // had lost its support, its own water would have fallen in this step, and stirred it.
   layer = grid.layout.y_stride >> 6
   for tile in grid.stirred_tiles { @outdate(tile - layer, grid.stirred_rows(tile)) }
-  for at in 0..@outdated.size { @update_tile(grid, @outdated[at]) }
-  @outdated.clear()
 }
 
 // Makes a row count as not simple, until it's next disturbed.
 pub inline fn Chart.exclude(edit self, row: Int) { @simple[row >> 6] &= ~lane_bit(row & 63) }
 
 inline fn Chart.outdate(edit self, tile: Int, rows: u64) {
-  if @upkeep[tile].outdated == 0 { @outdated.push(tile) }
+  if not replace(edit @upkeep[tile].is_listed, true) { @outdated.push(tile) }
   @upkeep[tile].outdated |= rows
 }
 

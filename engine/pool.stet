@@ -24,6 +24,9 @@ pub data Pool {
   lowest_opening: Int,
 }
 
+// Cells of one row, with their zone, and their pool's place in its Survey's list.
+pub data Stretch { cells: Span, pool: Int, zone: u32 }
+
 // Something that has been reached, and is waiting to be explored.
 type Task = piece(Piece) | simple_row(Int) | ribbon
 
@@ -40,6 +43,10 @@ pub type Survey {
   // The cells with room that are in a pool, beside it, or on top of its full cells. Some of its own
   // full cells may be listed too.
   pub readonly openings: List<Patch> = [],
+
+  // The pools' own cells in rows that have fittings. Only a search between passes lists these.
+  pub readonly fitted: List<Stretch> = [],
+  is_between_passes: Bool = false,
 
   // These are about the pool that's being found, and are empty between searches.
   tasks: List<Task> = [],
@@ -61,6 +68,7 @@ pub fn Survey.clear(edit self) -> Int {
   @pools.clear()
   @surfaces.clear()
   @openings.clear()
+  @fitted.clear()
   replace(edit @searched, 0)
 }
 
@@ -68,6 +76,7 @@ pub fn Survey.clear(edit self) -> Int {
 pub simd fn Survey.find_pools(edit self, edit grid: Grid, edit trail: Trail) {
   claim if (old self).is_placed(grid.layout) { @is_placed(grid.layout) }
 
+  @is_between_passes = false
   @chart.update(edit grid)
 
   // A falling column is full cells on full cells, but pressure there would spray it in mid-air.
@@ -79,17 +88,30 @@ pub simd fn Survey.find_pools(edit self, edit grid: Grid, edit trail: Trail) {
   for row in grid.stirred {
     // Any pool next to a row that's all in one pool is that pool.
     if not (@chart.is_simple(row) and trail.seen.has_whole(row)) {
-      @add_pools_around(grid, edit trail, row)
+      @add_pools_around(grid, edit trail, row, grid.stirred_lanes(row))
     }
   }
 
   @pools.sort_by(pool => pool.rank)
 }
 
-simd fn Survey.add_pools_around(edit self, grid: Grid, edit trail: Trail, row: Int) {
+// Gets ready to find a few pools as the water now stands, with no cell counted as in free fall.
+pub fn Survey.start_between_passes(edit self, edit grid: Grid) {
+  @is_between_passes = true
+  @chart.exclude_changes(edit grid)
+}
+
+// Finds each pool that has one of a row's `stirred` cells, or is next to one.
+pub simd fn Survey.add_pools_around(
+  edit self,
+  grid: Grid,
+  edit trail: Trail,
+  row: Int,
+  stirred: u64,
+) {
   claim if (old self).is_placed(grid.layout) { @is_placed(grid.layout) }
 
-  lanes = grid.stirred_lanes(row) & grid.hollow_in(row)
+  lanes = stirred & grid.hollow_in(row)
   exits = Faces.all(lanes).without(grid.fittings.shut(row))
   beside = (exits.east <<% 1) | (exits.west >> 1)
   @add_pools_in(grid, edit trail, Span { row, lanes: lanes | beside })
@@ -97,7 +119,7 @@ simd fn Survey.add_pools_around(edit self, grid: Grid, edit trail: Trail, row: I
 }
 
 // Finds each pool that has a cell in this span, unless it has been found already.
-inline fn Survey.add_pools_in(edit self, grid: Grid, edit trail: Trail, span: Span) {
+pub inline fn Survey.add_pools_in(edit self, grid: Grid, edit trail: Trail, span: Span) {
   if span.lanes == 0 { return }
   wet = span.lanes & grid.water_in(span.row).wet()
   if wet == 0 { return }
@@ -116,6 +138,7 @@ fn Survey.add_pool(edit self, grid: Grid, edit trail: Trail, start: Span) {
   (first_surface, first_opening) = (@surfaces.size, @openings.size)
   @add_zone(grid, edit trail, start)
   while trail.next_entrance() is some(entrance) { @add_zone(grid, edit trail, entrance) }
+  if @is_between_passes { @add_fitted(grid, trail) }
   trail.link_zones()
 
   // A cell that's beside this pool may be beside another too.
@@ -135,6 +158,13 @@ fn Survey.add_pool(edit self, grid: Grid, edit trail: Trail, start: Span) {
     openings_end: @openings.size,
     highest_surface,
     lowest_opening,
+  })
+}
+
+fn Survey.add_fitted(edit self, grid: Grid, trail: Trail) {
+  trail.visit_landings((reached, zone) => {
+    cells = Span { ..reached, lanes: reached.lanes & grid.resting(reached.row) }
+    if cells.lanes != 0 { @fitted.push(Stretch { cells, pool: @pools.size, zone }) }
   })
 }
 
@@ -185,6 +215,7 @@ inline fn Survey.reach(edit self, grid: Grid, edit trail: Trail, span: Span) {
 
 inline fn Survey.reach_piece(edit self, grid: Grid, edit trail: Trail, span: Span) {
   @searched += 1
+  if @is_between_passes { @chart.catch_up(grid, span.row >> 6) }
   @tasks.push(:piece(trail.reach(grid, span.row, span.lanes)))
 }
 

@@ -126,6 +126,14 @@ fn Trail.add_crossings(edit self, grid: Grid, row: Int, exits: Faces) {
   }
 }
 
+// Calls `visit` with the cells that this pool's search has reached in rows that have fittings, and
+// their zone.
+pub inline fn Trail.visit_landings(self, visit: fn(Span, u32)) {
+  for landing in @borders.landings {
+    visit(Span { row: landing.row, lanes: landing.lanes }, landing.zone)
+  }
+}
+
 // Turns a pool's crossings into links, now that the zone of each cell is known.
 pub fn Trail.link_zones(edit self) {
   edit landings = @borders.landings
