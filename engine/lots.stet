@@ -5,7 +5,7 @@
 import masks { bitmask_x64 }
 import sorted
 
-import ./depths { lane_bit, visit_bits }
+import ./depths { Lane, lane_bit, visit_bits }
 import ./layout { Cell }
 
 // With fewer cells than this in a row, it's quicker to draw their lots one at a time.
@@ -30,6 +30,26 @@ inline fn scramble(seed: u32) -> u32 {
   once = (seed ^ (seed >> 16)) *% 0x85eb_ca6b
   twice = (once ^ (once >> 13)) *% 0xc2b2_ae35
   twice ^ (twice >> 16)
+}
+
+// The lots of one row's cells in one step. `seed` is that of its first lane.
+pub data RowLots { y: Int, z: Int, seed: u32 }
+
+pub inline fn RowLots.new(step: Int, first: Cell) -> RowLots {
+  RowLots { y: first.y, z: first.z, seed: seed_of(step, first) }
+}
+
+pub inline fn RowLots.rank(self, lane: Lane) -> Rank {
+  Rank { lot: scramble(@seed +% u32(lane)), y: @y, z: @z }
+}
+
+// The one of these lanes that has the least rank.
+pub inline fn RowLots.winner(self, lanes: u64) -> Lane {
+  require lanes != 0
+
+  var best = u64.max_value()
+  visit_bits(lanes, lane => { best = min(best, (u64(@rank(lane).lot) << 6) | u64(lane)) })
+  Int(best & 63)
 }
 
 // The tied cells of one row. `seed` is that of its first lane.
