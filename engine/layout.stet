@@ -274,6 +274,14 @@ pub inline fn Layout.visit_spans(self, area: Area, visit: fn(Span)) {
   }
 }
 
+// Calls `visit` with the cells on one side of an area and those just beyond, a row at a time.
+pub inline fn Layout.visit_faces(self, area: Area, side: Side, visit: fn(Span, Span)) {
+  @visit_spans(area.edge(side), inner => {
+    row = @neighbor(inner.row, inner.lanes.trailing_zeros(), side).row
+    visit(inner, Span { row, lanes: inner.lanes.rotate_left(side.dx) })
+  })
+}
+
 // Some cells of the row that starts at an x of 64 * `block`.
 inline fn Layout.span_at(self, y: Int, block: Int, z: Int, lanes: u64) -> Span {
   spec is_row = 0 <= y < @height and 0 <= block <= @width / 64 and 0 <= z < @length
