@@ -1,0 +1,145 @@
+// Finds the way that a unit takes through the sluices, and counts it as it passes.
+//
+// The search goes breadth first, and takes each pool's faces in the order that settles ties. So the
+// first way that it finds to anything is the one that the rule asks for.
+import ./depths { Lane, has_lane }
+import ./gauges { Gauges }
+import ./passages { Passages }
+import ./pool { Stretch }
+import ./queue { Queue, Ticket }
+import ./routes { Routes }
+
+// The faces that lead from one pool to another. A face's ticket has its passage as the item, and
+// the lane of the cell beyond.
+data Channel { to: Int, faces: Queue = Queue() }
+
+inline fn Channel.best_face(edit self, passages: Passages) -> Ticket? {
+  @faces.first(face => {
+    if has_lane(passages.unspent(face.item), face.lane) {
+      face
+    } else {
+      face_of(passages, face.item)
+    }
+  })
+}
+
+inline fn face_of(passages: Passages, at: Int) -> Ticket? {
+  Ticket.of(at, passages.all[at].device.number, passages.all[at].lots, passages.unspent(at))
+}
+
+// A pool's channels, the last search that reached it, and the face that it came in by.
+data Junction { outlets: List<Int> = [], search: Int = 0, entered_by: Ticket? = none }
+
+// The end of a way, which only holds until the next search. Unless its last face is a spout's, it
+// has the zone of its opening.
+pub data Way { last: Ticket, zone: u32? }
+
+pub type Ways {
+  pub readonly passages: Passages,
+  junctions: List<Junction>,
+  channels: List<Channel> = [],
+  channel_between: Map<(Int, Int), Int> = Map(),
+
+  // The pools that the last search has reached, in order.
+  reached: List<Int> = [],
+  searches: Int = 0,
+}
+
+pub simd fn Ways.new(take passages: Passages, pools: Size) -> Ways {
+  var ways = Ways { passages, junctions: List.filled_by(pools, _ => Junction {}) }
+  for at, passage in ways.passages.all {
+    (from, to) = (passage.from.pool, passage.to?.pool else continue)
+    channel = copy ways.channel_between.get_or_insert((from, to), ways.channels.size)
+    if channel == ways.channels.size {
+      ways.channels.push(Channel { to })
+      ways.junctions[from].outlets.push(channel)
+    }
+
+    if face_of(ways.passages, at) is some(face) { ways.channels[channel].faces.add(face) }
+  }
+
+  ways
+}
+
+// A pool, and all those that it has a way to.
+pub simd fn Ways.reach_of(edit self, giver: Int) -> List<Int> {
+  @start(giver)
+  var next = 0
+  while next < @reached.size {
+    @go_on_from(@reached[next])
+    next += 1
+  }
+
+  @reached
+}
+
+// The way from a pool to an opening. `owners` has a stretch for each pool whose opening it is.
+pub simd fn Ways.find(edit self, giver: Int, row: Int, lane: Lane, owners: [Stretch]) -> Way? {
+  @start(giver)
+  var next = 0, best: Way? = none
+  while next < @reached.size {
+    pool = @reached[next]
+    for owner in owners {
+      channel = @channel_between.get((pool, owner.pool)) else continue
+      last = @channels[channel].best_face(@passages) else continue
+      keep_better(edit best, Way { last, zone: owner.zone })
+    }
+
+    @passages.visit_spouts(row, lane, at => {
+      spout = @passages.all[at]
+      last = Ticket { order: spout.device.number, rank: spout.lots.rank(lane), item: at, lane }
+      if spout.from.pool == pool { keep_better(edit best, Way { last, zone: none }) }
+    })
+
+    if best is not none { break }
+    @go_on_from(pool)
+    next += 1
+  }
+
+  best
+}
+
+inline fn keep_better(edit best: Way?, way: Way) {
+  if not (best is some(other) and other.last < way.last) { best = way }
+}
+
+inline fn Ways.start(edit self, giver: Int) {
+  @searches += 1
+  @reached.clear()
+  @reach(giver, none)
+}
+
+inline fn Ways.reach(edit self, pool: Int, face: Ticket?) {
+  @junctions[pool].search = @searches
+  @junctions[pool].entered_by = face
+  @reached.push(pool)
+}
+
+inline fn Ways.go_on_from(edit self, pool: Int) {
+  first = @reached.size
+  for at in 0..@junctions[pool].outlets.size {
+    channel = @junctions[pool].outlets[at]
+    to = @channels[channel].to
+    if @junctions[to].search == @searches { continue }
+    if @channels[channel].best_face(@passages) is some(face) { @reach(to, face) }
+  }
+
+  @reached[first..].sort_by(to => @junctions[to].entered_by else panic("it has been entered"))
+}
+
+// Sends a unit along the way that has just been found, from a surface in this zone.
+pub inline fn Ways.pass(edit self, edit gauges: Gauges, edit routes: Routes, zone: u32, way: Way) {
+  routes.add_gain(zone, -1)
+  if way.zone is some(end) { routes.add_gain(end, 1) }
+  var next: Ticket? = way.last
+  while next is some(face) {
+    @passages.spend(face.item, face.lane)
+    passage = @passages.all[face.item]
+    gauges.record(passage.device.slot, passage.sign)
+
+    // To the gates and meters of each pool, the unit ends or starts at the face.
+    routes.add_gain(passage.from.zone, 1)
+    if passage.to is some(to) { routes.add_gain(to.zone, -1) }
+    next = @junctions[passage.from.pool].entered_by
+  }
+}
