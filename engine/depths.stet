@@ -159,6 +159,16 @@ pub inline fn Depths.deeper_than(self, depth: Depth) -> u64 {
   Depths.filled(all_lanes, depth).less_than(self)
 }
 
+// Those of some lanes that are the deepest.
+pub inline fn Depths.deepest_of(self, lanes: u64) -> u64 {
+  var deepest = lanes
+  for plane in [@fours, @twos, @ones] {
+    if (deepest & plane) != 0 { deepest &= plane }
+  }
+
+  deepest
+}
+
 pub inline fn Depths.excess_over(self, limit: Depths) -> Depths {
   claim every lane in 0..64 { result.at(lane) == max(@at(lane) - limit.at(lane), 0) }
 

@@ -1,0 +1,128 @@
+// Keeps each pool's surfaces in order of height while sluices move water, and its openings too.
+//
+// Only one cell of each row stands in line, so a lake costs little more than its search did.
+import ./depths { Lane, has_lane, lane_bit, full_depth }
+import ./grid { Grid }
+import ./layout { Span }
+import ./lots { RowLots }
+import ./passages { Passages }
+import ./pool { Stretch, Survey }
+import ./queue { Queue, Ticket }
+import ./trail { Patch }
+
+// What some cells are to a pool. A spout's cells are the ones beyond it.
+pub type Role = surface | opening | spout
+
+pub data Strip {
+  role: Role,
+  stretch: Stretch,
+  lots: RowLots,
+
+  // The lanes that were found to be both a surface and an opening.
+  shallow: u64 = 0,
+
+  // Only a spout has this.
+  passage: Int? = none,
+}
+
+// A ticket's order is the level of an opening, or minus that of a surface.
+inline fn Strip.order_at(self, grid: Grid, lane: Lane) -> Int {
+  level = @lots.y * full_depth + grid.water_in(@stretch.cells.row).at(lane)
+  if @role is :surface { -level } else { level }
+}
+
+// The lanes that can still give a unit, or get one.
+inline fn Strip.able(self, grid: Grid, passages: Passages) -> u64 {
+  Span { row, lanes } = @stretch.cells
+  if @role is :surface { return lanes & grid.water_in(row).wet() }
+  roomy = lanes & ~grid.water_in(row).full()
+  if @passage is some(spout) { roomy & passages.unspent(spout) } else { roomy }
+}
+
+simd fn Strip.best(self, grid: Grid, passages: Passages, item: Int) -> Ticket? {
+  able = @able(grid, passages)
+  if able == 0 { return none }
+  water = grid.water_in(@stretch.cells.row)
+  tied = (if @role is :surface { water } else { water.room() }).deepest_of(able)
+  Ticket.of(item, @order_at(grid, tied.trailing_zeros()), @lots, tied)
+}
+
+data Lines { surfaces: Queue = Queue(), openings: Queue = Queue(), spouts: Queue = Queue() }
+
+inline fn Lines.of(self, role: Role) -> edit Queue {
+  match role {
+    :surface => @surfaces
+    :opening => @openings
+    :spout => @spouts
+  }
+}
+
+// A ticket's item is its strip.
+pub type Lineups { pub readonly strips: List<Strip> = [], by_pool: List<Lines> }
+
+pub simd fn Lineups.new(grid: Grid, survey: Survey, passages: Passages) -> Lineups {
+  var lineups = Lineups { by_pool: List.filled_by(survey.pools.size, _ => Lines {}) }
+  for at, pool in survey.pools {
+    for patch in survey.surfaces[pool.first_surface..pool.surfaces_end] {
+      lineups.add(grid, passages, strip_of(grid, :surface, at, patch))
+    }
+
+    for patch in survey.openings[pool.first_opening..pool.openings_end] {
+      lineups.add(grid, passages, strip_of(grid, :opening, at, patch))
+    }
+  }
+
+  for at, passage in passages.all {
+    if passage.to is not none { continue }
+    stretch = Stretch { ..passage.from, cells: passage.beyond }
+    lineups.add(grid, passages, Strip { role: :spout, stretch, lots: passage.lots, passage: at })
+  }
+
+  lineups
+}
+
+inline fn strip_of(grid: Grid, role: Role, pool: Int, patch: Patch) -> Strip {
+  (row, roomy) = (patch.row, ~grid.water_in(patch.row).full())
+  var lanes = patch.lanes & grid.hollow_in(row)
+
+  // A full cell doesn't become an opening by giving water.
+  if role is :opening { lanes &= roomy }
+  Strip {
+    role,
+    stretch: Stretch { cells: Span { row, lanes }, pool, zone: patch.zone },
+    lots: RowLots(grid.gauges.step, grid.layout.first_cell(row)),
+    shallow: lanes & roomy & grid.resting(row),
+  }
+}
+
+pub inline fn Lineups.add(edit self, grid: Grid, passages: Passages, strip: Strip) {
+  ticket = strip.best(grid, passages, @strips.size) else return
+  @by_pool[strip.stretch.pool].of(strip.role).add(ticket)
+  @strips.push(strip)
+}
+
+// A pool's highest surface, or its lowest opening or spout.
+pub simd fn Lineups.first(
+  edit self,
+  grid: Grid,
+  passages: Passages,
+  pool: Int,
+  role: Role,
+) -> Ticket? {
+  @by_pool[pool].of(role).first(ticket => {
+    strip = @strips[ticket.item]
+    is_true = has_lane(strip.able(grid, passages), ticket.lane)
+      and strip.order_at(grid, ticket.lane) == ticket.order
+    if is_true { ticket } else { strip.best(grid, passages, ticket.item) }
+  })
+}
+
+// Call this when a ticket's cell has given a unit, or got one. If it's in its pool's other line
+// too, it moves up there.
+pub inline fn Lineups.note_move(edit self, grid: Grid, passages: Passages, ticket: Ticket) {
+  if not has_lane(@strips[ticket.item].shallow, ticket.lane) { return }
+  var cell = copy @strips[ticket.item]
+  cell.role = if cell.role is :surface { :opening } else { :surface }
+  cell.stretch.cells.lanes = lane_bit(ticket.lane)
+  @add(grid, passages, cell)
+}
