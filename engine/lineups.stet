@@ -126,3 +126,11 @@ pub inline fn Lineups.note_move(edit self, grid: Grid, passages: Passages, ticke
   cell.stretch.cells.lanes = lane_bit(ticket.lane)
   @add(grid, passages, cell)
 }
+
+// Takes some lanes out of a strip, and returns a strip of them that can be added again.
+pub fn Lineups.split_off(edit self, item: Int, lanes: u64) -> Strip {
+  var part = copy @strips[item]
+  part.stretch.cells.lanes &= lanes
+  @strips[item].stretch.cells.lanes &= ~lanes
+  part
+}

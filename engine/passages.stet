@@ -22,6 +22,8 @@ pub data Passage {
   // Which budget its faces are in, and how many lanes further on the cells beyond are.
   budget: Int,
   shift: Int,
+
+  is_used: Bool = false,
 }
 
 pub type Passages {
@@ -120,6 +122,7 @@ pub inline fn Passages.spend(edit self, passage: Int, lane: Lane) {
 
   Passage { budget, shift, .. } = @all[passage]
   @budgets[budget] = @budgets[budget].minus(Depths.filled(lane_bit(lane).rotate_left(-shift), 1))
+  @all[passage].is_used = true
 }
 
 // Calls `visit` with each spout that still leads to a cell.

@@ -11,6 +11,7 @@ import ./pool { Pool, Survey }
 import ./room { RoomSearch }
 import ./routes { Routes }
 import ./rules { gains_are_below, is_no_higher, is_under }
+import ./sluices { Sluices }
 import ./tally { Limit, Tally, are_under, units_that_can_drop }
 import ./trail { Patch, Trail, are_placed, covers }
 
@@ -67,6 +68,19 @@ pub fn Pressure.run(edit self, edit grid: Grid) -> Int {
     )
   }
 
+  @finish(edit grid)
+}
+
+// Gives the sluices their turn, with the use of this search. Returns how many rows and sluices it
+// visited.
+pub fn Pressure.run_sluices(edit self, edit grid: Grid, edit sluices: Sluices) -> Int {
+  acted = sluices.run(edit grid, edit @survey, edit @trail)
+  acted + @finish(edit grid)
+}
+
+// Tells the gates and meters what has passed them, and forgets the pools. Returns how many rows
+// those took to search.
+inline fn Pressure.finish(edit self, edit grid: Grid) -> Int {
   @trail.routes.report(edit grid.gauges)
   @trail.seen.clear()
   @survey.clear()

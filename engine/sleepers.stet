@@ -18,11 +18,14 @@ pub type Sleepers {
 
   // Those that are still to come too, since an older machine has woken them.
   woken: Heap<Handle> = Heap(),
+
+  // The sluices that have to act at their next turn.
+  pub sluices: Set<Handle> = Set(),
 }
 
 pub fn Sleepers.new(tile_count: Size) -> Sleepers { Sleepers { by_row: RowMap.new(tile_count) } }
 
-pub fn Sleepers.are_all_asleep(self) -> Bool { @awake.is_empty() }
+pub fn Sleepers.are_all_asleep(self) -> Bool { @awake.is_empty() and @sluices.is_empty() }
 
 pub inline fn Sleepers.has_row(self, row: Int) -> Bool { @by_row.has(row) }
 
