@@ -208,7 +208,7 @@ pub fn World.add_sluice(
   is_one_way: Bool = false,
 ) -> Device fails Problem {
   device = @add_on_faces(:sluice(area, side), area, side, is_shut: true)
-  @sluices.add(Sluice { device: device.handle, area, side, rate, is_one_way })
+  @sluices.add(edit @grid, Sluice { device: device.handle, area, side, rate, is_one_way })
   device
 }
 
@@ -234,7 +234,7 @@ pub fn World.add_drain(edit self, cell: Cell, rate: Rate) -> Device fails Proble
 pub fn World.set_rate(edit self, device: Device, rate: Rate) fails Problem {
   match @kind_of(device) {
     :gate(_, _) | :meter(_, _) => fail :has_no_rate
-    :sluice(_, _) => @sluices.set_rate(device.handle, rate)
+    :sluice(_, _) => @sluices.set_rate(edit @grid, device.handle, rate)
     :pump(_, _) | :source_or_drain => @machines.set_rate(edit @grid, device.handle, rate)
   }
 }
@@ -243,7 +243,7 @@ pub fn World.remove(edit self, device: Device) fails Problem {
   match @devices.remove(device.handle) else fail :no_such_device {
     :gate(area, side) | :meter(area, side) => @grid.unfit(device.handle.slot, area, side)
     :sluice(area, side) => {
-      @sluices.remove(device.handle)
+      @sluices.remove(edit @grid, device.handle)
       @grid.unfit(device.handle.slot, area, side)
     }
     :source_or_drain => @machines.remove(edit @grid, device.handle)

@@ -86,7 +86,7 @@ inline fn Pressure.finish(edit self, edit grid: Grid) -> Int {
   @survey.clear()
 }
 
-// Wakes the machines that are asleep anywhere in the pools that were found.
+// Wakes the machines and sluices that are asleep anywhere in the pools that were found.
 fn Pressure.wake_machines(self, edit grid: Grid) {
   @trail.seen.visit_tiles((tile, rows) => visit_bits(rows & grid.sleepers.rows_in(tile), bit => {
     row = tile * 64 + bit

@@ -1,11 +1,13 @@
-// Keeps track of which machines have to run, and which cell each of the others is waiting for.
+// Keeps track of which machines and sluices have to run, and which cells the others are waiting
+// for.
 import ./layout { Span }
 import ./row_map { RowMap }
 import ./slots { Handle }
 
-data Sleeper { device: Handle, lanes: u64 }
+data Sleeper { device: Handle, lanes: u64, is_sluice: Bool }
 
-// Each machine is either awake, or asleep on one cell.
+// Each machine is either awake, or asleep on one cell. A sluice is listed on the cells at all its
+// faces, whether it's awake or not.
 pub type Sleepers {
   by_row: RowMap<List<Sleeper>>,
 
@@ -33,13 +35,18 @@ pub inline fn Sleepers.rows_in(self, tile: Int) -> u64 { @by_row.rows_in(tile) }
 
 pub fn Sleepers.add_awake(edit self, device: Handle) { @awake.push(device) }
 
-pub fn Sleepers.add_asleep(edit self, device: Handle, cell: Span) {
-  @by_row.add_if_new(cell.row, [])
-  @by_row.at(cell.row).push(Sleeper { device, lanes: cell.lanes })
+pub fn Sleepers.add_asleep(edit self, device: Handle, cells: Span, is_sluice: Bool = false) {
+  @by_row.add_if_new(cells.row, [])
+  @by_row.at(cells.row).push(Sleeper { device, lanes: cells.lanes, is_sluice })
 }
 
-// Wakes the machines that are asleep on these cells. One whose turn hasn't passed runs in this
-// step.
+pub fn Sleepers.remove_from_row(edit self, device: Handle, row: Int) {
+  if not @has_row(row) { return }
+  @by_row.at(row).retain(sleeper => sleeper.device != device)
+  if @by_row.at(row).is_empty() { @by_row.remove(row) }
+}
+
+// Wakes whatever is asleep on these cells. If its turn hasn't passed, it runs in this step.
 pub inline fn Sleepers.wake(edit self, cells: Span) {
   if @has_row(cells.row) { @wake_in_row(cells) }
 }
@@ -49,14 +56,16 @@ fn Sleepers.wake_in_row(edit self, cells: Span) {
   for sleeper in sleepers {
     if (sleeper.lanes & cells.lanes) == 0 { continue }
     device = sleeper.device
-    if @running is some(running) and is_older(running, device) {
+    if sleeper.is_sluice {
+      @sluices.add(device)
+    } else if @running is some(running) and is_older(running, device) {
       @woken.push(device, is_older)
     } else {
       @awake.push(device)
     }
   }
 
-  sleepers.retain(sleeper => (sleeper.lanes & cells.lanes) == 0)
+  sleepers.retain(sleeper => sleeper.is_sluice or (sleeper.lanes & cells.lanes) == 0)
   if sleepers.is_empty() { @by_row.remove(cells.row) }
 }
 

@@ -1,39 +1,62 @@
 // Sheets that let water through at a set rate. To the rest of the engine, their faces are shut.
+//
+// One that passes nothing goes to sleep. It wakes as a stalled pump does: when a cell at one of its
+// faces is disturbed, or a pressure pass finds that cell's pool.
 import ./depths { Depth, lane_bit }
 import ./exchange { Exchange, Place }
 import ./grid { Grid }
-import ./layout { Area, Side, Span }
+import ./layout { Area, Layout, Side, Span }
 import ./passages { Passages }
-import ./pool { Survey }
+import ./pool { Stretch, Survey }
 import ./slots { Handle }
 import ./trail { Trail }
 
 pub data Sluice { device: Handle, area: Area, side: Side, rate: Depth, is_one_way: Bool }
 
+// Calls `visit` with the cells on both sides of its faces.
+inline fn Sluice.visit_cells(self, layout: Layout, visit: fn(Span)) {
+  layout.visit_faces(@area, @side, (inner, outer) => {
+    visit(inner)
+    visit(outer)
+  })
+}
+
 pub type Sluices { by_slot: Map<Int, Sluice> = Map() }
 
 pub fn Sluices.new() -> Sluices { Sluices {} }
 
-pub fn Sluices.add(edit self, sluice: Sluice) { @by_slot[sluice.device.slot] = sluice }
+pub fn Sluices.add(edit self, edit grid: Grid, sluice: Sluice) {
+  @by_slot[sluice.device.slot] = sluice
+  grid.sleepers.sluices.add(sluice.device)
+  sluice.visit_cells(
+    grid.layout,
+    cells => grid.sleepers.add_asleep(sluice.device, cells, is_sluice: true),
+  )
+}
 
-pub fn Sluices.set_rate(edit self, device: Handle, rate: Depth) {
+pub fn Sluices.set_rate(edit self, edit grid: Grid, device: Handle, rate: Depth) {
   edit sluice = @by_slot.get(device.slot) else panic("the device is a sluice")
   sluice.rate = rate
+  grid.sleepers.sluices.add(device)
 }
 
-pub fn Sluices.remove(edit self, device: Handle) {
-  _ = @by_slot.swap_remove(device.slot) else panic("the device is a sluice")
+pub fn Sluices.remove(edit self, edit grid: Grid, device: Handle) {
+  sluice = @by_slot.swap_remove(device.slot) else panic("the device is a sluice")
+  _ = grid.sleepers.sluices.swap_remove(device)
+  sluice.visit_cells(grid.layout, cells => grid.sleepers.remove_from_row(device, cells.row))
 }
 
-// Gives the sluices their turn, and returns how many took part. The survey and the trail are left
-// with their pools.
+// Gives a turn to the sluices that are awake, and those that pools join to them. Returns how many
+// that was. The survey and the trail are left with their pools.
 pub simd fn Sluices.run(edit self, edit grid: Grid, edit survey: Survey, edit trail: Trail) -> Int {
-  acting =
-    @by_slot.values().filter(sluice => sluice.rate > 0).sorted_by(sluice => sluice.device.number)
-  grid.sleepers.sluices.clear()
-  if acting.is_empty() { return 0 }
+  if grid.sleepers.sluices.is_empty() { return 0 }
   survey.start_between_passes(edit grid)
-  for sluice in acting { sluice.find_pools(grid, edit survey, edit trail) }
+  var roll = Roll {}
+  for device in grid.sleepers.sluices { @call(edit roll, device.slot) }
+  grid.sleepers.sluices.clear()
+  @gather(grid, edit survey, edit trail, edit roll)
+  acting = take roll.sluices
+
   var exchange = Exchange(grid, survey, Passages(grid, survey, acting))
   while exchange.next_move(grid) is some(move) {
     drop_unit(edit grid, move.from, move.to)
@@ -44,10 +67,45 @@ pub simd fn Sluices.run(edit self, edit grid: Grid, edit survey: Survey, edit tr
   acting.size
 }
 
-simd fn Sluice.find_pools(self, grid: Grid, edit survey: Survey, edit trail: Trail) {
-  grid.layout.visit_faces(@area, @side, (inner, outer) => {
-    for cells in [inner, outer] { survey.add_pools_in(grid, edit trail, cells) }
-  })
+// The sluices that take part in a turn.
+data Roll {
+  sluices: List<Sluice> = [],
+  slots: Set<Int> = Set(),
+
+  // How many of them have had their pools found, and how many of the survey's fitted stretches have
+  // been looked through for more.
+  searched: Size = 0,
+  looked_through: Size = 0,
+}
+
+// Puts a device on the roll, if it's a sluice that isn't off.
+fn Sluices.call(self, edit roll: Roll, slot: Int) {
+  sluice = @by_slot.get(slot) else return
+  if sluice.rate > 0 and roll.slots.add(slot) { roll.sluices.push(sluice) }
+}
+
+// Finds the pools at the roll's sluices, then the other sluices at those pools, and so on. This
+// order numbers the zones, so it has to be the reference's.
+simd fn Sluices.gather(self, grid: Grid, edit survey: Survey, edit trail: Trail, edit roll: Roll) {
+  loop {
+    for Stretch { cells, .. } in survey.fitted[roll.looked_through..] {
+      for fitting in grid.fittings.in_row(cells.row) {
+        if (fitting.lanes & cells.lanes) != 0 { @call(edit roll, fitting.device) }
+      }
+    }
+
+    roll.looked_through = survey.fitted.size
+    if roll.searched == roll.sluices.size { return }
+    roll.sluices[roll.searched..].sort_by_int(sluice => sluice.device.number)
+    find_pools(grid, edit survey, edit trail, roll.sluices[roll.searched..])
+    roll.searched = roll.sluices.size
+  }
+}
+
+simd fn find_pools(grid: Grid, edit survey: Survey, edit trail: Trail, sluices: [Sluice]) {
+  for sluice in sluices {
+    sluice.visit_cells(grid.layout, cells => survey.add_pools_in(grid, edit trail, cells))
+  }
 }
 
 simd fn drop_unit(edit grid: Grid, from: Place, to: Place) {
