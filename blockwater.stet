@@ -289,7 +289,8 @@ pub fn World.step(edit self) {
   outcome = @machines.run(edit @grid, edit @pressure)
   @added += outcome.added
   @removed += outcome.removed
-  @work += outcome.work + @pressure.run_sluices(edit @grid, edit @sluices)
+  follows_pass = (@steps - 1) % @pressure_period == 0
+  @work += outcome.work + @pressure.run_sluices(edit @grid, edit @sluices, follows_pass)
   @work += flow.run(edit @grid)
   if @steps % @pressure_period == 0 { @work += @pressure.run(edit @grid) }
 }

@@ -72,6 +72,13 @@ pub fn Survey.clear(edit self) -> Int {
   replace(edit @searched, 0)
 }
 
+// Forgets every pool and zone, but not what they cost.
+pub fn Survey.start_again(edit self, edit trail: Trail) {
+  @searched = @clear()
+  trail.seen.clear()
+  trail.routes.clear()
+}
+
 // Finds each pool that has a stirred cell, or is next to one, and lists them in order of rank.
 pub simd fn Survey.find_pools(edit self, edit grid: Grid, edit trail: Trail) {
   claim if (old self).is_placed(grid.layout) { @is_placed(grid.layout) }

@@ -73,8 +73,13 @@ pub fn Pressure.run(edit self, edit grid: Grid) -> Int {
 
 // Gives the sluices their turn, with the use of this search. Returns how many rows and sluices it
 // visited.
-pub fn Pressure.run_sluices(edit self, edit grid: Grid, edit sluices: Sluices) -> Int {
-  acted = sluices.run(edit grid, edit @survey, edit @trail)
+pub fn Pressure.run_sluices(
+  edit self,
+  edit grid: Grid,
+  edit sluices: Sluices,
+  follows_pass: Bool,
+) -> Int {
+  acted = sluices.run(edit grid, edit @survey, edit @trail, follows_pass)
   acted + @finish(edit grid)
 }
 

@@ -42,6 +42,10 @@ pub fn Routes.report(edit self, edit gauges: Gauges) {
     }
   }
 
+  @clear()
+}
+
+pub fn Routes.clear(edit self) {
   @gains.clear()
   @links.clear()
 }

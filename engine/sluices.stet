@@ -1,9 +1,11 @@
 // Sheets that let water through at a set rate. To the rest of the engine, their faces are shut.
 //
 // One that passes nothing goes to sleep. It wakes as a stalled pump does: when a cell at one of its
-// faces is disturbed, or a pressure pass finds that cell's pool.
+// faces is disturbed, or a pressure pass finds that cell's pool. The step after a pass also looks
+// for what has been disturbed since, so that no sluice waits in that step.
 import ./depths { Depth, lane_bit }
 import ./exchange { Exchange, Place }
+import ./footprint { Footprint }
 import ./grid { Grid }
 import ./layout { Area, Layout, Side, Span }
 import ./passages { Passages }
@@ -21,7 +23,7 @@ inline fn Sluice.visit_cells(self, layout: Layout, visit: fn(Span)) {
   })
 }
 
-pub type Sluices { by_slot: Map<Int, Sluice> = Map() }
+pub type Sluices { by_slot: Map<Int, Sluice> = Map(), footprint: Footprint = Footprint() }
 
 pub fn Sluices.new() -> Sluices { Sluices {} }
 
@@ -44,18 +46,23 @@ pub fn Sluices.remove(edit self, edit grid: Grid, device: Handle) {
   sluice = @by_slot.swap_remove(device.slot) else panic("the device is a sluice")
   _ = grid.sleepers.sluices.swap_remove(device)
   sluice.visit_cells(grid.layout, cells => grid.sleepers.remove_from_row(device, cells.row))
+  if @by_slot.is_empty() { @footprint = Footprint() }
 }
 
 // Gives a turn to the sluices that are awake, and those that pools join to them. Returns how many
 // that was. The survey and the trail are left with their pools.
-pub simd fn Sluices.run(edit self, edit grid: Grid, edit survey: Survey, edit trail: Trail) -> Int {
-  if grid.sleepers.sluices.is_empty() { return 0 }
+pub simd fn Sluices.run(
+  edit self,
+  edit grid: Grid,
+  edit survey: Survey,
+  edit trail: Trail,
+  follows_pass: Bool,
+) -> Int {
+  stirred = if follows_pass { @footprint.take_stirred(grid) } else { List<Span>() }
+  if stirred.is_empty() and grid.sleepers.sluices.is_empty() { return 0 }
   survey.start_between_passes(edit grid)
-  var roll = Roll {}
-  for device in grid.sleepers.sluices { @call(edit roll, device.slot) }
+  acting = @find_acting(grid, edit survey, edit trail, stirred)
   grid.sleepers.sluices.clear()
-  @gather(grid, edit survey, edit trail, edit roll)
-  acting = take roll.sluices
 
   var exchange = Exchange(grid, survey, Passages(grid, survey, acting))
   while exchange.next_move(grid) is some(move) {
@@ -64,7 +71,40 @@ pub simd fn Sluices.run(edit self, edit grid: Grid, edit survey: Survey, edit tr
   }
 
   exchange.visit_crossed(device => { grid.sleepers.sluices.add(device) })
+  if acting.any(sluice => not grid.sleepers.sluices.has(sluice.device)) {
+    @footprint.add(grid.layout, trail.seen, survey.openings)
+  }
+
   acting.size
+}
+
+// The sluices that are awake or have a pool at a `stirred` cell, and those joined to them.
+simd fn Sluices.find_acting(
+  edit self,
+  grid: Grid,
+  edit survey: Survey,
+  edit trail: Trail,
+  stirred: [Span],
+) -> List<Sluice> {
+  var roll = Roll {}
+  for device in grid.sleepers.sluices { @call(edit roll, device.slot) }
+  @gather(grid, edit survey, edit trail, edit roll)
+
+  (pools, awake) = (survey.pools.size, roll.sluices.size)
+  for cells in stirred {
+    survey.add_pools_around(grid, edit trail, cells.row, cells.lanes)
+  }
+
+  if survey.pools.size == pools { return take roll.sluices }
+  @gather(grid, edit survey, edit trail, edit roll)
+  @footprint.remove(trail.seen)
+
+  // Where a search starts decides how meters share a flow, and that mustn't depend on the
+  // footprint. So it starts again, from the sluices.
+  roll.sluices[awake..].sort_by_int(sluice => sluice.device.number)
+  survey.start_again(edit trail)
+  find_pools(grid, edit survey, edit trail, roll.sluices)
+  take roll.sluices
 }
 
 // The sluices that take part in a turn.

@@ -67,3 +67,13 @@ test "settled sluices cost no more than closed gates, while other water moves in
 
   expect works[0] == works[1]
 }
+
+test "no sluice waits in the step after a pass, even for what has happened since the pass" {
+  (settled, sluices) = locks()
+  var world = settled
+  while world.steps % 4 != 0 { world.step() }
+  far = Cell(0, 1, 0)
+  if each(true, false) { _ = world.pour(far.area(), 4) } else { _ = world.add_source(far, 4) }
+  world.step()
+  expect sluices.all(sluice => world.flow(sluice).last_step == 1)
+}
