@@ -1,5 +1,7 @@
 // A plain version of the water, which looks at every cell at every step and never sleeps. It shares
 // no code with the package, apart from the types of its positions.
+part plain_sluices
+
 import blockwater { Area, Cell, Side }
 
 pub fn cells_of(area: Area) -> List<Cell> {

@@ -1,8 +1,11 @@
 // Runs the package beside the plain version, in small worlds that are edited at random.
+part random_sluices
+
+import arrays
 import random { Rng }
 
 import /blockwater { Area, Cell, Device, Side, World }
-import ./plain { Model, PlainPool, cells_of, faces_of, is_in, offset }
+import ./plain { Model, PlainPool, PlainSluice, cells_of, faces_of, is_in, offset }
 
 pub data Broken { rule: Text }
 
@@ -27,8 +30,10 @@ data Trial {
 
   // Oldest first.
   machines: List<Machine> = [],
+  sluices: List<Sluice> = [],
 
-  // Whether pressure or a pump may have moved water across a pool in this step, by no set path.
+  // Whether pressure, a pump or a sluice may have moved water across a pool in this step, by no set
+  // path.
   has_jumped: Bool = false,
 }
 
@@ -177,6 +182,7 @@ fn Trial.remove_a_sheet(edit self) {
 fn Trial.remove(edit self, device: Device) {
   @world.remove(device)
   @machines.retain(machine => machine.device != device)
+  @sluices.retain(sluice => sluice.device != device)
   if @sheets.find_where(sheet => sheet.device == device) is some(at) {
     sheet = @sheets.remove(at)
     @shut_faces(sheet.faces, false)
@@ -254,6 +260,7 @@ fn Trial.step(edit self) {
     check(@reading(at) == units, "a machine moves what it can")
   }
 
+  @run_sluices()
   @model.flow()
   if @world.steps % @period == 0 { @run_pressure() }
   @check_readings()
@@ -284,6 +291,11 @@ fn Trial.check_same_step(self, take other: World) {
   check(
     @machines.all(machine => other.flow(machine.device) == @world.flow(machine.device)),
     "meters and open gates change no machine's reading",
+  )
+
+  check(
+    @sluices.all(sluice => other.flow(sluice.device) == @world.flow(sluice.device)),
+    "meters and open gates change no sluice's reading",
   )
 }
 
@@ -325,6 +337,7 @@ fn Trial.deliver(edit self, at: Int, outlet: Cell, wanted: Int) -> Int {
 fn Trial.check_readings(self) {
   for sheet in @sheets {
     if @machines.any(machine => machine.device == sheet.device) { continue }
+    if @sluices.any(sluice => sluice.device == sheet.device) { continue }
     if @has_jumped and not @model.shut.has(sheet.faces[0]) { continue }
     passed = sheet.faces.sum(face => @model.moved.get(face) else 0)
     check(@world.flow(sheet.device).last_step == passed, "a device reads what passed it")
@@ -385,6 +398,7 @@ fn Trial.settle(edit self) {
 
 fn Trial.check_settled(self) {
   check(@model.moved.is_empty(), "settled water is still")
+  @check_sluices_are_still()
   for cell in cells_of(@model.area) {
     check(@model.depth(cell) == 0 or @model.is_resting(cell), "no water hangs in the air")
   }

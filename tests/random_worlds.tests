@@ -17,3 +17,11 @@ test "pumps move just what they read, pass no closed gate, and sleep only when s
 test "water that's searched by tiles moves as the plain version says" (seed: Int) {
   expect check_motion(seed, small_lakes) succeeds
 }
+
+test "sluices move water as the plain version says, and wait only when they may" (seed: Int) {
+  expect check_sluices(seed, short_caves, edits: 20) succeeds
+}
+
+test "the readings around a space add up when sluices feed it" (seed: Int) {
+  expect check_sluice_readings(seed, short_caves) succeeds
+}
