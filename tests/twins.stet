@@ -15,7 +15,8 @@ pub Mismatch is Shown {
   }
 }
 
-type Kind = gate | open_gate | meter | pump(Int) | source(Int) | drain(Int)
+// A sluice has its rate, and whether it's one-way.
+type Kind = gate | open_gate | meter | sluice(Int, Bool) | pump(Int) | source(Int) | drain(Int)
 
 // `near` is where it is, since edits there are the likeliest to matter.
 data Pair { kind: Kind, fast: Device, plain: reference.Device, bare: Device?, near: Cell }
@@ -31,13 +32,18 @@ type Twins {
 }
 
 // Plays a world for this many steps. Its width and length are at most `limit`.
-pub fn play(seed: Int, limit: Int, steps: Int) {
+pub fn play(seed: Int, limit: Int, steps: Int, has_sluices: Bool = false) {
   var twins = Twins(seed, limit)
   twins.shape_land()
+  if has_sluices {
+    for _ in 0..=twins.rng.below(4) { twins.add_sluices() }
+  }
+
   calm = 1 + twins.rng.below(12)
   for _ in 0..steps {
     if twins.rng.below(calm) == 0 {
       for _ in 0..=twins.rng.below(3) { twins.edit_at_random() }
+      if has_sluices and twins.rng.below(12) == 0 { twins.add_sluices() }
     }
 
     twins.step()
@@ -167,6 +173,35 @@ fn Twins.add_any_device(edit self) {
   @add(kinds[@rng.below(kinds.size)], @any_area(), Side.all[@rng.below(6)])
 }
 
+// Puts sluices all round a small box, or else in a hole through a new wall, with meters beside
+// them.
+fn Twins.add_sluices(edit self) {
+  from = @any_cell()
+  to = @inside(Cell(from.x + @rng.below(4), from.y + @rng.below(3), from.z + @rng.below(4)))
+  if @rng.below(3) == 0 {
+    for side in Side.all { @add_sluice(Area(from, to), side) }
+    return
+  }
+
+  (side, wall, hole) = if @rng.below(2) == 0 {
+    (Side.east, Area(Cell(from.x, 0, 0), Cell { ..@far, x: from.x }), Cell { ..to, x: from.x })
+  } else {
+    (Side.north, Area(Cell(0, 0, from.z), Cell { ..@far, z: from.z }), Cell { ..to, z: from.z })
+  }
+
+  @scoop(wall, 7)
+  @build(wall)
+  @dig(Area(from, hole))
+  @add_sluice(Area(from, hole), side)
+  for y in from.y..=hole.y {
+    @add(:meter, Area(Cell { ..from, y }, Cell { ..hole, y }), side.opposite())
+  }
+}
+
+fn Twins.add_sluice(edit self, area: Area, side: Side) {
+  @add(:sluice(@rng.below(8), @rng.below(4) == 0), area, side)
+}
+
 fn Twins.add(edit self, kind: Kind, area: Area, side: Side) {
   var fast: Device? = none, plain: reference.Device? = none
   fast_problem = problem_of(() => { fast = add_to(edit @fast, kind, area, side) })
@@ -174,6 +209,7 @@ fn Twins.add(edit self, kind: Kind, area: Area, side: Side) {
     plain = match kind {
       :gate | :open_gate => @plain.add_gate(area, side)
       :meter => @plain.add_meter(area, side)
+      :sluice(rate, is_one_way) => @plain.add_sluice(area, side, rate, is_one_way)
       :pump(rate) => @plain.add_pump(area.low, side, rate)
       :source(rate) => @plain.add_source(area.low, rate)
       :drain(rate) => @plain.add_drain(area.low, rate)
@@ -196,6 +232,7 @@ fn add_to(edit world: World, kind: Kind, area: Area, side: Side) -> Device {
   match kind {
     :gate | :open_gate => world.add_gate(area, side)
     :meter => world.add_meter(area, side)
+    :sluice(rate, is_one_way) => world.add_sluice(area, side, rate, is_one_way)
     :pump(rate) => world.add_pump(area.low, side, rate)
     :source(rate) => world.add_source(area.low, rate)
     :drain(rate) => world.add_drain(area.low, rate)

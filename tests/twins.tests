@@ -1,3 +1,7 @@
 test "the package gives the reference's answers" (seed: Int) {
   expect play(seed, limit: 70, steps: 40) succeeds
 }
+
+test "the package gives the reference's answers in worlds with sluices" (seed: Int) {
+  expect play(seed, limit: 31, steps: 20, has_sluices: true) succeeds
+}

@@ -233,8 +233,8 @@ inline fn Grid.disturb(edit self, index: Int, lanes: u64) {
 }
 
 // Rests a machine until this cell is disturbed.
-pub fn Grid.put_to_sleep(edit self, device: Int, cell: Span) {
-  @sleepers.add_asleep(device, cell)
+pub fn Grid.put_to_sleep(edit self, device: Int, cell: Span, is_sluice: Bool = false) {
+  @sleepers.add_asleep(device, cell, is_sluice)
   @rows[cell.row].has_sleepers = true
 }
 

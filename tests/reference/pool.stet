@@ -31,6 +31,9 @@ pub type Survey {
   // The cells of the pools in rows where a machine is asleep.
   pub readonly near_sleepers: List<Span> = [],
 
+  // The cells of the pools in rows that have fittings, each with its pool's place in the list.
+  pub readonly fitted: List<(Int, Patch)> = [],
+
   // The cells that a search for room has reached, by row. While there are any, a search for zones
   // keeps to them.
   near: Map<Int, u64> = Map(),
@@ -59,6 +62,7 @@ pub fn Survey.clear(edit self) -> Int {
   @surfaces.clear()
   @openings.clear()
   @near_sleepers.clear()
+  @fitted.clear()
   searched
 }
 
@@ -204,7 +208,12 @@ inline fn Survey.explore(edit self, grid: Grid, piece: Piece) {
   }
 
   var exits = Faces { ..open, up: open.up & full }.only(piece.members)
-  if grid.rows[index].has_fittings { exits = @stop_at_fittings(grid, piece, exits) }
+  if grid.rows[index].has_fittings {
+    exits = @stop_at_fittings(grid, piece, exits)
+    y = u32(grid.layout.y_of(index))
+    @fitted.push((@pools.size, Patch { row: piece.row, y, zone: piece.zone, lanes: piece.members }))
+  }
+
   grid.layout.visit_other_rows(index, exits, span => @reach(grid, span, piece.zone))
 }
 

@@ -13,7 +13,7 @@ import ./pool { Patch, Pool, Survey }
 import ./routes { Routes }
 
 pub type Pressure {
-  survey: Survey,
+  pub survey: Survey,
   stirred: List<Span> = [],
 
   // For each slot, how many of the pool's surface cells fill it, and how many openings don't.
@@ -213,15 +213,15 @@ fn draw_lots(
   winners
 }
 
-fn cell_of(grid: Grid, patch: Patch, lane: Int) -> Cell {
+pub fn cell_of(grid: Grid, patch: Patch, lane: Int) -> Cell {
   first = grid.layout.first_cell(patch.row)
   Cell { ..first, x: first.x + lane }
 }
 
 // A cell's lot, y and z. The least wins a tie.
-type Rank = (u32, Int, Int)
+pub type Rank = (u32, Int, Int)
 
-fn rank_of(grid: Grid, cell: Cell) -> Rank {
+pub fn rank_of(grid: Grid, cell: Cell) -> Rank {
   var lot: u32 = 0
   for number in [grid.gauges.step, cell.y, cell.z, cell.x] {
     lot = lot +% u32.wrap(number)

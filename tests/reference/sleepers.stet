@@ -1,31 +1,42 @@
 // Keeps track of which machines have to run, and which cell each of the others is waiting for.
 import ./layout { Span }
 
-data Sleeper { device: Int, lanes: u64 }
+data Sleeper { device: Int, lanes: u64, is_sluice: Bool }
 
-// Each machine is either awake, or asleep on one cell.
-pub type Sleepers { by_row: Map<Int, List<Sleeper>> = Map(), awake: List<Int> = [] }
+// Each machine is either awake, or asleep on one cell. A sluice is always listed on its cells, and
+// is in `sluices` if it's awake.
+pub type Sleepers {
+  by_row: Map<Int, List<Sleeper>> = Map(),
+  awake: List<Int> = [],
+  pub sluices: Set<Int> = Set(),
+}
 
 pub fn Sleepers.new() -> Sleepers { Sleepers {} }
 
-pub fn Sleepers.are_all_asleep(self) -> Bool { @awake.is_empty() }
+pub fn Sleepers.are_all_asleep(self) -> Bool { @awake.is_empty() and @sluices.is_empty() }
 
 pub fn Sleepers.has_row(self, row: Int) -> Bool { @by_row.has(row) }
 
 pub fn Sleepers.add_awake(edit self, device: Int) { @awake.push(device) }
 
-pub fn Sleepers.add_asleep(edit self, device: Int, cell: Span) {
-  @by_row.get_or_insert(cell.row, []).push(Sleeper { device, lanes: cell.lanes })
+pub fn Sleepers.add_asleep(edit self, device: Int, cell: Span, is_sluice: Bool) {
+  @by_row.get_or_insert(cell.row, []).push(Sleeper { device, lanes: cell.lanes, is_sluice })
+}
+
+pub fn Sleepers.remove_sluice(edit self, device: Int) {
+  _ = @sluices.swap_remove(device)
+  for row in @by_row.keys() { @by_row[row].retain(sleeper => sleeper.device != device) }
 }
 
 // Wakes the machines that are asleep on these cells.
 pub fn Sleepers.wake(edit self, cells: Span) {
   edit sleepers = @by_row.get(cells.row) else return
   for sleeper in sleepers {
-    if (sleeper.lanes & cells.lanes) != 0 { @awake.push(sleeper.device) }
+    if (sleeper.lanes & cells.lanes) == 0 { continue }
+    if sleeper.is_sluice { @sluices.add(sleeper.device) } else { @awake.push(sleeper.device) }
   }
 
-  sleepers.retain(sleeper => (sleeper.lanes & cells.lanes) == 0)
+  sleepers.retain(sleeper => sleeper.is_sluice or (sleeper.lanes & cells.lanes) == 0)
   if sleepers.is_empty() { _ = @by_row.swap_remove(cells.row) }
 }
 

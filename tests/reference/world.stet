@@ -8,12 +8,18 @@ import ./grid { Grid }
 import ./layout { Layout, lane_of }
 import ./machines { Machine, Machines }
 import ./pressure { Pressure }
+import ./sluices { Sluice, Sluices }
 
 pub type Device { id: Int }
 
 Device is Equal
 
-type Kind = gate(Area, Side) | meter(Area, Side) | pump(Cell, Side) | source_or_drain
+type Kind =
+  | gate(Area, Side)
+  | meter(Area, Side)
+  | sluice(Area, Side)
+  | pump(Cell, Side)
+  | source_or_drain
 
 pub type World {
   grid: Grid,
@@ -21,6 +27,7 @@ pub type World {
   pressure_period: Period,
   devices: Map<Int, Kind> = Map(),
   machines: Machines = Machines(),
+  sluices: Sluices = Sluices(),
   next_device: Int = 0,
 
   pub readonly steps: Int = 0,
@@ -86,6 +93,13 @@ pub fn World.add_meter(edit self, area: Area, side: Side) -> Device fails Proble
   @add_on_faces(:meter(area, side), area, side, is_shut: false)
 }
 
+pub fn World.add_sluice(edit self, area: Area, side: Side, rate: Rate, is_one_way: Bool) -> Device
+    fails Problem {
+  device = @add_on_faces(:sluice(area, side), area, side, is_shut: true)
+  @sluices.add(edit @grid, device.id, Sluice { area, side, rate, is_one_way })
+  device
+}
+
 pub fn World.add_pump(edit self, intake: Cell, side: Side, rate: Rate) -> Device fails Problem {
   device = @add_on_faces(:pump(intake, side), intake.area(), side, is_shut: true)
   @machines.add(edit @grid, device.id, Machine { job: :pump(side), cell: intake, rate })
@@ -101,13 +115,20 @@ pub fn World.add_drain(edit self, cell: Cell, rate: Rate) -> Device fails Proble
 }
 
 pub fn World.set_rate(edit self, device: Device, rate: Rate) fails Problem {
-  if @kind_of(device) is :gate(_, _) | :meter(_, _) { fail :has_no_rate }
-  @machines.set_rate(edit @grid, device.id, rate)
+  match @kind_of(device) {
+    :gate(_, _) | :meter(_, _) => fail :has_no_rate
+    :sluice(_, _) => @sluices.set_rate(edit @grid, device.id, rate)
+    :pump(_, _) | :source_or_drain => @machines.set_rate(edit @grid, device.id, rate)
+  }
 }
 
 pub fn World.remove(edit self, device: Device) fails Problem {
   match @devices.swap_remove(device.id) else fail :no_such_device {
     :gate(area, side) | :meter(area, side) => @grid.unfit(device.id, area, side)
+    :sluice(area, side) => {
+      @sluices.remove(edit @grid, device.id)
+      @grid.unfit(device.id, area, side)
+    }
     :source_or_drain => @machines.remove(edit @grid, device.id)
     :pump(intake, side) => {
       @machines.remove(edit @grid, device.id)
@@ -133,6 +154,7 @@ pub fn World.step(edit self) {
   outcome = @machines.run(edit @grid, edit @pressure)
   @added += outcome.added
   @removed += outcome.removed
+  @sluices.run(edit @grid, edit @pressure.survey, (@steps - 1) % @pressure_period == 0)
   @work += outcome.work + flow.run(edit @grid)
   if @steps % @pressure_period == 0 { @work += @pressure.run(edit @grid) }
 }
