@@ -49,7 +49,12 @@ fn two_lakes(size: Int) {
   measure("two lakes at rest", edit world, 20_000)
 
   world.dig(Area(Cell(west, 1, 8), Cell(east, 2, 9)))
-  _ = world.add_meter(Area(Cell(west, 1, 8), Cell(west, 2, 9)), :east)
+  mouth = Area(Cell(west, 1, 8), Cell(west, 2, 9))
+  var slowed = copy world
+  _ = slowed.add_sluice(mouth, :east, 7)
+  measure("a sluice between them", edit slowed, 1000)
+
+  _ = world.add_meter(mouth, :east)
   measure("a tunnel between them", edit world, 20_000)
 
   _ = world.add_source(Cell(3, height - 1, 3), 7)
