@@ -5,7 +5,7 @@ import ./grid { Grid }
 import ./lineups { Lineups, Role, Strip }
 import ./passages { Passages }
 import ./pool { Survey }
-import ./queue { Ticket }
+import ./queue { Queue, Ticket }
 import ./routes { Routes }
 import ./slots { Handle }
 import ./ways { Way, Ways }
@@ -21,57 +21,77 @@ pub type Move {
   way: Way,
 }
 
-pub type Exchange { lineups: Lineups, ways: Ways, pools: Size }
+// The openings and spouts of all the pools that one had a way to. Ways only close during a step, so
+// that covers all that any of those pools can reach, and they needn't each search for the lowest.
+data Scope {
+  pools: List<Int>,
+  targets: Queue = Queue(),
 
-pub fn Exchange.new(grid: Grid, survey: Survey, take passages: Passages) -> Exchange {
-  lineups = Lineups(grid, survey, passages)
-  Exchange { lineups, ways: Ways(passages, survey.pools.size), pools: survey.pools.size }
+  // The last pool to give. Its own openings are left out, and so are other pools' strips of them.
+  giver: Int,
+  shared: List<Strip> = [],
+}
+
+pub type Exchange {
+  lineups: Lineups,
+  ways: Ways,
+
+  // The surfaces of the pools that may be able to give.
+  givers: Queue = Queue(),
+
+  // A pool is in one scope at most, so a scope is closed when a new one takes any of its pools.
+  scopes: List<Scope> = [],
+  scope_of: List<Int?>,
+}
+
+pub simd fn Exchange.new(grid: Grid, survey: Survey, take passages: Passages) -> Exchange {
+  (pools, lineups) = (survey.pools.size, Lineups(grid, survey, passages))
+  var exchange = Exchange {
+    lineups,
+    ways: Ways(passages, pools),
+    scope_of: List.filled(pools, none),
+  }
+
+  for pool in 0..pools { exchange.offer_surfaces(grid, pool) }
+  exchange
 }
 
 // The next unit to move. Once it has been moved, call `finish`.
 pub simd fn Exchange.next_move(edit self, grid: Grid) -> Move? {
-  var surfaces = List<Ticket>()
-  for pool in 0..@pools {
-    if @lineups.first(grid, @ways.passages, pool, :surface) is some(top) { surfaces.push(top) }
-  }
-
-  for surface in surfaces.sorted() {
+  loop {
+    surface = try @lineups.first_in(grid, @ways.passages, edit @givers)
     if @move_from(grid, surface) is some(move) { return move }
+    @lineups.withdraw(@pool_of(surface), :surface)
   }
-
-  none
 }
 
 inline fn Exchange.move_from(edit self, grid: Grid, surface: Ticket) -> Move? {
-  giver = @lineups.strips[surface.item].stretch.pool
-  var openings = List<Ticket>()
-  for pool in @ways.reach_of(giver) {
-    for role in [Role.opening, :spout] {
-      if pool == giver and role is :opening { continue }
-      if @lowest_for(grid, giver, pool, role) is some(lowest) { openings.push(lowest) }
-    }
+  giver = @pool_of(surface)
+  if not @ways.has_outlet(giver) and @lineups.first(grid, @ways.passages, giver, :spout) is none {
+    return none
   }
 
-  opening = try openings.min()
-  if -surface.order - opening.order < 2 { return none }
-  way = @way_to(giver, opening) else panic("the opening is in reach")
-  Move { from: @place_of(surface), to: @place_of(opening), surface, opening, way }
+  var scope = @scope_for(grid, giver)
+  loop {
+    opening = try @lineups.first_in(grid, @ways.passages, edit @scopes[scope].targets)
+    if -surface.order - opening.order < 2 { return none }
+    (pool, to) = (@pool_of(opening), @place_of(opening))
+    own = @ways.passages.shore_of(giver, to.row)
+    if @lineups.strips[opening.item].role is :opening
+        and (pool == giver or not @ways.has_inlet(pool)) {
+      @lineups.withdraw(pool, :opening)
+    } else if has_lane(own, to.lane) {
+      @scopes[scope].shared.push(@lineups.split_off(opening.item, own))
+    } else if @way_to(giver, opening) is some(way) {
+      return Move { from: @place_of(surface), to, surface, opening, way }
+    } else {
+      scope = @open_scope(grid, giver)
+    }
+  }
 }
 
-// The first of a pool's openings or spouts that isn't an opening of the giver too.
-inline fn Exchange.lowest_for(edit self, grid: Grid, giver: Int, pool: Int, role: Role) -> Ticket? {
-  var shared = List<Strip>(), lowest: Ticket? = none
-  while lowest is none and @lineups.first(grid, @ways.passages, pool, role) is some(opening) {
-    own = @ways.passages.shore_of(giver, @place_of(opening).row)
-    if has_lane(own, opening.lane) {
-      shared.push(@lineups.split_off(opening.item, own))
-    } else {
-      lowest = opening
-    }
-  }
-
-  for strip in shared { @lineups.add(grid, @ways.passages, strip) }
-  lowest
+inline fn Exchange.pool_of(self, ticket: Ticket) -> Int {
+  @lineups.strips[ticket.item].stretch.pool
 }
 
 inline fn Exchange.place_of(self, ticket: Ticket) -> Place {
@@ -80,25 +100,72 @@ inline fn Exchange.place_of(self, ticket: Ticket) -> Place {
 
 inline fn Exchange.way_to(edit self, giver: Int, opening: Ticket) -> Way? {
   strip = @lineups.strips[opening.item]
-  row = strip.stretch.cells.row
-  owners = if has_lane(strip.shallow, opening.lane) {
-    List.filled(1, strip.stretch)
-  } else {
-    @ways.passages.shores_in(row).filter(shore => has_lane(shore.cells.lanes, opening.lane))
+  home = if has_lane(strip.shallow, opening.lane) { strip.stretch } else { none }
+  @ways.find(giver, strip.stretch.cells.row, opening.lane, home)
+}
+
+// A scope that has all that this pool can give to.
+inline fn Exchange.scope_for(edit self, grid: Grid, giver: Int) -> Int {
+  scope = @scope_of[giver] else return @open_scope(grid, giver)
+  last = replace(edit @scopes[scope].giver, giver)
+  if last != giver {
+    @offer_targets(grid, scope, last)
+    @put_back_shared(grid, scope)
   }
 
-  @ways.find(giver, row, opening.lane, owners)
+  scope
+}
+
+simd fn Exchange.open_scope(edit self, grid: Grid, giver: Int) -> Int {
+  (scope, pools) = (@scopes.size, @ways.reach_of(giver))
+  for pool in pools {
+    if @scope_of[pool] is some(earlier) { @close_scope(grid, earlier) }
+  }
+
+  @scopes.push(Scope { pools, giver })
+  for pool in pools {
+    @scope_of[pool] = scope
+    @offer_targets(grid, scope, pool)
+  }
+
+  scope
+}
+
+simd fn Exchange.close_scope(edit self, grid: Grid, scope: Int) {
+  @put_back_shared(grid, scope)
+  @scopes[scope].targets = Queue()
+  for pool in replace(edit @scopes[scope].pools, []) {
+    @scope_of[pool] = none
+    for role in [Role.opening, :spout] { @lineups.withdraw(pool, role) }
+  }
+}
+
+inline fn Exchange.put_back_shared(edit self, grid: Grid, scope: Int) {
+  while @scopes[scope].shared.pop() is some(strip) {
+    @lineups.add(grid, @ways.passages, strip)
+    @offer_targets(grid, scope, strip.stretch.pool)
+  }
+}
+
+inline fn Exchange.offer_targets(edit self, grid: Grid, scope: Int, pool: Int) {
+  for role in [Role.opening, :spout] {
+    @lineups.post(grid, @ways.passages, pool, role, edit @scopes[scope].targets)
+  }
+}
+
+inline fn Exchange.offer_surfaces(edit self, grid: Grid, pool: Int) {
+  @lineups.post(grid, @ways.passages, pool, :surface, edit @givers)
 }
 
 pub simd fn Exchange.finish(edit self, edit grid: Grid, edit routes: Routes, move: Move) {
-  @ways.pass(
-    edit grid.gauges,
-    edit routes,
-    @lineups.strips[move.surface.item].stretch.zone,
-    move.way,
-  )
+  zone = @lineups.strips[move.surface.item].stretch.zone
+  @ways.pass(edit grid.gauges, edit routes, zone, move.way)
   @lineups.note_move(grid, @ways.passages, move.surface)
   @lineups.note_move(grid, @ways.passages, move.opening)
+
+  // Only a pool whose own opening got the unit can have gained the means to give. If any other has
+  // a way to the cell that was lowered, it had one to that opening too.
+  for at in 0..@ways.owners.size { @offer_surfaces(grid, @ways.owners[at].pool) }
 }
 
 // Calls `visit` with each sluice that a unit has crossed, perhaps more than once.

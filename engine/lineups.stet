@@ -47,9 +47,12 @@ simd fn Strip.best(self, grid: Grid, passages: Passages, item: Int) -> Ticket? {
   Ticket.of(item, @order_at(grid, tied.trailing_zeros()), @lots, tied)
 }
 
-data Lines { surfaces: Queue = Queue(), openings: Queue = Queue(), spouts: Queue = Queue() }
+// A line can be posted in one queue of lines. Only its latest ticket there counts.
+data Line { cells: Queue = Queue(), posted: Ticket? = none }
 
-inline fn Lines.of(self, role: Role) -> edit Queue {
+data Lines { surfaces: Line = Line {}, openings: Line = Line {}, spouts: Line = Line {} }
+
+inline fn Lines.of(self, role: Role) -> edit Line {
   match role {
     :surface => @surfaces
     :opening => @openings
@@ -97,7 +100,7 @@ inline fn strip_of(grid: Grid, role: Role, pool: Int, patch: Patch) -> Strip {
 
 pub inline fn Lineups.add(edit self, grid: Grid, passages: Passages, strip: Strip) {
   ticket = strip.best(grid, passages, @strips.size) else return
-  @by_pool[strip.stretch.pool].of(strip.role).add(ticket)
+  @by_pool[strip.stretch.pool].of(strip.role).cells.add(ticket)
   @strips.push(strip)
 }
 
@@ -109,11 +112,47 @@ pub simd fn Lineups.first(
   pool: Int,
   role: Role,
 ) -> Ticket? {
-  @by_pool[pool].of(role).first(ticket => {
+  @by_pool[pool].of(role).cells.first(ticket => {
     strip = @strips[ticket.item]
     is_true = has_lane(strip.able(grid, passages), ticket.lane)
       and strip.order_at(grid, ticket.lane) == ticket.order
     if is_true { ticket } else { strip.best(grid, passages, ticket.item) }
+  })
+}
+
+// Puts one of a pool's lines in a queue of lines, or moves it up there.
+pub simd fn Lineups.post(
+  edit self,
+  grid: Grid,
+  passages: Passages,
+  pool: Int,
+  role: Role,
+  edit lines: Queue,
+) {
+  first = @first(grid, passages, pool, role) else return
+  edit posted = @by_pool[pool].of(role).posted
+  if posted is some(earlier) and earlier <= first { return }
+  posted = first
+  lines.add(first)
+}
+
+pub inline fn Lineups.withdraw(edit self, pool: Int, role: Role) {
+  @by_pool[pool].of(role).posted = none
+}
+
+// The first cell of all the lines that are posted in a queue.
+pub simd fn Lineups.first_in(
+  edit self,
+  grid: Grid,
+  passages: Passages,
+  edit lines: Queue,
+) -> Ticket? {
+  lines.first(ticket => {
+    (pool, role) = (@strips[ticket.item].stretch.pool, @strips[ticket.item].role)
+    if @by_pool[pool].of(role).posted != ticket { return none }
+    first = @first(grid, passages, pool, role)
+    @by_pool[pool].of(role).posted = first
+    first
   })
 }
 

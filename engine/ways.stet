@@ -28,7 +28,12 @@ inline fn face_of(passages: Passages, at: Int) -> Ticket? {
 }
 
 // A pool's channels, the last search that reached it, and the face that it came in by.
-data Junction { outlets: List<Int> = [], search: Int = 0, entered_by: Ticket? = none }
+data Junction {
+  outlets: List<Int> = [],
+  inlets: List<Int> = [],
+  search: Int = 0,
+  entered_by: Ticket? = none,
+}
 
 // The end of a way, which only holds until the next search. Unless its last face is a spout's, it
 // has the zone of its opening.
@@ -43,6 +48,9 @@ pub type Ways {
   // The pools that the last search has reached, in order.
   reached: List<Int> = [],
   searches: Int = 0,
+
+  // A stretch of each pool that has the opening that was last searched for.
+  pub readonly owners: List<Stretch> = [],
 }
 
 pub simd fn Ways.new(take passages: Passages, pools: Size) -> Ways {
@@ -53,12 +61,31 @@ pub simd fn Ways.new(take passages: Passages, pools: Size) -> Ways {
     if channel == ways.channels.size {
       ways.channels.push(Channel { to })
       ways.junctions[from].outlets.push(channel)
+      ways.junctions[to].inlets.push(channel)
     }
 
     if face_of(ways.passages, at) is some(face) { ways.channels[channel].faces.add(face) }
   }
 
   ways
+}
+
+// Whether any face still leads from a pool to another.
+pub inline fn Ways.has_outlet(edit self, pool: Int) -> Bool {
+  any_is_open(edit @junctions[pool].outlets, edit @channels, @passages)
+}
+
+pub inline fn Ways.has_inlet(edit self, pool: Int) -> Bool {
+  any_is_open(edit @junctions[pool].inlets, edit @channels, @passages)
+}
+
+// It drops the spent ones that it comes to.
+simd fn any_is_open(edit listed: List<Int>, edit channels: [Channel], passages: Passages) -> Bool {
+  while listed.last() is some(last) and channels[last].best_face(passages) is none {
+    _ = listed.pop()
+  }
+
+  not listed.is_empty()
 }
 
 // A pool, and all those that it has a way to.
@@ -73,13 +100,22 @@ pub simd fn Ways.reach_of(edit self, giver: Int) -> List<Int> {
   @reached
 }
 
-// The way from a pool to an opening. `owners` has a stretch for each pool whose opening it is.
-pub simd fn Ways.find(edit self, giver: Int, row: Int, lane: Lane, owners: [Stretch]) -> Way? {
+// The way from a pool to an opening. If the opening is in a pool, `home` is its stretch.
+pub simd fn Ways.find(edit self, giver: Int, row: Int, lane: Lane, home: Stretch?) -> Way? {
+  @owners.clear()
+  if home is some(stretch) {
+    @owners.push(stretch)
+  } else {
+    @owners.extend(@passages.shores_in(row))
+  }
+
+  @owners.retain(owner => has_lane(owner.cells.lanes, lane))
+
   @start(giver)
   var next = 0, best: Way? = none
   while next < @reached.size {
     pool = @reached[next]
-    for owner in owners {
+    for owner in @owners {
       channel = @channel_between.get((pool, owner.pool)) else continue
       last = @channels[channel].best_face(@passages) else continue
       keep_better(edit best, Way { last, zone: owner.zone })
