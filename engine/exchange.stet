@@ -67,11 +67,13 @@ pub simd fn Exchange.next_move(edit self, grid: Grid) -> Move? {
 
 inline fn Exchange.move_from(edit self, grid: Grid, surface: Ticket) -> Move? {
   giver = @pool_of(surface)
+
+  // This comes first, since the last giver may have had this one's spouts left out.
+  var scope = @scope_for(grid, giver)
   if not @ways.has_outlet(giver) and @lineups.first(grid, @ways.passages, giver, :spout) is none {
     return none
   }
 
-  var scope = @scope_for(grid, giver)
   loop {
     opening = try @lineups.first_in(grid, @ways.passages, edit @scopes[scope].targets)
     if -surface.order - opening.order < 2 { return none }

@@ -190,3 +190,13 @@ test "a pump can't push through a sluice" {
   settle(edit world)
   expect picture(world) == ["###7", "###7", "###7", "###7", "7777", "7###"]
 }
+
+test "an opening doesn't count for its own pool, but still does for another" {
+  var world = World(2, 1, 2)
+  _ = world.pour(Cell(0, 0, 0).area(), 7)
+  _ = world.pour(Area(Cell(0, 0, 1), Cell(1, 0, 1)), 6)
+  first = world.add_sluice(Cell(0, 0, 0).area(), :south, 7, is_one_way: true)
+  second = world.add_sluice(Cell(1, 0, 1).area(), :north, 2)
+  world.step()
+  expect (world.flow(first).last_step, world.flow(second).last_step) == (1, 2)
+}
