@@ -2,6 +2,7 @@
 // to the lowest opening that it has a way to. It only reads the water, which its caller moves.
 import ./depths { Lane, has_lane }
 import ./grid { Grid }
+import ./levels { Levels }
 import ./lineups { Lineups, Role, Strip }
 import ./passages { Passages }
 import ./pool { Survey }
@@ -44,8 +45,13 @@ pub type Exchange {
   scope_of: List<Int?>,
 }
 
-pub simd fn Exchange.new(grid: Grid, survey: Survey, take passages: Passages) -> Exchange {
-  (pools, lineups) = (survey.pools.size, Lineups(grid, survey, passages))
+pub simd fn Exchange.new(
+  grid: Grid,
+  survey: Survey,
+  levels: [Levels],
+  take passages: Passages,
+) -> Exchange {
+  (pools, lineups) = (survey.pools.size, Lineups(grid, survey, levels, passages))
   var exchange = Exchange {
     lineups,
     ways: Ways(passages, pools),

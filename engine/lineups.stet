@@ -4,6 +4,7 @@
 import ./depths { Lane, has_lane, lane_bit, full_depth }
 import ./grid { Grid }
 import ./layout { Span }
+import ./levels { Levels }
 import ./lots { RowLots }
 import ./passages { Passages }
 import ./pool { Stretch, Survey }
@@ -39,12 +40,14 @@ inline fn Strip.able(self, grid: Grid, passages: Passages) -> u64 {
   if @passage is some(spout) { roomy & passages.unspent(spout) } else { roomy }
 }
 
-simd fn Strip.best(self, grid: Grid, passages: Passages, item: Int) -> Ticket? {
+simd fn Strip.best(self, grid: Grid, passages: Passages, bounds: Levels, item: Int) -> Ticket? {
   able = @able(grid, passages)
   if able == 0 { return none }
   water = grid.water_in(@stretch.cells.row)
   tied = (if @role is :surface { water } else { water.room() }).deepest_of(able)
-  Ticket.of(item, @order_at(grid, tied.trailing_zeros()), @lots, tied)
+  order = @order_at(grid, tied.trailing_zeros())
+  drop = if @role is :surface { -order - bounds.low } else { bounds.top - order }
+  if drop < 2 { none } else { Ticket.of(item, order, @lots, tied) }
 }
 
 // A line can be posted in one queue of lines. Only its latest ticket there counts.
@@ -61,10 +64,31 @@ inline fn Lines.of(self, role: Role) -> edit Line {
 }
 
 // A ticket's item is its strip.
-pub type Lineups { pub readonly strips: List<Strip> = [], by_pool: List<Lines> }
+pub type Lineups {
+  pub readonly strips: List<Strip> = [],
+  by_pool: List<Lines>,
 
-pub simd fn Lineups.new(grid: Grid, survey: Survey, passages: Passages) -> Lineups {
-  var lineups = Lineups { by_pool: List.filled_by(survey.pools.size, _ => Lines {}) }
+  // No surface gets higher than these, and no opening lower. So some cells needn't stand in line.
+  bounds: Levels,
+}
+
+pub simd fn Lineups.new(
+  grid: Grid,
+  survey: Survey,
+  levels: [Levels],
+  passages: Passages,
+) -> Lineups {
+  var bounds = Levels { top: 0, low: grid.layout.height * full_depth }
+  for pool in levels {
+    bounds = Levels { top: max(bounds.top, pool.top), low: min(bounds.low, pool.low) }
+  }
+
+  for at in passages.spouts {
+    bounds.low = min(bounds.low, passages.all[at].lots.y * full_depth)
+  }
+
+  var lineups = Lineups { by_pool: List.filled_by(survey.pools.size, _ => Lines {}), bounds }
+  lineups.strips.reserve(survey.surfaces.size + passages.spouts.size)
   for at, pool in survey.pools {
     for patch in survey.surfaces[pool.first_surface..pool.surfaces_end] {
       lineups.add(grid, passages, strip_of(grid, :surface, at, patch))
@@ -75,8 +99,8 @@ pub simd fn Lineups.new(grid: Grid, survey: Survey, passages: Passages) -> Lineu
     }
   }
 
-  for at, passage in passages.all {
-    if passage.to is not none { continue }
+  for at in passages.spouts {
+    passage = passages.all[at]
     stretch = Stretch { ..passage.from, cells: passage.beyond }
     lineups.add(grid, passages, Strip { role: :spout, stretch, lots: passage.lots, passage: at })
   }
@@ -99,7 +123,7 @@ inline fn strip_of(grid: Grid, role: Role, pool: Int, patch: Patch) -> Strip {
 }
 
 pub inline fn Lineups.add(edit self, grid: Grid, passages: Passages, strip: Strip) {
-  ticket = strip.best(grid, passages, @strips.size) else return
+  ticket = strip.best(grid, passages, @bounds, @strips.size) else return
   @by_pool[strip.stretch.pool].of(strip.role).cells.add(ticket)
   @strips.push(strip)
 }
@@ -116,7 +140,7 @@ pub simd fn Lineups.first(
     strip = @strips[ticket.item]
     is_true = has_lane(strip.able(grid, passages), ticket.lane)
       and strip.order_at(grid, ticket.lane) == ticket.order
-    if is_true { ticket } else { strip.best(grid, passages, ticket.item) }
+    if is_true { ticket } else { strip.best(grid, passages, @bounds, ticket.item) }
   })
 }
 

@@ -47,6 +47,19 @@ pub inline fn RowLots.rank(self, lane: Lane) -> Rank {
 pub inline fn RowLots.winner(self, lanes: u64) -> Lane {
   require lanes != 0
 
+  if lanes.count_ones() >= fewest_for_vectors {
+    var lots = [u32(0); 64], least = u32.max_value()
+    for lane in 0..64 { lots[lane] = scramble(@seed +% u32.wrap(lane)) }
+    for half in 0..2 {
+      bits = u32.wrap(lanes >> (32 * half))
+      for bit in 0..32 {
+        least = min(least, lots[32 * half + bit] | (((bits >> bit) & 1) -% 1))
+      }
+    }
+
+    return (lanes & bitmask_x64(lane => lots[lane] == least)).trailing_zeros()
+  }
+
   var best = u64.max_value()
   visit_bits(lanes, lane => { best = min(best, (u64(@rank(lane).lot) << 6) | u64(lane)) })
   Int(best & 63)

@@ -27,8 +27,10 @@ pub data Passage {
 }
 
 pub type Passages {
-  // These are in order of the row that they lead to.
   pub readonly all: List<Passage> = [],
+
+  // Which of those are spouts, in order of the row that they lead to.
+  pub readonly spouts: List<Int> = [],
 
   // The openings that aren't in their pool, in order of row. Only these can be shared.
   shores: List<Stretch> = [],
@@ -42,17 +44,19 @@ pub simd fn Passages.new(grid: Grid, survey: Survey, sluices: [Sluice]) -> Passa
   var passages = Passages {}, fitted = copy survey.fitted
   fitted.sort_by_int(stretch => stretch.cells.row)
   passages.add_shores(grid, survey)
+  passages.all.reserve(fitted.size)
   for sluice in sluices {
     grid.layout.visit_faces(sluice.area, sluice.side, (inner, outer) => {
+      (inside, outside) = (in_row(fitted, inner.row), in_row(fitted, outer.row))
       passages.budgets.push(Depths.filled(inner.lanes, sluice.rate))
-      passages.add_row(grid, fitted, sluice, inner, outer.row, sign: 1)
+      passages.add_row(grid, sluice, inside, outside, outer, sign: 1)
       if not sluice.is_one_way {
-        passages.add_row(grid, fitted, sluice, outer, inner.row, sign: -1)
+        passages.add_row(grid, sluice, outside, inside, inner, sign: -1)
       }
     })
   }
 
-  passages.all.sort_by_int(passage => passage.beyond.row)
+  passages.spouts.sort_by_int(at => passages.all[at].beyond.row)
   passages
 }
 
@@ -70,44 +74,48 @@ inline fn Passages.add_shores(edit self, grid: Grid, survey: Survey) {
   @shores.sort_by_int(stretch => stretch.cells.row)
 }
 
-// Adds the passages out of the `near` cells, which draw on the newest budget.
+// Adds the passages from one row's stretches into some cells of the next, on the newest budget.
 inline fn Passages.add_row(
   edit self,
   grid: Grid,
-  fitted: [Stretch],
   sluice: Sluice,
-  near: Span,
-  far_row: Int,
+  near: [Stretch],
+  far: [Stretch],
+  into: Span,
   sign: Int,
 ) {
   side = if sign > 0 { sluice.side } else { sluice.side.opposite() }
-  exits = if side is :up { near.lanes & grid.water_in(near.row).full() } else { near.lanes }
-  for from in in_row(fitted, near.row) {
-    lanes = (from.cells.lanes & exits).rotate_left(side.dx) & grid.hollow_in(far_row)
+  for from in near {
+    var exits = from.cells.lanes
+    if side is :up { exits &= grid.water_in(from.cells.row).full() }
+    lanes = exits.rotate_left(side.dx) & into.lanes & grid.hollow_in(into.row)
     if lanes == 0 { continue }
     passage = Passage {
       device: sluice.device,
       from,
       to: none,
-      beyond: Span { row: far_row, lanes },
-      lots: RowLots(grid.gauges.step, grid.layout.first_cell(far_row)),
+      beyond: Span { row: into.row, lanes },
+      lots: RowLots(grid.gauges.step, grid.layout.first_cell(into.row)),
       sign,
       budget: @budgets.size - 1,
       shift: if sign > 0 { side.dx } else { 0 },
     }
 
     // It's never shorter to cross a face to something that the pool has already.
-    for to in in_row(fitted, far_row) {
+    for to in far {
       if to.pool != from.pool { @add_part(Passage { ..passage, to }, to.cells.lanes) }
     }
 
-    @add_part(passage, ~grid.resting(far_row) & ~@shore_of(from.pool, far_row))
+    spout = lanes & ~grid.resting(into.row)
+    if spout != 0 { @add_part(passage, spout & ~@shore_of(from.pool, into.row)) }
   }
 }
 
 inline fn Passages.add_part(edit self, take passage: Passage, lanes: u64) {
   passage.beyond.lanes &= lanes
-  if passage.beyond.lanes != 0 { @all.push(passage) }
+  if passage.beyond.lanes == 0 { return }
+  if passage.to is none { @spouts.push(@all.size) }
+  @all.push(passage)
 }
 
 // The cells beyond those of a passage's faces that aren't spent.
@@ -127,10 +135,9 @@ pub inline fn Passages.spend(edit self, passage: Int, lane: Lane) {
 
 // Calls `visit` with each spout that still leads to a cell.
 pub inline fn Passages.visit_spouts(self, row: Int, lane: Lane, visit: fn(Int)) {
-  var at = @all.partition_point(passage => passage.beyond.row < row)
-  while @all.get(at) is some(passage) and passage.beyond.row == row {
-    if passage.to is none and has_lane(@unspent(at), lane) { visit(at) }
-    at += 1
+  for at in @spouts[@spouts.partition_point(spout => @all[spout].beyond.row < row)..] {
+    if @all[at].beyond.row != row { break }
+    if has_lane(@unspent(at), lane) { visit(at) }
   }
 }
 

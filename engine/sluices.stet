@@ -8,6 +8,7 @@ import ./exchange { Exchange, Place }
 import ./footprint { Footprint }
 import ./grid { Grid }
 import ./layout { Area, Layout, Side, Span }
+import ./levels { Levels }
 import ./passages { Passages }
 import ./pool { Stretch, Survey }
 import ./slots { Handle }
@@ -64,7 +65,8 @@ pub simd fn Sluices.run(
   acting = @find_acting(grid, edit survey, edit trail, stirred)
   grid.sleepers.sluices.clear()
 
-  var exchange = Exchange(grid, survey, Passages(grid, survey, acting))
+  levels = survey.pools.map(pool => Levels(grid, survey, pool))
+  var exchange = Exchange(grid, survey, levels, Passages(grid, survey, acting))
   while exchange.next_move(grid) is some(move) {
     drop_unit(edit grid, move.from, move.to)
     exchange.finish(edit grid, edit trail.routes, move)
