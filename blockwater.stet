@@ -290,7 +290,7 @@ pub fn World.step(edit self) {
   @added += outcome.added
   @removed += outcome.removed
   follows_pass = (@steps - 1) % @pressure_period == 0
-  @work += outcome.work + @pressure.run_sluices(edit @grid, edit @sluices, follows_pass)
+  @work += outcome.work + @sluices.run(edit @grid, edit @pressure, follows_pass)
   @work += flow.run(edit @grid)
   if @steps % @pressure_period == 0 { @work += @pressure.run(edit @grid) }
 }

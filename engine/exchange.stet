@@ -4,7 +4,6 @@ import ./depths { Lane, has_lane }
 import ./grid { Grid }
 import ./levels { Levels }
 import ./lineups { Lineups, Role, Strip }
-import ./passages { Passages }
 import ./pool { Survey }
 import ./queue { Queue, Ticket }
 import ./routes { Routes }
@@ -45,18 +44,15 @@ pub type Exchange {
   scope_of: List<Int?>,
 }
 
+// Only the pools that `levels` has take part.
 pub simd fn Exchange.new(
   grid: Grid,
   survey: Survey,
-  levels: [Levels],
-  take passages: Passages,
+  levels: Map<Int, Levels>,
+  take ways: Ways,
 ) -> Exchange {
-  (pools, lineups) = (survey.pools.size, Lineups(grid, survey, levels, passages))
-  var exchange = Exchange {
-    lineups,
-    ways: Ways(passages, pools),
-    scope_of: List.filled(pools, none),
-  }
+  (pools, lineups) = (survey.pools.size, Lineups(grid, survey, levels, ways.passages))
+  var exchange = Exchange { lineups, ways, scope_of: List.filled(pools, none) }
 
   for pool in 0..pools { exchange.offer_surfaces(grid, pool) }
   exchange

@@ -205,6 +205,8 @@ pub inline fn Grid.stirred_rows(self, tile: Int) -> u64 { @stirred_bits[tile] }
 // The disturbed lanes of a row that's listed as stirred.
 pub inline fn Grid.stirred_lanes(self, index: Int) -> u64 { @rows[index].stirred }
 
+pub fn Grid.sort_stirred_from(edit self, first: Size) { @stirred[first..].sort() }
+
 pub fn Grid.forget_stirred(edit self) {
   for tile in @stirred_tiles { @stirred_bits[tile] = 0 }
   @stirred_tiles.clear()

@@ -72,14 +72,15 @@ pub type Lineups {
   bounds: Levels,
 }
 
+// Lines up the pools that `levels` has.
 pub simd fn Lineups.new(
   grid: Grid,
   survey: Survey,
-  levels: [Levels],
+  levels: Map<Int, Levels>,
   passages: Passages,
 ) -> Lineups {
   var bounds = Levels { top: 0, low: grid.layout.height * full_depth }
-  for pool in levels {
+  for _, pool in levels {
     bounds = Levels { top: max(bounds.top, pool.top), low: min(bounds.low, pool.low) }
   }
 
@@ -89,7 +90,8 @@ pub simd fn Lineups.new(
 
   var lineups = Lineups { by_pool: List.filled_by(survey.pools.size, _ => Lines {}), bounds }
   lineups.strips.reserve(survey.surfaces.size + passages.spouts.size)
-  for at, pool in survey.pools {
+  for at, _ in levels {
+    pool = survey.pools[at]
     for patch in survey.surfaces[pool.first_surface..pool.surfaces_end] {
       lineups.add(grid, passages, strip_of(grid, :surface, at, patch))
     }

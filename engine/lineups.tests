@@ -7,7 +7,8 @@ test "the lines follow a pool's highest surface and lowest opening as water move
   for x, depth in [3, 7, 5] { _ = grid.pour(shape.span_of(Cell(x, 0, 0)), depth) }
   survey.add_pools_in(grid, edit trail, shape.span_of(Cell(0, 0, 0)))
   passages = Passages(grid, survey, [])
-  var lineups = Lineups(grid, survey, [Levels(grid, survey, survey.pools[0])], passages)
+  levels = Map.of_pairs([(0, Levels(grid, survey, survey.pools[0]))])
+  var lineups = Lineups(grid, survey, levels, passages)
   surface = lineups.first(grid, passages, 0, :surface) else panic("there's a surface")
   opening = lineups.first(grid, passages, 0, :opening) else panic("there's an opening")
   expect (surface.lane, surface.order, opening.lane, opening.order) == (1, -7, 0, 3)

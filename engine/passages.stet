@@ -1,5 +1,5 @@
 // Where water can cross the sluices in one step, and how much of its rate each face has left.
-import ./depths { Depths, Lane, has_lane, lane_bit }
+import ./depths { Depth, Depths, Lane, has_lane, lane_bit }
 import ./grid { Grid }
 import ./layout { Span }
 import ./lots { RowLots }
@@ -124,13 +124,38 @@ pub inline fn Passages.unspent(self, passage: Int) -> u64 {
   beyond.lanes & @budgets[budget].wet().rotate_left(shift)
 }
 
-// Spends one of the rate of the face that leads to this lane.
-pub inline fn Passages.spend(edit self, passage: Int, lane: Lane) {
-  require has_lane(@unspent(passage), lane)
+// The rate that's left in the face that leads to this lane.
+pub inline fn Passages.left(self, passage: Int, lane: Lane) -> Depth {
+  @budgets[@all[passage].budget].at((lane - @all[passage].shift) & 63)
+}
+
+pub inline fn Passages.spend(edit self, passage: Int, lane: Lane, units: Depth) {
+  require units <= @left(passage, lane)
 
   Passage { budget, shift, .. } = @all[passage]
-  @budgets[budget] = @budgets[budget].minus(Depths.filled(lane_bit(lane).rotate_left(-shift), 1))
+  @budgets[budget] = @budgets[budget].minus(Depths.filled(lane_bit((lane - shift) & 63), units))
   @all[passage].is_used = true
+}
+
+// Calls `visit` with each pool that shares an opening with another, or with a spout.
+pub inline fn Passages.visit_sharers(self, visit: fn(Int)) {
+  for shores in @shores.chunks_by(shore => shore.cells.row) {
+    var once: u64 = 0, twice: u64 = 0
+    for shore in shores {
+      (once, twice) = (once | shore.cells.lanes, twice | (once & shore.cells.lanes))
+    }
+
+    for shore in shores {
+      if (shore.cells.lanes & twice) != 0 { visit(shore.pool) }
+    }
+  }
+
+  for at in @spouts {
+    beyond = @all[at].beyond
+    for shore in @shores_in(beyond.row) {
+      if (shore.cells.lanes & beyond.lanes) != 0 { visit(shore.pool) }
+    }
+  }
 }
 
 // Calls `visit` with each spout that still leads to a cell.

@@ -24,7 +24,7 @@ test "both directions spend a face's rate, on every side and across a seam betwe
   var passages = passages_of(cell, side, (7, 7))
   expect passages.all.size == 2
   for at in 0..2 {
-    passages.spend(at, lane_of(if passages.all[at].sign > 0 { cell.toward(side) } else { cell }))
+    passages.spend(at, lane_of(if passages.all[at].sign > 0 { cell.toward(side) } else { cell }), 1)
   }
 
   expect passages.unspent(0) == 0 and passages.unspent(1) == 0

@@ -11,13 +11,14 @@ import ./pool { Pool, Survey }
 import ./room { RoomSearch }
 import ./routes { Routes }
 import ./rules { gains_are_below, is_no_higher, is_under }
-import ./sluices { Sluices }
 import ./tally { Limit, Tally, are_under, units_that_can_drop }
 import ./trail { Patch, Trail, are_placed, covers }
 
 pub type Pressure {
-  trail: Trail,
-  survey: Survey,
+  // Sluices use these too, between passes.
+  pub trail: Trail,
+  pub survey: Survey,
+
   room: RoomSearch,
   draw: Draw = Draw(),
 
@@ -60,7 +61,7 @@ pub fn Pressure.run(edit self, edit grid: Grid) -> Int {
 
     spec before = grid
     pool = @survey.pools[at]
-    @level(edit grid, pool)
+    _ = @level(edit grid, pool)
     proof pool_is_no_higher(
       before,
       grid.water,
@@ -71,21 +72,9 @@ pub fn Pressure.run(edit self, edit grid: Grid) -> Int {
   @finish(edit grid)
 }
 
-// Gives the sluices their turn, with the use of this search. Returns how many rows and sluices it
-// visited.
-pub fn Pressure.run_sluices(
-  edit self,
-  edit grid: Grid,
-  edit sluices: Sluices,
-  follows_pass: Bool,
-) -> Int {
-  acted = sluices.run(edit grid, edit @survey, edit @trail, follows_pass)
-  acted + @finish(edit grid)
-}
-
 // Tells the gates and meters what has passed them, and forgets the pools. Returns how many rows
 // those took to search.
-inline fn Pressure.finish(edit self, edit grid: Grid) -> Int {
+pub inline fn Pressure.finish(edit self, edit grid: Grid) -> Int {
   @trail.routes.report(edit grid.gauges)
   @trail.seen.clear()
   @survey.clear()
@@ -125,7 +114,13 @@ pub simd fn Pressure.push(edit self, edit grid: Grid, pump: Int, cell: Span, uni
 pub fn Pressure.forget_pump(edit self, pump: Int) { @room.forget(pump) }
 
 // No cell gives more than it holds or takes more than fits, so a level moves by one block at most.
-simd fn Pressure.level(edit self, edit grid: Grid, pool: Pool) {
+// Returns how many units moved.
+pub simd fn Pressure.level(
+  edit self,
+  edit grid: Grid,
+  pool: Pool,
+  most: Int = Int.max_value(),
+) -> Int {
   proved require @survey.is_placed(grid.layout)
 
   spec tops = part_of(old @survey.surfaces, pool.first_surface, pool.surfaces_end)
@@ -144,19 +139,20 @@ simd fn Pressure.level(edit self, edit grid: Grid, pool: Pool) {
     }
   }
 
-  if pool.lowest_opening > pool.highest_surface { return }
+  if pool.lowest_opening > pool.highest_surface { return 0 }
   surfaces = @survey.surfaces[pool.first_surface..pool.surfaces_end]
   openings = @survey.openings[pool.first_opening..pool.openings_end]
   @filled.count_filled(grid, surfaces, pool.lowest_opening)
   @vacant.count_vacant(grid, openings, pool.highest_surface)
-  units = units_that_can_drop(@filled, @vacant)
-  if units == 0 { return }
+  units = min(units_that_can_drop(@filled, @vacant), most)
+  if units <= 0 { return 0 }
   given =
     lower_surfaces(edit grid, edit @trail.routes, edit @draw, surfaces, @filled.highest(units))
   taken = raise_openings(edit grid, edit @trail.routes, edit @draw, openings, @vacant.lowest(units))
 
   // They could only differ if the search or the tallies were wrong, and those aren't proved.
   if taken != given { panic("a pool's openings take what its surfaces give") }
+  given
 }
 
 spec fn part_of(patches: [Patch], first: Int, end: Int) -> [Patch] {

@@ -3,6 +3,7 @@
 // One that passes nothing goes to sleep. It wakes as a stalled pump does: when a cell at one of its
 // faces is disturbed, or a pressure pass finds that cell's pool. The step after a pass also looks
 // for what has been disturbed since, so that no sluice waits in that step.
+import ./bulk
 import ./depths { Depth, lane_bit }
 import ./exchange { Exchange, Place }
 import ./footprint { Footprint }
@@ -11,8 +12,10 @@ import ./layout { Area, Layout, Side, Span }
 import ./levels { Levels }
 import ./passages { Passages }
 import ./pool { Stretch, Survey }
+import ./pressure { Pressure }
 import ./slots { Handle }
 import ./trail { Trail }
+import ./ways { Ways }
 
 pub data Sluice { device: Handle, area: Area, side: Side, rate: Depth, is_one_way: Bool }
 
@@ -51,33 +54,42 @@ pub fn Sluices.remove(edit self, edit grid: Grid, device: Handle) {
 }
 
 // Gives a turn to the sluices that are awake, and those that pools join to them. Returns how many
-// that was. The survey and the trail are left with their pools.
-pub simd fn Sluices.run(
-  edit self,
-  edit grid: Grid,
-  edit survey: Survey,
-  edit trail: Trail,
-  follows_pass: Bool,
-) -> Int {
+// sluices and rows it visited.
+pub fn Sluices.run(edit self, edit grid: Grid, edit pressure: Pressure, follows_pass: Bool) -> Int {
   stirred = if follows_pass { @footprint.take_stirred(grid) } else { List<Span>() }
   if stirred.is_empty() and grid.sleepers.sluices.is_empty() { return 0 }
-  survey.start_between_passes(edit grid)
-  acting = @find_acting(grid, edit survey, edit trail, stirred)
+  pressure.survey.start_between_passes(edit grid)
+  acting = @find_acting(grid, edit pressure.survey, edit pressure.trail, stirred)
   grid.sleepers.sluices.clear()
+  move_water(edit grid, edit pressure, acting)
+  if acting.any(sluice => not grid.sleepers.sluices.has(sluice.device)) {
+    @footprint.add(grid.layout, pressure.trail.seen, pressure.survey.openings)
+  }
 
-  levels = survey.pools.map(pool => Levels(grid, survey, pool))
-  var exchange = Exchange(grid, survey, levels, Passages(grid, survey, acting))
+  acting.size + pressure.finish(edit grid)
+}
+
+// Moves all that can pass these sluices, and keeps awake those that it has crossed.
+simd fn move_water(edit grid: Grid, edit pressure: Pressure, sluices: [Sluice]) {
+  levels = pressure.survey.pools.map(pool => Levels(grid, pressure.survey, pool))
+  var ways = Ways(Passages(grid, pressure.survey, sluices), levels.size)
+  var unpaired = Map.of_pairs(List.filled_by(levels.size, pool => (pool, levels[pool])))
+  already_stirred = grid.stirred.size
+  for pair in bulk.find_pairs(ways.passages, levels) {
+    pair.level(edit grid, edit pressure, edit ways)
+    for pool in [pair.upper, pair.lower] { _ = unpaired.swap_remove(pool) }
+  }
+
+  var exchange = Exchange(grid, pressure.survey, unpaired, ways)
   while exchange.next_move(grid) is some(move) {
     drop_unit(edit grid, move.from, move.to)
-    exchange.finish(edit grid, edit trail.routes, move)
+    exchange.finish(edit grid, edit pressure.trail.routes, move)
   }
 
   exchange.visit_crossed(device => { grid.sleepers.sluices.add(device) })
-  if acting.any(sluice => not grid.sleepers.sluices.has(sluice.device)) {
-    @footprint.add(grid.layout, trail.seen, survey.openings)
-  }
 
-  acting.size
+  // The reference has to have the same order, and it takes no pools in pairs.
+  grid.sort_stirred_from(already_stirred)
 }
 
 // The sluices that are awake or have a pool at a `stirred` cell, and those joined to them.

@@ -2,7 +2,7 @@
 //
 // The search goes breadth first, and takes each pool's faces in the order that settles ties. So the
 // first way that it finds to anything is the one that the rule asks for.
-import ./depths { Lane, has_lane }
+import ./depths { Depth, Lane, has_lane }
 import ./gauges { Gauges }
 import ./passages { Passages }
 import ./pool { Stretch }
@@ -11,7 +11,7 @@ import ./routes { Routes }
 
 // The faces that lead from one pool to another. A face's ticket has its passage as the item, and
 // the lane of the cell beyond.
-data Channel { to: Int, faces: Queue = Queue() }
+data Channel { to: Int, faces: Queue = Queue(), capacity: Int = 0 }
 
 inline fn Channel.best_face(edit self, passages: Passages) -> Ticket? {
   @faces.first(face => {
@@ -64,7 +64,10 @@ pub simd fn Ways.new(take passages: Passages, pools: Size) -> Ways {
       ways.junctions[to].inlets.push(channel)
     }
 
-    if face_of(ways.passages, at) is some(face) { ways.channels[channel].faces.add(face) }
+    face = face_of(ways.passages, at) else continue
+    ways.channels[channel].faces.add(face)
+    ways.channels[channel].capacity += ways.passages.left(at, face.lane)
+      * passage.beyond.lanes.count_ones()
   }
 
   ways
@@ -169,13 +172,48 @@ pub inline fn Ways.pass(edit self, edit gauges: Gauges, edit routes: Routes, zon
   if way.zone is some(end) { routes.add_gain(end, 1) }
   var next: Ticket? = way.last
   while next is some(face) {
-    @passages.spend(face.item, face.lane)
-    passage = @passages.all[face.item]
-    gauges.record(passage.device.slot, passage.sign)
-
-    // To the gates and meters of each pool, the unit ends or starts at the face.
-    routes.add_gain(passage.from.zone, 1)
-    if passage.to is some(to) { routes.add_gain(to.zone, -1) }
-    next = @junctions[passage.from.pool].entered_by
+    @cross(edit gauges, edit routes, face, 1)
+    next = @junctions[@passages.all[face.item].from.pool].entered_by
   }
+}
+
+// How much the faces from one pool into another can pass in a whole step.
+pub fn Ways.capacity(self, from: Int, to: Int) -> Int {
+  if @channel_between.get((from, to)) is some(channel) { @channels[channel].capacity } else { 0 }
+}
+
+// Sends units through those faces. The caller tells the routes where they started and ended.
+pub simd fn Ways.pass_straight(
+  edit self,
+  edit gauges: Gauges,
+  edit routes: Routes,
+  from: Int,
+  to: Int,
+  units: Int,
+) {
+  if units == 0 { return }
+  channel = @channel_between[(from, to)]
+  var waiting = units
+  while waiting > 0 {
+    face = @channels[channel].best_face(@passages) else panic("the faces have enough rate")
+    share = min(waiting, @passages.left(face.item, face.lane))
+    @cross(edit gauges, edit routes, face, share)
+    waiting -= share
+  }
+}
+
+inline fn Ways.cross(
+  edit self,
+  edit gauges: Gauges,
+  edit routes: Routes,
+  face: Ticket,
+  units: Depth,
+) {
+  @passages.spend(face.item, face.lane, units)
+  passage = @passages.all[face.item]
+  gauges.record(passage.device.slot, passage.sign * units)
+
+  // To the gates and meters of each pool, the water ends or starts at the face.
+  routes.add_gain(passage.from.zone, units)
+  if passage.to is some(to) { routes.add_gain(to.zone, -units) }
 }

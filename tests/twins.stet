@@ -29,6 +29,7 @@ type Twins {
   bare: World,
   far: Cell,
   pairs: List<Pair> = [],
+  has_sluices: Bool = false,
 }
 
 // Plays a world for this many steps. Its width and length are at most `limit`.
@@ -176,6 +177,7 @@ fn Twins.add_any_device(edit self) {
 // Puts sluices all round a small box, or else in a hole through a new wall, with meters beside
 // them.
 fn Twins.add_sluices(edit self) {
+  @has_sluices = true
   from = @any_cell()
   to = @inside(Cell(from.x + @rng.below(4), from.y + @rng.below(3), from.z + @rng.below(4)))
   if @rng.below(3) == 0 {
@@ -300,10 +302,15 @@ fn Twins.step(edit self) {
   if @rng.below(8) > 0 { @compare_changes() }
 }
 
-// Changes are listed in no special order, but so far it's the same one as the reference's.
+// Changes are listed in no special order, but without sluices it's the same one as the reference's.
 fn Twins.compare_changes(edit self) {
   changes = @fast.take_changes()
-  @check(changes == @plain.take_changes(), "their changes")
+  plain = @plain.take_changes()
+  @check(
+    changes == plain or (@has_sluices and @by_position(changes) == @by_position(plain)),
+    "their changes",
+  )
+
   bare = @bare.take_changes()
   @check(
     changes == bare or @by_position(changes) == @by_position(bare),

@@ -49,7 +49,7 @@ pub type Grid {
   pub free_falling: List<Span> = [],
 
   // The rows that have a stirred lane.
-  stirred: List<u32> = [],
+  pub readonly stirred: List<u32> = [],
 
   // By row, the faces that devices have opened or shut since the last step, and not put back.
   refitted: Map<Int, OwnFaces> = Map(),
@@ -106,6 +106,8 @@ pub inline fn Grid.open_faces(self, index: Int) -> Faces {
 pub fn Grid.stir_free_falling(edit self) {
   for at in 0..@free_falling.size { @disturb(@free_falling[at].row, @free_falling[at].lanes) }
 }
+
+pub fn Grid.sort_stirred_from(edit self, first: Size) { @stirred[first..].sort() }
 
 // Replaces what's in `spans` with the cells that have been disturbed since the last call.
 pub fn Grid.take_stirred(edit self, edit spans: List<Span>) {

@@ -52,7 +52,9 @@ pub fn Sluices.run(self, edit grid: Grid, edit survey: Survey, follows_pass: Boo
   }
 
   var exchange = Exchange(grid, survey, acting.map(device => (device, @by_device[device])))
+  already_stirred = grid.stirred.size
   while exchange.move_a_unit(edit grid, edit survey.routes) {}
+  grid.sort_stirred_from(already_stirred)
   survey.routes.report(edit grid.gauges)
   _ = survey.clear()
 }
