@@ -1,58 +1,95 @@
-// Most sluices join just two pools, and only the higher one can give. The units needn't then be
-// chosen one at a time, since pressure would choose the same ones for a pool that had the surfaces
-// of one and the openings of the other.
+// Moves a step's water in one go, for the two commonest builds. That gives just what choosing each
+// unit would, and a wide sluice then costs little more than a narrow one.
 import ./depths { full_depth }
 import ./grid { Grid }
 import ./levels { Levels }
 import ./passages { Passages }
 import ./pool { Pool }
-import ./pressure { Pressure }
+import ./pressure { Pressure, Spill }
 import ./ways { Ways }
 
-// The pools that one has to do with.
-type Partner = nobody | only(Int) | several
+// All that a pool has to do with: one other pool, or spouts of its own, or something more.
+type Ties = nothing | pool(Int) | air | tangled
 
-fn Partner.add(edit self, pool: Int) {
-  self = if self is :nobody or self == :only(pool) { :only(pool) } else { :several }
+fn Ties.add(edit self, tie: Ties) {
+  self = if self is :nothing or self == tie { tie } else { :tangled }
 }
 
-pub data Pair { upper: Int, lower: Int }
-
-// The pairs that have no spouts, and share no openings.
-pub fn find_pairs(passages: Passages, levels: [Levels]) -> List<Pair> {
-  var partners = List.filled(levels.size, Partner.nobody), pairs = List<Pair>()
+fn ties_of(passages: Passages, pools: Size) -> List<Ties> {
+  var ties = List.filled(pools, Ties.nothing)
   for passage in passages.all {
     if passage.to is some(to) {
-      partners[passage.from.pool].add(to.pool)
-      partners[to.pool].add(passage.from.pool)
+      ties[passage.from.pool].add(:pool(to.pool))
+      ties[to.pool].add(:pool(passage.from.pool))
     } else {
-      partners[passage.from.pool] = :several
+      ties[passage.from.pool].add(:air)
     }
   }
 
-  passages.visit_sharers(pool => { partners[pool] = :several })
-  for upper, partner in partners {
-    :only(lower) = partner else continue
-    if partners[lower] == :only(upper)
-        and (levels[upper].top, upper) > (levels[lower].top, lower)
-        and only_upper_gives(levels[upper], levels[lower]) {
-      pairs.push(Pair { upper, lower })
+  passages.visit_sharers(pool => { ties[pool] = :tangled })
+  ties
+}
+
+// Returns the levels of the survey's other pools, whose water is still to be moved.
+pub simd fn run(edit grid: Grid, edit pressure: Pressure, edit ways: Ways) -> Map<Int, Levels> {
+  levels = pressure.survey.pools.map(pool => Levels(grid, pressure.survey, pool))
+  ties = ties_of(ways.passages, levels.size)
+  spouts = ways.passages.spouts.group_by(at => ways.passages.all[at].from.pool)
+  var others = Map<Int, Levels>()
+  for pool, tie in ties {
+    is_done = match tie {
+      :nothing => true
+      :pool(other) if ties[other] == :pool(pool) => {
+        gives = only_gives(levels[pool], levels[other])
+        if gives { level_pair(edit grid, edit pressure, edit ways, pool, other) }
+        gives or only_gives(levels[other], levels[pool])
+      }
+      :air => spill(edit grid, edit pressure, edit ways, pool, spouts[pool])
+      :pool(_) | :tangled => false
     }
+
+    if not is_done { others[pool] = levels[pool] }
   }
 
-  pairs
+  others
 }
 
-// Giving never takes one level pool below another. Nor does it move any level by more than a block.
-fn only_upper_gives(upper: Levels, lower: Levels) -> Bool {
-  (upper.top <= upper.low + 1 and lower.top <= lower.low + 1)
-    or lower.top + 2 * full_depth <= upper.low
+// Whether it's sure that nothing will run back in this step. Giving never takes one level pool
+// below another, and never moves any level by more than a block.
+fn only_gives(upper: Levels, lower: Levels) -> Bool {
+  are_level = upper.top <= upper.low + 1 and lower.top <= lower.low + 1
+  upper.top >= lower.top and (are_level or lower.top + 2 * full_depth <= upper.low)
 }
 
-// Moves all that the upper pool can give in this step.
-pub simd fn Pair.level(self, edit grid: Grid, edit pressure: Pressure, edit ways: Ways) {
-  Pool { first_opening, openings_end, lowest_opening, .. } = pressure.survey.pools[@lower]
-  both = Pool { ..pressure.survey.pools[@upper], first_opening, openings_end, lowest_opening }
-  units = pressure.level(edit grid, both, most: ways.capacity(@upper, @lower))
-  ways.pass_straight(edit grid.gauges, edit pressure.trail.routes, @upper, @lower, units)
+// Pressure chooses the same units, for a pool that has the surfaces of one and the openings of the
+// other.
+simd fn level_pair(
+  edit grid: Grid,
+  edit pressure: Pressure,
+  edit ways: Ways,
+  upper: Int,
+  lower: Int,
+) {
+  Pool { first_opening, openings_end, lowest_opening, .. } = pressure.survey.pools[lower]
+  both = Pool { ..pressure.survey.pools[upper], first_opening, openings_end, lowest_opening }
+  units = pressure.level(edit grid, both, most: ways.capacity(upper, lower))
+  ways.pass_straight(edit grid.gauges, edit pressure.trail.routes, upper, lower, units)
+}
+
+// Sends all that fits through a pool's spouts. Returns false, and does nothing, unless its surfaces
+// have that much in the layers above them.
+simd fn spill(
+  edit grid: Grid,
+  edit pressure: Pressure,
+  edit ways: Ways,
+  pool: Int,
+  spouts: [Int],
+) -> Bool {
+  spills = spouts.map(at => Spill(grid, ways.passages.all[at].beyond, ways.passages.all[at].rate))
+  if not pressure.spill(edit grid, pressure.survey.pools[pool], spills) { return false }
+  for at, spout in spouts {
+    ways.pass_spout(edit grid.gauges, edit pressure.trail.routes, spout, spills[at].units)
+  }
+
+  true
 }

@@ -11,6 +11,7 @@ import ./sluices { Sluice }
 // pool, it's a spout.
 pub data Passage {
   device: Handle,
+  rate: Depth,
   from: Stretch,
   to: Stretch?,
   beyond: Span,
@@ -92,6 +93,7 @@ inline fn Passages.add_row(
     if lanes == 0 { continue }
     passage = Passage {
       device: sluice.device,
+      rate: sluice.rate,
       from,
       to: none,
       beyond: Span { row: into.row, lanes },
@@ -137,23 +139,25 @@ pub inline fn Passages.spend(edit self, passage: Int, lane: Lane, units: Depth) 
   @all[passage].is_used = true
 }
 
-// Calls `visit` with each pool that shares an opening with another, or with a spout.
+pub fn Passages.spend_all(edit self, passage: Int) {
+  Passage { beyond, budget, shift, .. } = @all[passage]
+  @budgets[budget] = @budgets[budget].only(~beyond.lanes.rotate_left(-shift))
+  @all[passage].is_used = true
+}
+
+// Calls `visit` with each pool that has an opening or a spout whose cell is another's too.
 pub inline fn Passages.visit_sharers(self, visit: fn(Int)) {
-  for shores in @shores.chunks_by(shore => shore.cells.row) {
+  var targets = @shores + @spouts.map(at => Stretch { ..@all[at].from, cells: @all[at].beyond })
+  if not @spouts.is_empty() { targets.sort_by_int(target => target.cells.row) }
+  for row in targets.chunks_by(target => target.cells.row) {
     var once: u64 = 0, twice: u64 = 0
-    for shore in shores {
-      (once, twice) = (once | shore.cells.lanes, twice | (once & shore.cells.lanes))
+    for Stretch { cells, .. } in row {
+      twice |= once & cells.lanes
+      once |= cells.lanes
     }
 
-    for shore in shores {
-      if (shore.cells.lanes & twice) != 0 { visit(shore.pool) }
-    }
-  }
-
-  for at in @spouts {
-    beyond = @all[at].beyond
-    for shore in @shores_in(beyond.row) {
-      if (shore.cells.lanes & beyond.lanes) != 0 { visit(shore.pool) }
+    for target in row {
+      if (target.cells.lanes & twice) != 0 { visit(target.pool) }
     }
   }
 }

@@ -3,7 +3,7 @@
 //
 // A unit only ever moves to a lower slot, as engine/tally.stet counts them, so a pool can't slosh
 // forever.
-import ./depths { Depths, all_lanes, full_depth, has_lane, visit_bits }
+import ./depths { Depth, Depths, all_lanes, full_depth, has_lane, visit_bits }
 import ./grid { Grid }
 import ./layout { Layout, Span }
 import ./lots { Draw }
@@ -153,6 +153,41 @@ pub simd fn Pressure.level(
   // They could only differ if the search or the tallies were wrong, and those aren't proved.
   if taken != given { panic("a pool's openings take what its surfaces give") }
   given
+}
+
+// Some cells that each get up to `depth` more, and how many units that is in all.
+pub data Spill { cells: Span, depth: Depth, units: Int }
+
+pub inline fn Spill.new(grid: Grid, cells: Span, depth: Depth) -> Spill {
+  fitting = Depths.filled(cells.lanes, depth).at_most(grid.water_in(cells.row).room())
+  Spill { cells, depth, units: fitting.total() }
+}
+
+// Fills some separate cells from a pool's highest surfaces. Returns false, and does nothing, unless
+// those have enough in the layers above all the cells.
+pub simd fn Pressure.spill(edit self, edit grid: Grid, pool: Pool, spills: [Spill]) -> Bool {
+  surfaces = @survey.surfaces[pool.first_surface..pool.surfaces_end]
+  var units = 0, above = 0
+  for spill in spills {
+    units += spill.units
+    above = max(above, grid.layout.y_of(spill.cells.row) + 1)
+  }
+
+  @filled.count_filled(grid, surfaces, above)
+  if units == 0 or @filled.total() < units { return false }
+  high = surfaces.first_where(patch => patch.y >= above) else panic("the tally has counted one")
+  var taken = 0
+  for spill in spills { taken += pour_below(edit grid, high.row, spill) }
+  given =
+    lower_surfaces(edit grid, edit @trail.routes, edit @draw, surfaces, @filled.highest(units))
+  if taken != given { panic("a pool's spouts take what its surfaces give") }
+  true
+}
+
+fn pour_below(edit grid: Grid, row: Int, spill: Spill) -> Int {
+  require grid.water_in(row).wet() != 0, grid.layout.y_of(spill.cells.row) < grid.layout.y_of(row)
+
+  grid.pour(spill.cells, spill.depth)
 }
 
 spec fn part_of(patches: [Patch], first: Int, end: Int) -> [Patch] {

@@ -9,7 +9,6 @@ import ./exchange { Exchange, Place }
 import ./footprint { Footprint }
 import ./grid { Grid }
 import ./layout { Area, Layout, Side, Span }
-import ./levels { Levels }
 import ./passages { Passages }
 import ./pool { Stretch, Survey }
 import ./pressure { Pressure }
@@ -71,16 +70,10 @@ pub fn Sluices.run(edit self, edit grid: Grid, edit pressure: Pressure, follows_
 
 // Moves all that can pass these sluices, and keeps awake those that it has crossed.
 simd fn move_water(edit grid: Grid, edit pressure: Pressure, sluices: [Sluice]) {
-  levels = pressure.survey.pools.map(pool => Levels(grid, pressure.survey, pool))
-  var ways = Ways(Passages(grid, pressure.survey, sluices), levels.size)
-  var unpaired = Map.of_pairs(List.filled_by(levels.size, pool => (pool, levels[pool])))
+  var ways = Ways(Passages(grid, pressure.survey, sluices), pressure.survey.pools.size)
   already_stirred = grid.stirred.size
-  for pair in bulk.find_pairs(ways.passages, levels) {
-    pair.level(edit grid, edit pressure, edit ways)
-    for pool in [pair.upper, pair.lower] { _ = unpaired.swap_remove(pool) }
-  }
-
-  var exchange = Exchange(grid, pressure.survey, unpaired, ways)
+  others = bulk.run(edit grid, edit pressure, edit ways)
+  var exchange = Exchange(grid, pressure.survey, others, ways)
   while exchange.next_move(grid) is some(move) {
     drop_unit(edit grid, move.from, move.to)
     exchange.finish(edit grid, edit pressure.trail.routes, move)

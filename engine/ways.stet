@@ -4,7 +4,7 @@
 // first way that it finds to anything is the one that the rule asks for.
 import ./depths { Depth, Lane, has_lane }
 import ./gauges { Gauges }
-import ./passages { Passages }
+import ./passages { Passage, Passages }
 import ./pool { Stretch }
 import ./queue { Queue, Ticket }
 import ./routes { Routes }
@@ -66,8 +66,7 @@ pub simd fn Ways.new(take passages: Passages, pools: Size) -> Ways {
 
     face = face_of(ways.passages, at) else continue
     ways.channels[channel].faces.add(face)
-    ways.channels[channel].capacity += ways.passages.left(at, face.lane)
-      * passage.beyond.lanes.count_ones()
+    ways.channels[channel].capacity += passage.rate * passage.beyond.lanes.count_ones()
   }
 
   ways
@@ -172,7 +171,8 @@ pub inline fn Ways.pass(edit self, edit gauges: Gauges, edit routes: Routes, zon
   if way.zone is some(end) { routes.add_gain(end, 1) }
   var next: Ticket? = way.last
   while next is some(face) {
-    @cross(edit gauges, edit routes, face, 1)
+    @passages.spend(face.item, face.lane, 1)
+    record(edit gauges, edit routes, @passages.all[face.item], 1)
     next = @junctions[@passages.all[face.item].from.pool].entered_by
   }
 }
@@ -197,20 +197,26 @@ pub simd fn Ways.pass_straight(
   while waiting > 0 {
     face = @channels[channel].best_face(@passages) else panic("the faces have enough rate")
     share = min(waiting, @passages.left(face.item, face.lane))
-    @cross(edit gauges, edit routes, face, share)
+    @passages.spend(face.item, face.lane, share)
+    record(edit gauges, edit routes, @passages.all[face.item], share)
     waiting -= share
   }
 }
 
-inline fn Ways.cross(
+// The same, for all that a spout will pass in this step.
+pub fn Ways.pass_spout(
   edit self,
   edit gauges: Gauges,
   edit routes: Routes,
-  face: Ticket,
-  units: Depth,
+  spout: Int,
+  units: Int,
 ) {
-  @passages.spend(face.item, face.lane, units)
-  passage = @passages.all[face.item]
+  if units == 0 { return }
+  @passages.spend_all(spout)
+  record(edit gauges, edit routes, @passages.all[spout], units)
+}
+
+inline fn record(edit gauges: Gauges, edit routes: Routes, passage: Passage, units: Int) {
   gauges.record(passage.device.slot, passage.sign * units)
 
   // To the gates and meters of each pool, the water ends or starts at the face.
