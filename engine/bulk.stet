@@ -5,7 +5,7 @@ import ./grid { Grid }
 import ./levels { Levels }
 import ./passages { Passages }
 import ./pool { Pool }
-import ./pressure { Pressure, Spill }
+import ./pressure { Pressure, Spill, has_dropped }
 import ./ways { Ways }
 
 // All that a pool has to do with: one other pool, or spouts of its own, or something more.
@@ -32,6 +32,10 @@ fn ties_of(passages: Passages, pools: Size) -> List<Ties> {
 
 // Returns the levels of the survey's other pools, whose water is still to be moved.
 pub simd fn run(edit grid: Grid, edit pressure: Pressure, edit ways: Ways) -> Map<Int, Levels> {
+  proved require pressure.survey.is_placed(grid.layout)
+
+  claim has_dropped(old grid, grid)
+
   levels = pressure.survey.pools.map(pool => Levels(grid, pressure.survey, pool))
   ties = ties_of(ways.passages, levels.size)
   spouts = ways.passages.spouts.group_by(at => ways.passages.all[at].from.pool)
@@ -70,6 +74,10 @@ simd fn level_pair(
   upper: Int,
   lower: Int,
 ) {
+  proved require pressure.survey.is_placed(grid.layout)
+
+  claim has_dropped(old grid, grid)
+
   Pool { first_opening, openings_end, lowest_opening, .. } = pressure.survey.pools[lower]
   both = Pool { ..pressure.survey.pools[upper], first_opening, openings_end, lowest_opening }
   units = pressure.level(edit grid, both, most: ways.capacity(upper, lower))
@@ -85,6 +93,8 @@ simd fn spill(
   pool: Int,
   spouts: [Int],
 ) -> Bool {
+  claim has_dropped(old grid, grid)
+
   spills = spouts.map(at => Spill(grid, ways.passages.all[at].beyond, ways.passages.all[at].rate))
   if not pressure.spill(edit grid, pressure.survey.pools[pool], spills) { return false }
   for at, spout in spouts {

@@ -42,6 +42,13 @@ pub spec fn Pressure.is_clear(self) -> Bool {
   @survey.surfaces.is_empty() and @survey.openings.is_empty()
 }
 
+// Whether no water was made or lost, the highest is no higher, and all that could move is awake.
+pub spec fn has_dropped(before: Grid, after: Grid) -> Bool {
+  after.total() == before.total()
+    and is_no_higher(before.layout, before.water, after.water)
+    and after.watch().keeps_up(before.watch())
+}
+
 // Levels each pool that has a stirred cell, or is next to one. Returns how many rows it searched.
 pub fn Pressure.run(edit self, edit grid: Grid) -> Int {
   proved require @is_clear()
@@ -166,6 +173,8 @@ pub inline fn Spill.new(grid: Grid, cells: Span, depth: Depth) -> Spill {
 // Fills some separate cells from a pool's highest surfaces. Returns false, and does nothing, unless
 // those have enough in the layers above all the cells.
 pub simd fn Pressure.spill(edit self, edit grid: Grid, pool: Pool, spills: [Spill]) -> Bool {
+  claim has_dropped(old grid, grid)
+
   surfaces = @survey.surfaces[pool.first_surface..pool.surfaces_end]
   var units = 0, above = 0
   for spill in spills {
@@ -177,17 +186,35 @@ pub simd fn Pressure.spill(edit self, edit grid: Grid, pool: Pool, spills: [Spil
   if units == 0 or @filled.total() < units { return false }
   high = surfaces.first_where(patch => patch.y >= above) else panic("the tally has counted one")
   var taken = 0
-  for spill in spills { taken += pour_below(edit grid, high.row, spill) }
+  for spill in spills {
+    invariant grid.total() == (old grid).total() + taken
+    invariant grid.watch().keeps_up((old grid).watch())
+    invariant is_no_higher(grid.layout, old grid.water, grid.water)
+
+    taken += pour_below(edit grid, high.row, spill)
+  }
+
+  spec poured = grid.water
   given =
     lower_surfaces(edit grid, edit @trail.routes, edit @draw, surfaces, @filled.highest(units))
+  proof loss_is_no_higher(grid.layout, poured, grid.water, surfaces)
   if taken != given { panic("a pool's spouts take what its surfaces give") }
   true
 }
 
-fn pour_below(edit grid: Grid, row: Int, spill: Spill) -> Int {
-  require grid.water_in(row).wet() != 0, grid.layout.y_of(spill.cells.row) < grid.layout.y_of(row)
+fn pour_below(edit grid: Grid, higher: Int, spill: Spill) -> Int {
+  require grid.water_in(higher).wet() != 0,
+    grid.layout.y_of(spill.cells.row) < grid.layout.y_of(higher)
 
-  grid.pour(spill.cells, spill.depth)
+  claim grid.total() == (old grid).total() + result
+  claim grid.watch().keeps_up((old grid).watch())
+  claim is_no_higher(grid.layout, old grid.water, grid.water)
+
+  Span { row, lanes } = spill.cells
+  before = grid.water_in(row)
+  added = Depths.filled(lanes & grid.hollow_in(row), spill.depth).at_most(before.room())
+  proof rules.row_fills(grid.layout, grid.water, row, before.plus(added), higher)
+  grid.add_water(row, added)
 }
 
 spec fn part_of(patches: [Patch], first: Int, end: Int) -> [Patch] {
@@ -202,6 +229,11 @@ spec fn only_moves(before: [Depths], after: [Depths], from: [Patch], to: [Patch]
         and (after[row].at(lane) <= before[row].at(lane) or covers(to, row, lane))
     }
   }
+}
+
+proof fn loss_is_no_higher(layout: Layout, before: [Depths], after: [Depths], surfaces: [Patch]) {
+  require after.size == before.size, only_moves(before, after, from: surfaces, to: [])
+  claim is_no_higher(layout, before, after)
 }
 
 proof fn pool_is_no_higher(grid: Grid, after: [Depths], surfaces: [Patch]) {

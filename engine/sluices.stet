@@ -4,14 +4,15 @@
 // faces is disturbed, or a pressure pass finds that cell's pool. The step after a pass also looks
 // for what has been disturbed since, so that no sluice waits in that step.
 import ./bulk
-import ./depths { Depth, lane_bit }
+import ./depths { Depth, Depths, full_depth, has_lane, lane_bit }
 import ./exchange { Exchange, Place }
 import ./footprint { Footprint }
 import ./grid { Grid }
 import ./layout { Area, Layout, Side, Span }
 import ./passages { Passages }
 import ./pool { Stretch, Survey }
-import ./pressure { Pressure }
+import ./pressure { Pressure, has_dropped }
+import ./rules
 import ./slots { Handle }
 import ./trail { Trail }
 import ./ways { Ways }
@@ -55,6 +56,11 @@ pub fn Sluices.remove(edit self, edit grid: Grid, device: Handle) {
 // Gives a turn to the sluices that are awake, and those that pools join to them. Returns how many
 // sluices and rows it visited.
 pub fn Sluices.run(edit self, edit grid: Grid, edit pressure: Pressure, follows_pass: Bool) -> Int {
+  proved require pressure.is_clear()
+
+  claim pressure.is_clear()
+  claim has_dropped(old grid, grid)
+
   stirred = if follows_pass { @footprint.take_stirred(grid) } else { List<Span>() }
   if stirred.is_empty() and grid.sleepers.sluices.is_empty() { return 0 }
   pressure.survey.start_between_passes(edit grid)
@@ -70,6 +76,10 @@ pub fn Sluices.run(edit self, edit grid: Grid, edit pressure: Pressure, follows_
 
 // Moves all that can pass these sluices, and keeps awake those that it has crossed.
 simd fn move_water(edit grid: Grid, edit pressure: Pressure, sluices: [Sluice]) {
+  proved require pressure.survey.is_placed(grid.layout)
+
+  claim has_dropped(old grid, grid)
+
   var ways = Ways(Passages(grid, pressure.survey, sluices), pressure.survey.pools.size)
   already_stirred = grid.stirred.size
   others = bulk.run(edit grid, edit pressure, edit ways)
@@ -93,6 +103,8 @@ simd fn Sluices.find_acting(
   edit trail: Trail,
   stirred: [Span],
 ) -> List<Sluice> {
+  claim if (old survey).is_placed(grid.layout) { survey.is_placed(grid.layout) }
+
   var roll = Roll {}
   for device in grid.sleepers.sluices { @call(edit roll, device.slot) }
   @gather(grid, edit survey, edit trail, edit roll)
@@ -134,6 +146,8 @@ fn Sluices.call(self, edit roll: Roll, slot: Int) {
 // Finds the pools at the roll's sluices, then the other sluices at those pools, and so on. This
 // order numbers the zones, so it has to be the reference's.
 simd fn Sluices.gather(self, grid: Grid, edit survey: Survey, edit trail: Trail, edit roll: Roll) {
+  claim if (old survey).is_placed(grid.layout) { survey.is_placed(grid.layout) }
+
   loop {
     for Stretch { cells, .. } in survey.fitted[roll.looked_through..] {
       for fitting in grid.fittings.in_row(cells.row) {
@@ -150,12 +164,30 @@ simd fn Sluices.gather(self, grid: Grid, edit survey: Survey, edit trail: Trail,
 }
 
 simd fn find_pools(grid: Grid, edit survey: Survey, edit trail: Trail, sluices: [Sluice]) {
+  claim if (old survey).is_placed(grid.layout) { survey.is_placed(grid.layout) }
+
   for sluice in sluices {
     sluice.visit_cells(grid.layout, cells => survey.add_pools_in(grid, edit trail, cells))
   }
 }
 
+inline fn depth_at(grid: Grid, place: Place) -> Depth { grid.water_in(place.row).at(place.lane) }
+
+inline fn level_at(grid: Grid, place: Place) -> Int {
+  grid.layout.y_of(place.row) * full_depth + depth_at(grid, place)
+}
+
+// The choice of the two cells isn't proved, so it's checked for each unit.
 simd fn drop_unit(edit grid: Grid, from: Place, to: Place) {
-  _ = grid.scoop(Span { row: from.row, lanes: lane_bit(from.lane) }, 1)
-  _ = grid.pour(Span { row: to.row, lanes: lane_bit(to.lane) }, 1)
+  require depth_at(grid, from) > 0, depth_at(grid, to) < full_depth
+  require has_lane(grid.hollow_in(to.row), to.lane)
+  require level_at(grid, from) - level_at(grid, to) >= 2
+
+  claim has_dropped(old grid, grid)
+
+  unit = Depths { ones: lane_bit(to.lane) }
+  proof rules.row_fills(grid.layout, grid.water, to.row, grid.water[to.row].plus(unit), from.row)
+  taken = grid.add_water(to.row, unit)
+  given = grid.scoop(Span { row: from.row, lanes: lane_bit(from.lane) }, 1)
+  if taken != given { panic("an opening takes what a surface gives") }
 }

@@ -18,6 +18,16 @@ pub proof fn row_sinks(layout: Layout, water: [Depths], row: Int, new: Depths) {
   claim is_no_higher(layout, water, water.with_item_at(row, new))
 }
 
+pub proof fn row_fills(layout: Layout, water: [Depths], row: Int, new: Depths, higher: Int) {
+  require 0 <= row < water.size, 0 <= higher < water.size, water[higher].deepest() > 0
+  require every lane in 0..64 {
+    new.at(lane) <= water[row].at(lane)
+      or floor_of(layout, row) + new.at(lane) <= floor_of(layout, higher) + water[higher].deepest()
+  }
+
+  claim is_no_higher(layout, water, water.with_item_at(row, new))
+}
+
 pub proof fn row_falls(layout: Layout, water: [Depths], row: Int, upper: Depths, lower: Depths) {
   spec below = row - layout.y_stride
 
