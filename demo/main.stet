@@ -1,5 +1,5 @@
 // A canal seen from the side. A gate opens, and a lake runs through a tunnel and climbs the far
-// side. Then a pump lifts the far pond into a tank.
+// side. Then a pump lifts the far pond into a tank, and a sluice slowly refills the pond.
 import blockwater { Cell, World }
 
 const landscape = """
@@ -77,6 +77,18 @@ fn main() {
     edit world,
     "the gate is closed, and the pump has lifted {world.flow(pump).total} units",
   )
+
+  world.set_rate(pump, 0)
+  world.remove(gate)
+  sluice = world.add_sluice(Cell(9, 1, 0).area(), :east, 1)
+  for _ in 0..30 { world.step() }
+  screen.show(
+    edit world,
+    "a sluice has replaced the gate, and let {world.flow(sluice).total} units by in 30 steps",
+  )
+
+  settle(edit world)
+  screen.show(edit world, "the lakes are level again, after {world.flow(sluice).total} units")
 
   work = world.work
   for _ in 0..1000 { world.step() }
