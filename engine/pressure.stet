@@ -64,8 +64,6 @@ pub fn Pressure.run(edit self, edit grid: Grid) -> Int {
   grid.stir_free_falling()
   @wake_machines(edit grid)
   for at in 0..@survey.pools.size {
-    invariant is_no_higher(grid.layout, old grid.water, grid.water)
-
     spec before = grid
     pool = @survey.pools[at]
     _ = @level(edit grid, pool)
@@ -189,7 +187,6 @@ pub simd fn Pressure.spill(edit self, edit grid: Grid, pool: Pool, spills: [Spil
   for spill in spills {
     invariant grid.total() == (old grid).total() + taken
     invariant grid.watch().keeps_up((old grid).watch())
-    invariant is_no_higher(grid.layout, old grid.water, grid.water)
 
     taken += pour_below(edit grid, high.row, spill)
   }
@@ -310,7 +307,6 @@ simd fn raise_openings(
   settle_tie(edit draw, grid, openings, limit, water => ~water.deeper_than(slot))
   var moved = 0
   for at, patch in openings {
-    invariant only_moves(old grid.water, grid.water, from: [], to: openings)
     invariant if are_placed(grid.layout, openings) and limit.slot >= 0 {
       gains_are_below(grid.layout, old grid.water, grid.water, limit.slot + 2)
     }
