@@ -98,7 +98,7 @@ simd fn spill(
   spills = spouts.map(at => Spill(grid, ways.passages.all[at].beyond, ways.passages.all[at].rate))
   if not pressure.spill(edit grid, pressure.survey.pools[pool], spills) { return false }
   for at, spout in spouts {
-    ways.pass_spout(edit grid.gauges, edit pressure.trail.routes, spout, spills[at].units)
+    ways.pass_all(edit grid.gauges, edit pressure.trail.routes, spout, spills[at].units)
   }
 
   true

@@ -27,6 +27,9 @@ pub data Passage {
   is_used: Bool = false,
 }
 
+// How much its faces can pass in a whole step.
+pub inline fn Passage.capacity(self) -> Int { @rate * @beyond.lanes.count_ones() }
+
 pub type Passages {
   pub readonly all: List<Passage> = [],
 

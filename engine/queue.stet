@@ -35,4 +35,7 @@ pub inline fn Queue.first(edit self, renew: fn(Ticket) -> Ticket?) -> Ticket? {
   }
 }
 
+// Empties the queue, and returns its tickets in no special order.
+pub fn Queue.take_all(edit self) -> List<Ticket> { replace(edit @tickets, Heap()).into_list() }
+
 inline fn is_before(a: Ticket, b: Ticket) -> Bool { a < b }

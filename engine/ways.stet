@@ -66,7 +66,7 @@ pub simd fn Ways.new(take passages: Passages, pools: Size) -> Ways {
 
     face = face_of(ways.passages, at) else continue
     ways.channels[channel].faces.add(face)
-    ways.channels[channel].capacity += passage.rate * passage.beyond.lanes.count_ones()
+    ways.channels[channel].capacity += passage.capacity()
   }
 
   ways
@@ -193,6 +193,16 @@ pub simd fn Ways.pass_straight(
 ) {
   if units == 0 { return }
   channel = @channel_between[(from, to)]
+
+  // The order of the faces doesn't matter if they're all going to be spent.
+  if units == @channels[channel].capacity {
+    for face in @channels[channel].faces.take_all() {
+      @pass_all(edit gauges, edit routes, face.item, @passages.all[face.item].capacity())
+    }
+
+    return
+  }
+
   var waiting = units
   while waiting > 0 {
     face = @channels[channel].best_face(@passages) else panic("the faces have enough rate")
@@ -203,17 +213,17 @@ pub simd fn Ways.pass_straight(
   }
 }
 
-// The same, for all that a spout will pass in this step.
-pub fn Ways.pass_spout(
+// The same, for all that one passage will pass in this step.
+pub fn Ways.pass_all(
   edit self,
   edit gauges: Gauges,
   edit routes: Routes,
-  spout: Int,
+  passage: Int,
   units: Int,
 ) {
   if units == 0 { return }
-  @passages.spend_all(spout)
-  record(edit gauges, edit routes, @passages.all[spout], units)
+  @passages.spend_all(passage)
+  record(edit gauges, edit routes, @passages.all[passage], units)
 }
 
 inline fn record(edit gauges: Gauges, edit routes: Routes, passage: Passage, units: Int) {
