@@ -19,14 +19,15 @@ fn Trial.add_sluice(edit self, area: Area, side: Side) {
 // or else it has a sluice or a gate on each face.
 fn Trial.add_dam(edit self) {
   (side, cell) = (Side.all[@rng.below(6)], @any_cell())
-  [low, high] = arrays.map([@model.area.low, @model.area.high], corner => match side {
+  corners = [@model.area.low, @model.area.high].map(corner => match side {
     :east | :west => Cell { ..corner, x: cell.x }
     :up | :down => Cell { ..corner, y: cell.y }
     :south | :north => Cell { ..corner, z: cell.z }
   })
 
-  var cells = cells_of(Area(low, high))
-  if cells.size > 30 or @rng.below(2) == 0 { return @add_sluice(Area(low, high), side) }
+  cut = Area(corners[0], corners[1])
+  var cells = cells_of(cut)
+  if cells.size > 30 or @rng.below(2) == 0 { return @add_sluice(cut, side) }
   @rng.shuffle(edit cells)
   for part in cells {
     if @rng.below(3) == 0 {

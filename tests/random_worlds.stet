@@ -1,7 +1,6 @@
 // Runs the package beside the plain version, in small worlds that are edited at random.
 part random_sluices
 
-import arrays
 import random { Rng }
 
 import /blockwater { Area, Cell, Device, Side, World }
