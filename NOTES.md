@@ -1,6 +1,7 @@
 # Notes
 
 ## Open questions about the spec
+- **May sluices that pass thousands of units in a step cost more than two pressure passes?** Here they can. The rule picks each unit's surface, opening and way in turn, while a pass takes 64 cells at once. Two pools by themselves, and a pool that only pours into the air, are done in one go, and stay near the limit. Other builds pay for each unit, as README.md says under Speed. Keeping to the limit in all of them would probably need a rule that doesn't go unit by unit.
 - **Does an opening that two pools share count for a sluice between them?** Here it doesn't, since it's one of the giving pool's own. Nor does a dry cell beyond a sluice, if the pool is also beside it by an open face. Spreading and pressure fill those.
 
 ## What must always hold
@@ -26,7 +27,7 @@ Falling, spreading, pressure and pumps treat a sluice's faces as shut, so pools 
 - The unit spends one of the rate of each face that it crosses, in either direction, and no way may use a spent face. Unused rate isn't saved.
 - It takes the way with the fewest faces. Ties are settled face by face from the start: the older sluice wins, and then the lot of the cell beyond.
 - Gates and meters along the way count that water as they count pressure's.
-- A sluice that passed nothing in a step may wait, but never in a step that follows a pressure pass. Adding it, setting its rate or disturbing a cell at one of its faces ends the wait sooner. So does sharing a pool with a sluice that isn't waiting or at rate 0.
+- A sluice that passed nothing in a step may wait, but never in a step that follows a pressure pass. Adding it, setting its rate or disturbing a cell at one of its faces ends the wait sooner. So does sharing a pool with a sluice that's running.
 
 ## Ties
 Pressure moves one unit at a time from a pool's highest surface to its lowest opening, for as long as those are at least two units apart. Ties are settled by drawing lots, which depend only on where a cell is and on the step's number, and favor no direction.

@@ -85,8 +85,8 @@ pub type World {
   pub readonly added: Int = 0,
   pub readonly removed: Int = 0,
 
-  // How many rows of 64 cells and machines all the steps so far have visited, as a measure of their
-  // cost.
+  // How many rows of 64 cells, machines and sluices all the steps so far have visited, as a measure
+  // of their cost.
   pub readonly work: Int = 0,
 }
   claim @grid.is_walled(), @pressure.is_clear()

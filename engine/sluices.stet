@@ -91,7 +91,7 @@ simd fn move_water(edit grid: Grid, edit pressure: Pressure, sluices: [Sluice]) 
 
   exchange.visit_crossed(device => { grid.sleepers.sluices.add(device) })
 
-  // The reference has to have the same order, and it takes no pools in pairs.
+  // The reference has to have the same order, and it moves nothing in bulk.
   grid.sort_stirred_from(already_stirred)
 }
 
