@@ -1,8 +1,7 @@
 # Notes
 
 ## Open questions about the spec
-- **May sluices that pass thousands of units in a step cost more than two pressure passes?** Here they can. The rule picks each unit's surface, opening and way in turn, while a pass takes 64 cells at once. Two pools by themselves, and a pool that only pours into the air, are done in one go, and stay near the limit. Other builds pay for each unit, as README.md says under Speed. Keeping to the limit in all of them would probably need a rule that doesn't go unit by unit.
-- **Does an opening that two pools share count for a sluice between them?** Here it doesn't, since it's one of the giving pool's own. Nor does a dry cell beyond a sluice, if the pool is also beside it by an open face. Spreading and pressure fill those.
+- **Should a wide drain take through a closed gate, a sluice or a pump?** Here it doesn't, though its ticket only says that blocks and places outside the world give nothing. Taking through a closed gate would break rule 2, and through a sluice rule 9, and nothing runs through a pump unless it's pumped. To keep rule 6, a meter or an open gate counts what the drain takes through it.
 
 ## What must always hold
 1. No water appears or vanishes. The total changes only by what sources add and drains remove. Pouring counts as a source, and scooping as a drain.
@@ -16,6 +15,11 @@
 9. No face of a sluice passes more than its rate in a step, or anything backward if it's one-way, and the reading is exactly what crossed.
 10. A sluice only moves water downhill, and loses none.
 11. Pools joined by sluices level out as far as those allow, then cost nothing, and wake when any of them is disturbed. A world isn't settled while a sluice could pass water.
+12. A wide drain never takes more than its rate in a step, and its reading is exactly what it took.
+13. A wide drain that has run dry costs nothing, and starts again at its next turn once there's water for it to take.
+
+## What a wide drain takes
+In its turn, a wide drain first takes from its own cell. If that gives less than its rate, it takes the rest from the four cells beside it in the same layer, through open faces. It takes one unit at a time from the deepest of them, until it has its rate or they're dry. Equally deep cells draw lots, and the winner gives the unit. Blocks and places outside the world give nothing, and while its own cell is a block, it takes nothing at all. Its rate is for all five cells together, and all that it takes counts as removed.
 
 ## Where a pump's water goes
 A pump draws only from its own cell, and fills its outlet first. What's left goes to the openings that the outlet's pool then has, and it looks for those only once in its turn. An opening's distance is the fewest open faces crossed from the outlet, through that pool, and all six directions count alike. Each unit goes to the nearest opening that still has room. Of equally near ones, it goes to the one whose water stands lowest, and then by lot. What doesn't fit stays in the pump's cell, and if nothing fits, the pump stalls.
@@ -23,11 +27,12 @@ A pump draws only from its own cell, and fills its outlet first. What's left goe
 ## Where a sluice's water goes
 Falling, spreading, pressure and pumps treat a sluice's faces as shut, so pools end there. Sluices act together. Pools, surfaces, openings and ways are found first, as the water then stands, with no cell counted as in free fall.
 - A way starts in a pool, and crosses a sluice's face from one of that pool's cells: sideways, down, or up out of a full cell. A one-way sluice is only crossed out of its area. If the cell beyond is in a pool, the way reaches all that pool's openings, and may go on through further sluices. Otherwise it reaches just that cell, as an opening, unless it's a block.
-- One unit at a time leaves the highest surface that still has water and has a way to an opening, with room, at least two units lower. It goes to the lowest such opening. Its own pool's openings don't count. Equal surfaces and equal openings draw lots. This goes on until no unit can move.
+- One unit at a time leaves the highest surface that still has water and has a way to an opening, with room, at least two units lower. It goes to the lowest such opening. Its own pool's openings don't count, even one that another pool shares, or a dry cell beyond a sluice that the pool is also beside by an open face. Spreading and pressure fill those. Equal surfaces and equal openings draw lots. This goes on until no unit can move.
 - The unit spends one of the rate of each face that it crosses, in either direction, and no way may use a spent face. Unused rate isn't saved.
 - It takes the way with the fewest faces. Ties are settled face by face from the start: the older sluice wins, and then the lot of the cell beyond.
 - Gates and meters along the way count that water as they count pressure's.
 - A sluice that passed nothing in a step may wait, but never in a step that follows a pressure pass. Adding it, setting its rate or disturbing a cell at one of its faces ends the wait sooner. So does sharing a pool with a sluice that's running.
+- Builds that move their water unit by unit may cost more than two pressure passes a step, as long as README.md's times say which those are.
 
 ## Ties
 Pressure moves one unit at a time from a pool's highest surface to its lowest opening, for as long as those are at least two units apart. Ties are settled by drawing lots, which depend only on where a cell is and on the step's number, and favor no direction.
