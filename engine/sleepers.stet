@@ -4,12 +4,17 @@ import ./layout { Span }
 import ./row_map { RowMap }
 import ./slots { Handle }
 
-data Sleeper { device: Handle, lanes: u64, is_sluice: Bool }
+pub type Kind = machine | wide_drain | sluice
 
-// Each machine is either awake, or asleep on one cell. A sluice is listed on the cells at all its
-// faces, whether it's awake or not.
+data Sleeper { device: Handle, lanes: u64, kind: Kind }
+
+// Each machine is either awake, or asleep on one cell, or on several if it's a wide drain. A sluice
+// is listed on the cells at all its faces, whether it's awake or not.
 pub type Sleepers {
   by_row: RowMap<List<Sleeper>>,
+
+  // The cells of each wide drain that's asleep.
+  wide_drains: Map<Handle, List<Span>> = Map(),
 
   // Those that will have a turn in the next step.
   awake: List<Handle> = [],
@@ -35,9 +40,15 @@ pub inline fn Sleepers.rows_in(self, tile: Int) -> u64 { @by_row.rows_in(tile) }
 
 pub fn Sleepers.add_awake(edit self, device: Handle) { @awake.push(device) }
 
-pub fn Sleepers.add_asleep(edit self, device: Handle, cells: Span, is_sluice: Bool = false) {
+pub fn Sleepers.add_asleep(edit self, device: Handle, cells: Span, kind: Kind = :machine) {
   @by_row.add_if_new(cells.row, [])
-  @by_row.at(cells.row).push(Sleeper { device, lanes: cells.lanes, is_sluice })
+  @by_row.at(cells.row).push(Sleeper { device, lanes: cells.lanes, kind })
+}
+
+// Rests a wide drain until any one of these cells is disturbed.
+pub fn Sleepers.add_wide_drain(edit self, device: Handle, take cells: List<Span>) {
+  for cell in cells { @add_asleep(device, cell, :wide_drain) }
+  @wide_drains[device] = cells
 }
 
 pub fn Sleepers.remove_from_row(edit self, device: Handle, row: Int) {
@@ -53,20 +64,46 @@ pub inline fn Sleepers.wake(edit self, cells: Span) {
 
 fn Sleepers.wake_in_row(edit self, cells: Span) {
   edit sleepers = @by_row.at(cells.row)
+  var has_wide_drain = false
   for sleeper in sleepers {
     if (sleeper.lanes & cells.lanes) == 0 { continue }
     device = sleeper.device
-    if sleeper.is_sluice {
-      @sluices.add(device)
-    } else if @running is some(running) and is_older(running, device) {
-      @woken.push(device, is_older)
-    } else {
-      @awake.push(device)
+    match sleeper.kind {
+      :machine => line_up(device, @running, edit @woken, edit @awake)
+      :wide_drain => has_wide_drain = true
+      :sluice => { @sluices.add(device) }
     }
   }
 
-  sleepers.retain(sleeper => sleeper.is_sluice or (sleeper.lanes & cells.lanes) == 0)
+  sleepers.retain(sleeper => sleeper.kind is not :machine or (sleeper.lanes & cells.lanes) == 0)
   if sleepers.is_empty() { @by_row.remove(cells.row) }
+  if has_wide_drain { @wake_wide_drains(cells) }
+}
+
+// Wakes just the wide drains on these cells. Each leaves all its other cells too, or one of those
+// could give it a second turn.
+pub fn Sleepers.wake_wide_drains(edit self, cells: Span) {
+  if not @has_row(cells.row) { return }
+  found = @by_row.at(cells.row)
+    .filter(sleeper => sleeper.kind is :wide_drain and (sleeper.lanes & cells.lanes) != 0)
+  for Sleeper { device, .. } in found {
+    awaited = @wide_drains.swap_remove(device) else continue
+    for cell in awaited { @remove_from_row(device, cell.row) }
+    line_up(device, @running, edit @woken, edit @awake)
+  }
+}
+
+inline fn line_up(
+  device: Handle,
+  running: Handle?,
+  edit this_step: Heap<Handle>,
+  edit next_step: List<Handle>,
+) {
+  if running is some(other) and is_older(other, device) {
+    this_step.push(device, is_older)
+  } else {
+    next_step.push(device)
+  }
 }
 
 // Gives each machine that's awake a turn in this step.

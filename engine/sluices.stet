@@ -34,10 +34,7 @@ pub fn Sluices.new() -> Sluices { Sluices {} }
 pub fn Sluices.add(edit self, edit grid: Grid, sluice: Sluice) {
   @by_slot[sluice.device.slot] = sluice
   grid.sleepers.sluices.add(sluice.device)
-  sluice.visit_cells(
-    grid.layout,
-    cells => grid.sleepers.add_asleep(sluice.device, cells, is_sluice: true),
-  )
+  sluice.visit_cells(grid.layout, cells => grid.sleepers.add_asleep(sluice.device, cells, :sluice))
 }
 
 pub fn Sluices.set_rate(edit self, edit grid: Grid, device: Handle, rate: Depth) {
