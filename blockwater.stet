@@ -226,9 +226,12 @@ pub fn World.add_source(edit self, cell: Cell, rate: Rate) -> Device fails Probl
   @add_in_cell(Machine { job: :source, cell, rate })
 }
 
-// Adds a drain, which takes water from a cell at each step.
-pub fn World.add_drain(edit self, cell: Cell, rate: Rate) -> Device fails Problem {
-  @add_in_cell(Machine { job: :drain, cell, rate })
+// Adds a drain, which takes water from a cell at each step. A wide one makes up the rest of its
+// rate from the four cells beside it, deepest first, but not through a closed gate, a sluice or a
+// pump.
+pub fn World.add_drain(edit self, cell: Cell, rate: Rate, is_wide: Bool = false) -> Device
+    fails Problem {
+  @add_in_cell(Machine { job: if is_wide { :wide_drain } else { :drain }, cell, rate })
 }
 
 pub fn World.set_rate(edit self, device: Device, rate: Rate) fails Problem {
@@ -277,7 +280,7 @@ pub fn World.step(edit self) {
 
   // Only a source adds water, and only a drain removes any.
   claim @machines.has_job(:source) or @added == old @added
-  claim @machines.has_job(:drain) or @removed == old @removed
+  claim @machines.has_job(:drain) or @machines.has_job(:wide_drain) or @removed == old @removed
 
   // Without a pump or a source, the highest water never rises.
   claim if @machines.are_all_drains() { is_no_higher(@grid.layout, old @grid.water, @grid.water) }

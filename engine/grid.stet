@@ -316,8 +316,13 @@ pub fn Grid.unfit(edit self, device: Int, area: Area, side: Side) {
 fn Grid.refit(edit self, index: Int, device: Int, fitting: Fitting?) {
   claim @watch().keeps_up((old self).watch())
 
-  before = @open_faces(index)
+  (before, was_shut) = (@open_faces(index), @fittings.shut(index))
   if fitting is some(new) { @fittings.put(index, new) } else { @fittings.remove(index, device) }
+
+  // A wide drain doesn't hear from the cell beyond a shut face, so it's woken even if both are dry.
+  unshut = was_shut.without(@fittings.shut(index))
+  @sleepers.wake_wide_drains(Span { row: index, lanes: unshut.any() })
+
   @shapes.note_change(index)
   after = @open_faces(index)
   changed = before.differs_from(after)

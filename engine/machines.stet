@@ -5,8 +5,11 @@ import ./layout { Cell, Side, Span }
 import ./pressure { Pressure }
 import ./rules { is_no_higher }
 import ./slots { Handle }
+import ./wide_drains
 
-pub type Job = source | drain | pump(Side)
+pub type Job = source | drain | wide_drain | pump(Side)
+
+spec fn Job.is_drain(self) -> Bool { self is :drain | :wide_drain }
 
 pub data Machine { job: Job, cell: Cell, rate: Depth }
 
@@ -46,7 +49,7 @@ fn wake(edit grid: Grid, machine: Machine) {
 
 pub spec fn Machines.are_all_drains(self) -> Bool {
   every slot in @by_slot {
-    if slot is some(installed) { installed.machine.job is :drain } else { true }
+    if slot is some(installed) { installed.machine.job.is_drain() } else { true }
   }
 }
 
@@ -56,7 +59,8 @@ pub spec fn Machines.has_job(self, job: Job) -> Bool {
 
 pub fn Machines.run(self, edit grid: Grid, edit pressure: Pressure) -> Outcome {
   claim grid.total() == (old grid).total() + result.added - result.removed
-  claim @has_job(:source) or result.added == 0, @has_job(:drain) or result.removed == 0
+  claim @has_job(:source) or result.added == 0
+  claim @has_job(:drain) or @has_job(:wide_drain) or result.removed == 0
   claim grid.watch().keeps_up((old grid).watch())
   claim if @are_all_drains() { is_no_higher(grid.layout, old grid.water, grid.water) }
 
@@ -69,7 +73,7 @@ pub fn Machines.run(self, edit grid: Grid, edit pressure: Pressure) -> Outcome {
     outcome.work += 1
     moved = run_machine(edit grid, edit pressure, device.slot, machine, edit outcome)
     if moved == 0 {
-      grid.sleepers.add_asleep(device, awaited_cell(grid, machine))
+      put_to_sleep(edit grid, device, machine)
     } else {
       grid.gauges.record(device.slot, moved)
       grid.sleepers.add_awake(device)
@@ -89,15 +93,15 @@ fn run_machine(
 ) -> Int {
   // Only a source adds water, and only a drain removes any.
   claim outcome.added == old outcome.added + if machine.job is :source { result } else { 0 }
-  claim outcome.removed == old outcome.removed + if machine.job is :drain { result } else { 0 }
+  claim outcome.removed == old outcome.removed + if machine.job.is_drain() { result } else { 0 }
   claim grid.total() - (old grid).total() == match machine.job {
     :source => result
-    :drain => -result
+    :drain | :wide_drain => -result
     :pump(_) => 0
   }
 
   claim grid.watch().keeps_up((old grid).watch())
-  claim if machine.job is :drain { is_no_higher(grid.layout, old grid.water, grid.water) }
+  claim if machine.job.is_drain() { is_no_higher(grid.layout, old grid.water, grid.water) }
 
   cell = grid.layout.span_of(machine.cell)
   match machine.job {
@@ -110,6 +114,11 @@ fn run_machine(
       scooped = grid.scoop(cell, machine.rate)
       outcome.removed += scooped
       scooped
+    }
+    :wide_drain => {
+      taken = wide_drains.run(edit grid, machine.cell, machine.rate)
+      outcome.removed += taken
+      taken
     }
     :pump(side) => {
       outlet = grid.layout.span_of(machine.cell.toward(side))
@@ -124,6 +133,15 @@ fn run_machine(
       if grid.scoop(cell, moved) != moved { panic("a pump delivers no more than its intake has") }
       moved
     }
+  }
+}
+
+fn put_to_sleep(edit grid: Grid, device: Handle, machine: Machine) {
+  if machine.job is :wide_drain {
+    cells = wide_drains.awaited_cells(grid, machine.cell, machine.rate)
+    grid.sleepers.add_wide_drain(device, cells)
+  } else {
+    grid.sleepers.add_asleep(device, awaited_cell(grid, machine))
   }
 }
 
