@@ -42,7 +42,7 @@ pub data Model {
   // The faces that devices have shut, from both of their cells.
   shut: Set<(Cell, Cell)> = Set(),
 
-  // How much went from one cell to another in this step, by falling and spreading.
+  // How much went from one cell to another in this step, by falling, spreading and wide drains.
   moved: Map<(Cell, Cell), Int> = Map(),
 }
 
@@ -185,6 +185,24 @@ pub fn Model.push(edit self, outlet: Cell, units: Int) -> Int {
   }
 
   units
+}
+
+// The cell that a wide drain would take its next unit from.
+pub fn Model.next_to_drain(self, drain: Cell) -> Cell? {
+  if @depth(drain) > 0 { return drain }
+  beside = [(1, 0), (-1, 0), (0, 1), (0, -1)].map(((x, z)) => offset(drain, x, 0, z))
+  @highest(beside.filter(cell => @is_open(drain, cell) and @depth(cell) > 0))
+}
+
+// Gives a wide drain its turn, and returns how much it took.
+pub fn Model.drain_widely(edit self, drain: Cell, rate: Int) -> Int {
+  for taken in 0..rate {
+    from = @next_to_drain(drain) else return taken
+    if from != drain { @move(from, drain, 1) }
+    @add(drain, -1)
+  }
+
+  rate
 }
 
 // One pressure pass, over the pools that were found before it.

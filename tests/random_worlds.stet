@@ -1,5 +1,5 @@
 // Runs the package beside the plain version, in small worlds that are edited at random.
-part random_sluices
+part random_drains, random_sluices
 
 import random { Rng }
 
@@ -15,7 +15,7 @@ fn check(holds: Bool, rule: Str) {
 data Sheet { device: Device, is_gate: Bool, faces: List<(Cell, Cell)> }
 
 // A pump has its outlet.
-type Job = source | drain | pump(Cell)
+type Job = source | drain | wide_drain | pump(Cell)
 
 // A pump `is_stalled` from when it finds no room until a pressure pass has found some.
 data Machine { device: Device, cell: Cell, job: Job, rate: Int, is_stalled: Bool = false }
@@ -307,6 +307,7 @@ fn Trial.run_machine(edit self, at: Int) -> Int {
   gain = match machine.job {
     :source => min(machine.rate, @model.room(machine.cell))
     :drain => -wanted
+    :wide_drain => return @model.drain_widely(machine.cell, machine.rate)
     :pump(outlet) => -@deliver(at, outlet, wanted)
   }
 
@@ -370,9 +371,9 @@ fn Trial.restart_pumps(edit self, pool: PlainPool) {
 
 fn Trial.settle(edit self) {
   // A source and a drain can keep water moving forever, so one kind is switched off.
-  stopped: Job = if @rng.below(3) > 0 { :source } else { :drain }
+  stopped: List<Job> = if @rng.below(3) > 0 { [:source] } else { [:drain, :wide_drain] }
   for at in 0..@machines.size {
-    if @machines[at].job == stopped { @set_rate(at, 0) }
+    if stopped.has(@machines[at].job) { @set_rate(at, 0) }
   }
 
   // A slow source or drain may take a step for each unit that the cave can hold.
@@ -411,6 +412,7 @@ fn Trial.check_settled(self) {
     is_stuck = match machine.job {
       :source => @model.room(machine.cell) == 0
       :drain => @model.depth(machine.cell) == 0
+      :wide_drain => @model.next_to_drain(machine.cell) is none
       :pump(outlet) => @model.depth(machine.cell) == 0
         or @model.is_solid(outlet)
         or @model.pool_at(outlet).openings.is_empty()
@@ -472,11 +474,12 @@ pub fn check_box_readings(seed: Int, caves: [Cave]) {
 }
 
 // Takes a step, in which each space that blocks and devices enclose has to gain just what those
-// devices read.
+// devices read, less what the wide drains in it read.
 fn Trial.step_and_check_spaces(edit self) {
   before = copy @model
   @step()
-  check(@model.depths.sum() == before.depths.sum(), "pumps keep the total")
+  drained = @drained_in(cells_of(@model.area))
+  check(@model.depths.sum() == before.depths.sum() - drained, "pumps keep the total")
 
   // A device's reading covers all its faces, so it can't say which of several spaces they fed.
   var walled = copy @model
@@ -491,10 +494,17 @@ fn Trial.step_and_check_spaces(edit self) {
     })
 
     check(
-      space.sum(cell => @model.depth(cell) - before.depth(cell)) == inflow,
+      space.sum(cell => @model.depth(cell) - before.depth(cell)) == inflow - @drained_in(space),
       "a space gains what its devices read",
     )
   }
+}
+
+// What the wide drains that stand in these cells read in the last step.
+fn Trial.drained_in(self, cells: [Cell]) -> Int {
+  @machines
+    .filter(machine => machine.job is :wide_drain and cells.has(machine.cell))
+    .sum(drain => @world.flow(drain.device).last_step)
 }
 
 pub fn check_pumps(seed: Int, caves: [Cave]) {

@@ -25,3 +25,11 @@ test "sluices move water as the plain version says, and wait only when they may"
 test "the readings around a space add up when sluices feed it" (seed: Int) {
   expect check_sluice_readings(seed, short_caves) succeeds
 }
+
+test "wide drains take what the plain version says, at every turn" (seed: Int) {
+  expect check_wide_drains(seed, short_caves) succeeds
+}
+
+test "the readings around a space add up when wide drains take from it" (seed: Int) {
+  expect check_wide_drain_readings(seed, short_caves) succeeds
+}
