@@ -16,7 +16,15 @@ pub Mismatch is Shown {
 }
 
 // A sluice has its rate, and whether it's one-way.
-type Kind = gate | open_gate | meter | sluice(Int, Bool) | pump(Int) | source(Int) | drain(Int)
+type Kind =
+  | gate
+  | open_gate
+  | meter
+  | sluice(Int, Bool)
+  | pump(Int)
+  | source(Int)
+  | drain(Int)
+  | wide_drain(Int)
 
 // `near` is where it is, since edits there are the likeliest to matter.
 data Pair { kind: Kind, fast: Device, plain: reference.Device, bare: Device?, near: Cell }
@@ -33,11 +41,21 @@ type Twins {
 }
 
 // Plays a world for this many steps. Its width and length are at most `limit`.
-pub fn play(seed: Int, limit: Int, steps: Int, has_sluices: Bool = false) {
+pub fn play(
+  seed: Int,
+  limit: Int,
+  steps: Int,
+  has_sluices: Bool = false,
+  has_wide_drains: Bool = false,
+) {
   var twins = Twins(seed, limit)
   twins.shape_land()
   if has_sluices {
     for _ in 0..=twins.rng.below(4) { twins.add_sluices() }
+  }
+
+  if has_wide_drains {
+    for _ in 0..=twins.rng.below(8) { twins.add_wide_drain() }
   }
 
   calm = 1 + twins.rng.below(12)
@@ -45,6 +63,7 @@ pub fn play(seed: Int, limit: Int, steps: Int, has_sluices: Bool = false) {
     if twins.rng.below(calm) == 0 {
       for _ in 0..=twins.rng.below(3) { twins.edit_at_random() }
       if has_sluices and twins.rng.below(12) == 0 { twins.add_sluices() }
+      if has_wide_drains and twins.rng.below(6) == 0 { twins.add_wide_drain() }
     }
 
     twins.step()
@@ -204,6 +223,16 @@ fn Twins.add_sluice(edit self, area: Area, side: Side) {
   @add(:sluice(@rng.below(8), @rng.below(4) == 0), area, side)
 }
 
+// Adds a wide drain, with devices on some of its faces.
+fn Twins.add_wide_drain(edit self) {
+  area = @any_cell().area()
+  @add(:wide_drain(@rng.below(8)), area, :down)
+  for _ in 0..@rng.below(5) {
+    kind = [Kind.gate, :open_gate, :meter, :pump(@rng.below(8))][@rng.below(4)]
+    @add(kind, area, Side.all[@rng.below(6)])
+  }
+}
+
 fn Twins.add(edit self, kind: Kind, area: Area, side: Side) {
   var fast: Device? = none, plain: reference.Device? = none
   fast_problem = problem_of(() => { fast = add_to(edit @fast, kind, area, side) })
@@ -215,6 +244,7 @@ fn Twins.add(edit self, kind: Kind, area: Area, side: Side) {
       :pump(rate) => @plain.add_pump(area.low, side, rate)
       :source(rate) => @plain.add_source(area.low, rate)
       :drain(rate) => @plain.add_drain(area.low, rate)
+      :wide_drain(rate) => @plain.add_drain(area.low, rate, is_wide: true)
     }
   })
 
@@ -238,6 +268,7 @@ fn add_to(edit world: World, kind: Kind, area: Area, side: Side) -> Device {
     :pump(rate) => world.add_pump(area.low, side, rate)
     :source(rate) => world.add_source(area.low, rate)
     :drain(rate) => world.add_drain(area.low, rate)
+    :wide_drain(rate) => world.add_drain(area.low, rate, is_wide: true)
   }
 }
 

@@ -5,3 +5,7 @@ test "the package gives the reference's answers" (seed: Int) {
 test "the package gives the reference's answers in worlds with sluices" (seed: Int) {
   expect play(seed, limit: 31, steps: 20, has_sluices: true) succeeds
 }
+
+test "the package gives the reference's answers in worlds with wide drains" (seed: Int) {
+  expect play(seed, limit: 31, steps: 20, has_wide_drains: true) succeeds
+}

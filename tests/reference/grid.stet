@@ -6,7 +6,7 @@ import ./fittings { Fitting, Fittings }
 import ./gauges { Gauges }
 import ./layout { Faces, Layout, Span, lane_of }
 import ./row_set { RowSet }
-import ./sleepers { Sleepers }
+import ./sleepers { Kind, Sleepers }
 
 pub data Row {
   water: Depths = Depths {},
@@ -139,6 +139,7 @@ pub fn Grid.fit(edit self, device: Int, area: Area, side: Side, is_shut: Bool) {
     (area.beyond(side), side.opposite(), -1),
   ] {
     for span in @layout.spans(cells) {
+      if not is_shut { @wake_drains_at(span.row, device) }
       @fittings.put(span.row, Fitting { device, side: facing, lanes: span.lanes, sign, is_shut })
       @rows[span.row].has_fittings = true
       @refit(span.row)
@@ -149,9 +150,19 @@ pub fn Grid.fit(edit self, device: Int, area: Area, side: Side, is_shut: Bool) {
 pub fn Grid.unfit(edit self, device: Int, area: Area, side: Side) {
   for cells in [area.edge(side), area.beyond(side)] {
     for span in @layout.spans(cells) {
+      @wake_drains_at(span.row, device)
       @fittings.remove(span.row, device)
       @rows[span.row].has_fittings = not @fittings.in_row(span.row).is_empty()
       @refit(span.row)
+    }
+  }
+}
+
+// Wakes a row's wide drains that have a face shut by this device.
+fn Grid.wake_drains_at(edit self, row: Int, device: Int) {
+  for fitting in @fittings.in_row(row) {
+    if fitting.device == device and fitting.is_shut {
+      @sleepers.wake_wide_drains(Span { row, lanes: fitting.lanes })
     }
   }
 }
@@ -235,8 +246,8 @@ inline fn Grid.disturb(edit self, index: Int, lanes: u64) {
 }
 
 // Rests a machine until this cell is disturbed.
-pub fn Grid.put_to_sleep(edit self, device: Int, cell: Span, is_sluice: Bool = false) {
-  @sleepers.add_asleep(device, cell, is_sluice)
+pub fn Grid.put_to_sleep(edit self, device: Int, cell: Span, kind: Kind = :machine) {
+  @sleepers.add_asleep(device, cell, kind)
   @rows[cell.row].has_sleepers = true
 }
 

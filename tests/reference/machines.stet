@@ -1,11 +1,13 @@
 // Devices that move water at each step. One that can't move any sleeps until that may have changed.
 import blockwater { Cell, Side }
-import /engine/depths { Depth }
+import /engine/depths { Depth, Depths }
 import ./grid { Grid }
 import ./layout { Span }
-import ./pressure { Pressure }
+import ./pressure { Pressure, rank_of }
 
-pub type Job = source | drain | pump(Side)
+const level_sides = [Side.east, :west, :north, :south]
+
+pub type Job = source | drain | wide_drain | pump(Side)
 
 pub data Machine { job: Job, cell: Cell, rate: Depth }
 
@@ -46,7 +48,9 @@ pub fn Machines.run(self, edit grid: Grid, edit pressure: Pressure) -> Outcome {
     machine = @by_device.get(device) else continue
     outcome.work += 1
     moved = run_machine(edit grid, edit pressure, machine, edit outcome)
-    if moved == 0 {
+    if moved == 0 and machine.job is :wide_drain {
+      for cell in watched_cells(grid, machine) { grid.put_to_sleep(device, cell, :wide_drain) }
+    } else if moved == 0 {
       grid.put_to_sleep(device, awaited_cell(grid, machine))
     } else {
       grid.gauges.record(device, moved)
@@ -76,6 +80,12 @@ fn run_machine(
       outcome.removed += scooped
       scooped
     }
+    :wide_drain => {
+      var scooped = grid.scoop(cell, machine.rate)
+      for _ in 0..machine.rate - scooped { scooped += scoop_beside(edit grid, machine.cell) }
+      outcome.removed += scooped
+      scooped
+    }
     :pump(side) => {
       outlet = grid.layout.span_of(machine.cell.toward(side))
       wanted = min(machine.rate, grid.depth_at(machine.cell))
@@ -89,6 +99,29 @@ fn run_machine(
       grid.scoop(cell, moved)
     }
   }
+}
+
+// Takes a unit from the deepest cell that's open to a wide drain, and returns 0 if they're all dry.
+fn scoop_beside(edit grid: Grid, drain: Cell) -> Int {
+  Span { row, lanes } = grid.layout.span_of(drain)
+  open = level_sides.filter(side => (grid.open_faces(row).on(side) & lanes) != 0)
+  by_lot = open.sorted_by(side => rank_of(grid, drain.toward(side)))
+  deepest = by_lot.min_by(side => -grid.depth_at(drain.toward(side))) else return 0
+  from = grid.layout.span_of(drain.toward(deepest))
+  units = grid.scoop(from, 1)
+  grid.record(from.row, deepest.opposite(), Depths.filled(from.lanes, units))
+  units
+}
+
+// The cells whose disturbance wakes an idle wide drain.
+fn watched_cells(grid: Grid, drain: Machine) -> List<Span> {
+  Span { row, lanes } = grid.layout.span_of(drain.cell)
+  can_take = drain.rate > 0 and (grid.hollow[row] & lanes) != 0
+  beside = level_sides
+    .filter(side => can_take and (grid.fittings.unshut(row).on(side) & lanes) != 0)
+    .map(side => drain.cell.toward(side))
+    .filter(cell => grid.layout.has(cell))
+  (beside + [drain.cell]).map(cell => grid.layout.span_of(cell))
 }
 
 // The cell that has to be disturbed before an idle machine can move water again. The pressure pass

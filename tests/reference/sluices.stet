@@ -24,7 +24,7 @@ pub fn Sluices.new() -> Sluices { Sluices {} }
 pub fn Sluices.add(edit self, edit grid: Grid, device: Int, sluice: Sluice) {
   @by_device[device] = sluice
   grid.sleepers.sluices.add(device)
-  for span in sluice.spans(grid) { grid.put_to_sleep(device, span, is_sluice: true) }
+  for span in sluice.spans(grid) { grid.put_to_sleep(device, span, :sluice) }
 }
 
 pub fn Sluices.set_rate(edit self, edit grid: Grid, device: Int, rate: Depth) {

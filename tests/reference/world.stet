@@ -110,8 +110,9 @@ pub fn World.add_source(edit self, cell: Cell, rate: Rate) -> Device fails Probl
   @add_in_cell(Machine { job: :source, cell, rate })
 }
 
-pub fn World.add_drain(edit self, cell: Cell, rate: Rate) -> Device fails Problem {
-  @add_in_cell(Machine { job: :drain, cell, rate })
+pub fn World.add_drain(edit self, cell: Cell, rate: Rate, is_wide: Bool = false) -> Device
+    fails Problem {
+  @add_in_cell(Machine { job: if is_wide { :wide_drain } else { :drain }, cell, rate })
 }
 
 pub fn World.set_rate(edit self, device: Device, rate: Rate) fails Problem {
