@@ -52,8 +52,12 @@ pub fn Sleepers.add_wide_drain(edit self, device: Handle, take cells: List<Span>
 }
 
 pub fn Sleepers.remove_from_row(edit self, device: Handle, row: Int) {
+  @remove_where(row, other => other == device)
+}
+
+fn Sleepers.remove_where(edit self, row: Int, is_leaving: fn(Handle) -> Bool) {
   if not @has_row(row) { return }
-  @by_row.at(row).retain(sleeper => sleeper.device != device)
+  @by_row.at(row).retain(sleeper => not is_leaving(sleeper.device))
   if @by_row.at(row).is_empty() { @by_row.remove(row) }
 }
 
@@ -84,13 +88,17 @@ fn Sleepers.wake_in_row(edit self, cells: Span) {
 // could give it a second turn.
 pub fn Sleepers.wake_wide_drains(edit self, cells: Span) {
   if not @has_row(cells.row) { return }
-  found = @by_row.at(cells.row)
-    .filter(sleeper => sleeper.kind is :wide_drain and (sleeper.lanes & cells.lanes) != 0)
-  for Sleeper { device, .. } in found {
+  var drains = Set<Handle>(), rows = List<Int>()
+  for Sleeper { device, lanes, kind } in @by_row.at(cells.row) {
+    if kind is not :wide_drain or (lanes & cells.lanes) == 0 { continue }
     awaited = @wide_drains.swap_remove(device) else continue
-    for cell in awaited { @remove_from_row(device, cell.row) }
+    for cell in awaited { rows.push_unique(cell.row) }
+    drains.add(device)
     line_up(device, @running, edit @woken, edit @awake)
   }
+
+  // They leave together, so that a crowded row is only gone through once.
+  for row in rows { @remove_where(row, device => drains.has(device)) }
 }
 
 inline fn line_up(
