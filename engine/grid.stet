@@ -482,10 +482,16 @@ pub fn Grid.scoop(edit self, span: Span, units: Depth) -> Int {
   claim @total() == (old self).total() - result
   claim @watch().keeps_up((old self).watch())
   claim rules.is_no_higher(@layout, old @water, @water)
+  claim if span.lanes.count_ones() == 1 { 0 <= result <= units }
+  claim every spot: Spot {
+    (spot.row == span.row and has_lane(span.lanes, spot.lane))
+      or @watch().depth(spot) == (old self).watch().depth(spot)
+  }
 
   before = @water_in(span.row)
   scooped = Depths.filled(span.lanes, units).at_most(before)
   proof rules.row_sinks(@layout, @water, span.row, before.minus(scooped))
+  proof depths.one_lane_is_at_most(scooped, span.lanes, units)
   @take_water(span.row, scooped)
 }
 

@@ -2,20 +2,34 @@
 // the faces in between, so a shut face holds it back, and a meter or an open gate counts it.
 import ./depths { Depth, Depths }
 import ./grid { Grid }
-import ./layout { Cell, Side, Span }
+import ./layout { Cell, Side, Span, lane_of }
 import ./lots { Rank }
-import ./rules { is_no_higher }
+import ./rules { Spot, Terrain, is_no_higher }
 
 const sides = [Side.east, :west, :south, :north]
 
+// Whether a spot is a drain's own cell, or is beside it with an open face between them.
+spec fn is_in_reach(terrain: Terrain, drain: Cell, spot: Spot) -> Bool {
+  own = Spot { row: terrain.layout.row_of(drain), lane: lane_of(drain) }
+  spot == own or any side: Side {
+    side.dy == 0 and terrain.is_open(own, side) and spot == terrain.beside(own, side)
+  }
+}
+
 // Gives a wide drain its turn, and returns how many units it took.
 pub fn run(edit grid: Grid, cell: Cell, rate: Depth) -> Int {
+  claim 0 <= result <= rate
   claim grid.total() == (old grid).total() - result
   claim grid.watch().keeps_up((old grid).watch())
   claim is_no_higher(grid.layout, old grid.water, grid.water)
 
-  own = grid.layout.span_of(cell)
-  var taken = grid.scoop(own, rate)
+  // It takes nothing through a block or a shut face, or from any other cell.
+  claim every spot: Spot {
+    is_in_reach(grid.terrain(), cell, spot)
+      or grid.watch().depth(spot) == (old grid).watch().depth(spot)
+  }
+
+  var taken = grid.scoop(grid.layout.span_of(cell), rate)
   while taken < rate {
     side = deepest_side(grid, cell) else break
     giver = grid.layout.span_of(cell.toward(side))
@@ -28,6 +42,9 @@ pub fn run(edit grid: Grid, cell: Cell, rate: Depth) -> Int {
 
 // The open face that has the deepest water beyond it. A block has no open faces.
 fn deepest_side(grid: Grid, cell: Cell) -> Side? {
+  spec spot = Spot { row: grid.layout.row_of(cell), lane: lane_of(cell) }
+  claim if result is some(side) { side.dy == 0 and grid.terrain().is_open(spot, side) }
+
   own = grid.layout.span_of(cell)
   open = grid.open_faces(own.row).only(own.lanes)
   sides

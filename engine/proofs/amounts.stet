@@ -71,6 +71,33 @@ pub proof fn totals_add_up(a: Depths, b: Depths, sum: Depths) {
   claim sum.total() == a.total() + b.total()
 }
 
+pub proof fn one_lane_is_at_most(row: Depths, lanes: u64, depth: Depth) {
+  require every lane in 0..64 {
+    row.at(lane) <= if has_lane(lanes, lane) { depth } else { 0 }
+  }
+
+  claim if lanes.count_ones() == 1 { 0 <= row.total() <= depth }
+
+  if lanes.count_ones() != 1 { return }
+  lane = lanes.trailing_zeros()
+  prove lanes == lane_bit(lane)
+  prove (row.wet() & ~lanes) == 0
+  total_of_one_lane(row, lane)
+}
+
+proof fn total_of_one_lane(row: Depths, lane: Lane) {
+  require (row.wet() & ~lane_bit(lane)) == 0
+  claim row.total() == row.at(lane)
+
+  count_of_one_lane(row.ones, lane)
+  count_of_one_lane(row.twos, lane)
+  count_of_one_lane(row.fours, lane)
+}
+
+proof fn count_of_one_lane(bits: u64, lane: Lane) {
+  claim if (bits & ~lane_bit(lane)) == 0 { bits.count_ones() == Int((bits >> lane) & 1) }
+}
+
 // If every wet cell may give, an uneven row always changes.
 pub proof fn still_row_is_even(row: Depths, open: u64, gives: u64) {
   require spread(row, open, gives).row == row, (row.wet() & ~gives) == 0
