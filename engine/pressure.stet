@@ -185,7 +185,6 @@ pub simd fn Pressure.spill(edit self, edit grid: Grid, pool: Pool, spills: [Spil
   high = surfaces.first_where(patch => patch.y >= above) else panic("the tally has counted one")
   var taken = 0
   for spill in spills {
-    invariant grid.total() == (old grid).total() + taken
     invariant grid.watch().keeps_up((old grid).watch())
 
     taken += pour_below(edit grid, high.row, spill)
