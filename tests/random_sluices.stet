@@ -81,22 +81,24 @@ fn Trial.acting_sluices(self) -> List<PlainSluice> {
 
   if unsure.is_empty() { return acting }
 
-  // A sluice also reads 0 if as much has crossed it each way, so only the depths say if it waited.
+  // A sluice also reads 0 if as much has crossed it each way, so only the depths and the other
+  // readings say if it waited.
   var guesses: List<List<PlainSluice>> = [acting]
   for group in unsure { guesses += guesses.map(guess => guess + group) }
-  guesses.first_where(guess => @explains_depths(guess)) else acting
+  guesses.first_where(guess => @explains_step(guess)) else acting
 }
 
 fn moves_water(take model: Model, sluices: [PlainSluice]) -> Bool {
   not model.run_sluices(sluices).is_empty()
 }
 
-fn Trial.explains_depths(self, acting: [PlainSluice]) -> Bool {
+fn Trial.explains_step(self, acting: [PlainSluice]) -> Bool {
   var model = copy @model
-  _ = model.run_sluices(acting)
+  has_passed = not model.run_sluices(acting).is_empty()
   model.flow()
-  if model.steps % @period == 0 { model.press(model.pools()) }
-  model.depths == @depths()
+  has_pressure = model.steps % @period == 0
+  if has_pressure { model.press(model.pools()) }
+  model.depths == @depths() and @has_readings_of(model, @has_jumped or has_passed or has_pressure)
 }
 
 fn Trial.check_sluices_are_still(self) {

@@ -262,7 +262,7 @@ fn Trial.step(edit self) {
   @run_sluices()
   @model.flow()
   if @world.steps % @period == 0 { @run_pressure() }
-  @check_readings()
+  check(@has_readings_of(@model, @has_jumped), "a device reads what passed it")
   check(@depths() == @model.depths, "the depths match")
   check(@world.total_water() == @model.depths.sum(), "the total is what the cells hold")
   if @world.is_settled() { @check_settled() }
@@ -334,14 +334,16 @@ fn Trial.deliver(edit self, at: Int, outlet: Cell, wanted: Int) -> Int {
 }
 
 // After a jump, what open gates and meters read is left to the checks on boxes and spaces.
-fn Trial.check_readings(self) {
+fn Trial.has_readings_of(self, model: Model, has_jumped: Bool) -> Bool {
   for sheet in @sheets {
     if @machines.any(machine => machine.device == sheet.device) { continue }
     if @sluices.any(sluice => sluice.device == sheet.device) { continue }
-    if @has_jumped and not @model.shut.has(sheet.faces[0]) { continue }
-    passed = sheet.faces.sum(face => @model.moved.get(face) else 0)
-    check(@world.flow(sheet.device).last_step == passed, "a device reads what passed it")
+    if has_jumped and not model.shut.has(sheet.faces[0]) { continue }
+    passed = sheet.faces.sum(face => model.moved.get(face) else 0)
+    if @world.flow(sheet.device).last_step != passed { return false }
   }
+
+  true
 }
 
 // Runs a pressure pass in the model. The depths are compared afterward, so this check holds of the

@@ -33,3 +33,7 @@ test "wide drains take what the plain version says, at every turn" (seed: Int) {
 test "the readings around a space add up when wide drains take from it" (seed: Int) {
   expect check_wide_drain_readings(seed, short_caves) succeeds
 }
+
+test "a sluice may pass a unit each way, so that only a meter shows that it didn't wait" {
+  expect check_wide_drains(4557, small_lakes) succeeds
+}
