@@ -1,0 +1,36 @@
+# Reviews
+
+## 2027-01-08, at 1e6541b
+Two bugs. I saw no lost water, no leak through a closed gate and no panic. Sizes and cells are (x, y, z), the pressure period is 4, and devices are added in the order named.
+
+### Bugs
+**1. A meter reports a steady stream in a corner that the water has a way round.** In a world of 8 × 1 × 2, pour 1 unit in every cell. Add a meter on the east side of (0, 0, 1), a drain of rate 7 in (1, 0, 0), and a source of rate 1 in (7, 0, 1). Take 1,000 steps.
+- The meter's total should be 0. README.md says that a meter "reads none of" pressure's flow "if there's a way round that has no device", and every cell here has one to every other. In the plain version, whose depths match at every step, spreading moves 0 in all through that face.
+- It reads -520, while the drain takes 985. The same build mirrored along x reads -183.
+- For a single unit, take a world of 3 × 1 × 2 with the same meter. In order of x, pour 1, 0 and 1 units at z = 0, and 1, 1 and 2 at z = 1, and let it settle. The only change is one unit from (2, 0, 1) to (1, 0, 0), which are both east of the meter. It reads -1, and 0 when mirrored.
+
+**2. With one-way sluices, a step's time grows with the square of their number.** Here n tanks feed a canal, which feeds n fields. Build the whole of a world of 20 × 8 × 2n, and dig from (9, 0, 0) to (10, 7, 2n - 1). At each even z, dig from (0, 0, z) to (7, 7, z), from (12, 0, z) to (19, 7, z), and from (0, 0, z) to (19, 0, z), and put one-way sluices of rate 7 on the east sides of (8, 0, z) and (10, 0, z). Pour full the layer y = 0, and from (0, 0, 0) to (7, 7, 2n - 1). It settles in 37 steps.
+- It should take about as long as with two-way sluices, which give the same changes at every step, and the same `work`. README.md gives "1 to 2 µs a unit, and more if it crosses many sluices", and no unit here crosses more than two.
+- It took minutes at the largest size, and far more than a game's tick well before that:
+
+| n | Step 2, two-way | Step 2, one-way | All steps, two-way | All steps, one-way |
+|-:|-:|-:|-:|-:|
+| 100 | 1.4 ms | 8 ms | 0.04 s | 0.25 s |
+| 250 | 3.3 ms | 56 ms | 0.08 s | 1.8 s |
+| 1,000 | 35 ms | 920 ms | 1.0 s | 27 s |
+| 2,000 | 98 ms | 4,600 ms | 2.6 s | 141 s |
+
+### For the owner to decide
+The written rules allow each of these, but a player could be hurt by it.
+- **Should a one-way sluice empty a low pond into a higher lake?** It does if that lake has a deep drain. In a world of 40 × 8 × 1, build from (4, 1, 0) to (4, 7, 0), and from (36, 1, 0) to (39, 7, 0). Pour full from (0, 0, 0) to (4, 1, 0), and from (5, 0, 0) to (39, 6, 0). Put a one-way sluice of rate 7 on the east side of (4, 0, 0), and a drain of rate 7 in (39, 0, 0). In 12 steps, 53 of the pond's 63 units pass into a lake that stands five blocks higher, since the drain's cell counts as a low opening. With the drain off, none pass. A player would hardly call that downhill.
+- **Is 3 s a step acceptable for a grid of sluices?** Part a world of 256 × 4 × 256 into plots of 4 × 4, by full-height sluices of rate 7. Pour full the layer y = 0, and the west half of y = 1. The first three steps take 2.6 to 3.7 s each, or about 20 µs for each unit in the sluices' readings. At 128 × 4 × 128 they take 0.2 s. README.md warns of such builds, but its one example takes 20 ms.
+- **Should a meter make a deep pump this costly?** Take 64 pumps of rate 7, which push up through the floor of a 512 × 512 lake that's 50 deep. Their fifth step took 0.7 ms, and 59 ms with a meter on top of each outlet. Forty steps took 0.6 s and 2.7 s. README.md says that such a way is searched again, but gives no time.
+
+### What else was tried
+These showed no wrong answer.
+- 32,438 new random worlds against the plain version. They were small, but crowded with one-face sluices, gates, meters, pumps and wide drains, and some lay across the seams between rows and tiles.
+- Worlds of one cell, 20,000 high, 200,000 wide and 200,000 long, with wide drains, sluices and pumps in their corners. Sizes and cells that are out of range were refused.
+- A chain of 2,000 pools, a lake with 2,000 high and low ponds, puddles on a 512 × 512 grate, and 500 wide drains in shallow water.
+- README.md's example, the demo, and the 30 × 30 pond, whose counts of steps are as published. Either drain leaves a film of about 900 of its 12,600 units.
+
+To see what the claims permit, I made five slips together in a copy. `stet prove` still passed with a wide drain run at rate 7 in the wrong cell, a removed source or drain left running, `close_gate` opening the gate, every running sluice at rate 7, and no pressure pass at all.
