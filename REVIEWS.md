@@ -27,10 +27,9 @@ The written rules allow each of these, but a player could be hurt by it.
 - **Should a meter make a deep pump this costly?** Take 64 pumps of rate 7, which push up through the floor of a 512 × 512 lake that's 50 deep. Their fifth step took 0.7 ms, and 59 ms with a meter on top of each outlet. Forty steps took 0.6 s and 2.7 s. README.md says that such a way is searched again, but gives no time.
 
 ### What else was tried
-These showed no wrong answer.
-- 32,438 new random worlds against the plain version. They were small, but crowded with one-face sluices, gates, meters, pumps and wide drains, and some lay across the seams between rows and tiles.
-- Worlds of one cell, 20,000 high, 200,000 wide and 200,000 long, with wide drains, sluices and pumps in their corners. Sizes and cells that are out of range were refused.
-- A chain of 2,000 pools, a lake with 2,000 high and low ponds, puddles on a 512 × 512 grate, and 500 wide drains in shallow water.
+- 32,438 new random worlds, which all matched the plain version. They were small, but crowded with one-face sluices, gates, meters, pumps and wide drains, and some lay across the seams between rows and tiles.
+- Worlds of one cell, 20,000 high, 200,000 wide and 200,000 long, with wide drains, sluices and pumps in their corners. None panicked, and sizes and cells that are out of range were refused.
+- A chain of 2,000 pools, a lake with 2,000 high and low ponds, puddles on a 512 × 512 grate, and 500 wide drains in shallow water. I only timed these. The slowest step was the grate's, at 0.8 s for 16,384 puddles.
 - README.md's example, the demo, and the 30 × 30 pond, whose counts of steps are as published. Either drain leaves a film of about 900 of its 12,600 units.
 
 To see what the claims permit, I made five slips together in a copy. `stet prove` still passed with a wide drain run at rate 7 in the wrong cell, a removed source or drain left running, `close_gate` opening the gate, every running sluice at rate 7, and no pressure pass at all.
