@@ -1,0 +1,86 @@
+// Two tunnels run side by side, and one of them has a second meter.
+import blockwater { Area, Cell, Device, World }
+
+// The tunnels go through a wall between two lakes. The second is this many cells wide.
+fn two_lakes(width: Int) -> World {
+  var world = World(9, 4, 2 + width)
+  world.build(Area(Cell(3, 0, 0), Cell(5, 3, 1 + width)))
+  world.dig(Area(Cell(3, 0, 0), Cell(5, 0, 0)))
+  world.dig(Area(Cell(3, 0, 2), Cell(5, 0, 1 + width)))
+  _ = world.pour(Area(Cell(0, 0, 0), Cell(8, 1, 1 + width)))
+  world
+}
+
+fn add_sheet(edit world: World, area: Area, is_gate: Bool = false) -> Device {
+  if not is_gate { return world.add_meter(area, :east) }
+  gate = world.add_gate(area, :east)
+  world.open_gate(gate)
+  gate
+}
+
+fn totals_after(take world: World, steps: Int, devices: [Device]) -> List<Int> {
+  for _ in 0..steps { world.step() }
+  devices.map(device => world.flow(device).total)
+}
+
+fn totals_of_stream(take world: World, devices: [Device]) -> List<Int> {
+  _ = world.add_source(Cell(0, 3, 1), 3)
+  _ = world.add_drain(Cell(8, 2, 1), 7)
+  totals_after(world, 1000, devices)
+}
+
+test "like tunnels share a stream evenly, though one has a second meter" {
+  (are_gates, doubled) = (each(false, true), each(0, 1))
+  var world = two_lakes(1)
+  var devices = [0, 2].map(z => add_sheet(edit world, Cell(3, 0, z).area(), are_gates))
+  devices.push(add_sheet(edit world, Cell(4, 0, 2 * doubled).area()))
+  totals = totals_of_stream(world, devices)
+  expect totals[0] + totals[1] == 2954
+  expect (totals[0] - 1477).abs() <= 50
+  expect totals[2] == totals[doubled]
+}
+
+test "a tunnel that's twice as wide gets twice as much, though it has a second meter" {
+  var world = two_lakes(2)
+  areas = [
+    Cell(3, 0, 0).area(),
+    Area(Cell(3, 0, 2), Cell(3, 0, 3)),
+    Area(Cell(4, 0, 2), Cell(4, 0, 3)),
+  ]
+
+  devices = areas.map(area => add_sheet(edit world, area))
+  totals = totals_of_stream(world, devices)
+  expect totals[0] + totals[1] == 2943
+  expect (totals[0] - 981).abs() <= 50
+  expect totals[2] == totals[1]
+}
+
+test "like tunnels share a pump's or a sluice's water evenly, though one has a second meter" {
+  var world = World(9, 4, 3)
+  world.build(world.bounds())
+  ring = Area(Cell(2, 0, 0), Cell(6, 0, 2))
+  world.dig(ring)
+  world.build(Area(Cell(3, 0, 1), Cell(5, 0, 1)))
+  _ = world.pour(ring)
+  intake = Cell(1, 0, 1)
+  for cell in [intake, Cell(6, 1, 1)] { world.dig(cell.area()) }
+  cells = [Cell(3, 0, 0), Cell(3, 0, 2), Cell(4, 0, 2)]
+  meters = cells.map(cell => add_sheet(edit world, cell.area()))
+  is_pumped = each(true, false)
+  if is_pumped {
+    _ = world.add_source(intake, 4)
+    _ = world.add_pump(intake, :east, 4)
+  } else {
+    shaft = Area(intake, Cell(1, 3, 1))
+    world.dig(shaft)
+    _ = world.pour(shaft)
+    _ = world.add_source(shaft.high, 4)
+    _ = world.add_sluice(intake.area(), :east, 4)
+  }
+
+  _ = world.add_drain(Cell(6, 1, 1), 7)
+  totals = totals_after(world, 500, meters)
+  expect totals[0] + totals[1] == 2000
+  expect (totals[0] - 1000).abs() <= 50
+  expect totals[2] == totals[1]
+}
