@@ -330,7 +330,7 @@ fn World.kind_of(self, device: Device) -> Kind fails Problem {
 
 fn World.register(edit self, kind: Kind) -> Device {
   handle = @devices.add(kind)
-  @grid.gauges.reset(handle.slot)
+  @grid.gauges.reset(handle)
   Device { handle }
 }
 

@@ -112,6 +112,8 @@ pub simd fn Pressure.push(edit self, edit grid: Grid, pump: Int, cell: Span, uni
     delivered += raise_openings(edit grid, edit @trail.routes, edit @draw, openings, limit)
   }
 
+  // It all came from the outlet, whose zone is the first.
+  if delivered > 0 { @trail.routes.add_gain(0, -delivered) }
   @trail.routes.report(edit grid.gauges)
   Push { units: delivered, work }
 }

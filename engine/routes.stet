@@ -1,12 +1,13 @@
 // Works out which gates and meters the water passed, when pressure moved it across a pool at once.
 //
-// Gates and meters cut a pool into zones, which are numbered as they're found. Each zone after a
-// pool's first has links from earlier ones, and whatever it gained came in through those.
+// Gates and meters cut a pool into zones, which are numbered as they're found. Whatever a zone
+// gained came in through its links.
 import ./gauges { Gauges }
+import ./loops
 
 // One face that has a device on it, between a zone and a later one. `sign` is 1 if the device
-// points at the later one, or else -1.
-pub data Link { from: Int, to: Int, device: Int, sign: Int }
+// points at the later one, or else -1. `place` puts the faces of one device in order.
+pub data Link { from: Int, to: Int, device: Int, sign: Int, place: Int }
 
 pub type Routes { gains: List<Int> = [], links: List<Link> = [] }
 
@@ -25,23 +26,28 @@ pub fn Routes.add_link(edit self, link: Link) {
 
 pub inline fn Routes.add_gain(edit self, zone: u32, units: Int) { @gains[zone] += units }
 
-// Tells the gauges what has passed them, and forgets every zone.
+// Tells the gauges what has passed them, and forgets every zone. The gains of each pool's zones
+// have to add up to 0.
 pub fn Routes.report(edit self, edit gauges: Gauges) {
-  // Going backward, a zone's gain includes all that passed through it to later zones.
+  // Going backward, a zone that has just one neighbor left got all its gain from there.
   @links.sort_by_int(link => -link.to)
+  var in_loops = List<Link>(), leads_to_loop = Set<Int>()
   for inlets in @links.chunks_by(link => link.to) {
-    // The faces share the flow evenly, by rounding their running total.
-    (gain, bias) = (@gains[inlets[0].to], rounding_bias(gauges.step, inlets.size))
-    var shared = 0
-    for at, link in inlets {
-      units = (gain * (at + 1) + bias).floor_div(inlets.size) - shared
-      if units == 0 { continue }
-      shared += units
-      @gains[link.from] += units
-      gauges.record(link.device, link.sign * units)
+    Link { from, to, .. } = inlets[0]
+    if leads_to_loop.has(to) or inlets.any(link => link.from != from) {
+      in_loops.extend(inlets)
+      for link in inlets { leads_to_loop.add(link.from) }
+    } else if @gains[to] != 0 {
+      rounding = Rounding(gauges.step, inlets.size, earlier: 0)
+      for at, link in inlets {
+        gauges.record(link.device, link.sign * rounding.share(@gains[to], at))
+      }
+
+      @gains[from] += @gains[to]
     }
   }
 
+  if not in_loops.is_empty() { loops.share(in_loops, @gains, edit gauges) }
   @clear()
 }
 
@@ -50,9 +56,25 @@ pub fn Routes.clear(edit self) {
   @links.clear()
 }
 
-// A number below `faces`, which decides the faces that get the units left over. It goes round by
-// the golden ratio, so it favors none of them, even if water only passes at every so many steps.
-fn rounding_bias(step: Int, faces: Int) -> Int {
-  fraction = (u64.wrap(step) *% 0x9e37_79b9_7f4a_7c15) >> 32
-  (Int(fraction) * faces) >> 32
+// Shares units evenly among some faces. `bias` is below their number, and decides which of them get
+// the units left over.
+pub type Rounding { faces: Int, bias: Int }
+
+pub fn Rounding.new(step: Int, faces: Int, earlier: Int) -> Rounding {
+  fraction = (u64.wrap(step) *% stride_after(earlier)) >> 32
+  Rounding { faces, bias: (Int(fraction) * faces) >> 32 }
+}
+
+// The bias goes round by an irrational fraction, so it favors no face, even if water only passes at
+// every so many steps. That's the golden ratio. Units that come from earlier roundings get a square
+// root that those didn't use, or else each unit that was left over would go to the same faces.
+fn stride_after(roundings: Int) -> u64 {
+  if roundings == 0 { return 0x9e37_79b9_7f4a_7c15 }
+  root = (F64(4 * roundings - 2).sqrt() * F64(1 << 32)).to_int() else panic("a root is finite")
+  u64(root) <<% 32
+}
+
+// It's the faces' running total that's rounded, so their shares add up.
+pub inline fn Rounding.share(self, units: Int, face: Int) -> Int {
+  (units * (face + 1) + @bias).floor_div(@faces) - (units * face + @bias).floor_div(@faces)
 }

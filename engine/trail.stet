@@ -43,7 +43,7 @@ pub spec fn covers(patches: [Patch], row: Int, lane: Lane) -> Bool {
 }
 
 // An open gate or a meter that a search has come to, and the cell on its far side.
-data Crossing { from: u32, to: Span, device: Int, sign: Int }
+data Crossing { from: u32, to: Span, device: Int, sign: Int, place: Int }
 
 // Cells that a search has reached in a row that has fittings.
 data Landing { row: Int, zone: u32, lanes: u64 }
@@ -113,7 +113,8 @@ fn Trail.add_crossings(edit self, grid: Grid, row: Int, exits: Faces) {
   for fitting in grid.fittings.in_row(row) {
     var lanes = if fitting.is_shut { u64(0) } else { exits.on(fitting.side) & fitting.lanes }
     while lanes != 0 {
-      to = grid.layout.neighbor(row, lanes.trailing_zeros(), fitting.side)
+      lane = lanes.trailing_zeros()
+      to = grid.layout.neighbor(row, lane, fitting.side)
       lanes &= lanes - 1
       if (grid.hollow_in(to.row) & to.lanes) == 0 { continue }
       @borders.crossings.push(Crossing {
@@ -121,6 +122,7 @@ fn Trail.add_crossings(edit self, grid: Grid, row: Int, exits: Faces) {
         to,
         device: fitting.device,
         sign: fitting.sign,
+        place: min(row * 64 + lane, to.row * 64 + to.lanes.trailing_zeros()),
       })
     }
   }
@@ -149,6 +151,7 @@ pub fn Trail.link_zones(edit self) {
         to: landing.zone,
         device: crossing.device,
         sign: crossing.sign,
+        place: crossing.place,
       })
     }
   }

@@ -15,7 +15,7 @@ fn readings_on_ways_to(goal: Cell) -> List<List<Int>> {
     (area, device) = (Cell(x, 0, z).area(), Handle { number: slot, slot })
     _ = grid.pour(shape.span_of(area.low), 1)
     grid.fit(slot, area, side, is_shut: true)
-    grid.gauges.reset(slot)
+    grid.gauges.reset(device)
     sluices.push(Sluice { device, area, side, rate: 1, is_one_way: false })
   }
 

@@ -2,6 +2,7 @@
 //
 // A pool is a connected set of resting cells: wet ones that have a floor or a full cell below. So
 // only full cells pass pressure up or down.
+import ./fittings { Fitting }
 import ./grid { Grid }
 import ./layout { Faces, Span }
 import ./routes { Link, Routes }
@@ -13,7 +14,7 @@ data Piece { row: u32, zone: u32, reached: u64, members: u64 }
 pub data Patch { row: u32, y: u32, zone: u32, lanes: u64 }
 
 // An open gate or a meter that a search has come to, and the cell on its far side.
-data Crossing { from: u32, to: Span, device: Int, sign: Int }
+data Crossing { from: u32, to: Span, device: Int, sign: Int, place: Int }
 
 // A pool's parts of its Survey's lists.
 pub data Pool { first_surface: Int, surfaces_end: Int, first_opening: Int, openings_end: Int }
@@ -166,6 +167,7 @@ fn Survey.link_zones(edit self) {
         to: piece.zone,
         device: crossing.device,
         sign: crossing.sign,
+        place: crossing.place,
       })
     }
   }
@@ -225,7 +227,10 @@ fn Survey.stop_at_fittings(edit self, grid: Grid, piece: Piece, exits: Faces) ->
     rest.remove(fitting.side, lanes)
     while lanes != 0 {
       to = grid.layout.neighbor(piece.row, lanes.trailing_zeros(), fitting.side)
-      @crossings.push(Crossing { from: piece.zone, to, device: fitting.device, sign: fitting.sign })
+      own = Int(piece.row) * 64 + lanes.trailing_zeros()
+      place = min(own, to.row * 64 + to.lanes.trailing_zeros())
+      Fitting { device, sign, .. } = fitting
+      @crossings.push(Crossing { from: piece.zone, to, device, sign, place })
       lanes &= lanes - 1
     }
   }

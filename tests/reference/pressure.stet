@@ -73,6 +73,7 @@ pub fn Pressure.push(edit self, edit grid: Grid, cell: Span, units: Int) -> Push
     fitting = min(units - delivered, @vacant.total())
     if fitting == 0 { continue }
     raise_openings(edit grid, edit @survey.routes, openings, @vacant.lowest(fitting))
+    @survey.routes.add_gain(0, -fitting)
     delivered += fitting
   }
 
