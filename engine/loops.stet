@@ -7,13 +7,13 @@
 // the narrowest is left, and it then makes one border with those of the tunnels beside it.
 //
 // The merges are then undone, last first. Each zone takes what it still lacks through the border
-// that it merged across. The order of the search only decides the rounding.
+// that it merged across. None of this depends on the order of the search.
 import graph { UnionFind }
 
 import ./gauges { Gauges }
 import ./routes { Link, Rounding }
 
-// The links between two zones. `oldest` has the number of its oldest device, and that link's place.
+// The links between two zones. `oldest` is the least of their ages.
 data Border { links: List<Int>, oldest: (Int, Int) }
 
 // `borders` has each neighbor, and the place of that border in the list of them all.
@@ -45,10 +45,12 @@ pub fn share(links: [Link], gains: [Int], edit gauges: Gauges) {
 
   // For each link, what it passed, and how many times that has been rounded.
   var passed = List.filled(links.size, 0), roundings = List.filled(links.size, 0)
-  for _, Merge { gain, across, others } in reverse merges {
-    lacking = gain - others.sum(inlet => inlet.inward * passed[inlet.link])
-    earlier = others.map(inlet => roundings[inlet.link]).max() else 0
-    (rounding, facing) = (Rounding(gauges.step, across.size, earlier), across[0].inward)
+  for _, merge in reverse merges {
+    lacking = merge.gain - merge.others.sum(inlet => inlet.inward * passed[inlet.link])
+    earlier = merge.others.map(inlet => roundings[inlet.link]).max() else 0
+    across = merge.across.sorted_by(inlet => age_of(links[inlet.link], gauges))
+    rounding = Rounding(gauges.step, across.size, earlier)
+    facing = across[0].inward * links[across[0].link].sign
     for at, Inlet { link, inward } in across {
       passed[link] = rounding.share(lacking * facing, at) * facing * inward
       roundings[link] = earlier + 1
@@ -57,6 +59,9 @@ pub fn share(links: [Link], gains: [Int], edit gauges: Gauges) {
   }
 }
 
+// An older device's links come first.
+fn age_of(link: Link, gauges: Gauges) -> (Int, Int) { (gauges.number_of(link.device), link.place) }
+
 fn Web.new(links: [Link], gains: [Int], gauges: Gauges) -> Web {
   var web = Web {}
   for at, link in links {
@@ -64,7 +69,7 @@ fn Web.new(links: [Link], gains: [Int], gauges: Gauges) -> Web {
       _ = web.zones.get_or_insert(zone, Zone { gain: gains[zone] })
     }
 
-    web.borders.push(Border { links: [at], oldest: (gauges.number_of(link.device), link.place) })
+    web.borders.push(Border { links: [at], oldest: age_of(link, gauges) })
     web.attach(link.from, link.to, at)
   }
 
@@ -134,6 +139,5 @@ fn Web.merge(edit self, zone: Int, links: [Link]) -> Merge {
 
   _ = @merged.union(zone, host)
   for neighbor, _ in borders { @line_up(neighbor) }
-  merge.across.sort_by_int(inlet => inlet.link)
   merge
 }

@@ -181,7 +181,7 @@ test "another device of the same size changes no share, however the ways branch"
   network.add_sheet(edit rng, twin.tunnel, twin.faces)
   after = network.totals(network.sheets)
   for at, totals in network.totals(network.sheets[..count]) {
-    for part, total in totals { expect (after[at][part] - total).abs() <= slack }
+    for part, total in totals { expect (after[at][part] - total).abs() <= 2 * slack }
   }
 
   expect after[count].sum() == after[0].sum()

@@ -30,96 +30,89 @@ pub inline fn Routes.add_gain(edit self, zone: u32, units: Int) { @gains[zone] +
 
 // Tells the gauges what has passed them, and forgets every zone.
 pub fn Routes.report(edit self, edit gauges: Gauges) {
+  // Going backward, a zone's gain includes all that passed through it to later zones.
   @links.sort_by_int(link => -link.to)
-  for at, passed in share(@links, @gains, gauges.step) {
-    gauges.record(@links[at].device, @links[at].sign * passed.units)
+  var in_loops = List<Link>()
+  for inlets in @links.chunks_by(link => link.to) {
+    Link { from, to, .. } = inlets[0]
+    if inlets.any(link => link.from != from) or in_loops.any(link => link.from == to) {
+      in_loops.extend(inlets)
+      continue
+    }
+
+    @gains[from] += @gains[to]
+    for at, units in shares_of(@gains[to], inlets.size, gauges.step, 0) {
+      gauges.record(inlets[at].device, inlets[at].sign * units)
+    }
+  }
+
+  in_loops.sort_by(link => (link.device, link.place))
+  for at, passed in share_in_loops(in_loops, @gains, gauges.step) {
+    gauges.record(in_loops[at].device, in_loops[at].sign * passed.units)
   }
 
   @gains.clear()
   @links.clear()
 }
 
-// A zone's links to one neighbor, by their places in a list.
+// A zone's links to one neighbor, by their places in a list that has the oldest first.
 data Border { zone: Int, neighbor: Int, links: List<Int> }
 
-// What passes each link. It merges some zones with their neighbors, shares the flow among the links
-// that are left, and then works out what those zones still lack.
-fn share(links: [Link], gains: [Int], step: Int) -> List<Passed> {
-  var passed = List.filled(links.size, Passed {})
-  if links.all(link => link.from == link.to) { return passed }
-  merging = borders_to_merge(links, gains)
-  hosts = Map.of(merging, border => (border.zone, border.neighbor))
-  var merged_gains = copy gains
-  for zone, host in hosts { merged_gains[host] += gains[zone] }
-  merged = links.map(link => {
-    Link { ..link, from: hosts.get(link.from) else link.from, to: hosts.get(link.to) else link.to }
-  })
+// What passes each link. It merges one zone with a neighbor, shares the flow among the links that
+// are left, and then works out what that zone still lacks.
+fn share_in_loops(links: [Link], gains: [Int], step: Int) -> List<Passed> {
+  Border { zone, neighbor, links: across } =
+    border_to_merge(links, gains) else return List.filled(links.size, Passed {})
+  var merged_gains = copy gains, merged = copy links
+  merged_gains[neighbor] += gains[zone]
+  for edit link in merged {
+    if link.from == zone { link.from = neighbor }
+    if link.to == zone { link.to = neighbor }
+  }
 
-  passed = share(merged, merged_gains, step)
-  by_zone = borders_by_zone(links)
-  for Border { zone, neighbor, links: across } in merging {
-    others = by_zone[zone].filter(border => border.neighbor != neighbor).flat_map(b => b.links)
-    lacking = gains[zone] - others.sum(at => inward(links[at], zone) * passed[at].units)
-    earlier = others.map(at => passed[at].roundings).max() else 0
+  var passed = share_in_loops(merged, merged_gains, step), lacking = gains[zone], earlier = 0
+  inward = links.map(link => Int(link.to == zone) - Int(link.from == zone))
+  for at, other in passed {
+    lacking -= inward[at] * other.units
+    if inward[at] != 0 { earlier = max(earlier, other.roundings) }
+  }
 
-    // The faces share it evenly, by rounding their running total.
-    (facing, bias) = (inward(links[across[0]], zone), rounding_bias(step, across.size, earlier))
-    var shared = 0
-    for face, at in across {
-      units = (lacking * facing * (face + 1) + bias).floor_div(across.size) - shared
-      shared += units
-      passed[at] = Passed {
-        units: units * facing * inward(links[at], zone),
-        roundings: earlier + 1,
-      }
-    }
+  facing = inward[across[0]] * links[across[0]].sign
+  for face, units in shares_of(lacking * facing, across.size, step, earlier) {
+    at = across[face]
+    passed[at] = Passed { units: units * facing * inward[at], roundings: earlier + 1 }
   }
 
   passed
 }
 
-fn inward(link: Link, zone: Int) -> Int {
-  if link.to == zone { 1 } else { -1 }
-}
-
-fn borders_by_zone(links: [Link]) -> Map<Int, List<Border>> {
-  var between = Map<(Int, Int), List<Int>>(), by_zone = Map<Int, List<Border>>()
+// It's the zone with the fewest neighbors and then the least change, across its widest border.
+// Newer borders go first.
+fn border_to_merge(links: [Link], gains: [Int]) -> Border? {
+  var by_zone = Map<Int, Map<Int, List<Int>>>()
   for at, Link { from, to, .. } in links {
     if from == to { continue }
-    for ends in [(from, to), (to, from)] { between.get_or_insert(ends, []).push(at) }
-  }
-
-  for (zone, neighbor), faces in between {
-    by_zone.get_or_insert(zone, []).push(Border { zone, neighbor, links: faces })
+    for (zone, neighbor) in [(from, to), (to, from)] {
+      by_zone.get_or_insert(zone, Map()).get_or_insert(neighbor, []).push(at)
+    }
   }
 
   by_zone
+    .filter_map((zone, borders) => {
+      borders
+        .map((neighbor, faces) => Border { zone, neighbor, links: faces })
+        .max_by(border => (border.links.size, border.links[0]))
+    })
+    .min_by(border => {
+      (by_zone[border.zone].size, gains[border.zone].abs(), -border.links[0], border.zone)
+    })
 }
 
-// The zones that have one neighbor all merge at once. Failing that, it's the zone with the fewest
-// neighbors and then the least change, across its widest border, and newer devices go first.
-fn borders_to_merge(links: [Link], gains: [Int]) -> List<Border> {
-  by_zone = borders_by_zone(links)
-  widest = by_zone.map((_, borders) => {
-    borders.max_by(border => (border.links.size, oldest(links, border)))
-      else panic("it has a border")
-  })
-
-  ends = widest.filter(border => {
-    by_zone[border.zone].size == 1
-      and (by_zone[border.neighbor].size > 1 or border.neighbor < border.zone)
-  })
-
-  if not ends.is_empty() { return ends }
-  first = widest.max_by(border => {
-    (-by_zone[border.zone].size, -gains[border.zone].abs(), oldest(links, border), -border.zone)
-  })
-
-  [first else panic("there's a link")]
-}
-
-fn oldest(links: [Link], border: Border) -> (Int, Int) {
-  border.links.map(at => (links[at].device, links[at].place)).min() else panic("it has a link")
+// The faces share a flow evenly, by rounding their running total.
+fn shares_of(units: Int, faces: Size, step: Int, earlier: Int) -> List<Int> {
+  bias = rounding_bias(step, faces, earlier)
+  totals = List.filled_by(faces + 1, at => (units * at + bias).floor_div(faces))
+  List.filled_by(faces, at => totals[at + 1] - totals[at])
 }
 
 // A number below `faces`, which decides the faces that get the units left over. It goes round by
