@@ -55,15 +55,23 @@ test "a tunnel that's twice as wide gets twice as much, though it has a second m
   expect totals[2] == totals[1]
 }
 
-test "like tunnels share a pump's or a sluice's water evenly, though one has a second meter" {
-  var world = World(9, 4, 3)
+const intake = Cell { x: 1, y: 0, z: 1 }
+const spout = Cell { x: 6, y: 1, z: 1 }
+
+// The tunnels make a full ring, with an intake beside one end and a spout on top of the other.
+fn sealed_ring(width: Int) -> World {
+  var world = World(9, 4, 2 + width)
   world.build(world.bounds())
-  ring = Area(Cell(2, 0, 0), Cell(6, 0, 2))
+  ring = Area(Cell(2, 0, 0), Cell(6, 0, 1 + width))
   world.dig(ring)
   world.build(Area(Cell(3, 0, 1), Cell(5, 0, 1)))
   _ = world.pour(ring)
-  intake = Cell(1, 0, 1)
-  for cell in [intake, Cell(6, 1, 1)] { world.dig(cell.area()) }
+  for cell in [intake, spout] { world.dig(cell.area()) }
+  world
+}
+
+test "like tunnels share a pump's or a sluice's water evenly, though one has a second meter" {
+  var world = sealed_ring(1)
   cells = [Cell(3, 0, 0), Cell(3, 0, 2), Cell(4, 0, 2)]
   meters = cells.map(cell => add_sheet(edit world, cell.area()))
   is_pumped = each(true, false)
@@ -78,9 +86,23 @@ test "like tunnels share a pump's or a sluice's water evenly, though one has a s
     _ = world.add_sluice(intake.area(), :east, 4)
   }
 
-  _ = world.add_drain(Cell(6, 1, 1), 7)
+  _ = world.add_drain(spout, 7)
   totals = totals_after(world, 500, meters)
   expect totals[0] + totals[1] == 2000
   expect (totals[0] - 1000).abs() <= 50
   expect totals[2] == totals[1]
+}
+
+// A pump searches no farther than its spout, so it comes to fewer faces of a meter further along.
+test "a second meter changes no share of a pump's water, though the tunnel is very wide" {
+  (width, along) = (each(4..9), each((3, 4), (4, 3), (2, 5), (5, 2)))
+  var world = sealed_ring(width)
+  _ = world.add_source(intake, 4)
+  _ = world.add_pump(intake, :east, 4)
+  _ = world.add_drain(spout, 7)
+  sections = [along.0, along.1].map(x => Area(Cell(x, 0, 2), Cell(x, 0, 1 + width)))
+  meters = [Cell(3, 0, 0).area(), sections[0]].map(area => add_sheet(edit world, area))
+  before = totals_after(world, 500, meters)
+  _ = add_sheet(edit world, sections[1])
+  for at, total in totals_after(world, 500, meters) { expect (total - before[at]).abs() <= 4 }
 }
