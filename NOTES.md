@@ -20,7 +20,7 @@
 14. Meters and open gates that stand one after another across a full tunnel share a stream as the one with the fewest wet faces would, however the build is turned, and in whatever order they were added. Another of the same size changes no device's share, apart from rounding.
 
 ## How gates and meters share a flow
-Meters and open gates cut a pool into parts, and all the wet faces between two parts are one border. Where the borders leave water a choice, one part at a time is merged with a neighbor, as if that border weren't there. The part with the fewest neighbors goes first, and then the one that gained or lost the least. It merges across its border that has the most faces. Any tie goes to the border whose oldest device is the newest. The merges are then undone, last first, and each part takes what it still lacks through the border that it merged across, evenly by face.
+Meters and open gates cut a pool into parts, and all the wet faces between two parts are one border. Where the borders leave water a choice, one part at a time is merged with a neighbor, as if that border weren't there. The part with the fewest neighbors goes first, and then the one that gained or lost the least. It merges across its border that has the most faces. Any tie goes to the border whose oldest device is the newest. The merges are then undone, last first, and each part takes what it still lacks through the border that it merged across, evenly by face. A pump's water is only shared among the faces that are no farther than the openings it feeds, but a border's size still includes its other wet faces.
 
 ## What a wide drain takes
 In its turn, a wide drain first takes from its own cell. If that gives less than its rate, it takes the rest from the four cells beside it in the same layer, through open faces. It takes one unit at a time from the deepest of them, until it has its rate or they're dry. Equally deep cells draw lots, and the winner gives the unit. Blocks and places outside the world give nothing, and while its own cell is a block, it takes nothing at all. Its rate is for all five cells together, and all that it takes counts as removed.

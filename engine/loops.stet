@@ -14,7 +14,7 @@ import ./gauges { Gauges }
 import ./routes { Link, Rounding }
 
 // The links between two zones. `oldest` is the least of their ages.
-data Border { links: List<Int>, oldest: (Int, Int) }
+data Border { links: List<Int>, width: Int, oldest: (Int, Int) }
 
 // `borders` has each neighbor, and the place of that border in the list of them all.
 data Zone { gain: Int, borders: Map<Int, Int> = Map() }
@@ -69,7 +69,7 @@ fn Web.new(links: [Link], gains: [Int], gauges: Gauges) -> Web {
       _ = web.zones.get_or_insert(zone, Zone { gain: gains[zone] })
     }
 
-    web.borders.push(Border { links: [at], oldest: age_of(link, gauges) })
+    web.borders.push(Border { links: [at], width: link.width, oldest: age_of(link, gauges) })
     web.attach(link.from, link.to, at)
   }
 
@@ -83,6 +83,7 @@ fn Web.attach(edit self, zone: Int, neighbor: Int, border: Int) {
   @zones[neighbor].borders[zone] = existing
   if existing == border { return }
   if @borders[existing].links.size < @borders[border].links.size { @borders.swap(existing, border) }
+  @borders[existing].width += @borders[border].width
   @borders[existing].oldest = min(@borders[existing].oldest, @borders[border].oldest)
   @borders[existing].links.append(replace(edit @borders[border].links, []))
 }
@@ -117,7 +118,7 @@ fn Web.next_zone(edit self) -> Int? {
 
 fn Web.widest_border(self, zone: Int) -> MapEntry<Int, Int> {
   @zones[zone].borders.entry_list()
-      .max_by(entry => (@borders[entry.value].links.size, @borders[entry.value].oldest))
+      .max_by(entry => (@borders[entry.value].width, @borders[entry.value].oldest))
     else panic("a zone only gets a turn while it has a neighbor")
 }
 

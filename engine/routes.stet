@@ -6,8 +6,10 @@ import ./gauges { Gauges }
 import ./loops
 
 // One face that has a device on it, between a zone and a later one. `sign` is 1 if the device
-// points at the later one, or else -1. `place` puts the faces of one device in order.
-pub data Link { from: Int, to: Int, device: Int, sign: Int, place: Int }
+// points at the later one, or else -1. `place` is 64 times the row of the first of its two cells,
+// plus the lane. Its `width` is 1, plus any wet faces beside it that a pump's search stopped short
+// of.
+pub data Link { from: Int, to: Int, device: Int, sign: Int, place: Int, width: Int = 1 }
 
 pub type Routes { gains: List<Int> = [], links: List<Link> = [] }
 
@@ -22,6 +24,10 @@ pub fn Routes.add_link(edit self, link: Link) {
   require link.from < link.to
 
   @links.push(link)
+}
+
+pub inline fn Routes.widen_links(edit self, extra_width: fn(Link) -> Int) {
+  for edit link in @links { link.width += extra_width(link) }
 }
 
 pub inline fn Routes.add_gain(edit self, zone: u32, units: Int) { @gains[zone] += units }

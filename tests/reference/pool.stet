@@ -2,6 +2,8 @@
 //
 // A pool is a connected set of resting cells: wet ones that have a floor or a full cell below. So
 // only full cells pass pressure up or down.
+import blockwater { Side }
+import /engine/depths { lane_bit }
 import ./fittings { Fitting }
 import ./grid { Grid }
 import ./layout { Faces, Span }
@@ -111,12 +113,51 @@ pub fn Survey.add_nearest_room(edit self, grid: Grid, cell: Span, units: Int) ->
   // That search paid no heed to meters and open gates, so a second one finds the zones.
   for row in @visited { @near[row] = replace(edit @seen[row], 0) }
   @add_pools_in(grid, cell)
+  var counted = Set<(Int, Span)>()
+  for at in 0..@routes.links.size {
+    Link { device, place, .. } = @routes.links[at]
+    before = counted.size
+    @add_far_faces(
+      grid,
+      device,
+      Span { row: place / 64, lanes: lane_bit(place % 64) },
+      edit counted,
+    )
+    @routes.links[at].width += counted.size - before
+  }
+
   @near.clear()
   zoned = @openings.sorted_by(patch => patch.row)
   [
     zoned.map(patch => Patch { ..patch, lanes: patch.lanes & (nearer.get(patch.row) else 0) }),
     zoned,
   ]
+}
+
+// Adds the wet faces of a device that run on from the one at a cell, and aren't wholly near.
+fn Survey.add_far_faces(self, grid: Grid, device: Int, start: Span, edit faces: Set<(Int, Span)>) {
+  var cells: List<Span> = [start]
+  while cells.pop() is some(cell) {
+    face = wet_face(grid, device, cell) else continue
+    for side in Side.all {
+      next = wet_face(grid, device, beside(grid, cell, side)) else continue
+      is_joined = face.all(end => (grid.fittings.taken(end.row, side) & end.lanes) == 0)
+      is_near = next.all(end => ((@near.get(end.row) else 0) & end.lanes) != 0)
+      if is_joined and not is_near and faces.add((device, next[0])) { cells.push(next[0]) }
+    }
+  }
+}
+
+// A cell and the one beyond a device, if it's on that device and they both have resting water.
+fn wet_face(grid: Grid, device: Int, cell: Span) -> [Span; 2]? {
+  fitting = try grid.fittings.in_row(cell.row)
+    .first_where(fitting => fitting.device == device and (fitting.lanes & cell.lanes) != 0)
+  face = [cell, beside(grid, cell, fitting.side)]
+  if face.all(end => (grid.resting(end.row) & end.lanes) != 0) { face } else { none }
+}
+
+fn beside(grid: Grid, cell: Span, side: Side) -> Span {
+  grid.layout.neighbor(cell.row, cell.lanes.trailing_zeros(), side)
 }
 
 // The lanes of a row that the search may still enter.

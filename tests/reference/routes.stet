@@ -5,13 +5,15 @@
 import ./gauges { Gauges }
 
 // One face that has a device on it, between a zone and a later one. `sign` is 1 if the device
-// points at the later one, or else -1. `place` puts the faces of one device in order.
-pub data Link { from: Int, to: Int, device: Int, sign: Int, place: Int }
+// points at the later one, or else -1. `place` is 64 times the row of the first of its two cells,
+// plus the lane. Its `width` is 1, plus any wet faces beside it that a pump's search stopped short
+// of.
+pub data Link { from: Int, to: Int, device: Int, sign: Int, place: Int, width: Int = 1 }
 
 // What passed a link, and how many times that has been rounded.
 data Passed { units: Int = 0, roundings: Int = 0 }
 
-pub type Routes { gains: List<Int> = [], links: List<Link> = [] }
+pub type Routes { gains: List<Int> = [], pub links: List<Link> = [] }
 
 pub fn Routes.new() -> Routes { Routes {} }
 
@@ -101,7 +103,7 @@ fn border_to_merge(links: [Link], gains: [Int]) -> Border? {
     .filter_map((zone, borders) => {
       borders
         .map((neighbor, faces) => Border { zone, neighbor, links: faces })
-        .max_by(border => (border.links.size, border.links[0]))
+        .max_by(border => (border.links.sum(at => links[at].width), border.links[0]))
     })
     .min_by(border => {
       (by_zone[border.zone].size, gains[border.zone].abs(), -border.links[0], border.zone)
