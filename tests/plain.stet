@@ -167,6 +167,39 @@ pub fn Model.pool_at(self, start: Cell) -> PlainPool {
   }
 }
 
+// Numbers the cells of a pool and its openings, out to some distance. Two have the same number if
+// there's a way between them that passes none of these faces.
+pub fn Model.parts_of(
+  self,
+  pool: PlainPool,
+  reach: Int,
+  faces: Set<(Cell, Cell)>,
+) -> Map<Cell, Int> {
+  cells = Set.of((pool.members + pool.openings).filter(cell => pool.distances[cell] <= reach))
+  var part_of = Map<Cell, Int>()
+  for start in cells {
+    var unexplored: List<Cell> = if part_of.has(start) { [] } else { [start] }
+    number = part_of.size
+    while unexplored.pop() is some(cell) {
+      part_of[cell] = number
+      for side in Side.all {
+        other = offset(cell, side.dx, side.dy, side.dz)
+        if cells.has(other)
+            and not (part_of.has(other) or faces.has((cell, other)) or faces.has((other, cell)))
+            and (@leads_to(cell, other) or @leads_to(other, cell)) {
+          unexplored.push(other)
+        }
+      }
+    }
+  }
+
+  part_of
+}
+
+fn Model.leads_to(self, cell: Cell, other: Cell) -> Bool {
+  @is_resting(cell) and @is_open(cell, other) and (other.y <= cell.y or @depth(cell) == 7)
+}
+
 fn Model.is_under_water(self, cell: Cell) -> Bool {
   above = offset(cell, 0, 1, 0)
   @depth(cell) == 7 and @is_open(cell, above) and @depth(above) > 0

@@ -52,6 +52,11 @@ fn Trial.edit_sluices(edit self) {
 
 // Gives the sluices their turn in the model, apart from those that the package has let wait.
 fn Trial.run_sluices(edit self) {
+  if not @sluices.is_empty() and not @open_sheets().is_empty() {
+    before = copy @model
+    for pool in before.pools() { @note_in_the_way(before, pool) }
+  }
+
   readings = @model.run_sluices(@acting_sluices())
   if not readings.is_empty() { @has_jumped = true }
   for edit sluice in @sluices {

@@ -34,6 +34,9 @@ data Trial {
   // Whether pressure, a pump or a sluice may have moved water across a pool in this step, by no set
   // path.
   has_jumped: Bool = false,
+
+  // The meters and open gates that such water may have had no way round.
+  in_the_way: List<Device> = [],
 }
 
 // A world is solid but for a cave, which runs from this x and z to its far corner.
@@ -253,7 +256,7 @@ fn Trial.step(edit self) {
   @check_unsteered(before)
   @model.steps += 1
   @model.moved = Map()
-  @has_jumped = false
+  (@has_jumped, @in_the_way) = (false, [])
   for at in 0..@machines.size {
     units = @run_machine(at)
     check(@reading(at) == units, "a machine moves what it can")
@@ -263,14 +266,37 @@ fn Trial.step(edit self) {
   @model.flow()
   if @world.steps % @period == 0 { @run_pressure() }
   check(@has_readings_of(@model, @has_jumped), "a device reads what passed it")
+  check(
+    @open_sheets().all(sheet => @in_the_way.has(sheet.device) or @reads_flow_of(@model, sheet)),
+    "a device reads nothing that has a way round it",
+  )
+
   check(@depths() == @model.depths, "the depths match")
   check(@world.total_water() == @model.depths.sum(), "the total is what the cells hold")
   if @world.is_settled() { @check_settled() }
 }
 
+// The meters and open gates.
+fn Trial.open_sheets(self) -> List<Sheet> {
+  @sheets.filter(sheet => not @model.shut.has(sheet.faces[0]))
+}
+
+// Notes each meter or open gate that has a face with no way round it, through the cells of a pool
+// and its openings that are within this distance.
+fn Trial.note_in_the_way(edit self, model: Model, pool: PlainPool, reach: Int = Int.max_value()) {
+  open = @open_sheets()
+  if open.is_empty() { return }
+  part_of = model.parts_of(pool, reach, Set.of(open.flat_map(sheet => sheet.faces)))
+  for sheet in open {
+    if sheet.faces.any(((a, b)) => part_of.has(a) and part_of.has(b) and part_of[a] != part_of[b]) {
+      @in_the_way.push(sheet.device)
+    }
+  }
+}
+
 // Takes the last step again without its meters and open gates, and then with new ones.
 fn Trial.check_unsteered(edit self, take before: World) {
-  open = @sheets.filter(sheet => not @model.shut.has(sheet.faces[0]))
+  open = @open_sheets()
   for sheet in open { before.remove(sheet.device) }
   if not open.is_empty() { @check_same_step(before) }
 
@@ -323,7 +349,7 @@ fn Trial.deliver(edit self, at: Int, outlet: Cell, wanted: Int) -> Int {
   if direct == 0 and @machines[at].is_stalled and @reading(at) == 0 { return 0 }
   @model.add(outlet, direct)
   pushed = if direct < wanted and @model.is_resting(outlet) {
-    @model.push(outlet, wanted - direct)
+    @push(outlet, wanted - direct)
   } else {
     0
   }
@@ -333,17 +359,30 @@ fn Trial.deliver(edit self, at: Int, outlet: Cell, wanted: Int) -> Int {
   direct + pushed
 }
 
+// A way round only counts if it's no farther than the openings that are fed.
+fn Trial.push(edit self, outlet: Cell, units: Int) -> Int {
+  before = copy @model
+  (pool, pushed) = (before.pool_at(outlet), @model.push(outlet, units))
+  fed = pool.openings.filter(cell => @model.depth(cell) > before.depth(cell))
+  farthest = fed.map(cell => pool.distances[cell]).max() else return 0
+  @note_in_the_way(before, pool, if pushed == units { farthest } else { Int.max_value() })
+  pushed
+}
+
 // After a jump, what open gates and meters read is left to the checks on boxes and spaces.
 fn Trial.has_readings_of(self, model: Model, has_jumped: Bool) -> Bool {
   for sheet in @sheets {
     if @machines.any(machine => machine.device == sheet.device) { continue }
     if @sluices.any(sluice => sluice.device == sheet.device) { continue }
     if has_jumped and not model.shut.has(sheet.faces[0]) { continue }
-    passed = sheet.faces.sum(face => model.moved.get(face) else 0)
-    if @world.flow(sheet.device).last_step != passed { return false }
+    if not @reads_flow_of(model, sheet) { return false }
   }
 
   true
+}
+
+fn Trial.reads_flow_of(self, model: Model, sheet: Sheet) -> Bool {
+  @world.flow(sheet.device).last_step == sheet.faces.sum(face => model.moved.get(face) else 0)
 }
 
 // Runs a pressure pass in the model. The depths are compared afterward, so this check holds of the
@@ -351,7 +390,11 @@ fn Trial.has_readings_of(self, model: Model, has_jumped: Bool) -> Bool {
 fn Trial.run_pressure(edit self) {
   before = copy @model
   pools = before.pools()
-  for pool in pools { @restart_pumps(pool) }
+  for pool in pools {
+    @restart_pumps(pool)
+    @note_in_the_way(before, pool)
+  }
+
   @model.press(pools)
   @has_jumped = true
 
