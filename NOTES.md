@@ -56,7 +56,7 @@ So at step 4, the cell (1, 2, 3) has the lot 1516256576. The lowest lot wins. Of
 - A pool is a connected set of resting cells: wet ones, full or not, that are on a floor or on a full cell. Pressure passes up and down only through full cells. A pool's surfaces are the top cells of its columns. Its openings are the cells with room that are in it, beside it, or on top of its full cells.
 - No pump pushes water through a closed gate.
 - Building in water is refused, until the caller has scooped it out.
-- A reading is the water that has passed a device. A gate or a meter misses what has a way round it.
+- A reading is the water that has passed a device. A gate or a meter misses what has a way round it. Two cells of a pool that share an opening, through faces with no device, have a way round through that opening, even if it's dry.
 - A face holds one device at most, and a gate, meter, sluice or pump can't be on the world's edge. It may touch a block, where it does nothing until the block is dug out.
 - A device belongs to the world that returned it, and to copies of that world. Passing it to another world is the caller's mistake, and that world may take it for one of its own.
 - A source stops while its cell is full or is a block. It has no pressure of its own, so it never fills a pool above its cell.

@@ -51,7 +51,6 @@ pub type Survey {
   // These are about the pool that's being found, and are empty between searches.
   tasks: List<Task> = [],
   ribbons: List<Ribbon> = [],
-  beside: List<Span> = [],
 
   chart: Chart,
   searched: Int = 0,
@@ -146,11 +145,7 @@ fn Survey.add_pool(edit self, grid: Grid, edit trail: Trail, start: Span) {
   @add_zone(grid, edit trail, start)
   while trail.next_entrance() is some(entrance) { @add_zone(grid, edit trail, entrance) }
   if @is_between_passes { @add_fitted(grid, trail) }
-  trail.link_zones()
-
-  // A cell that's beside this pool may be beside another too.
-  for span in @beside { trail.seen.forget(span) }
-  @beside.clear()
+  trail.finish_pool(grid)
 
   // A pool that's all under falling water has no surface, and so nothing to give.
   first = first_cell_of(grid, @surfaces[first_surface..]) else return
@@ -194,7 +189,7 @@ fn first_cell_of(grid: Grid, patches: [Patch]) -> Cell? {
 simd fn Survey.add_zone(edit self, grid: Grid, edit trail: Trail, start: Span) {
   claim if (old self).is_placed(grid.layout) { @is_placed(grid.layout) }
 
-  trail.start_zone()
+  trail.start_zone(grid)
   @reach(grid, edit trail, start)
   while @tasks.pop() is some(task) {
     var row = 0
@@ -416,10 +411,6 @@ inline fn Survey.explore(edit self, grid: Grid, edit trail: Trail, piece: Piece)
   claim if (old self).is_placed(grid.layout) { @is_placed(grid.layout) }
 
   @add_patches(grid, piece, trail.zone)
-  if piece.reached != piece.members {
-    @beside.push(Span { row: piece.row, lanes: piece.reached & ~piece.members })
-  }
-
   if piece.members == 0 { return }
   exits = trail.exits(grid, piece)
   grid.layout.visit_other_rows(piece.row, exits, span => {

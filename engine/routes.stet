@@ -2,16 +2,18 @@
 //
 // Gates and meters cut a pool into zones, which are numbered as they're found. Whatever a zone
 // gained came in through its links.
+import graph { UnionFind }
+
 import ./gauges { Gauges }
 import ./loops
 
-// One face that has a device on it, between a zone and a later one. `sign` is 1 if the device
-// points at the later one, or else -1. `place` is 64 times the row of the first of its two cells,
+// One face that has a device on it, between two zones. `sign` is 1 if the device
+// points at `to`, or else -1. `place` is 64 times the row of the first of its two cells,
 // plus the lane. Its `width` is 1, plus any wet faces beside it that a pump's search stopped short
 // of.
 pub data Link { from: Int, to: Int, device: Int, sign: Int, place: Int, width: Int = 1 }
 
-pub type Routes { gains: List<Int> = [], links: List<Link> = [] }
+pub type Routes { gains: List<Int> = [], links: List<Link> = [], joins: List<(u32, u32)> = [] }
 
 pub fn Routes.new() -> Routes { Routes {} }
 
@@ -20,10 +22,29 @@ pub fn Routes.add_zone(edit self) -> u32 {
   u32(@gains.size - 1)
 }
 
+// Links are kept leading from the earlier zone to the later one. One within a zone has a way round.
 pub fn Routes.add_link(edit self, link: Link) {
-  require link.from < link.to
+  if link.from < link.to { @links.push(link) }
+  if link.from > link.to {
+    @links.push(Link { ..link, from: link.to, to: link.from, sign: -link.sign })
+  }
+}
 
-  @links.push(link)
+// Says that two zones have a way between them that passes no device.
+pub fn Routes.join(edit self, zone: u32, other: u32) { @joins.push((zone, other)) }
+
+// Gives the gains and links of joined zones to the earliest of them.
+fn Routes.apply_joins(edit self) {
+  var joined = UnionFind()
+  for (zone, other) in @joins { _ = joined.union(zone, other) }
+  for zone in 0..@gains.size {
+    gain = replace(edit @gains[zone], 0)
+    @gains[joined.find(zone)] += gain
+  }
+
+  for link in replace(edit @links, []) {
+    @add_link(Link { ..link, from: joined.find(link.from), to: joined.find(link.to) })
+  }
 }
 
 pub inline fn Routes.widen_links(edit self, extra_width: fn(Link) -> Int) {
@@ -35,6 +56,8 @@ pub inline fn Routes.add_gain(edit self, zone: u32, units: Int) { @gains[zone] +
 // Tells the gauges what has passed them, and forgets every zone. The gains of each pool's zones
 // have to add up to 0.
 pub fn Routes.report(edit self, edit gauges: Gauges) {
+  if not @joins.is_empty() { @apply_joins() }
+
   // Going backward, a zone that has just one neighbor left got all its gain from there.
   @links.sort_by_int(link => -link.to)
   var in_loops = List<Link>(), leads_to_loop = Set<Int>()
@@ -60,6 +83,7 @@ pub fn Routes.report(edit self, edit gauges: Gauges) {
 pub fn Routes.clear(edit self) {
   @gains.clear()
   @links.clear()
+  @joins.clear()
 }
 
 // Shares units evenly among some faces. `bias` is below their number, and decides which of them get

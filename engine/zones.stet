@@ -24,7 +24,7 @@ pub simd fn find(grid: Grid, edit trail: Trail, outlet: Span, within: Seen) -> F
     }
   }
 
-  trail.link_zones()
+  trail.finish_pool(grid)
   trail.seen.clear()
   if is_cut_short {
     var counted = Set<(Int, Span)>()
@@ -75,7 +75,7 @@ pub fn Flood.split(self, patch: Patch) -> List<Patch> {
 }
 
 simd fn Flood.add_zone(edit self, grid: Grid, edit trail: Trail, start: Span, within: Seen) {
-  trail.start_zone()
+  trail.start_zone(grid)
   @reach(grid, edit trail, start, within)
   while @unexplored.pop() is some(piece) {
     exits = trail.exits(grid, piece)

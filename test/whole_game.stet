@@ -7,7 +7,7 @@ fn main() -> u8 {
   var valley = Valley(1024, 1)
   _ = valley.world.take_changes()
   found = [ticks.play(edit valley).fingerprint, ticks.settle(edit valley).fingerprint]
-  if found == [0xfa87_d7de_4967_469e, 0x0bbb_068d_1238_434c] { return 0 }
+  if found == [0x8b3d_1a04_e10b_be43, 0xb336_1077_261a_f5fd] { return 0 }
   Log.line("the water isn't what it was")
   1
 }

@@ -46,6 +46,7 @@ pub type Survey {
   // These are about the pool that's being found, and are empty between searches.
   unexplored: List<Piece> = [],
   beside: List<Span> = [],
+  earlier_beside: Map<Int, List<(u32, u64)>> = Map(),
   crossings: List<Crossing> = [],
   at_fittings: List<Piece> = [],
 
@@ -171,15 +172,13 @@ fn Survey.add_pool(edit self, grid: Grid, start: Span) {
   var next = 0
   while @crossings.get(next) is some(crossing) {
     next += 1
-    if (crossing.to.lanes & @unseen(crossing.to.row)) != 0 { @add_zone(grid, crossing.to) }
+    unclaimed = @unseen(crossing.to.row) & ~@beside_earlier_zones(crossing.to.row)
+    if (crossing.to.lanes & unclaimed) != 0 { @add_zone(grid, crossing.to) }
   }
 
-  if not @crossings.is_empty() { @link_zones() }
+  if not @crossings.is_empty() { @link_zones(grid) }
   @at_fittings.clear()
-
-  // A cell that's beside this pool may be beside another too.
-  for span in @beside { @seen[span.row] &= ~span.lanes }
-  @beside.clear()
+  @earlier_beside.clear()
   @pools.push(Pool {
     first_surface,
     surfaces_end: @surfaces.size,
@@ -193,16 +192,29 @@ fn Survey.add_zone(edit self, grid: Grid, start: Span) {
   zone = @routes.add_zone()
   @reach(grid, start, zone)
   while @unexplored.pop() is some(piece) { @explore(grid, piece) }
+
+  // A cell that's beside this zone may be beside another too, or another pool.
+  for span in replace(edit @beside, []) {
+    @seen[span.row] &= ~span.lanes
+    @earlier_beside.get_or_insert(span.row, []).push((zone, span.lanes))
+  }
+}
+
+fn Survey.beside_earlier_zones(self, row: Int) -> u64 {
+  var all: u64 = 0
+  for (_, lanes) in @earlier_beside.get(row) else return 0 { all |= lanes }
+  all
 }
 
 // Turns a pool's crossings into links, now that the zone of each cell is known.
-fn Survey.link_zones(edit self) {
+fn Survey.link_zones(edit self, grid: Grid) {
   by_row = @at_fittings.group_by(piece => Int(piece.row))
   for crossing in @crossings {
     // The far cell has no zone if it was left out.
     pieces = by_row.get(crossing.to.row) else continue
     piece = pieces.first_where(piece => (piece.reached & crossing.to.lanes) != 0) else continue
-    if crossing.from < piece.zone {
+    is_opening = (crossing.to.lanes & ~piece.members & ~grid.rows[piece.row].water.full()) != 0
+    if is_opening or ((crossing.to.lanes & piece.members) != 0 and crossing.from < piece.zone) {
       @routes.add_link(Link {
         from: crossing.from,
         to: piece.zone,
@@ -227,7 +239,20 @@ inline fn Survey.reach(edit self, grid: Grid, span: Span, zone: u32) {
   members = fill_runs(entered & resting, open & resting & (resting >> 1))
   reached = (entered | ((members & open) << 1) | ((members >> 1) & open) | members) & unseen
   @seen[span.row] |= reached
-  piece = Piece { row: u32(span.row), zone, reached, members }
+  piece = Piece {
+    row: u32(span.row),
+    zone,
+    reached: reached & ~@beside_earlier_zones(span.row),
+    members,
+  }
+
+  if @earlier_beside.get(span.row) is some(shores) {
+    openings = reached & ~grid.rows[span.row].water.full()
+    for (earlier, lanes) in shores {
+      if (lanes & openings) != 0 { @routes.join(earlier, zone) }
+    }
+  }
+
   @unexplored.push(piece)
   @visited.push(piece.row)
   if reached != members {

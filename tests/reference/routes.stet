@@ -4,8 +4,8 @@
 // gained came in through its links.
 import ./gauges { Gauges }
 
-// One face that has a device on it, between a zone and a later one. `sign` is 1 if the device
-// points at the later one, or else -1. `place` is 64 times the row of the first of its two cells,
+// One face that has a device on it, between two zones. `sign` is 1 if the device
+// points at `to`, or else -1. `place` is 64 times the row of the first of its two cells,
 // plus the lane. Its `width` is 1, plus any wet faces beside it that a pump's search stopped short
 // of.
 pub data Link { from: Int, to: Int, device: Int, sign: Int, place: Int, width: Int = 1 }
@@ -13,7 +13,8 @@ pub data Link { from: Int, to: Int, device: Int, sign: Int, place: Int, width: I
 // What passed a link, and how many times that has been rounded.
 data Passed { units: Int = 0, roundings: Int = 0 }
 
-pub type Routes { gains: List<Int> = [], pub links: List<Link> = [] }
+// `joined` has an earlier zone for each that has a way to one without passing a device.
+pub type Routes { gains: List<Int> = [], pub links: List<Link> = [], joined: Map<Int, Int> = Map() }
 
 pub fn Routes.new() -> Routes { Routes {} }
 
@@ -22,17 +23,34 @@ pub fn Routes.add_zone(edit self) -> u32 {
   u32(@gains.size - 1)
 }
 
-pub fn Routes.add_link(edit self, link: Link) {
-  require link.from < link.to
+pub fn Routes.add_link(edit self, link: Link) { @links.push(link) }
 
-  @links.push(link)
+pub fn Routes.join(edit self, zone: u32, other: u32) {
+  (a, b) = (@first_joined(zone), @first_joined(other))
+  if a != b { @joined[max(a, b)] = min(a, b) }
 }
 
-pub inline fn Routes.add_gain(edit self, zone: u32, units: Int) { @gains[zone] += units }
+fn Routes.first_joined(self, zone: Int) -> Int {
+  var first = zone
+  while @joined.get(first) is some(earlier) { first = earlier }
+  first
+}
+
+pub inline fn Routes.add_gain(edit self, zone: u32, units: Int) {
+  @gains[@first_joined(zone)] += units
+}
+
+// A link as it leads from an earlier zone to a later one, unless it has a way round.
+fn Routes.onward(self, link: Link) -> Link? {
+  (a, b) = (@first_joined(link.from), @first_joined(link.to))
+  if a == b { return none }
+  Link { ..link, from: min(a, b), to: max(a, b), sign: link.sign * (b - a).sign() }
+}
 
 // Tells the gauges what has passed them, and forgets every zone.
 pub fn Routes.report(edit self, edit gauges: Gauges) {
   // Going backward, a zone's gain includes all that passed through it to later zones.
+  @links = @links.filter_map(link => @onward(link))
   @links.sort_by_int(link => -link.to)
   var in_loops = List<Link>()
   for inlets in @links.chunks_by(link => link.to) {
@@ -55,6 +73,7 @@ pub fn Routes.report(edit self, edit gauges: Gauges) {
 
   @gains.clear()
   @links.clear()
+  @joined.clear()
 }
 
 // A zone's links to one neighbor, by their places in a list that has the oldest first.
