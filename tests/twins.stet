@@ -5,6 +5,7 @@
 import random { Rng }
 
 import blockwater { Area, Cell, Change, Device, Problem, Side, World }
+import ./plain { cells_of }
 import ./reference/world as reference
 
 pub data Mismatch { seed: Int, step: Int, about: Text }
@@ -48,7 +49,8 @@ pub fn play(
   has_sluices: Bool = false,
   has_wide_drains: Bool = false,
 ) {
-  var twins = Twins(seed, limit)
+  sizes = [1, 5, 31, 63, 64, 65, 127, 128, 130, 192, 260].filter(size => size <= limit)
+  var twins = Twins(seed, sizes, tallest: limit / 16 + 5)
   twins.shape_land()
   if has_sluices {
     for _ in 0..=twins.rng.below(4) { twins.add_sluices() }
@@ -72,12 +74,50 @@ pub fn play(
   twins.compare_cells()
 }
 
-fn Twins.new(seed: Int, limit: Int) -> Twins {
+// Plays a small world in which each column is a pool, and sluices join those into trees and loops.
+pub fn play_plots(seed: Int, steps: Int) {
+  var twins = Twins(seed, sizes: [1, 2, 3, 4, 5, 6, 7], tallest: 4)
+  twins.part_into_plots()
+  for _ in 0..steps {
+    column = twins.any_cell()
+    twins.pour(Area(Cell { ..column, y: 0 }, column), twins.rng.below(8))
+    twins.scoop(twins.any_cell().area(), twins.rng.below(8))
+    twins.step()
+  }
+
+  twins.compare_cells()
+}
+
+// Some sides are left open, so that pools differ in size and share openings. Drains keep an opening
+// low in a pool that stands high.
+fn Twins.part_into_plots(edit self) {
+  @has_sluices = true
+  (open, shut, one_way) = (@rng.below(3), @rng.below(7), @rng.below(5))
+  for floor in cells_of(Area(Cell(0, 0, 0), Cell { ..@far, y: 0 })) {
+    top = Cell { ..floor, y: @far.y }
+    for side in [Side.east, :south] {
+      if @rng.below(10) < open { continue }
+      if @rng.below(10) >= shut {
+        face = Cell { ..floor, y: @rng.below(2) * @rng.below(@far.y + 1) }
+        kind = Kind.sluice(1 + @rng.below(7), @rng.below(4) < one_way)
+        (from, facing) = [(face, side), (face.toward(side), side.opposite())][@rng.below(2)]
+        @add(kind, from.area(), facing)
+      }
+
+      for cell in cells_of(Area(floor, top)) { @add(:gate, cell.area(), side) }
+    }
+
+    @pour(Area(floor, Cell { ..floor, y: @rng.below(@far.y + 1) }), 7 * @rng.below(2))
+    @pour(floor.area(), @rng.below(8))
+    if @rng.below(6) == 0 { @add(:drain(1 + @rng.below(7)), floor.area(), :down) }
+  }
+}
+
+fn Twins.new(seed: Int, sizes: [Int], tallest: Int) -> Twins {
   var rng = random.new(seed)
-  sizes = [1, 5, 31, 63, 64, 65, 127, 128, 130, 192, 260].filter(size => size <= limit)
   width = sizes[max(rng.below(sizes.size), rng.below(sizes.size))]
   length = sizes[max(rng.below(sizes.size), rng.below(sizes.size))]
-  height = 2 + rng.below(limit / 16 + 4)
+  height = 2 + rng.below(tallest - 1)
   period = 1 + rng.below(5)
   Twins {
     seed,
