@@ -165,12 +165,15 @@ pub inline fn Passages.visit_sharers(self, visit: fn(Int)) {
   }
 }
 
-// Calls `visit` with each spout that still leads to a cell.
-pub inline fn Passages.visit_spouts(self, row: Int, lane: Lane, visit: fn(Int)) {
+// The spouts that still lead to a cell.
+pub inline fn Passages.spouts_to(self, row: Int, lane: Lane) -> List<Int> {
+  var found = List<Int>()
   for at in @spouts[@spouts.partition_point(spout => @all[spout].beyond.row < row)..] {
     if @all[at].beyond.row != row { break }
-    if has_lane(@unspent(at), lane) { visit(at) }
+    if has_lane(@unspent(at), lane) { found.push(at) }
   }
+
+  found
 }
 
 pub inline fn Passages.shores_in(self, row: Int) -> [Stretch] { in_row(@shores, row) }

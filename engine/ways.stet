@@ -1,7 +1,9 @@
 // Finds the way that a unit takes through the sluices, and counts it as it passes.
 //
-// The search goes breadth first, and takes each pool's faces in the order that settles ties. So the
-// first way that it finds to anything is the one that the rule asks for.
+// Where pools branch like a tree, there's only one way, which is traced from both ends. That never
+// looks at a lake's other branches. Only the pools that are in loops, or between them, are
+// searched. That search goes breadth first, and takes each pool's faces in the order that settles
+// ties. So the first way that it finds is the one that the rule asks for.
 import ./depths { Depth, Lane, has_lane }
 import ./gauges { Gauges }
 import ./passages { Passage, Passages }
@@ -11,7 +13,7 @@ import ./routes { Routes }
 
 // The faces that lead from one pool to another. A face's ticket has its passage as the item, and
 // the lane of the cell beyond.
-data Channel { to: Int, faces: Queue = Queue(), capacity: Int = 0 }
+data Channel { from: Int, to: Int, faces: Queue = Queue(), capacity: Int = 0 }
 
 inline fn Channel.best_face(edit self, passages: Passages) -> Ticket? {
   @faces.first(face => {
@@ -27,17 +29,26 @@ inline fn face_of(passages: Passages, at: Int) -> Ticket? {
   Ticket.of(at, passages.all[at].device.number, passages.all[at].lots, passages.unspent(at))
 }
 
+// A pool that only joins the rest through its stem, and its channels to that pool and from it.
+// Twigs are numbered from the tips inward.
+data Twig { number: Int, stem: Int, inward: Int?, outward: Int? }
+
 // A pool's channels, the last search that reached it, and the face that it came in by.
 data Junction {
   outlets: List<Int> = [],
   inlets: List<Int> = [],
+  twig: Twig? = none,
+
+  // Its outlets that a search takes, which are those between two pools that aren't twigs.
+  trunk_outlets: List<Int> = [],
+
   search: Int = 0,
   entered_by: Ticket? = none,
 }
 
-// The end of a way, which only holds until the next search. Unless its last face is a spout's, it
-// has the zone of its opening.
-pub data Way { last: Ticket, zone: u32? }
+// A way, which only holds until the next search. Unless its last face is a spout's, it has the zone
+// of its opening.
+pub data Way { zone: u32? }
 
 pub type Ways {
   pub readonly passages: Passages,
@@ -49,6 +60,12 @@ pub type Ways {
   reached: List<Int> = [],
   searches: Int = 0,
 
+  // The faces of the way that was last found, and of the one that was last traced. `tail` has the
+  // end of that one, backward, while it's being traced.
+  found: List<Ticket> = [],
+  traced: List<Ticket> = [],
+  tail: List<Ticket> = [],
+
   // A stretch of each pool that has the opening that was last searched for.
   pub readonly owners: List<Stretch> = [],
 }
@@ -59,7 +76,7 @@ pub simd fn Ways.new(take passages: Passages, pools: Size) -> Ways {
     (from, to) = (passage.from.pool, passage.to?.pool else continue)
     channel = copy ways.channel_between.get_or_insert((from, to), ways.channels.size)
     if channel == ways.channels.size {
-      ways.channels.push(Channel { to })
+      ways.channels.push(Channel { from, to })
       ways.junctions[from].outlets.push(channel)
       ways.junctions[to].inlets.push(channel)
     }
@@ -69,7 +86,42 @@ pub simd fn Ways.new(take passages: Passages, pools: Size) -> Ways {
     ways.channels[channel].capacity += passage.capacity()
   }
 
+  ways.find_twigs()
+  for at, Channel { from, to, .. } in ways.channels {
+    if ways.junctions[from].twig is none and ways.junctions[to].twig is none {
+      ways.junctions[from].trunk_outlets.push(at)
+    }
+  }
+
   ways
+}
+
+// Cuts off each pool that has just one neighbor, for as long as there are any.
+fn Ways.find_twigs(edit self) {
+  // Once a pool has one neighbor left, the sum of their numbers says which that is.
+  var counts = List.filled(@junctions.size, 0), sums = List.filled(@junctions.size, 0)
+  for Channel { from, to, .. } in @channels {
+    if from > to and @channel_between.has((to, from)) { continue }
+    for (pool, neighbor) in [(from, to), (to, from)] {
+      counts[pool] += 1
+      sums[pool] += neighbor
+    }
+  }
+
+  var number = 0
+  for tip in 0..@junctions.size {
+    var pool = tip
+    while counts[pool] == 1 {
+      stem = sums[pool]
+      (inward, outward) = (@channel_between.get((pool, stem)), @channel_between.get((stem, pool)))
+      @junctions[pool].twig = Twig { number, stem, inward, outward }
+      number += 1
+      counts[pool] = 0
+      counts[stem] -= 1
+      sums[stem] -= pool
+      pool = stem
+    }
+  }
 }
 
 // Whether any face still leads from a pool to another.
@@ -95,7 +147,11 @@ pub simd fn Ways.reach_of(edit self, giver: Int) -> List<Int> {
   @start(giver)
   var next = 0
   while next < @reached.size {
-    @go_on_from(@reached[next])
+    for channel in copy @junctions[@reached[next]].outlets {
+      to = @channels[channel].to
+      if @junctions[to].search != @searches and @face_in(channel) is not none { @reach(to, none) }
+    }
+
     next += 1
   }
 
@@ -113,32 +169,78 @@ pub simd fn Ways.find(edit self, giver: Int, row: Int, lane: Lane, home: Stretch
 
   @owners.retain(owner => has_lane(owner.cells.lanes, lane))
 
-  @start(giver)
-  var next = 0, best: Way? = none
-  while next < @reached.size {
-    pool = @reached[next]
-    for owner in @owners {
-      channel = @channel_between.get((pool, owner.pool)) else continue
-      last = @channels[channel].best_face(@passages) else continue
-      keep_better(edit best, Way { last, zone: owner.zone })
-    }
+  var best: Way? = none
+  @found.clear()
+  for at in 0..@owners.size {
+    if @trace(giver, @owners[at].pool) and @keep_traced() { best = Way { zone: @owners[at].zone } }
+  }
 
-    @passages.visit_spouts(row, lane, at => {
-      spout = @passages.all[at]
-      last = Ticket { order: spout.device.number, rank: spout.lots.rank(lane), item: at, lane }
-      if spout.from.pool == pool { keep_better(edit best, Way { last, zone: none }) }
-    })
-
-    if best is not none { break }
-    @go_on_from(pool)
-    next += 1
+  for at in @passages.spouts_to(row, lane) {
+    Passage { device, lots, from, .. } = @passages.all[at]
+    if not @trace(giver, from.pool) { continue }
+    @traced.push(Ticket { order: device.number, rank: lots.rank(lane), item: at, lane })
+    if @keep_traced() { best = Way { zone: none } }
   }
 
   best
 }
 
-inline fn keep_better(edit best: Way?, way: Way) {
-  if not (best is some(other) and other.last < way.last) { best = way }
+// Returns false if the way that was found before is better.
+inline fn Ways.keep_traced(edit self) -> Bool {
+  is_better = @found.is_empty()
+    or (if @traced.size == @found.size { @traced < @found } else { @traced.size < @found.size })
+  if is_better { swap(edit @found, edit @traced) }
+  is_better
+}
+
+// Lists the faces of the best way from one pool to another, or returns false if there's none.
+pub simd fn Ways.trace(edit self, from: Int, to: Int) -> Bool {
+  @traced.clear()
+  @tail.clear()
+  var near = from, far = to
+  while near != far {
+    (leaving, entering) = (@junctions[near].twig, @junctions[far].twig)
+    if leaving is some(twig) and not (entering is some(other) and other.number < twig.number) {
+      @traced.push(@face_in(twig.inward) else return false)
+      near = twig.stem
+    } else if entering is some(twig) {
+      @tail.push(@face_in(twig.outward) else return false)
+      far = twig.stem
+    } else {
+      if not @search(near, far) { return false }
+      break
+    }
+  }
+
+  while @tail.pop() is some(face) { @traced.push(face) }
+  true
+}
+
+inline fn Ways.face_in(edit self, channel: Int?) -> Ticket? {
+  @channels[try channel].best_face(@passages)
+}
+
+// Adds the way between two pools that aren't twigs to the tail.
+inline fn Ways.search(edit self, from: Int, to: Int) -> Bool {
+  @start(from)
+  var next = 0
+  while @reached.get(next) is some(pool) {
+    var face = @face_in(@channel_between.get((pool, to)))
+    if face is none {
+      @go_on_from(pool)
+      next += 1
+      continue
+    }
+
+    while face is some(crossed) {
+      @tail.push(crossed)
+      face = @junctions[@passages.all[crossed.item].from.pool].entered_by
+    }
+
+    return true
+  }
+
+  false
 }
 
 inline fn Ways.start(edit self, giver: Int) {
@@ -155,8 +257,8 @@ inline fn Ways.reach(edit self, pool: Int, face: Ticket?) {
 
 inline fn Ways.go_on_from(edit self, pool: Int) {
   first = @reached.size
-  for at in 0..@junctions[pool].outlets.size {
-    channel = @junctions[pool].outlets[at]
+  for at in 0..@junctions[pool].trunk_outlets.size {
+    channel = @junctions[pool].trunk_outlets[at]
     to = @channels[channel].to
     if @junctions[to].search == @searches { continue }
     if @channels[channel].best_face(@passages) is some(face) { @reach(to, face) }
@@ -169,11 +271,9 @@ inline fn Ways.go_on_from(edit self, pool: Int) {
 pub inline fn Ways.pass(edit self, edit gauges: Gauges, edit routes: Routes, zone: u32, way: Way) {
   routes.add_gain(zone, -1)
   if way.zone is some(end) { routes.add_gain(end, 1) }
-  var next: Ticket? = way.last
-  while next is some(face) {
+  for face in @found {
     @passages.spend(face.item, face.lane, 1)
     record(edit gauges, edit routes, @passages.all[face.item], 1)
-    next = @junctions[@passages.all[face.item].from.pool].entered_by
   }
 }
 

@@ -1,5 +1,6 @@
-// Compares the package with the reference on large worlds that have sluices, and on 50 times as many
-// small ones that are full of them. The arguments are the first seed and the number of large worlds.
+// Compares the package with the reference on large worlds that have sluices, and on 50 times as
+// many small ones that are full of them. The arguments are the first seed and the number of large
+// worlds.
 import /tests/twins
 
 fn main() {
