@@ -3,10 +3,11 @@
 import ./depths { Lane, has_lane }
 import ./grid { Grid }
 import ./levels { Levels }
-import ./lineups { Lineups, Role, Strip }
+import ./lineups { Lineups, Strip }
 import ./pool { Survey }
 import ./queue { Queue, Ticket }
 import ./routes { Routes }
+import ./scopes { Scopes }
 import ./slots { Handle }
 import ./ways { Way, Ways }
 
@@ -21,15 +22,15 @@ pub type Move {
   way: Way,
 }
 
-// The openings and spouts of all the pools that one had a way to. Ways only close during a step, so
-// that covers all that any of those pools can reach, and they needn't each search for the lowest.
-data Scope {
-  pools: List<Int>,
-  targets: Queue = Queue(),
-
-  // The last pool to give. Its own openings are left out, and so are other pools' strips of them.
-  giver: Int,
+// Some pools that channels join.
+data System {
+  // The last of them to give. Its own openings are left out, and so are other pools' strips of
+  // them.
+  giver: Int? = none,
   shared: List<Strip> = [],
+
+  // The exits whose bounds may be too high once those strips are back.
+  raised: List<Int> = [],
 }
 
 pub type Exchange {
@@ -39,9 +40,9 @@ pub type Exchange {
   // The surfaces of the pools that may be able to give.
   givers: Queue = Queue(),
 
-  // A pool is in one scope at most, so a scope is closed when a new one takes any of its pools.
-  scopes: List<Scope> = [],
-  scope_of: List<Int?>,
+  scopes: Scopes,
+  systems: List<System>,
+  system_of: List<Int>,
 }
 
 // Only the pools that `levels` has take part.
@@ -52,16 +53,21 @@ pub simd fn Exchange.new(
   take ways: Ways,
 ) -> Exchange {
   (pools, lineups) = (survey.pools.size, Lineups(grid, survey, levels, ways.passages))
-  var exchange = Exchange { lineups, ways, scope_of: List.filled(pools, none) }
+  (systems, system_of) = (List.filled_by(pools, _ => System {}), ways.systems())
+  scopes = Scopes(system_of, ways)
+  var exchange = Exchange { lineups, ways, scopes, systems, system_of }
+  for pool, _ in levels {
+    exchange.offer_surfaces(grid, pool)
+    exchange.offer_targets(grid, pool)
+  }
 
-  for pool in 0..pools { exchange.offer_surfaces(grid, pool) }
   exchange
 }
 
 // The next unit to move. Once it has been moved, call `finish`.
 pub simd fn Exchange.next_move(edit self, grid: Grid) -> Move? {
   loop {
-    surface = try @lineups.first_in(grid, @ways.passages, edit @givers)
+    surface = try @lineups.first_in(grid, @ways.passages, edit @givers, _ => true)
     if @move_from(grid, surface) is some(move) { return move }
     @lineups.withdraw(@pool_of(surface), :surface)
   }
@@ -71,25 +77,27 @@ inline fn Exchange.move_from(edit self, grid: Grid, surface: Ticket) -> Move? {
   giver = @pool_of(surface)
 
   // This comes first, since the last giver may have had this one's spouts left out.
-  var scope = @scope_for(grid, giver)
+  @start_giving(grid, giver)
   if not @ways.has_outlet(giver) and @lineups.first(grid, @ways.passages, giver, :spout) is none {
     return none
   }
 
+  system = @system_of[giver]
   loop {
-    opening = try @lineups.first_in(grid, @ways.passages, edit @scopes[scope].targets)
-    if -surface.order - opening.order < 2 { return none }
+    lowest = @scopes.lowest(grid, edit @lineups, edit @ways, giver, level: -surface.order - 2)
+    if not @systems[system].shared.is_empty() { @systems[system].raised.extend(@scopes.raised) }
+    opening = try lowest
     (pool, to) = (@pool_of(opening), @place_of(opening))
     own = @ways.passages.shore_of(giver, to.row)
     if @lineups.strips[opening.item].role is :opening
         and (pool == giver or not @ways.has_inlet(pool)) {
       @lineups.withdraw(pool, :opening)
     } else if has_lane(own, to.lane) {
-      @scopes[scope].shared.push(@lineups.split_off(opening.item, own))
+      @systems[system].shared.push(@lineups.split_off(opening.item, own))
     } else if @way_to(giver, opening) is some(way) {
       return Move { from: @place_of(surface), to, surface, opening, way }
     } else {
-      scope = @open_scope(grid, giver)
+      @scopes.cut_off(grid, edit @lineups, edit @ways, giver, pool)
     }
   }
 }
@@ -108,53 +116,22 @@ inline fn Exchange.way_to(edit self, giver: Int, opening: Ticket) -> Way? {
   @ways.find(giver, strip.stretch.cells.row, opening.lane, home)
 }
 
-// A scope that has all that this pool can give to.
-inline fn Exchange.scope_for(edit self, grid: Grid, giver: Int) -> Int {
-  scope = @scope_of[giver] else return @open_scope(grid, giver)
-  last = replace(edit @scopes[scope].giver, giver)
-  if last != giver {
-    @offer_targets(grid, scope, last)
-    @put_back_shared(grid, scope)
-  }
-
-  scope
-}
-
-simd fn Exchange.open_scope(edit self, grid: Grid, giver: Int) -> Int {
-  (scope, pools) = (@scopes.size, @ways.reach_of(giver))
-  for pool in pools {
-    if @scope_of[pool] is some(earlier) { @close_scope(grid, earlier) }
-  }
-
-  @scopes.push(Scope { pools, giver })
-  for pool in pools {
-    @scope_of[pool] = scope
-    @offer_targets(grid, scope, pool)
-  }
-
-  scope
-}
-
-simd fn Exchange.close_scope(edit self, grid: Grid, scope: Int) {
-  @put_back_shared(grid, scope)
-  @scopes[scope].targets = Queue()
-  for pool in replace(edit @scopes[scope].pools, []) {
-    @scope_of[pool] = none
-    for role in [Role.opening, :spout] { @lineups.withdraw(pool, role) }
-  }
-}
-
-inline fn Exchange.put_back_shared(edit self, grid: Grid, scope: Int) {
-  while @scopes[scope].shared.pop() is some(strip) {
+// Puts back what was left out for the system's last giver, if that was another pool.
+inline fn Exchange.start_giving(edit self, grid: Grid, giver: Int) {
+  system = @system_of[giver]
+  last = replace(edit @systems[system].giver, giver) else return
+  if last == giver { return }
+  @offer_targets(grid, last)
+  while @systems[system].shared.pop() is some(strip) {
     @lineups.add(grid, @ways.passages, strip)
-    @offer_targets(grid, scope, strip.stretch.pool)
+    @offer_targets(grid, strip.stretch.pool)
   }
+
+  while @systems[system].raised.pop() is some(exit) { @scopes.add_exit(@ways, exit) }
 }
 
-inline fn Exchange.offer_targets(edit self, grid: Grid, scope: Int, pool: Int) {
-  for role in [Role.opening, :spout] {
-    @lineups.post(grid, @ways.passages, pool, role, edit @scopes[scope].targets)
-  }
+inline fn Exchange.offer_targets(edit self, grid: Grid, pool: Int) {
+  @scopes.offer(grid, edit @lineups, @ways, pool)
 }
 
 inline fn Exchange.offer_surfaces(edit self, grid: Grid, pool: Int) {

@@ -166,16 +166,17 @@ pub inline fn Lineups.withdraw(edit self, pool: Int, role: Role) {
   @by_pool[pool].of(role).posted = none
 }
 
-// The first cell of all the lines that are posted in a queue.
+// The first cell of all the lines that are posted in a queue, by the pools that still belong there.
 pub simd fn Lineups.first_in(
   edit self,
   grid: Grid,
   passages: Passages,
   edit lines: Queue,
+  belongs: fn(Int) -> Bool,
 ) -> Ticket? {
   lines.first(ticket => {
     (pool, role) = (@strips[ticket.item].stretch.pool, @strips[ticket.item].role)
-    if @by_pool[pool].of(role).posted != ticket { return none }
+    if @by_pool[pool].of(role).posted != ticket or not belongs(pool) { return none }
     first = @first(grid, passages, pool, role)
     @by_pool[pool].of(role).posted = first
     first

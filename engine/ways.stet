@@ -4,6 +4,8 @@
 // looks at a lake's other branches. Only the pools that are in loops, or between them, are
 // searched. That search goes breadth first, and takes each pool's faces in the order that settles
 // ties. So the first way that it finds is the one that the rule asks for.
+import graph { UnionFind }
+
 import ./depths { Depth, Lane, has_lane }
 import ./gauges { Gauges }
 import ./passages { Passage, Passages }
@@ -13,7 +15,12 @@ import ./routes { Routes }
 
 // The faces that lead from one pool to another. A face's ticket has its passage as the item, and
 // the lane of the cell beyond.
-data Channel { from: Int, to: Int, faces: Queue = Queue(), capacity: Int = 0 }
+pub type Channel {
+  pub readonly from: Int,
+  pub readonly to: Int,
+  faces: Queue = Queue(),
+  capacity: Int = 0,
+}
 
 inline fn Channel.best_face(edit self, passages: Passages) -> Ticket? {
   @faces.first(face => {
@@ -53,7 +60,7 @@ pub data Way { zone: u32? }
 pub type Ways {
   pub readonly passages: Passages,
   junctions: List<Junction>,
-  channels: List<Channel> = [],
+  pub readonly channels: List<Channel> = [],
   channel_between: Map<(Int, Int), Int> = Map(),
 
   // The pools that the last search has reached, in order.
@@ -142,20 +149,22 @@ simd fn any_is_open(edit listed: List<Int>, edit channels: [Channel], passages: 
   not listed.is_empty()
 }
 
-// A pool, and all those that it has a way to.
-pub simd fn Ways.reach_of(edit self, giver: Int) -> List<Int> {
-  @start(giver)
-  var next = 0
-  while next < @reached.size {
-    for channel in copy @junctions[@reached[next]].outlets {
-      to = @channels[channel].to
-      if @junctions[to].search != @searches and @face_in(channel) is not none { @reach(to, none) }
-    }
+pub inline fn Ways.is_open(edit self, channel: Int) -> Bool { @face_in(channel) is not none }
 
-    next += 1
-  }
+// A pool's channels. Some that are spent may be left out.
+pub inline fn Ways.outlets(self, pool: Int) -> [Int] { @junctions[pool].outlets }
 
-  @reached
+pub inline fn Ways.inlets(self, pool: Int) -> [Int] { @junctions[pool].inlets }
+
+pub inline fn Ways.channel_count(self, pool: Int) -> Int {
+  @outlets(pool).size + @inlets(pool).size
+}
+
+// For each pool, the first of those that channels join it to, in either direction.
+pub fn Ways.systems(self) -> List<Int> {
+  var joined = UnionFind()
+  for channel in @channels { _ = joined.union(channel.from, channel.to) }
+  List.filled_by(@junctions.size, pool => joined.find(pool))
 }
 
 // The way from a pool to an opening. If the opening is in a pool, `home` is its stretch.
