@@ -1,9 +1,45 @@
-// Checks that small machines in two lakes don't make a wide sluice between them much slower.
+// Checks that small machines in two lakes don't make a wide sluice between them much slower. The
+// arguments are the first seed and the number of random builds.
+import random
+
 import blockwater { Area, Cell, World }
 import /tests/timing
 
 fn main() {
   timing.compare("a drain on the floor", drained_lakes(0), drained_lakes(47), steps: 92, factor: 2)
+  numbers = Env.args().map(text => text.to_int() else panic("an argument is a number"))
+  (first, count) = (numbers.get(0) else 0, numbers.get(1) else 40)
+  for seed in first..first + count {
+    (busy, bare) = (any_lakes(seed, has_machines: true), any_lakes(seed, has_machines: false))
+    timing.compare("the build with seed {seed}", busy, bare, steps: 8, factor: 3)
+  }
+}
+
+// The lower lake may be too small to take all that the sluice could pass, and may be within a block
+// of the upper one. A source is a waterfall, and a drain may be anywhere under water.
+fn any_lakes(seed: Int, has_machines: Bool) -> World {
+  var rng = random.new(seed)
+  (east, low) = ([132, 255][rng.below(2)], 8 + rng.below(4))
+  high = low + [1, 2, 12][rng.below(3)]
+  var world = World(east + 1, 40, 256)
+  world.build(Area(Cell(127, 8, 0), Cell(128, 39, 255)))
+  _ = world.pour(Area(Cell(0, 0, 0), Cell(east, low, 255)))
+  _ = world.pour(Area(Cell(0, 0, 0), Cell(126, high, 255)))
+  rate = if east == 255 { 2 } else { 7 }
+  _ = world.add_sluice(Area(Cell(127, 0, 0), Cell(127, 7, 255)), :east, rate, rng.below(3) == 0)
+  for _ in 0..Int(has_machines) * (1 + rng.below(3)) {
+    (x, z) = ([rng.below(127), rng.between(129, east)][rng.below(2)], rng.below(256))
+    _ = match rng.below(4) {
+      0 => {
+        _ = world.pour(Area(Cell(x, 0, z), Cell(x, 39, z)))
+        world.add_source(Cell(x, 39, z), 7)
+      }
+      1 => world.add_drain(Cell(127 + rng.below(2), rng.below(8), z), 1)
+      else => world.add_drain(Cell(x, rng.below(low), z), 1 + rng.below(7), rng.below(2) == 0)
+    }
+  }
+
+  world
 }
 
 // The upper lake has a drain at this height, and eight steps have been taken.
