@@ -2,9 +2,7 @@
 // to the lowest opening that it has a way to. It only reads the water, which its caller moves.
 import ./depths { Lane, has_lane }
 import ./grid { Grid }
-import ./levels { Levels }
-import ./lineups { Lineups, Strip }
-import ./pool { Survey }
+import ./lineups { Entrants, Lineups, Strip }
 import ./queue { Queue, Ticket }
 import ./routes { Routes }
 import ./scopes { Scopes }
@@ -45,18 +43,18 @@ pub type Exchange {
   system_of: List<Int>,
 }
 
-// Only the pools that `levels` has take part.
+// Only the entrants take part.
 pub simd fn Exchange.new(
   grid: Grid,
-  survey: Survey,
-  levels: Map<Int, Levels>,
+  take entrants: Entrants,
+  pools: Size,
   take ways: Ways,
 ) -> Exchange {
-  (pools, lineups) = (survey.pools.size, Lineups(grid, survey, levels, ways.passages))
+  (taking_part, lineups) = (entrants.levels.keys(), Lineups(grid, entrants, pools, ways.passages))
   (systems, system_of) = (List.filled_by(pools, _ => System {}), ways.systems())
   scopes = Scopes(system_of, ways)
   var exchange = Exchange { lineups, ways, scopes, systems, system_of }
-  for pool, _ in levels {
+  for pool in taking_part {
     exchange.offer_surfaces(grid, pool)
     exchange.offer_targets(grid, pool)
   }

@@ -72,15 +72,29 @@ pub type Lineups {
   bounds: Levels,
 }
 
-// Lines up the pools that `levels` has.
+// The pools that are to be lined up. Their strips are listed before any of their water moves, and
+// their levels once all has that's moved in bulk.
+pub data Entrants { strips: List<Strip> = [], levels: Map<Int, Levels> = Map() }
+
+pub simd fn Entrants.add_strips(edit self, grid: Grid, survey: Survey, pool: Int) {
+  found = survey.pools[pool]
+  for patch in survey.surfaces[found.first_surface..found.surfaces_end] {
+    @strips.push(strip_of(grid, :surface, pool, patch))
+  }
+
+  for patch in survey.openings[found.first_opening..found.openings_end] {
+    @strips.push(strip_of(grid, :opening, pool, patch))
+  }
+}
+
 pub simd fn Lineups.new(
   grid: Grid,
-  survey: Survey,
-  levels: Map<Int, Levels>,
+  take entrants: Entrants,
+  pools: Size,
   passages: Passages,
 ) -> Lineups {
   var bounds = Levels { top: 0, low: grid.layout.height * full_depth }
-  for _, pool in levels {
+  for _, pool in entrants.levels {
     bounds = Levels { top: max(bounds.top, pool.top), low: min(bounds.low, pool.low) }
   }
 
@@ -88,19 +102,9 @@ pub simd fn Lineups.new(
     bounds.low = min(bounds.low, passages.all[at].lots.y * full_depth)
   }
 
-  var lineups = Lineups { by_pool: List.filled_by(survey.pools.size, _ => Lines {}), bounds }
-  lineups.strips.reserve(survey.surfaces.size + passages.spouts.size)
-  for at, _ in levels {
-    pool = survey.pools[at]
-    for patch in survey.surfaces[pool.first_surface..pool.surfaces_end] {
-      lineups.add(grid, passages, strip_of(grid, :surface, at, patch))
-    }
-
-    for patch in survey.openings[pool.first_opening..pool.openings_end] {
-      lineups.add(grid, passages, strip_of(grid, :opening, at, patch))
-    }
-  }
-
+  by_pool = List.filled_by(pools, _ => Lines {})
+  var lineups = Lineups { strips: take entrants.strips, by_pool, bounds }
+  for item in 0..lineups.strips.size { _ = lineups.line_up(grid, passages, item) }
   for at in passages.spouts {
     passage = passages.all[at]
     stretch = Stretch { ..passage.from, cells: passage.beyond }
@@ -125,9 +129,16 @@ inline fn strip_of(grid: Grid, role: Role, pool: Int, patch: Patch) -> Strip {
 }
 
 pub inline fn Lineups.add(edit self, grid: Grid, passages: Passages, strip: Strip) {
-  ticket = strip.best(grid, passages, @bounds, @strips.size) else return
-  @by_pool[strip.stretch.pool].of(strip.role).cells.add(ticket)
   @strips.push(strip)
+  if not @line_up(grid, passages, @strips.size - 1) { _ = @strips.pop() }
+}
+
+// Returns false if none of the strip's cells needs to stand in line.
+inline fn Lineups.line_up(edit self, grid: Grid, passages: Passages, item: Int) -> Bool {
+  strip = @strips[item]
+  ticket = strip.best(grid, passages, @bounds, item) else return false
+  @by_pool[strip.stretch.pool].of(strip.role).cells.add(ticket)
+  true
 }
 
 // A pool's highest surface, or its lowest opening or spout.

@@ -8,7 +8,9 @@ test "the lines follow a pool's highest surface and lowest opening as water move
   survey.add_pools_in(grid, edit trail, shape.span_of(Cell(0, 0, 0)))
   passages = Passages(grid, survey, [])
   levels = Map.of_pairs([(0, Levels(grid, survey, survey.pools[0]))])
-  var lineups = Lineups(grid, survey, levels, passages)
+  var entrants = Entrants { levels }
+  entrants.add_strips(grid, survey, 0)
+  var lineups = Lineups(grid, entrants, 1, passages)
   surface = lineups.first(grid, passages, 0, :surface) else panic("there's a surface")
   opening = lineups.first(grid, passages, 0, :opening) else panic("there's an opening")
   expect (surface.lane, surface.order, opening.lane, opening.order) == (1, -7, 0, 3)

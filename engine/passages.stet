@@ -27,9 +27,6 @@ pub data Passage {
   is_used: Bool = false,
 }
 
-// How much its faces can pass in a whole step.
-pub inline fn Passage.capacity(self) -> Int { @rate * @beyond.lanes.count_ones() }
-
 pub type Passages {
   pub readonly all: List<Passage> = [],
 
@@ -111,7 +108,8 @@ inline fn Passages.add_row(
       if to.pool != from.pool { @add_part(Passage { ..passage, to }, to.cells.lanes) }
     }
 
-    spout = lanes & ~grid.resting(into.row)
+    // A full cell that's in no pool gives nothing, so it never has room.
+    spout = lanes & ~grid.resting(into.row) & ~grid.water_in(into.row).full()
     if spout != 0 { @add_part(passage, spout & ~@shore_of(from.pool, into.row)) }
   }
 }
@@ -127,6 +125,12 @@ inline fn Passages.add_part(edit self, take passage: Passage, lanes: u64) {
 pub inline fn Passages.unspent(self, passage: Int) -> u64 {
   Passage { beyond, budget, shift, .. } = @all[passage]
   beyond.lanes & @budgets[budget].wet().rotate_left(shift)
+}
+
+// The rate that's left in all of a passage's faces.
+pub inline fn Passages.capacity(self, passage: Int) -> Int {
+  Passage { beyond, budget, shift, .. } = @all[passage]
+  @budgets[budget].only(beyond.lanes.rotate_left(-shift)).total()
 }
 
 // The rate that's left in the face that leads to this lane.

@@ -78,6 +78,15 @@ pub fn Survey.start_again(edit self, edit trail: Trail) {
   trail.routes.clear()
 }
 
+// Leaves a pool's full cells out of its openings, so that they don't become any by giving water.
+pub simd fn Survey.drop_full_openings(edit self, grid: Grid, pool: Int) {
+  claim if (old self).is_placed(grid.layout) { @is_placed(grid.layout) }
+
+  for at in @pools[pool].first_opening..@pools[pool].openings_end {
+    @openings[at].lanes &= ~grid.water_in(@openings[at].row).full()
+  }
+}
+
 // Finds each pool that has a stirred cell, or is next to one, and lists them in order of rank.
 pub simd fn Survey.find_pools(edit self, edit grid: Grid, edit trail: Trail) {
   claim if (old self).is_placed(grid.layout) { @is_placed(grid.layout) }

@@ -35,6 +35,9 @@ pub inline fn Queue.first(edit self, renew: fn(Ticket) -> Ticket?) -> Ticket? {
   }
 }
 
+// Its tickets, true or not.
+pub inline fn Queue.unordered(self) -> [Ticket] { @tickets.unordered() }
+
 // Empties the queue, and returns its tickets in no special order.
 pub fn Queue.take_all(edit self) -> List<Ticket> { replace(edit @tickets, Heap()).into_list() }
 

@@ -80,7 +80,7 @@ simd fn move_water(edit grid: Grid, edit pressure: Pressure, sluices: [Sluice]) 
   var ways = Ways(Passages(grid, pressure.survey, sluices), pressure.survey.pools.size)
   already_stirred = grid.stirred.size
   others = bulk.run(edit grid, edit pressure, edit ways)
-  var exchange = Exchange(grid, pressure.survey, others, ways)
+  var exchange = Exchange(grid, others, pressure.survey.pools.size, ways)
   while exchange.next_move(grid) is some(move) {
     drop_unit(edit grid, move.from, move.to)
     exchange.finish(edit grid, edit pressure.trail.routes, move)

@@ -15,12 +15,7 @@ import ./routes { Routes }
 
 // The faces that lead from one pool to another. A face's ticket has its passage as the item, and
 // the lane of the cell beyond.
-pub type Channel {
-  pub readonly from: Int,
-  pub readonly to: Int,
-  faces: Queue = Queue(),
-  capacity: Int = 0,
-}
+pub type Channel { pub readonly from: Int, pub readonly to: Int, faces: Queue = Queue() }
 
 inline fn Channel.best_face(edit self, passages: Passages) -> Ticket? {
   @faces.first(face => {
@@ -90,7 +85,6 @@ pub simd fn Ways.new(take passages: Passages, pools: Size) -> Ways {
 
     face = face_of(ways.passages, at) else continue
     ways.channels[channel].faces.add(face)
-    ways.channels[channel].capacity += passage.capacity()
   }
 
   ways.find_twigs()
@@ -286,9 +280,10 @@ pub inline fn Ways.pass(edit self, edit gauges: Gauges, edit routes: Routes, zon
   }
 }
 
-// How much the faces from one pool into another can pass in a whole step.
-pub fn Ways.capacity(self, from: Int, to: Int) -> Int {
-  if @channel_between.get((from, to)) is some(channel) { @channels[channel].capacity } else { 0 }
+// How much the faces from one pool into another can still pass in this step.
+pub simd fn Ways.capacity(self, from: Int, to: Int) -> Int {
+  channel = @channel_between.get((from, to)) else return 0
+  @channels[channel].faces.unordered().sum(face => @passages.capacity(face.item))
 }
 
 // Sends units through those faces. The caller tells the routes where they started and ended.
@@ -304,9 +299,9 @@ pub simd fn Ways.pass_straight(
   channel = @channel_between[(from, to)]
 
   // The order of the faces doesn't matter if they're all going to be spent.
-  if units == @channels[channel].capacity {
+  if units == @capacity(from, to) {
     for face in @channels[channel].faces.take_all() {
-      @pass_all(edit gauges, edit routes, face.item, @passages.all[face.item].capacity())
+      @pass_all(edit gauges, edit routes, face.item, @passages.capacity(face.item))
     }
 
     return

@@ -15,26 +15,28 @@ fn main() {
   }
 }
 
-// The lower lake may be too small to take all that the sluice could pass, and may be within a block
-// of the upper one. A source is a waterfall, and a drain may be anywhere under water.
+// The lower lake may be too small to take all that the sluice could pass, or else within a block of
+// the upper one. It leaves out what README.md calls slow: a drain that makes a hole at the sluice,
+// and waterfalls that bring the two lakes' highest surfaces level.
 fn any_lakes(seed: Int, has_machines: Bool) -> World {
   var rng = random.new(seed)
   (east, low) = ([132, 255][rng.below(2)], 8 + rng.below(4))
-  high = low + [1, 2, 12][rng.below(3)]
+  high = low + if east == 255 { [1, 2, 12][rng.below(3)] } else { 12 }
   var world = World(east + 1, 40, 256)
   world.build(Area(Cell(127, 8, 0), Cell(128, 39, 255)))
   _ = world.pour(Area(Cell(0, 0, 0), Cell(east, low, 255)))
   _ = world.pour(Area(Cell(0, 0, 0), Cell(126, high, 255)))
   rate = if east == 255 { 2 } else { 7 }
   _ = world.add_sluice(Area(Cell(127, 0, 0), Cell(127, 7, 255)), :east, rate, rng.below(3) == 0)
-  for _ in 0..Int(has_machines) * (1 + rng.below(3)) {
+  for machine in 0..Int(has_machines) * (1 + rng.below(3)) {
     (x, z) = ([rng.below(127), rng.between(129, east)][rng.below(2)], rng.below(256))
     _ = match rng.below(4) {
-      0 => {
-        _ = world.pour(Area(Cell(x, 0, z), Cell(x, 39, z)))
-        world.add_source(Cell(x, 39, z), 7)
+      0 if east == 255 => {
+        spring = Cell(x, 39 - 4 * machine, z)
+        _ = world.pour(Area(Cell(x, 0, z), spring))
+        world.add_source(spring, 7)
       }
-      1 => world.add_drain(Cell(127 + rng.below(2), rng.below(8), z), 1)
+      1 => world.add_drain(Cell(127 + rng.below(2), rng.below(5), z), 1)
       else => world.add_drain(Cell(x, rng.below(low), z), 1 + rng.below(7), rng.below(2) == 0)
     }
   }

@@ -9,8 +9,8 @@ pub TooSlow is Shown {
 
 const most_tries = 5
 
-// Fails unless some steps of a world take at most `factor` times as long as the usual one's. The two
-// take turns, and each step counts at its best of a few tries, with its changes taken.
+// Fails unless some steps of a world take at most `factor` times as long as the usual one's. The
+// two take turns, and each step counts at its best of a few tries, with its changes taken.
 pub fn compare(title: Str, world: World, usual: World, steps: Size, factor: Int) {
   var best = List.filled(2 * steps, 1h)
   for tries in 1..=most_tries {

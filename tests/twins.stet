@@ -89,14 +89,16 @@ pub fn play_plots(seed: Int, steps: Int) {
 }
 
 // Some sides are left open, so that pools differ in size and share openings. Drains keep an opening
-// low in a pool that stands high.
+// low in a pool that stands high. In a third of the worlds, there's just one wall.
 fn Twins.part_into_plots(edit self) {
   @has_sluices = true
   (open, shut, one_way) = (@rng.below(3), @rng.below(7), @rng.below(5))
+  only_wall = if @rng.below(3) == 0 { @rng.below(@far.x + 1) } else { none }
   for floor in cells_of(Area(Cell(0, 0, 0), Cell { ..@far, y: 0 })) {
     top = Cell { ..floor, y: @far.y }
     for side in [Side.east, :south] {
-      if @rng.below(10) < open { continue }
+      if only_wall is some(x) and (floor.x != x or side is :south) { continue }
+      if only_wall is none and @rng.below(10) < open { continue }
       if @rng.below(10) >= shut {
         face = Cell { ..floor, y: @rng.below(2) * @rng.below(@far.y + 1) }
         kind = Kind.sluice(1 + @rng.below(7), @rng.below(4) < one_way)
