@@ -81,6 +81,7 @@ data Border { zone: Int, neighbor: Int, links: List<Int> }
 
 // What passes each link. It merges one zone with a neighbor, shares the flow among the links that
 // are left, and then works out what that zone still lacks.
+// allow(may-not-terminate): each call has one zone fewer.
 fn share_in_loops(links: [Link], gains: [Int], step: Int) -> List<Passed> {
   Border { zone, neighbor, links: across } =
     border_to_merge(links, gains) else return List.filled(links.size, Passed {})
