@@ -198,7 +198,7 @@ fn first_cell_of(grid: Grid, patches: [Patch]) -> Cell? {
 simd fn Survey.add_zone(edit self, grid: Grid, edit trail: Trail, start: Span) {
   claim if (old self).is_placed(grid.layout) { @is_placed(grid.layout) }
 
-  trail.start_zone(grid)
+  trail.start_zone()
   @reach(grid, edit trail, start)
   while @tasks.pop() is some(task) {
     var row = 0
@@ -419,7 +419,7 @@ inline fn Survey.add_simple_patches(edit self, grid: Grid, row: Int, zone: u32) 
 inline fn Survey.explore(edit self, grid: Grid, edit trail: Trail, piece: Piece) {
   claim if (old self).is_placed(grid.layout) { @is_placed(grid.layout) }
 
-  @add_patches(grid, piece, trail.zone)
+  @add_patches(grid, edit trail, piece)
   if piece.members == 0 { return }
   exits = trail.exits(grid, piece)
   grid.layout.visit_other_rows(piece.row, exits, span => {
@@ -430,11 +430,13 @@ inline fn Survey.explore(edit self, grid: Grid, edit trail: Trail, piece: Piece)
   })
 }
 
-inline fn Survey.add_patches(edit self, grid: Grid, piece: Piece, zone: u32) {
+inline fn Survey.add_patches(edit self, grid: Grid, edit trail: Trail, piece: Piece) {
   claim if (old self).is_placed(grid.layout) { @is_placed(grid.layout) }
 
   surface = piece.members & ~grid.covered(piece.row)
-  opening = piece.reached & ~grid.water_in(piece.row).full()
-  if surface != 0 { @surfaces.push(patch_of(grid, piece.row, zone, surface)) }
-  if opening != 0 { @openings.push(patch_of(grid, piece.row, zone, opening)) }
+  opening = trail.claim_openings(grid, piece)
+  if (surface | opening) == 0 { return }
+  patch = patch_of(grid, piece.row, trail.zone, surface)
+  if surface != 0 { @surfaces.push(patch) }
+  if opening != 0 { @openings.push(Patch { ..patch, lanes: opening }) }
 }

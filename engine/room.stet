@@ -181,7 +181,7 @@ inline fn Walk.finish(edit self, grid: Grid, edit trail: Trail, outlet: Span) {
     @nearer = @nearer.flat_map(patch => flood.split(patch))
     @openings = take flood.openings
   } else {
-    trail.start_zone(grid)
+    trail.start_zone()
   }
 
   @seen.clear()

@@ -46,14 +46,14 @@ pub spec fn covers(patches: [Patch], row: Int, lane: Lane) -> Bool {
 // An open gate or a meter that a search has come to, and the cell on its far side.
 data Crossing { from: u32, to: Span, device: Int, sign: Int, place: Int }
 
-// Cells of one row that a zone's search has reached.
-data Landing { row: Int, zone: u32, lanes: u64 }
+// Cells of one row that a zone's search has reached, and those of them that are in the pool.
+data Landing { row: Int, zone: u32, lanes: u64, members: u64 = 0 }
 
-inline fn visit_zones_at(by_row: [Landing], cells: Span, visit: fn(u32)) {
-  for landing in by_row[by_row.partition_point(landing => landing.row < cells.row)..] {
-    if landing.row != cells.row { break }
-    if (landing.lanes & cells.lanes) != 0 { visit(landing.zone) }
-  }
+inline fn landings_in(by_row: [Landing], row: Int) -> [Landing] {
+  first = by_row.partition_point(landing => landing.row < row)
+  var end = first
+  while by_row.get(end) is some(landing) and landing.row == row { end += 1 }
+  by_row[first..end]
 }
 
 // How far a search has got through the zones of one pool.
@@ -88,11 +88,11 @@ pub fn Trail.new(tile_count: Size) -> Trail {
   Trail { seen: Seen(tile_count), claimed: Seen(tile_count) }
 }
 
-pub inline fn Trail.start_zone(edit self, grid: Grid) {
+pub inline fn Trail.start_zone(edit self) {
   @zone = @routes.add_zone()
   for Landing { row, lanes, .. } in @borders.shores[@borders.earlier_shores..] {
     @seen.forget(Span { row, lanes })
-    @claimed.add(Span { row, lanes }, grid.hollow_in(row))
+    @claimed.add(Span { row, lanes }, hollow: all_lanes)
   }
 
   @borders.earlier_shores = @borders.shores.size
@@ -115,7 +115,7 @@ pub inline fn Trail.entrances(self, grid: Grid, span: Span) -> u64 {
 }
 
 // Claims some entrances, and as much of their row as their zone covers from there, `within` some
-// lanes. The piece leaves out any cells beside the pool that an earlier zone has.
+// lanes.
 pub inline fn Trail.reach(
   edit self,
   grid: Grid,
@@ -123,27 +123,29 @@ pub inline fn Trail.reach(
   entered: u64,
   within: u64 = all_lanes,
 ) -> Piece {
-  var piece = Piece(grid, row, entered, within & ~@seen.lanes(row), grid.fittings.taken(row).east)
-  @seen.add(Span { row, lanes: piece.reached }, grid.hollow_in(row))
-  if piece.reached != piece.members {
-    shore = Landing { row, zone: @zone, lanes: piece.reached & ~piece.members }
-    @borders.shores.push(shore)
-    if @borders.earlier_shores > 0 { piece.reached &= ~@meet_earlier_zones(grid, shore) }
-  }
-
+  piece = Piece(grid, row, entered, within & ~@seen.lanes(row), grid.fittings.taken(row).east)
   if grid.fittings.has_row(row) {
-    @borders.landings.push(Landing { row, zone: @zone, lanes: piece.reached })
+    @borders.landings.push(Landing {
+      row,
+      zone: @zone,
+      lanes: piece.reached,
+      members: piece.members,
+    })
   }
 
+  @seen.add(Span { row, lanes: piece.reached }, grid.hollow_in(row))
   piece
 }
 
-// Returns the lanes of a shore that earlier zones have.
-inline fn Trail.meet_earlier_zones(edit self, grid: Grid, shore: Landing) -> u64 {
-  shared = shore.lanes & @claimed.lanes(shore.row)
-  openings = shared & ~grid.water_in(shore.row).full()
-  if openings != 0 { @borders.meetings.push(Landing { ..shore, lanes: openings }) }
-  shared
+// A piece's cells that have room, apart from those that an earlier zone has. Call it once for each.
+pub inline fn Trail.claim_openings(edit self, grid: Grid, piece: Piece) -> u64 {
+  openings = piece.reached & ~grid.water_in(piece.row).full()
+  if piece.reached == piece.members { return openings }
+  shore = Landing { row: piece.row, zone: @zone, lanes: piece.reached & ~piece.members }
+  @borders.shores.push(shore)
+  shared = if @borders.earlier_shores == 0 { 0 } else { openings & @claimed.lanes(piece.row) }
+  if shared != 0 { @borders.meetings.push(Landing { ..shore, lanes: shared }) }
+  openings & ~shared
 }
 
 // The faces that a piece's zone may go on through, unless there's a block behind them. Those that
@@ -197,24 +199,26 @@ pub fn Trail.finish_pool(edit self, grid: Grid) {
 }
 
 fn Trail.link_zones(edit self, grid: Grid) {
-  @borders.landings.sort_by(landing => landing.row)
+  @borders.landings.sort_by_int(landing => landing.row)
   for Crossing { from, to, device, sign, place } in @borders.crossings {
-    // A face between two of the pool's cells is crossed from both, and counts once. The far cell
-    // has no zone if it was left out.
-    is_member = (grid.resting(to.row) & to.lanes) != 0
-    if not is_member and grid.is_full(to) { continue }
-    visit_zones_at(@borders.landings, to, zone => {
-      if zone > from or not is_member {
-        @routes.add_link(Link { from, to: zone, device, sign, place })
-      }
-    })
+    // The far cell has no zone if it was left out.
+    far = landings_in(@borders.landings, to.row).first_where(far => (far.lanes & to.lanes) != 0)
+      else continue
+
+    // A face between two of the pool's cells is crossed from both, and counts once.
+    counts = if (far.members & to.lanes) != 0 { from < far.zone } else { not grid.is_full(to) }
+    if counts {
+      @routes.add_link(Link { from, to: far.zone, device, sign, place })
+    }
   }
 }
 
 fn Trail.join_zones(edit self) {
-  @borders.meetings.sort_by(meeting => meeting.row)
-  for Landing { row, zone, lanes } in @borders.shores {
-    visit_zones_at(@borders.meetings, Span { row, lanes }, other => @routes.join(zone, other))
+  @borders.meetings.sort_by_int(meeting => meeting.row)
+  for shore in @borders.shores {
+    for meeting in landings_in(@borders.meetings, shore.row) {
+      if (meeting.lanes & shore.lanes) != 0 { @routes.join(shore.zone, meeting.zone) }
+    }
   }
 }
 

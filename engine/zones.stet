@@ -75,7 +75,7 @@ pub fn Flood.split(self, patch: Patch) -> List<Patch> {
 }
 
 simd fn Flood.add_zone(edit self, grid: Grid, edit trail: Trail, start: Span, within: Seen) {
-  trail.start_zone(grid)
+  trail.start_zone()
   @reach(grid, edit trail, start, within)
   while @unexplored.pop() is some(piece) {
     exits = trail.exits(grid, piece)
@@ -89,6 +89,6 @@ inline fn Flood.reach(edit self, grid: Grid, edit trail: Trail, span: Span, with
   piece = trail.reach(grid, span.row, entered, within.lanes(span.row))
   @unexplored.push(piece)
   @searched += 1
-  room = piece.reached & ~grid.water_in(piece.row).full()
+  room = trail.claim_openings(grid, piece)
   if room != 0 { @openings.push(patch_of(grid, piece.row, trail.zone, room)) }
 }
