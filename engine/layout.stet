@@ -227,6 +227,8 @@ pub fn Layout.span_of(self, cell: Cell) -> Span {
 
 pub inline fn Layout.y_of(self, row: Int) -> Int { row / @y_stride - 1 }
 
+pub inline fn Layout.z_of(self, row: Int) -> Int { row % @x_stride }
+
 // The cell in a row's first lane.
 pub inline fn Layout.first_cell(self, row: Int) -> Cell {
   y = @y_of(row)

@@ -184,8 +184,11 @@ fn first_cell_of(grid: Grid, patches: [Patch]) -> Cell? {
   var first: Cell? = none
   for patch in patches {
     if first is some(best) and patch.y > best.y { continue }
+    if first is some(best) and patch.y == best.y and grid.layout.z_of(patch.row) > best.z {
+      continue
+    }
+
     start = grid.layout.first_cell(patch.row)
-    if first is some(best) and (start.y, start.z) > (best.y, best.z) { continue }
     x = start.x + (patch.lanes & grid.hollow_in(patch.row)).trailing_zeros()
     if first is some(best) and (start.y, start.z, x) > (best.y, best.z, best.x) { continue }
     first = Cell { ..start, x }

@@ -111,6 +111,7 @@ pub inline fn Trail.next_entrance(edit self) -> Span? {
 
 // The cells of a span that are hollow and unseen.
 pub inline fn Trail.entrances(self, grid: Grid, span: Span) -> u64 {
+  if span.lanes == 0 { return 0 }
   span.lanes & grid.hollow_in(span.row) & ~@seen.lanes(span.row)
 }
 
@@ -164,7 +165,9 @@ fn Trail.add_crossings(edit self, grid: Grid, row: Int, exits: Faces) {
       lane = lanes.trailing_zeros()
       to = grid.layout.neighbor(row, lane, fitting.side)
       lanes &= lanes - 1
-      if (grid.hollow_in(to.row) & to.lanes) == 0 { continue }
+
+      // A cell that has been seen is in this zone, or in one that has crossed this face already.
+      if @entrances(grid, to) == 0 { continue }
       @borders.crossings.push(Crossing {
         from: @zone,
         to,
@@ -205,11 +208,9 @@ fn Trail.link_zones(edit self, grid: Grid) {
     far = landings_in(@borders.landings, to.row).first_where(far => (far.lanes & to.lanes) != 0)
       else continue
 
-    // A face between two of the pool's cells is crossed from both, and counts once.
-    counts = if (far.members & to.lanes) != 0 { from < far.zone } else { not grid.is_full(to) }
-    if counts {
-      @routes.add_link(Link { from, to: far.zone, device, sign, place })
-    }
+    // A way only leads through the pool and its openings.
+    if (far.members & to.lanes) == 0 and grid.is_full(to) { continue }
+    @routes.add_link(Link { from, to: far.zone, device, sign, place })
   }
 }
 
