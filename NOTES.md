@@ -1,7 +1,8 @@
 # Notes
 
 ## Open questions about the spec
-- **Should a wide drain take through a closed gate, a sluice or a pump?** Here it doesn't, though its ticket only says that blocks and places outside the world give nothing. Taking through a closed gate would break rule 2, and through a sluice rule 9, and nothing runs through a pump unless it's pumped. To keep rule 6, a meter or an open gate counts what the drain takes through it.
+- **Should rule 14 hold when water comes or goes between a tunnel's two meters?** It can't always, since the stretch between them is then just like a third lake in a ring. Here it holds as long as that stretch gains or loses less than the lakes do. Otherwise it counts as ways that branch further.
+- **Should a lake whose fields all drain into one ditch be fast too?** Its pools form loops, as a grid's do, so here its time may still grow with the square of their number. README.md says so.
 
 ## What must always hold
 1. No water appears or vanishes. The total changes only by what sources add and drains remove. Pouring counts as a source, and scooping as a drain.
@@ -23,7 +24,7 @@
 Meters and open gates cut a pool into parts, and all the wet faces between two parts are one border. Where the borders leave water a choice, one part at a time is merged with a neighbor, as if that border weren't there. The part with the fewest neighbors goes first, and then the one that gained or lost the least. It merges across its border that has the most faces. Any tie goes to the border whose oldest device is the newest. The merges are then undone, last first, and each part takes what it still lacks through the border that it merged across, evenly by face. A pump's water is only shared among the faces that are no farther than the openings it feeds, but a border's size still includes its other wet faces.
 
 ## What a wide drain takes
-In its turn, a wide drain first takes from its own cell. If that gives less than its rate, it takes the rest from the four cells beside it in the same layer, through open faces. It takes one unit at a time from the deepest of them, until it has its rate or they're dry. Equally deep cells draw lots, and the winner gives the unit. Blocks and places outside the world give nothing, and while its own cell is a block, it takes nothing at all. Its rate is for all five cells together, and all that it takes counts as removed.
+In its turn, a wide drain first takes from its own cell. If that gives less than its rate, it takes the rest from the four cells beside it in the same layer, through open faces. It takes one unit at a time from the deepest of them, until it has its rate or they're dry. Equally deep cells draw lots, and the winner gives the unit. Blocks and places outside the world give nothing, and while its own cell is a block, it takes nothing at all. It takes nothing through a closed gate, a sluice or a pump, and a meter or an open gate counts what it takes through it. Its rate is for all five cells together, and all that it takes counts as removed.
 
 ## Where a pump's water goes
 A pump draws only from its own cell, and fills its outlet first. What's left goes to the openings that the outlet's pool then has, and it looks for those only once in its turn. An opening's distance is the fewest open faces crossed from the outlet, through that pool, and all six directions count alike. Each unit goes to the nearest opening that still has room. Of equally near ones, it goes to the one whose water stands lowest, and then by lot. What doesn't fit stays in the pump's cell, and if nothing fits, the pump stalls.
@@ -36,7 +37,8 @@ Falling, spreading, pressure and pumps treat a sluice's faces as shut, so pools 
 - It takes the way with the fewest faces. Ties are settled face by face from the start: the older sluice wins, and then the lot of the cell beyond.
 - Gates and meters along the way count that water as they count pressure's.
 - A sluice that passed nothing in a step may wait, but never in a step that follows a pressure pass. Adding it, setting its rate or disturbing a cell at one of its faces ends the wait sooner. So does sharing a pool with a sluice that's running.
-- Builds that move their water unit by unit may cost more than two pressure passes a step, as long as README.md's times say which those are.
+- Builds that move their water unit by unit may cost more than two pressure passes a step, as long as README.md's times say which those are. Where their pools branch like a tree, the time has to grow about in step with their size.
+- A sluice goes by a pool's highest surface and lowest opening, wherever those are. That's what downhill means in rule 10.
 
 ## Ties
 Pressure moves one unit at a time from a pool's highest surface to its lowest opening, for as long as those are at least two units apart. Ties are settled by drawing lots, which depend only on where a cell is and on the step's number, and favor no direction.

@@ -1,4 +1,5 @@
 # Reviews
+All the bugs below have been fixed. The owner has settled each question as the package worked then, and README.md describes those builds.
 
 ## 2027-01-08, at 1e6541b
 Two bugs. I saw no lost water, no leak through a closed gate and no panic. Sizes and cells are (x, y, z), the pressure period is 4, and devices are added in the order named.

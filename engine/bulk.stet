@@ -1,4 +1,4 @@
-// Moves a step's water in one go, for the two commonest builds. That gives just what choosing each
+// Moves a step's water in bulk, for the two commonest builds. That gives just what choosing each
 // unit would, and a wide sluice then costs little more than a narrow one.
 import arrays
 

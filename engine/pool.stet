@@ -1,7 +1,7 @@
 // Finds whole pools, along with the cells that each can give from and the cells that it can fill.
 //
 // The search goes depth first. Its order moves no water, but it numbers the zones, which decides
-// how gates and meters share a flow. So it has to stay the order of tests/reference/pool.stet.
+// how gates and meters round a flow. So it has to stay the order of tests/reference/pool.stet.
 //
 // That order runs along z for as long as it can, and leaves the rows on each side for later. Among
 // simple rows, such a run is taken in one go, and the rows on its sides wait as a ribbon.

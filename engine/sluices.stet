@@ -115,7 +115,7 @@ simd fn Sluices.find_acting(
   @gather(grid, edit survey, edit trail, edit roll)
   @footprint.remove(trail.seen)
 
-  // Where a search starts decides how meters share a flow, and that mustn't depend on the
+  // Where a search starts decides how meters round a flow, and that mustn't depend on the
   // footprint. So it starts again, from the sluices.
   roll.sluices[awake..].sort_by_int(sluice => sluice.device.number)
   survey.start_again(edit trail)
