@@ -1,7 +1,5 @@
 // Moves a step's water in bulk, for the two commonest builds. That gives just what choosing each
 // unit would, and a wide sluice then costs little more than a narrow one.
-import arrays
-
 import ./depths { full_depth }
 import ./grid { Grid }
 import ./levels { Levels, units_above }
@@ -97,7 +95,7 @@ simd fn take_turns(
   loop {
     capacities = [ways.capacity(pair[0], pair[1]), ways.capacity(pair[1], pair[0])]
     if capacities == [0, 0] { break }
-    levels = arrays.map(pair, pool => Levels(grid, pressure.survey, pressure.survey.pools[pool]))
+    levels = pair.map(pool => Levels(grid, pressure.survey, pressure.survey.pools[pool]))
     giver = [0, 1]
         .filter(at => capacities[at] > 0 and levels[at].top >= levels[1 - at].low + 2)
         .max_by(at => levels[at].top)

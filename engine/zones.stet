@@ -1,7 +1,5 @@
 // Works out which zone each of a pump's openings is in, so that the gates and meters on the way can
 // count its water. It keeps to the cells that the search for those openings reached.
-import arrays
-
 import ./depths { lane_bit }
 import ./grid { Grid }
 import ./layout { Side, Span }
@@ -44,7 +42,7 @@ fn count_far_faces(grid: Grid, within: Seen, link: Link, edit counted: Set<(Int,
     face = [cell, beside(grid, cell, facing)]
     for side in Side.all {
       if face.any(end => (grid.fittings.taken(end.row).on(side) & end.lanes) != 0) { continue }
-      next = arrays.map(face, end => beside(grid, end, side))
+      next = [beside(grid, face[0], side), beside(grid, face[1], side)]
       if next.any(end => (within.lanes(end.row) & end.lanes) == 0)
           and side_of(grid, next[0], link.device) == facing
           and [face, next].all(ends => ends.all(end => (grid.resting(end.row) & end.lanes) != 0))
