@@ -37,7 +37,7 @@ Falling, spreading, pressure and pumps treat a sluice's faces as shut, so pools 
 - It takes the way with the fewest faces. Ties are settled face by face from the start: the older sluice wins, and then the lot of the cell beyond.
 - Gates and meters along the way count that water as they count pressure's.
 - A sluice that passed nothing in a step may wait, but never in a step that follows a pressure pass. Adding it, setting its rate or disturbing a cell at one of its faces ends the wait sooner. So does sharing a pool with a sluice that's running.
-- Builds that move their water unit by unit may cost more than two pressure passes a step, as long as README.md's times say which those are. Where their pools branch like a tree, the time has to grow about in step with their size.
+- Builds that move their water unit by unit may cost more than two pressure passes a step, as long as README.md's times say which those are. Where their pools branch like a tree, and no unit crosses many sluices, the time has to grow about in step with their size.
 - A sluice goes by a pool's highest surface and lowest opening, wherever those are. That's what downhill means in rule 10.
 
 ## Ties
