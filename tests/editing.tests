@@ -1,4 +1,4 @@
-import blockwater { Area, Cell, Change, Side, World }
+import blockwater { Area, Cell, Change, Problem, Side, World }
 import ./scenes { settle }
 
 test "a world needs a size that can be stored" {
@@ -17,6 +17,23 @@ test "an edit that reaches outside the world changes nothing" {
   expect world.build(area) fails :outside(_)
   expect world.take_changes().is_empty() and not world.is_solid(Cell(1, 1, 1))
   expect world.depth_at(beyond) is none and world.is_solid(beyond)
+}
+
+fn complaint_of(call: fn() fails Problem) -> Text? {
+  call() catch problem { return "{problem}" }
+  none
+}
+
+test "a problem says what's wrong" {
+  var world = World(4, 4, 4)
+  too_long = Area(Cell(1, 1, 1), Cell(4, 1, 1))
+  expect complaint_of(() => { _ = world.pour(too_long) }) == "(4, 1, 1) is outside the world"
+
+  meter = world.add_meter(Cell(1, 1, 1).area(), :east)
+  expect complaint_of(() => world.open_gate(meter)) == "the device isn't a gate"
+  expect complaint_of(() => world.set_rate(meter, 1)) == "a gate or a meter has no rate"
+  world.remove(meter)
+  expect complaint_of(() => { _ = world.flow(meter) }) == "the device has been removed"
 }
 
 test "pouring skips blocks, and stops when a cell is full" {

@@ -103,3 +103,26 @@ test "a column that lands just as pressure acts is leveled by the next pass" {
   settle(edit world)
   expect picture(world) == [".#.", ".#.", "7#7", "777"]
 }
+
+test "a roofed tank empties" {
+  var world = world_of(["##......", "7#......", "7#......", "77777777"])
+  settle(edit world)
+  expect picture(world) == ["##......", ".#......", "2#222222", "77777777"]
+}
+
+test "an air pocket floods" {
+  var world = world_of(["7##", "7##", "7##", "7#.", "777"])
+  settle(edit world)
+  expect picture(world) == [".##", "7##", "7##", "7#7", "777"]
+}
+
+test "pressure keeps to its period" {
+  var world = world_of(["7#.", "7#.", "7#.", "7#.", "777"], pressure_period: 3)
+  for depths in [[0, 0], [0, 0], [7, 0], [7, 0], [7, 0], [7, 7]] {
+    world.step()
+    for at, depth in depths { expect world.depth_at(Cell(2, 1 + at, 0)) == depth }
+  }
+
+  settle(edit world)
+  expect picture(world) == [".#.", ".#.", "7#7", "7#7", "777"]
+}

@@ -196,3 +196,18 @@ test "a meter or an open gate doesn't turn a pump's water away from the nearest 
   expect picture(world)[..3] == [".######", "7######", "7#####7"]
   expect world.flow(device).last_step == 7
 }
+
+test "a pump that faces a block waits until it's dug out" {
+  var world = world_of(["7#"])
+  pump = world.add_pump(Cell(0, 0, 0), :east, 3)
+  for _ in 0..8 { world.step() }
+  expect world.is_settled() and world.flow(pump).total == 0
+
+  world.dig(Cell(1, 0, 0).area())
+  for expected in [3, 3, 1, 0] {
+    world.step()
+    expect world.flow(pump).last_step == expected
+  }
+
+  expect picture(world) == [".7"]
+}

@@ -200,3 +200,29 @@ test "an opening doesn't count for its own pool, but still does for another" {
   world.step()
   expect (world.flow(first).last_step, world.flow(second).last_step) == (1, 2)
 }
+
+test "a deep drain draws a low pond into a higher lake" {
+  (rate, passed) = each((7, 53), (0, 0))
+  var world = World(40, 8, 1)
+  world.build(Area(Cell(4, 1, 0), Cell(4, 7, 0)))
+  world.build(Area(Cell(36, 1, 0), Cell(39, 7, 0)))
+  _ = world.pour(Area(Cell(0, 0, 0), Cell(4, 1, 0)))
+  _ = world.pour(Area(Cell(5, 0, 0), Cell(39, 6, 0)))
+  sluice = world.add_sluice(Cell(4, 0, 0).area(), :east, 7, is_one_way: true)
+  _ = world.add_drain(Cell(39, 0, 0), rate)
+  for _ in 0..12 { world.step() }
+  expect world.flow(sluice).total == passed
+}
+
+test "a waterfall that backs up pushes water into a higher lake" {
+  (rate, passed) = each((7, 1222), (6, 0))
+  var world = World(40, 20, 1)
+  world.build(Area(Cell(10, 1, 0), Cell(10, 19, 0)))
+  _ = world.pour(Area(Cell(0, 0, 0), Cell(10, 0, 0)))
+  _ = world.pour(Area(Cell(11, 0, 0), Cell(39, 7, 0)))
+  sluice = world.add_sluice(Cell(10, 0, 0).area(), :east, 7, is_one_way: true)
+  _ = world.add_source(Cell(1, 19, 0), rate)
+  _ = world.add_drain(Cell(8, 2, 0), 7, is_wide: true)
+  for _ in 0..1000 { world.step() }
+  expect world.flow(sluice).total == passed
+}

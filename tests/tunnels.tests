@@ -1,4 +1,4 @@
-// Two tunnels run side by side, and one of them has a second meter.
+// Two tunnels run side by side, with meters in one or both.
 import blockwater { Area, Cell, Device, World }
 
 // The tunnels go through a wall between two lakes. The second is this many cells wide.
@@ -53,6 +53,14 @@ test "a tunnel that's twice as wide gets twice as much, though it has a second m
   expect totals[0] + totals[1] == 2943
   expect (totals[0] - 981).abs() <= 50
   expect totals[2] == totals[1]
+}
+
+test "a meter misses a stream that has another tunnel" {
+  var world = two_lakes(1)
+  meter = world.add_meter(Cell(3, 0, 0).area(), :east)
+  _ = world.add_source(Cell(0, 3, 1), 3)
+  drain = world.add_drain(Cell(8, 2, 1), 7)
+  expect totals_after(world, 1000, [drain, meter]) == [2918, 0]
 }
 
 const intake = Cell { x: 1, y: 0, z: 1 }
