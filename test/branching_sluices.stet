@@ -3,6 +3,7 @@
 import random { Rng }
 
 import blockwater { Area, Cell, World }
+import /tests/seeds { Seeds }
 import /tests/timing
 
 const strips = 1000
@@ -15,9 +16,7 @@ type Passing = both | east | west
 data Column { is_canal: Bool, low: Int, high: Int, passing: Passing, rate: Int }
 
 fn main() {
-  numbers = Env.args().map(text => text.to_int() else panic("an argument is a number"))
-  (first, count) = (numbers.get(0) else 0, numbers.get(1) else 30)
-  for seed in first..first + count {
+  for seed in Seeds.from_arguments(usual_count: 30).list() {
     (whole, parts) = (build(seed, canal_length: strips), build(seed, canal_length: 10))
     timing.compare("the build with seed {seed}", whole, parts, steps: 4, factor: 5)
   }

@@ -1,26 +1,12 @@
 // Covers the floor of a large world with wide drains, and floods it twice. It checks the readings
 // and the cost.
 import blockwater { Area, Cell, Device, World }
+import /tests/checks { check }
 
 const size = 512
 const rate = 2
 
-data Broken { rule: Text }
-
-fn check(holds: Bool, rule: Str) {
-  if not holds { fail Broken { rule } }
-}
-
-fn main() -> u8 {
-  drain_floor() catch Broken(broken) {
-    Log.line("this didn't hold: {broken.rule}")
-    return 1
-  }
-
-  0
-}
-
-fn drain_floor() {
+fn main() {
   var world = World(size, 2, size)
   drains = List.filled_by(size * size, at => {
     world.add_drain(Cell(at / size, 0, at % size), rate, is_wide: true)

@@ -1,23 +1,11 @@
 // Levels two lakes of 7 million cells through a sluice of 4,096 faces, and has a lake feed 20,000
 // ponds. It checks the readings, the levels and the cost.
 import blockwater { Area, Cell, World }
+import /tests/checks { check }
 
-data Broken { rule: Text }
-
-fn check(holds: Bool, rule: Str) {
-  if not holds { fail Broken { rule } }
-}
-
-fn main() -> u8 {
-  {
-    level_two_lakes()
-    feed_ponds(20_000)
-  } catch Broken(broken) {
-    Log.line("this didn't hold: {broken.rule}")
-    return 1
-  }
-
-  0
+fn main() {
+  level_two_lakes()
+  feed_ponds(20_000)
 }
 
 fn work_of_step(edit world: World) -> Int {

@@ -1,18 +1,9 @@
 // Floods a large, hilly world, and checks the rules cell by cell once it has settled.
 import blockwater { Area, Cell, World }
+import /tests/checks { check }
 
 const size = 300
 const height = 40
-
-data Broken { rule: Text }
-
-Broken is Shown {
-  fn text(self) -> Text { "this didn't hold: {@rule}" }
-}
-
-fn check(holds: Bool, rule: Str) {
-  if not holds { fail Broken { rule } }
-}
 
 fn ground(x: Int, z: Int) -> Int { (x % 50 - 25).abs() / 4 + (z % 70 - 35).abs() / 6 }
 

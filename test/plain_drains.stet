@@ -1,19 +1,10 @@
 // Compares the package's wide drains with the plain version's on more worlds than a test has time
 // for. The arguments are the first seed and the number of seeds.
-import /tests/random_worlds { Broken, short_caves, small_lakes }
+import /tests/random_worlds { short_caves, small_lakes }
+import /tests/seeds { Seeds }
 
 fn main() -> u8 {
-  numbers = Env.args().map(text => text.to_int() else panic("an argument is a number"))
-  (first, count) = (numbers.get(0) else 0, numbers.get(1) else 300)
-  for seed in first..first + count {
-    check_seed(seed) catch Broken(broken) {
-      Log.line("with seed {seed}, this didn't hold: {broken.rule}")
-      return 1
-    }
-  }
-
-  Console.print("{count} seeds gave the plain version's answers")
-  0
+  Seeds.from_arguments(usual_count: 300).check_each(check_seed)
 }
 
 fn check_seed(seed: Int) {

@@ -3,13 +3,12 @@
 import random
 
 import blockwater { Area, Cell, World }
+import /tests/seeds { Seeds }
 import /tests/timing
 
 fn main() {
   timing.compare("a drain on the floor", drained_lakes(0), drained_lakes(47), steps: 92, factor: 2)
-  numbers = Env.args().map(text => text.to_int() else panic("an argument is a number"))
-  (first, count) = (numbers.get(0) else 0, numbers.get(1) else 40)
-  for seed in first..first + count {
+  for seed in Seeds.from_arguments(usual_count: 40).list() {
     (busy, bare) = (any_lakes(seed, has_machines: true), any_lakes(seed, has_machines: false))
     timing.compare("the build with seed {seed}", busy, bare, steps: 8, factor: 3)
   }

@@ -4,13 +4,8 @@ part random_drains, random_sluices
 import random { Rng }
 
 import /blockwater { Area, Cell, Device, Side, World }
+import ./checks { Broken, check }
 import ./plain { Model, PlainPool, PlainSluice, cells_of, faces_of, is_in, offset }
-
-pub data Broken { rule: Text }
-
-fn check(holds: Bool, rule: Str) {
-  if not holds { fail Broken { rule } }
-}
 
 data Sheet { device: Device, is_gate: Bool, faces: List<(Cell, Cell)> }
 
