@@ -1,5 +1,5 @@
 import blockwater { Area, Cell, Flow, World }
-import ./scenes { picture, settle, world_of }
+import ./scenes { add_open_sheet, picture, readings, settle, world_of }
 
 test "a source fills a basin up to its own cell, and then sleeps until there's room" {
   var world = world_of(["...", "...", "..."])
@@ -188,10 +188,7 @@ test "a meter or an open gate doesn't turn a pump's water away from the nearest 
   ])
 
   _ = world.add_pump(Cell(5, 0, 0), :up, 7)
-  is_gate = each(false, true)
-  branch = Cell(5, 1, 0).area()
-  device = if is_gate { world.add_gate(branch, :east) } else { world.add_meter(branch, :east) }
-  if is_gate { world.open_gate(device) }
+  device = add_open_sheet(edit world, Cell(5, 1, 0).area(), :east, is_gate: each(false, true))
   world.step()
   expect picture(world)[..3] == [".######", "7######", "7#####7"]
   expect world.flow(device).last_step == 7
@@ -204,10 +201,6 @@ test "a pump that faces a block waits until it's dug out" {
   expect world.is_settled() and world.flow(pump).total == 0
 
   world.dig(Cell(1, 0, 0).area())
-  for expected in [3, 3, 1, 0] {
-    world.step()
-    expect world.flow(pump).last_step == expected
-  }
-
+  expect readings(edit world, pump, 4) == [3, 3, 1, 0]
   expect picture(world) == [".7"]
 }

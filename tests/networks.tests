@@ -1,7 +1,8 @@
 // Lakes that are joined at random by full tunnels, with meters and open gates across those.
 import random { Rng }
 
-import blockwater { Area, Cell, Device, Side, World }
+import blockwater { Area, Cell, Side, World }
+import ./scenes { add_open_sheet }
 
 // What drives a stream through a lake.
 type Works = nothing | spring | pump | sluice | drain
@@ -123,18 +124,11 @@ fn Network.totals(self, sheets: [Sheet]) -> List<List<Int>> {
       List.filled(1, @section(sheet, 0, @tunnels[sheet.tunnel].width - 1))
     }
 
-    areas.map(area => add_device(edit world, area, @onward(), sheet.is_gate))
+    areas.map(area => add_open_sheet(edit world, area, @onward(), sheet.is_gate))
   })
 
   for _ in 0..120 { world.step() }
   devices.map(parts => parts.map(device => world.flow(device).total))
-}
-
-fn add_device(edit world: World, area: Area, side: Side, is_gate: Bool) -> Device {
-  if not is_gate { return world.add_meter(area, side) }
-  gate = world.add_gate(area, side)
-  world.open_gate(gate)
-  gate
 }
 
 // How far rounding may take a total from its share.

@@ -1,6 +1,7 @@
-// Side views for tests. A # is a block, a digit is a depth of water, and a . is air.
-import blockwater { Cell, World }
+// Helpers that the tests share.
+import blockwater { Area, Cell, Device, Side, World }
 
+// Builds a world from its side view. A # is a block, a digit is a depth of water, and a . is air.
 pub fn world_of(lines: [Str], pressure_period: Int = 4) -> World {
   var world = World(lines[0].size, lines.size, 1, pressure_period)
   for from_top, line in lines {
@@ -37,4 +38,20 @@ pub fn settle(edit world: World) {
   }
 
   expect world.is_settled()
+}
+
+// Takes some steps, and returns what a device read at each.
+pub fn readings(edit world: World, device: Device, steps: Size) -> List<Int> {
+  List.filled_by(steps, _ => {
+    world.step()
+    world.flow(device).last_step
+  })
+}
+
+// Adds a meter, or a gate that's opened at once.
+pub fn add_open_sheet(edit world: World, area: Area, side: Side, is_gate: Bool) -> Device {
+  if not is_gate { return world.add_meter(area, side) }
+  gate = world.add_gate(area, side)
+  world.open_gate(gate)
+  gate
 }

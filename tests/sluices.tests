@@ -1,6 +1,6 @@
-import blockwater { Area, Cell, Device, Flow, World }
+import blockwater { Area, Cell, Flow, World }
 import ./plain { cells_of }
-import ./scenes { picture, settle }
+import ./scenes { picture, readings, settle }
 
 const tunnel = Area(Cell(10, 0, 0), Cell(10, 0, 3))
 
@@ -25,14 +25,6 @@ fn levels(world: World) -> Set<Int> {
   }
 
   Set.of(columns.values())
-}
-
-// What a device reads at each of the next steps.
-fn readings(edit world: World, device: Device, steps: Size) -> List<Int> {
-  List.filled_by(steps, _ => {
-    world.step()
-    world.flow(device).last_step
-  })
 }
 
 fn depths(world: World, area: Area) -> Set<Int> {

@@ -1,5 +1,6 @@
 // Two tunnels run side by side, with meters in one or both.
 import blockwater { Area, Cell, Device, World }
+import ./scenes { add_open_sheet }
 
 // The tunnels go through a wall between two lakes. The second is this many cells wide.
 fn two_lakes(width: Int) -> World {
@@ -9,13 +10,6 @@ fn two_lakes(width: Int) -> World {
   world.dig(Area(Cell(3, 0, 2), Cell(5, 0, 1 + width)))
   _ = world.pour(Area(Cell(0, 0, 0), Cell(8, 1, 1 + width)))
   world
-}
-
-fn add_sheet(edit world: World, area: Area, is_gate: Bool = false) -> Device {
-  if not is_gate { return world.add_meter(area, :east) }
-  gate = world.add_gate(area, :east)
-  world.open_gate(gate)
-  gate
 }
 
 fn totals_after(take world: World, steps: Int, devices: [Device]) -> List<Int> {
@@ -32,8 +26,8 @@ fn totals_of_stream(take world: World, devices: [Device]) -> List<Int> {
 test "like tunnels share a stream evenly, though one has a second meter" {
   (are_gates, doubled) = (each(false, true), each(0, 1))
   var world = two_lakes(1)
-  var devices = [0, 2].map(z => add_sheet(edit world, Cell(3, 0, z).area(), are_gates))
-  devices.push(add_sheet(edit world, Cell(4, 0, 2 * doubled).area()))
+  var devices = [0, 2].map(z => add_open_sheet(edit world, Cell(3, 0, z).area(), :east, are_gates))
+  devices.push(world.add_meter(Cell(4, 0, 2 * doubled).area(), :east))
   totals = totals_of_stream(world, devices)
   expect totals[0] + totals[1] == 2954
   expect (totals[0] - 1477).abs() <= 50
@@ -48,7 +42,7 @@ test "a tunnel that's twice as wide gets twice as much, though it has a second m
     Area(Cell(4, 0, 2), Cell(4, 0, 3)),
   ]
 
-  devices = areas.map(area => add_sheet(edit world, area))
+  devices = areas.map(area => world.add_meter(area, :east))
   totals = totals_of_stream(world, devices)
   expect totals[0] + totals[1] == 2943
   expect (totals[0] - 981).abs() <= 50
@@ -81,7 +75,7 @@ fn sealed_ring(width: Int) -> World {
 test "like tunnels share a pump's or a sluice's water evenly, though one has a second meter" {
   var world = sealed_ring(1)
   cells = [Cell(3, 0, 0), Cell(3, 0, 2), Cell(4, 0, 2)]
-  meters = cells.map(cell => add_sheet(edit world, cell.area()))
+  meters = cells.map(cell => world.add_meter(cell.area(), :east))
   is_pumped = each(true, false)
   if is_pumped {
     _ = world.add_source(intake, 4)
@@ -109,8 +103,8 @@ test "a second meter changes no share of a pump's water, though the tunnel is ve
   _ = world.add_pump(intake, :east, 4)
   _ = world.add_drain(spout, 7)
   sections = [along.0, along.1].map(x => Area(Cell(x, 0, 2), Cell(x, 0, 1 + width)))
-  meters = [Cell(3, 0, 0).area(), sections[0]].map(area => add_sheet(edit world, area))
+  meters = [Cell(3, 0, 0).area(), sections[0]].map(area => world.add_meter(area, :east))
   before = totals_after(world, 500, meters)
-  _ = add_sheet(edit world, sections[1])
+  _ = world.add_meter(sections[1], :east)
   for at, total in totals_after(world, 500, meters) { expect (total - before[at]).abs() <= 4 }
 }

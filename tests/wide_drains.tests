@@ -1,17 +1,9 @@
-import blockwater { Area, Cell, Device, Flow, Side, World }
+import blockwater { Area, Cell, Flow, Side, World }
 import ./plain { cells_of }
-import ./scenes { picture, settle, world_of }
+import ./scenes { add_open_sheet, picture, readings, settle, world_of }
 
 const middle = Cell(1, 0, 1)
 const corners: List<Cell> = [Cell(0, 0, 0), Cell(2, 0, 0), Cell(0, 0, 2), Cell(2, 0, 2)]
-
-// Takes some steps, and returns what a device read at each.
-fn readings(edit world: World, device: Device, steps: Size) -> List<Int> {
-  List.filled_by(steps, _ => {
-    world.step()
-    world.flow(device).last_step
-  })
-}
 
 fn wet_cells(world: World) -> List<Cell> {
   cells_of(world.bounds()).filter(cell => world.depth_at(cell) != 0)
@@ -147,9 +139,7 @@ test "a meter or an open gate counts what a wide drain takes through it" {
   var world = film()
   side = each(Side.east, :west, :south, :north)
   (from, facing, passed) = each((middle, side, -1), (middle.toward(side), side.opposite(), 1))
-  (area, is_gate) = (from.area(), each(false, true))
-  device = if is_gate { world.add_gate(area, facing) } else { world.add_meter(area, facing) }
-  if is_gate { world.open_gate(device) }
+  device = add_open_sheet(edit world, from.area(), facing, is_gate: each(false, true))
   drain = world.add_drain(middle, 7, is_wide: true)
   expect readings(edit world, drain, 1) == [5]
   expect world.flow(device) == Flow { last_step: passed, total: passed }
