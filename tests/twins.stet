@@ -6,7 +6,7 @@ import random { Rng }
 
 import blockwater { Area, Cell, Change, Device, Problem, Side, World }
 import ./plain { cells_of }
-import ./reference/world as reference
+import ./reference/world as untuned
 
 pub data Mismatch { seed: Int, step: Int, about: Text }
 
@@ -28,13 +28,13 @@ type Kind =
   | wide_drain(Int)
 
 // `near` is where it is, since edits there are the likeliest to matter.
-data Pair { kind: Kind, fast: Device, plain: reference.Device, bare: Device?, near: Cell }
+data Pair { kind: Kind, fast: Device, reference: untuned.Device, bare: Device?, near: Cell }
 
 type Twins {
   seed: Int,
   rng: Rng,
   fast: World,
-  plain: reference.World,
+  reference: untuned.World,
   bare: World,
   far: Cell,
   pairs: List<Pair> = [],
@@ -125,14 +125,14 @@ fn Twins.new(seed: Int, sizes: [Int], tallest: Int) -> Twins {
     seed,
     rng,
     fast: World(width, height, length, period),
-    plain: reference.World(width, height, length, period),
+    reference: untuned.World(width, height, length, period),
     bare: World(width, height, length, period),
     far: Cell(width - 1, height - 1, length - 1),
   }
 }
 
 fn Twins.check(self, is_same: Bool, about: Str) {
-  if not is_same { fail Mismatch { seed: @seed, step: @plain.steps, about } }
+  if not is_same { fail Mismatch { seed: @seed, step: @reference.steps, about } }
 }
 
 // Makes a flat or rolling floor, floods it, and adds pipes and devices.
@@ -175,24 +175,24 @@ fn Twins.any_area(edit self) -> Area {
 }
 
 fn Twins.pour(edit self, area: Area, units: Int) {
-  @check(@fast.pour(area, units) == @plain.pour(area, units), "what was poured")
+  @check(@fast.pour(area, units) == @reference.pour(area, units), "what was poured")
   _ = @bare.pour(area, units)
 }
 
 fn Twins.scoop(edit self, area: Area, units: Int) {
-  @check(@fast.scoop(area, units) == @plain.scoop(area, units), "what was scooped")
+  @check(@fast.scoop(area, units) == @reference.scoop(area, units), "what was scooped")
   _ = @bare.scoop(area, units)
 }
 
 fn Twins.dig(edit self, area: Area) {
   @fast.dig(area)
-  @plain.dig(area)
+  @reference.dig(area)
   @bare.dig(area)
 }
 
 fn Twins.build(edit self, area: Area) {
   problem = problem_of(() => @fast.build(area))
-  @check(problem == problem_of(() => @plain.build(area)), "building")
+  @check(problem == problem_of(() => @reference.build(area)), "building")
   @check(problem == problem_of(() => @bare.build(area)), "building, in the bare world")
 }
 
@@ -276,29 +276,29 @@ fn Twins.add_wide_drain(edit self) {
 }
 
 fn Twins.add(edit self, kind: Kind, area: Area, side: Side) {
-  var fast: Device? = none, plain: reference.Device? = none
+  var fast: Device? = none, reference: untuned.Device? = none
   fast_problem = problem_of(() => { fast = add_to(edit @fast, kind, area, side) })
-  plain_problem = problem_of(() => {
-    plain = match kind {
-      :gate | :open_gate => @plain.add_gate(area, side)
-      :meter => @plain.add_meter(area, side)
-      :sluice(rate, is_one_way) => @plain.add_sluice(area, side, rate, is_one_way)
-      :pump(rate) => @plain.add_pump(area.low, side, rate)
-      :source(rate) => @plain.add_source(area.low, rate)
-      :drain(rate) => @plain.add_drain(area.low, rate)
-      :wide_drain(rate) => @plain.add_drain(area.low, rate, is_wide: true)
+  reference_problem = problem_of(() => {
+    reference = match kind {
+      :gate | :open_gate => @reference.add_gate(area, side)
+      :meter => @reference.add_meter(area, side)
+      :sluice(rate, is_one_way) => @reference.add_sluice(area, side, rate, is_one_way)
+      :pump(rate) => @reference.add_pump(area.low, side, rate)
+      :source(rate) => @reference.add_source(area.low, rate)
+      :drain(rate) => @reference.add_drain(area.low, rate)
+      :wide_drain(rate) => @reference.add_drain(area.low, rate, is_wide: true)
     }
   })
 
-  @check(fast_problem == plain_problem, "adding a device")
-  if fast is some(a) and plain is some(b) {
+  @check(fast_problem == reference_problem, "adding a device")
+  if fast is some(a) and reference is some(b) {
     if kind is :open_gate {
       @fast.open_gate(a)
-      @plain.open_gate(b)
+      @reference.open_gate(b)
     }
 
     bare = if kind is :meter | :open_gate { none } else { add_to(edit @bare, kind, area, side) }
-    @pairs.push(Pair { kind, fast: a, plain: b, bare, near: area.low })
+    @pairs.push(Pair { kind, fast: a, reference: b, bare, near: area.low })
   }
 }
 
@@ -320,14 +320,14 @@ fn Twins.change_a_device(edit self) {
   (choice, rate) = (@rng.below(8), @rng.below(8))
   if pair.kind is :open_gate and choice == 4 { return }  // That would close it.
   fast_problem = problem_of(() => change(edit @fast, pair.fast, choice, rate))
-  plain_problem = problem_of(() => match choice {
-    0 => @plain.remove(pair.plain)
-    1 | 2 | 3 => @plain.open_gate(pair.plain)
-    4 => @plain.close_gate(pair.plain)
-    else => @plain.set_rate(pair.plain, rate)
+  reference_problem = problem_of(() => match choice {
+    0 => @reference.remove(pair.reference)
+    1 | 2 | 3 => @reference.open_gate(pair.reference)
+    4 => @reference.close_gate(pair.reference)
+    else => @reference.set_rate(pair.reference, rate)
   })
 
-  @check(fast_problem == plain_problem, "changing a device")
+  @check(fast_problem == reference_problem, "changing a device")
   if fast_problem is none and pair.bare is some(device) { change(edit @bare, device, choice, rate) }
 }
 
@@ -358,15 +358,15 @@ fn Twins.edit_at_random(edit self) {
 }
 
 fn Twins.step(edit self) {
-  @check(@fast.is_settled() == @plain.is_settled(), "whether they've settled")
+  @check(@fast.is_settled() == @reference.is_settled(), "whether they've settled")
   @fast.step()
-  @plain.step()
+  @reference.step()
   @bare.step()
-  @check(@fast.added == @plain.added and @fast.removed == @plain.removed, "their totals")
+  @check(@fast.added == @reference.added and @fast.removed == @reference.removed, "their totals")
   for pair in @pairs {
     fast = @fast.flow(pair.fast) catch :no_such_device { none }
-    plain = @plain.flow(pair.plain) catch :no_such_device { none }
-    @check(fast == plain, "a reading")
+    reference = @reference.flow(pair.reference) catch :no_such_device { none }
+    @check(fast == reference, "a reading")
     if fast is not none and pair.kind is not :gate and pair.bare is some(machine) {
       @check(fast == @bare.flow(machine), "a machine's reading, in the bare world")
     }
@@ -378,9 +378,9 @@ fn Twins.step(edit self) {
 // Changes are listed in no special order, but without sluices it's the same one as the reference's.
 fn Twins.compare_changes(edit self) {
   changes = @fast.take_changes()
-  plain = @plain.take_changes()
+  reference = @reference.take_changes()
   @check(
-    changes == plain or (@has_sluices and @by_position(changes) == @by_position(plain)),
+    changes == reference or (@has_sluices and @by_position(changes) == @by_position(reference)),
     "their changes",
   )
 
@@ -401,7 +401,7 @@ fn Twins.compare_cells(edit self) {
   @compare_changes()
   for _ in 0..2000 {
     cell = @any_cell()
-    @check(@fast.depth_at(cell) == @plain.depth_at(cell), "a depth")
-    @check(@fast.is_solid(cell) == @plain.is_solid(cell), "a block")
+    @check(@fast.depth_at(cell) == @reference.depth_at(cell), "a depth")
+    @check(@fast.is_solid(cell) == @reference.is_solid(cell), "a block")
   }
 }
