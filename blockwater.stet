@@ -6,18 +6,18 @@
 
 pub module
 
-import ./engine/changes
-import ./engine/depths { has_lane }
+import ./engine/cells/depths { has_lane }
+import ./engine/cells/layout { Layout, lane_of }
+import ./engine/claims/rules { Spot, is_no_higher }
+import ./engine/claims/watch
 import ./engine/flow
-import ./engine/gauges
-import ./engine/grid { Grid }
-import ./engine/layout { Layout, lane_of }
-import ./engine/machines { Machine, Machines }
+import ./engine/grid/changes
+import ./engine/grid/grid { Grid }
+import ./engine/machines/machines { Machine, Machines }
 import ./engine/pressure { Pressure }
-import ./engine/rules { Spot, is_no_higher }
+import ./engine/readings/gauges
 import ./engine/slots { Handle, Slots }
-import ./engine/sluices { Sluice, Sluices }
-import ./engine/watch
+import ./engine/sluices/sluices { Sluice, Sluices }
 
 pub type Cell = layout.Cell
 pub type Area = layout.Area

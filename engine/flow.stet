@@ -8,14 +8,14 @@
 // The order in which rows first change decides where the next pressure pass starts its search.
 part proofs/moves
 
-import ./depths {
+import ./cells/depths {
   Depths, Fall, Lane, Ripple, Share, all_lanes, even_lanes, fall, has_lane, lane_bit, share,
   share_ends, spread, take_lowest, visit_bits,
 }
-import ./grid { Grid }
-import ./layout { Faces, Span }
-import ./rules { Spot }
-import ./watch { Round, Watch }
+import ./cells/layout { Faces, Span }
+import ./claims/rules { Spot }
+import ./claims/watch { Round, Watch }
+import ./grid/grid { Grid }
 
 // The rows of one layer. In a short world, its first and last tiles have other rows too.
 data Layer { start: Int, end: Int }

@@ -1,18 +1,18 @@
 // The slower pass: in each pool that has been disturbed, water moves from the highest surfaces to
 // the lowest openings.
 //
-// A unit only ever moves to a lower slot, as engine/tally.stet counts them, so a pool can't slosh
+// A unit only ever moves to a lower slot, as pools/tally.stet counts them, so a pool can't slosh
 // forever.
-import ./depths { Depth, Depths, all_lanes, full_depth, has_lane, visit_bits }
-import ./grid { Grid }
-import ./layout { Layout, Span }
-import ./lots { Draw }
-import ./pool { Pool, Survey }
-import ./room { RoomSearch }
-import ./routes { Routes }
-import ./rules { gains_are_below, is_no_higher, is_under }
-import ./tally { Limit, Tally, are_under, units_that_can_drop }
-import ./trail { Patch, Trail, are_placed, covers }
+import ./cells/depths { Depth, Depths, all_lanes, full_depth, has_lane, visit_bits }
+import ./cells/layout { Layout, Span }
+import ./cells/lots { Draw }
+import ./claims/rules { gains_are_below, is_no_higher, is_under }
+import ./grid/grid { Grid }
+import ./machines/room_search { RoomSearch }
+import ./pools/survey { Pool, Survey }
+import ./pools/tally { Limit, Tally, are_under, units_that_can_drop }
+import ./pools/trail { Patch, Trail, are_placed, covers }
+import ./readings/routes { Routes }
 
 pub type Pressure {
   // Sluices use these too, between passes.

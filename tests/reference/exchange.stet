@@ -2,7 +2,7 @@
 import sorted { SortedSet }
 
 import blockwater { Cell }
-import /engine/depths { visit_bits }
+import /engine/cells/depths { visit_bits }
 import /tests/plain { faces_of }
 import ./grid { Grid }
 import ./pool { Patch, Survey }

@@ -5,7 +5,7 @@
 // the same along z. A cell is in one pair in each round, so it can't overfill or give twice.
 //
 // Only rows that are awake are visited, and the result is the same as if all of them had been.
-import /engine/depths { fall, ripple, share }
+import /engine/cells/depths { fall, ripple, share }
 import ./grid { Grid }
 import ./layout { Span }
 

@@ -1,7 +1,7 @@
 // The world's blocks and water. Every change goes through this module, which logs it for the caller
 // and wakes the rows that it could set moving.
 import blockwater { Area, Cell, Change, Side }
-import /engine/depths { Depth, Depths, has_lane }
+import /engine/cells/depths { Depth, Depths, has_lane }
 import ./fittings { Fitting, Fittings }
 import ./gauges { Gauges }
 import ./layout { Faces, Layout, Span, lane_of }

@@ -1,6 +1,6 @@
 // Where each position in the world is stored.
 import blockwater { Area, Cell, Side }
-import /engine/depths { Lane, all_lanes, lane_bit }
+import /engine/cells/depths { Lane, all_lanes, lane_bit }
 
 // Some of the cells in one row.
 pub data Span { row: Int, lanes: u64 }

@@ -1,6 +1,6 @@
 // Devices that move water at each step. One that can't move any sleeps until that may have changed.
 import blockwater { Cell, Side }
-import /engine/depths { Depth, Depths }
+import /engine/cells/depths { Depth, Depths }
 import ./grid { Grid }
 import ./layout { Span }
 import ./pressure { Pressure, rank_of }

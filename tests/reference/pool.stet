@@ -3,7 +3,7 @@
 // A pool is a connected set of resting cells: wet ones that have a floor or a full cell below. So
 // only full cells pass pressure up or down.
 import blockwater { Side }
-import /engine/depths { lane_bit }
+import /engine/cells/depths { lane_bit }
 import ./fittings { Fitting }
 import ./grid { Grid }
 import ./layout { Faces, Span }

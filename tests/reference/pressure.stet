@@ -6,7 +6,7 @@
 import sorted
 
 import blockwater { Cell }
-import /engine/depths { Depth, Depths, full_depth, lane_bit, visit_bits }
+import /engine/cells/depths { Depth, Depths, full_depth, lane_bit, visit_bits }
 import ./grid { Grid }
 import ./layout { Layout, Span }
 import ./pool { Patch, Pool, Survey }

@@ -1,5 +1,5 @@
 // A set of row numbers that's visited in order, without reading through its empty stretches.
-import /engine/depths { all_lanes, has_lane, lane_bit }
+import /engine/cells/depths { all_lanes, has_lane, lane_bit }
 
 // `words` has a bit for each row, and `summary` has a bit for each word that isn't zero.
 pub type RowSet { words: List<u64>, summary: List<u64>, pub readonly size: Int = 0 }

@@ -1,7 +1,7 @@
 // Sheets that let water through at a set rate. Every one of them acts in the step after a pressure
 // pass, so nothing is remembered about their pools.
 import blockwater { Area, Side }
-import /engine/depths { Depth }
+import /engine/cells/depths { Depth }
 import ./exchange { Exchange }
 import ./grid { Grid }
 import ./layout { Span }

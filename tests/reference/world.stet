@@ -2,7 +2,7 @@
 // remembers nothing. The package has to give the same answers, down to which of two meters reads a
 // unit of water, so don't make this faster, or share more code with it than depths.stet.
 import blockwater { Area, Cell, Change, Depth, Flow, Period, Problem, Rate, Side, full }
-import /engine/depths { has_lane }
+import /engine/cells/depths { has_lane }
 import ./flow
 import ./grid { Grid }
 import ./layout { Layout, lane_of }

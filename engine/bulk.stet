@@ -1,157 +1,0 @@
-// Moves a step's water in bulk, for the two commonest builds. That gives just what choosing each
-// unit would, and a wide sluice then costs little more than a narrow one.
-import ./depths { full_depth }
-import ./grid { Grid }
-import ./levels { Levels, units_above }
-import ./lineups { Entrants }
-import ./passages { Passages }
-import ./pool { Pool }
-import ./pressure { Pressure, Spill, has_dropped }
-import ./ways { Ways }
-
-// All that a pool has to do with: one other pool, or spouts of its own, or something more.
-type Ties = nothing | pool(Int) | air | tangled
-
-fn Ties.add(edit self, tie: Ties) {
-  self = if self is :nothing or self == tie { tie } else { :tangled }
-}
-
-fn ties_of(passages: Passages, pools: Size) -> List<Ties> {
-  var ties = List.filled(pools, Ties.nothing)
-  for passage in passages.all {
-    if passage.to is some(to) {
-      ties[passage.from.pool].add(:pool(to.pool))
-      ties[to.pool].add(:pool(passage.from.pool))
-    } else {
-      ties[passage.from.pool].add(:air)
-    }
-  }
-
-  passages.visit_sharers(pool => { ties[pool] = :tangled })
-  ties
-}
-
-// Returns the survey's other pools, whose water is still to be moved.
-pub simd fn run(edit grid: Grid, edit pressure: Pressure, edit ways: Ways) -> Entrants {
-  proved require pressure.survey.is_placed(grid.layout)
-
-  claim has_dropped(old grid, grid)
-
-  levels = pressure.survey.pools.map(pool => Levels(grid, pressure.survey, pool))
-  ties = ties_of(ways.passages, levels.size)
-  spouts = ways.passages.spouts.group_by(at => ways.passages.all[at].from.pool)
-  var others = Entrants {}
-  for pool, tie in ties {
-    is_done = match tie {
-      :nothing => true
-      :pool(other) if ties[other] == :pool(pool) => {
-        if only_gives(levels[pool], levels[other]) {
-          _ = give(edit grid, edit pressure, edit ways, pool, other, ways.capacity(pool, other))
-        } else if pool < other and not only_gives(levels[other], levels[pool]) {
-          take_turns(edit grid, edit pressure, edit ways, [pool, other], edit others)
-        }
-
-        true
-      }
-      :air => spill(edit grid, edit pressure, edit ways, pool, spouts[pool])
-      :pool(_) | :tangled => false
-    }
-
-    if is_done { continue }
-    others.add_strips(grid, pressure.survey, pool)
-    others.levels[pool] = levels[pool]
-  }
-
-  others
-}
-
-// Whether it's sure that nothing will run back in this step. Giving never takes one level pool
-// below another, and never moves any level by more than a block.
-fn only_gives(upper: Levels, lower: Levels) -> Bool {
-  are_level = upper.top <= upper.low + 1 and lower.top <= lower.low + 1
-  upper.top >= lower.top and (are_level or lower.top + 2 * full_depth <= upper.low)
-}
-
-// Lets two pools give in turn, each for as long as it stands higher than the other. If they're then
-// equally high and one can still give, they join the `others`, since lots may have to decide.
-simd fn take_turns(
-  edit grid: Grid,
-  edit pressure: Pressure,
-  edit ways: Ways,
-  pair: [Int; 2],
-  edit others: Entrants,
-) {
-  proved require pressure.survey.is_placed(grid.layout)
-
-  claim has_dropped(old grid, grid)
-
-  // Which cells are openings is settled before any water moves.
-  strips_before = others.strips.size
-  for pool in pair {
-    pressure.survey.drop_full_openings(grid, pool)
-    others.add_strips(grid, pressure.survey, pool)
-  }
-
-  loop {
-    capacities = [ways.capacity(pair[0], pair[1]), ways.capacity(pair[1], pair[0])]
-    if capacities == [0, 0] { break }
-    levels = pair.map(pool => Levels(grid, pressure.survey, pressure.survey.pools[pool]))
-    giver = [0, 1]
-        .filter(at => capacities[at] > 0 and levels[at].top >= levels[1 - at].low + 2)
-        .max_by(at => levels[at].top)
-      else break
-    (upper, lower) = (pair[giver], pair[1 - giver])
-    var most = capacities[giver]
-    if capacities[1 - giver] > 0 {
-      most = min(most, units_above(grid, pressure.survey, upper, levels[1 - giver].top))
-    }
-
-    if give(edit grid, edit pressure, edit ways, upper, lower, most) == 0 {
-      for at, pool in pair { others.levels[pool] = levels[at] }
-      return
-    }
-  }
-
-  others.strips.truncate(strips_before)
-}
-
-// Moves up to `most` units from one pool to another, and returns how many. Pressure chooses the
-// same units, for a pool that has the surfaces of one and the openings of the other.
-simd fn give(
-  edit grid: Grid,
-  edit pressure: Pressure,
-  edit ways: Ways,
-  upper: Int,
-  lower: Int,
-  most: Int,
-) -> Int {
-  proved require pressure.survey.is_placed(grid.layout)
-
-  claim has_dropped(old grid, grid)
-
-  Pool { first_opening, openings_end, lowest_opening, .. } = pressure.survey.pools[lower]
-  both = Pool { ..pressure.survey.pools[upper], first_opening, openings_end, lowest_opening }
-  units = pressure.level(edit grid, both, most)
-  ways.pass_straight(edit grid.gauges, edit pressure.trail.routes, upper, lower, units)
-  units
-}
-
-// Sends all that fits through a pool's spouts. Returns false, and does nothing, unless its surfaces
-// have that much in the layers above them.
-simd fn spill(
-  edit grid: Grid,
-  edit pressure: Pressure,
-  edit ways: Ways,
-  pool: Int,
-  spouts: [Int],
-) -> Bool {
-  claim has_dropped(old grid, grid)
-
-  spills = spouts.map(at => Spill(grid, ways.passages.all[at].beyond, ways.passages.all[at].rate))
-  if not pressure.spill(edit grid, pressure.survey.pools[pool], spills) { return false }
-  for at, spout in spouts {
-    ways.pass_all(edit grid.gauges, edit pressure.trail.routes, spout, spills[at].units)
-  }
-
-  true
-}

@@ -1,0 +1,70 @@
+// A wide drain takes from its own cell, and then from the cells beside it. That water comes through
+// the faces in between, so a shut face holds it back, and a meter or an open gate counts it.
+import ../cells/depths { Depth, Depths }
+import ../cells/layout { Cell, Side, Span, lane_of }
+import ../cells/lots { Rank }
+import ../claims/rules { Spot, Terrain, is_no_higher }
+import ../grid/grid { Grid }
+
+const sides = [Side.east, :west, :south, :north]
+
+// Whether a spot is a drain's own cell, or is beside it with an open face between them.
+spec fn is_in_reach(terrain: Terrain, drain: Cell, spot: Spot) -> Bool {
+  own = Spot { row: terrain.layout.row_of(drain), lane: lane_of(drain) }
+  spot == own or any side: Side {
+    side.dy == 0 and terrain.is_open(own, side) and spot == terrain.beside(own, side)
+  }
+}
+
+// Gives a wide drain its turn, and returns how many units it took.
+pub fn run(edit grid: Grid, cell: Cell, rate: Depth) -> Int {
+  claim 0 <= result <= rate
+  claim grid.total() == (old grid).total() - result
+  claim grid.watch().keeps_up((old grid).watch())
+  claim is_no_higher(grid.layout, old grid.water, grid.water)
+
+  // It takes nothing through a block or a shut face, or from any other cell.
+  claim every spot: Spot {
+    is_in_reach(grid.terrain(), cell, spot)
+      or grid.watch().depth(spot) == (old grid).watch().depth(spot)
+  }
+
+  var taken = grid.scoop(grid.layout.span_of(cell), rate)
+  while taken < rate {
+    side = deepest_side(grid, cell) else break
+    giver = grid.layout.span_of(cell.toward(side))
+    taken += grid.scoop(giver, 1)
+    grid.record(giver.row, side.opposite(), Depths.filled(giver.lanes, 1))
+  }
+
+  taken
+}
+
+// The open face that has the deepest water beyond it. A block has no open faces.
+fn deepest_side(grid: Grid, cell: Cell) -> Side? {
+  spec spot = Spot { row: grid.layout.row_of(cell), lane: lane_of(cell) }
+  claim if result is some(side) { side.dy == 0 and grid.terrain().is_open(spot, side) }
+
+  own = grid.layout.span_of(cell)
+  open = grid.open_faces(own.row).only(own.lanes)
+  sides
+    .filter(side => open.on(side) != 0 and grid.depth_at(cell.toward(side)) > 0)
+    .min_by(side => (-grid.depth_at(cell.toward(side)), Rank(grid.gauges.step, cell.toward(side))))
+}
+
+// The cells that an idle wide drain has to hear from. Water that it can't take mustn't keep waking
+// it. Digging out its cell, setting its rate and opening a shut face all wake it to look again.
+pub fn awaited_cells(grid: Grid, cell: Cell, rate: Depth) -> List<Span> {
+  own = grid.layout.span_of(cell)
+  var cells: List<Span> = [own]
+  if rate == 0 or (grid.hollow_in(own.row) & own.lanes) == 0 { return cells }
+
+  // A block beside it is included, since that may be dug out.
+  shut = grid.fittings.shut(own.row).only(own.lanes)
+  for side in sides {
+    beside = cell.toward(side)
+    if shut.on(side) == 0 and grid.layout.has(beside) { cells.push(grid.layout.span_of(beside)) }
+  }
+
+  cells
+}

@@ -1,0 +1,445 @@
+// Finds whole pools, along with the cells that each can give from and the cells that it can fill.
+//
+// The search goes depth first. Its order moves no water, but it numbers the zones, which decides
+// how gates and meters round a flow. So it has to stay the order of tests/reference/pool.stet.
+//
+// That order runs along z for as long as it can, and leaves the rows on each side for later. Among
+// simple rows, such a run is taken in one go, and the rows on its sides wait as a ribbon.
+import ../cells/depths { all_lanes, has_lane, lane_bit }
+import ../cells/layout { Cell, Faces, Layout, Span }
+import ../cells/lots { Rank }
+import ../grid/grid { Grid }
+import ./chart { Chart }
+import ./seen { Seen }
+import ./trail { Patch, Piece, Trail, are_placed, patch_of }
+
+// A pool's parts of its Survey's lists, and the layers of its highest surface and lowest opening.
+pub data Pool {
+  rank: Rank,
+  first_surface: Int,
+  surfaces_end: Int,
+  first_opening: Int,
+  openings_end: Int,
+  highest_surface: Int,
+  lowest_opening: Int,
+}
+
+// Cells of one row, with their zone, and their pool's place in its Survey's list.
+pub data Stretch { cells: Span, pool: Int, zone: u32 }
+
+// Something that has been reached, and is waiting to be explored.
+type Task = piece(Piece) | simple_row(Int) | ribbon
+
+// The simple rows on each side of a run through a tile.
+data Ribbon { tile: Int, ran_south: Bool, east: u64, west: u64, up: u64, down: u64 }
+
+// The pools that have been found since the last `clear`. Its lists are reused from pass to pass.
+pub type Survey {
+  pub readonly pools: List<Pool> = [],
+
+  // The top cell of each of a pool's columns, whether or not it's under a roof.
+  pub readonly surfaces: List<Patch> = [],
+
+  // The cells with room that are in a pool, beside it, or on top of its full cells. Some of its own
+  // full cells may be listed too.
+  pub readonly openings: List<Patch> = [],
+
+  // The pools' own cells in rows that have fittings. Only a search between passes lists these.
+  pub readonly fitted: List<Stretch> = [],
+  is_between_passes: Bool = false,
+
+  // These are about the pool that's being found, and are empty between searches.
+  tasks: List<Task> = [],
+  ribbons: List<Ribbon> = [],
+
+  chart: Chart,
+  searched: Int = 0,
+}
+
+pub fn Survey.new(layout: Layout) -> Survey { Survey { chart: Chart(layout) } }
+
+pub spec fn Survey.is_placed(self, layout: Layout) -> Bool {
+  are_placed(layout, @surfaces) and are_placed(layout, @openings)
+}
+
+// Forgets every pool, and returns how many rows they took to search.
+pub fn Survey.clear(edit self) -> Int {
+  @pools.clear()
+  @surfaces.clear()
+  @openings.clear()
+  @fitted.clear()
+  replace(edit @searched, 0)
+}
+
+// Forgets every pool and zone, but not what they cost.
+pub fn Survey.start_again(edit self, edit trail: Trail) {
+  @searched = @clear()
+  trail.seen.clear()
+  trail.routes.clear()
+}
+
+// Leaves a pool's full cells out of its openings, so that they don't become any by giving water.
+pub simd fn Survey.drop_full_openings(edit self, grid: Grid, pool: Int) {
+  claim if (old self).is_placed(grid.layout) { @is_placed(grid.layout) }
+
+  for at in @pools[pool].first_opening..@pools[pool].openings_end {
+    @openings[at].lanes &= ~grid.water_in(@openings[at].row).full()
+  }
+}
+
+// Finds each pool that has a stirred cell, or is next to one, and lists them in order of rank.
+pub simd fn Survey.find_pools(edit self, edit grid: Grid, edit trail: Trail) {
+  claim if (old self).is_placed(grid.layout) { @is_placed(grid.layout) }
+
+  @is_between_passes = false
+  @chart.update(edit grid)
+
+  // A falling column is full cells on full cells, but pressure there would spray it in mid-air.
+  for span in grid.free_falling {
+    @chart.exclude(span.row)
+    trail.seen.add(span, grid.hollow_in(span.row))
+  }
+
+  for row in grid.stirred {
+    // Any pool next to a row that's all in one pool is that pool.
+    if not (@chart.is_simple(row) and trail.seen.has_whole(row)) {
+      @add_pools_around(grid, edit trail, row, grid.stirred_lanes(row))
+    }
+  }
+
+  @pools.sort_by(pool => pool.rank)
+}
+
+// Gets ready to find a few pools as the water now stands, with no cell counted as in free fall.
+pub fn Survey.start_between_passes(edit self, edit grid: Grid) {
+  @is_between_passes = true
+  @chart.exclude_changes(edit grid)
+}
+
+// Finds each pool that has one of a row's `stirred` cells, or is next to one.
+pub simd fn Survey.add_pools_around(
+  edit self,
+  grid: Grid,
+  edit trail: Trail,
+  row: Int,
+  stirred: u64,
+) {
+  claim if (old self).is_placed(grid.layout) { @is_placed(grid.layout) }
+
+  lanes = stirred & grid.hollow_in(row)
+  exits = Faces.all(lanes).without(grid.fittings.shut(row))
+  beside = (exits.east <<% 1) | (exits.west >> 1)
+  @add_pools_in(grid, edit trail, Span { row, lanes: lanes | beside })
+  grid.layout.visit_other_rows(row, exits, next => @add_pools_in(grid, edit trail, next))
+}
+
+// Finds each pool that has a cell in this span, unless it has been found already.
+pub inline fn Survey.add_pools_in(edit self, grid: Grid, edit trail: Trail, span: Span) {
+  if span.lanes == 0 { return }
+  wet = span.lanes & grid.water_in(span.row).wet()
+  if wet == 0 { return }
+  loop {
+    unseen = wet & ~trail.seen.lanes(span.row)
+    if unseen == 0 { return }
+    resting = unseen & grid.supported(span.row)
+    if resting == 0 { return }
+    @add_pool(grid, edit trail, Span { row: span.row, lanes: resting & ~(resting - 1) })
+  }
+}
+
+fn Survey.add_pool(edit self, grid: Grid, edit trail: Trail, start: Span) {
+  claim if (old self).is_placed(grid.layout) { @is_placed(grid.layout) }
+
+  (first_surface, first_opening) = (@surfaces.size, @openings.size)
+  @add_zone(grid, edit trail, start)
+  while trail.next_entrance() is some(entrance) { @add_zone(grid, edit trail, entrance) }
+  if @is_between_passes { @add_fitted(grid, trail) }
+  trail.finish_pool(grid)
+
+  // A pool that's all under falling water has no surface, and so nothing to give.
+  first = first_cell_of(grid, @surfaces[first_surface..]) else return
+  var highest_surface: u32 = 0, lowest_opening = u32.max_value()
+  for patch in @surfaces[first_surface..] { highest_surface = max(highest_surface, patch.y) }
+  for patch in @openings[first_opening..] { lowest_opening = min(lowest_opening, patch.y) }
+  @pools.push(Pool {
+    rank: Rank(grid.gauges.step, first),
+    first_surface,
+    surfaces_end: @surfaces.size,
+    first_opening,
+    openings_end: @openings.size,
+    highest_surface,
+    lowest_opening,
+  })
+}
+
+fn Survey.add_fitted(edit self, grid: Grid, trail: Trail) {
+  trail.visit_landings((reached, zone) => {
+    cells = Span { ..reached, lanes: reached.lanes & grid.resting(reached.row) }
+    if cells.lanes != 0 { @fitted.push(Stretch { cells, pool: @pools.size, zone }) }
+  })
+}
+
+// The cell that has the least y, then z, then x.
+fn first_cell_of(grid: Grid, patches: [Patch]) -> Cell? {
+  var first: Cell? = none
+  for patch in patches {
+    if first is some(best) and patch.y > best.y { continue }
+    if first is some(best) and patch.y == best.y and grid.layout.z_of(patch.row) > best.z {
+      continue
+    }
+
+    start = grid.layout.first_cell(patch.row)
+    x = start.x + (patch.lanes & grid.hollow_in(patch.row)).trailing_zeros()
+    if first is some(best) and (start.y, start.z, x) > (best.y, best.z, best.x) { continue }
+    first = Cell { ..start, x }
+  }
+
+  first
+}
+
+// Finds as much of a pool as can be reached from `start` without passing a gate or a meter.
+simd fn Survey.add_zone(edit self, grid: Grid, edit trail: Trail, start: Span) {
+  claim if (old self).is_placed(grid.layout) { @is_placed(grid.layout) }
+
+  trail.start_zone()
+  @reach(grid, edit trail, start)
+  while @tasks.pop() is some(task) {
+    var row = 0
+    match task {
+      :piece(piece) => {
+        @explore(grid, edit trail, piece)
+        continue
+      }
+      :simple_row(index) => row = index
+      :ribbon => row = @next_in_ribbon(grid, trail.seen, trail.zone) else continue
+    }
+
+    @explore_simple(grid, edit trail, row)
+  }
+}
+
+// The span's cells have to be hollow and unseen.
+inline fn Survey.reach(edit self, grid: Grid, edit trail: Trail, span: Span) {
+  if @chart.is_simple(span.row) {
+    @reach_simple(edit trail.seen, span.row)
+  } else {
+    @reach_piece(grid, edit trail, span)
+  }
+}
+
+inline fn Survey.reach_piece(edit self, grid: Grid, edit trail: Trail, span: Span) {
+  @searched += 1
+  if @is_between_passes { @chart.catch_up(grid, span.row >> 6) }
+  @tasks.push(:piece(trail.reach(grid, span.row, span.lanes)))
+}
+
+inline fn Survey.reach_simple(edit self, edit seen: Seen, row: Int) {
+  @searched += 1
+  @chart.prefetch(row >> 6)
+  seen.add_whole_rows(row >> 6, lane_bit(row & 63))
+  @tasks.push(:simple_row(row))
+}
+
+// The rows of a tile that have a passage on each side to a row that isn't wholly seen.
+inline fn Survey.ways_out(self, layout: Layout, seen: Seen, tile: Int) -> Faces {
+  (across, layer) = (layout.x_stride >> 6, layout.y_stride >> 6)
+  own = seen.whole_rows(tile)
+  @chart.tile(tile).passages.without(Faces {
+    east: seen.whole_rows(tile + across),
+    west: seen.whole_rows(tile - across),
+    up: seen.whole_rows(tile + layer),
+    down: seen.whole_rows(tile - layer),
+    south: (own >> 1) | (seen.whole_rows(tile + 1) <<% 63),
+    north: (own <<% 1) | (seen.whole_rows(tile - 1) >> 63),
+  })
+}
+
+// Explores a simple row, or else a whole run that starts with it.
+inline fn Survey.explore_simple(edit self, grid: Grid, edit trail: Trail, row: Int) {
+  claim if (old self).is_placed(grid.layout) { @is_placed(grid.layout) }
+
+  (tile, bit) = (row >> 6, row & 63)
+  ways = @ways_out(grid.layout, trail.seen, tile)
+  if not has_lane(ways.any(), bit) { return @add_simple_patches(grid, row, trail.zone) }
+  goes_south = has_lane(ways.south, bit)
+  if goes_south != has_lane(ways.north, bit) and @run(grid, edit trail, row, ways, goes_south) {
+    return
+  }
+
+  @add_simple_patches(grid, row, trail.zone)
+  layout = grid.layout
+  if has_lane(ways.east, bit) { @go(grid, edit trail, row + layout.x_stride, () => 1) }
+  if has_lane(ways.west, bit) {
+    @go(grid, edit trail, row - layout.x_stride, () => lane_bit(63))
+  }
+
+  if has_lane(ways.up, bit) {
+    @go(grid, edit trail, row + layout.y_stride, () => grid.water_in(row).full())
+  }
+
+  if has_lane(ways.down, bit) {
+    @go(grid, edit trail, row - layout.y_stride, () => grid.hollow_in(row))
+  }
+
+  if has_lane(ways.south, bit) { @go(grid, edit trail, row + 1, () => grid.hollow_in(row)) }
+  if has_lane(ways.north, bit) { @go(grid, edit trail, row - 1, () => grid.hollow_in(row)) }
+}
+
+// Goes into a row that isn't wholly seen, by a face that's open. If it's simple, the lanes don't
+// matter.
+inline fn Survey.go(edit self, grid: Grid, edit trail: Trail, row: Int, lanes: fn() -> u64) {
+  if @chart.is_simple(row) {
+    @reach_simple(edit trail.seen, row)
+  } else {
+    entered = trail.entrances(grid, Span { row, lanes: lanes() })
+    if entered != 0 { @reach_piece(grid, edit trail, Span { row, lanes: entered }) }
+  }
+}
+
+// Explores rows along z from `row`, for as long as they lead only to simple rows, and stay in its
+// tile. Returns false if even the first doesn't.
+inline fn Survey.run(
+  edit self,
+  grid: Grid,
+  edit trail: Trail,
+  row: Int,
+  ways: Faces,
+  goes_south: Bool,
+) -> Bool {
+  claim if (old self).is_placed(grid.layout) { @is_placed(grid.layout) }
+
+  (tile, bit) = (row >> 6, row & 63)
+  (across, layer) = (grid.layout.x_stride >> 6, grid.layout.y_stride >> 6)
+  rough = (ways.east & ~@chart.simple_rows(tile + across))
+    | (ways.west & ~@chart.simple_rows(tile - across))
+    | (ways.up & ~@chart.simple_rows(tile + layer))
+    | (ways.down & ~@chart.simple_rows(tile - layer))
+  simple = @chart.simple_rows(tile)
+  stops =
+    rough | ~(if goes_south { ways.south & (simple >> 1) } else { ways.north & (simple <<% 1) })
+  if has_lane(stops, bit) { return false }
+
+  // The run is from `bit` up to `end`, which is reached but not explored.
+  end = if goes_south {
+    (stops & (all_lanes <<% bit)).trailing_zeros()
+  } else {
+    (stops & (lane_bit(bit) - 1)).bit_width() - 1
+  }
+
+  between = lane_bit(max(bit, end)) - lane_bit(min(bit, end))
+  rows = if goes_south { between } else { between << 1 }
+  var shallow = rows & ~@chart.tile(tile).inner
+  while shallow != 0 {
+    next = if goes_south { shallow.trailing_zeros() } else { shallow.bit_width() - 1 }
+    shallow ^= lane_bit(next)
+    @add_simple_patches(grid, tile * 64 + next, trail.zone)
+  }
+
+  @chart.prefetch(if goes_south { tile + 1 } else { tile - 1 })
+  sides = ways.only(rows)
+  edit seen = trail.seen
+  seen.add_whole_rows(tile, rows | lane_bit(end))
+  @searched += rows.count_ones()
+  if (sides.east | sides.west | sides.up | sides.down) != 0 {
+    for (side, claimed) in [
+      (tile + across, sides.east),
+      (tile - across, sides.west),
+      (tile + layer, sides.up),
+      (tile - layer, sides.down),
+    ] {
+      seen.add_whole_rows(side, claimed)
+      if claimed != 0 { @chart.prefetch(side) }
+      @searched += claimed.count_ones()
+    }
+
+    @ribbons.push(Ribbon {
+      tile,
+      ran_south: goes_south,
+      east: sides.east,
+      west: sides.west,
+      up: sides.up,
+      down: sides.down,
+    })
+
+    @tasks.push(:ribbon)
+  }
+
+  @tasks.push(:simple_row(tile * 64 + end))
+  true
+}
+
+// Explores the newest ribbon's rows, from the last that was reached, up to one that leads further.
+// Returns that one, and leaves the rest as a task.
+inline fn Survey.next_in_ribbon(edit self, grid: Grid, seen: Seen, zone: u32) -> Int? {
+  claim if (old self).is_placed(grid.layout) { @is_placed(grid.layout) }
+
+  ribbon = @ribbons.pop() else panic("each of these tasks has a ribbon")
+  (across, layer) = (grid.layout.x_stride >> 6, grid.layout.y_stride >> 6)
+  tiles = [ribbon.tile - layer, ribbon.tile + layer, ribbon.tile - across, ribbon.tile + across]
+  var rows = [ribbon.down, ribbon.up, ribbon.west, ribbon.east], leading = [u64(0); 4]
+  for side in 0..4 {
+    if rows[side] == 0 { continue }
+    leading[side] = @ways_out(grid.layout, seen, tiles[side]).any()
+    rows[side] &= leading[side] | ~@chart.tile(tiles[side]).inner
+  }
+
+  loop {
+    left = rows[0] | rows[1] | rows[2] | rows[3]
+    if left == 0 { return none }
+    bit = if ribbon.ran_south { left.bit_width() - 1 } else { left.trailing_zeros() }
+    for side in 0..4 {
+      if not has_lane(rows[side], bit) { continue }
+      rows[side] ^= lane_bit(bit)
+      row = tiles[side] * 64 + bit
+      if has_lane(leading[side], bit) {
+        @ribbons.push(Ribbon { ..ribbon, down: rows[0], up: rows[1], west: rows[2], east: rows[3] })
+        @tasks.push(:ribbon)
+        return row
+      }
+
+      @add_simple_patches(grid, row, zone)
+    }
+  }
+}
+
+// The chart usually says enough that the row itself needn't be read.
+inline fn Survey.add_simple_patches(edit self, grid: Grid, row: Int, zone: u32) {
+  claim if (old self).is_placed(grid.layout) { @is_placed(grid.layout) }
+
+  tile = @chart.tile(row >> 6)
+  if has_lane(tile.inner, row & 63) { return }
+  patch = patch_of(grid, row, zone, all_lanes)
+  if has_lane(tile.bare, row & 63) {
+    @surfaces.push(patch)
+  } else {
+    @surfaces.push(Patch { ..patch, lanes: ~grid.covered(row) })
+  }
+
+  if not grid.is_brimming(row) { @openings.push(patch) }
+}
+
+// Records a piece's surfaces and openings, and goes on to the rows around it.
+inline fn Survey.explore(edit self, grid: Grid, edit trail: Trail, piece: Piece) {
+  claim if (old self).is_placed(grid.layout) { @is_placed(grid.layout) }
+
+  @add_patches(grid, edit trail, piece)
+  if piece.members == 0 { return }
+  exits = trail.exits(grid, piece)
+  grid.layout.visit_other_rows(piece.row, exits, span => {
+    entered = trail.entrances(grid, span)
+    if entered != 0 {
+      @reach(grid, edit trail, Span { row: span.row, lanes: entered })
+    }
+  })
+}
+
+inline fn Survey.add_patches(edit self, grid: Grid, edit trail: Trail, piece: Piece) {
+  claim if (old self).is_placed(grid.layout) { @is_placed(grid.layout) }
+
+  surface = piece.members & ~grid.covered(piece.row)
+  opening = trail.claim_openings(grid, piece)
+  if (surface | opening) == 0 { return }
+  patch = patch_of(grid, piece.row, trail.zone, surface)
+  if surface != 0 { @surfaces.push(patch) }
+  if opening != 0 { @openings.push(Patch { ..patch, lanes: opening }) }
+}

@@ -1,190 +1,0 @@
-// Sheets that let water through at a set rate. To the rest of the engine, their faces are shut.
-//
-// One that passes nothing goes to sleep. It wakes as a stalled pump does: when a cell at one of its
-// faces is disturbed, or a pressure pass finds that cell's pool. The step after a pass also looks
-// for what has been disturbed since, so that no sluice waits in that step.
-import ./bulk
-import ./depths { Depth, Depths, full_depth, has_lane, lane_bit }
-import ./exchange { Exchange, Place }
-import ./footprint { Footprint }
-import ./grid { Grid }
-import ./layout { Area, Layout, Side, Span }
-import ./passages { Passages }
-import ./pool { Stretch, Survey }
-import ./pressure { Pressure, has_dropped }
-import ./rules
-import ./slots { Handle }
-import ./trail { Trail }
-import ./ways { Ways }
-
-pub data Sluice { device: Handle, area: Area, side: Side, rate: Depth, is_one_way: Bool }
-
-// Calls `visit` with the cells on both sides of its faces.
-inline fn Sluice.visit_cells(self, layout: Layout, visit: fn(Span)) {
-  layout.visit_faces(@area, @side, (inner, outer) => {
-    visit(inner)
-    visit(outer)
-  })
-}
-
-pub type Sluices { by_slot: Map<Int, Sluice> = Map(), footprint: Footprint = Footprint() }
-
-pub fn Sluices.new() -> Sluices { Sluices {} }
-
-pub fn Sluices.add(edit self, edit grid: Grid, sluice: Sluice) {
-  @by_slot[sluice.device.slot] = sluice
-  grid.sleepers.sluices.add(sluice.device)
-  sluice.visit_cells(grid.layout, cells => grid.sleepers.add_asleep(sluice.device, cells, :sluice))
-}
-
-pub fn Sluices.set_rate(edit self, edit grid: Grid, device: Handle, rate: Depth) {
-  edit sluice = @by_slot.get(device.slot) else panic("the device is a sluice")
-  sluice.rate = rate
-  grid.sleepers.sluices.add(device)
-}
-
-pub fn Sluices.remove(edit self, edit grid: Grid, device: Handle) {
-  sluice = @by_slot.swap_remove(device.slot) else panic("the device is a sluice")
-  _ = grid.sleepers.sluices.swap_remove(device)
-  sluice.visit_cells(grid.layout, cells => grid.sleepers.remove_from_row(device, cells.row))
-  if @by_slot.is_empty() { @footprint = Footprint() }
-}
-
-// Gives a turn to the sluices that are awake, and those that pools join to them. Returns how many
-// sluices and rows it visited.
-pub fn Sluices.run(edit self, edit grid: Grid, edit pressure: Pressure, follows_pass: Bool) -> Int {
-  proved require pressure.is_clear()
-
-  claim pressure.is_clear()
-  claim has_dropped(old grid, grid)
-
-  stirred = if follows_pass { @footprint.take_stirred(grid) } else { List<Span>() }
-  if stirred.is_empty() and grid.sleepers.sluices.is_empty() { return 0 }
-  pressure.survey.start_between_passes(edit grid)
-  acting = @find_acting(grid, edit pressure.survey, edit pressure.trail, stirred)
-  grid.sleepers.sluices.clear()
-  move_water(edit grid, edit pressure, acting)
-  if acting.any(sluice => not grid.sleepers.sluices.has(sluice.device)) {
-    @footprint.add(grid.layout, pressure.trail.seen, pressure.survey.openings)
-  }
-
-  acting.size + pressure.finish(edit grid)
-}
-
-// Moves all that can pass these sluices, and keeps awake those that it has crossed.
-simd fn move_water(edit grid: Grid, edit pressure: Pressure, sluices: [Sluice]) {
-  proved require pressure.survey.is_placed(grid.layout)
-
-  claim has_dropped(old grid, grid)
-
-  var ways = Ways(Passages(grid, pressure.survey, sluices), pressure.survey.pools.size)
-  already_stirred = grid.stirred.size
-  others = bulk.run(edit grid, edit pressure, edit ways)
-  var exchange = Exchange(grid, others, pressure.survey.pools.size, ways)
-  while exchange.next_move(grid) is some(move) {
-    drop_unit(edit grid, move.from, move.to)
-    exchange.finish(edit grid, edit pressure.trail.routes, move)
-  }
-
-  exchange.visit_crossed(device => { grid.sleepers.sluices.add(device) })
-
-  // The reference has to have the same order, and it moves nothing in bulk.
-  grid.sort_stirred_from(already_stirred)
-}
-
-// The sluices that are awake or have a pool at a `stirred` cell, and those joined to them.
-simd fn Sluices.find_acting(
-  edit self,
-  grid: Grid,
-  edit survey: Survey,
-  edit trail: Trail,
-  stirred: [Span],
-) -> List<Sluice> {
-  claim if (old survey).is_placed(grid.layout) { survey.is_placed(grid.layout) }
-
-  var roll = Roll {}
-  for device in grid.sleepers.sluices { @call(edit roll, device.slot) }
-  @gather(grid, edit survey, edit trail, edit roll)
-
-  (pools, awake) = (survey.pools.size, roll.sluices.size)
-  for cells in stirred {
-    survey.add_pools_around(grid, edit trail, cells.row, cells.lanes)
-  }
-
-  if survey.pools.size == pools { return take roll.sluices }
-  @gather(grid, edit survey, edit trail, edit roll)
-  @footprint.remove(trail.seen)
-
-  // Where a search starts decides how meters round a flow, and that mustn't depend on the
-  // footprint. So it starts again, from the sluices.
-  roll.sluices[awake..].sort_by_int(sluice => sluice.device.number)
-  survey.start_again(edit trail)
-  find_pools(grid, edit survey, edit trail, roll.sluices)
-  take roll.sluices
-}
-
-// The sluices that take part in a turn.
-data Roll {
-  sluices: List<Sluice> = [],
-  slots: Set<Int> = Set(),
-
-  // How many of them have had their pools found, and how many of the survey's fitted stretches have
-  // been looked through for more.
-  searched: Size = 0,
-  looked_through: Size = 0,
-}
-
-// Puts a device on the roll, if it's a sluice that isn't off.
-fn Sluices.call(self, edit roll: Roll, slot: Int) {
-  sluice = @by_slot.get(slot) else return
-  if sluice.rate > 0 and roll.slots.add(slot) { roll.sluices.push(sluice) }
-}
-
-// Finds the pools at the roll's sluices, then the other sluices at those pools, and so on. This
-// order numbers the zones, so it has to be the reference's.
-simd fn Sluices.gather(self, grid: Grid, edit survey: Survey, edit trail: Trail, edit roll: Roll) {
-  claim if (old survey).is_placed(grid.layout) { survey.is_placed(grid.layout) }
-
-  loop {
-    for Stretch { cells, .. } in survey.fitted[roll.looked_through..] {
-      for fitting in grid.fittings.in_row(cells.row) {
-        if (fitting.lanes & cells.lanes) != 0 { @call(edit roll, fitting.device) }
-      }
-    }
-
-    roll.looked_through = survey.fitted.size
-    if roll.searched == roll.sluices.size { return }
-    roll.sluices[roll.searched..].sort_by_int(sluice => sluice.device.number)
-    find_pools(grid, edit survey, edit trail, roll.sluices[roll.searched..])
-    roll.searched = roll.sluices.size
-  }
-}
-
-simd fn find_pools(grid: Grid, edit survey: Survey, edit trail: Trail, sluices: [Sluice]) {
-  claim if (old survey).is_placed(grid.layout) { survey.is_placed(grid.layout) }
-
-  for sluice in sluices {
-    sluice.visit_cells(grid.layout, cells => survey.add_pools_in(grid, edit trail, cells))
-  }
-}
-
-inline fn depth_at(grid: Grid, place: Place) -> Depth { grid.water_in(place.row).at(place.lane) }
-
-inline fn level_at(grid: Grid, place: Place) -> Int {
-  grid.layout.y_of(place.row) * full_depth + depth_at(grid, place)
-}
-
-// The choice of the two cells isn't proved, so it's checked for each unit.
-simd fn drop_unit(edit grid: Grid, from: Place, to: Place) {
-  require depth_at(grid, from) > 0, depth_at(grid, to) < full_depth
-  require has_lane(grid.hollow_in(to.row), to.lane)
-  require level_at(grid, from) - level_at(grid, to) >= 2
-
-  claim has_dropped(old grid, grid)
-
-  unit = Depths { ones: lane_bit(to.lane) }
-  proof rules.row_fills(grid.layout, grid.water, to.row, grid.water[to.row].plus(unit), from.row)
-  taken = grid.add_water(to.row, unit)
-  given = grid.scoop(Span { row: from.row, lanes: lane_bit(from.lane) }, 1)
-  if taken != given { panic("an opening takes what a surface gives") }
-}
