@@ -1,7 +1,7 @@
 // The slower pass: in each pool that has been disturbed, water moves from the highest surfaces to
 // the lowest openings.
 //
-// A unit only ever moves to a lower slot, as pools/tally.stet counts them, so a pool can't slosh
+// A unit only ever moves to a lower notch, as pools/tally.stet counts them, so a pool can't slosh
 // forever.
 import ./cells/depths { Depth, Depths, all_lanes, full_depth, has_lane, visit_bits }
 import ./cells/layout { Layout, Span }
@@ -22,7 +22,7 @@ pub type Pressure {
   room: RoomSearch,
   draw: Draw = Draw(),
 
-  // For each slot, how many of the pool's surface cells fill it, and how many openings don't.
+  // For each notch, how many of the pool's surface cells fill it, and how many openings don't.
   filled: Tally,
   vacant: Tally,
 }
@@ -261,8 +261,8 @@ simd fn lower_surfaces(
   claim grid.watch().keeps_up((old grid).watch())
   claim only_moves(old grid.water, grid.water, from: surfaces, to: [])
 
-  (y, slot) = (limit.slot / full_depth, limit.slot % full_depth)
-  settle_tie(edit draw, grid, surfaces, limit, water => water.deeper_than(slot))
+  (y, notch) = (limit.notch / full_depth, limit.notch % full_depth)
+  settle_tie(edit draw, grid, surfaces, limit, water => water.deeper_than(notch))
   var moved = 0
   for at, patch in surfaces {
     if patch.y < y { continue }
@@ -270,7 +270,7 @@ simd fn lower_surfaces(
     var given = before.only(patch.lanes)
     if patch.y == y {
       chosen = draw.winners[at]
-      kept = Depths.filled(~chosen, slot + 1).plus(Depths.filled(chosen, slot))
+      kept = Depths.filled(~chosen, notch + 1).plus(Depths.filled(chosen, notch))
       deep = kept.less_than(before) & patch.lanes
       if deep == 0 { continue }
       given = before.minus(kept).only(deep)
@@ -300,16 +300,16 @@ simd fn raise_openings(
   claim grid.total() == (old grid).total() + result
   claim grid.watch().keeps_up((old grid).watch())
   claim only_moves(old grid.water, grid.water, from: [], to: openings)
-  claim if are_placed(grid.layout, openings) and limit.slot >= 0 {
-    gains_are_below(grid.layout, old grid.water, grid.water, limit.slot + 2)
+  claim if are_placed(grid.layout, openings) and limit.notch >= 0 {
+    gains_are_below(grid.layout, old grid.water, grid.water, limit.notch + 2)
   }
 
-  (y, slot) = (limit.slot / full_depth, limit.slot % full_depth)
-  settle_tie(edit draw, grid, openings, limit, water => ~water.deeper_than(slot))
+  (y, notch) = (limit.notch / full_depth, limit.notch % full_depth)
+  settle_tie(edit draw, grid, openings, limit, water => ~water.deeper_than(notch))
   var moved = 0
   for at, patch in openings {
-    invariant if are_placed(grid.layout, openings) and limit.slot >= 0 {
-      gains_are_below(grid.layout, old grid.water, grid.water, limit.slot + 2)
+    invariant if are_placed(grid.layout, openings) and limit.notch >= 0 {
+      gains_are_below(grid.layout, old grid.water, grid.water, limit.notch + 2)
     }
 
     if patch.y > y { continue }
@@ -317,7 +317,7 @@ simd fn raise_openings(
     var taken = before.room().only(lanes)
     if patch.y == y {
       chosen = draw.winners[at]
-      wanted = Depths.filled(~chosen, slot).plus(Depths.filled(chosen, slot + 1))
+      wanted = Depths.filled(~chosen, notch).plus(Depths.filled(chosen, notch + 1))
       shallow = before.less_than(wanted) & lanes
       if shallow == 0 { continue }
       taken = wanted.minus(before).only(shallow)
@@ -327,7 +327,7 @@ simd fn raise_openings(
       before.plus(taken).at(lane) == before.at(lane)
         or (has_lane(patch.lanes, lane)
           and before.at(lane) < before.plus(taken).at(lane)
-          and (patch.y < y or before.plus(taken).at(lane) <= slot + 1))
+          and (patch.y < y or before.plus(taken).at(lane) <= notch + 1))
     }
 
     units = grid.add_water(patch.row, taken)
@@ -338,7 +338,7 @@ simd fn raise_openings(
   moved
 }
 
-// Draws the cells that give or get the units of a limit's own slot. `could` says which of a row's
+// Draws the cells that give or get the units of a limit's own notch. `could` says which of a row's
 // lanes are able to.
 inline fn settle_tie(
   edit draw: Draw,
@@ -347,7 +347,7 @@ inline fn settle_tie(
   limit: Limit,
   could: fn(Depths) -> u64,
 ) {
-  y = limit.slot / full_depth
+  y = limit.notch / full_depth
   draw.start(grid.gauges.step, patches.size)
   for at, patch in patches {
     if patch.y != y { continue }

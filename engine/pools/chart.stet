@@ -16,7 +16,7 @@ pub data Tile {
   bare: u64 = 0,
 
   // The rows that a pool goes on from, on each side. Only a full cell leads up.
-  passages: Faces = Faces {},
+  onward: Faces = Faces {},
 }
 
 data Upkeep {
@@ -24,7 +24,7 @@ data Upkeep {
   outdated: u64 = 0,
   is_listed: Bool = false,
 
-  // Whether the tile's passages and the two sets below are right for its present shape.
+  // Whether the tile's `onward` and the two sets below are right for its present shape.
   is_mapped: Bool = false,
 
   // The rows that are one run with no fittings, and those that have no block on top of any cell.
@@ -137,7 +137,7 @@ inline fn Chart.update_tile(edit self, grid: Grid, index: Int) {
   @simple[index] = (@simple[index] & ~rows) | simple
   if simple == 0 { return }
   edit tile = @tiles[index]
-  tile.passages.up = (tile.passages.up & ~rows) | rising
+  tile.onward.up = (tile.onward.up & ~rows) | rising
   tile.bare = (tile.bare & ~rows) | bare
   tile.inner = (tile.inner & ~rows) | inner
 }
@@ -148,10 +148,10 @@ simd fn Chart.map_tile(edit self, grid: Grid, index: Int) {
   (east, west) = (grid.hollow_from(first + x_stride), grid.hollow_from(first - x_stride))
   (up, down) = (grid.hollow_from(first + y_stride), grid.hollow_from(first - y_stride))
   (south, north) = (grid.hollow_from(first + 1), grid.hollow_from(first - 1))
-  @tiles[index].passages = Faces {
+  @tiles[index].onward = Faces {
     east: bitmask_x64(row => ((own[row] >> 63) & east[row]) != 0),
     west: bitmask_x64(row => (own[row] & (west[row] >> 63)) != 0),
-    up: @tiles[index].passages.up,
+    up: @tiles[index].onward.up,
     down: bitmask_x64(row => (own[row] & down[row]) != 0),
     south: bitmask_x64(row => (own[row] & south[row]) != 0),
     north: bitmask_x64(row => (own[row] & north[row]) != 0),

@@ -240,11 +240,11 @@ inline fn Survey.reach_simple(edit self, edit seen: Seen, row: Int) {
   @tasks.push(:simple_row(row))
 }
 
-// The rows of a tile that have a passage on each side to a row that isn't wholly seen.
-inline fn Survey.ways_out(self, layout: Layout, seen: Seen, tile: Int) -> Faces {
+// The rows of a tile that lead on, on each side, to a row that isn't wholly seen.
+inline fn Survey.leads_in(self, layout: Layout, seen: Seen, tile: Int) -> Faces {
   (across, layer) = (layout.x_stride >> 6, layout.y_stride >> 6)
   own = seen.whole_rows(tile)
-  @chart.tile(tile).passages.without(Faces {
+  @chart.tile(tile).onward.without(Faces {
     east: seen.whole_rows(tile + across),
     west: seen.whole_rows(tile - across),
     up: seen.whole_rows(tile + layer),
@@ -259,30 +259,30 @@ inline fn Survey.explore_simple(edit self, grid: Grid, edit trail: Trail, row: I
   claim if (old self).is_placed(grid.layout) { @is_placed(grid.layout) }
 
   (tile, bit) = (row >> 6, row & 63)
-  ways = @ways_out(grid.layout, trail.seen, tile)
-  if not has_lane(ways.any(), bit) { return @add_simple_patches(grid, row, trail.zone) }
-  goes_south = has_lane(ways.south, bit)
-  if goes_south != has_lane(ways.north, bit) and @run(grid, edit trail, row, ways, goes_south) {
+  leads = @leads_in(grid.layout, trail.seen, tile)
+  if not has_lane(leads.any(), bit) { return @add_simple_patches(grid, row, trail.zone) }
+  goes_south = has_lane(leads.south, bit)
+  if goes_south != has_lane(leads.north, bit) and @run(grid, edit trail, row, leads, goes_south) {
     return
   }
 
   @add_simple_patches(grid, row, trail.zone)
   layout = grid.layout
-  if has_lane(ways.east, bit) { @go(grid, edit trail, row + layout.x_stride, () => 1) }
-  if has_lane(ways.west, bit) {
+  if has_lane(leads.east, bit) { @go(grid, edit trail, row + layout.x_stride, () => 1) }
+  if has_lane(leads.west, bit) {
     @go(grid, edit trail, row - layout.x_stride, () => lane_bit(63))
   }
 
-  if has_lane(ways.up, bit) {
+  if has_lane(leads.up, bit) {
     @go(grid, edit trail, row + layout.y_stride, () => grid.water_in(row).full())
   }
 
-  if has_lane(ways.down, bit) {
+  if has_lane(leads.down, bit) {
     @go(grid, edit trail, row - layout.y_stride, () => grid.hollow_in(row))
   }
 
-  if has_lane(ways.south, bit) { @go(grid, edit trail, row + 1, () => grid.hollow_in(row)) }
-  if has_lane(ways.north, bit) { @go(grid, edit trail, row - 1, () => grid.hollow_in(row)) }
+  if has_lane(leads.south, bit) { @go(grid, edit trail, row + 1, () => grid.hollow_in(row)) }
+  if has_lane(leads.north, bit) { @go(grid, edit trail, row - 1, () => grid.hollow_in(row)) }
 }
 
 // Goes into a row that isn't wholly seen, by a face that's open. If it's simple, the lanes don't
@@ -303,20 +303,20 @@ inline fn Survey.run(
   grid: Grid,
   edit trail: Trail,
   row: Int,
-  ways: Faces,
+  leads: Faces,
   goes_south: Bool,
 ) -> Bool {
   claim if (old self).is_placed(grid.layout) { @is_placed(grid.layout) }
 
   (tile, bit) = (row >> 6, row & 63)
   (across, layer) = (grid.layout.x_stride >> 6, grid.layout.y_stride >> 6)
-  rough = (ways.east & ~@chart.simple_rows(tile + across))
-    | (ways.west & ~@chart.simple_rows(tile - across))
-    | (ways.up & ~@chart.simple_rows(tile + layer))
-    | (ways.down & ~@chart.simple_rows(tile - layer))
+  rough = (leads.east & ~@chart.simple_rows(tile + across))
+    | (leads.west & ~@chart.simple_rows(tile - across))
+    | (leads.up & ~@chart.simple_rows(tile + layer))
+    | (leads.down & ~@chart.simple_rows(tile - layer))
   simple = @chart.simple_rows(tile)
   stops =
-    rough | ~(if goes_south { ways.south & (simple >> 1) } else { ways.north & (simple <<% 1) })
+    rough | ~(if goes_south { leads.south & (simple >> 1) } else { leads.north & (simple <<% 1) })
   if has_lane(stops, bit) { return false }
 
   // The run is from `bit` up to `end`, which is reached but not explored.
@@ -336,7 +336,7 @@ inline fn Survey.run(
   }
 
   @chart.prefetch(if goes_south { tile + 1 } else { tile - 1 })
-  sides = ways.only(rows)
+  sides = leads.only(rows)
   edit seen = trail.seen
   seen.add_whole_rows(tile, rows | lane_bit(end))
   @searched += rows.count_ones()
@@ -379,7 +379,7 @@ inline fn Survey.next_in_ribbon(edit self, grid: Grid, seen: Seen, zone: u32) ->
   var rows = [ribbon.down, ribbon.up, ribbon.west, ribbon.east], leading = [u64(0); 4]
   for side in 0..4 {
     if rows[side] == 0 { continue }
-    leading[side] = @ways_out(grid.layout, seen, tiles[side]).any()
+    leading[side] = @leads_in(grid.layout, seen, tiles[side]).any()
     rows[side] &= leading[side] | ~@chart.tile(tiles[side]).inner
   }
 

@@ -1,7 +1,7 @@
 // Counts a pool's water and room by height, to find how much of it can drop.
 //
-// Heights here are slots. A cell at height y has the seven slots from 7 * y up, and its water fills
-// the lowest of them.
+// Heights here are notches. A cell at height y has the seven notches from 7 * y up, and its water
+// fills the lowest of them.
 import ../cells/depths { Depths, full_depth }
 import ../grid/grid { Grid }
 import ./trail { Patch }
@@ -58,11 +58,11 @@ proof fn shallow_planes_are_empty(water: Depths) {
   claim water.deepest() >= 1 or water.ones == 0
 }
 
-// How many of the cells fill each slot.
+// How many of the cells fill each notch.
 inline fn Census.filling(self) -> [Int; 7] {
   claim every height: Int {
-    every slot in 0..7 {
-      if @is_under(height) and slot >= height { result[slot] == 0 }
+    every notch in 0..7 {
+      if @is_under(height) and notch >= height { result[notch] == 0 }
     }
   }
 
@@ -77,25 +77,25 @@ inline fn Census.filling(self) -> [Int; 7] {
   ]
 }
 
-// A count for each slot. All those outside `low..end` are 0, and so is each layer's census, except
+// A count for each notch. All those outside `low..end` are 0, and so is each layer's census, except
 // while it's being taken.
 pub type Tally { counts: List<Int>, layers: List<Census>, low: Int = 0, end: Int = 0 }
-  claim every slot in 0..@counts.size { @low <= slot < @end or @counts[slot] == 0 }
+  claim every notch in 0..@counts.size { @low <= notch < @end or @counts[notch] == 0 }
   claim every y in 0..@layers.size { @layers[y] == Census {} }
 
-// Whether it counts nothing from this slot up.
+// Whether it counts nothing from this notch up.
 pub spec fn Tally.is_under(self, height: Int) -> Bool {
-  every slot in 0..@counts.size { slot < height or @counts[slot] == 0 }
+  every notch in 0..@counts.size { notch < height or @counts[notch] == 0 }
 }
 
-// Whether it counts at least this many units below a slot.
+// Whether it counts at least this many units below a notch.
 pub spec fn Tally.has_below(self, units: Int, height: Int) -> Bool {
   0 <= @low
     and any end in @low + 1..=min(height, @counts.size) { @counts[@low..end].sum() >= units }
 }
 
-// Where a transfer stops. It covers `count` of the units in this slot, and all those before it.
-pub data Limit { slot: Int, count: Int }
+// Where a transfer stops. It covers `count` of the units in this notch, and all those before it.
+pub data Limit { notch: Int, count: Int }
 
 pub fn Tally.new(height: Size) -> Tally {
   Tally { counts: List.filled(height * full_depth, 0), layers: List.filled(height, Census {}) }
@@ -110,7 +110,7 @@ pub spec fn are_under(grid: Grid, patches: [Patch], height: Int) -> Bool {
   }
 }
 
-// Counts the cells that fill each slot, from the layer `bottom` up.
+// Counts the cells that fill each notch, from the layer `bottom` up.
 pub inline fn Tally.count_filled(edit self, grid: Grid, patches: [Patch], bottom: Int) {
   claim every height: Int {
     if are_under(grid, patches, height) { @is_under(height) }
@@ -119,7 +119,7 @@ pub inline fn Tally.count_filled(edit self, grid: Grid, patches: [Patch], bottom
   @count(grid, patches, y => y >= bottom, counts_water: true)
 }
 
-// Counts the cells that don't fill each slot, up to the layer `top`.
+// Counts the cells that don't fill each notch, up to the layer `top`.
 pub inline fn Tally.count_vacant(edit self, grid: Grid, patches: [Patch], top: Int) {
   @count(grid, patches, y => y <= top, counts_water: false)
 }
@@ -153,7 +153,7 @@ inline fn Tally.count(
     invariant every height: Int {
       if counts_water and are_under(grid, patches, height) {
         every other in 0..@layers.size { @layers[other].is_under(height - other * full_depth) }
-          and every slot in 0..@counts.size { slot < height or @counts[slot] == 0 }
+          and every notch in 0..@counts.size { notch < height or @counts[notch] == 0 }
       }
     }
 
@@ -162,20 +162,20 @@ inline fn Tally.count(
   }
 }
 
-// Sets the counts of a layer's slots, which start at `floor`.
+// Sets the counts of a layer's notches, which start at `floor`.
 inline fn Census.write(self, edit counts: List<Int>, floor: Int, counts_water: Bool) {
-  claim every slot in 0..counts.size {
-    floor <= slot < floor + 7 or counts[slot] == (old counts)[slot]
+  claim every notch in 0..counts.size {
+    floor <= notch < floor + 7 or counts[notch] == (old counts)[notch]
   }
 
   claim every height: Int {
-    every slot in floor..floor + 7 {
-      if counts_water and @is_under(height - floor) and slot >= height { counts[slot] == 0 }
+    every notch in floor..floor + 7 {
+      if counts_water and @is_under(height - floor) and notch >= height { counts[notch] == 0 }
     }
   }
 
-  for slot, filling in @filling() {
-    counts[floor + slot] = if counts_water { filling } else { @cells - filling }
+  for notch, filling in @filling() {
+    counts[floor + notch] = if counts_water { filling } else { @cells - filling }
   }
 }
 
@@ -184,9 +184,9 @@ pub fn Tally.total(self) -> Int {
 }
 
 pub fn Tally.highest(self, units: Int) -> Limit {
-  var limit = Limit { slot: @end - 1, count: units }
-  while limit.count > @counts[limit.slot] {
-    limit = Limit { slot: limit.slot - 1, count: limit.count - @counts[limit.slot] }
+  var limit = Limit { notch: @end - 1, count: units }
+  while limit.count > @counts[limit.notch] {
+    limit = Limit { notch: limit.notch - 1, count: limit.count - @counts[limit.notch] }
   }
 
   limit
@@ -194,17 +194,17 @@ pub fn Tally.highest(self, units: Int) -> Limit {
 
 pub fn Tally.lowest(self, units: Int) -> Limit {
   claim every height: Int {
-    if @has_below(units, height) { 0 <= result.slot < height }
+    if @has_below(units, height) { 0 <= result.notch < height }
   }
 
-  var limit = Limit { slot: @low, count: units }
-  while limit.count > @counts[limit.slot] {
-    invariant if 0 <= @low and limit.slot <= @counts.size {
-      limit.count == units - @counts[@low..limit.slot].sum()
-        and every end in @low + 1..=limit.slot { @counts[@low..end].sum() < units }
+  var limit = Limit { notch: @low, count: units }
+  while limit.count > @counts[limit.notch] {
+    invariant if 0 <= @low and limit.notch <= @counts.size {
+      limit.count == units - @counts[@low..limit.notch].sum()
+        and every end in @low + 1..=limit.notch { @counts[@low..end].sum() < units }
     }
 
-    limit = Limit { slot: limit.slot + 1, count: limit.count - @counts[limit.slot] }
+    limit = Limit { notch: limit.notch + 1, count: limit.count - @counts[limit.notch] }
   }
 
   limit
@@ -212,7 +212,7 @@ pub fn Tally.lowest(self, units: Int) -> Limit {
 
 // Pairs the highest unit with the lowest vacancy, and so on for as long as the unit is higher.
 pub fn units_that_can_drop(filled: Tally, vacant: Tally) -> Int {
-  // There's room for all of them below the highest slot that's filled.
+  // There's room for all of them below the highest notch that's filled.
   claim every height: Int {
     if filled.is_under(height) and result != 0 { vacant.has_below(result, height - 1) }
   }
@@ -220,26 +220,26 @@ pub fn units_that_can_drop(filled: Tally, vacant: Tally) -> Int {
   if vacant.low >= filled.end { return 0 }
   var above = filled.counts[vacant.low..filled.end].sum()
 
-  // Any units can drop that are above some slot, into vacancies that are at or below it.
+  // Any units can drop that are above some notch, into vacancies that are at or below it.
   var below = 0, most = 0
-  for slot in vacant.low..filled.end {
-    invariant above == filled.counts[slot..filled.end].sum()
+  for notch in vacant.low..filled.end {
+    invariant above == filled.counts[notch..filled.end].sum()
     invariant below
-      == if vacant.low < slot <= vacant.counts.size {
-        vacant.counts[vacant.low..slot].sum()
+      == if vacant.low < notch <= vacant.counts.size {
+        vacant.counts[vacant.low..notch].sum()
       } else {
         0
       }
 
     invariant most >= 0
 
-    // `most` only grows at a slot that has water above it.
+    // `most` only grows at a notch that has water above it.
     invariant every height: Int {
       if filled.is_under(height) and most != 0 { vacant.has_below(most, height - 1) }
     }
 
-    above -= filled.counts[slot]
-    below += vacant.counts[slot]
+    above -= filled.counts[notch]
+    below += vacant.counts[notch]
     most = max(most, min(above, below))
   }
 

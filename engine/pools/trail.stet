@@ -57,7 +57,7 @@ inline fn landings_in(by_row: [Landing], row: Int) -> [Landing] {
 }
 
 // How far a search has got through the zones of one pool.
-data Borders {
+data Progress {
   crossings: List<Crossing> = [],
   next_crossing: Size = 0,
 
@@ -80,7 +80,7 @@ pub data Trail {
   claimed: Seen,
 
   routes: Routes = Routes(),
-  borders: Borders = Borders {},
+  progress: Progress = Progress {},
   zone: u32 = 0,
 }
 
@@ -90,19 +90,19 @@ pub fn Trail.new(tile_count: Size) -> Trail {
 
 pub inline fn Trail.start_zone(edit self) {
   @zone = @routes.add_zone()
-  for Landing { row, lanes, .. } in @borders.shores[@borders.earlier_shores..] {
+  for Landing { row, lanes, .. } in @progress.shores[@progress.earlier_shores..] {
     @seen.forget(Span { row, lanes })
     @claimed.add(Span { row, lanes }, hollow: all_lanes)
   }
 
-  @borders.earlier_shores = @borders.shores.size
+  @progress.earlier_shores = @progress.shores.size
 }
 
 // The cell where the pool's next zone starts.
 pub inline fn Trail.next_entrance(edit self) -> Span? {
-  while @borders.crossings.get(@borders.next_crossing) is some(crossing) {
+  while @progress.crossings.get(@progress.next_crossing) is some(crossing) {
     to = crossing.to
-    @borders.next_crossing += 1
+    @progress.next_crossing += 1
     if (to.lanes & ~(@seen.lanes(to.row) | @claimed.lanes(to.row))) != 0 { return to }
   }
 
@@ -126,7 +126,7 @@ pub inline fn Trail.reach(
 ) -> Piece {
   piece = Piece(grid, row, entered, within & ~@seen.lanes(row), grid.fittings.taken(row).east)
   if grid.fittings.has_row(row) {
-    @borders.landings.push(Landing {
+    @progress.landings.push(Landing {
       row,
       zone: @zone,
       lanes: piece.reached,
@@ -143,9 +143,9 @@ pub inline fn Trail.claim_openings(edit self, grid: Grid, piece: Piece) -> u64 {
   openings = piece.reached & ~grid.water_in(piece.row).full()
   if piece.reached == piece.members { return openings }
   shore = Landing { row: piece.row, zone: @zone, lanes: piece.reached & ~piece.members }
-  @borders.shores.push(shore)
-  shared = if @borders.earlier_shores == 0 { 0 } else { openings & @claimed.lanes(piece.row) }
-  if shared != 0 { @borders.meetings.push(Landing { ..shore, lanes: shared }) }
+  @progress.shores.push(shore)
+  shared = if @progress.earlier_shores == 0 { 0 } else { openings & @claimed.lanes(piece.row) }
+  if shared != 0 { @progress.meetings.push(Landing { ..shore, lanes: shared }) }
   openings & ~shared
 }
 
@@ -168,7 +168,7 @@ fn Trail.add_crossings(edit self, grid: Grid, row: Int, exits: Faces) {
 
       // A cell that has been seen is in this zone, or in one that has crossed this face already.
       if @entrances(grid, to) == 0 { continue }
-      @borders.crossings.push(Crossing {
+      @progress.crossings.push(Crossing {
         from: @zone,
         to,
         device: fitting.device,
@@ -182,30 +182,30 @@ fn Trail.add_crossings(edit self, grid: Grid, row: Int, exits: Faces) {
 // Calls `visit` with the cells that this pool's search has reached in rows that have fittings, and
 // their zone.
 pub inline fn Trail.visit_landings(self, visit: fn(Span, u32)) {
-  for landing in @borders.landings {
+  for landing in @progress.landings {
     visit(Span { row: landing.row, lanes: landing.lanes }, landing.zone)
   }
 }
 
 // Tells the routes how a pool's zones are connected, now that the zone of each cell is known.
 pub fn Trail.finish_pool(edit self, grid: Grid) {
-  if not @borders.crossings.is_empty() { @link_zones(grid) }
-  if not @borders.meetings.is_empty() { @join_zones() }
+  if not @progress.crossings.is_empty() { @link_zones(grid) }
+  if not @progress.meetings.is_empty() { @join_zones() }
 
   // A cell that's beside this pool may be beside another too.
-  for Landing { row, lanes, .. } in @borders.shores[@borders.earlier_shores..] {
+  for Landing { row, lanes, .. } in @progress.shores[@progress.earlier_shores..] {
     @seen.forget(Span { row, lanes })
   }
 
-  if @borders.earlier_shores > 0 { @claimed.clear() }
-  @borders.clear()
+  if @progress.earlier_shores > 0 { @claimed.clear() }
+  @progress.clear()
 }
 
 fn Trail.link_zones(edit self, grid: Grid) {
-  @borders.landings.sort_by_int(landing => landing.row)
-  for Crossing { from, to, device, sign, place } in @borders.crossings {
+  @progress.landings.sort_by_int(landing => landing.row)
+  for Crossing { from, to, device, sign, place } in @progress.crossings {
     // The far cell has no zone if it was left out.
-    far = landings_in(@borders.landings, to.row).first_where(far => (far.lanes & to.lanes) != 0)
+    far = landings_in(@progress.landings, to.row).first_where(far => (far.lanes & to.lanes) != 0)
       else continue
 
     // A way only leads through the pool and its openings.
@@ -215,15 +215,15 @@ fn Trail.link_zones(edit self, grid: Grid) {
 }
 
 fn Trail.join_zones(edit self) {
-  @borders.meetings.sort_by_int(meeting => meeting.row)
-  for shore in @borders.shores {
-    for meeting in landings_in(@borders.meetings, shore.row) {
+  @progress.meetings.sort_by_int(meeting => meeting.row)
+  for shore in @progress.shores {
+    for meeting in landings_in(@progress.meetings, shore.row) {
       if (meeting.lanes & shore.lanes) != 0 { @routes.join(shore.zone, meeting.zone) }
     }
   }
 }
 
-fn Borders.clear(edit self) {
+fn Progress.clear(edit self) {
   @crossings.clear()
   @next_crossing = 0
   @landings.clear()

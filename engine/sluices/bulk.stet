@@ -10,25 +10,25 @@ import ./passages { Passages }
 import ./ways { Ways }
 
 // All that a pool has to do with: one other pool, or spouts of its own, or something more.
-type Ties = nothing | pool(Int) | air | tangled
+type Connection = nothing | pool(Int) | air | tangled
 
-fn Ties.add(edit self, tie: Ties) {
-  self = if self is :nothing or self == tie { tie } else { :tangled }
+fn Connection.add(edit self, connection: Connection) {
+  self = if self is :nothing or self == connection { connection } else { :tangled }
 }
 
-fn ties_of(passages: Passages, pools: Size) -> List<Ties> {
-  var ties = List.filled(pools, Ties.nothing)
+fn connections_of(passages: Passages, pools: Size) -> List<Connection> {
+  var connections = List.filled(pools, Connection.nothing)
   for passage in passages.all {
     if passage.to is some(to) {
-      ties[passage.from.pool].add(:pool(to.pool))
-      ties[to.pool].add(:pool(passage.from.pool))
+      connections[passage.from.pool].add(:pool(to.pool))
+      connections[to.pool].add(:pool(passage.from.pool))
     } else {
-      ties[passage.from.pool].add(:air)
+      connections[passage.from.pool].add(:air)
     }
   }
 
-  passages.visit_sharers(pool => { ties[pool] = :tangled })
-  ties
+  passages.visit_sharers(pool => { connections[pool] = :tangled })
+  connections
 }
 
 // Returns the survey's other pools, whose water is still to be moved.
@@ -38,13 +38,13 @@ pub simd fn run(edit grid: Grid, edit pressure: Pressure, edit ways: Ways) -> En
   claim has_dropped(old grid, grid)
 
   levels = pressure.survey.pools.map(pool => Levels(grid, pressure.survey, pool))
-  ties = ties_of(ways.passages, levels.size)
+  connections = connections_of(ways.passages, levels.size)
   spouts = ways.passages.spouts.group_by(at => ways.passages.all[at].from.pool)
   var others = Entrants {}
-  for pool, tie in ties {
-    is_done = match tie {
+  for pool, connection in connections {
+    is_done = match connection {
       :nothing => true
-      :pool(other) if ties[other] == :pool(pool) => {
+      :pool(other) if connections[other] == :pool(pool) => {
         if only_gives(levels[pool], levels[other]) {
           _ = give(edit grid, edit pressure, edit ways, pool, other, ways.capacity(pool, other))
         } else if pool < other and not only_gives(levels[other], levels[pool]) {

@@ -1,8 +1,8 @@
 // The slower pass: in each pool that has been disturbed, water moves from the highest surfaces to
 // the lowest openings.
 //
-// Heights here are slots. A cell at height y has the seven slots from 7 * y up, and its water fills
-// the lowest of them. A unit only ever moves to a lower slot, so a pool can't slosh forever.
+// Heights here are notches. A cell at height y has the seven notches from 7 * y up, and its water
+// fills the lowest of them. A unit only ever moves to a lower notch, so a pool can't slosh forever.
 import sorted
 
 import blockwater { Cell }
@@ -16,7 +16,7 @@ pub type Pressure {
   pub survey: Survey,
   stirred: List<Span> = [],
 
-  // For each slot, how many of the pool's surface cells fill it, and how many openings don't.
+  // For each notch, how many of the pool's surface cells fill it, and how many openings don't.
   filled: Tally,
   vacant: Tally,
 }
@@ -69,7 +69,7 @@ pub data Push { units: Int, work: Int }
 pub fn Pressure.push(edit self, edit grid: Grid, cell: Span, units: Int) -> Push {
   var delivered = 0
   for openings in @survey.add_nearest_room(grid, cell, units) {
-    @vacant.count(grid, openings, (water, slot) => ~water.deeper_than(slot))
+    @vacant.count(grid, openings, (water, notch) => ~water.deeper_than(notch))
     fitting = min(units - delivered, @vacant.total())
     if fitting == 0 { continue }
     raise_openings(edit grid, edit @survey.routes, openings, @vacant.lowest(fitting))
@@ -85,25 +85,25 @@ pub fn Pressure.push(edit self, edit grid: Grid, cell: Span, units: Int) -> Push
 fn Pressure.level(edit self, edit grid: Grid, pool: Pool) {
   surfaces = @survey.surfaces[pool.first_surface..pool.surfaces_end]
   openings = @survey.openings[pool.first_opening..pool.openings_end]
-  @filled.count(grid, surfaces, (water, slot) => water.deeper_than(slot))
-  @vacant.count(grid, openings, (water, slot) => ~water.deeper_than(slot))
+  @filled.count(grid, surfaces, (water, notch) => water.deeper_than(notch))
+  @vacant.count(grid, openings, (water, notch) => ~water.deeper_than(notch))
   units = units_that_can_drop(@filled, @vacant)
   if units == 0 { return }
   lower_surfaces(edit grid, edit @survey.routes, surfaces, @filled.highest(units))
   raise_openings(edit grid, edit @survey.routes, openings, @vacant.lowest(units))
 }
 
-// A count for each slot. All those outside `low..end` are 0.
+// A count for each notch. All those outside `low..end` are 0.
 type Tally { counts: List<Int>, low: Int = 0, end: Int = 0 }
 
-// Where a transfer stops. It covers `count` of the units in this slot, and all those before it.
-data Limit { slot: Int, count: Int }
+// Where a transfer stops. It covers `count` of the units in this notch, and all those before it.
+data Limit { notch: Int, count: Int }
 
 fn Tally.new(layout: Layout) -> Tally {
   Tally { counts: List.filled(layout.height * full_depth, 0) }
 }
 
-// Counts the cells that `select` picks from a row's water, for each of the cells' seven slots.
+// Counts the cells that `select` picks from a row's water, for each of the cells' seven notches.
 inline fn Tally.count(edit self, grid: Grid, patches: [Patch], select: fn(Depths, Depth) -> u64) {
   if @low < @end { @counts[@low..@end].fill(0) }
   (@low, @end) = (@counts.size, 0)
@@ -111,8 +111,8 @@ inline fn Tally.count(edit self, grid: Grid, patches: [Patch], select: fn(Depths
     bottom = Int(patch.y) * full_depth
     (@low, @end) = (min(@low, bottom), max(@end, bottom + full_depth))
     water = grid.rows[patch.row].water
-    for slot in 0..full_depth {
-      @counts[bottom + slot] += (select(water, slot) & patch.lanes).count_ones()
+    for notch in 0..full_depth {
+      @counts[bottom + notch] += (select(water, notch) & patch.lanes).count_ones()
     }
   }
 }
@@ -122,18 +122,18 @@ fn Tally.total(self) -> Int {
 }
 
 fn Tally.highest(self, units: Int) -> Limit {
-  var limit = Limit { slot: @end - 1, count: units }
-  while limit.count > @counts[limit.slot] {
-    limit = Limit { slot: limit.slot - 1, count: limit.count - @counts[limit.slot] }
+  var limit = Limit { notch: @end - 1, count: units }
+  while limit.count > @counts[limit.notch] {
+    limit = Limit { notch: limit.notch - 1, count: limit.count - @counts[limit.notch] }
   }
 
   limit
 }
 
 fn Tally.lowest(self, units: Int) -> Limit {
-  var limit = Limit { slot: @low, count: units }
-  while limit.count > @counts[limit.slot] {
-    limit = Limit { slot: limit.slot + 1, count: limit.count - @counts[limit.slot] }
+  var limit = Limit { notch: @low, count: units }
+  while limit.count > @counts[limit.notch] {
+    limit = Limit { notch: limit.notch + 1, count: limit.count - @counts[limit.notch] }
   }
 
   limit
@@ -142,13 +142,13 @@ fn Tally.lowest(self, units: Int) -> Limit {
 // Pairs the highest unit with the lowest vacancy, and so on for as long as the unit is higher.
 fn units_that_can_drop(filled: Tally, vacant: Tally) -> Int {
   var above = 0
-  for slot in vacant.low..filled.end { above += filled.counts[slot] }
+  for notch in vacant.low..filled.end { above += filled.counts[notch] }
 
-  // Any units can drop that are above some slot, into vacancies that are at or below it.
+  // Any units can drop that are above some notch, into vacancies that are at or below it.
   var below = 0, most = 0
-  for slot in vacant.low..filled.end {
-    above -= filled.counts[slot]
-    below += vacant.counts[slot]
+  for notch in vacant.low..filled.end {
+    above -= filled.counts[notch]
+    below += vacant.counts[notch]
     most = max(most, min(above, below))
   }
 
@@ -156,15 +156,15 @@ fn units_that_can_drop(filled: Tally, vacant: Tally) -> Int {
 }
 
 fn lower_surfaces(edit grid: Grid, edit routes: Routes, surfaces: [Patch], limit: Limit) {
-  winners = draw_lots(grid, surfaces, limit, (water, slot) => water.deeper_than(slot))
+  winners = draw_lots(grid, surfaces, limit, (water, notch) => water.deeper_than(notch))
   for at, patch in surfaces {
-    slot = limit.slot - Int(patch.y) * full_depth
-    if slot >= full_depth { continue }
+    notch = limit.notch - Int(patch.y) * full_depth
+    if notch >= full_depth { continue }
     before = grid.rows[patch.row].water
     var kept = Depths {}
-    if slot >= 0 {
+    if notch >= 0 {
       chosen = winners[at]
-      kept = Depths.filled(~chosen, slot + 1).plus(Depths.filled(chosen, slot))
+      kept = Depths.filled(~chosen, notch + 1).plus(Depths.filled(chosen, notch))
     }
 
     given = before.excess_over(kept).only(patch.lanes)
@@ -174,15 +174,15 @@ fn lower_surfaces(edit grid: Grid, edit routes: Routes, surfaces: [Patch], limit
 }
 
 fn raise_openings(edit grid: Grid, edit routes: Routes, openings: [Patch], limit: Limit) {
-  winners = draw_lots(grid, openings, limit, (water, slot) => ~water.deeper_than(slot))
+  winners = draw_lots(grid, openings, limit, (water, notch) => ~water.deeper_than(notch))
   for at, patch in openings {
-    slot = limit.slot - Int(patch.y) * full_depth
-    if slot < 0 { continue }
+    notch = limit.notch - Int(patch.y) * full_depth
+    if notch < 0 { continue }
     before = grid.rows[patch.row].water
     var wanted = Depths.filled(patch.lanes, full_depth)
-    if slot < full_depth {
+    if notch < full_depth {
       chosen = winners[at]
-      wanted = Depths.filled(~chosen, slot).plus(Depths.filled(chosen, slot + 1))
+      wanted = Depths.filled(~chosen, notch).plus(Depths.filled(chosen, notch + 1))
     }
 
     taken = wanted.excess_over(before).only(patch.lanes)
@@ -191,8 +191,8 @@ fn raise_openings(edit grid: Grid, edit routes: Routes, openings: [Patch], limit
   }
 }
 
-// For each patch, the lanes that give or get a unit of the limit's own slot, of those that `select`
-// picks.
+// For each patch, the lanes that give or get a unit of the limit's own notch, of those that
+// `select` picks.
 fn draw_lots(
   grid: Grid,
   patches: [Patch],
@@ -201,8 +201,8 @@ fn draw_lots(
 ) -> List<u64> {
   var tied = List<(Rank, Int, u64)>()
   for at, patch in patches {
-    if patch.y != limit.slot / full_depth { continue }
-    lanes = select(grid.rows[patch.row].water, limit.slot % full_depth) & patch.lanes
+    if patch.y != limit.notch / full_depth { continue }
+    lanes = select(grid.rows[patch.row].water, limit.notch % full_depth) & patch.lanes
     visit_bits(lanes, lane => {
       tied.push((rank_of(grid, cell_of(grid, patch, lane)), at, lane_bit(lane)))
     })
