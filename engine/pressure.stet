@@ -4,7 +4,7 @@
 // A unit only ever moves to a lower notch, as pools/tally.stet counts them, so a pool can't slosh
 // forever.
 import ./cells/depths { Depth, Depths, all_lanes, full_depth, has_lane, visit_bits }
-import ./cells/layout { Layout, Span }
+import ./cells/layout { Layout, Place, Span }
 import ./cells/lots { Draw }
 import ./claims/rules { gains_are_below, is_no_higher, is_under }
 import ./grid/grid { Grid }
@@ -98,7 +98,7 @@ pub data Push { units: Int, work: Int }
 
 // Forces up to `units` of new water into the pool of a full cell. It comes out at the nearest
 // openings, however high they are.
-pub simd fn Pressure.push(edit self, edit grid: Grid, pump: Int, cell: Span, units: Int) -> Push {
+pub simd fn Pressure.push(edit self, edit grid: Grid, pump: Int, cell: Place, units: Int) -> Push {
   claim grid.total() == (old grid).total() + result.units
   claim grid.watch().keeps_up((old grid).watch())
 

@@ -64,6 +64,17 @@ pub fn Area.beyond(self, side: Side) -> Area {
 // Some of the cells in one row.
 pub data Span { row: Int, lanes: u64 }
 
+// Where one cell is stored.
+pub data Place { row: Int, lane: Lane }
+
+pub Place is Ordered
+
+// The span that has just this cell, for a call that takes any cells of a row.
+pub inline fn Place.span(self) -> Span { Span { row: @row, lanes: lane_bit(@lane) } }
+
+// Whether it's among some lanes of its row.
+pub inline fn Place.is_among(self, lanes: u64) -> Bool { has_lane(lanes, @lane) }
+
 // Some faces of the cells in one row, as a set of lanes for each side.
 pub data Faces {
   east: u64 = 0,
@@ -221,9 +232,11 @@ pub proof fn Layout.finds(self, cell: Cell) {
 
 pub fn lane_of(cell: Cell) -> Lane { cell.x & 63 }
 
-pub fn Layout.span_of(self, cell: Cell) -> Span {
-  Span { row: @row_of(cell), lanes: lane_bit(lane_of(cell)) }
+pub fn Layout.place_of(self, cell: Cell) -> Place {
+  Place { row: @row_of(cell), lane: lane_of(cell) }
 }
+
+pub fn Layout.span_of(self, cell: Cell) -> Span { @place_of(cell).span() }
 
 pub inline fn Layout.y_of(self, row: Int) -> Int { row / @y_stride - 1 }
 
@@ -238,9 +251,9 @@ pub inline fn Layout.first_cell(self, row: Int) -> Cell {
 }
 
 // The cell that's next to this one on a side.
-pub fn Layout.neighbor(self, row: Int, lane: Lane, side: Side) -> Span {
-  x = lane + side.dx
-  Span { row: row + (x >> 6) * @x_stride + side.dy * @y_stride + side.dz, lanes: lane_bit(x & 63) }
+pub fn Layout.neighbor(self, place: Place, side: Side) -> Place {
+  x = place.lane + side.dx
+  Place { row: place.row + (x >> 6) * @x_stride + side.dy * @y_stride + side.dz, lane: x & 63 }
 }
 
 // Calls `visit` with the cells of each other row that lie across these faces. A span may be empty.
@@ -279,7 +292,7 @@ pub inline fn Layout.visit_spans(self, area: Area, visit: fn(Span)) {
 // Calls `visit` with the cells on one side of an area and those just beyond, a row at a time.
 pub inline fn Layout.visit_faces(self, area: Area, side: Side, visit: fn(Span, Span)) {
   @visit_spans(area.edge(side), inner => {
-    row = @neighbor(inner.row, inner.lanes.trailing_zeros(), side).row
+    row = @neighbor(Place { row: inner.row, lane: inner.lanes.trailing_zeros() }, side).row
     visit(inner, Span { row, lanes: inner.lanes.rotate_left(side.dx) })
   })
 }

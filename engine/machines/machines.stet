@@ -1,6 +1,6 @@
 // Devices that move water at each step. One that can't move any sleeps until that may have changed.
 import ../cells/depths { Depth }
-import ../cells/layout { Cell, Side, Span }
+import ../cells/layout { Cell, Place, Side }
 import ../claims/rules { is_no_higher }
 import ../grid/grid { Grid }
 import ../pressure { Pressure }
@@ -103,15 +103,15 @@ fn run_machine(
   claim grid.watch().keeps_up((old grid).watch())
   claim if machine.job.is_drain() { is_no_higher(grid.layout, old grid.water, grid.water) }
 
-  cell = grid.layout.span_of(machine.cell)
+  cell = grid.layout.place_of(machine.cell)
   match machine.job {
     :source => {
-      poured = grid.pour(cell, machine.rate)
+      poured = grid.pour(cell.span(), machine.rate)
       outcome.added += poured
       poured
     }
     :drain => {
-      scooped = grid.scoop(cell, machine.rate)
+      scooped = grid.scoop(cell.span(), machine.rate)
       outcome.removed += scooped
       scooped
     }
@@ -121,16 +121,19 @@ fn run_machine(
       taken
     }
     :pump(side) => {
-      outlet = grid.layout.span_of(machine.cell.toward(side))
+      outlet = grid.layout.place_of(machine.cell.toward(side))
       wanted = min(machine.rate, grid.depth_at(machine.cell))
-      var moved = grid.pour(outlet, wanted)
+      var moved = grid.pour(outlet.span(), wanted)
       if moved < wanted {
         push = pressure.push(edit grid, slot, outlet, wanted - moved)
         moved += push.units
         outcome.work += push.work
       }
 
-      if grid.scoop(cell, moved) != moved { panic("a pump delivers no more than its intake has") }
+      if grid.scoop(cell.span(), moved) != moved {
+        panic("a pump delivers no more than its intake has")
+      }
+
       moved
     }
   }
@@ -141,17 +144,17 @@ fn put_to_sleep(edit grid: Grid, device: Handle, machine: Machine) {
     cells = wide_drains.awaited_cells(grid, machine.cell, machine.rate)
     grid.sleepers.add_wide_drain(device, cells)
   } else {
-    grid.sleepers.add_asleep(device, awaited_cell(grid, machine))
+    grid.sleepers.add_asleep(device, awaited_cell(grid, machine).span())
   }
 }
 
 // The cell that has to be disturbed before an idle machine can move water again. The pressure pass
 // counts all of a pool as disturbed, so a blocked pump hears of room that opens far from its
 // outlet.
-fn awaited_cell(grid: Grid, machine: Machine) -> Span {
+fn awaited_cell(grid: Grid, machine: Machine) -> Place {
   if machine.job is :pump(side) and grid.depth_at(machine.cell) > 0 {
-    grid.layout.span_of(machine.cell.toward(side))
+    grid.layout.place_of(machine.cell.toward(side))
   } else {
-    grid.layout.span_of(machine.cell)
+    grid.layout.place_of(machine.cell)
   }
 }

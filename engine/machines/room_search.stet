@@ -3,7 +3,7 @@
 //
 // It goes through meters and open gates as if they weren't there, so that they can't steer the
 // water. Which of them the water passes is worked out afterward.
-import ../cells/layout { Faces, Layout, Span }
+import ../cells/layout { Faces, Layout, Place, Span }
 import ../grid/grid { Grid }
 import ../pools/seen { Seen }
 import ../pools/trail { Patch, Trail, patch_of }
@@ -66,11 +66,11 @@ pub simd fn RoomSearch.run(
   edit grid: Grid,
   edit trail: Trail,
   pump: Int,
-  outlet: Span,
+  outlet: Place,
   units: Int,
 ) -> Int {
   @walk.start(units)
-  if (grid.resting(outlet.row) & outlet.lanes) == 0 { return 0 }
+  if not outlet.is_among(grid.resting(outlet.row)) { return 0 }
   @searches += 1
   @by_pump.grow_to(pump + 1, Memory {})
   edit memory = @by_pump[pump]
@@ -78,8 +78,8 @@ pub simd fn RoomSearch.run(
     memory.kept[at].used_at = @searches
     @walk.follow(grid, memory.kept[at].shortcut)
   } else {
-    @walk.seen.add(outlet, grid.hollow_in(outlet.row))
-    @walk.ring.push(Visit { cells: outlet, is_metered: false })
+    @walk.seen.add(outlet.span(), grid.hollow_in(outlet.row))
+    @walk.ring.push(Visit { cells: outlet.span(), is_metered: false })
   }
 
   if @walk.go_on(edit grid, edit memory.lost) is some(shortcut) {
@@ -174,7 +174,7 @@ inline fn Walk.add_openings(edit self, grid: Grid, visit: Visit) {
 }
 
 // Gives each opening its zone.
-inline fn Walk.finish(edit self, grid: Grid, edit trail: Trail, outlet: Span) {
+inline fn Walk.finish(edit self, grid: Grid, edit trail: Trail, outlet: Place) {
   if @is_metered {
     flood = pump_zones.find(grid, edit trail, outlet, within: @seen)
     @searched += flood.searched

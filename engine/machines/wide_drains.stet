@@ -1,6 +1,6 @@
 // A wide drain takes from its own cell, and then from the cells beside it. That water comes through
 // the faces in between, so a shut face holds it back, and a meter or an open gate counts it.
-import ../cells/depths { Depth, Depths }
+import ../cells/depths { Depth, Depths, lane_bit }
 import ../cells/layout { Cell, Side, Span, lane_of }
 import ../cells/lots { Rank }
 import ../claims/rules { Spot, Terrain, is_no_higher }
@@ -32,9 +32,9 @@ pub fn run(edit grid: Grid, cell: Cell, rate: Depth) -> Int {
   var taken = grid.scoop(grid.layout.span_of(cell), rate)
   while taken < rate {
     side = deepest_side(grid, cell) else break
-    giver = grid.layout.span_of(cell.toward(side))
-    taken += grid.scoop(giver, 1)
-    grid.record(giver.row, side.opposite(), Depths.filled(giver.lanes, 1))
+    giver = grid.layout.place_of(cell.toward(side))
+    taken += grid.scoop(giver.span(), 1)
+    grid.record(giver.row, side.opposite(), Depths.filled(lane_bit(giver.lane), 1))
   }
 
   taken
@@ -45,25 +45,27 @@ fn deepest_side(grid: Grid, cell: Cell) -> Side? {
   spec spot = Spot { row: grid.layout.row_of(cell), lane: lane_of(cell) }
   claim if result is some(side) { side.dy == 0 and grid.terrain().is_open(spot, side) }
 
-  own = grid.layout.span_of(cell)
-  open = grid.open_faces(own.row).only(own.lanes)
+  own = grid.layout.place_of(cell)
+  open = grid.open_faces(own.row)
   sides
-    .filter(side => open.on(side) != 0 and grid.depth_at(cell.toward(side)) > 0)
+    .filter(side => own.is_among(open.on(side)) and grid.depth_at(cell.toward(side)) > 0)
     .min_by(side => (-grid.depth_at(cell.toward(side)), Rank(grid.gauges.step, cell.toward(side))))
 }
 
 // The cells that an idle wide drain has to hear from. Water that it can't take mustn't keep waking
 // it. Digging out its cell, setting its rate and opening a shut face all wake it to look again.
 pub fn awaited_cells(grid: Grid, cell: Cell, rate: Depth) -> List<Span> {
-  own = grid.layout.span_of(cell)
-  var cells: List<Span> = [own]
-  if rate == 0 or (grid.hollow_in(own.row) & own.lanes) == 0 { return cells }
+  own = grid.layout.place_of(cell)
+  var cells: List<Span> = [own.span()]
+  if rate == 0 or not own.is_among(grid.hollow_in(own.row)) { return cells }
 
   // A block beside it is included, since that may be dug out.
-  shut = grid.fittings.shut(own.row).only(own.lanes)
+  shut = grid.fittings.shut(own.row)
   for side in sides {
     beside = cell.toward(side)
-    if shut.on(side) == 0 and grid.layout.has(beside) { cells.push(grid.layout.span_of(beside)) }
+    if not own.is_among(shut.on(side)) and grid.layout.has(beside) {
+      cells.push(grid.layout.span_of(beside))
+    }
   }
 
   cells

@@ -6,7 +6,7 @@
 // That order runs along z for as long as it can, and leaves the rows on each side for later. Among
 // simple rows, such a run is taken in one go, and the rows on its sides wait as a ribbon.
 import ../cells/depths { all_lanes, has_lane, lane_bit }
-import ../cells/layout { Cell, Faces, Layout, Span }
+import ../cells/layout { Cell, Faces, Layout, Place, Span }
 import ../cells/lots { Rank }
 import ../grid/grid { Grid }
 import ./chart { Chart }
@@ -143,11 +143,11 @@ pub inline fn Survey.add_pools_in(edit self, grid: Grid, edit trail: Trail, span
     if unseen == 0 { return }
     resting = unseen & grid.supported(span.row)
     if resting == 0 { return }
-    @add_pool(grid, edit trail, Span { row: span.row, lanes: resting & ~(resting - 1) })
+    @add_pool(grid, edit trail, Place { row: span.row, lane: resting.trailing_zeros() })
   }
 }
 
-fn Survey.add_pool(edit self, grid: Grid, edit trail: Trail, start: Span) {
+fn Survey.add_pool(edit self, grid: Grid, edit trail: Trail, start: Place) {
   claim if (old self).is_placed(grid.layout) { @is_placed(grid.layout) }
 
   (first_surface, first_opening) = (@surfaces.size, @openings.size)
@@ -198,11 +198,11 @@ fn first_cell_of(grid: Grid, patches: [Patch]) -> Cell? {
 }
 
 // Finds as much of a pool as can be reached from `start` without passing a gate or a meter.
-simd fn Survey.add_zone(edit self, grid: Grid, edit trail: Trail, start: Span) {
+simd fn Survey.add_zone(edit self, grid: Grid, edit trail: Trail, start: Place) {
   claim if (old self).is_placed(grid.layout) { @is_placed(grid.layout) }
 
   trail.start_zone()
-  @reach(grid, edit trail, start)
+  @reach(grid, edit trail, start.span())
   while @tasks.pop() is some(task) {
     var row = 0
     match task {

@@ -5,7 +5,7 @@
 // keeps a trail finishes one zone before it starts the next. Zones that turn out to share an
 // opening are joined, since that's a way round.
 import ../cells/depths { Lane, all_lanes, full_depth, has_lane }
-import ../cells/layout { Faces, Layout, Span }
+import ../cells/layout { Faces, Layout, Place, Span }
 import ../claims/rules { floor_of }
 import ../grid/grid { Grid }
 import ../readings/routes { Link, Routes }
@@ -44,7 +44,7 @@ pub spec fn covers(patches: [Patch], row: Int, lane: Lane) -> Bool {
 }
 
 // An open gate or a meter that a search has come to, and the cell on its far side.
-data Crossing { from: u32, to: Span, device: Int, sign: Int, place: Int }
+data Crossing { from: u32, to: Place, device: Int, sign: Int, place: Place }
 
 // Cells of one row that a zone's search has reached, and those of them that are in the pool.
 data Landing { row: Int, zone: u32, lanes: u64, members: u64 = 0 }
@@ -99,11 +99,11 @@ pub inline fn Trail.start_zone(edit self) {
 }
 
 // The cell where the pool's next zone starts.
-pub inline fn Trail.next_entrance(edit self) -> Span? {
+pub inline fn Trail.next_entrance(edit self) -> Place? {
   while @progress.crossings.get(@progress.next_crossing) is some(crossing) {
     to = crossing.to
     @progress.next_crossing += 1
-    if (to.lanes & ~(@seen.lanes(to.row) | @claimed.lanes(to.row))) != 0 { return to }
+    if not to.is_among(@seen.lanes(to.row) | @claimed.lanes(to.row)) { return to }
   }
 
   none
@@ -162,18 +162,18 @@ fn Trail.add_crossings(edit self, grid: Grid, row: Int, exits: Faces) {
   for fitting in grid.fittings.in_row(row) {
     var lanes = if fitting.is_shut { u64(0) } else { exits.on(fitting.side) & fitting.lanes }
     while lanes != 0 {
-      lane = lanes.trailing_zeros()
-      to = grid.layout.neighbor(row, lane, fitting.side)
+      near = Place { row, lane: lanes.trailing_zeros() }
+      to = grid.layout.neighbor(near, fitting.side)
       lanes &= lanes - 1
 
       // A cell that has been seen is in this zone, or in one that has crossed this face already.
-      if @entrances(grid, to) == 0 { continue }
+      if @entrances(grid, to.span()) == 0 { continue }
       @progress.crossings.push(Crossing {
         from: @zone,
         to,
         device: fitting.device,
         sign: fitting.sign,
-        place: min(row * 64 + lane, to.row * 64 + to.lanes.trailing_zeros()),
+        place: min(near, to),
       })
     }
   }
@@ -205,11 +205,11 @@ fn Trail.link_zones(edit self, grid: Grid) {
   @progress.landings.sort_by_int(landing => landing.row)
   for Crossing { from, to, device, sign, place } in @progress.crossings {
     // The far cell has no zone if it was left out.
-    far = landings_in(@progress.landings, to.row).first_where(far => (far.lanes & to.lanes) != 0)
+    far = landings_in(@progress.landings, to.row).first_where(far => to.is_among(far.lanes))
       else continue
 
     // A way only leads through the pool and its openings.
-    if (far.members & to.lanes) == 0 and grid.is_full(to) { continue }
+    if not to.is_among(far.members) and grid.is_full(to.span()) { continue }
     @routes.add_link(Link { from, to: far.zone, device, sign, place })
   }
 }

@@ -10,18 +10,22 @@
 // that it merged across. None of this depends on the order of the search.
 import graph { UnionFind }
 
+import ../cells/layout { Place }
 import ./gauges { Gauges }
 import ./routes { Link, Rounding }
 
+// A link's device's number, and its place. An older device's links come first.
+type Age = (Int, Place)
+
 // The links between two zones. `oldest` is the least of their ages.
-data Border { links: List<Int>, width: Int, oldest: (Int, Int) }
+data Border { links: List<Int>, width: Int, oldest: Age }
 
 // `borders` has each neighbor, and the place of that border in the list of them all.
 data Zone { gain: Int, borders: Map<Int, Int> = Map() }
 
 // A zone's place in the order of merging. It goes through all of a zone's borders to find the
 // widest, so that's put off until the rest of this comes first.
-data Turn { neighbors: Int, change: Int, is_exact: Bool, newness: (Int, Int), zone: Int }
+data Turn { neighbors: Int, change: Int, is_exact: Bool, newness: (Int, Int, Int), zone: Int }
 
 Turn is Ordered
 
@@ -59,8 +63,7 @@ pub fn share(links: [Link], gains: [Int], edit gauges: Gauges) {
   }
 }
 
-// An older device's links come first.
-fn age_of(link: Link, gauges: Gauges) -> (Int, Int) { (gauges.number_of(link.device), link.place) }
+fn age_of(link: Link, gauges: Gauges) -> Age { (gauges.number_of(link.device), link.place) }
 
 fn Web.new(links: [Link], gains: [Int], gauges: Gauges) -> Web {
   var web = Web {}
@@ -95,7 +98,7 @@ fn Web.rough_turn(self, zone: Int) -> Turn? {
     neighbors: found.borders.size,
     change: found.gain.abs(),
     is_exact: false,
-    newness: (0, 0),
+    newness: (0, 0, 0),
     zone,
   }
 }
@@ -110,7 +113,7 @@ fn Web.next_zone(edit self) -> Int? {
     now = @rough_turn(turn.zone) else continue
     if (now.neighbors, now.change) != (turn.neighbors, turn.change) { continue }
     (number, place) = @borders[@widest_border(turn.zone).value].oldest
-    exact = Turn { ..now, is_exact: true, newness: (-number, -place) }
+    exact = Turn { ..now, is_exact: true, newness: (-number, -place.row, -place.lane) }
     if exact == turn { return turn.zone }
     @turns.push(exact, (a, b) => a < b)
   }

@@ -1,7 +1,6 @@
 // Works out which zone each of a pump's openings is in, so that the gates and meters on the way can
 // count its water. It keeps to the cells that the search for those openings reached.
-import ../cells/depths { lane_bit }
-import ../cells/layout { Side, Span }
+import ../cells/layout { Place, Side, Span }
 import ../grid/grid { Grid }
 import ../pools/seen { Seen }
 import ../pools/trail { Patch, Piece, Trail, patch_of }
@@ -11,11 +10,11 @@ import ./routes { Link }
 pub data Flood { openings: List<Patch> = [], searched: Int = 0, unexplored: List<Piece> = [] }
 
 // Adds the zones around an outlet, and their links, to the trail's routes.
-pub simd fn find(grid: Grid, edit trail: Trail, outlet: Span, within: Seen) -> Flood {
+pub simd fn find(grid: Grid, edit trail: Trail, outlet: Place, within: Seen) -> Flood {
   var flood = Flood {}, is_cut_short = false
   flood.add_zone(grid, edit trail, outlet, within)
   while trail.next_entrance() is some(entrance) {
-    if (entrance.lanes & within.lanes(entrance.row)) != 0 {
+    if entrance.is_among(within.lanes(entrance.row)) {
       flood.add_zone(grid, edit trail, entrance, within)
     } else {
       is_cut_short = true
@@ -25,7 +24,7 @@ pub simd fn find(grid: Grid, edit trail: Trail, outlet: Span, within: Seen) -> F
   trail.finish_pool(grid)
   trail.seen.clear()
   if is_cut_short {
-    var counted = Set<(Int, Span)>()
+    var counted = Set<(Int, Place)>()
     trail.routes.widen_links(link => count_far_faces(grid, within, link, edit counted))
   }
 
@@ -34,18 +33,18 @@ pub simd fn find(grid: Grid, edit trail: Trail, outlet: Span, within: Seen) -> F
 
 // Counts the wet faces of a link's device that run on from it, out of the search's reach. Without
 // those, a meter that's farther along a tunnel would seem narrower than one of the same size.
-fn count_far_faces(grid: Grid, within: Seen, link: Link, edit counted: Set<(Int, Span)>) -> Int {
+fn count_far_faces(grid: Grid, within: Seen, link: Link, edit counted: Set<(Int, Place)>) -> Int {
   before = counted.size
-  var cells: List<Span> = [Span { row: link.place >> 6, lanes: lane_bit(link.place & 63) }]
+  var cells: List<Place> = [link.place]
   facing = side_of(grid, cells[0], link.device) else panic("the link is on a face of its device")
   while cells.pop() is some(cell) {
-    face = [cell, beside(grid, cell, facing)]
+    face = [cell, grid.layout.neighbor(cell, facing)]
     for side in Side.all {
-      if face.any(end => (grid.fittings.taken(end.row).on(side) & end.lanes) != 0) { continue }
-      next = [beside(grid, face[0], side), beside(grid, face[1], side)]
-      if next.any(end => (within.lanes(end.row) & end.lanes) == 0)
+      if face.any(end => end.is_among(grid.fittings.taken(end.row).on(side))) { continue }
+      next = [grid.layout.neighbor(face[0], side), grid.layout.neighbor(face[1], side)]
+      if next.any(end => not end.is_among(within.lanes(end.row)))
           and side_of(grid, next[0], link.device) == facing
-          and [face, next].all(ends => ends.all(end => (grid.resting(end.row) & end.lanes) != 0))
+          and [face, next].all(ends => ends.all(end => end.is_among(grid.resting(end.row))))
           and counted.add((link.device, next[0])) {
         cells.push(next[0])
       }
@@ -55,14 +54,10 @@ fn count_far_faces(grid: Grid, within: Seen, link: Link, edit counted: Set<(Int,
   counted.size - before
 }
 
-fn beside(grid: Grid, cell: Span, side: Side) -> Span {
-  grid.layout.neighbor(cell.row, cell.lanes.trailing_zeros(), side)
-}
-
 // The side of a cell that a device is on.
-fn side_of(grid: Grid, cell: Span, device: Int) -> Side? {
+fn side_of(grid: Grid, cell: Place, device: Int) -> Side? {
   grid.fittings.in_row(cell.row)
-    .first_where(fitting => fitting.device == device and (fitting.lanes & cell.lanes) != 0)?.side
+    .first_where(fitting => fitting.device == device and cell.is_among(fitting.lanes))?.side
 }
 
 // The part of a patch that's in each zone.
@@ -72,9 +67,9 @@ pub fn Flood.split(self, patch: Patch) -> List<Patch> {
     .map(opening => Patch { ..opening, lanes: opening.lanes & patch.lanes })
 }
 
-simd fn Flood.add_zone(edit self, grid: Grid, edit trail: Trail, start: Span, within: Seen) {
+simd fn Flood.add_zone(edit self, grid: Grid, edit trail: Trail, start: Place, within: Seen) {
   trail.start_zone()
-  @reach(grid, edit trail, start, within)
+  @reach(grid, edit trail, start.span(), within)
   while @unexplored.pop() is some(piece) {
     exits = trail.exits(grid, piece)
     grid.layout.visit_other_rows(piece.row, exits, span => @reach(grid, edit trail, span, within))

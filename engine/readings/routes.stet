@@ -4,14 +4,14 @@
 // gained came in through its links.
 import graph { UnionFind }
 
+import ../cells/layout { Place }
 import ./gauges { Gauges }
 import ./loops
 
-// One face that has a device on it, between two zones. `sign` is 1 if the device
-// points at `to`, or else -1. `place` is 64 times the row of the first of its two cells,
-// plus the lane. Its `width` is 1, plus any wet faces beside it that a pump's search stopped short
-// of.
-pub data Link { from: Int, to: Int, device: Int, sign: Int, place: Int, width: Int = 1 }
+// One face that has a device on it, between two zones. `sign` is 1 if the device points at `to`, or
+// else -1. `place` is the first of its two cells. Its `width` is 1, plus any wet faces beside it
+// that a pump's search stopped short of.
+pub data Link { from: Int, to: Int, device: Int, sign: Int, place: Place, width: Int = 1 }
 
 pub type Routes { gains: List<Int> = [], links: List<Link> = [], joins: List<(u32, u32)> = [] }
 

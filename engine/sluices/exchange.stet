@@ -1,6 +1,7 @@
 // Chooses the units that sluices move in one step: each from the highest surface that can give one,
 // to the lowest opening that it has a way to. It only reads the water, which its caller moves.
-import ../cells/depths { Lane, has_lane }
+import ../cells/depths { has_lane }
+import ../cells/layout { Place }
 import ../grid/grid { Grid }
 import ../readings/routes { Routes }
 import ../slots { Handle }
@@ -8,9 +9,6 @@ import ./lineups { Entrants, Lineups, Strip }
 import ./queue { Queue, Ticket }
 import ./scopes { Scopes }
 import ./ways { Way, Ways }
-
-// One cell of a row.
-pub data Place { row: Int, lane: Lane }
 
 pub type Move {
   pub readonly from: Place,
@@ -90,7 +88,7 @@ inline fn Exchange.move_from(edit self, grid: Grid, surface: Ticket) -> Move? {
     if @lineups.strips[opening.item].role is :opening
         and (pool == giver or not @ways.has_inlet(pool)) {
       @lineups.withdraw(pool, :opening)
-    } else if has_lane(own, to.lane) {
+    } else if to.is_among(own) {
       @systems[system].shared.push(@lineups.split_off(opening.item, own))
     } else if @way_to(giver, opening) is some(way) {
       return Move { from: @place_of(surface), to, surface, opening, way }
@@ -111,7 +109,7 @@ inline fn Exchange.place_of(self, ticket: Ticket) -> Place {
 inline fn Exchange.way_to(edit self, giver: Int, opening: Ticket) -> Way? {
   strip = @lineups.strips[opening.item]
   home = if has_lane(strip.shallow, opening.lane) { strip.stretch } else { none }
-  @ways.find(giver, strip.stretch.cells.row, opening.lane, home)
+  @ways.find(giver, @place_of(opening), home)
 }
 
 // Puts back what was left out for the system's last giver, if that was another pool.

@@ -1,6 +1,6 @@
 // Where water can cross the sluices in one step, and how much of its rate each face has left.
-import ../cells/depths { Depth, Depths, Lane, has_lane, lane_bit }
-import ../cells/layout { Span }
+import ../cells/depths { Depth, Depths, Lane, lane_bit }
+import ../cells/layout { Place, Span }
 import ../cells/lots { RowLots }
 import ../grid/grid { Grid }
 import ../pools/survey { Stretch, Survey }
@@ -170,11 +170,11 @@ pub inline fn Passages.visit_sharers(self, visit: fn(Int)) {
 }
 
 // The spouts that still lead to a cell.
-pub inline fn Passages.spouts_to(self, row: Int, lane: Lane) -> List<Int> {
+pub inline fn Passages.spouts_to(self, cell: Place) -> List<Int> {
   var found = List<Int>()
-  for at in @spouts[@spouts.partition_point(spout => @all[spout].beyond.row < row)..] {
-    if @all[at].beyond.row != row { break }
-    if has_lane(@unspent(at), lane) { found.push(at) }
+  for at in @spouts[@spouts.partition_point(spout => @all[spout].beyond.row < cell.row)..] {
+    if @all[at].beyond.row != cell.row { break }
+    if cell.is_among(@unspent(at)) { found.push(at) }
   }
 
   found

@@ -3,8 +3,8 @@
 // One that passes nothing goes to sleep. It wakes as a stalled pump does: when a cell at one of its
 // faces is disturbed, or a pressure pass finds that cell's pool. The step after a pass also looks
 // for what has been disturbed since, so that no sluice waits in that step.
-import ../cells/depths { Depth, Depths, full_depth, has_lane, lane_bit }
-import ../cells/layout { Area, Layout, Side, Span }
+import ../cells/depths { Depth, Depths, full_depth, lane_bit }
+import ../cells/layout { Area, Layout, Place, Side, Span }
 import ../claims/rules
 import ../grid/grid { Grid }
 import ../pools/survey { Stretch, Survey }
@@ -12,7 +12,7 @@ import ../pools/trail { Trail }
 import ../pressure { Pressure, has_dropped }
 import ../slots { Handle }
 import ./bulk
-import ./exchange { Exchange, Place }
+import ./exchange { Exchange }
 import ./footprint { Footprint }
 import ./passages { Passages }
 import ./ways { Ways }
@@ -177,7 +177,7 @@ inline fn level_at(grid: Grid, place: Place) -> Int {
 // The choice of the two cells isn't proved, so it's checked for each unit.
 simd fn drop_unit(edit grid: Grid, from: Place, to: Place) {
   require depth_at(grid, from) > 0, depth_at(grid, to) < full_depth
-  require has_lane(grid.hollow_in(to.row), to.lane)
+  require to.is_among(grid.hollow_in(to.row))
   require level_at(grid, from) - level_at(grid, to) >= 2
 
   claim has_dropped(old grid, grid)
@@ -185,6 +185,6 @@ simd fn drop_unit(edit grid: Grid, from: Place, to: Place) {
   unit = Depths { ones: lane_bit(to.lane) }
   proof rules.row_fills(grid.layout, grid.water, to.row, grid.water[to.row].plus(unit), from.row)
   taken = grid.add_water(to.row, unit)
-  given = grid.scoop(Span { row: from.row, lanes: lane_bit(from.lane) }, 1)
+  given = grid.scoop(from.span(), 1)
   if taken != given { panic("an opening takes what a surface gives") }
 }

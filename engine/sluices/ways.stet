@@ -6,7 +6,8 @@
 // ties. So the first way that it finds is the one that the rule asks for.
 import graph { UnionFind }
 
-import ../cells/depths { Depth, Lane, has_lane }
+import ../cells/depths { has_lane }
+import ../cells/layout { Place }
 import ../pools/survey { Stretch }
 import ../readings/gauges { Gauges }
 import ../readings/routes { Routes }
@@ -162,15 +163,15 @@ pub fn Ways.systems(self) -> List<Int> {
 }
 
 // The way from a pool to an opening. If the opening is in a pool, `home` is its stretch.
-pub simd fn Ways.find(edit self, giver: Int, row: Int, lane: Lane, home: Stretch?) -> Way? {
+pub simd fn Ways.find(edit self, giver: Int, opening: Place, home: Stretch?) -> Way? {
   @owners.clear()
   if home is some(stretch) {
     @owners.push(stretch)
   } else {
-    @owners.extend(@passages.shores_in(row))
+    @owners.extend(@passages.shores_in(opening.row))
   }
 
-  @owners.retain(owner => has_lane(owner.cells.lanes, lane))
+  @owners.retain(owner => opening.is_among(owner.cells.lanes))
 
   var best: Way? = none
   @found.clear()
@@ -178,7 +179,8 @@ pub simd fn Ways.find(edit self, giver: Int, row: Int, lane: Lane, home: Stretch
     if @trace(giver, @owners[at].pool) and @keep_traced() { best = Way { zone: @owners[at].zone } }
   }
 
-  for at in @passages.spouts_to(row, lane) {
+  lane = opening.lane
+  for at in @passages.spouts_to(opening) {
     Passage { device, lots, from, .. } = @passages.all[at]
     if not @trace(giver, from.pool) { continue }
     @traced.push(Ticket { order: device.number, rank: lots.rank(lane), item: at, lane })

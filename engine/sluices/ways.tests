@@ -26,7 +26,7 @@ fn readings_on_ways_to(goal: Cell) -> List<List<Int>> {
 
   home = survey.fitted.first_where(stretch => stretch.cells == shape.span_of(goal))
   var ways = Ways(Passages(grid, survey, sluices), 4), readings = List<List<Int>>()
-  while ways.find(2, shape.row_of(goal), goal.x, home) is some(way) {
+  while ways.find(2, shape.place_of(goal), home) is some(way) {
     step = readings.size + 1
     grid.gauges.start_step(step)
     ways.pass(edit grid.gauges, edit trail.routes, 2, way)
