@@ -4,6 +4,7 @@
 // only full cells pass pressure up or down. Gates and meters cut it into zones, and a search that
 // keeps a trail finishes one zone before it starts the next. Zones that turn out to share an
 // opening are joined, since that's a way round.
+import ../cells/by_row
 import ../cells/depths { Lane, all_lanes, full_depth, has_lane }
 import ../cells/layout { Faces, Layout, Place, Span }
 import ../claims/rules { floor_of }
@@ -48,13 +49,6 @@ data Crossing { from: u32, to: Place, device: Int, sign: Int, place: Place }
 
 // Cells of one row that a zone's search has reached, and those of them that are in the pool.
 data Landing { row: Int, zone: u32, lanes: u64, members: u64 = 0 }
-
-inline fn landings_in(by_row: [Landing], row: Int) -> [Landing] {
-  first = by_row.partition_point(landing => landing.row < row)
-  var end = first
-  while by_row.get(end) is some(landing) and landing.row == row { end += 1 }
-  by_row[first..end]
-}
 
 // How far a search has got through the zones of one pool.
 data Progress {
@@ -205,8 +199,8 @@ fn Trail.link_zones(edit self, grid: Grid) {
   @progress.landings.sort_by_int(landing => landing.row)
   for Crossing { from, to, device, sign, place } in @progress.crossings {
     // The far cell has no zone if it was left out.
-    far = landings_in(@progress.landings, to.row).first_where(far => to.is_among(far.lanes))
-      else continue
+    landings = by_row.items_in(@progress.landings, to.row, landing => landing.row)
+    far = landings.first_where(landing => to.is_among(landing.lanes)) else continue
 
     // A way only leads through the pool and its openings.
     if not to.is_among(far.members) and grid.is_full(to.span()) { continue }
@@ -217,7 +211,7 @@ fn Trail.link_zones(edit self, grid: Grid) {
 fn Trail.join_zones(edit self) {
   @progress.meetings.sort_by_int(meeting => meeting.row)
   for shore in @progress.shores {
-    for meeting in landings_in(@progress.meetings, shore.row) {
+    for meeting in by_row.items_in(@progress.meetings, shore.row, other => other.row) {
       if (meeting.lanes & shore.lanes) != 0 { @routes.join(shore.zone, meeting.zone) }
     }
   }

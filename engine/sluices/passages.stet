@@ -1,4 +1,5 @@
 // Where water can cross the sluices in one step, and how much of its rate each face has left.
+import ../cells/by_row
 import ../cells/depths { Depth, Depths, Lane, lane_bit }
 import ../cells/layout { Place, Span }
 import ../cells/lots { RowLots }
@@ -193,8 +194,5 @@ pub inline fn Passages.shore_of(self, pool: Int, row: Int) -> u64 {
 }
 
 inline fn in_row(sorted: [Stretch], row: Int) -> [Stretch] {
-  first = sorted.partition_point(stretch => stretch.cells.row < row)
-  var end = first
-  while sorted.get(end) is some(stretch) and stretch.cells.row == row { end += 1 }
-  sorted[first..end]
+  by_row.items_in(sorted, row, stretch => stretch.cells.row)
 }
