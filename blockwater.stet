@@ -287,8 +287,7 @@ pub fn World.step(edit self) {
 
   @steps += 1
   if @is_settled() { return }
-  @grid.gauges.start_step(@steps)
-  @grid.disturb_refitted()
+  @grid.start_step(@steps)
   outcome = @machines.run(edit @grid, edit @pressure)
   @added += outcome.added
   @removed += outcome.removed

@@ -60,7 +60,7 @@ pub simd fn run(edit grid: Grid) -> Int {
   // Whatever could still move is awake for the next step.
   claim if grid.is_walled() and (old grid).watch().tends_all() { grid.watch().tends_all() }
 
-  grid.start_step()
+  grid.start_flow()
   spec started = grid
   var visited = 0, end = 0
   while grid.awake.first_row_from(end) is some(first) {

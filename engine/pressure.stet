@@ -348,11 +348,11 @@ inline fn settle_tie(
   could: fn(Depths) -> u64,
 ) {
   y = limit.notch / full_depth
-  draw.start(grid.gauges.step, patches.size)
+  draw.start(patches.size)
   for at, patch in patches {
     if patch.y != y { continue }
     tied = could(grid.water_in(patch.row)) & patch.lanes & grid.hollow_in(patch.row)
-    if tied != 0 { draw.enter(at, grid.layout.first_cell(patch.row), tied) }
+    if tied != 0 { draw.enter(at, grid.lots_in(patch.row), tied) }
   }
 
   draw.pick(limit.count)

@@ -39,9 +39,9 @@ pub inline fn RowLots.new(step: Int, first: Cell) -> RowLots {
   RowLots { y: first.y, z: first.z, seed: seed_of(step, first) }
 }
 
-pub inline fn RowLots.rank(self, lane: Lane) -> Rank {
-  Rank { lot: scramble(@seed +% u32(lane)), y: @y, z: @z }
-}
+inline fn RowLots.lot(self, lane: Lane) -> u32 { scramble(@seed +% u32(lane)) }
+
+pub inline fn RowLots.rank(self, lane: Lane) -> Rank { Rank { lot: @lot(lane), y: @y, z: @z } }
 
 // The one of these lanes that has the least rank.
 pub inline fn RowLots.winner(self, lanes: u64) -> Lane {
@@ -49,7 +49,7 @@ pub inline fn RowLots.winner(self, lanes: u64) -> Lane {
 
   if lanes.count_ones() >= fewest_for_vectors {
     var lots = [u32(0); 64], least = u32.max_value()
-    for lane in 0..64 { lots[lane] = scramble(@seed +% u32.wrap(lane)) }
+    for lane in 0..64 { lots[lane] = @lot(lane) }
     for half in 0..2 {
       bits = u32.wrap(lanes >> (32 * half))
       for bit in 0..32 {
@@ -61,20 +61,18 @@ pub inline fn RowLots.winner(self, lanes: u64) -> Lane {
   }
 
   var best = u64.max_value()
-  visit_bits(lanes, lane => { best = min(best, (u64(@rank(lane).lot) << 6) | u64(lane)) })
+  visit_bits(lanes, lane => { best = min(best, (u64(@lot(lane)) << 6) | u64(lane)) })
   Int(best & 63)
 }
 
-// The tied cells of one row. `seed` is that of its first lane.
-data Entry { number: Int, y: Int, z: Int, seed: u32, lanes: u64 }
-
-inline fn Entry.lot(self, lane: Int) -> u32 { scramble(@seed +% u32.wrap(lane)) }
+// The tied cells of one row, and the caller's number for that row.
+data TiedRow { number: Int, lots: RowLots, lanes: u64 }
 
 // The cells whose lots are under `low`, and those whose lots are at most `high`.
-inline fn Entry.sift(self, low: u32, high: u32) -> (u64, u64) {
+inline fn TiedRow.sift(self, low: u32, high: u32) -> (u64, u64) {
   if @lanes.count_ones() >= fewest_for_vectors {
     var lots = [u32(0); 64]
-    for lane in 0..64 { lots[lane] = @lot(lane) }
+    for lane in 0..64 { lots[lane] = @lots.lot(lane) }
     return (
       @lanes & bitmask_x64(lane => lots[lane] < low),
       @lanes & bitmask_x64(lane => lots[lane] <= high),
@@ -83,8 +81,8 @@ inline fn Entry.sift(self, low: u32, high: u32) -> (u64, u64) {
 
   var under: u64 = 0, within: u64 = 0
   visit_bits(@lanes, lane => {
-    under |= u64(@lot(lane) < low) << lane
-    within |= u64(@lot(lane) <= high) << lane
+    under |= u64(@lots.lot(lane) < low) << lane
+    within |= u64(@lots.lot(lane) <= high) << lane
   })
 
   (under, within)
@@ -95,8 +93,7 @@ data Contender { rank: Rank, number: Int, lanes: u64 }
 
 // One draw among tied cells. Its lists are reused from one to the next.
 pub type Draw {
-  step: Int = 0,
-  entries: List<Entry> = [],
+  entries: List<TiedRow> = [],
   contenders: List<Contender> = [],
 
   // The lanes that have won, for each row by the caller's number.
@@ -106,16 +103,15 @@ pub type Draw {
 pub fn Draw.new() -> Draw { Draw {} }
 
 // Starts a draw, for rows that the caller numbers from 0 to `rows`.
-pub inline fn Draw.start(edit self, step: Int, rows: Size) {
-  @step = step
+pub inline fn Draw.start(edit self, rows: Size) {
   @entries.clear()
   @winners.clear()
   @winners.grow_to(rows, 0)
 }
 
-// Enters some lanes of the row that starts at `first`.
-pub inline fn Draw.enter(edit self, number: Int, first: Cell, lanes: u64) {
-  @entries.push(Entry { number, y: first.y, z: first.z, seed: seed_of(@step, first), lanes })
+// Enters some lanes of one row.
+pub inline fn Draw.enter(edit self, number: Int, lots: RowLots, lanes: u64) {
+  @entries.push(TiedRow { number, lots, lanes })
 }
 
 // Picks the `count` cells that have the least ranks.
@@ -157,7 +153,7 @@ inline fn Draw.sift(edit self, low: u32, high: u32) -> Int {
     @winners[entry.number] = under
     sure += under.count_ones()
     visit_bits(within & ~under, lane => @contenders.push(Contender {
-      rank: Rank { lot: entry.lot(lane), y: entry.y, z: entry.z },
+      rank: entry.lots.rank(lane),
       number: entry.number,
       lanes: lane_bit(lane),
     }))

@@ -2,6 +2,7 @@
 // and wakes the rows that it could set moving.
 import ../cells/depths { Depth, Depths, all_lanes, has_lane, lane_bit, set_bit }
 import ../cells/layout { Area, Cell, Faces, Layout, Side, Span, lane_of }
+import ../cells/lots { Rank, RowLots }
 import ../claims/rules { Spot, Terrain, total_of }
 import ../claims/watch { Watch }
 import ../readings/gauges { Gauges }
@@ -21,6 +22,9 @@ type Wetness = dry | near_water | wet
 pub type Grid {
   pub readonly layout: Layout,
   rows: List<Row>,
+
+  // The number of the step that's being taken, which decides the lots.
+  step: Int = 0,
 
   // The water of each row, which is all that claims need to know of it.
   pub readonly water: ProofOnly<List<Depths>>,
@@ -130,7 +134,23 @@ pub fn Grid.is_settled(self) -> Bool {
   not @awake.has_later and @stirred.is_empty() and @sleepers.are_all_asleep()
 }
 
-pub fn Grid.start_step(edit self) {
+pub fn Grid.start_step(edit self, step: Int) {
+  claim @watch().keeps_up((old self).watch())
+
+  @step = step
+  @gauges.start_step(step)
+  @disturb_refitted()
+}
+
+// Where a cell's lot ranks it in this step.
+pub inline fn Grid.rank_of(self, cell: Cell) -> Rank { Rank(@step, cell) }
+
+// The lots of a row's cells in this step.
+pub inline fn Grid.lots_in(self, index: Int) -> RowLots {
+  RowLots(@step, @layout.first_cell(index))
+}
+
+pub fn Grid.start_flow(edit self) {
   claim if (old self).watch().tends_all() { @watch().is_on_course() } by {
     watch.step_starts_on_course((old self).watch(), @watch())
   }
@@ -335,7 +355,7 @@ fn Grid.refit(edit self, index: Int, device: Int, fitting: Fitting?) {
 // Disturbs the water at the faces that devices have changed. That can restart a stalled pump, so it
 // waits for the step, in case a gate is put back first. A new gate that's opened at once would
 // otherwise change the water.
-pub fn Grid.disturb_refitted(edit self) {
+fn Grid.disturb_refitted(edit self) {
   claim @watch().keeps_up((old self).watch())
 
   for index, faces in replace(edit @refitted, Map()) { @disturb_across(index, faces) }

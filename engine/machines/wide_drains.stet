@@ -2,7 +2,6 @@
 // the faces in between, so a shut face holds it back, and a meter or an open gate counts it.
 import ../cells/depths { Depth, Depths, lane_bit }
 import ../cells/layout { Cell, Side, Span, lane_of }
-import ../cells/lots { Rank }
 import ../claims/rules { Spot, Terrain, is_no_higher }
 import ../grid/grid { Grid }
 
@@ -49,7 +48,7 @@ fn deepest_side(grid: Grid, cell: Cell) -> Side? {
   open = grid.open_faces(own.row)
   sides
     .filter(side => own.is_among(open.on(side)) and grid.depth_at(cell.toward(side)) > 0)
-    .min_by(side => (-grid.depth_at(cell.toward(side)), Rank(grid.gauges.step, cell.toward(side))))
+    .min_by(side => (-grid.depth_at(cell.toward(side)), grid.rank_of(cell.toward(side))))
 }
 
 // The cells that an idle wide drain has to hear from. Water that it can't take mustn't keep waking

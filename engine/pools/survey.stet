@@ -162,7 +162,7 @@ fn Survey.add_pool(edit self, grid: Grid, edit trail: Trail, start: Place) {
   for patch in @surfaces[first_surface..] { highest_surface = max(highest_surface, patch.y) }
   for patch in @openings[first_opening..] { lowest_opening = min(lowest_opening, patch.y) }
   @pools.push(Pool {
-    rank: Rank(grid.gauges.step, first),
+    rank: grid.rank_of(first),
     first_surface,
     surfaces_end: @surfaces.size,
     first_opening,

@@ -123,7 +123,7 @@ inline fn strip_of(grid: Grid, role: Role, pool: Int, patch: Patch) -> Strip {
   Strip {
     role,
     stretch: Stretch { cells: Span { row, lanes }, pool, zone: patch.zone },
-    lots: RowLots(grid.gauges.step, grid.layout.first_cell(row)),
+    lots: grid.lots_in(row),
     shallow: lanes & roomy & grid.resting(row),
   }
 }

@@ -98,7 +98,7 @@ inline fn Passages.add_row(
       from,
       to: none,
       beyond: Span { row: into.row, lanes },
-      lots: RowLots(grid.gauges.step, grid.layout.first_cell(into.row)),
+      lots: grid.lots_in(into.row),
       sign,
       budget: @budgets.size - 1,
       shift: if sign > 0 { side.dx } else { 0 },
