@@ -6,25 +6,14 @@
 // That order runs along z for as long as it can, and leaves the rows on each side for later. Among
 // simple rows, such a run is taken in one go, and the rows on its sides wait as a ribbon.
 import ../cells/depths { all_lanes, has_lane, lane_bit }
-import ../cells/layout { Cell, Faces, Layout, Place, Span }
-import ../cells/lots { Rank }
+import ../cells/layout { Faces, Layout, Place, Span }
 import ../grid/grid { Grid }
 import ./chart { Chart }
+import ./pools { Pools }
 import ./seen { Seen }
-import ./trail { Patch, Piece, Trail, are_placed, patch_of }
+import ./trail { Patch, Piece, Trail, patch_of }
 
-// A pool's parts of its Survey's lists, and the layers of its highest surface and lowest opening.
-pub data Pool {
-  rank: Rank,
-  first_surface: Int,
-  surfaces_end: Int,
-  first_opening: Int,
-  openings_end: Int,
-  highest_surface: Int,
-  lowest_opening: Int,
-}
-
-// Cells of one row, with their zone, and their pool's place in its Survey's list.
+// Cells of one row, with their zone, and their pool's position among the survey's.
 pub data Stretch { cells: Span, pool: Int, zone: u32 }
 
 // Something that has been reached, and is waiting to be explored.
@@ -35,14 +24,7 @@ data Ribbon { tile: Int, ran_south: Bool, east: u64, west: u64, up: u64, down: u
 
 // The pools that have been found since the last `clear`. Its lists are reused from pass to pass.
 pub type Survey {
-  pub readonly pools: List<Pool> = [],
-
-  // The top cell of each of a pool's columns, whether or not it's under a roof.
-  pub readonly surfaces: List<Patch> = [],
-
-  // The cells with room that are in a pool, beside it, or on top of its full cells. Some of its own
-  // full cells may be listed too.
-  pub readonly openings: List<Patch> = [],
+  pub pools: Pools = Pools(),
 
   // The pools' own cells in rows that have fittings. Only a search between passes lists these.
   pub readonly fitted: List<Stretch> = [],
@@ -58,15 +40,11 @@ pub type Survey {
 
 pub fn Survey.new(layout: Layout) -> Survey { Survey { chart: Chart(layout) } }
 
-pub spec fn Survey.is_placed(self, layout: Layout) -> Bool {
-  are_placed(layout, @surfaces) and are_placed(layout, @openings)
-}
+pub spec fn Survey.is_placed(self, layout: Layout) -> Bool { @pools.is_placed(layout) }
 
 // Forgets every pool, and returns how many rows they took to search.
 pub fn Survey.clear(edit self) -> Int {
   @pools.clear()
-  @surfaces.clear()
-  @openings.clear()
   @fitted.clear()
   replace(edit @searched, 0)
 }
@@ -76,15 +54,6 @@ pub fn Survey.start_again(edit self, edit trail: Trail) {
   @searched = @clear()
   trail.seen.clear()
   trail.routes.clear()
-}
-
-// Leaves a pool's full cells out of its openings, so that they don't become any by giving water.
-pub simd fn Survey.drop_full_openings(edit self, grid: Grid, pool: Int) {
-  claim if (old self).is_placed(grid.layout) { @is_placed(grid.layout) }
-
-  for at in @pools[pool].first_opening..@pools[pool].openings_end {
-    @openings[at].lanes &= ~grid.water_in(@openings[at].row).full()
-  }
 }
 
 // Finds each pool that has a stirred cell, or is next to one, and lists them in order of rank.
@@ -107,7 +76,7 @@ pub simd fn Survey.find_pools(edit self, edit grid: Grid, edit trail: Trail) {
     }
   }
 
-  @pools.sort_by(pool => pool.rank)
+  @pools.sort_by_rank()
 }
 
 // Gets ready to find a few pools as the water now stands, with no cell counted as in free fall.
@@ -150,51 +119,18 @@ pub inline fn Survey.add_pools_in(edit self, grid: Grid, edit trail: Trail, span
 fn Survey.add_pool(edit self, grid: Grid, edit trail: Trail, start: Place) {
   claim if (old self).is_placed(grid.layout) { @is_placed(grid.layout) }
 
-  (first_surface, first_opening) = (@surfaces.size, @openings.size)
   @add_zone(grid, edit trail, start)
   while trail.next_entrance() is some(entrance) { @add_zone(grid, edit trail, entrance) }
   if @is_between_passes { @add_fitted(grid, trail) }
   trail.finish_pool(grid)
-
-  // A pool that's all under falling water has no surface, and so nothing to give.
-  first = first_cell_of(grid, @surfaces[first_surface..]) else return
-  var highest_surface: u32 = 0, lowest_opening = u32.max_value()
-  for patch in @surfaces[first_surface..] { highest_surface = max(highest_surface, patch.y) }
-  for patch in @openings[first_opening..] { lowest_opening = min(lowest_opening, patch.y) }
-  @pools.push(Pool {
-    rank: grid.rank_of(first),
-    first_surface,
-    surfaces_end: @surfaces.size,
-    first_opening,
-    openings_end: @openings.size,
-    highest_surface,
-    lowest_opening,
-  })
+  @pools.finish_pool(grid)
 }
 
 fn Survey.add_fitted(edit self, grid: Grid, trail: Trail) {
   trail.visit_landings((reached, zone) => {
     cells = Span { ..reached, lanes: reached.lanes & grid.resting(reached.row) }
-    if cells.lanes != 0 { @fitted.push(Stretch { cells, pool: @pools.size, zone }) }
+    if cells.lanes != 0 { @fitted.push(Stretch { cells, pool: @pools.count(), zone }) }
   })
-}
-
-// The cell that has the least y, then z, then x.
-fn first_cell_of(grid: Grid, patches: [Patch]) -> Cell? {
-  var first: Cell? = none
-  for patch in patches {
-    if first is some(best) and patch.y > best.y { continue }
-    if first is some(best) and patch.y == best.y and grid.layout.z_of(patch.row) > best.z {
-      continue
-    }
-
-    start = grid.layout.first_cell(patch.row)
-    x = start.x + (patch.lanes & grid.hollow_in(patch.row)).trailing_zeros()
-    if first is some(best) and (start.y, start.z, x) > (best.y, best.z, best.x) { continue }
-    first = Cell { ..start, x }
-  }
-
-  first
 }
 
 // Finds as much of a pool as can be reached from `start` without passing a gate or a meter.
@@ -410,12 +346,12 @@ inline fn Survey.add_simple_patches(edit self, grid: Grid, row: Int, zone: u32) 
   if has_lane(tile.inner, row & 63) { return }
   patch = patch_of(grid, row, zone, all_lanes)
   if has_lane(tile.bare, row & 63) {
-    @surfaces.push(patch)
+    @pools.add_surface(patch)
   } else {
-    @surfaces.push(Patch { ..patch, lanes: ~grid.covered(row) })
+    @pools.add_surface(Patch { ..patch, lanes: ~grid.covered(row) })
   }
 
-  if not grid.is_brimming(row) { @openings.push(patch) }
+  if not grid.is_brimming(row) { @pools.add_opening(patch) }
 }
 
 // Records a piece's surfaces and openings, and goes on to the rows around it.
@@ -440,6 +376,6 @@ inline fn Survey.add_patches(edit self, grid: Grid, edit trail: Trail, piece: Pi
   opening = trail.claim_openings(grid, piece)
   if (surface | opening) == 0 { return }
   patch = patch_of(grid, piece.row, trail.zone, surface)
-  if surface != 0 { @surfaces.push(patch) }
-  if opening != 0 { @openings.push(Patch { ..patch, lanes: opening }) }
+  if surface != 0 { @pools.add_surface(patch) }
+  if opening != 0 { @pools.add_opening(Patch { ..patch, lanes: opening }) }
 }

@@ -1,4 +1,4 @@
-import ../cells/layout { Area }
+import ../cells/layout { Area, Cell }
 
 test "a search between passes sees that water has lost its support, before it falls" {
   shape = Layout.of(4, 5, 40) else panic("the size is fine")
@@ -15,7 +15,7 @@ test "a search between passes sees that water has lost its support, before it fa
   survey.start_between_passes(edit grid)
   for (y, pools) in [(2, 0), (3, 1), (4, 1), (1, 2)] {
     survey.add_pools_in(grid, edit trail, shape.span_of(Cell(0, y, 20)))
-    expect survey.pools.size == pools
+    expect survey.pools.count() == pools
   }
 
   expect survey.fitted.map(stretch => (stretch.pool, stretch.cells.lanes)) == [(1, u64(15))]

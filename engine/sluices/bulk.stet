@@ -2,11 +2,13 @@
 // unit would, and a wide sluice then costs little more than a narrow one.
 import ../cells/depths { full_depth }
 import ../grid/grid { Grid }
-import ../pools/survey { Pool }
-import ../pressure { Pressure, Spill, has_dropped }
+import ../pools/pools { Pool }
+import ../pressure { Pressure }
 import ./levels { Levels, units_above }
 import ./lineups { Entrants }
 import ./passages { Passages }
+import ./sluices { has_dropped }
+import ./spills { Spill }
 import ./ways { Ways }
 
 // All that a pool has to do with: one other pool, or spouts of its own, or something more.
@@ -37,7 +39,10 @@ pub simd fn run(edit grid: Grid, edit pressure: Pressure, edit ways: Ways) -> En
 
   claim has_dropped(old grid, grid)
 
-  levels = pressure.survey.pools.map(pool => Levels(grid, pressure.survey, pool))
+  levels = List.filled_by(
+    pressure.survey.pools.count(),
+    pool => Levels(grid, pressure.survey.pools.at(pool)),
+  )
   connections = connections_of(ways.passages, levels.size)
   spouts = ways.passages.spouts.group_by(at => ways.passages.all[at].from.pool)
   var others = Entrants {}
@@ -58,7 +63,7 @@ pub simd fn run(edit grid: Grid, edit pressure: Pressure, edit ways: Ways) -> En
     }
 
     if is_done { continue }
-    others.add_strips(grid, pressure.survey, pool)
+    others.add_strips(grid, pressure.survey.pools, pool)
     others.levels[pool] = levels[pool]
   }
 
@@ -88,14 +93,14 @@ simd fn take_turns(
   // Which cells are openings is settled before any water moves.
   strips_before = others.strips.size
   for pool in pair {
-    pressure.survey.drop_full_openings(grid, pool)
-    others.add_strips(grid, pressure.survey, pool)
+    pressure.survey.pools.drop_full_openings(grid, pool)
+    others.add_strips(grid, pressure.survey.pools, pool)
   }
 
   loop {
     capacities = [ways.capacity(pair[0], pair[1]), ways.capacity(pair[1], pair[0])]
     if capacities == [0, 0] { break }
-    levels = pair.map(pool => Levels(grid, pressure.survey, pressure.survey.pools[pool]))
+    levels = pair.map(pool => Levels(grid, pressure.survey.pools.at(pool)))
     giver = [0, 1]
         .filter(at => capacities[at] > 0 and levels[at].top >= levels[1 - at].low + 2)
         .max_by(at => levels[at].top)
@@ -103,7 +108,7 @@ simd fn take_turns(
     (upper, lower) = (pair[giver], pair[1 - giver])
     var most = capacities[giver]
     if capacities[1 - giver] > 0 {
-      most = min(most, units_above(grid, pressure.survey, upper, levels[1 - giver].top))
+      most = min(most, units_above(grid, pressure.survey.pools.at(upper), levels[1 - giver].top))
     }
 
     if give(edit grid, edit pressure, edit ways, upper, lower, most) == 0 {
@@ -129,9 +134,9 @@ simd fn give(
 
   claim has_dropped(old grid, grid)
 
-  Pool { first_opening, openings_end, lowest_opening, .. } = pressure.survey.pools[lower]
-  both = Pool { ..pressure.survey.pools[upper], first_opening, openings_end, lowest_opening }
-  units = pressure.level(edit grid, both, most)
+  Pool { openings, lowest_opening, .. } = pressure.survey.pools.at(lower)
+  both = Pool { ..pressure.survey.pools.at(upper), openings, lowest_opening }
+  units = pressure.transfer.level(edit grid, edit pressure.trail.routes, both, most)
   ways.pass_straight(edit grid.gauges, edit pressure.trail.routes, upper, lower, units)
   units
 }
@@ -147,10 +152,20 @@ simd fn spill(
 ) -> Bool {
   claim has_dropped(old grid, grid)
 
-  spills = spouts.map(at => Spill(grid, ways.passages.all[at].beyond, ways.passages.all[at].rate))
-  if not pressure.spill(edit grid, pressure.survey.pools[pool], spills) { return false }
+  wanted = spouts.map(at => Spill(grid, ways.passages.all[at].beyond, ways.passages.all[at].rate))
+  surfaces = pressure.survey.pools.at(pool).surfaces
+  if not spills.pour(
+    edit grid,
+    edit pressure.transfer,
+    edit pressure.trail.routes,
+    surfaces,
+    wanted,
+  ) {
+    return false
+  }
+
   for at, spout in spouts {
-    ways.pass_all(edit grid.gauges, edit pressure.trail.routes, spout, spills[at].units)
+    ways.pass_all(edit grid.gauges, edit pressure.trail.routes, spout, wanted[at].units)
   }
 
   true

@@ -1,22 +1,22 @@
 // How high a pool's water stands, in units from the bottom of the world.
 import ../cells/depths { Depths, all_lanes, full_depth }
 import ../grid/grid { Grid }
-import ../pools/survey { Pool, Survey }
+import ../pools/pools { Pool }
 
 // The levels of the highest surface and the lowest opening. Without an opening, `low` is the top of
 // the world.
 pub data Levels { top: Int, low: Int }
 
-pub simd fn Levels.new(grid: Grid, survey: Survey, pool: Pool) -> Levels {
+pub simd fn Levels.new(grid: Grid, pool: Pool) -> Levels {
   var levels = Levels { top: 0, low: grid.layout.height * full_depth }
-  for patch in survey.surfaces[pool.first_surface..pool.surfaces_end] {
+  for patch in pool.surfaces {
     depth = most_in(grid.water_in(patch.row), patch.lanes)
     if depth > 0 {
       levels.top = max(levels.top, Int(patch.y) * full_depth + depth)
     }
   }
 
-  for patch in survey.openings[pool.first_opening..pool.openings_end] {
+  for patch in pool.openings {
     room = most_in(grid.water_in(patch.row).room(), patch.lanes & grid.hollow_in(patch.row))
     if room > 0 {
       levels.low = min(levels.low, (Int(patch.y) + 1) * full_depth - room)
@@ -27,10 +27,9 @@ pub simd fn Levels.new(grid: Grid, survey: Survey, pool: Pool) -> Levels {
 }
 
 // How many units a pool's surfaces hold above a level.
-pub simd fn units_above(grid: Grid, survey: Survey, pool: Int, level: Int) -> Int {
-  Pool { first_surface, surfaces_end, .. } = survey.pools[pool]
+pub simd fn units_above(grid: Grid, pool: Pool, level: Int) -> Int {
   var units = 0
-  for patch in survey.surfaces[first_surface..surfaces_end] {
+  for patch in pool.surfaces {
     below = Depths.filled(all_lanes, (level - Int(patch.y) * full_depth).clamp(0, full_depth))
     units += grid.water_in(patch.row).excess_over(below).only(patch.lanes).total()
   }

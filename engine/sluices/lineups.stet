@@ -5,7 +5,8 @@ import ../cells/depths { Lane, has_lane, lane_bit, full_depth }
 import ../cells/layout { Span }
 import ../cells/lots { RowLots }
 import ../grid/grid { Grid }
-import ../pools/survey { Stretch, Survey }
+import ../pools/pools { Pools }
+import ../pools/survey { Stretch }
 import ../pools/trail { Patch }
 import ./levels { Levels }
 import ./passages { Passages }
@@ -76,15 +77,11 @@ pub type Lineups {
 // their levels once all has that's moved in bulk.
 pub data Entrants { strips: List<Strip> = [], levels: Map<Int, Levels> = Map() }
 
-pub simd fn Entrants.add_strips(edit self, grid: Grid, survey: Survey, pool: Int) {
-  found = survey.pools[pool]
-  for patch in survey.surfaces[found.first_surface..found.surfaces_end] {
-    @strips.push(strip_of(grid, :surface, pool, patch))
-  }
+pub simd fn Entrants.add_strips(edit self, grid: Grid, pools: Pools, pool: Int) {
+  found = pools.at(pool)
+  for patch in found.surfaces { @strips.push(strip_of(grid, :surface, pool, patch)) }
 
-  for patch in survey.openings[found.first_opening..found.openings_end] {
-    @strips.push(strip_of(grid, :opening, pool, patch))
-  }
+  for patch in found.openings { @strips.push(strip_of(grid, :opening, pool, patch)) }
 }
 
 pub simd fn Lineups.new(

@@ -63,8 +63,8 @@ pub simd fn Passages.new(grid: Grid, survey: Survey, sluices: [Sluice]) -> Passa
 }
 
 inline fn Passages.add_shores(edit self, grid: Grid, survey: Survey) {
-  for pool, found in survey.pools {
-    for patch in survey.openings[found.first_opening..found.openings_end] {
+  for pool in 0..survey.pools.count() {
+    for patch in survey.pools.at(pool).openings {
       row = patch.row
       lanes = patch.lanes & grid.hollow_in(row) & ~grid.resting(row)
       if lanes != 0 {

@@ -5,11 +5,11 @@
 // for what has been disturbed since, so that no sluice waits in that step.
 import ../cells/depths { Depth, Depths, full_depth, lane_bit }
 import ../cells/layout { Area, Layout, Place, Side, Span }
-import ../claims/rules
+import ../claims/rules { is_no_higher }
 import ../grid/grid { Grid }
 import ../pools/survey { Stretch, Survey }
 import ../pools/trail { Trail }
-import ../pressure { Pressure, has_dropped }
+import ../pressure { Pressure }
 import ../slots { Handle }
 import ./bulk
 import ./exchange { Exchange }
@@ -50,6 +50,13 @@ pub fn Sluices.remove(edit self, edit grid: Grid, device: Handle) {
   if @by_slot.is_empty() { @footprint = Footprint() }
 }
 
+// Whether no water was made or lost, the highest is no higher, and all that could move is awake.
+pub spec fn has_dropped(before: Grid, after: Grid) -> Bool {
+  after.total() == before.total()
+    and is_no_higher(before.layout, before.water, after.water)
+    and after.watch().keeps_up(before.watch())
+}
+
 // Gives a turn to the sluices that are awake, and those that pools join to them. Returns how many
 // sluices and rows it visited.
 pub fn Sluices.run(edit self, edit grid: Grid, edit pressure: Pressure, follows_pass: Bool) -> Int {
@@ -65,7 +72,7 @@ pub fn Sluices.run(edit self, edit grid: Grid, edit pressure: Pressure, follows_
   grid.sleepers.sluices.clear()
   move_water(edit grid, edit pressure, acting)
   if acting.any(sluice => not grid.sleepers.sluices.has(sluice.device)) {
-    @footprint.add(grid.layout, pressure.trail.seen, pressure.survey.openings)
+    @footprint.add(grid.layout, pressure.trail.seen, pressure.survey.pools.all_openings())
   }
 
   acting.size + pressure.finish(edit grid)
@@ -77,10 +84,10 @@ simd fn move_water(edit grid: Grid, edit pressure: Pressure, sluices: [Sluice]) 
 
   claim has_dropped(old grid, grid)
 
-  var ways = Ways(Passages(grid, pressure.survey, sluices), pressure.survey.pools.size)
+  var ways = Ways(Passages(grid, pressure.survey, sluices), pressure.survey.pools.count())
   already_stirred = grid.stirred.size
   others = bulk.run(edit grid, edit pressure, edit ways)
-  var exchange = Exchange(grid, others, pressure.survey.pools.size, ways)
+  var exchange = Exchange(grid, others, pressure.survey.pools.count(), ways)
   while exchange.next_move(grid) is some(move) {
     drop_unit(edit grid, move.from, move.to)
     exchange.finish(edit grid, edit pressure.trail.routes, move)
@@ -106,12 +113,12 @@ simd fn Sluices.find_acting(
   for device in grid.sleepers.sluices { @call(edit roll, device.slot) }
   @gather(grid, edit survey, edit trail, edit roll)
 
-  (pools, awake) = (survey.pools.size, roll.sluices.size)
+  (pools, awake) = (survey.pools.count(), roll.sluices.size)
   for cells in stirred {
     survey.add_pools_around(grid, edit trail, cells.row, cells.lanes)
   }
 
-  if survey.pools.size == pools { return take roll.sluices }
+  if survey.pools.count() == pools { return take roll.sluices }
   @gather(grid, edit survey, edit trail, edit roll)
   @footprint.remove(trail.seen)
 
