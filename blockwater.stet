@@ -14,7 +14,10 @@ import ./engine/flow
 import ./engine/grid/changes
 import ./engine/grid/grid { Grid }
 import ./engine/machines/machines { Machine, Machines }
-import ./engine/pressure { Pressure }
+import ./engine/machines/pumps { Pumps }
+import ./engine/pools/survey { Survey }
+import ./engine/pools/transfer { Transfer }
+import ./engine/pressure
 import ./engine/readings/gauges
 import ./engine/slots { Handle, Slots }
 import ./engine/sluices/sluices { Sluice, Sluices }
@@ -73,11 +76,15 @@ type Kind =
 
 pub type World {
   grid: Grid,
-  pressure: Pressure,
   pressure_period: Period,
   devices: Slots<Kind> = Slots.new(),
   machines: Machines = Machines(),
+  pumps: Pumps,
   sluices: Sluices = Sluices(),
+
+  // The parts of a step take turns with these, to find pools and to move water in them.
+  survey: Survey,
+  transfer: Transfer,
 
   pub readonly steps: Int = 0,
 
@@ -89,7 +96,7 @@ pub type World {
   // of their cost.
   pub readonly work: Int = 0,
 }
-  claim @grid.is_walled(), @pressure.is_clear()
+  claim @grid.is_walled(), @survey.is_clear()
   // No water appears or vanishes: the cells hold all that was added, less all that was removed.
   claim @grid.total() == @added - @removed
   // Wherever water could fall or spread, the next step will look.
@@ -110,7 +117,13 @@ pub type World {
 pub fn World.new(width: Int, height: Int, length: Int, pressure_period: Period = 4) -> World
     fails Problem {
   shape = Layout.of(width, height, length) else fail :bad_size
-  World { grid: Grid(shape), pressure: Pressure(shape), pressure_period }
+  World {
+    grid: Grid(shape),
+    pressure_period,
+    pumps: Pumps(shape),
+    survey: Survey(shape),
+    transfer: Transfer(shape.height),
+  }
 }
 
 // The area that has every cell.
@@ -252,7 +265,7 @@ pub fn World.remove(edit self, device: Device) fails Problem {
     :source_or_drain => @machines.remove(edit @grid, device.handle)
     :pump(intake, side) => {
       @machines.remove(edit @grid, device.handle)
-      @pressure.forget_pump(device.handle.slot)
+      @pumps.forget(device.handle.slot)
       @grid.unfit(device.handle.slot, intake.area(), side)
     }
   }
@@ -288,13 +301,15 @@ pub fn World.step(edit self) {
   @steps += 1
   if @is_settled() { return }
   @grid.start_step(@steps)
-  outcome = @machines.run(edit @grid, edit @pressure)
+  outcome = @machines.run(edit @grid, edit @pumps, edit @transfer)
   @added += outcome.added
   @removed += outcome.removed
   follows_pass = (@steps - 1) % @pressure_period == 0
-  @work += outcome.work + @sluices.run(edit @grid, edit @pressure, follows_pass)
+  @work += outcome.work + @sluices.run(edit @grid, edit @survey, edit @transfer, follows_pass)
   @work += flow.run(edit @grid)
-  if @steps % @pressure_period == 0 { @work += @pressure.run(edit @grid) }
+  if @steps % @pressure_period == 0 {
+    @work += pressure.run(edit @grid, edit @survey, edit @transfer)
+  }
 }
 
 // Lists each cell whose depth isn't what it was at the last call, once and in no special order.

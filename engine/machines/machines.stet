@@ -3,8 +3,9 @@ import ../cells/depths { Depth }
 import ../cells/layout { Cell, Place, Side }
 import ../claims/rules { is_no_higher }
 import ../grid/grid { Grid }
-import ../pressure { Pressure }
+import ../pools/transfer { Transfer }
 import ../slots { Handle }
+import ./pumps { Pumps }
 import ./wide_drains
 
 pub type Job = source | drain | wide_drain | pump(Side)
@@ -57,7 +58,7 @@ pub spec fn Machines.has_job(self, job: Job) -> Bool {
   any slot in @by_slot { slot is some(installed) and installed.machine.job == job }
 }
 
-pub fn Machines.run(self, edit grid: Grid, edit pressure: Pressure) -> Outcome {
+pub fn Machines.run(self, edit grid: Grid, edit pumps: Pumps, edit transfer: Transfer) -> Outcome {
   claim grid.total() == (old grid).total() + result.added - result.removed
   claim @has_job(:source) or result.added == 0
   claim @has_job(:drain) or @has_job(:wide_drain) or result.removed == 0
@@ -71,7 +72,7 @@ pub fn Machines.run(self, edit grid: Grid, edit pressure: Pressure) -> Outcome {
     if installed.device != device { continue }
     machine = installed.machine
     outcome.work += 1
-    moved = run_machine(edit grid, edit pressure, device.slot, machine, edit outcome)
+    moved = run_machine(edit grid, edit pumps, edit transfer, device.slot, machine, edit outcome)
     if moved == 0 {
       put_to_sleep(edit grid, device, machine)
     } else {
@@ -86,7 +87,8 @@ pub fn Machines.run(self, edit grid: Grid, edit pressure: Pressure) -> Outcome {
 // Returns how many units the machine moved.
 fn run_machine(
   edit grid: Grid,
-  edit pressure: Pressure,
+  edit pumps: Pumps,
+  edit transfer: Transfer,
   slot: Int,
   machine: Machine,
   edit outcome: Outcome,
@@ -125,7 +127,7 @@ fn run_machine(
       wanted = min(machine.rate, grid.depth_at(machine.cell))
       var moved = grid.pour(outlet.span(), wanted)
       if moved < wanted {
-        push = pressure.push(edit grid, slot, outlet, wanted - moved)
+        push = pumps.push(edit grid, edit transfer, slot, outlet, wanted - moved)
         moved += push.units
         outcome.work += push.work
       }

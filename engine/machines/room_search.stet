@@ -8,6 +8,7 @@ import ../grid/grid { Grid }
 import ../pools/seen { Seen }
 import ../pools/trail { Patch, Trail, patch_of }
 import ../readings/pump_zones
+import ../readings/routes { Routes }
 import ./shortcut { Quirk, Shortcut, Visit }
 
 // A shortcut isn't worth making unless it skips this many more visits.
@@ -35,6 +36,9 @@ type Walk {
   quirks: List<Quirk> = [],
   seen: Seen,
 
+  // This is for going over the same cells again, to find their zones.
+  trail: Trail,
+
   // How much more room it has to find.
   wanted: Int = 0,
 
@@ -45,7 +49,7 @@ type Walk {
 }
 
 pub fn RoomSearch.new(layout: Layout) -> RoomSearch {
-  RoomSearch { walk: Walk { seen: Seen(layout.tile_count) } }
+  RoomSearch { walk: Walk { seen: Seen(layout.tile_count), trail: Trail(layout.tile_count) } }
 }
 
 // Every opening as far out as the last search had to go.
@@ -59,12 +63,12 @@ pub fn RoomSearch.forget(edit self, pump: Int) {
 }
 
 // Searches a full outlet's pool, up to the first ring that brings its room to this many units, or
-// all of the pool if it hasn't that much. The trail is left with the routes to its openings.
+// all of the pool if it hasn't that much. It adds those openings' zones to the routes.
 // Returns how many rows it searched.
 pub simd fn RoomSearch.run(
   edit self,
   edit grid: Grid,
-  edit trail: Trail,
+  edit routes: Routes,
   pump: Int,
   outlet: Place,
   units: Int,
@@ -86,7 +90,7 @@ pub simd fn RoomSearch.run(
     memory.keep(Kept { shortcut, used_at: @searches })
   }
 
-  @walk.finish(grid, edit trail, outlet)
+  @walk.finish(grid, edit routes, outlet)
   @walk.searched
 }
 
@@ -174,14 +178,14 @@ inline fn Walk.add_openings(edit self, grid: Grid, visit: Visit) {
 }
 
 // Gives each opening its zone.
-inline fn Walk.finish(edit self, grid: Grid, edit trail: Trail, outlet: Place) {
+inline fn Walk.finish(edit self, grid: Grid, edit routes: Routes, outlet: Place) {
   if @is_metered {
-    flood = pump_zones.find(grid, edit trail, outlet, within: @seen)
+    flood = pump_zones.find(grid, edit @trail, edit routes, outlet, within: @seen)
     @searched += flood.searched
     @nearer = @nearer.flat_map(patch => flood.split(patch))
     @openings = take flood.openings
   } else {
-    trail.start_zone()
+    _ = routes.add_zone()
   }
 
   @seen.clear()

@@ -80,8 +80,9 @@ pub fn Chart.exclude_changes(edit self, edit grid: Grid) {
   for tile in @outdated { @simple[tile] &= ~@upkeep[tile].outdated }
 }
 
-pub simd fn Chart.catch_up(edit self, grid: Grid, tile: Int) {
-  if @upkeep[tile].outdated != 0 { @update_tile(grid, tile) }
+// Brings one tile up to date. After `update`, there's nothing to do for any.
+pub inline fn Chart.catch_up(edit self, grid: Grid, tile: Int) {
+  if not @outdated.is_empty() and @upkeep[tile].outdated != 0 { @update_tile(grid, tile) }
 }
 
 inline fn Chart.outdate_changes(edit self, edit grid: Grid) {
@@ -106,7 +107,7 @@ inline fn Chart.outdate(edit self, tile: Int, rows: u64) {
   @upkeep[tile].outdated |= rows
 }
 
-inline fn Chart.update_tile(edit self, grid: Grid, index: Int) {
+simd fn Chart.update_tile(edit self, grid: Grid, index: Int) {
   rows = replace(edit @upkeep[index].outdated, 0)
   if not grid.has_been_wet(index) { return }
   if not @upkeep[index].is_mapped { @map_tile(grid, index) }

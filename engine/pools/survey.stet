@@ -8,6 +8,8 @@
 import ../cells/depths { all_lanes, has_lane, lane_bit }
 import ../cells/layout { Faces, Layout, Place, Span }
 import ../grid/grid { Grid }
+import ../readings/gauges { Gauges }
+import ../readings/routes { Routes }
 import ./chart { Chart }
 import ./pools { Pools }
 import ./seen { Seen }
@@ -22,57 +24,65 @@ type Task = piece(Piece) | simple_row(Int) | ribbon
 // The simple rows on each side of a run through a tile.
 data Ribbon { tile: Int, ran_south: Bool, east: u64, west: u64, up: u64, down: u64 }
 
-// The pools that have been found since the last `clear`. Its lists are reused from pass to pass.
+// Pressure and sluices take turns with one survey, so that only one chart has to be kept up to
+// date.
 pub type Survey {
+  // What has been found since the last `finish`. Whoever moves the water tells the routes.
   pub pools: Pools = Pools(),
+  pub routes: Routes = Routes(),
 
-  // The pools' own cells in rows that have fittings. Only a search between passes lists these.
-  pub readonly fitted: List<Stretch> = [],
-  is_between_passes: Bool = false,
+  trail: Trail,
+  chart: Chart,
+  searched: Int = 0,
 
   // These are about the pool that's being found, and are empty between searches.
   tasks: List<Task> = [],
   ribbons: List<Ribbon> = [],
-
-  chart: Chart,
-  searched: Int = 0,
 }
 
-pub fn Survey.new(layout: Layout) -> Survey { Survey { chart: Chart(layout) } }
+pub fn Survey.new(layout: Layout) -> Survey {
+  Survey { trail: Trail(layout.tile_count), chart: Chart(layout) }
+}
+
+// Whether no cells are left over from the last time.
+pub spec fn Survey.is_clear(self) -> Bool { @pools.is_clear() }
 
 pub spec fn Survey.is_placed(self, layout: Layout) -> Bool { @pools.is_placed(layout) }
 
-// Forgets every pool, and returns how many rows they took to search.
-pub fn Survey.clear(edit self) -> Int {
-  @pools.clear()
-  @fitted.clear()
+// The cells of the pools that have been found.
+pub inline fn Survey.seen(self) -> read Seen { @trail.seen }
+
+// Tells the gates and meters what has passed them, and forgets the pools. Returns how many rows
+// those took to search.
+pub fn Survey.finish(edit self, edit gauges: Gauges) -> Int {
+  @routes.report(edit gauges)
+  @start_again()
   replace(edit @searched, 0)
 }
 
 // Forgets every pool and zone, but not what they cost.
-pub fn Survey.start_again(edit self, edit trail: Trail) {
-  @searched = @clear()
-  trail.seen.clear()
-  trail.routes.clear()
+pub inline fn Survey.start_again(edit self) {
+  @pools.clear()
+  @routes.clear()
+  @trail.seen.clear()
 }
 
 // Finds each pool that has a stirred cell, or is next to one, and lists them in order of rank.
-pub simd fn Survey.find_pools(edit self, edit grid: Grid, edit trail: Trail) {
+pub simd fn Survey.find_pools(edit self, edit grid: Grid) {
   claim if (old self).is_placed(grid.layout) { @is_placed(grid.layout) }
 
-  @is_between_passes = false
   @chart.update(edit grid)
 
   // A falling column is full cells on full cells, but pressure there would spray it in mid-air.
   for span in grid.free_falling {
     @chart.exclude(span.row)
-    trail.seen.add(span, grid.hollow_in(span.row))
+    @trail.seen.add(span, grid.hollow_in(span.row))
   }
 
   for row in grid.stirred {
     // Any pool next to a row that's all in one pool is that pool.
-    if not (@chart.is_simple(row) and trail.seen.has_whole(row)) {
-      @add_pools_around(grid, edit trail, row, grid.stirred_lanes(row))
+    if not (@chart.is_simple(row) and @trail.seen.has_whole(row)) {
+      @add_pools_around(grid, Span { row, lanes: grid.stirred_lanes(row) }, _ => {})
     }
   }
 
@@ -80,168 +90,141 @@ pub simd fn Survey.find_pools(edit self, edit grid: Grid, edit trail: Trail) {
 }
 
 // Gets ready to find a few pools as the water now stands, with no cell counted as in free fall.
-pub fn Survey.start_between_passes(edit self, edit grid: Grid) {
-  @is_between_passes = true
-  @chart.exclude_changes(edit grid)
-}
+pub fn Survey.start_between_passes(edit self, edit grid: Grid) { @chart.exclude_changes(edit grid) }
 
-// Finds each pool that has one of a row's `stirred` cells, or is next to one.
+// Finds each pool that has one of these cells, or is next to one, as `add_pools_in` does.
 pub simd fn Survey.add_pools_around(
   edit self,
   grid: Grid,
-  edit trail: Trail,
-  row: Int,
-  stirred: u64,
+  stirred: Span,
+  visit_fitted: fn(Stretch),
 ) {
   claim if (old self).is_placed(grid.layout) { @is_placed(grid.layout) }
 
-  lanes = stirred & grid.hollow_in(row)
+  (row, lanes) = (stirred.row, stirred.lanes & grid.hollow_in(stirred.row))
   exits = Faces.all(lanes).without(grid.fittings.shut(row))
   beside = (exits.east <<% 1) | (exits.west >> 1)
-  @add_pools_in(grid, edit trail, Span { row, lanes: lanes | beside })
-  grid.layout.visit_other_rows(row, exits, next => @add_pools_in(grid, edit trail, next))
+  @add_pools_in(grid, Span { row, lanes: lanes | beside }, visit_fitted)
+  grid.layout.visit_other_rows(row, exits, next => @add_pools_in(grid, next, visit_fitted))
 }
 
-// Finds each pool that has a cell in this span, unless it has been found already.
-pub inline fn Survey.add_pools_in(edit self, grid: Grid, edit trail: Trail, span: Span) {
+// Finds each pool that has a cell in this span, unless it has been found already. It calls
+// `visit_fitted` with such a pool's own cells in each row that has fittings.
+pub inline fn Survey.add_pools_in(edit self, grid: Grid, span: Span, visit_fitted: fn(Stretch)) {
   if span.lanes == 0 { return }
   wet = span.lanes & grid.water_in(span.row).wet()
   if wet == 0 { return }
   loop {
-    unseen = wet & ~trail.seen.lanes(span.row)
+    unseen = wet & ~@trail.seen.lanes(span.row)
     if unseen == 0 { return }
     resting = unseen & grid.supported(span.row)
     if resting == 0 { return }
-    @add_pool(grid, edit trail, Place { row: span.row, lane: resting.trailing_zeros() })
+    @add_pool(grid, Place { row: span.row, lane: resting.trailing_zeros() }, visit_fitted)
   }
 }
 
-fn Survey.add_pool(edit self, grid: Grid, edit trail: Trail, start: Place) {
+fn Survey.add_pool(edit self, grid: Grid, start: Place, visit_fitted: fn(Stretch)) {
   claim if (old self).is_placed(grid.layout) { @is_placed(grid.layout) }
 
-  @add_zone(grid, edit trail, start)
-  while trail.next_entrance() is some(entrance) { @add_zone(grid, edit trail, entrance) }
-  if @is_between_passes { @add_fitted(grid, trail) }
-  trail.finish_pool(grid)
+  @add_zone(grid, start)
+  while @trail.next_entrance() is some(entrance) { @add_zone(grid, entrance) }
+  @trail.visit_fitted((cells, zone) => visit_fitted(Stretch { cells, pool: @pools.count(), zone }))
+  @trail.finish_pool(grid, edit @routes)
   @pools.finish_pool(grid)
 }
 
-fn Survey.add_fitted(edit self, grid: Grid, trail: Trail) {
-  trail.visit_landings((reached, zone) => {
-    cells = Span { ..reached, lanes: reached.lanes & grid.resting(reached.row) }
-    if cells.lanes != 0 { @fitted.push(Stretch { cells, pool: @pools.count(), zone }) }
-  })
-}
-
 // Finds as much of a pool as can be reached from `start` without passing a gate or a meter.
-simd fn Survey.add_zone(edit self, grid: Grid, edit trail: Trail, start: Place) {
+simd fn Survey.add_zone(edit self, grid: Grid, start: Place) {
   claim if (old self).is_placed(grid.layout) { @is_placed(grid.layout) }
 
-  trail.start_zone()
-  @reach(grid, edit trail, start.span())
+  @trail.start_zone(edit @routes)
+  @reach(grid, start.span())
   while @tasks.pop() is some(task) {
     var row = 0
     match task {
       :piece(piece) => {
-        @explore(grid, edit trail, piece)
+        @explore(grid, piece)
         continue
       }
       :simple_row(index) => row = index
-      :ribbon => row = @next_in_ribbon(grid, trail.seen, trail.zone) else continue
+      :ribbon => row = @next_in_ribbon(grid) else continue
     }
 
-    @explore_simple(grid, edit trail, row)
+    @explore_simple(grid, row)
   }
 }
 
 // The span's cells have to be hollow and unseen.
-inline fn Survey.reach(edit self, grid: Grid, edit trail: Trail, span: Span) {
-  if @chart.is_simple(span.row) {
-    @reach_simple(edit trail.seen, span.row)
-  } else {
-    @reach_piece(grid, edit trail, span)
-  }
+inline fn Survey.reach(edit self, grid: Grid, span: Span) {
+  if @chart.is_simple(span.row) { @reach_simple(span.row) } else { @reach_piece(grid, span) }
 }
 
-inline fn Survey.reach_piece(edit self, grid: Grid, edit trail: Trail, span: Span) {
+inline fn Survey.reach_piece(edit self, grid: Grid, span: Span) {
   @searched += 1
-  if @is_between_passes { @chart.catch_up(grid, span.row >> 6) }
-  @tasks.push(:piece(trail.reach(grid, span.row, span.lanes)))
+  @chart.catch_up(grid, span.row >> 6)
+  @tasks.push(:piece(@trail.reach(grid, span.row, span.lanes)))
 }
 
-inline fn Survey.reach_simple(edit self, edit seen: Seen, row: Int) {
+inline fn Survey.reach_simple(edit self, row: Int) {
   @searched += 1
   @chart.prefetch(row >> 6)
-  seen.add_whole_rows(row >> 6, lane_bit(row & 63))
+  @trail.seen.add_whole_rows(row >> 6, lane_bit(row & 63))
   @tasks.push(:simple_row(row))
 }
 
-// The rows of a tile that lead on, on each side, to a row that isn't wholly seen.
-inline fn Survey.leads_in(self, layout: Layout, seen: Seen, tile: Int) -> Faces {
+// The rows of a tile that lead on, on each side, to a row that isn't wholly @trail.seen.
+inline fn Survey.leads_in(self, layout: Layout, tile: Int) -> Faces {
   (across, layer) = (layout.x_stride >> 6, layout.y_stride >> 6)
-  own = seen.whole_rows(tile)
+  own = @trail.seen.whole_rows(tile)
   @chart.tile(tile).onward.without(Faces {
-    east: seen.whole_rows(tile + across),
-    west: seen.whole_rows(tile - across),
-    up: seen.whole_rows(tile + layer),
-    down: seen.whole_rows(tile - layer),
-    south: (own >> 1) | (seen.whole_rows(tile + 1) <<% 63),
-    north: (own <<% 1) | (seen.whole_rows(tile - 1) >> 63),
+    east: @trail.seen.whole_rows(tile + across),
+    west: @trail.seen.whole_rows(tile - across),
+    up: @trail.seen.whole_rows(tile + layer),
+    down: @trail.seen.whole_rows(tile - layer),
+    south: (own >> 1) | (@trail.seen.whole_rows(tile + 1) <<% 63),
+    north: (own <<% 1) | (@trail.seen.whole_rows(tile - 1) >> 63),
   })
 }
 
 // Explores a simple row, or else a whole run that starts with it.
-inline fn Survey.explore_simple(edit self, grid: Grid, edit trail: Trail, row: Int) {
+inline fn Survey.explore_simple(edit self, grid: Grid, row: Int) {
   claim if (old self).is_placed(grid.layout) { @is_placed(grid.layout) }
 
   (tile, bit) = (row >> 6, row & 63)
-  leads = @leads_in(grid.layout, trail.seen, tile)
-  if not has_lane(leads.any(), bit) { return @add_simple_patches(grid, row, trail.zone) }
+  leads = @leads_in(grid.layout, tile)
+  if not has_lane(leads.any(), bit) { return @add_simple_patches(grid, row) }
   goes_south = has_lane(leads.south, bit)
-  if goes_south != has_lane(leads.north, bit) and @run(grid, edit trail, row, leads, goes_south) {
-    return
-  }
+  if goes_south != has_lane(leads.north, bit) and @run(grid, row, leads, goes_south) { return }
 
-  @add_simple_patches(grid, row, trail.zone)
+  @add_simple_patches(grid, row)
   layout = grid.layout
-  if has_lane(leads.east, bit) { @go(grid, edit trail, row + layout.x_stride, () => 1) }
-  if has_lane(leads.west, bit) {
-    @go(grid, edit trail, row - layout.x_stride, () => lane_bit(63))
-  }
+  if has_lane(leads.east, bit) { @go(grid, row + layout.x_stride, () => 1) }
+  if has_lane(leads.west, bit) { @go(grid, row - layout.x_stride, () => lane_bit(63)) }
 
   if has_lane(leads.up, bit) {
-    @go(grid, edit trail, row + layout.y_stride, () => grid.water_in(row).full())
+    @go(grid, row + layout.y_stride, () => grid.water_in(row).full())
   }
 
-  if has_lane(leads.down, bit) {
-    @go(grid, edit trail, row - layout.y_stride, () => grid.hollow_in(row))
-  }
+  if has_lane(leads.down, bit) { @go(grid, row - layout.y_stride, () => grid.hollow_in(row)) }
 
-  if has_lane(leads.south, bit) { @go(grid, edit trail, row + 1, () => grid.hollow_in(row)) }
-  if has_lane(leads.north, bit) { @go(grid, edit trail, row - 1, () => grid.hollow_in(row)) }
+  if has_lane(leads.south, bit) { @go(grid, row + 1, () => grid.hollow_in(row)) }
+  if has_lane(leads.north, bit) { @go(grid, row - 1, () => grid.hollow_in(row)) }
 }
 
 // Goes into a row that isn't wholly seen, by a face that's open. If it's simple, the lanes don't
 // matter.
-inline fn Survey.go(edit self, grid: Grid, edit trail: Trail, row: Int, lanes: fn() -> u64) {
+inline fn Survey.go(edit self, grid: Grid, row: Int, lanes: fn() -> u64) {
   if @chart.is_simple(row) {
-    @reach_simple(edit trail.seen, row)
+    @reach_simple(row)
   } else {
-    entered = trail.entrances(grid, Span { row, lanes: lanes() })
-    if entered != 0 { @reach_piece(grid, edit trail, Span { row, lanes: entered }) }
+    entered = @trail.entrances(grid, Span { row, lanes: lanes() })
+    if entered != 0 { @reach_piece(grid, Span { row, lanes: entered }) }
   }
 }
 
 // Explores rows along z from `row`, for as long as they lead only to simple rows, and stay in its
 // tile. Returns false if even the first doesn't.
-inline fn Survey.run(
-  edit self,
-  grid: Grid,
-  edit trail: Trail,
-  row: Int,
-  leads: Faces,
-  goes_south: Bool,
-) -> Bool {
+inline fn Survey.run(edit self, grid: Grid, row: Int, leads: Faces, goes_south: Bool) -> Bool {
   claim if (old self).is_placed(grid.layout) { @is_placed(grid.layout) }
 
   (tile, bit) = (row >> 6, row & 63)
@@ -268,13 +251,12 @@ inline fn Survey.run(
   while shallow != 0 {
     next = if goes_south { shallow.trailing_zeros() } else { shallow.bit_width() - 1 }
     shallow ^= lane_bit(next)
-    @add_simple_patches(grid, tile * 64 + next, trail.zone)
+    @add_simple_patches(grid, tile * 64 + next)
   }
 
   @chart.prefetch(if goes_south { tile + 1 } else { tile - 1 })
   sides = leads.only(rows)
-  edit seen = trail.seen
-  seen.add_whole_rows(tile, rows | lane_bit(end))
+  @trail.seen.add_whole_rows(tile, rows | lane_bit(end))
   @searched += rows.count_ones()
   if (sides.east | sides.west | sides.up | sides.down) != 0 {
     for (side, claimed) in [
@@ -283,7 +265,7 @@ inline fn Survey.run(
       (tile + layer, sides.up),
       (tile - layer, sides.down),
     ] {
-      seen.add_whole_rows(side, claimed)
+      @trail.seen.add_whole_rows(side, claimed)
       if claimed != 0 { @chart.prefetch(side) }
       @searched += claimed.count_ones()
     }
@@ -306,7 +288,7 @@ inline fn Survey.run(
 
 // Explores the newest ribbon's rows, from the last that was reached, up to one that leads further.
 // Returns that one, and leaves the rest as a task.
-inline fn Survey.next_in_ribbon(edit self, grid: Grid, seen: Seen, zone: u32) -> Int? {
+inline fn Survey.next_in_ribbon(edit self, grid: Grid) -> Int? {
   claim if (old self).is_placed(grid.layout) { @is_placed(grid.layout) }
 
   ribbon = @ribbons.pop() else panic("each of these tasks has a ribbon")
@@ -315,7 +297,7 @@ inline fn Survey.next_in_ribbon(edit self, grid: Grid, seen: Seen, zone: u32) ->
   var rows = [ribbon.down, ribbon.up, ribbon.west, ribbon.east], leading = [u64(0); 4]
   for side in 0..4 {
     if rows[side] == 0 { continue }
-    leading[side] = @leads_in(grid.layout, seen, tiles[side]).any()
+    leading[side] = @leads_in(grid.layout, tiles[side]).any()
     rows[side] &= leading[side] | ~@chart.tile(tiles[side]).inner
   }
 
@@ -333,18 +315,18 @@ inline fn Survey.next_in_ribbon(edit self, grid: Grid, seen: Seen, zone: u32) ->
         return row
       }
 
-      @add_simple_patches(grid, row, zone)
+      @add_simple_patches(grid, row)
     }
   }
 }
 
 // The chart usually says enough that the row itself needn't be read.
-inline fn Survey.add_simple_patches(edit self, grid: Grid, row: Int, zone: u32) {
+inline fn Survey.add_simple_patches(edit self, grid: Grid, row: Int) {
   claim if (old self).is_placed(grid.layout) { @is_placed(grid.layout) }
 
   tile = @chart.tile(row >> 6)
   if has_lane(tile.inner, row & 63) { return }
-  patch = patch_of(grid, row, zone, all_lanes)
+  patch = patch_of(grid, row, @trail.zone, all_lanes)
   if has_lane(tile.bare, row & 63) {
     @pools.add_surface(patch)
   } else {
@@ -355,27 +337,25 @@ inline fn Survey.add_simple_patches(edit self, grid: Grid, row: Int, zone: u32) 
 }
 
 // Records a piece's surfaces and openings, and goes on to the rows around it.
-inline fn Survey.explore(edit self, grid: Grid, edit trail: Trail, piece: Piece) {
+inline fn Survey.explore(edit self, grid: Grid, piece: Piece) {
   claim if (old self).is_placed(grid.layout) { @is_placed(grid.layout) }
 
-  @add_patches(grid, edit trail, piece)
+  @add_patches(grid, piece)
   if piece.members == 0 { return }
-  exits = trail.exits(grid, piece)
+  exits = @trail.exits(grid, piece)
   grid.layout.visit_other_rows(piece.row, exits, span => {
-    entered = trail.entrances(grid, span)
-    if entered != 0 {
-      @reach(grid, edit trail, Span { row: span.row, lanes: entered })
-    }
+    entered = @trail.entrances(grid, span)
+    if entered != 0 { @reach(grid, Span { row: span.row, lanes: entered }) }
   })
 }
 
-inline fn Survey.add_patches(edit self, grid: Grid, edit trail: Trail, piece: Piece) {
+inline fn Survey.add_patches(edit self, grid: Grid, piece: Piece) {
   claim if (old self).is_placed(grid.layout) { @is_placed(grid.layout) }
 
   surface = piece.members & ~grid.covered(piece.row)
-  opening = trail.claim_openings(grid, piece)
+  opening = @trail.claim_openings(grid, piece)
   if (surface | opening) == 0 { return }
-  patch = patch_of(grid, piece.row, trail.zone, surface)
+  patch = patch_of(grid, piece.row, @trail.zone, surface)
   if surface != 0 { @pools.add_surface(patch) }
   if opening != 0 { @pools.add_opening(Patch { ..patch, lanes: opening }) }
 }

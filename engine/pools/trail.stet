@@ -73,7 +73,6 @@ pub data Trail {
   // them.
   claimed: Seen,
 
-  routes: Routes = Routes(),
   progress: Progress = Progress {},
   zone: u32 = 0,
 }
@@ -82,8 +81,8 @@ pub fn Trail.new(tile_count: Size) -> Trail {
   Trail { seen: Seen(tile_count), claimed: Seen(tile_count) }
 }
 
-pub inline fn Trail.start_zone(edit self) {
-  @zone = @routes.add_zone()
+pub inline fn Trail.start_zone(edit self, edit routes: Routes) {
+  @zone = routes.add_zone()
   for Landing { row, lanes, .. } in @progress.shores[@progress.earlier_shores..] {
     @seen.forget(Span { row, lanes })
     @claimed.add(Span { row, lanes }, hollow: all_lanes)
@@ -173,18 +172,17 @@ fn Trail.add_crossings(edit self, grid: Grid, row: Int, exits: Faces) {
   }
 }
 
-// Calls `visit` with the cells that this pool's search has reached in rows that have fittings, and
-// their zone.
-pub inline fn Trail.visit_landings(self, visit: fn(Span, u32)) {
-  for landing in @progress.landings {
-    visit(Span { row: landing.row, lanes: landing.lanes }, landing.zone)
+// Calls `visit` with this pool's own cells in rows that have fittings, and their zone.
+pub inline fn Trail.visit_fitted(self, visit: fn(Span, u32)) {
+  for Landing { row, zone, members, .. } in @progress.landings {
+    if members != 0 { visit(Span { row, lanes: members }, zone) }
   }
 }
 
 // Tells the routes how a pool's zones are connected, now that the zone of each cell is known.
-pub fn Trail.finish_pool(edit self, grid: Grid) {
-  if not @progress.crossings.is_empty() { @link_zones(grid) }
-  if not @progress.meetings.is_empty() { @join_zones() }
+pub fn Trail.finish_pool(edit self, grid: Grid, edit routes: Routes) {
+  if not @progress.crossings.is_empty() { @link_zones(grid, edit routes) }
+  if not @progress.meetings.is_empty() { @join_zones(edit routes) }
 
   // A cell that's beside this pool may be beside another too.
   for Landing { row, lanes, .. } in @progress.shores[@progress.earlier_shores..] {
@@ -195,7 +193,7 @@ pub fn Trail.finish_pool(edit self, grid: Grid) {
   @progress.clear()
 }
 
-fn Trail.link_zones(edit self, grid: Grid) {
+fn Trail.link_zones(edit self, grid: Grid, edit routes: Routes) {
   @progress.landings.sort_by_int(landing => landing.row)
   for Crossing { from, to, device, sign, place } in @progress.crossings {
     // The far cell has no zone if it was left out.
@@ -204,15 +202,15 @@ fn Trail.link_zones(edit self, grid: Grid) {
 
     // A way only leads through the pool and its openings.
     if not to.is_among(far.members) and grid.is_full(to.span()) { continue }
-    @routes.add_link(Link { from, to: far.zone, device, sign, place })
+    routes.add_link(Link { from, to: far.zone, device, sign, place })
   }
 }
 
-fn Trail.join_zones(edit self) {
+fn Trail.join_zones(edit self, edit routes: Routes) {
   @progress.meetings.sort_by_int(meeting => meeting.row)
   for shore in @progress.shores {
     for meeting in by_row.items_in(@progress.meetings, shore.row, other => other.row) {
-      if (meeting.lanes & shore.lanes) != 0 { @routes.join(shore.zone, meeting.zone) }
+      if (meeting.lanes & shore.lanes) != 0 { routes.join(shore.zone, meeting.zone) }
     }
   }
 }

@@ -4,28 +4,36 @@ import ../cells/layout { Place, Side, Span }
 import ../grid/grid { Grid }
 import ../pools/seen { Seen }
 import ../pools/trail { Patch, Piece, Trail, patch_of }
-import ./routes { Link }
+import ./routes { Link, Routes }
 
 // The cells with room that have been found, each with its zone, and how many rows that took.
 pub data Flood { openings: List<Patch> = [], searched: Int = 0, unexplored: List<Piece> = [] }
 
-// Adds the zones around an outlet, and their links, to the trail's routes.
-pub simd fn find(grid: Grid, edit trail: Trail, outlet: Place, within: Seen) -> Flood {
+// Adds the zones around an outlet, and their links, to the routes.
+pub simd fn find(
+  grid: Grid,
+  edit trail: Trail,
+  edit routes: Routes,
+  outlet: Place,
+  within: Seen,
+) -> Flood {
   var flood = Flood {}, is_cut_short = false
-  flood.add_zone(grid, edit trail, outlet, within)
+  trail.start_zone(edit routes)
+  flood.cover_zone(grid, edit trail, outlet, within)
   while trail.next_entrance() is some(entrance) {
     if entrance.is_among(within.lanes(entrance.row)) {
-      flood.add_zone(grid, edit trail, entrance, within)
+      trail.start_zone(edit routes)
+      flood.cover_zone(grid, edit trail, entrance, within)
     } else {
       is_cut_short = true
     }
   }
 
-  trail.finish_pool(grid)
+  trail.finish_pool(grid, edit routes)
   trail.seen.clear()
   if is_cut_short {
     var counted = Set<(Int, Place)>()
-    trail.routes.widen_links(link => count_far_faces(grid, within, link, edit counted))
+    routes.widen_links(link => count_far_faces(grid, within, link, edit counted))
   }
 
   flood
@@ -67,8 +75,7 @@ pub fn Flood.split(self, patch: Patch) -> List<Patch> {
     .map(opening => Patch { ..opening, lanes: opening.lanes & patch.lanes })
 }
 
-simd fn Flood.add_zone(edit self, grid: Grid, edit trail: Trail, start: Place, within: Seen) {
-  trail.start_zone()
+simd fn Flood.cover_zone(edit self, grid: Grid, edit trail: Trail, start: Place, within: Seen) {
   @reach(grid, edit trail, start.span(), within)
   while @unexplored.pop() is some(piece) {
     exits = trail.exits(grid, piece)

@@ -3,7 +3,8 @@
 import ../cells/depths { full_depth }
 import ../grid/grid { Grid }
 import ../pools/pools { Pool }
-import ../pressure { Pressure }
+import ../pools/survey { Survey }
+import ../pools/transfer { Transfer }
 import ./levels { Levels, units_above }
 import ./lineups { Entrants }
 import ./passages { Passages }
@@ -34,15 +35,17 @@ fn connections_of(passages: Passages, pools: Size) -> List<Connection> {
 }
 
 // Returns the survey's other pools, whose water is still to be moved.
-pub simd fn run(edit grid: Grid, edit pressure: Pressure, edit ways: Ways) -> Entrants {
-  proved require pressure.survey.is_placed(grid.layout)
+pub simd fn run(
+  edit grid: Grid,
+  edit survey: Survey,
+  edit transfer: Transfer,
+  edit ways: Ways,
+) -> Entrants {
+  proved require survey.is_placed(grid.layout)
 
   claim has_dropped(old grid, grid)
 
-  levels = List.filled_by(
-    pressure.survey.pools.count(),
-    pool => Levels(grid, pressure.survey.pools.at(pool)),
-  )
+  levels = List.filled_by(survey.pools.count(), pool => Levels(grid, survey.pools.at(pool)))
   connections = connections_of(ways.passages, levels.size)
   spouts = ways.passages.spouts.group_by(at => ways.passages.all[at].from.pool)
   var others = Entrants {}
@@ -51,19 +54,27 @@ pub simd fn run(edit grid: Grid, edit pressure: Pressure, edit ways: Ways) -> En
       :nothing => true
       :pool(other) if connections[other] == :pool(pool) => {
         if only_gives(levels[pool], levels[other]) {
-          _ = give(edit grid, edit pressure, edit ways, pool, other, ways.capacity(pool, other))
+          _ = give(
+            edit grid,
+            edit survey,
+            edit transfer,
+            edit ways,
+            pool,
+            other,
+            ways.capacity(pool, other),
+          )
         } else if pool < other and not only_gives(levels[other], levels[pool]) {
-          take_turns(edit grid, edit pressure, edit ways, [pool, other], edit others)
+          take_turns(edit grid, edit survey, edit transfer, edit ways, [pool, other], edit others)
         }
 
         true
       }
-      :air => spill(edit grid, edit pressure, edit ways, pool, spouts[pool])
+      :air => spill(edit grid, edit survey, edit transfer, edit ways, pool, spouts[pool])
       :pool(_) | :tangled => false
     }
 
     if is_done { continue }
-    others.add_strips(grid, pressure.survey.pools, pool)
+    others.add_strips(grid, survey.pools, pool)
     others.levels[pool] = levels[pool]
   }
 
@@ -81,26 +92,27 @@ fn only_gives(upper: Levels, lower: Levels) -> Bool {
 // equally high and one can still give, they join the `others`, since lots may have to decide.
 simd fn take_turns(
   edit grid: Grid,
-  edit pressure: Pressure,
+  edit survey: Survey,
+  edit transfer: Transfer,
   edit ways: Ways,
   pair: [Int; 2],
   edit others: Entrants,
 ) {
-  proved require pressure.survey.is_placed(grid.layout)
+  proved require survey.is_placed(grid.layout)
 
   claim has_dropped(old grid, grid)
 
   // Which cells are openings is settled before any water moves.
   strips_before = others.strips.size
   for pool in pair {
-    pressure.survey.pools.drop_full_openings(grid, pool)
-    others.add_strips(grid, pressure.survey.pools, pool)
+    survey.pools.drop_full_openings(grid, pool)
+    others.add_strips(grid, survey.pools, pool)
   }
 
   loop {
     capacities = [ways.capacity(pair[0], pair[1]), ways.capacity(pair[1], pair[0])]
     if capacities == [0, 0] { break }
-    levels = pair.map(pool => Levels(grid, pressure.survey.pools.at(pool)))
+    levels = pair.map(pool => Levels(grid, survey.pools.at(pool)))
     giver = [0, 1]
         .filter(at => capacities[at] > 0 and levels[at].top >= levels[1 - at].low + 2)
         .max_by(at => levels[at].top)
@@ -108,10 +120,10 @@ simd fn take_turns(
     (upper, lower) = (pair[giver], pair[1 - giver])
     var most = capacities[giver]
     if capacities[1 - giver] > 0 {
-      most = min(most, units_above(grid, pressure.survey.pools.at(upper), levels[1 - giver].top))
+      most = min(most, units_above(grid, survey.pools.at(upper), levels[1 - giver].top))
     }
 
-    if give(edit grid, edit pressure, edit ways, upper, lower, most) == 0 {
+    if give(edit grid, edit survey, edit transfer, edit ways, upper, lower, most) == 0 {
       for at, pool in pair { others.levels[pool] = levels[at] }
       return
     }
@@ -124,20 +136,21 @@ simd fn take_turns(
 // same units, for a pool that has the surfaces of one and the openings of the other.
 simd fn give(
   edit grid: Grid,
-  edit pressure: Pressure,
+  edit survey: Survey,
+  edit transfer: Transfer,
   edit ways: Ways,
   upper: Int,
   lower: Int,
   most: Int,
 ) -> Int {
-  proved require pressure.survey.is_placed(grid.layout)
+  proved require survey.is_placed(grid.layout)
 
   claim has_dropped(old grid, grid)
 
-  Pool { openings, lowest_opening, .. } = pressure.survey.pools.at(lower)
-  both = Pool { ..pressure.survey.pools.at(upper), openings, lowest_opening }
-  units = pressure.transfer.level(edit grid, edit pressure.trail.routes, both, most)
-  ways.pass_straight(edit grid.gauges, edit pressure.trail.routes, upper, lower, units)
+  Pool { openings, lowest_opening, .. } = survey.pools.at(lower)
+  both = Pool { ..survey.pools.at(upper), openings, lowest_opening }
+  units = transfer.level(edit grid, edit survey.routes, both, most)
+  ways.pass_straight(edit grid.gauges, edit survey.routes, upper, lower, units)
   units
 }
 
@@ -145,7 +158,8 @@ simd fn give(
 // have that much in the layers above them.
 simd fn spill(
   edit grid: Grid,
-  edit pressure: Pressure,
+  edit survey: Survey,
+  edit transfer: Transfer,
   edit ways: Ways,
   pool: Int,
   spouts: [Int],
@@ -153,19 +167,13 @@ simd fn spill(
   claim has_dropped(old grid, grid)
 
   wanted = spouts.map(at => Spill(grid, ways.passages.all[at].beyond, ways.passages.all[at].rate))
-  surfaces = pressure.survey.pools.at(pool).surfaces
-  if not spills.pour(
-    edit grid,
-    edit pressure.transfer,
-    edit pressure.trail.routes,
-    surfaces,
-    wanted,
-  ) {
+  surfaces = survey.pools.at(pool).surfaces
+  if not spills.pour(edit grid, edit transfer, edit survey.routes, surfaces, wanted) {
     return false
   }
 
   for at, spout in spouts {
-    ways.pass_all(edit grid.gauges, edit pressure.trail.routes, spout, wanted[at].units)
+    ways.pass_all(edit grid.gauges, edit survey.routes, spout, wanted[at].units)
   }
 
   true

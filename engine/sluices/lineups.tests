@@ -1,13 +1,12 @@
 import ../cells/layout { Cell, Layout }
 import ../pools/survey { Survey }
-import ../pools/trail { Trail }
 
 test "the lines follow a pool's highest surface and lowest opening as water moves" {
   shape = Layout.of(3, 1, 1) else panic("the size is fine")
-  var grid = Grid(shape), survey = Survey(shape), trail = Trail(shape.tile_count)
+  var grid = Grid(shape), survey = Survey(shape)
   for x, depth in [3, 7, 5] { _ = grid.pour(shape.span_of(Cell(x, 0, 0)), depth) }
-  survey.add_pools_in(grid, edit trail, shape.span_of(Cell(0, 0, 0)))
-  passages = Passages(grid, survey, [])
+  survey.add_pools_in(grid, shape.span_of(Cell(0, 0, 0)), _ => {})
+  passages = Passages(grid, survey.pools, [], [])
   levels = Map.of_pairs([(0, Levels(grid, survey.pools.at(0)))])
   var entrants = Entrants { levels }
   entrants.add_strips(grid, survey.pools, 0)

@@ -4,7 +4,8 @@ import ../cells/depths { Depth, Depths, Lane, lane_bit }
 import ../cells/layout { Place, Span }
 import ../cells/lots { RowLots }
 import ../grid/grid { Grid }
-import ../pools/survey { Stretch, Survey }
+import ../pools/pools { Pools }
+import ../pools/survey { Stretch }
 import ../slots { Handle }
 import ./sluices { Sluice }
 
@@ -41,11 +42,17 @@ pub type Passages {
   budgets: List<Depths> = [],
 }
 
-// The survey has to have every pool that touches these sluices.
-pub simd fn Passages.new(grid: Grid, survey: Survey, sluices: [Sluice]) -> Passages {
-  var passages = Passages {}, fitted = copy survey.fitted
+// Every pool that touches these sluices has to have been found. `fitted` has the pools' own cells
+// in rows that have fittings.
+pub simd fn Passages.new(
+  grid: Grid,
+  pools: Pools,
+  take fitted: List<Stretch>,
+  sluices: [Sluice],
+) -> Passages {
+  var passages = Passages {}
   fitted.sort_by_int(stretch => stretch.cells.row)
-  passages.add_shores(grid, survey)
+  passages.add_shores(grid, pools)
   passages.all.reserve(fitted.size)
   for sluice in sluices {
     grid.layout.visit_faces(sluice.area, sluice.side, (inner, outer) => {
@@ -62,9 +69,9 @@ pub simd fn Passages.new(grid: Grid, survey: Survey, sluices: [Sluice]) -> Passa
   passages
 }
 
-inline fn Passages.add_shores(edit self, grid: Grid, survey: Survey) {
-  for pool in 0..survey.pools.count() {
-    for patch in survey.pools.at(pool).openings {
+inline fn Passages.add_shores(edit self, grid: Grid, pools: Pools) {
+  for pool in 0..pools.count() {
+    for patch in pools.at(pool).openings {
       row = patch.row
       lanes = patch.lanes & grid.hollow_in(row) & ~grid.resting(row)
       if lanes != 0 {

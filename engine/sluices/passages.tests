@@ -1,10 +1,10 @@
 import ../cells/layout { Cell, Layout, Side, lane_of }
-import ../pools/trail { Trail }
+import ../pools/survey { Survey }
 
 // A sluice of rate 2 between two cells that hold this much, with blocks all round them.
 fn passages_of(inner: Cell, side: Side, depths: (Int, Int), is_one_way: Bool = false) -> Passages {
   shape = Layout.of(66, 3, 3) else panic("the size is fine")
-  var grid = Grid(shape), survey = Survey(shape), trail = Trail(shape.tile_count)
+  var grid = Grid(shape), survey = Survey(shape), fitted = List<Stretch>()
   cells = [(inner, depths.0), (inner.toward(side), depths.1)]
   grid.build(shape.whole())
   grid.fit(0, inner.area(), side, is_shut: true)
@@ -14,9 +14,14 @@ fn passages_of(inner: Cell, side: Side, depths: (Int, Int), is_one_way: Bool = f
   }
 
   survey.start_between_passes(edit grid)
-  for (cell, _) in cells { survey.add_pools_in(grid, edit trail, shape.span_of(cell)) }
+  for (cell, _) in cells {
+    survey.add_pools_in(grid, shape.span_of(cell), stretch => fitted.push(stretch))
+  }
+
   device = Handle { number: 0, slot: 0 }
-  Passages(grid, survey, [Sluice { device, area: inner.area(), side, rate: 2, is_one_way }])
+  Passages(grid, survey.pools, fitted, [
+    Sluice { device, area: inner.area(), side, rate: 2, is_one_way },
+  ])
 }
 
 test "both directions spend a face's rate, on every side and across a seam between rows" {

@@ -8,8 +8,7 @@ import ../cells/layout { Area, Layout, Place, Side, Span }
 import ../claims/rules { is_no_higher }
 import ../grid/grid { Grid }
 import ../pools/survey { Stretch, Survey }
-import ../pools/trail { Trail }
-import ../pressure { Pressure }
+import ../pools/transfer { Transfer }
 import ../slots { Handle }
 import ./bulk
 import ./exchange { Exchange }
@@ -59,38 +58,50 @@ pub spec fn has_dropped(before: Grid, after: Grid) -> Bool {
 
 // Gives a turn to the sluices that are awake, and those that pools join to them. Returns how many
 // sluices and rows it visited.
-pub fn Sluices.run(edit self, edit grid: Grid, edit pressure: Pressure, follows_pass: Bool) -> Int {
-  proved require pressure.is_clear()
+pub fn Sluices.run(
+  edit self,
+  edit grid: Grid,
+  edit survey: Survey,
+  edit transfer: Transfer,
+  follows_pass: Bool,
+) -> Int {
+  proved require survey.is_clear()
 
-  claim pressure.is_clear()
+  claim survey.is_clear()
   claim has_dropped(old grid, grid)
 
   stirred = if follows_pass { @footprint.take_stirred(grid) } else { List<Span>() }
   if stirred.is_empty() and grid.sleepers.sluices.is_empty() { return 0 }
-  pressure.survey.start_between_passes(edit grid)
-  acting = @find_acting(grid, edit pressure.survey, edit pressure.trail, stirred)
+  survey.start_between_passes(edit grid)
+  Roll { sluices: acting, fitted, .. } = @find_acting(grid, edit survey, stirred)
+  passages = Passages(grid, survey.pools, fitted, acting)
   grid.sleepers.sluices.clear()
-  move_water(edit grid, edit pressure, acting)
+  move_water(edit grid, edit survey, edit transfer, passages)
   if acting.any(sluice => not grid.sleepers.sluices.has(sluice.device)) {
-    @footprint.add(grid.layout, pressure.trail.seen, pressure.survey.pools.all_openings())
+    @footprint.add(grid.layout, survey.seen(), survey.pools.all_openings())
   }
 
-  acting.size + pressure.finish(edit grid)
+  acting.size + survey.finish(edit grid.gauges)
 }
 
-// Moves all that can pass these sluices, and keeps awake those that it has crossed.
-simd fn move_water(edit grid: Grid, edit pressure: Pressure, sluices: [Sluice]) {
-  proved require pressure.survey.is_placed(grid.layout)
+// Moves all that can go through these passages, and keeps awake the sluices that it has crossed.
+simd fn move_water(
+  edit grid: Grid,
+  edit survey: Survey,
+  edit transfer: Transfer,
+  take passages: Passages,
+) {
+  proved require survey.is_placed(grid.layout)
 
   claim has_dropped(old grid, grid)
 
-  var ways = Ways(Passages(grid, pressure.survey, sluices), pressure.survey.pools.count())
+  var ways = Ways(passages, survey.pools.count())
   already_stirred = grid.stirred.size
-  others = bulk.run(edit grid, edit pressure, edit ways)
-  var exchange = Exchange(grid, others, pressure.survey.pools.count(), ways)
+  others = bulk.run(edit grid, edit survey, edit transfer, edit ways)
+  var exchange = Exchange(grid, others, survey.pools.count(), ways)
   while exchange.next_move(grid) is some(move) {
     drop_unit(edit grid, move.from, move.to)
-    exchange.finish(edit grid, edit pressure.trail.routes, move)
+    exchange.finish(edit grid, edit survey.routes, move)
   }
 
   exchange.visit_crossed(device => { grid.sleepers.sluices.add(device) })
@@ -100,34 +111,29 @@ simd fn move_water(edit grid: Grid, edit pressure: Pressure, sluices: [Sluice]) 
 }
 
 // The sluices that are awake or have a pool at a `stirred` cell, and those joined to them.
-simd fn Sluices.find_acting(
-  edit self,
-  grid: Grid,
-  edit survey: Survey,
-  edit trail: Trail,
-  stirred: [Span],
-) -> List<Sluice> {
+simd fn Sluices.find_acting(edit self, grid: Grid, edit survey: Survey, stirred: [Span]) -> Roll {
   claim if (old survey).is_placed(grid.layout) { survey.is_placed(grid.layout) }
 
   var roll = Roll {}
   for device in grid.sleepers.sluices { @call(edit roll, device.slot) }
-  @gather(grid, edit survey, edit trail, edit roll)
+  @gather(grid, edit survey, edit roll)
 
   (pools, awake) = (survey.pools.count(), roll.sluices.size)
   for cells in stirred {
-    survey.add_pools_around(grid, edit trail, cells.row, cells.lanes)
+    survey.add_pools_around(grid, cells, stretch => roll.fitted.push(stretch))
   }
 
-  if survey.pools.count() == pools { return take roll.sluices }
-  @gather(grid, edit survey, edit trail, edit roll)
-  @footprint.remove(trail.seen)
+  if survey.pools.count() == pools { return roll }
+  @gather(grid, edit survey, edit roll)
+  @footprint.remove(survey.seen())
 
   // Where a search starts decides how meters round a flow, and that mustn't depend on the
   // footprint. So it starts again, from the sluices.
   roll.sluices[awake..].sort_by_int(sluice => sluice.device.number)
-  survey.start_again(edit trail)
-  find_pools(grid, edit survey, edit trail, roll.sluices)
-  take roll.sluices
+  survey.start_again()
+  roll.fitted.clear()
+  find_pools(grid, edit survey, roll.sluices, edit roll.fitted)
+  roll
 }
 
 // The sluices that take part in a turn.
@@ -135,7 +141,10 @@ data Roll {
   sluices: List<Sluice> = [],
   slots: Set<Int> = Set(),
 
-  // How many of them have had their pools found, and how many of the survey's fitted stretches have
+  // Their pools' own cells in rows that have fittings, which is where any other sluices are.
+  fitted: List<Stretch> = [],
+
+  // How many of the sluices have had their pools found, and how many of the stretches have
   // been looked through for more.
   searched: Size = 0,
   looked_through: Size = 0,
@@ -149,29 +158,32 @@ fn Sluices.call(self, edit roll: Roll, slot: Int) {
 
 // Finds the pools at the roll's sluices, then the other sluices at those pools, and so on. This
 // order numbers the zones, so it has to be the reference's.
-simd fn Sluices.gather(self, grid: Grid, edit survey: Survey, edit trail: Trail, edit roll: Roll) {
+simd fn Sluices.gather(self, grid: Grid, edit survey: Survey, edit roll: Roll) {
   claim if (old survey).is_placed(grid.layout) { survey.is_placed(grid.layout) }
 
   loop {
-    for Stretch { cells, .. } in survey.fitted[roll.looked_through..] {
+    for at in roll.looked_through..roll.fitted.size {
+      cells = roll.fitted[at].cells
       for fitting in grid.fittings.in_row(cells.row) {
         if (fitting.lanes & cells.lanes) != 0 { @call(edit roll, fitting.device) }
       }
     }
 
-    roll.looked_through = survey.fitted.size
+    roll.looked_through = roll.fitted.size
     if roll.searched == roll.sluices.size { return }
     roll.sluices[roll.searched..].sort_by_int(sluice => sluice.device.number)
-    find_pools(grid, edit survey, edit trail, roll.sluices[roll.searched..])
+    find_pools(grid, edit survey, roll.sluices[roll.searched..], edit roll.fitted)
     roll.searched = roll.sluices.size
   }
 }
 
-simd fn find_pools(grid: Grid, edit survey: Survey, edit trail: Trail, sluices: [Sluice]) {
+simd fn find_pools(grid: Grid, edit survey: Survey, sluices: [Sluice], edit fitted: List<Stretch>) {
   claim if (old survey).is_placed(grid.layout) { survey.is_placed(grid.layout) }
 
   for sluice in sluices {
-    sluice.visit_cells(grid.layout, cells => survey.add_pools_in(grid, edit trail, cells))
+    sluice.visit_cells(grid.layout, cells => {
+      survey.add_pools_in(grid, cells, stretch => fitted.push(stretch))
+    })
   }
 }
 
