@@ -5,7 +5,7 @@ import ../grid/grid { Grid }
 import ../pools/pools { Pool }
 import ../pools/survey { Survey }
 import ../pools/transfer { Transfer }
-import ./levels { Levels, units_above }
+import ./levels { Levels, least_drop, units_above }
 import ./lineups { Entrants }
 import ./passages { Passages }
 import ./sluices { has_dropped }
@@ -34,7 +34,25 @@ fn connections_of(passages: Passages, pools: Size) -> List<Connection> {
   connections
 }
 
-// Returns the survey's other pools, whose water is still to be moved.
+// How a pool's water is moved in this step.
+type Plan = nothing | give_to(Int) | take_turns_with(Int) | spill | unit_by_unit
+
+fn plan_for(pool: Int, connections: [Connection], levels: [Levels]) -> Plan {
+  match connections[pool] {
+    :nothing => :nothing
+    :air => :spill
+    :pool(other) if connections[other] == :pool(pool) => {
+      if only_gives(levels[pool], levels[other]) { return :give_to(other) }
+
+      // The other pool's plan covers them both if it only gives, or if it comes first.
+      is_covered = other < pool or only_gives(levels[other], levels[pool])
+      if is_covered { :nothing } else { :take_turns_with(other) }
+    }
+    :pool(_) | :tangled => :unit_by_unit
+  }
+}
+
+// Moves what it can, and returns the pools whose water is left to be moved unit by unit.
 pub simd fn run(
   edit grid: Grid,
   edit survey: Survey,
@@ -48,37 +66,27 @@ pub simd fn run(
   levels = List.filled_by(survey.pools.count(), pool => Levels(grid, survey.pools.at(pool)))
   connections = connections_of(ways.passages, levels.size)
   spouts = ways.passages.spouts.group_by(at => ways.passages.all[at].from.pool)
-  var others = Entrants {}
-  for pool, connection in connections {
-    is_done = match connection {
-      :nothing => true
-      :pool(other) if connections[other] == :pool(pool) => {
-        if only_gives(levels[pool], levels[other]) {
-          _ = give(
-            edit grid,
-            edit survey,
-            edit transfer,
-            edit ways,
-            pool,
-            other,
-            ways.capacity(pool, other),
-          )
-        } else if pool < other and not only_gives(levels[other], levels[pool]) {
-          take_turns(edit grid, edit survey, edit transfer, edit ways, [pool, other], edit others)
-        }
-
-        true
+  var left = Entrants {}
+  for pool in 0..levels.size {
+    match plan_for(pool, connections, levels) {
+      :nothing => {}
+      :give_to(other) => {
+        most = ways.capacity(pool, other)
+        _ = give(edit grid, edit survey, edit transfer, edit ways, pool, other, most)
       }
-      :air => spill(edit grid, edit survey, edit transfer, edit ways, pool, spouts[pool])
-      :pool(_) | :tangled => false
+      :take_turns_with(other) => {
+        unfinished = take_turns(edit grid, edit survey, edit transfer, edit ways, [pool, other])
+        if take unfinished is some(pair) { left.add_all(pair) }
+      }
+      :spill => {
+        has_spilled = spill(edit grid, edit survey, edit transfer, edit ways, pool, spouts[pool])
+        if not has_spilled { left.add(grid, survey.pools, pool, levels[pool]) }
+      }
+      :unit_by_unit => left.add(grid, survey.pools, pool, levels[pool])
     }
-
-    if is_done { continue }
-    others.add_strips(grid, survey.pools, pool)
-    others.levels[pool] = levels[pool]
   }
 
-  others
+  left
 }
 
 // Whether it's sure that nothing will run back in this step. Giving never takes one level pool
@@ -89,34 +97,33 @@ fn only_gives(upper: Levels, lower: Levels) -> Bool {
 }
 
 // Lets two pools give in turn, each for as long as it stands higher than the other. If they're then
-// equally high and one can still give, they join the `others`, since lots may have to decide.
+// equally high and one can still give, lots may have to decide, so it returns them unfinished.
 simd fn take_turns(
   edit grid: Grid,
   edit survey: Survey,
   edit transfer: Transfer,
   edit ways: Ways,
   pair: [Int; 2],
-  edit others: Entrants,
-) {
+) -> Entrants? {
   proved require survey.is_placed(grid.layout)
 
   claim has_dropped(old grid, grid)
 
-  // Which cells are openings is settled before any water moves.
-  strips_before = others.strips.size
+  // Which cells are openings is settled before any water moves. So the pair's strips are listed
+  // now, in case it's left unfinished.
+  var unfinished = Entrants {}
   for pool in pair {
     survey.pools.drop_full_openings(grid, pool)
-    others.add_strips(grid, survey.pools, pool)
+    unfinished.add_strips(grid, survey.pools, pool)
   }
 
   loop {
     capacities = [ways.capacity(pair[0], pair[1]), ways.capacity(pair[1], pair[0])]
-    if capacities == [0, 0] { break }
+    if capacities == [0, 0] { return none }
     levels = pair.map(pool => Levels(grid, survey.pools.at(pool)))
-    giver = [0, 1]
-        .filter(at => capacities[at] > 0 and levels[at].top >= levels[1 - at].low + 2)
-        .max_by(at => levels[at].top)
-      else break
+    giver = try [0, 1]
+      .filter(at => capacities[at] > 0 and levels[at].top >= levels[1 - at].low + least_drop)
+      .max_by(at => levels[at].top)
     (upper, lower) = (pair[giver], pair[1 - giver])
     var most = capacities[giver]
     if capacities[1 - giver] > 0 {
@@ -124,12 +131,10 @@ simd fn take_turns(
     }
 
     if give(edit grid, edit survey, edit transfer, edit ways, upper, lower, most) == 0 {
-      for at, pool in pair { others.levels[pool] = levels[at] }
-      return
+      for at, pool in pair { unfinished.levels[pool] = levels[at] }
+      return unfinished
     }
   }
-
-  others.strips.truncate(strips_before)
 }
 
 // Moves up to `most` units from one pool to another, and returns how many. Pressure chooses the

@@ -3,6 +3,9 @@ import ../cells/depths { Depths, all_lanes, full_depth }
 import ../grid/grid { Grid }
 import ../pools/pools { Pool }
 
+// A unit only goes to an opening that's at least this much lower than its surface.
+pub const least_drop = 2
+
 // The levels of the highest surface and the lowest opening. Without an opening, `low` is the top of
 // the world.
 pub data Levels { top: Int, low: Int }

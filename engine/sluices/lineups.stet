@@ -8,7 +8,7 @@ import ../grid/grid { Grid }
 import ../pools/pools { Pools }
 import ../pools/survey { Stretch }
 import ../pools/trail { Patch }
-import ./levels { Levels }
+import ./levels { Levels, least_drop }
 import ./passages { Passages }
 import ./queue { Queue, Ticket }
 
@@ -48,7 +48,7 @@ simd fn Strip.best(self, grid: Grid, passages: Passages, bounds: Levels, item: I
   tied = (if @role is :surface { water } else { water.room() }).deepest_of(able)
   order = @order_at(grid, tied.trailing_zeros())
   drop = if @role is :surface { -order - bounds.low } else { bounds.top - order }
-  if drop < 2 { none } else { Ticket.of(item, order, @lots, tied) }
+  if drop < least_drop { none } else { Ticket.of(item, order, @lots, tied) }
 }
 
 // A line can be posted in one queue of lines. Only its latest ticket there counts.
@@ -77,8 +77,20 @@ pub type Lineups {
 // their levels once all has that's moved in bulk.
 pub data Entrants { strips: List<Strip> = [], levels: Map<Int, Levels> = Map() }
 
+// Adds a pool that has moved no water in bulk.
+pub fn Entrants.add(edit self, grid: Grid, pools: Pools, pool: Int, levels: Levels) {
+  @add_strips(grid, pools, pool)
+  @levels[pool] = levels
+}
+
+pub fn Entrants.add_all(edit self, take more: Entrants) {
+  @strips.append(take more.strips)
+  for pool, levels in more.levels { @levels[pool] = levels }
+}
+
 pub simd fn Entrants.add_strips(edit self, grid: Grid, pools: Pools, pool: Int) {
   found = pools.at(pool)
+  @strips.reserve(found.surfaces.size + found.openings.size)
   for patch in found.surfaces { @strips.push(strip_of(grid, :surface, pool, patch)) }
 
   for patch in found.openings { @strips.push(strip_of(grid, :opening, pool, patch)) }

@@ -7,9 +7,8 @@ test "the lines follow a pool's highest surface and lowest opening as water move
   for x, depth in [3, 7, 5] { _ = grid.pour(shape.span_of(Cell(x, 0, 0)), depth) }
   survey.add_pools_in(grid, shape.span_of(Cell(0, 0, 0)), _ => {})
   passages = Passages(grid, survey.pools, [], [])
-  levels = Map.of_pairs([(0, Levels(grid, survey.pools.at(0)))])
-  var entrants = Entrants { levels }
-  entrants.add_strips(grid, survey.pools, 0)
+  var entrants = Entrants {}
+  entrants.add(grid, survey.pools, 0, Levels(grid, survey.pools.at(0)))
   var lineups = Lineups(grid, entrants, 1, passages)
   surface = lineups.first(grid, passages, 0, :surface) else panic("there's a surface")
   opening = lineups.first(grid, passages, 0, :opening) else panic("there's an opening")
