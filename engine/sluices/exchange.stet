@@ -1,11 +1,15 @@
 // Chooses the units that sluices move in one step: each from the highest surface that can give one,
 // to the lowest opening that it has a way to. It only reads the water, which its caller moves.
+//
+// A pool's own openings don't count while it's the giver, though they do for other pools. So
+// they're set aside as they come up, and put back when another pool is to give.
 import ../cells/depths { has_lane }
 import ../cells/layout { Place }
 import ../grid/grid { Grid }
 import ../readings/routes { Routes }
 import ../slots { Handle }
-import ./lineups { Entrants, Lineups, Strip }
+import ./levels { least_drop }
+import ./lineups { Entrants, Lineups, Strip, level_of_surface }
 import ./queue { Queue, Ticket }
 import ./scopes { Scopes }
 import ./ways { Way, Ways }
@@ -18,16 +22,15 @@ pub type Move {
   way: Way,
 }
 
-// Some pools that channels join.
-data System {
-  // The last of them to give. Its own openings are left out, and so are other pools' strips of
-  // them.
-  giver: Int? = none,
-  shared: List<Strip> = [],
+// Something to do before another pool gives.
+type Undo =
+  // Another pool's openings or spouts, which were set aside since they're the giver's openings too.
+  | put_back(Strip)
+  // An exit's bound, which was raised while those were missing, and so may be too high.
+  | forget_bound(Int)
 
-  // The exits whose bounds may be too high once those strips are back.
-  raised: List<Int> = [],
-}
+// Some pools that channels join, and the last of them to give.
+data System { giver: Int? = none, undos: List<Undo> = [] }
 
 pub type Exchange {
   lineups: Lineups,
@@ -72,30 +75,48 @@ pub simd fn Exchange.next_move(edit self, grid: Grid) -> Move? {
 inline fn Exchange.move_from(edit self, grid: Grid, surface: Ticket) -> Move? {
   giver = @pool_of(surface)
 
-  // This comes first, since the last giver may have had this one's spouts left out.
+  // This comes first, since the last giver may have had this one's spouts set aside.
   @start_giving(grid, giver)
   if not @ways.has_outlet(giver) and @lineups.first(grid, @ways.passages, giver, :spout) is none {
     return none
   }
 
-  system = @system_of[giver]
+  ceiling = level_of_surface(surface) - least_drop
   loop {
-    lowest = @scopes.lowest(grid, edit @lineups, edit @ways, giver, level: -surface.order - 2)
-    if not @systems[system].shared.is_empty() { @systems[system].raised.extend(@scopes.raised) }
-    opening = try lowest
-    (pool, to) = (@pool_of(opening), @place_of(opening))
-    own = @ways.passages.shore_of(giver, to.row)
-    if @lineups.strips[opening.item].role is :opening
-        and (pool == giver or not @ways.has_inlet(pool)) {
-      @lineups.withdraw(pool, :opening)
-    } else if to.is_among(own) {
-      @systems[system].shared.push(@lineups.split_off(opening.item, own))
-    } else if @way_to(giver, opening) is some(way) {
-      return Move { from: @place_of(surface), to, surface, opening, way }
-    } else {
-      @scopes.cut_off(grid, edit @lineups, edit @ways, giver, pool)
+    opening = try @lowest_target(grid, giver, ceiling)
+    if @set_aside(giver, opening) { continue }
+    if @way_to(giver, opening) is some(way) {
+      return Move { from: @place_of(surface), to: @place_of(opening), surface, opening, way }
     }
+
+    @scopes.cut_off(grid, edit @lineups, edit @ways, giver, @pool_of(opening))
   }
+}
+
+// The lowest opening or spout that the giver may have a way to, unless that's above a level.
+inline fn Exchange.lowest_target(edit self, grid: Grid, giver: Int, ceiling: Int) -> Ticket? {
+  edit undos = @systems[@system_of[giver]].undos
+  are_strips_missing = not undos.is_empty()
+  @scopes.lowest(grid, edit @lineups, edit @ways, giver, ceiling, exit => {
+    if are_strips_missing { undos.push(:forget_bound(exit)) }
+  })
+}
+
+// Takes a target out of line if it's no use to the giver, and returns whether it did.
+inline fn Exchange.set_aside(edit self, giver: Int, target: Ticket) -> Bool {
+  // None of a pool's openings is any use to that pool, or to any other if no face still leads in.
+  pool = @pool_of(target)
+  if @lineups.strips[target.item].role is :opening
+      and (pool == giver or not @ways.has_inlet(pool)) {
+    @lineups.withdraw(pool, :opening)
+    return true
+  }
+
+  cell = @place_of(target)
+  own = @ways.passages.shore_of(giver, cell.row)
+  if not cell.is_among(own) { return false }
+  @systems[@system_of[giver]].undos.push(:put_back(@lineups.split_off(target.item, own)))
+  true
 }
 
 inline fn Exchange.pool_of(self, ticket: Ticket) -> Int {
@@ -112,18 +133,21 @@ inline fn Exchange.way_to(edit self, giver: Int, opening: Ticket) -> Way? {
   @ways.find(giver, @place_of(opening), home)
 }
 
-// Puts back what was left out for the system's last giver, if that was another pool.
+// Puts back what was set aside for the system's last giver, if that was another pool.
 inline fn Exchange.start_giving(edit self, grid: Grid, giver: Int) {
   system = @system_of[giver]
   last = replace(edit @systems[system].giver, giver) else return
   if last == giver { return }
   @offer_targets(grid, last)
-  while @systems[system].shared.pop() is some(strip) {
-    @lineups.add(grid, @ways.passages, strip)
-    @offer_targets(grid, strip.stretch.pool)
+  while @systems[system].undos.pop() is some(undo) {
+    match undo {
+      :put_back(strip) => {
+        @lineups.add(grid, @ways.passages, strip)
+        @offer_targets(grid, strip.stretch.pool)
+      }
+      :forget_bound(exit) => @scopes.add_exit(@ways, exit)
+    }
   }
-
-  while @systems[system].raised.pop() is some(exit) { @scopes.add_exit(@ways, exit) }
 }
 
 inline fn Exchange.offer_targets(edit self, grid: Grid, pool: Int) {

@@ -27,11 +27,13 @@ pub data Strip {
   passage: Int? = none,
 }
 
-// A ticket's order is the level of an opening, or minus that of a surface.
+// The least order goes first, so it's the level of an opening, or minus that of a surface.
 inline fn Strip.order_at(self, grid: Grid, lane: Lane) -> Int {
   level = @lots.y * full_depth + grid.water_in(@stretch.cells.row).at(lane)
   if @role is :surface { -level } else { level }
 }
+
+pub inline fn level_of_surface(surface: Ticket) -> Int { -surface.order }
 
 // The lanes that can still give a unit, or get one.
 inline fn Strip.able(self, grid: Grid, passages: Passages) -> u64 {

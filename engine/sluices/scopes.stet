@@ -38,9 +38,6 @@ pub type Scopes {
 
   questions: Int = 0,
   waiting: List<Int> = [],
-
-  // The exits whose bounds the last question raised.
-  pub readonly raised: List<Int> = [],
 }
 
 // Each pool starts in the scope that has this number, and no channel may lead out of one.
@@ -65,20 +62,21 @@ pub fn Scopes.add_exit(edit self, ways: Ways, channel: Int) {
   @all[@scope_of[ways.channels[channel].from]].exits.push(Exit { bound: none, channel }, is_before)
 }
 
-// The lowest target that a pool is taken to reach, unless that's above a level.
+// The lowest target that a pool is taken to reach, unless that's above the level `ceiling`. It
+// calls `note_raised` with each exit whose bound it raises.
 pub simd fn Scopes.lowest(
   edit self,
   grid: Grid,
   edit lineups: Lineups,
   edit ways: Ways,
   giver: Int,
-  level: Int,
+  ceiling: Int,
+  note_raised: fn(Int),
 ) -> Ticket? {
   @questions += 1
-  @raised.clear()
   @waiting.push(@scope_of[giver])
   while @waiting.last() is some(scope) {
-    if @answer(grid, edit lineups, edit ways, copy scope, level) is some(beyond) {
+    if @answer(grid, edit lineups, edit ways, copy scope, ceiling, note_raised) is some(beyond) {
       @waiting.push(beyond)
     } else {
       _ = @waiting.pop()
@@ -86,10 +84,10 @@ pub simd fn Scopes.lowest(
   }
 
   lowest = try @all[@scope_of[giver]].lowest
-  if lowest.order <= level { lowest } else { none }
+  if lowest.order <= ceiling { lowest } else { none }
 }
 
-// Finds a scope's lowest target, or just a bound if that's above `level`. If it needs another
+// Finds a scope's lowest target, or just a bound if that's above `ceiling`. If it needs another
 // scope's answer first, it returns that one.
 inline fn Scopes.answer(
   edit self,
@@ -97,7 +95,8 @@ inline fn Scopes.answer(
   edit lineups: Lineups,
   edit ways: Ways,
   scope: Int,
-  level: Int,
+  ceiling: Int,
+  note_raised: fn(Int),
 ) -> Int? {
   var lowest = lineups.first_in(
     grid,
@@ -116,7 +115,7 @@ inline fn Scopes.answer(
 
     if bound is some(least) {
       if lowest is some(own) and own <= least { break }
-      if least.order > level
+      if least.order > ceiling
           or (@all[beyond].answered == @questions and @all[beyond].lowest == bound) {
         (lowest, exit) = (bound, channel)
         break
@@ -125,7 +124,7 @@ inline fn Scopes.answer(
 
     if @all[beyond].answered != @questions { return beyond }
     @bounds[channel] = @all[beyond].lowest
-    @raised.push(channel)
+    note_raised(channel)
     if @bounds[channel] is none {
       @all[scope].exits.pop(is_before)
     } else {
