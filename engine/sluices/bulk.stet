@@ -120,7 +120,7 @@ simd fn take_turns(
   loop {
     capacities = [ways.capacity(pair[0], pair[1]), ways.capacity(pair[1], pair[0])]
     if capacities == [0, 0] { return none }
-    levels = pair.map(pool => Levels(grid, survey.pools.at(pool)))
+    levels = [Levels(grid, survey.pools.at(pair[0])), Levels(grid, survey.pools.at(pair[1]))]
     giver = try [0, 1]
       .filter(at => capacities[at] > 0 and levels[at].top >= levels[1 - at].low + least_drop)
       .max_by(at => levels[at].top)
