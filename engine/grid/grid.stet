@@ -339,9 +339,8 @@ fn Grid.refit(edit self, index: Int, device: Int, fitting: Fitting?) {
   (before, was_shut) = (@open_faces(index), @fittings.shut(index))
   if fitting is some(new) { @fittings.put(index, new) } else { @fittings.remove(index, device) }
 
-  // A wide drain doesn't hear from the cell beyond a shut face, so it's woken even if both are dry.
   unshut = was_shut.without(@fittings.shut(index))
-  @sleepers.wake_wide_drains(Span { row: index, lanes: unshut.any() })
+  @sleepers.note_unshut(Span { row: index, lanes: unshut.any() })
 
   @shapes.note_change(index)
   after = @open_faces(index)

@@ -1,131 +1,126 @@
-// Keeps track of which machines and sluices have to run, and which cells the others are waiting
-// for.
-import ../cells/layout { Span }
+// Keeps track of which machines and sluices are awake, and which cells would wake the others.
+//
+// A device is listed on some cells, and wakes when any of those is disturbed. A machine is only
+// listed while it's asleep, since it may wait for other cells next time. A sluice stays listed,
+// since its cells never change, and it may have thousands.
+import ../cells/layout { Place, Span }
 import ../cells/row_map { RowMap }
 import ../slots { Handle }
+import ./turns { Turns }
 
-pub type Kind = machine | wide_drain | sluice
+// The cells that an idle machine is waiting for. If it `minds_faces`, it also wakes when a device
+// stops shutting a face of one of them, though there may be no water there to disturb.
+pub data Wait { cell: Place, others: List<Place> = [], minds_faces: Bool = false }
 
-data Sleeper { device: Handle, lanes: u64, kind: Kind }
+inline fn Wait.visit_cells(self, visit: fn(Place)) {
+  visit(@cell)
+  for other in @others { visit(other) }
+}
 
-// Each machine is either awake, or asleep on one cell, or on several if it's a wide drain. A sluice
-// is listed on the cells at all its faces, whether it's awake or not.
+// Some cells of one row that a device is listed on. It `has_others` if it's a machine that's
+// waiting for more than one cell.
+data Listing {
+  device: Handle,
+  lanes: u64,
+  is_sluice: Bool = false,
+  minds_faces: Bool = false,
+  has_others: Bool = false,
+}
+
 pub type Sleepers {
-  by_row: RowMap<List<Sleeper>>,
+  by_row: RowMap<List<Listing>>,
 
-  // The cells of each wide drain that's asleep.
-  wide_drains: Map<Handle, List<Span>> = Map(),
+  // By slot, the wait of each machine that's asleep on more than one cell. Any other is found by
+  // its one listing.
+  waits: List<Wait?> = [],
 
-  // Those that will have a turn in the next step.
-  awake: List<Handle> = [],
-
-  // While machines take their turns: whose turn it is, and those still to come, youngest first.
-  running: Handle? = none,
-  waiting: List<Handle> = [],
-
-  // Those that are still to come too, since an older machine has woken them.
-  woken: Heap<Handle> = Heap(),
+  // The machines that are awake.
+  pub turns: Turns = Turns(),
 
   // The sluices that have to act at their next turn.
-  pub sluices: Set<Handle> = Set(),
+  pub readonly awake_sluices: Set<Handle> = Set(),
 }
 
 pub fn Sleepers.new(tile_count: Size) -> Sleepers { Sleepers { by_row: RowMap.new(tile_count) } }
 
-pub fn Sleepers.are_all_asleep(self) -> Bool { @awake.is_empty() and @sluices.is_empty() }
-
-pub inline fn Sleepers.has_row(self, row: Int) -> Bool { @by_row.has(row) }
+pub fn Sleepers.are_all_asleep(self) -> Bool { @turns.is_empty() and @awake_sluices.is_empty() }
 
 pub inline fn Sleepers.rows_in(self, tile: Int) -> u64 { @by_row.rows_in(tile) }
 
-pub fn Sleepers.add_awake(edit self, device: Handle) { @awake.push(device) }
+pub inline fn Sleepers.rest_machine(edit self, device: Handle, take wait: Wait) {
+  (minds_faces, has_others) = (wait.minds_faces, not wait.others.is_empty())
+  wait.visit_cells(cell => {
+    @list(cell.row, Listing { device, lanes: cell.span().lanes, minds_faces, has_others })
+  })
 
-pub fn Sleepers.add_asleep(edit self, device: Handle, cells: Span, kind: Kind = :machine) {
-  @by_row.add_if_new(cells.row, [])
-  @by_row.at(cells.row).push(Sleeper { device, lanes: cells.lanes, kind })
+  if has_others {
+    @waits.grow_to(device.slot + 1, none)
+    @waits[device.slot] = wait
+  }
 }
 
-// Rests a wide drain until any one of these cells is disturbed.
-pub fn Sleepers.add_wide_drain(edit self, device: Handle, take cells: List<Span>) {
-  for cell in cells { @add_asleep(device, cell, :wide_drain) }
-  @wide_drains[device] = cells
+pub fn Sleepers.list_sluice(edit self, device: Handle, cells: Span) {
+  @list(cells.row, Listing { device, lanes: cells.lanes, is_sluice: true })
 }
 
-pub fn Sleepers.remove_from_row(edit self, device: Handle, row: Int) {
-  @remove_where(row, other => other == device)
+pub fn Sleepers.unlist_sluice(edit self, device: Handle, row: Int) {
+  if @by_row.has(row) {
+    keep_listed(edit @by_row, row, listing => listing.device != device)
+  }
 }
 
-fn Sleepers.remove_where(edit self, row: Int, is_leaving: fn(Handle) -> Bool) {
-  if not @has_row(row) { return }
-  @by_row.at(row).retain(sleeper => not is_leaving(sleeper.device))
-  if @by_row.at(row).is_empty() { @by_row.remove(row) }
-}
+pub inline fn Sleepers.wake_sluice(edit self, device: Handle) { @awake_sluices.add(device) }
 
-// Wakes whatever is asleep on these cells. If its turn hasn't passed, it runs in this step.
+pub fn Sleepers.rest_sluice(edit self, device: Handle) { _ = @awake_sluices.swap_remove(device) }
+
+pub fn Sleepers.rest_all_sluices(edit self) { @awake_sluices.clear() }
+
+// Wakes whatever is listed on these cells. If its turn hasn't passed, it runs in this step.
 pub inline fn Sleepers.wake(edit self, cells: Span) {
-  if @has_row(cells.row) { @wake_in_row(cells) }
+  if @by_row.has(cells.row) { @wake_listed(cells, _ => true) }
 }
 
-fn Sleepers.wake_in_row(edit self, cells: Span) {
-  edit sleepers = @by_row.at(cells.row)
-  var has_wide_drain = false
-  for sleeper in sleepers {
-    if (sleeper.lanes & cells.lanes) == 0 { continue }
-    device = sleeper.device
-    match sleeper.kind {
-      :machine => line_up(device, @running, edit @woken, edit @awake)
-      :wide_drain => has_wide_drain = true
-      :sluice => { @sluices.add(device) }
+// Call this with the cells that have a face that a device no longer shuts.
+pub fn Sleepers.note_unshut(edit self, cells: Span) {
+  if @by_row.has(cells.row) { @wake_listed(cells, listing => listing.minds_faces) }
+}
+
+fn Sleepers.wake_listed(edit self, cells: Span, hears: fn(Listing) -> Bool) {
+  var stale_rows = List<Int>()
+  keep_listed(edit @by_row, cells.row, listing => {
+    if (listing.lanes & cells.lanes) == 0 or not hears(listing) { return true }
+    if listing.is_sluice {
+      @awake_sluices.add(listing.device)
+      return true
     }
-  }
 
-  sleepers.retain(sleeper => sleeper.kind is not :machine or (sleeper.lanes & cells.lanes) == 0)
-  if sleepers.is_empty() { @by_row.remove(cells.row) }
-  if has_wide_drain { @wake_wide_drains(cells) }
-}
+    if listing.has_others {
+      // Another of these cells may have woken it already.
+      wait = @waits[listing.device.slot].take() else return false
+      wait.visit_cells(cell => { stale_rows.push_unique(cell.row) })
+    }
 
-// Wakes just the wide drains on these cells. Each leaves all its other cells too, or one of those
-// could give it a second turn.
-pub fn Sleepers.wake_wide_drains(edit self, cells: Span) {
-  if not @has_row(cells.row) { return }
-  var drains = Set<Handle>(), rows = List<Int>()
-  for Sleeper { device, lanes, kind } in @by_row.at(cells.row) {
-    if kind is not :wide_drain or (lanes & cells.lanes) == 0 { continue }
-    awaited = @wide_drains.swap_remove(device) else continue
-    for cell in awaited { rows.push_unique(cell.row) }
-    drains.add(device)
-    line_up(device, @running, edit @woken, edit @awake)
-  }
+    @turns.add_woken(listing.device)
+    false
+  })
 
-  // They leave together, so that a crowded row is only gone through once.
-  for row in rows { @remove_where(row, device => drains.has(device)) }
-}
-
-inline fn line_up(
-  device: Handle,
-  running: Handle?,
-  edit this_step: Heap<Handle>,
-  edit next_step: List<Handle>,
-) {
-  if running is some(other) and is_older(other, device) {
-    this_step.push(device, is_older)
-  } else {
-    next_step.push(device)
+  // Those machines leave their other cells together, so that a crowded row is only gone through
+  // once.
+  for row in stale_rows {
+    if not @by_row.has(row) { continue }
+    keep_listed(edit @by_row, row, listing => {
+      not listing.has_others or @waits[listing.device.slot] is not none
+    })
   }
 }
 
-// Gives each machine that's awake a turn in this step.
-pub fn Sleepers.start_turns(edit self) {
-  swap(edit @awake, edit @waiting)
-  @waiting.sort_by(device => -device.number)
+inline fn Sleepers.list(edit self, row: Int, listing: Listing) {
+  if @by_row.has(row) { @by_row.at(row).push(listing) } else { @by_row.add_if_new(row, [listing]) }
 }
 
-// The oldest machine that's waiting for its turn. The caller has to add it back.
-pub fn Sleepers.next_turn(edit self) -> Handle? {
-  is_woken = @woken.peek() is some(woken)
-    and not (@waiting.last() is some(waiting) and is_older(waiting, woken))
-  @running = if is_woken { @woken.pop(is_older) } else { @waiting.pop() }
-  @running
+// The row has to have a listing.
+inline fn keep_listed(edit by_row: RowMap<List<Listing>>, row: Int, stays: fn(Listing) -> Bool) {
+  edit listings = by_row.at(row)
+  listings.retain(stays)
+  if listings.is_empty() { by_row.remove(row) }
 }
-
-fn is_older(a: Handle, b: Handle) -> Bool { a.number < b.number }

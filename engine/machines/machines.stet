@@ -1,8 +1,9 @@
 // Devices that move water at each step. One that can't move any sleeps until that may have changed.
 import ../cells/depths { Depth }
-import ../cells/layout { Cell, Place, Side }
+import ../cells/layout { Cell, Side }
 import ../claims/rules { is_no_higher }
 import ../grid/grid { Grid }
+import ../grid/sleepers { Wait }
 import ../pools/transfer { Transfer }
 import ../slots { Handle }
 import ./pumps { Pumps }
@@ -26,7 +27,7 @@ pub fn Machines.new() -> Machines { Machines {} }
 pub fn Machines.add(edit self, edit grid: Grid, device: Handle, machine: Machine) {
   @by_slot.grow_to(device.slot + 1, none)
   @by_slot[device.slot] = Installed { device, machine }
-  grid.sleepers.add_awake(device)
+  grid.sleepers.turns.add_for_next_step(device)
 }
 
 pub fn Machines.set_rate(edit self, edit grid: Grid, device: Handle, rate: Depth) {
@@ -66,18 +67,18 @@ pub fn Machines.run(self, edit grid: Grid, edit pumps: Pumps, edit transfer: Tra
   claim if @are_all_drains() { is_no_higher(grid.layout, old grid.water, grid.water) }
 
   var outcome = Outcome {}
-  grid.sleepers.start_turns()
-  while grid.sleepers.next_turn() is some(device) {
+  grid.sleepers.turns.start_step()
+  while grid.sleepers.turns.next() is some(device) {
     installed = @by_slot[device.slot] else continue
     if installed.device != device { continue }
     machine = installed.machine
     outcome.work += 1
     moved = run_machine(edit grid, edit pumps, edit transfer, device.slot, machine, edit outcome)
     if moved == 0 {
-      put_to_sleep(edit grid, device, machine)
+      grid.sleepers.rest_machine(device, wait_of(grid, machine))
     } else {
       grid.gauges.record(device.slot, moved)
-      grid.sleepers.add_awake(device)
+      grid.sleepers.turns.add_for_next_step(device)
     }
   }
 
@@ -141,22 +142,13 @@ fn run_machine(
   }
 }
 
-fn put_to_sleep(edit grid: Grid, device: Handle, machine: Machine) {
-  if machine.job is :wide_drain {
-    cells = wide_drains.awaited_cells(grid, machine.cell, machine.rate)
-    grid.sleepers.add_wide_drain(device, cells)
-  } else {
-    grid.sleepers.add_asleep(device, awaited_cell(grid, machine).span())
-  }
-}
-
-// The cell that has to be disturbed before an idle machine can move water again. The pressure pass
-// counts all of a pool as disturbed, so a blocked pump hears of room that opens far from its
-// outlet.
-fn awaited_cell(grid: Grid, machine: Machine) -> Place {
-  if machine.job is :pump(side) and grid.depth_at(machine.cell) > 0 {
-    grid.layout.place_of(machine.cell.toward(side))
-  } else {
-    grid.layout.place_of(machine.cell)
+// What has to be disturbed before an idle machine can move water again. The pressure pass counts
+// all of a pool as disturbed, so a blocked pump hears of room that opens far from its outlet.
+fn wait_of(grid: Grid, machine: Machine) -> Wait {
+  Machine { job, cell, rate } = machine
+  match job {
+    :pump(side) if grid.depth_at(cell) > 0 => Wait { cell: grid.layout.place_of(cell.toward(side)) }
+    :source | :drain | :pump(_) => Wait { cell: grid.layout.place_of(cell) }
+    :wide_drain => wide_drains.wait_of(grid, cell, rate)
   }
 }

@@ -1,9 +1,10 @@
 // A wide drain takes from its own cell, and then from the cells beside it. That water comes through
 // the faces in between, so a shut face holds it back, and a meter or an open gate counts it.
 import ../cells/depths { Depth, Depths, lane_bit }
-import ../cells/layout { Cell, Side, Span, lane_of }
+import ../cells/layout { Cell, Side, lane_of }
 import ../claims/rules { Spot, Terrain, is_no_higher }
 import ../grid/grid { Grid }
+import ../grid/sleepers { Wait }
 
 const sides = [Side.east, :west, :south, :north]
 
@@ -53,19 +54,19 @@ fn deepest_side(grid: Grid, cell: Cell) -> Side? {
 
 // The cells that an idle wide drain has to hear from. Water that it can't take mustn't keep waking
 // it. Digging out its cell, setting its rate and opening a shut face all wake it to look again.
-pub fn awaited_cells(grid: Grid, cell: Cell, rate: Depth) -> List<Span> {
+pub fn wait_of(grid: Grid, cell: Cell, rate: Depth) -> Wait {
   own = grid.layout.place_of(cell)
-  var cells: List<Span> = [own.span()]
-  if rate == 0 or not own.is_among(grid.hollow_in(own.row)) { return cells }
+  var wait = Wait { cell: own, minds_faces: true }
+  if rate == 0 or not own.is_among(grid.hollow_in(own.row)) { return wait }
 
   // A block beside it is included, since that may be dug out.
   shut = grid.fittings.shut(own.row)
   for side in sides {
     beside = cell.toward(side)
     if not own.is_among(shut.on(side)) and grid.layout.has(beside) {
-      cells.push(grid.layout.span_of(beside))
+      wait.others.push(grid.layout.place_of(beside))
     }
   }
 
-  cells
+  wait
 }

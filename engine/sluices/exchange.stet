@@ -169,9 +169,13 @@ pub simd fn Exchange.finish(edit self, edit grid: Grid, edit routes: Routes, mov
   for at in 0..@ways.owners.size { @offer_surfaces(grid, @ways.owners[at].pool) }
 }
 
-// Calls `visit` with each sluice that a unit has crossed, perhaps more than once.
-pub inline fn Exchange.visit_crossed(self, visit: fn(Handle)) {
+// The sluices that water has crossed, in bulk or unit by unit.
+pub fn Exchange.crossed(self) -> List<Handle> {
+  var crossed = List<Handle>()
   for passage in @ways.passages.all {
-    if passage.is_used { visit(passage.device) }
+    // A sluice's passages are listed together.
+    if passage.is_used and crossed.last() != passage.device { crossed.push(passage.device) }
   }
+
+  crossed
 }

@@ -32,20 +32,20 @@ pub fn Sluices.new() -> Sluices { Sluices {} }
 
 pub fn Sluices.add(edit self, edit grid: Grid, sluice: Sluice) {
   @by_slot[sluice.device.slot] = sluice
-  grid.sleepers.sluices.add(sluice.device)
-  sluice.visit_cells(grid.layout, cells => grid.sleepers.add_asleep(sluice.device, cells, :sluice))
+  grid.sleepers.wake_sluice(sluice.device)
+  sluice.visit_cells(grid.layout, cells => grid.sleepers.list_sluice(sluice.device, cells))
 }
 
 pub fn Sluices.set_rate(edit self, edit grid: Grid, device: Handle, rate: Depth) {
   edit sluice = @by_slot.get(device.slot) else panic("the device is a sluice")
   sluice.rate = rate
-  grid.sleepers.sluices.add(device)
+  grid.sleepers.wake_sluice(device)
 }
 
 pub fn Sluices.remove(edit self, edit grid: Grid, device: Handle) {
   sluice = @by_slot.swap_remove(device.slot) else panic("the device is a sluice")
-  _ = grid.sleepers.sluices.swap_remove(device)
-  sluice.visit_cells(grid.layout, cells => grid.sleepers.remove_from_row(device, cells.row))
+  grid.sleepers.rest_sluice(device)
+  sluice.visit_cells(grid.layout, cells => grid.sleepers.unlist_sluice(device, cells.row))
   if @by_slot.is_empty() { @footprint = Footprint() }
 }
 
@@ -71,26 +71,30 @@ pub fn Sluices.run(
   claim has_dropped(old grid, grid)
 
   stirred = if follows_pass { @footprint.take_stirred(grid) } else { List<Span>() }
-  if stirred.is_empty() and grid.sleepers.sluices.is_empty() { return 0 }
+  if stirred.is_empty() and grid.sleepers.awake_sluices.is_empty() { return 0 }
   survey.start_between_passes(edit grid)
   Roll { sluices: acting, fitted, .. } = @find_acting(grid, edit survey, stirred)
   passages = Passages(grid, survey.pools, fitted, acting)
-  grid.sleepers.sluices.clear()
-  move_water(edit grid, edit survey, edit transfer, passages)
-  if acting.any(sluice => not grid.sleepers.sluices.has(sluice.device)) {
+
+  // A sluice stays awake if water crosses it, or if these moves disturb a cell at one of its faces.
+  grid.sleepers.rest_all_sluices()
+  crossed = move_water(edit grid, edit survey, edit transfer, passages)
+  for device in crossed { grid.sleepers.wake_sluice(device) }
+  is_any_asleep = acting.any(sluice => not grid.sleepers.awake_sluices.has(sluice.device))
+  if is_any_asleep {
     @footprint.add(grid.layout, survey.seen(), survey.pools.all_openings())
   }
 
   acting.size + survey.finish(edit grid.gauges)
 }
 
-// Moves all that can go through these passages, and keeps awake the sluices that it has crossed.
+// Moves all that can go through these passages, and returns the sluices that it has crossed.
 simd fn move_water(
   edit grid: Grid,
   edit survey: Survey,
   edit transfer: Transfer,
   take passages: Passages,
-) {
+) -> List<Handle> {
   proved require survey.is_placed(grid.layout)
 
   claim has_dropped(old grid, grid)
@@ -104,10 +108,9 @@ simd fn move_water(
     exchange.finish(edit grid, edit survey.routes, move)
   }
 
-  exchange.visit_crossed(device => { grid.sleepers.sluices.add(device) })
-
   // The reference has to have the same order, and it moves nothing in bulk.
   grid.sort_stirred_from(already_stirred)
+  exchange.crossed()
 }
 
 // The sluices that are awake or have a pool at a `stirred` cell, and those joined to them.
@@ -115,7 +118,7 @@ simd fn Sluices.find_acting(edit self, grid: Grid, edit survey: Survey, stirred:
   claim if (old survey).is_placed(grid.layout) { survey.is_placed(grid.layout) }
 
   var roll = Roll {}
-  for device in grid.sleepers.sluices { @call(edit roll, device.slot) }
+  for device in grid.sleepers.awake_sluices { @call(edit roll, device.slot) }
   @gather(grid, edit survey, edit roll)
 
   (pools, awake) = (survey.pools.count(), roll.sluices.size)
