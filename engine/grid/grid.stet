@@ -1,5 +1,7 @@
 // The world's blocks and water. Every change goes through this module, which logs it for the caller
 // and wakes the rows that it could set moving.
+part disturbances
+
 import ../cells/depths { Depth, Depths, all_lanes, has_lane, lane_bit, set_bit }
 import ../cells/layout { Area, Cell, Faces, Layout, Side, Span, lane_of }
 import ../cells/lots { Rank, RowLots }
@@ -290,22 +292,11 @@ fn Grid.set_hollow_near_water(edit self, index: Int, hollow: u64) {
   @shapes.note_change(index)
   after = @open_faces(index)
   changed = before.differs_from(after)
-  @disturb_across(index, changed)
-  @disturb_behind(index, changed, dug)
-  proof watch.new_faces_are_tended((old self).watch(), @watch(), index, before, after)
-}
-
-// Disturbs the water at a row's other faces, and wakes what's over the lanes that were dug out.
-inline fn Grid.disturb_behind(edit self, index: Int, faces: Faces, dug: u64) {
-  claim @awake.includes(old @awake),
-    @watch().sees_behind(index, faces),
-    @watch().sees_above(index, dug)
-
-  @disturb_across(index - 1, Faces { south: faces.north })
-  @disturb_across(index - @layout.x_stride, Faces { east: faces.west <<% 63 })
-  @disturb_across(index - @layout.y_stride, Faces { up: faces.down })
+  @disturb_east_up_south(index, changed)
+  @disturb_west_down_north(index, changed)
   @wake_above(index, dug)
-  @wake_behind(index, faces)
+  @wake_west_down_north(index, changed)
+  proof watch.new_faces_are_tended((old self).watch(), @watch(), index, before, after)
 }
 
 // Puts a device on the faces of one side of an area, or changes whether it's shut.
@@ -346,8 +337,8 @@ fn Grid.refit(edit self, index: Int, device: Int, fitting: Fitting?) {
   after = @open_faces(index)
   changed = before.differs_from(after)
   @refitted[index] = changed.differs_from(@refitted.get(index) else Faces {})
-  @wake_across(index, changed)
-  @wake_behind(index, changed)
+  @wake_east_up_south(index, changed)
+  @wake_west_down_north(index, changed)
   proof watch.new_faces_are_tended((old self).watch(), @watch(), index, before, after)
 }
 
@@ -357,7 +348,7 @@ fn Grid.refit(edit self, index: Int, device: Int, fitting: Fitting?) {
 fn Grid.disturb_refitted(edit self) {
   claim @watch().keeps_up((old self).watch())
 
-  for index, faces in replace(edit @refitted, Map()) { @disturb_across(index, faces) }
+  for index, faces in replace(edit @refitted, Map()) { @disturb_east_up_south(index, faces) }
 }
 
 // Tells the gauges that this water has left a row's cells through one side.
@@ -371,55 +362,6 @@ fn Grid.record_at_fittings(edit self, index: Int, side: Side, moved: Depths) {
       @gauges.record(fitting.device, fitting.sign * moved.only(fitting.lanes).total())
     }
   }
-}
-
-// Disturbs the water on both sides of a row's faces to the east, above and to the south.
-inline fn Grid.disturb_across(edit self, index: Int, faces: Faces) {
-  claim @awake.includes(old @awake)
-  claim @watch().sees_faces(index, :east, faces.east)
-  claim @watch().sees_faces(index, :south, faces.south)
-
-  @change_faces_of(index, faces.east | (faces.east <<% 1) | faces.up | faces.south)
-  @change_faces_of(index + @layout.x_stride, faces.east >> 63)
-  @change_faces_of(index + @layout.y_stride, faces.up)
-  @change_faces_of(index + 1, faces.south)
-}
-
-// Wakes the water at those same faces, so that it flows, but doesn't stir it.
-fn Grid.wake_across(edit self, index: Int, faces: Faces) {
-  claim @awake.includes(old @awake)
-  claim @watch().sees_faces(index, :east, faces.east)
-  claim @watch().sees_faces(index, :south, faces.south)
-
-  @wake_wet(index, faces.east | (faces.east <<% 1) | faces.up | faces.south)
-  @wake_wet(index + @layout.x_stride, faces.east >> 63)
-  @wake_wet(index + 1, faces.south)
-}
-
-// Wakes the water at a row's other faces. It gets disturbed from the far side of those too, but
-// with this a change to one row is safe by itself.
-fn Grid.wake_behind(edit self, index: Int, faces: Faces) {
-  claim @awake.includes(old @awake), @watch().sees_behind(index, faces)
-
-  @wake_wet(index, faces.west | (faces.west >> 1) | faces.down | faces.north)
-  @wake_wet(index - @layout.x_stride, faces.west <<% 63)
-  @wake_wet(index - 1, faces.north)
-}
-
-inline fn Grid.wake_wet(edit self, index: Int, lanes: u64) {
-  claim @awake.includes(old @awake), @watch().sees_wet(index, lanes)
-
-  wet = lanes & @water_in(index).wet()
-  if wet != 0 { @awake.wake(index, wet) }
-}
-
-inline fn Grid.change_faces_of(edit self, index: Int, lanes: u64) {
-  claim @awake.includes(old @awake), @watch().sees_wet(index, lanes)
-
-  if lanes == 0 { return }
-  @shapes.note_change(index)
-  wet = lanes & @water_in(index).wet()
-  if wet != 0 { @disturb(index, wet) }
 }
 
 pub inline fn Grid.brimming_rows(self, tile: Int) -> u64 {
@@ -436,42 +378,6 @@ pub inline fn Grid.is_brimming(self, index: Int) -> Bool {
 
 pub inline fn Grid.is_full(self, span: Span) -> Bool {
   @is_brimming(span.row) or (span.lanes & ~@water_in(span.row).full()) == 0
-}
-
-// Wakes a row in which these lanes have changed, and the water that was resting on them.
-fn Grid.disturb(edit self, index: Int, lanes: u64) {
-  claim @awake.includes(old @awake), @awake.watches_all(index, lanes)
-  claim @watch().keeps_up((old self).watch()) by {
-    watch.waking_keeps_up((old self).watch(), @awake)
-  }
-
-  @stir(index, lanes)
-  @wake_above(index, lanes)
-}
-
-inline fn Grid.stir(edit self, index: Int, lanes: u64) {
-  claim @awake.includes(old @awake), @awake.watches_all(index, lanes)
-
-  edit row = @rows[index]
-  listed = @stirred_bits[index >> 6]
-  if has_lane(listed, index & 63) {
-    row.stirred |= lanes
-  } else {
-    row.stirred = lanes
-    @stirred_bits[index >> 6] = listed | lane_bit(index & 63)
-    @stirred.push(index)
-    if listed == 0 { @stirred_tiles.push(index >> 6) }
-  }
-
-  @sleepers.wake(Span { row: index, lanes })
-  @awake.wake(index, lanes)
-}
-
-inline fn Grid.wake_above(edit self, index: Int, lanes: u64) {
-  claim @awake.includes(old @awake), @watch().sees_above(index, lanes)
-
-  above = index + @layout.y_stride
-  @wake_wet(above, lanes & ~@fittings.shut(above).down)
 }
 
 pub fn Grid.depth_at(self, cell: Cell) -> Depth {
