@@ -42,7 +42,7 @@ test "a source in a block starts when the block is dug out" {
   expect picture(world) == ["#7#"]
 }
 
-test "a machine has to be in the world, and only a machine has a rate" {
+test "a machine has to be in the world, and a gate or a removed machine has no rate to set" {
   var world = World(2, 2, 2)
   expect world.add_source(Cell(2, 0, 0), 1) fails :outside(_)
   expect world.add_drain(Cell(0, -1, 0), 1) fails :outside(_)

@@ -32,7 +32,7 @@ pub spec fn Terrain.beside(self, spot: Spot, side: Side) -> Spot {
   Spot { row: spot.row + side.dy * @layout.y_stride + side.dz, lane: spot.lane + side.dx }
 }
 
-// Whether a cell's face has no block on either side, and no closed gate or pump on it.
+// Whether a cell's face has no block on either side, and no closed gate, sluice or pump on it.
 pub spec fn Terrain.is_open(self, spot: Spot, side: Side) -> Bool {
   spot.is_in(@hollow)
     and @beside(spot, side).is_in(@hollow)

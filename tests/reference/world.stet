@@ -1,6 +1,7 @@
-// The package as it was before it was tuned. It searches every disturbed pool a row at a time, and
-// remembers nothing. The package has to give the same answers, down to which of two meters reads a
-// unit of water, so don't make this faster, or share more code with it than depths.stet.
+// An untuned engine that follows the package's rules, and changes when they do. It searches every
+// disturbed pool a row at a time, and remembers nothing. The package has to give the same answers,
+// down to which of two meters reads a unit of water, so don't make this faster, or share more code
+// with it than depths.stet.
 import blockwater { Area, Cell, Change, Depth, Flow, Period, Problem, Rate, Side, full }
 import /engine/cells/depths { has_lane }
 import ./flow
