@@ -1,13 +1,11 @@
 // The slower pass: in each pool that has been disturbed, water moves from the highest surfaces to
 // the lowest openings.
-import ./cells/depths { Depths, visit_bits }
-import ./cells/layout { Layout, Span }
-import ./claims/rules { gains_are_below, is_no_higher, is_under }
+import ./cells/depths { visit_bits }
+import ./cells/layout { Span }
+import ./claims/rules { is_no_higher }
 import ./grid/grid { Grid }
 import ./pools/seen { Seen }
 import ./pools/survey { Survey }
-import ./pools/tally { are_under }
-import ./pools/trail { Patch, are_placed }
 import ./pools/transfer { Transfer }
 
 // Levels each pool that has a stirred cell, or is next to one. Returns how many rows it searched.
@@ -25,10 +23,7 @@ pub fn run(edit grid: Grid, edit survey: Survey, edit transfer: Transfer) -> Int
   grid.stir_free_falling()
   wake_sleepers(edit grid, survey.seen())
   for at in 0..survey.pools.count() {
-    spec before = grid
-    pool = survey.pools.at(at)
-    _ = transfer.level(edit grid, edit survey.routes, pool)
-    proof pool_is_no_higher(before, grid.water, pool.surfaces)
+    _ = transfer.level(edit grid, edit survey.routes, survey.pools.at(at))
   }
 
   survey.finish(edit grid.gauges)
@@ -40,19 +35,4 @@ fn wake_sleepers(edit grid: Grid, pools: Seen) {
     row = tile * 64 + bit
     grid.sleepers.wake(Span { row, lanes: pools.lanes(row) & grid.hollow_in(row) })
   }))
-}
-
-proof fn pool_is_no_higher(grid: Grid, after: [Depths], surfaces: [Patch]) {
-  require after.size == grid.water.size, are_placed(grid.layout, surfaces)
-  require every height: Int {
-    not are_under(grid, surfaces, height) or gains_are_below(grid.layout, grid.water, after, height)
-  }
-
-  claim is_no_higher(grid.layout, grid.water, after)
-
-  prove every height: Int {
-    if is_under(grid.layout, grid.water, height) { is_under(grid.layout, after, height) }
-  } by {
-    prove are_under(grid, surfaces, height)
-  }
 }

@@ -293,9 +293,11 @@ fn Grid.set_hollow_near_water(edit self, index: Int, hollow: u64) {
   after = @open_faces(index)
   changed = before.differs_from(after)
   @disturb_east_up_south(index, changed)
+  spec first_woken = @awake
   @disturb_west_down_north(index, changed)
   @wake_above(index, dug)
   @wake_west_down_north(index, changed)
+  prove @awake.includes(first_woken)
   proof watch.new_faces_are_tended((old self).watch(), @watch(), index, before, after)
 }
 

@@ -47,8 +47,6 @@ pub fn Survey.new(layout: Layout) -> Survey {
 // Whether no cells are left over from the last time.
 pub spec fn Survey.is_clear(self) -> Bool { @pools.is_clear() }
 
-pub spec fn Survey.is_placed(self, layout: Layout) -> Bool { @pools.is_placed(layout) }
-
 // The cells of the pools that have been found.
 pub inline fn Survey.seen(self) -> read Seen { @trail.seen }
 
@@ -69,7 +67,7 @@ pub inline fn Survey.start_again(edit self) {
 
 // Finds each pool that has a stirred cell, or is next to one, and lists them in order of rank.
 pub simd fn Survey.find_pools(edit self, edit grid: Grid) {
-  claim if (old self).is_placed(grid.layout) { @is_placed(grid.layout) }
+  claim if (old @pools).is_placed(grid.layout) { @pools.is_placed(grid.layout) }
 
   @chart.update(edit grid)
 
@@ -99,7 +97,7 @@ pub simd fn Survey.add_pools_around(
   stirred: Span,
   visit_fitted: fn(Stretch),
 ) {
-  claim if (old self).is_placed(grid.layout) { @is_placed(grid.layout) }
+  claim if (old @pools).is_placed(grid.layout) { @pools.is_placed(grid.layout) }
 
   (row, lanes) = (stirred.row, stirred.lanes & grid.hollow_in(stirred.row))
   exits = Faces.all(lanes).without(grid.fittings.shut(row))
@@ -124,7 +122,7 @@ pub inline fn Survey.add_pools_in(edit self, grid: Grid, span: Span, visit_fitte
 }
 
 fn Survey.add_pool(edit self, grid: Grid, start: Place, visit_fitted: fn(Stretch)) {
-  claim if (old self).is_placed(grid.layout) { @is_placed(grid.layout) }
+  claim if (old @pools).is_placed(grid.layout) { @pools.is_placed(grid.layout) }
 
   @add_zone(grid, start)
   while @trail.next_entrance() is some(entrance) { @add_zone(grid, entrance) }
@@ -135,7 +133,7 @@ fn Survey.add_pool(edit self, grid: Grid, start: Place, visit_fitted: fn(Stretch
 
 // Finds as much of a pool as can be reached from `start` without passing a gate or a meter.
 simd fn Survey.add_zone(edit self, grid: Grid, start: Place) {
-  claim if (old self).is_placed(grid.layout) { @is_placed(grid.layout) }
+  claim if (old @pools).is_placed(grid.layout) { @pools.is_placed(grid.layout) }
 
   @trail.start_zone(edit @routes)
   @reach(grid, start.span())
@@ -188,7 +186,7 @@ inline fn Survey.leads_in(self, layout: Layout, tile: Int) -> Faces {
 
 // Explores a simple row, or else a whole run that starts with it.
 inline fn Survey.explore_simple(edit self, grid: Grid, row: Int) {
-  claim if (old self).is_placed(grid.layout) { @is_placed(grid.layout) }
+  claim if (old @pools).is_placed(grid.layout) { @pools.is_placed(grid.layout) }
 
   (tile, bit) = (row >> 6, row & 63)
   leads = @leads_in(grid.layout, tile)
@@ -225,7 +223,7 @@ inline fn Survey.go(edit self, grid: Grid, row: Int, lanes: fn() -> u64) {
 // Explores rows along z from `row`, for as long as they lead only to simple rows, and stay in its
 // tile. Returns false if even the first doesn't.
 inline fn Survey.run(edit self, grid: Grid, row: Int, leads: Faces, goes_south: Bool) -> Bool {
-  claim if (old self).is_placed(grid.layout) { @is_placed(grid.layout) }
+  claim if (old @pools).is_placed(grid.layout) { @pools.is_placed(grid.layout) }
 
   (tile, bit) = (row >> 6, row & 63)
   (across, layer) = (grid.layout.x_stride >> 6, grid.layout.y_stride >> 6)
@@ -289,7 +287,7 @@ inline fn Survey.run(edit self, grid: Grid, row: Int, leads: Faces, goes_south: 
 // Explores the newest ribbon's rows, from the last that was reached, up to one that leads further.
 // Returns that one, and leaves the rest as a task.
 inline fn Survey.next_in_ribbon(edit self, grid: Grid) -> Int? {
-  claim if (old self).is_placed(grid.layout) { @is_placed(grid.layout) }
+  claim if (old @pools).is_placed(grid.layout) { @pools.is_placed(grid.layout) }
 
   ribbon = @ribbons.pop() else panic("each of these tasks has a ribbon")
   (across, layer) = (grid.layout.x_stride >> 6, grid.layout.y_stride >> 6)
@@ -322,7 +320,7 @@ inline fn Survey.next_in_ribbon(edit self, grid: Grid) -> Int? {
 
 // The chart usually says enough that the row itself needn't be read.
 inline fn Survey.add_simple_patches(edit self, grid: Grid, row: Int) {
-  claim if (old self).is_placed(grid.layout) { @is_placed(grid.layout) }
+  claim if (old @pools).is_placed(grid.layout) { @pools.is_placed(grid.layout) }
 
   tile = @chart.tile(row >> 6)
   if has_lane(tile.inner, row & 63) { return }
@@ -338,7 +336,7 @@ inline fn Survey.add_simple_patches(edit self, grid: Grid, row: Int) {
 
 // Records a piece's surfaces and openings, and goes on to the rows around it.
 inline fn Survey.explore(edit self, grid: Grid, piece: Piece) {
-  claim if (old self).is_placed(grid.layout) { @is_placed(grid.layout) }
+  claim if (old @pools).is_placed(grid.layout) { @pools.is_placed(grid.layout) }
 
   @add_patches(grid, piece)
   if piece.members == 0 { return }
@@ -350,7 +348,7 @@ inline fn Survey.explore(edit self, grid: Grid, piece: Piece) {
 }
 
 inline fn Survey.add_patches(edit self, grid: Grid, piece: Piece) {
-  claim if (old self).is_placed(grid.layout) { @is_placed(grid.layout) }
+  claim if (old @pools).is_placed(grid.layout) { @pools.is_placed(grid.layout) }
 
   surface = piece.members & ~grid.covered(piece.row)
   opening = @trail.claim_openings(grid, piece)

@@ -3,7 +3,7 @@
 // each zone has gained or lost.
 import ../cells/depths { Depths, full_depth, has_lane }
 import ../cells/lots { Draw }
-import ../claims/rules { gains_are_below }
+import ../claims/rules { gains_are_below, is_no_higher, is_under }
 import ../grid/grid { Grid }
 import ../readings/routes { Routes }
 import ./pools { Pool }
@@ -58,6 +58,10 @@ pub simd fn Transfer.level(
     }
   }
 
+  claim is_no_higher(grid.layout, old grid.water, grid.water) by {
+    pool_is_no_higher(old grid, grid.water, pool.surfaces)
+  }
+
   if pool.lowest_opening > pool.highest_surface { return 0 }
   @filled.count_filled(grid, pool.surfaces, pool.lowest_opening)
   @vacant.count_vacant(grid, pool.openings, pool.highest_surface)
@@ -70,6 +74,21 @@ pub simd fn Transfer.level(
   // They could only differ if the search or the tallies were wrong, and those aren't proved.
   if taken != given { panic("a pool's openings take what its surfaces give") }
   given
+}
+
+proof fn pool_is_no_higher(grid: Grid, after: [Depths], surfaces: [Patch]) {
+  require after.size == grid.water.size, are_placed(grid.layout, surfaces)
+  require every height: Int {
+    not are_under(grid, surfaces, height) or gains_are_below(grid.layout, grid.water, after, height)
+  }
+
+  claim is_no_higher(grid.layout, grid.water, after)
+
+  prove every height: Int {
+    if is_under(grid.layout, grid.water, height) { is_under(grid.layout, after, height) }
+  } by {
+    prove are_under(grid, surfaces, height)
+  }
 }
 
 // Puts up to `most` new units in the lowest of some openings, and returns how many fitted.

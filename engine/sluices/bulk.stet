@@ -59,7 +59,7 @@ pub simd fn run(
   edit transfer: Transfer,
   edit ways: Ways,
 ) -> Entrants {
-  proved require survey.is_placed(grid.layout)
+  proved require survey.pools.is_placed(grid.layout)
 
   claim has_dropped(old grid, grid)
 
@@ -105,7 +105,7 @@ simd fn take_turns(
   edit ways: Ways,
   pair: [Int; 2],
 ) -> Entrants? {
-  proved require survey.is_placed(grid.layout)
+  proved require survey.pools.is_placed(grid.layout)
 
   claim has_dropped(old grid, grid)
 
@@ -148,7 +148,7 @@ simd fn give(
   lower: Int,
   most: Int,
 ) -> Int {
-  proved require survey.is_placed(grid.layout)
+  proved require survey.pools.is_placed(grid.layout)
 
   claim has_dropped(old grid, grid)
 

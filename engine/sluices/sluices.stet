@@ -95,7 +95,7 @@ simd fn move_water(
   edit transfer: Transfer,
   take passages: Passages,
 ) -> List<Handle> {
-  proved require survey.is_placed(grid.layout)
+  proved require survey.pools.is_placed(grid.layout)
 
   claim has_dropped(old grid, grid)
 
@@ -115,7 +115,7 @@ simd fn move_water(
 
 // The sluices that are awake or have a pool at a `stirred` cell, and those joined to them.
 simd fn Sluices.find_acting(edit self, grid: Grid, edit survey: Survey, stirred: [Span]) -> Roll {
-  claim if (old survey).is_placed(grid.layout) { survey.is_placed(grid.layout) }
+  claim if (old survey).pools.is_placed(grid.layout) { survey.pools.is_placed(grid.layout) }
 
   var roll = Roll {}
   for device in grid.sleepers.awake_sluices { @call(edit roll, device.slot) }
@@ -162,7 +162,7 @@ fn Sluices.call(self, edit roll: Roll, slot: Int) {
 // Finds the pools at the roll's sluices, then the other sluices at those pools, and so on. This
 // order numbers the zones, so it has to be the reference's.
 simd fn Sluices.gather(self, grid: Grid, edit survey: Survey, edit roll: Roll) {
-  claim if (old survey).is_placed(grid.layout) { survey.is_placed(grid.layout) }
+  claim if (old survey).pools.is_placed(grid.layout) { survey.pools.is_placed(grid.layout) }
 
   loop {
     for at in roll.looked_through..roll.fitted.size {
@@ -181,7 +181,7 @@ simd fn Sluices.gather(self, grid: Grid, edit survey: Survey, edit roll: Roll) {
 }
 
 simd fn find_pools(grid: Grid, edit survey: Survey, sluices: [Sluice], edit fitted: List<Stretch>) {
-  claim if (old survey).is_placed(grid.layout) { survey.is_placed(grid.layout) }
+  claim if (old survey).pools.is_placed(grid.layout) { survey.pools.is_placed(grid.layout) }
 
   for sluice in sluices {
     sluice.visit_cells(grid.layout, cells => {
