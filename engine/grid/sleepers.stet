@@ -64,9 +64,7 @@ pub fn Sleepers.list_sluice(edit self, device: Handle, cells: Span) {
 }
 
 pub fn Sleepers.unlist_sluice(edit self, device: Handle, row: Int) {
-  if @by_row.has(row) {
-    keep_listed(edit @by_row, row, listing => listing.device != device)
-  }
+  keep_listed(edit @by_row, row, listing => listing.device != device)
 }
 
 pub inline fn Sleepers.wake_sluice(edit self, device: Handle) { @awake_sluices.add(device) }
@@ -87,27 +85,31 @@ pub fn Sleepers.note_unshut(edit self, cells: Span) {
 
 fn Sleepers.wake_listed(edit self, cells: Span, hears: fn(Listing) -> Bool) {
   var stale_rows = List<Int>()
-  keep_listed(edit @by_row, cells.row, listing => {
-    if (listing.lanes & cells.lanes) == 0 or not hears(listing) { return true }
+  edit listings = @by_row.at(cells.row)
+  for listing in listings {
+    if (listing.lanes & cells.lanes) == 0 or not hears(listing) { continue }
     if listing.is_sluice {
       @awake_sluices.add(listing.device)
-      return true
+      continue
     }
 
     if listing.has_others {
       // Another of these cells may have woken it already.
-      wait = @waits[listing.device.slot].take() else return false
+      wait = @waits[listing.device.slot].take() else continue
       wait.visit_cells(cell => { stale_rows.push_unique(cell.row) })
     }
 
     @turns.add_woken(listing.device)
-    false
-  })
+  }
 
-  // Those machines leave their other cells together, so that a crowded row is only gone through
-  // once.
+  listings.retain(
+    listing => (listing.lanes & cells.lanes) == 0 or listing.is_sluice or not hears(listing)
+  )
+  if listings.is_empty() { @by_row.remove(cells.row) }
+
+  // The machines that woke leave their other cells together, so that a crowded row is only gone
+  // through once.
   for row in stale_rows {
-    if not @by_row.has(row) { continue }
     keep_listed(edit @by_row, row, listing => {
       not listing.has_others or @waits[listing.device.slot] is not none
     })
@@ -118,8 +120,8 @@ inline fn Sleepers.list(edit self, row: Int, listing: Listing) {
   if @by_row.has(row) { @by_row.at(row).push(listing) } else { @by_row.add_if_new(row, [listing]) }
 }
 
-// The row has to have a listing.
 inline fn keep_listed(edit by_row: RowMap<List<Listing>>, row: Int, stays: fn(Listing) -> Bool) {
+  if not by_row.has(row) { return }
   edit listings = by_row.at(row)
   listings.retain(stays)
   if listings.is_empty() { by_row.remove(row) }
