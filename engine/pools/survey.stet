@@ -170,7 +170,7 @@ inline fn Survey.reach_simple(edit self, row: Int) {
   @tasks.push(:simple_row(row))
 }
 
-// The rows of a tile that lead on, on each side, to a row that isn't wholly @trail.seen.
+// The rows of a tile that lead on, on each side, to a row that isn't wholly seen.
 inline fn Survey.leads_in(self, layout: Layout, tile: Int) -> Faces {
   (across, layer) = (layout.x_stride >> 6, layout.y_stride >> 6)
   own = @trail.seen.whole_rows(tile)

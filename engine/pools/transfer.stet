@@ -1,5 +1,5 @@
 // Takes many units at once from the highest of some surfaces, and puts them in the lowest of some
-// openings. Pressure does both, and pumps and sluices use one or both. The routes are told what
+// openings. Pressure, pumps and sluices all move water this way. The routes are told what
 // each zone has gained or lost.
 import ../cells/depths { Depths, full_depth, has_lane }
 import ../cells/lots { Draw }
